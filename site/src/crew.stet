@@ -1,0 +1,19 @@
+// The cooks, and the things that they have to share.
+
+// They're in order of seniority, which settles a tie between two who have waited equally long.
+pub table Cook | label: Str {
+  dot          | "Dot"
+  gus          | "Gus"
+  mei          | "Mei"
+}
+
+// The aisle takes one cook at a time, so it's shared out just as a utensil is.
+pub table Thing | label: Str {
+  iron          | "iron pan"
+  copper        | "copper pan"
+  whisk         | "whisk"
+  aisle         | "aisle"
+}
+
+// One value for each cook, in the order of `Cook.all`.
+pub type PerCook<T> = [T; 3]
