@@ -1,0 +1,54 @@
+fn dot_with_both_pans() -> Custody {
+  var custody = Custody()
+  for pan in Pan.all {
+    custody.ask(:dot, pan.thing, 0)
+    custody.hand_out(pan.thing)
+  }
+
+  custody
+}
+
+// The jug has two more omelets in it.
+fn cooking_in(pan: Pan, ticks: Int) -> Food {
+  var food = Food(6)
+  for _ in 0..3 {
+    food.fetch(:dot)
+    food.crack(:dot, 6)
+  }
+
+  food.whisk()
+  food.pour(pan)
+  for _ in 0..ticks { food.heat(pan, Setup {}.heat(pan)) }
+  food
+}
+
+fn reading(card: Card, cook: Cook, food: Food) -> Reading {
+  read_card(card, cook, dot_with_both_pans(), food, Setup {})
+}
+
+test "a cook who can't do a card says why" {
+  expect reading(:fetch_eggs, :gus, Food(0)) == :shrug(:fridge_empty)
+  expect reading(:crack, :gus, Food(6)) == :shrug(:no_eggs)
+  expect reading(:whisk, :gus, Food(6)) == :shrug(:no_whisk)
+  expect reading(:cook, :gus, Food(6)) == :shrug(:no_pan)
+  expect reading(:cook, :dot, Food(6)) == :shrug(:jug_empty)
+  expect reading(:wash_iron, :gus, Food(6)) == :shrug(:nothing_to_wash)
+}
+
+test "Serve watches an omelet until it sets, and scrapes out one that's burnt" {
+  expect reading(:serve, :dot, cooking_in(:copper, 9)) == :watch
+  expect reading(:serve, :dot, cooking_in(:copper, each(10, 18))) == :work(:empty_pan(:copper))
+}
+
+test "a cook won't serve from another cook's pan" {
+  expect reading(:serve, :gus, cooking_in(:copper, 10)) == :shrug(:nothing_cooking)
+}
+
+test "Cook passes over a pan that's busy or dirty, if the other one is clean" {
+  var food = cooking_in(:iron, 16)
+  expect reading(:cook, :dot, food) == :work(:pour(:copper))
+  food.empty_pan(:iron)
+  expect reading(:cook, :dot, food) == :work(:pour(:copper))
+  food.pour(:copper)
+  expect reading(:cook, :dot, food) == :work(:pour(:iron))
+}
