@@ -36,6 +36,36 @@ pub spec fn Custody.is_first_in_line(self, cook: Cook, thing: Thing) -> Bool {
   }
 }
 
+// Every cook asks for what they need, and only then is anything handed out, so that being asked
+// about first is no advantage.
+pub fn Custody.share_out(edit self, needs: PerCook<Thing?>, now: Int) {
+  claim every thing: Thing {
+    if old @holder(thing) is not none { @holder(thing) == old @holder(thing) }
+  }
+
+  claim every cook: Cook {
+    match old @wait_of(cook) {
+      some(wait) =>
+        @wait_of(cook) == wait or (@wait_of(cook) is none and @holder(wait.thing) == cook)
+      none => if @wait_of(cook) is some(wait) { wait.since == now }
+    }
+  }
+
+  claim every cook: Cook {
+    if old @wait_of(cook) is some(wait) and wait.since < now and old @holder(wait.thing) is none {
+      if (old self).is_first_in_line(cook, wait.thing) { @holder(wait.thing) == cook }
+    }
+  }
+
+  claim every cook: Cook { (@wait_of(cook) is none) == (@blocker(cook) is none) }
+
+  for cook in Cook.all {
+    if needs[Int(cook)] is some(thing) { @ask(cook, thing, now) }
+  }
+
+  for thing in Thing.all { @hand_out(thing) }
+}
+
 // Asking again changes nothing, so it can't cost a cook their place in line.
 pub fn Custody.ask(edit self, cook: Cook, thing: Thing, now: Int) {
   claim every any_thing: Thing { @holder(any_thing) == old @holder(any_thing) }

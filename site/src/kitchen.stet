@@ -1,0 +1,205 @@
+// The whole kitchen at one moment, and how it gets to the next.
+import ./cards { Card, Plan, ticks_for }
+import ./circle { Link, is_deadlocked, link_from }
+import ./crew { Cook, PerCook, Thing }
+import ./custody { Custody }
+import ./food { Food, Pan }
+import ./job { Excuse, Job, read_card }
+import ./setup { Setup, Spot, is_in_aisle, starting_spot }
+
+// `progress` counts the ticks of work that have gone into the current card.
+pub data Worker { spot: Spot = starting_spot, cards_done: Int = 0, progress: Int = 0 }
+
+// What a cook spent one tick on.
+pub type Activity = idle | walk(Card) | work(Card) | watch | shrug(Card, Excuse) | wait(Link)
+
+pub type Kitchen {
+  pub readonly tick: Int,
+  pub readonly custody: Custody,
+  pub readonly food: Food,
+  workers: PerCook<Worker>,
+}
+  // A cook who's in the aisle holds it, so two are never there at once.
+  claim every cook: Cook {
+    if is_in_aisle(@worker(cook).spot) { @custody.holder(:aisle) == cook }
+  }
+  claim every cook: Cook {
+    if @custody.wait_of(cook) is some(wait) { wait.since <= @tick }
+  }
+
+pub fn Kitchen.new(setup: Setup, plan: Plan) -> Kitchen {
+  workers = [Worker {}, Worker {}, Worker {}]
+  var kitchen = Kitchen { tick: 0, custody: Custody(), food: Food(setup.eggs), workers }
+  kitchen.custody.share_out(kitchen.needs(setup, plan), 0)
+  kitchen
+}
+
+pub fn Kitchen.worker(self, cook: Cook) -> Worker { @workers[Int(cook)] }
+
+// Where the cook is in their routine, which starts again after its last card.
+pub fn Kitchen.card_index(self, cook: Cook, plan: Plan) -> Int? {
+  size = plan.routine(cook).size
+  if size == 0 { none } else { @worker(cook).cards_done % size }
+}
+
+fn Kitchen.card(self, cook: Cook, plan: Plan) -> Card? {
+  plan.routine(cook)[try @card_index(cook, plan)]
+}
+
+// Runs the kitchen for one tick, and returns what each cook did in it.
+pub fn Kitchen.advance(edit self, setup: Setup, plan: Plan) -> PerCook<Activity> {
+  spec before = old @custody
+  claim @tick == old @tick + 1
+
+  // If a thing changes hands, it goes to the cook who has waited longest.
+  claim every thing: Thing {
+    every cook: Cook {
+      if before.is_first_in_line(cook, thing) {
+        @custody.holder(thing) == cook or @custody.holder(thing) == before.holder(thing)
+      }
+    }
+  }
+
+  // A wait is timed from when it really began, and it ends only when the cook gets the thing.
+  claim every cook: Cook {
+    match before.wait_of(cook) {
+      some(wait) => @custody.wait_of(cook) == wait or @custody.holder(wait.thing) == cook
+      none => if @custody.wait_of(cook) is some(wait) { wait.since == @tick }
+    }
+  }
+
+  // Nobody is left waiting for a thing that's free.
+  claim every cook: Cook {
+    (@custody.wait_of(cook) is none) == (@custody.blocker(cook) is none)
+  }
+
+  // Cooks who wait on each other in a circle never get out of it.
+  claim every group: PerCook<Bool> {
+    if is_deadlocked(before, group) { is_deadlocked(@custody, group) }
+  }
+
+  // An omelet that stays on the stove keeps cooking, wherever the cooks are, until it burns.
+  claim every pan: Pan {
+    if old @food.pan(pan) is :cooking(earlier) and @food.pan(pan) is :cooking(later) {
+      later == earlier + 1 and later < setup.heat(pan).burns_at
+    }
+  }
+
+  @food.heat(:iron, setup.iron)
+  @food.heat(:copper, setup.copper)
+
+  // What's put back during the tick isn't handed out until its end, so go by how it began.
+  at_start = copy @custody
+  activities = [
+    @wait_or_act(:dot, at_start, setup, plan),
+    @wait_or_act(:gus, at_start, setup, plan),
+    @wait_or_act(:mei, at_start, setup, plan),
+  ]
+  @tick += 1
+  @custody.share_out(@needs(setup, plan), @tick)
+  activities
+}
+
+fn Kitchen.needs(self, setup: Setup, plan: Plan) -> PerCook<Thing?> {
+  [@need(:dot, setup, plan), @need(:gus, setup, plan), @need(:mei, setup, plan)]
+}
+
+// What the cook has to hold before their next move.
+fn Kitchen.need(self, cook: Cook, setup: Setup, plan: Plan) -> Thing? {
+  card = try @card(cook, plan)
+  next = @next_spot(cook, card, setup) else return card.takes
+  if is_in_aisle(next) { Thing.aisle } else { none }
+}
+
+// Returns none if the cook is already at the card's station.
+fn Kitchen.next_spot(self, cook: Cook, card: Card, setup: Setup) -> Spot? {
+  (here, goal) = (@worker(cook).spot, setup.spot(card.station))
+  if here < goal { here + 1 } else if here > goal { here - 1 } else { none }
+}
+
+fn Kitchen.wait_or_act(
+  edit self,
+  cook: Cook,
+  at_start: Custody,
+  setup: Setup,
+  plan: Plan,
+) -> Activity {
+  if link_from(at_start, cook) is some(link) { :wait(link) } else { @act(cook, setup, plan) }
+}
+
+fn Kitchen.act(edit self, cook: Cook, setup: Setup, plan: Plan) -> Activity {
+  spec before = old @custody
+  claim @tick == old @tick
+  claim every other: Cook { @custody.wait_of(other) == before.wait_of(other) }
+
+  // All that a cook can do to the custody of things is to put back their own.
+  claim every thing: Thing {
+    if @custody.holder(thing) != before.holder(thing) {
+      before.holder(thing) == cook and @custody.holder(thing) is none
+    }
+  }
+
+  // A cook can take their own omelet off the heat, but can't hurry it or touch another's.
+  claim every pan: Pan {
+    if @food.pan(pan) != old @food.pan(pan) {
+      before.holder(pan.thing) == cook
+        and not (old @food.pan(pan) is :cooking(_) and @food.pan(pan) is :cooking(_))
+    }
+  }
+
+  card = @card(cook, plan) else return :idle
+  if @next_spot(cook, card, setup) is some(next) {
+    @step(cook, next)
+    return :walk(card)
+  }
+
+  match read_card(card, cook, @custody, @food, setup) {
+    :watch => :watch
+    :shrug(excuse) => {
+      @turn_card(cook)
+      :shrug(card, excuse)
+    }
+    :work(job) => {
+      @workers[Int(cook)].progress += 1
+      if @worker(cook).progress >= ticks_for(card, cook) {
+        @finish(cook, job, setup)
+        @turn_card(cook)
+      }
+
+      :work(card)
+    }
+  }
+}
+
+fn Kitchen.step(edit self, cook: Cook, next: Spot) {
+  require not is_in_aisle(next) or @custody.holder(:aisle) == cook
+
+  @workers[Int(cook)].spot = next
+  if not is_in_aisle(next) { @custody.put_back(cook, :aisle) }
+}
+
+fn Kitchen.turn_card(edit self, cook: Cook) {
+  edit worker = @workers[Int(cook)]
+  worker.cards_done += 1
+  worker.progress = 0
+}
+
+fn Kitchen.finish(edit self, cook: Cook, job: Job, setup: Setup) {
+  match job {
+    :fetch_eggs => @food.fetch(cook)
+    // The utensil became the cook's when it was handed out, before this tick.
+    :pick_up => {}
+    :crack => @food.crack(cook, setup.bowl_size)
+    :whisk => @food.whisk()
+    :pour(pan) => @food.pour(pan)
+    :empty_pan(pan) => @food.empty_pan(pan)
+    :wash_pan(pan) => {
+      @food.wash_pan(pan)
+      @custody.put_back(cook, pan.thing)
+    }
+    :wash_whisk => {
+      @food.wash_whisk()
+      @custody.put_back(cook, :whisk)
+    }
+  }
+}
