@@ -14,7 +14,7 @@ pub const starting_spot: Spot = 1
 pub fn is_in_aisle(spot: Int) -> Bool { spot == 3 or spot == 4 }
 
 pub data Setup {
-  minutes_to_noon: Int = 120,
+  minutes_to_noon: Size = 120,
   eggs: Size = 96,
   bowl_size: Int = 6,
   sink: Spot = 1,

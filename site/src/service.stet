@@ -1,0 +1,64 @@
+// A whole service, from the bus's arrival to its end. Nothing in it is random, so it's worked out
+// all at once, and the page plays it back.
+import ./cards { Plan }
+import ./circle { link_from }
+import ./crew { Cook, PerCook }
+import ./kitchen { Activity, Kitchen }
+import ./setup { Setup, omelets_ordered, ticks_per_minute }
+
+// Service is called off once nobody has moved for this long.
+const patience = 2 * ticks_per_minute
+
+// The kitchen as a tick begins, and what each cook does during that tick.
+pub data Frame { kitchen: Kitchen, activities: PerCook<Activity> }
+
+pub fn Frame.activity(self, cook: Cook) -> Activity { @activities[Int(cook)] }
+
+pub type Ending = fed | standstill | out_of_eggs | noon
+
+pub data Score { omelets: Int, ticks: Int, cards: Int }
+
+// There's a frame for each tick from 0 to `score.ticks`, including both.
+pub data Service { frames: List<Frame>, ending: Ending, score: Score }
+
+pub fn run(setup: Setup, plan: Plan) -> Service {
+  claim (result.ending == :fed) == (result.score.omelets >= omelets_ordered)
+  claim result.score.ticks <= setup.noon()
+  claim result.frames.size == result.score.ticks + 1
+
+  var kitchen = Kitchen(setup, plan), frames = List<Frame>()
+  loop {
+    if ending_of(kitchen, setup, plan) is some(ending) {
+      score = Score { omelets: kitchen.food.omelets, ticks: kitchen.tick, cards: plan.card_count() }
+      frames.push(last_frame(kitchen))
+      return Service { frames, ending, score }
+    }
+
+    at_start = copy kitchen
+    frames.push(Frame { kitchen: at_start, activities: kitchen.advance(setup, plan) })
+  }
+}
+
+fn ending_of(kitchen: Kitchen, setup: Setup, plan: Plan) -> Ending? {
+  eggs = kitchen.food.ledger()
+  if kitchen.food.omelets >= omelets_ordered { return :fed }
+  if Cook.all.all(cook => has_stopped(cook, kitchen, plan)) { return :standstill }
+  if eggs.unused + eggs.in_progress == 0 { return :out_of_eggs }
+  if kitchen.tick >= setup.noon() { return :noon }
+  none
+}
+
+fn has_stopped(cook: Cook, kitchen: Kitchen, plan: Plan) -> Bool {
+  wait = kitchen.custody.wait_of(cook) else return plan.routine(cook).is_empty()
+  kitchen.tick - wait.since >= patience
+}
+
+// At the end everyone stops work, and whoever was waiting still is.
+fn last_frame(kitchen: Kitchen) -> Frame {
+  var activities: PerCook<Activity> = [:idle, :idle, :idle]
+  for cook in Cook.all {
+    if link_from(kitchen.custody, cook) is some(link) { activities[Int(cook)] = :wait(link) }
+  }
+
+  Frame { kitchen, activities }
+}
