@@ -118,6 +118,18 @@ pub fn Food.pour(edit self, pan: Pan) {
 
 // Cooks what's in the pan for one tick. It takes no cook, since none has to be there.
 pub fn Food.heat(edit self, pan: Pan, heat: Heat) {
+  claim @stock == old @stock
+  claim every other: Pan {
+    if other != pan { @pan(other) == old @pan(other) }
+  }
+
+  claim match old @pan(pan) {
+    :cooking(earlier) if earlier + 1 < heat.burns_at =>
+      @pan(pan) is :cooking(later) and later == earlier + 1
+    :cooking(_) => @pan(pan) == :ruined
+    else => @pan(pan) == old @pan(pan)
+  }
+
   :cooking(ticks) = @pan(pan) else return
   if ticks + 1 < heat.burns_at {
     @pans[Int(pan)] = :cooking(ticks + 1)

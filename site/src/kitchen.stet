@@ -49,7 +49,7 @@ fn Kitchen.card(self, cook: Cook, plan: Plan) -> Card? {
 // Runs the kitchen for one tick, and returns what each cook did in it.
 pub fn Kitchen.advance(edit self, setup: Setup, plan: Plan) -> PerCook<Activity> {
   spec before = old @custody
-  claim @tick == old @tick + 1
+  claim @tick == old @tick + 1 and @food.stock == old @food.stock
 
   // If a thing changes hands, it goes to the cook who has waited longest.
   claim every thing: Thing {
@@ -87,17 +87,26 @@ pub fn Kitchen.advance(edit self, setup: Setup, plan: Plan) -> PerCook<Activity>
 
   @food.heat(:iron, setup.iron)
   @food.heat(:copper, setup.copper)
+  activities = @take_turns(setup, plan)
+  @tick += 1
+  @custody.share_out(@needs(setup, plan), @tick)
+  activities
+}
+
+fn Kitchen.take_turns(edit self, setup: Setup, plan: Plan) -> PerCook<Activity> {
+  claim every pan: Pan {
+    if @food.pan(pan) is :cooking(_) {
+      old @food.pan(pan) == :clean or old @food.pan(pan) == @food.pan(pan)
+    }
+  }
 
   // What's put back during the tick isn't handed out until its end, so go by how it began.
   at_start = copy @custody
-  activities = [
+  [
     @wait_or_act(:dot, at_start, setup, plan),
     @wait_or_act(:gus, at_start, setup, plan),
     @wait_or_act(:mei, at_start, setup, plan),
   ]
-  @tick += 1
-  @custody.share_out(@needs(setup, plan), @tick)
-  activities
 }
 
 fn Kitchen.needs(self, setup: Setup, plan: Plan) -> PerCook<Thing?> {
@@ -129,7 +138,7 @@ fn Kitchen.wait_or_act(
 
 fn Kitchen.act(edit self, cook: Cook, setup: Setup, plan: Plan) -> Activity {
   spec before = old @custody
-  claim @tick == old @tick
+  claim @tick == old @tick and @food.stock == old @food.stock
   claim every other: Cook { @custody.wait_of(other) == before.wait_of(other) }
 
   // All that a cook can do to the custody of things is to put back their own.
@@ -143,7 +152,7 @@ fn Kitchen.act(edit self, cook: Cook, setup: Setup, plan: Plan) -> Activity {
   claim every pan: Pan {
     if @food.pan(pan) != old @food.pan(pan) {
       before.holder(pan.thing) == cook
-        and not (old @food.pan(pan) is :cooking(_) and @food.pan(pan) is :cooking(_))
+        and (old @food.pan(pan) == :clean or @food.pan(pan) is not :cooking(_))
     }
   }
 

@@ -26,6 +26,9 @@ pub fn run(setup: Setup, plan: Plan) -> Service {
   claim result.score.ticks <= setup.noon()
   claim result.frames.size == result.score.ticks + 1
 
+  // Food accounts for its stock, and this is what makes that the eggs that the day began with.
+  claim every frame in result.frames { frame.kitchen.food.stock == setup.eggs }
+
   var kitchen = Kitchen(setup, plan), frames = List<Frame>()
   loop {
     if ending_of(kitchen, setup, plan) is some(ending) {
