@@ -1,0 +1,67 @@
+// The week's five puzzles. Each has its own kitchen, and routines from the manager that don't work.
+import ./cards { Plan }
+import ./food { Heat }
+import ./setup { Setup }
+
+// A day's name is used in saved games and in links, so it mustn't change.
+pub table Day | label: Str | title: Str            | par_minutes: Int | par_cards: Int {
+  monday      | "Mon"      | "The standoff"        | 80               | 9
+  tuesday     | "Tue"      | "Low on gas"          | 88               | 13
+  wednesday   | "Wed"      | "A hook in the aisle" | 63               | 13
+  thursday    | "Thu"      | "Full blast"          | 52               | 13
+  friday      | "Fri"      | "Not an egg to spare" | 89               | 10
+}
+
+pub fn Day.setup(self) -> Setup {
+  match self {
+    :monday => Setup { minutes_to_noon: 140 }
+    :tuesday => Setup {
+      minutes_to_noon: 120,
+      iron: Heat { sets_at: 32, burns_at: 64 },
+      copper: Heat { sets_at: 22, burns_at: 40 },
+    }
+    :wednesday => Setup { minutes_to_noon: 90, hook: 4 }
+    :thursday => Setup {
+      minutes_to_noon: 66,
+      iron: Heat { sets_at: 6, burns_at: 10 },
+      copper: Heat { sets_at: 4, burns_at: 6 },
+    }
+    :friday => Setup { minutes_to_noon: 100, eggs: 80, bowl_size: 2, sink: 3, hook: 1 }
+  }
+}
+
+pub fn Day.managers_plan(self) -> Plan {
+  code = match self {
+    :monday => "ekiwbosWI-ewkbWcosC-ekwbiWosI"
+    :tuesday => "ekcwbosWC-ewkbiWosI-icoossIC"
+    :wednesday => "iosIewkbW-ewkbWcosC-ek"
+    :thursday => "iosI-ewkbW-ecoksC"
+    :friday => "eewkkbW-icoossIC-cioossCI"
+  }
+
+  Plan.from_code(code) else panic("the manager's plans are valid")
+}
+
+pub fn Day.story(self) -> Str {
+  match self {
+    :monday => "Forty tourists, two pans and one whisk. The manager swears these routines will work. Open the diner and see."
+    :tuesday =>
+      "The gas is low, so omelets take twice as long. They cook just as well with nobody watching."
+    :wednesday =>
+      "Someone has hung the whisk in the aisle. Whoever waits for it will wait right there."
+    :thursday =>
+      "The stove is mended, and then some. Omelets set in moments, and burn a moment later."
+    :friday => "Exactly eighty eggs, a bowl that holds two, and the plumber has moved the sink into the aisle."
+  }
+}
+
+pub fn Day.hint(self) -> Str {
+  match self {
+    :monday => "A circle needs cooks who hold one thing while they wait for another. Wash the whisk before fetching a pan."
+    :tuesday =>
+      "Give each pan a cook of its own. The jug is shared, so the third cook can keep it filled."
+    :wednesday => "If only one cook ever fetches the whisk, nobody waits for it. It beats a full bowl as fast as two eggs."
+    :thursday => "Run errands before Cook, and not after it. A cook who's going back to wash a pan can bring eggs too."
+    :friday => "The bowl has to be whisked after every Crack. One busy pan can be better than two that get in the way."
+  }
+}

@@ -1,0 +1,40 @@
+import ./best { Best, improved, stars }
+import ./circle
+import ./crew { Thing }
+import ./service { Service, run }
+
+// These are spoilers: a quick plan and a short one for each day.
+table answers(day: Day) -> (Str, Str) {
+  :monday    => ("eewkkbW-iosI-cosC", "ek-cosC-wbW")
+  :tuesday   => ("iosI-cosC-eewkkbW", "iosI-cosC-ewkbW")
+  :wednesday => ("eioksI-cosC-ewkbW", "ek-osIi-bsCWcwo")
+  :thursday  => ("ecoksC-iosI-eWwkb", "ek-WCcwbos-iosI")
+  :friday    => ("ewkbW-osCc-ewkbW", "Wwbb-osCc-ek")
+}
+
+fn score_of(day: Day, code: Str) -> service.Score {
+  run(day.setup(), Plan.from_code(code) else panic("the code is valid")).score
+}
+
+test "every star of every day can be earned" {
+  for day in Day.all {
+    (quick, short) = answers(day)
+    expect stars(day, improved(improved(none, score_of(day, quick)), score_of(day, short))) == 3
+  }
+}
+
+fn managers_service(day: Day) -> Service { run(day.setup(), day.managers_plan()) }
+
+fn things_in_circle(day: Day) -> List<Thing> {
+  shift = managers_service(day)
+  circle.find(shift.frames[shift.score.ticks].kitchen.custody).map(link => link.thing)
+}
+
+test "each of the manager's plans goes wrong in its own way" {
+  for day in Day.all { expect managers_service(day).ending != :fed }
+  expect things_in_circle(:monday) == [Thing.whisk, Thing.iron]
+  expect things_in_circle(:tuesday) == [Thing.whisk, Thing.iron, Thing.copper]
+  expect things_in_circle(:wednesday).has(:aisle)
+  expect things_in_circle(:thursday).is_empty()
+  expect things_in_circle(:friday) == [Thing.copper, Thing.iron]
+}
