@@ -1,0 +1,15 @@
+text { text-anchor: middle; font-weight: 700; fill: var(--ink) }
+.caption { font-size: 13px }
+.tally { font-size: 26px; fill: #b5322a }
+.stencil { font-size: 13px; fill: #6b4820 }
+.vacancy { fill: none; stroke: var(--ink); stroke-dasharray: 3 4; opacity: .4 }
+.flame { fill: none; stroke: #f2683a; stroke-width: 6; stroke-dasharray: 1 8.2; stroke-linecap: round }
+.smoke { fill: none; stroke: #6d6a6a; stroke-width: 6; stroke-linecap: round; opacity: .6 }
+
+@media (prefers-reduced-motion: no-preference) {
+  .order-up { animation: slide-in .35s ease-out }
+}
+
+@keyframes slide-in {
+  from { transform: translate(-70px, -14px) }
+}

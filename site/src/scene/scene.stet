@@ -1,0 +1,11 @@
+// The picture of the diner.
+import ../rules/service { Frame }
+import ../rules/setup { Setup }
+import ./room { Crates, Room }
+
+pub view Scene(setup: Setup, frame: Frame) {
+  <svg class="scene" viewBox="0 0 960 470" role="img" aria-label="The diner's kitchen">
+    <Room setup={setup} kitchen={frame.kitchen}/>
+    <Crates/>
+  </svg>
+}
