@@ -9,7 +9,12 @@ view Page() {
     <header class="masthead"><h1>"Forty Omelets " <span>"by Noon"</span></h1></header>
     <main>
       <section class="panel stage" aria-label="Service">
-        <Scene setup={game.setup} frame={playback.frame}/>
+        <Scene
+          setup={game.setup}
+          frame={playback.frame}
+          next={playback.next_frame}
+          progress={playback.part_of_tick}
+        />
         <Controls/>
       </section>
     </main>

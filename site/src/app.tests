@@ -36,3 +36,18 @@ test "the picture shows what's left in the fridge, and what's on its hook" {
   expect tab.count(css(".station-rack .hanging")) == 1
     and tab.count(css(".station-hook .hanging")) == 0
 }
+
+test "each cook is drawn where they stand, with what they hold" {
+  tab = open_tab("/")
+
+  // They all reach the aisle with their eggs after five ticks, and Dot goes first.
+  for _ in 0..6 { tab.click("Step forward") }
+  expect tab.attribute(css(".cook.dot"), "transform") == "translate(430.0 364.0)"
+  expect tab.attribute(css(".cook.gus"), "transform") == "translate(304.0 411.0)"
+  expect tab.count(css(".bubble.waiting")) == 2
+
+  tab.click("Skip to the end")
+  expect tab.count(css(".dot .held-iron")) == 1 and tab.count(css(".held-iron")) == 1
+  expect tab.count(css(".mei .held-whisk")) == 1 and tab.count(css(".held-whisk")) == 1
+  expect tab.count(css(".bubble.waiting")) == 3
+}

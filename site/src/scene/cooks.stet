@@ -1,0 +1,88 @@
+// The cooks on the kitchen floor, with what they carry and what's on their minds.
+import math { pi }
+import ../rules/crew { Cook }
+import ../rules/food { Pan }
+import ../rules/kitchen { Activity, Kitchen }
+import ../rules/service { Frame }
+import ../rules/setup { is_in_aisle }
+import ./faces { Face, mood_of }
+import ./glyphs { CardGlyph, Egg, FryingPan, ThingGlyph }
+import ./room { spot_x }
+
+// `progress` is how far the tick has got, from 0 at `frame` to 1 at `next`.
+pub view Cooks(frame: Frame, next: Frame, progress: F64) {
+  for cook in Cook.all {
+    <g class="cook {cook.name}" transform={placement(cook, frame, next, progress)}>
+      <Figure cook={cook} kitchen={frame.kitchen} activity={frame.activity(cook)}/>
+    </g>
+  }
+
+  // The bubbles come after all of the figures, so that nobody stands in front of one.
+  for cook in Cook.all {
+    <g transform={placement(cook, frame, next, progress)}>
+      <Bubble activity={frame.activity(cook)}/>
+    </g>
+  }
+}
+
+// Where a cook's feet are. Each has a lane of their own, except in the aisle.
+fn footing(cook: Cook, frame: Frame) -> (F64, F64) {
+  spot = frame.kitchen.worker(cook).spot
+  if is_in_aisle(spot) { return (F64(spot_x(spot)), 364.0) }
+  (F64(spot_x(spot) + Int(cook) * 40 - 46), F64(366 + Int(cook) * 45))
+}
+
+fn placement(cook: Cook, frame: Frame, next: Frame, progress: F64) -> Text {
+  ((x, y), (next_x, next_y)) = (footing(cook, frame), footing(cook, next))
+  hop = if frame.activity(cook) is :walk(_) | :work(_) { (progress * pi).sin() * 3.0 } else { 0.0 }
+  across = x + (next_x - x) * progress
+  down = y + (next_y - y) * progress - hop
+  "translate({across.to_fixed(1)} {down.to_fixed(1)})"
+}
+
+view Figure(cook: Cook, kitchen: Kitchen, activity: Activity) {
+  <ellipse rx="21" ry="5" opacity=".15"/>
+  <g class="inked">
+    <path stroke-width="7" d="M -7 -14 v 11 M 7 -14 v 11"/>
+    <path fill="white" d="M -22 -24 q 0 -28 22 -28 q 22 0 22 28 z"/>
+    <path class="apron" d="M -9 -48 h 18 l 8 16 v 20 h -34 v -20 z"/>
+  </g>
+  <text class="name" y="-19">{cook.label}</text>
+  <g transform="translate(0 -62) scale(1.1)"><Face cook={cook} mood={mood_of(activity)}/></g>
+  <Armful cook={cook} kitchen={kitchen}/>
+}
+
+view Armful(cook: Cook, kitchen: Kitchen) {
+  live eggs = kitchen.food.carried_by(cook)
+
+  for pan in Pan.all {
+    state = kitchen.food.pan(pan)
+    if kitchen.custody.holder(pan.thing) == cook and state is :clean | :dirty {
+      <g class="held-{pan.name}" transform="translate(-33 {-16 - Int(pan) * 18}) scale(1.4)">
+        <FryingPan pan={pan}/>
+        if state == :dirty { <path class="crumbs" d="M -3 -2 h 1 M 2 3 h 1 M 3 -3 h .1"/> }
+      </g>
+    }
+  }
+  if kitchen.custody.holder(:whisk) == cook {
+    <g class="held-whisk" transform="translate(-26 -56) scale(-1.5 1.5)">
+      <ThingGlyph thing={:whisk}/>
+      if kitchen.food.is_whisk_dirty { <path class="crumbs" d="M 3 -7 h .1 M 6 -5 h .1"/> }
+    </g>
+  }
+  for egg in 0..@eggs { <Egg x={egg * 9 - (@eggs - 1) * 9 / 2} y={-38}/> }
+}
+
+view Bubble(activity: Activity) {
+  if activity is :walk(_) { return }
+  <g class="bubble" class.waiting={activity is :wait(_)} transform="translate(41 -82)">
+    <path class="balloon" d="M -17 5 a 18 18 0 1 1 7 10 l -13 2 z"/>
+    match activity {
+      :work(card) => <CardGlyph card={card}/>
+      :wait(link) => <ThingGlyph thing={link.thing}/>
+      :shrug(_, _) => <text y="7">"?"</text>
+      :watch => <text y="2">"…"</text>
+      else => <text y="6">"zz"</text>
+    }
+  </g>
+}
