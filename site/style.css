@@ -18,7 +18,7 @@
 .gus { --apron: #3569c9 }
 .mei { --apron: #a0449f }
 
-body { background: var(--paper) }
+html, body { background: var(--paper) }
 
 .masthead {
   display: flex;

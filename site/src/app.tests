@@ -51,3 +51,14 @@ test "each cook is drawn where they stand, with what they hold" {
   expect tab.count(css(".mei .held-whisk")) == 1 and tab.count(css(".held-whisk")) == 1
   expect tab.count(css(".bubble.waiting")) == 3
 }
+
+test "a window of the bus lights up for each omelet, and the clock's hands tell the time" {
+  tab = open_tab("/")
+  expect tab.count(css(".window")) == 40 and tab.count(css(".window.fed")) == 0
+
+  // It's 9:40, and the hands are turned back from noon.
+  expect tab.attribute(css(".hour-hand"), "transform") == "rotate(-70)"
+  expect tab.attribute(css(".minute-hand"), "transform") == "rotate(-840)"
+  tab.click("Skip to the end")
+  expect tab.count(css(".window.fed")) == 6
+}

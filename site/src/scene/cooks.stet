@@ -7,7 +7,7 @@ import ../rules/service { Frame }
 import ../rules/setup { is_in_aisle }
 import ./faces { Face, mood_of }
 import ./glyphs { CardGlyph, Egg, FryingPan, ThingGlyph }
-import ./room { spot_x }
+import ./room { Crates, spot_x }
 
 // `progress` is how far the tick has got, from 0 at `frame` to 1 at `next`.
 pub view Cooks(frame: Frame, next: Frame, progress: F64) {
@@ -17,7 +17,9 @@ pub view Cooks(frame: Frame, next: Frame, progress: F64) {
     </g>
   }
 
-  // The bubbles come after all of the figures, so that nobody stands in front of one.
+  <Crates/>
+
+  // The bubbles come last, so that nothing stands in front of one.
   for cook in Cook.all {
     <g transform={placement(cook, frame, next, progress)}>
       <Bubble activity={frame.activity(cook)}/>

@@ -1,6 +1,7 @@
 text { text-anchor: middle; font-weight: 700; fill: var(--ink) }
 .caption { font-size: 13px }
 .tally { font-size: 26px; fill: #b5322a }
+.chalk { font: italic 14px var(--font-heading); fill: #f4f1e6 }
 .stencil { font-size: 13px; fill: #6b4820 }
 .vacancy { fill: none; stroke: var(--ink); stroke-dasharray: 3 4; opacity: .4 }
 .flame { fill: none; stroke: #f2683a; stroke-width: 6; stroke-dasharray: 1 8.2; stroke-linecap: round }

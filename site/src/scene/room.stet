@@ -11,6 +11,7 @@ pub fn spot_x(spot: Int) -> Int { 70 + spot * 120 }
 
 pub view Room(setup: Setup, kitchen: Kitchen) {
   <Walls/>
+  <Chalkboard/>
   for station in Station.all {
     <g class="station-{station.name}" transform="translate({spot_x(setup.spot(station))} 250)">
       match station {
@@ -44,6 +45,21 @@ view Walls() {
   <rect y="305" width="960" height="165" fill="url(#lino)"/>
   <rect y="297" width="960" height="8" fill="#5c9c8a"/>
   <rect y="130" width="960" height="22" fill="url(#awning)"/>
+}
+
+view Chalkboard() {
+  <rect
+    x="402"
+    y="162"
+    width="176"
+    height="46"
+    rx="3"
+    fill="#35463f"
+    stroke="#b9834a"
+    stroke-width="5"
+  />
+  <text class="chalk" x="490" y="181">"Today: omelet"</text>
+  <text class="chalk" x="490" y="198">"Tomorrow: omelet"</text>
 }
 
 view Fridge(eggs: Int) {
