@@ -34,7 +34,15 @@ h1 { margin: 0; font-size: 1.5rem; font-weight: 800; color: var(--primary-text) 
 h1 span { font-style: italic; font-weight: 400; color: var(--foreground) }
 h2 { margin: 0; font-size: 1.1rem; font-weight: 700 }
 
-main { max-width: 96rem; margin: auto; padding: .75rem 1rem 2rem }
+main {
+  display: grid;
+  grid-template-columns: minmax(0, 1fr) 33rem;
+  align-items: start;
+  gap: .75rem;
+  max-width: 96rem;
+  margin: auto;
+  padding: .75rem 1rem 2rem;
+}
 
 .panel {
   background: var(--card);
@@ -43,7 +51,12 @@ main { max-width: 96rem; margin: auto; padding: .75rem 1rem 2rem }
   box-shadow: 0 2px 0 var(--border);
 }
 
+.panel > header { display: flex; flex-wrap: wrap; align-items: center; padding: .4rem .75rem }
+.panel > header h2 { margin-inline-end: auto }
+
+.portrait { flex: none; width: 2.25rem; height: 2.25rem }
 .stage { overflow: hidden }
 .scene { display: block; width: 100%; user-select: none }
+svg.lucide { flex: none; width: 1.2em; height: 1.2em }
 .inked { stroke: var(--ink); stroke-width: 1.4; stroke-linejoin: round; stroke-linecap: round }
 .glyph { flex: none; width: 1.5rem; height: 1.5rem; vertical-align: middle }

@@ -1,7 +1,9 @@
+import widgets/toasts
 import widgets/tooltips
 import ./controls { Controls }
 import ./game
 import ./playback
+import ./routines { Routines }
 import ./scene/scene { Scene }
 
 view Page() {
@@ -17,7 +19,9 @@ view Page() {
         />
         <Controls/>
       </section>
+      <Routines/>
     </main>
+    <toasts.ToastList/>
     <tooltips.Tooltips/>
   </div>
 }

@@ -57,3 +57,6 @@ pub fn seek(tick: Int) {
 pub fn skip_to_end() { seek(@last_tick) }
 
 pub fn set_speed(speed: Speed) { @speed = speed }
+
+// Starts afresh, for a service that hasn't been seen yet.
+pub fn reset() { (@time, @furthest, @is_playing) = (0.0, 0, false) }

@@ -1,4 +1,6 @@
 // Puts times and events into words.
+import ./rules/cards { Card }
+import ./rules/kitchen { Activity }
 import ./rules/setup { Setup, ticks_per_minute }
 
 // The time of day at a tick, such as "10:45".
@@ -8,6 +10,45 @@ pub fn clock_time(setup: Setup, tick: Int) -> Text {
 }
 
 pub fn minutes(ticks: Int) -> Text { (F64(ticks) / F64(ticks_per_minute)).to_fixed(1) }
+
+// This follows a cook's name.
+pub fn doing(activity: Activity) -> Text {
+  match activity {
+    :idle => "stands by"
+    :walk(card) => "walks to the {card.station.name}"
+    :work(card) => working_on(card)
+    :watch => "watches the omelet set"
+    :shrug(_, excuse) => "shrugs: {excuse.label}"
+    :wait(link) => "waits for the {link.thing.label}, which {link.holder.label} has"
+  }
+}
+
+table working_on(card: Card) -> Str {
+  :fetch_eggs   => "takes two eggs"
+  :fetch_whisk  => "takes the whisk"
+  :fetch_iron   => "takes the iron pan"
+  :fetch_copper => "takes the copper pan"
+  :crack        => "cracks two eggs"
+  :whisk        => "whisks the bowl"
+  :cook         => "pours an omelet"
+  :serve        => "turns out the pan"
+  :wash_whisk   => "washes the whisk"
+  :wash_iron    => "washes the iron pan"
+  :wash_copper  => "washes the copper pan"
+}
+
+pub table instructions(card: Card) -> Str {
+  :fetch_eggs                => "Take two eggs from the fridge. Hands hold four, and any more are dropped."
+  :fetch_whisk               => "Take the whisk, waiting as long as it takes. Keep it until you wash it."
+  :fetch_iron                => "Take the slow, forgiving pan, waiting as long as it takes. Keep it until you wash it."
+  :fetch_copper              => "Take the quick, fierce pan, waiting as long as it takes. Keep it until you wash it."
+  :crack                     => "Crack two of your eggs into the shared bowl. If it's full, they spill."
+  :whisk                     => "Beat the whole bowl and tip it into the shared jug. A dirty whisk spoils it."
+  :cook                      => "Pour two eggs from the jug into your pan, and leave it on the stove. They stick to a dirty pan."
+  :serve                     => "Wait for your omelet to set, and send it out. A ruined one goes in the bin."
+  :wash_whisk                => "Clean the whisk and hang it up for the next cook."
+  :wash_iron or :wash_copper => "Clean the pan, omelet and all, and hang it up for the next cook."
+}
 
 expect clock_time(Setup { minutes_to_noon: 140 }, 259) == "10:05"
 expect clock_time(Setup { minutes_to_noon: 66 }, 660) == "12:00"

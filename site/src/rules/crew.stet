@@ -1,10 +1,10 @@
 // The cooks, and the things that they have to share.
 
 // They're in order of seniority, which settles a tie between two who have waited equally long.
-pub table Cook | label: Str {
-  dot          | "Dot"
-  gus          | "Gus"
-  mei          | "Mei"
+pub table Cook | label: Str | talent: Str {
+  dot          | "Dot"      | "cracks"
+  gus          | "Gus"      | "washes"
+  mei          | "Mei"      | "whisks"
 }
 
 // The aisle takes one cook at a time, so it's shared out just as a utensil is.

@@ -1,0 +1,73 @@
+import test_tabs { BrowserTab, css, open_tab, wait }
+
+with test_tabs
+
+fn cards(tab: BrowserTab, cook: Cook) -> List<Text> {
+  tab.texts(css(".routine.{cook.name} .words"))
+}
+
+fn with_no_cards() -> BrowserTab {
+  tab = open_tab("/")
+  for cook in Cook.all { tab.click("Clear {cook.label}'s routine") }
+  tab
+}
+
+test "cards go to the chosen cook, and can be taken away again" {
+  tab = with_no_cards()
+  expect tab.is_disabled("Open the diner") and tab.is_disabled("Skip to the end")
+  tab.click("Give cards to Gus")
+  tab.click("Add Fetch eggs")
+  tab.click("Add Crack")
+  expect cards(tab, :gus) == ["Fetch eggs", "Crack"] and cards(tab, :dot).is_empty()
+  tab.click("Remove Fetch eggs from Gus")
+  expect cards(tab, :gus) == ["Crack"] and not tab.is_disabled("Open the diner")
+}
+
+test "an edit can be undone and redone, and restoring twice is one edit" {
+  tab = with_no_cards()
+  tab.click("Restore the manager's routines")
+  tab.click("Restore the manager's routines")
+  expect cards(tab, :mei).size == 9
+  tab.click("Undo")
+  expect cards(tab, :mei).is_empty()
+  tab.click("Redo")
+  expect cards(tab, :mei).size == 9 and tab.is_disabled("Redo")
+}
+
+test "a seventeenth card is refused, with a reason" {
+  tab = open_tab("/")
+  for _ in 0..7 { tab.click("Add Serve") }
+  expect not tab.is_visible("Dot can only remember 16 cards.")
+  tab.click("Add Serve")
+  expect cards(tab, :dot).size == 16 and tab.is_visible("Dot can only remember 16 cards.")
+}
+
+test "an edit in the middle of service stops it and turns back the clock" {
+  tab = open_tab("/")
+  tab.set_frame_rate(10)
+  tab.click("Open the diner")
+  wait(2s)
+  tab.click("Clear Dot's routine")
+  wait(2s)
+  expect tab.texts(css("time")) == ["9:40"] and tab.is_visible("Open the diner")
+}
+
+test "each routine shows the card that its cook is on, and what they're doing" {
+  tab = open_tab("/")
+  tab.click("Skip to the end")
+  expect tab.texts(css(".current .words")) == ["Fetch whisk", "Fetch whisk", "Fetch iron"]
+  expect tab.texts(css(".doing")) == [
+    "waits for the whisk, which Mei has",
+    "waits for the whisk, which Mei has",
+    "waits for the iron pan, which Dot has",
+  ]
+}
+
+test "a card is dragged from one cook to another" {
+  tab = with_no_cards()
+  tab.resize(1280, 900)
+  tab.click("Add Crack")
+  tab.click("Add Serve")
+  tab.drag(css(".routine.dot .words", text: "Serve"), css(".routine.mei ul"))
+  expect cards(tab, :dot) == ["Crack"] and cards(tab, :mei) == ["Serve"]
+}

@@ -1,0 +1,49 @@
+// A plan that's being edited. Each card has an id here, so that it can be followed as it's dragged.
+import ./cards { Card, Plan, longest_routine }
+import ./crew { Cook, PerCook }
+
+pub data Row { id: Int, card: Card }
+
+pub type Draft { lists: PerCook<List<Row>> = [[], [], []], next_id: Int = 0 }
+  // A longer routine couldn't be read back from a saved game or a link.
+  claim every cook: Cook { @lists[Int(cook)].size <= longest_routine }
+
+pub fn Draft.new(plan: Plan) -> Draft {
+  var draft = Draft {}
+  for cook in Cook.all {
+    for card in plan.routine(cook) { draft.add(cook, card) }
+  }
+
+  draft
+}
+
+pub fn Draft.rows(self, cook: Cook) -> List<Row> { @lists[Int(cook)] }
+
+pub fn Draft.plan(self) -> Plan {
+  Plan { routines: [@cards(:dot), @cards(:gus), @cards(:mei)] }
+}
+
+fn Draft.cards(self, cook: Cook) -> List<Card> { @lists[Int(cook)].map(row => row.card) }
+
+pub fn Draft.is_full(self, cook: Cook) -> Bool { @lists[Int(cook)].size >= longest_routine }
+
+pub fn Draft.add(edit self, cook: Cook, card: Card) {
+  if @is_full(cook) { return }
+  @lists[Int(cook)].push(Row { id: @next_id, card })
+  @next_id += 1
+}
+
+pub fn Draft.remove(edit self, cook: Cook, id: Int) {
+  @lists[Int(cook)].retain(row => row.id != id)
+}
+
+pub fn Draft.clear(edit self, cook: Cook) { @lists[Int(cook)].clear() }
+
+// The card ends up at `index` of its new routine. If that has no room, the card stays where it was.
+pub fn Draft.move(edit self, id: Int, from: Cook, to: Cook, index: Size) {
+  at = @lists[Int(from)].find_where(row => row.id == id) else return
+  if from != to and @is_full(to) { return }
+  row = @lists[Int(from)].remove(at)
+  edit routine = @lists[Int(to)]
+  routine.insert(min(index, routine.size), row)
+}
