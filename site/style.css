@@ -37,12 +37,16 @@ h2 { margin: 0; font-size: 1.1rem; font-weight: 700 }
 main {
   display: grid;
   grid-template-columns: minmax(0, 1fr) 33rem;
+  grid-template-rows: auto 1fr;
   align-items: start;
   gap: .75rem;
   max-width: 96rem;
   margin: auto;
   padding: .75rem 1rem 2rem;
 }
+
+.routines { grid-row: span 2 }
+.records { display: grid; grid-template-columns: minmax(0, 1fr); gap: .75rem }
 
 .panel {
   background: var(--card);
@@ -57,6 +61,5 @@ main {
 .portrait { flex: none; width: 2.25rem; height: 2.25rem }
 .stage { overflow: hidden }
 .scene { display: block; width: 100%; user-select: none }
-svg.lucide { flex: none; width: 1.2em; height: 1.2em }
 .inked { stroke: var(--ink); stroke-width: 1.4; stroke-linejoin: round; stroke-linecap: round }
-.glyph { flex: none; width: 1.5rem; height: 1.5rem; vertical-align: middle }
+.doodle { flex: none; width: 1.5rem; height: 1.5rem; vertical-align: middle }

@@ -5,6 +5,7 @@ import ./game
 import ./playback
 import ./routines { Routines }
 import ./scene/scene { Scene }
+import ./timeline { Timeline }
 
 view Page() {
   <div class="diner">
@@ -20,6 +21,7 @@ view Page() {
         <Controls/>
       </section>
       <Routines/>
+      <div class="records"><Timeline/></div>
     </main>
     <toasts.ToastList/>
     <tooltips.Tooltips/>

@@ -89,4 +89,4 @@ footer button { font-size: inherit }
 /* These restyle extra/sortable, whose rows would otherwise be boxes around the tickets. */
 .routine :global(ul) { flex: 1; align-content: start; gap: .25rem; min-height: 5rem; margin: 0; padding: 0 .25rem 0 0 }
 .routine :global(li) { gap: 0; margin: 0; padding: 0; background: none; border: 0; box-shadow: none }
-.routine :global(li > button) { width: 14px; min-width: 0; height: 27px; min-height: 0; margin: 0; padding: 6px 2px }
+.routine :global(li > button) { width: 14px; min-width: 0; height: 30px; min-height: 0; margin: 0; padding: 6px 1px }

@@ -1,5 +1,6 @@
 // Puts times and events into words.
 import ./rules/cards { Card }
+import ./rules/circle { Link }
 import ./rules/kitchen { Activity }
 import ./rules/setup { Setup, ticks_per_minute }
 
@@ -21,6 +22,12 @@ pub fn doing(activity: Activity) -> Text {
     :shrug(_, excuse) => "shrugs: {excuse.label}"
     :wait(link) => "waits for the {link.thing.label}, which {link.holder.label} has"
   }
+}
+
+// This follows "waits for".
+pub fn waiting_on(link: Link) -> Text {
+  if link.thing == :aisle { return "{link.holder.label} to leave the aisle" }
+  "{link.holder.label}'s {link.thing.label}"
 }
 
 table working_on(card: Card) -> Str {

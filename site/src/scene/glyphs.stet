@@ -93,5 +93,5 @@ view Washing(thing: Thing) {
 
 // Puts a glyph among text.
 pub view Inline(children: view()) {
-  <svg class="glyph" viewBox="-14 -14 28 28" aria-hidden="true">children()</svg>
+  <svg class="doodle" viewBox="-14 -14 28 28" aria-hidden="true">children()</svg>
 }

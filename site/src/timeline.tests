@@ -1,0 +1,30 @@
+import test_tabs { css, open_tab }
+
+with test_tabs
+
+// On Monday, all three fetch eggs and reach the mouth of the aisle at tick 5. Dot takes it for
+// three ticks. Gus stops for a tick to take the whisk, so Mei has waited longer, and goes ahead of
+// him.
+test "the timeline shows who waited for what, and for how long" {
+  tab = open_tab("/")
+  expect tab.count(css(".bar")) == 0
+  for _ in 0..11 { tab.click("Step forward") }
+  expect tab.count(css(".lane.dot .wait")) == 1 and tab.count(css(".lane.gus .wait")) == 2
+  expect tab.is_visible("Gus waits for the aisle, which Dot has (0.2 min)")
+  expect tab.is_visible("Gus waits for the aisle, which Mei has (0.3 min)")
+  expect tab.is_visible("Gus has the whisk (0.6 min)")
+  expect tab.attribute(css(".lane.mei .wait"), "style") == "--from: 5; --to: 8;"
+  expect tab.attribute(css(".of-aisle .mei .bar"), "style") == "--from: 8; --to: 11;"
+}
+
+test "a click on a bar goes back to that moment, and what came after stays on the timeline" {
+  tab = open_tab("/")
+  for _ in 0..11 { tab.click("Step forward") }
+  tab.click(css(".lane.mei .wait"))
+  expect tab.texts(css(".doing"))
+    == ["walks to the counter", "takes the whisk", "waits for the aisle, which Dot has"]
+  expect tab.count(css(".lane.gus .wait")) == 2
+
+  tab.click("Add Serve")
+  expect tab.count(css(".bar")) == 0
+}
