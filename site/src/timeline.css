@@ -1,4 +1,5 @@
-.chart { --tick: 8px; display: grid; grid-template-columns: 5rem minmax(0, 1fr); padding: 0 .75rem .6rem; font-size: .72rem }
+.chart { --tick: 8px; display: grid; grid-template-columns: 5rem minmax(0, 1fr); row-gap: .4rem; padding: 0 .75rem .6rem; font-size: .72rem }
+.morning { align-self: center; color: var(--muted-foreground) }
 .names { padding-top: 1.1rem; white-space: nowrap }
 .names div { display: flex; align-items: center; gap: .2rem }
 .names .of-cook { font-size: .85rem; font-weight: 700 }

@@ -1,5 +1,6 @@
 // The timeline: a lane for each cook and each thing, which scrolls to follow the service.
 import ./game
+import ./overview { Overview }
 import ./playback
 import ./rules/crew { Cook, Thing }
 import ./rules/kitchen { Activity }
@@ -42,6 +43,8 @@ pub view Timeline() {
           for thing in Thing.all { <ThingLane thing={thing}/> }
         </div>
       </div>
+      <div class="morning">"all morning"</div>
+      <Overview/>
     </div>
   </section>
 }

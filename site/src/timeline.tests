@@ -28,3 +28,13 @@ test "a click on a bar goes back to that moment, and what came after stays on th
   tab.click("Add Serve")
   expect tab.count(css(".bar")) == 0
 }
+
+test "the slider moves the clock, and uncovers the morning as far as it has gone" {
+  tab = open_tab("/")
+  tab.type("Time", "105")
+  expect tab.texts(css("time")) == ["9:50"]
+  tab.type("Time", "20")
+  expect tab.texts(css("time")) == ["9:42"] and tab.attribute(css(".unseen"), "x") == "105"
+  waits = tab.attribute(css(".overview .mei .waits"), "d") else ""
+  expect waits.starts_with("M 5 20 H 8 M")
+}
