@@ -37,7 +37,6 @@ h2 { margin: 0; font-size: 1.1rem; font-weight: 700 }
 main {
   display: grid;
   grid-template-columns: minmax(0, 1fr) 33rem;
-  grid-template-rows: auto 1fr;
   align-items: start;
   gap: .75rem;
   max-width: 96rem;
@@ -45,8 +44,7 @@ main {
   padding: .75rem 1rem 2rem;
 }
 
-.routines { grid-row: span 2 }
-.records { display: grid; grid-template-columns: minmax(0, 1fr); gap: .75rem }
+.column { display: grid; grid-template-columns: minmax(0, 1fr); gap: .75rem }
 
 .panel {
   background: var(--card);

@@ -1,5 +1,6 @@
 import widgets/toasts
 import widgets/tooltips
+import ./accounts { Delays, Eggs }
 import ./controls { Controls }
 import ./game
 import ./playback
@@ -11,19 +12,29 @@ view Page() {
   <div class="diner">
     <header class="masthead"><h1>"Forty Omelets " <span>"by Noon"</span></h1></header>
     <main>
-      <section class="panel stage" aria-label="Service">
-        <Scene
-          setup={game.setup}
-          frame={playback.frame}
-          next={playback.next_frame}
-          progress={playback.part_of_tick}
-        />
-        <Controls/>
-      </section>
-      <Routines/>
-      <div class="records"><Timeline/></div>
+      <div class="column">
+        <Stage/>
+        <Timeline/>
+        <Delays/>
+      </div>
+      <div class="column">
+        <Routines/>
+        <Eggs food={playback.frame.kitchen.food}/>
+      </div>
     </main>
     <toasts.ToastList/>
     <tooltips.Tooltips/>
   </div>
+}
+
+view Stage() {
+  <section class="panel stage" aria-label="Service">
+    <Scene
+      setup={game.setup}
+      frame={playback.frame}
+      next={playback.next_frame}
+      progress={playback.part_of_tick}
+    />
+    <Controls/>
+  </section>
 }

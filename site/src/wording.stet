@@ -1,6 +1,7 @@
 // Puts times and events into words.
 import ./rules/cards { Card }
 import ./rules/circle { Link }
+import ./rules/food { Food, Mishap }
 import ./rules/kitchen { Activity }
 import ./rules/setup { Setup, ticks_per_minute }
 
@@ -11,6 +12,8 @@ pub fn clock_time(setup: Setup, tick: Int) -> Text {
 }
 
 pub fn minutes(ticks: Int) -> Text { (F64(ticks) / F64(ticks_per_minute)).to_fixed(1) }
+
+pub fn loss(food: Food, mishap: Mishap) -> Text { "{food.lost_to(mishap)} eggs {mishap.label}" }
 
 // This follows a cook's name.
 pub fn doing(activity: Activity) -> Text {

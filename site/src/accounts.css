@@ -1,0 +1,16 @@
+.share-0 { --share: #cdbfa6 }
+.share-1 { --share: var(--yolk) }
+.share-2 { --share: #4caf62 }
+.share-3 { --share: var(--ketchup) }
+
+.shares { display: flex; height: .7rem; margin: 0 .75rem; overflow: hidden; border-radius: 1rem }
+.shares span { background: var(--share) }
+
+dl { display: flex; flex-wrap: wrap; justify-content: space-between; gap: 0 1rem; margin: .5rem .75rem; font-size: .85rem }
+dl div { display: flex; align-items: center; gap: .3rem }
+dl div::before { content: ""; width: .65rem; height: .85rem; background: var(--share); border-radius: 50% / 60% 60% 40% 40% }
+dd { min-width: 2ch; margin: 0; font-weight: 700; font-variant-numeric: tabular-nums }
+ul { margin: 0 .75rem .6rem; padding-left: 1.1rem; font-size: .85rem; color: var(--primary-text) }
+
+.delays { overflow: hidden }
+.delays > :global(div) { margin: 0 .75rem .75rem }

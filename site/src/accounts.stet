@@ -1,0 +1,82 @@
+// The books for the service so far: where the eggs went, and who waited for what.
+import fields
+import extra/data_table
+import ./game
+import ./playback
+import ./rules/crew { Cook }
+import ./rules/food { Food, Mishap }
+import ./rules/spans { Delay }
+import ./wording { loss, minutes }
+
+pub view Eggs(food: Food) {
+  live eggs = food.ledger()
+  live shares = [
+    ("Unused", @eggs.unused),
+    ("In progress", @eggs.in_progress),
+    ("Served", @eggs.served),
+    ("Spoiled", @eggs.spoiled),
+  ]
+
+  <section class="panel eggs" aria-label="Eggs">
+    <header><h2>"All {food.stock} eggs"</h2></header>
+    <div class="shares">
+      for at, (_, count) in @shares key at {
+        <span class="share-{at}" style.flex-grow={count}></span>
+      }
+    </div>
+    <dl>
+      for at, (label, count) in @shares key at {
+        <div class="share-{at}"><dt>{label}</dt><dd>"{count}"</dd></div>
+      }
+    </dl>
+    if @eggs.spoiled > 0 {
+      <ul>
+        for mishap in Mishap.all {
+          if food.lost_to(mishap) > 0 { <li>{loss(food, mishap)}</li> }
+        }
+      </ul>
+    }
+  </section>
+}
+
+pub data DelayRow { cook: Text, thing: Text, holder: Text, times: Int, ticks: Int }
+pub DelayRow is fields.Fields
+
+fn row_for(delay: Delay) -> DelayRow {
+  DelayRow {
+    cook: delay.link.cook.label,
+    thing: delay.link.thing.label,
+    holder: delay.link.holder.label,
+    times: delay.times,
+    ticks: delay.ticks,
+  }
+}
+
+pub view Delays() {
+  live activities = Cook.all.flat_map(cook => spans.of_cook(game.service.frames, cook))
+  live rows = spans.delays(spans.up_to(@activities, playback.tick)).map(row_for)
+  live columns = [
+    data_table.column("cook", "Cook"),
+    data_table.column("thing", "Waited for"),
+    data_table.column("holder", "Held by"),
+    data_table.column("times", "Times", numeric: true),
+    data_table.column("ticks", "Minutes", numeric: true),
+  ]
+
+  // Three cooks, four things and two other holders make 24 rows at most, which is under a page.
+  live table = data_table.table(@rows, row => "{row.cook} {row.thing} {row.holder}", @columns)
+
+  <section class="panel delays" aria-label="Waits">
+    <header><h2>"Who waited for what"</h2></header>
+    <data_table.Table
+      table={@table}
+      label="Waits so far"
+      empty="Nobody has waited yet."
+      cards={false}
+    >
+      view cell(row, field) {
+        if field == "ticks" { {minutes(row.ticks)} } else { {@table.cell_text(row, field)} }
+      }
+    </data_table.Table>
+  </section>
+}
