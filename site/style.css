@@ -57,7 +57,7 @@ main {
 .panel > header h2 { margin-inline-end: auto }
 
 .portrait { flex: none; width: 2.25rem; height: 2.25rem }
-.stage { overflow: hidden }
+.stage { position: relative; overflow: hidden }
 .scene { display: block; width: 100%; user-select: none }
 .inked { stroke: var(--ink); stroke-width: 1.4; stroke-linejoin: round; stroke-linecap: round }
 .doodle { flex: none; width: 1.5rem; height: 1.5rem; vertical-align: middle }

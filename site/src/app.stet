@@ -7,6 +7,7 @@ import ./playback
 import ./routines { Routines }
 import ./scene/scene { Scene }
 import ./timeline { Timeline }
+import ./verdict { CircleAlarm, Verdict }
 
 view Page() {
   <div class="diner">
@@ -35,6 +36,15 @@ view Stage() {
       next={playback.next_frame}
       progress={playback.part_of_tick}
     />
+    <div role="status">
+      if playback.is_over {
+        <Verdict service={game.service} kitchen={playback.frame.kitchen}>
+          <button class="small" on.click={playback.seek(playback.tick - 1)}>"Look around"</button>
+        </Verdict>
+      } else {
+        <CircleAlarm kitchen={playback.frame.kitchen}/>
+      }
+    </div>
     <Controls/>
   </section>
 }

@@ -1,8 +1,9 @@
 // Turns a service's frames into the bars of a timeline, and adds up who waited for what.
+import ./cards { Card }
 import ./circle { Link }
 import ./crew { Cook, Thing }
 import ./food { Pan }
-import ./job { is_ready }
+import ./job { Excuse, is_ready }
 import ./kitchen { Activity, Kitchen }
 import ./service { Frame }
 import ./setup { Setup }
@@ -63,4 +64,21 @@ pub fn delays(activities: [Span<Activity>]) -> List<Delay> {
   }
 
   totals.values().sorted_by(delay => -delay.ticks)
+}
+
+// The first shrug at a card that its cook never once managed, which is usually the root of the
+// trouble when nothing gets cooked.
+pub fn first_futile_card(frames: [Frame]) -> (Cook, Card, Excuse)? {
+  var shrugs = List<(Cook, Card, Excuse)>(), managed = Set<(Cook, Card)>()
+  for frame in frames {
+    for cook in Cook.all {
+      match frame.activity(cook) {
+        :shrug(card, excuse) => shrugs.push((cook, card, excuse))
+        :work(card) => managed.add((cook, card))
+        else => {}
+      }
+    }
+  }
+
+  shrugs.first_where(((cook, card, _)) => not managed.has((cook, card)))
 }

@@ -1,0 +1,42 @@
+.verdict {
+  --edge: var(--ketchup);
+  position: absolute;
+  top: 3%;
+  right: 2%;
+  display: grid;
+  grid-template-columns: 8.5rem 1fr;
+  align-items: center;
+  gap: .5rem;
+  width: min(26rem, 96%);
+  padding: .75rem;
+  background: var(--card);
+  border: 3px solid var(--edge);
+  border-radius: 14px;
+  box-shadow: 0 6px 24px #0005;
+}
+
+.won { --edge: #3f9a4d }
+.verdict h2 { font-family: var(--font-heading); line-height: 1.2 }
+.verdict p { margin: .4rem 0; font-size: .85rem; line-height: 1.3 }
+.result { color: var(--muted-foreground) }
+.row { --gap: .4rem }
+
+.ring { fill: none; stroke: var(--ketchup); stroke-width: 4 }
+.arrow { fill: var(--ketchup) }
+.wanted { fill: #ffe0dc; stroke: var(--ketchup); stroke-width: 2 }
+
+.alarm {
+  position: absolute;
+  inset: 0 0 auto;
+  margin: 0;
+  padding: .5rem .75rem;
+  font-size: .9rem;
+  color: white;
+  background: var(--ketchup);
+}
+
+/* On a phone they'd hide the whole picture, so they go below it. */
+@media (max-width: 40rem) {
+  .verdict, .alarm { position: static }
+  .verdict { grid-template-columns: 7rem 1fr; width: auto; margin: .5rem; box-shadow: none }
+}

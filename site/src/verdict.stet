@@ -1,0 +1,101 @@
+// What the page says about a circle, and about how the service ended.
+import math { tau }
+import ./rules/circle { Link }
+import ./rules/food { Mishap }
+import ./rules/kitchen { Kitchen }
+import ./rules/service { Ending, Service }
+import ./rules/setup { omelets_ordered }
+import ./rules/spans
+import ./scene/faces { Face }
+import ./scene/glyphs { Egg, Omelet, ThingGlyph }
+import ./wording { loss, minutes, waiting_on }
+
+table headline(ending: Ending) -> Str {
+  :fed         => "Everybody ate!"
+  :standstill  => "They could stand there forever"
+  :out_of_eggs => "That was the last egg"
+  :noon        => "It's noon, and the bus can't wait"
+}
+
+// `kitchen` is the kitchen as the service ended, and the children are buttons for what to do next.
+pub view Verdict(service: Service, kitchen: Kitchen, children: view()) {
+  live links = circle.find(kitchen.custody)
+  live score = service.score
+
+  <div class="verdict" class.won={service.ending == :fed}>
+    <svg viewBox="-85 -90 170 170" aria-hidden="true">
+      if not @links.is_empty() {
+        <Ring links={@links}/>
+      } else {
+        <g transform="scale(5)">
+          if @score.omelets > 0 { <Omelet/> } else { <Egg/> }
+        </g>
+      }
+    </svg>
+    <div>
+      <h2>{headline(service.ending)}</h2>
+      <p class="result">
+        "{@score.omelets} of {omelets_ordered} omelets · {minutes(@score.ticks)} minutes · "
+        {@score.cards.with_noun("card", "cards")}
+      </p>
+      if not @links.is_empty() { <p class="reason"><CircleInWords links={@links}/></p> }
+      if service.ending != :fed and @links.is_empty() {
+        <Troubles service={service} kitchen={kitchen}/>
+      }
+      <div class="row">children()</div>
+    </div>
+  </div>
+}
+
+view Troubles(service: Service, kitchen: Kitchen) {
+  live worst = Mishap.all.max_by(mishap => kitchen.food.lost_to(mishap))
+
+  if @worst is some(mishap) and kitchen.food.lost_to(mishap) > 0 {
+    <p class="reason">"The biggest loss: {loss(kitchen.food, mishap)}."</p>
+  }
+  if spans.first_futile_card(service.frames) is some((cook, card, excuse)) {
+    <p class="reason">
+      "{cook.label} shrugged at every {card.label} card, at first with “{excuse.label}”."
+    </p>
+  }
+}
+
+// This names a circle as soon as it closes, while service is still going on around it.
+pub view CircleAlarm(kitchen: Kitchen) {
+  live links = circle.find(kitchen.custody)
+
+  if not @links.is_empty() { <p class="alarm"><CircleInWords links={@links}/></p> }
+}
+
+view CircleInWords(links: [Link]) {
+  <b>"A circle! "</b>
+  {links.map(link => "{link.cook.label} waits for {waiting_on(link)}.").join(" ")}
+}
+
+// Each cook is followed, clockwise, by the thing that they want and then the cook who has it.
+view Ring(links: [Link]) {
+  <circle class="ring" r={ring_radius}/>
+  for at, link in links key at {
+    share = 1.0 / F64(links.size)
+    turn = F64(at) * share - share / 2.0
+    <path
+      class="arrow"
+      d="M -7 -8 l 14 9 l -14 7 z"
+      transform="rotate({(turn + share) * 360.0 - 30.0}) translate(0 {-ring_radius})"
+    />
+    <g transform={on_ring(turn)}>
+      <g transform="translate(0 5) scale(1.2)"><Face cook={link.cook} mood={:cross}/></g>
+    </g>
+    <g transform={on_ring(turn + share * 0.45)}>
+      <circle class="wanted" r="18"/>
+      <ThingGlyph thing={link.thing}/>
+    </g>
+  }
+}
+
+const ring_radius = 58.0
+
+// A whole turn goes once around the ring, from the top.
+fn on_ring(turn: F64) -> Text {
+  "translate({ring_radius * (turn * tau).sin()} {-ring_radius * (turn * tau).cos()})"
+}
