@@ -34,14 +34,15 @@ h1 { margin: 0; font-size: 1.5rem; font-weight: 800; color: var(--primary-text) 
 h1 span { font-style: italic; font-weight: 400; color: var(--foreground) }
 h2 { margin: 0; font-size: 1.1rem; font-weight: 700 }
 
-main {
+main { max-width: 96rem; margin: auto; padding: .75rem 1rem 2rem }
+
+.play-area {
   display: grid;
   grid-template-columns: minmax(0, 1fr) 33rem;
   align-items: start;
   gap: .75rem;
-  max-width: 96rem;
-  margin: auto;
-  padding: .75rem 1rem 2rem;
+  margin: 0;
+  padding: 0;
 }
 
 .column { display: grid; grid-template-columns: minmax(0, 1fr); gap: .75rem }
@@ -57,7 +58,8 @@ main {
 .panel > header h2 { margin-inline-end: auto }
 
 .portrait { flex: none; width: 2.25rem; height: 2.25rem }
-.stage { position: relative; overflow: hidden }
+.picture { position: relative }
+.stage { overflow: hidden }
 .scene { display: block; width: 100%; user-select: none }
 .inked { stroke: var(--ink); stroke-width: 1.4; stroke-linejoin: round; stroke-linecap: round }
 .doodle { flex: none; width: 1.5rem; height: 1.5rem; vertical-align: middle }

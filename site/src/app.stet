@@ -1,3 +1,4 @@
+import widgets/tabs
 import widgets/toasts
 import widgets/tooltips
 import ./accounts { Delays, Eggs }
@@ -5,23 +6,31 @@ import ./controls { Controls }
 import ./game
 import ./playback
 import ./routines { Routines }
+import ./rules/days { Day }
 import ./scene/scene { Scene }
 import ./timeline { Timeline }
 import ./verdict { CircleAlarm, Verdict }
+import ./week { Briefing, DayTabs, Scoreboard }
 
 view Page() {
   <div class="diner">
-    <header class="masthead"><h1>"Forty Omelets " <span>"by Noon"</span></h1></header>
+    <header class="masthead">
+      <h1>"Forty Omelets " <span>"by Noon"</span></h1>
+      <DayTabs/>
+    </header>
     <main>
-      <div class="column">
-        <Stage/>
-        <Timeline/>
-        <Delays/>
-      </div>
-      <div class="column">
-        <Routines/>
-        <Eggs food={playback.frame.kitchen.food}/>
-      </div>
+      <tabs.Panel id="days" class="play-area">
+        <div class="column">
+          <Stage/>
+          <Timeline/>
+          <Delays/>
+        </div>
+        <div class="column">
+          <Scoreboard/>
+          <Routines/>
+          <Eggs food={playback.frame.kitchen.food}/>
+        </div>
+      </tabs.Panel>
     </main>
     <toasts.ToastList/>
     <tooltips.Tooltips/>
@@ -30,20 +39,26 @@ view Page() {
 
 view Stage() {
   <section class="panel stage" aria-label="Service">
-    <Scene
-      setup={game.setup}
-      frame={playback.frame}
-      next={playback.next_frame}
-      progress={playback.part_of_tick}
-    />
-    <div role="status">
-      if playback.is_over {
-        <Verdict service={game.service} kitchen={playback.frame.kitchen}>
-          <button class="small" on.click={playback.seek(playback.tick - 1)}>"Look around"</button>
-        </Verdict>
-      } else {
-        <CircleAlarm kitchen={playback.frame.kitchen}/>
-      }
+    <Briefing/>
+    <div class="picture">
+      <Scene
+        setup={game.setup}
+        frame={playback.frame}
+        next={playback.next_frame}
+        progress={playback.part_of_tick}
+      />
+      <div role="status">
+        if playback.is_over {
+          <Verdict service={game.service} kitchen={playback.frame.kitchen}>
+            if game.service.ending == :fed and Day.all.get(Int(game.day) + 1) is some(tomorrow) {
+              <button class="small primary" on.click={game.choose_day(tomorrow)}>"Next day"</button>
+            }
+            <button class="small" on.click={playback.seek(playback.tick - 1)}>"Look around"</button>
+          </Verdict>
+        } else {
+          <CircleAlarm kitchen={playback.frame.kitchen}/>
+        }
+      </div>
     </div>
     <Controls/>
   </section>

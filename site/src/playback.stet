@@ -1,5 +1,6 @@
 // Plays the service back.
 import ./game
+import ./progress
 
 pub table Speed | label: Str | ticks_per_second: F64 {
   stroll        | "1×"       | 4.0
@@ -41,7 +42,10 @@ task play {
 fn move_to(moment: F64) {
   @time = moment.clamp(0.0, F64(@last_tick))
   @furthest = max(@furthest, @tick)
-  if @is_over { @is_playing = false }
+  if @is_over {
+    @is_playing = false
+    progress.keep_score(game.day, game.service.score)
+  }
 }
 
 pub fn toggle() {

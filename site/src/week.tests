@@ -1,0 +1,74 @@
+import test_tabs { BrowserTab, css, open_tab }
+
+with test_tabs
+
+fn go_to(tab: BrowserTab, day: Day) { tab.click(css("[role=tab]:nth-child({Int(day) + 1})")) }
+
+fn write(tab: BrowserTab, cook: Str, cards: Str) {
+  tab.click("Clear {cook}'s routine")
+  tab.click("Give cards to {cook}")
+  for card in cards.split_text(", ") { tab.click("Add {card}") }
+}
+
+fn score(tab: BrowserTab) -> List<Text> { tab.texts(css(".figure b")) }
+
+test "nine cards feed the bus and earn two stars, which outlast a reload" {
+  tab = open_tab("/")
+  write(tab, "Dot", "Fetch eggs, Crack")
+  write(tab, "Gus", "Fetch copper, Cook, Serve, Wash copper")
+  write(tab, "Mei", "Fetch whisk, Whisk, Wash whisk")
+  expect score(tab) == ["0", "0.0", "9"] and tab.count(css(".earned")) == 0
+
+  tab.click("Skip to the end")
+  expect tab.is_visible("Everybody ate!") and score(tab) == ["40", "112.8", "9"]
+  expect tab.count(css(".days .earned")) == 2
+  expect Goal.all.map(goal => tab.count(css(".figure-{goal.name} .earned"))) == [1, 0, 1]
+
+  tab.click("Next day")
+  tab.reload()
+  expect tab.has_text(css(".briefing"), "Low on gas") and tab.count(css(".figure small")) == 0
+  go_to(tab, :monday)
+  expect score(tab) == ["0", "0.0", "9"]
+  expect tab.texts(css(".figure small")) == ["best 112.8", "best 9"]
+}
+
+test "a service that fails earns nothing" {
+  tab = open_tab("/")
+  tab.click("Skip to the end")
+  expect score(tab) == ["6", "22.2", "27"]
+  expect tab.count(css(".earned")) == 0 and not tab.is_visible("Next day")
+}
+
+test "another day has its own clock and stove, and Undo doesn't reach back to the last one" {
+  tab = open_tab("/")
+  tab.click("Add Serve")
+  tab.click("Open the diner")
+  go_to(tab, :thursday)
+  expect tab.texts(css("time")) == ["10:54"] and tab.is_visible("Open the diner")
+  expect tab.is_disabled("Undo")
+  tab.click("Hint")
+  expect tab.texts(css(".heat")) == [
+    "In the iron pan, eggs set at 0.6 minutes and burn at 1.0.",
+    "In the copper pan, eggs set at 0.4 minutes and burn at 0.6.",
+  ]
+}
+
+test "two tabs follow each other's edits, and neither can undo the other's" {
+  (first, second) = (open_tab("/"), open_tab("/"))
+  first.click("Add Serve")
+  first.click("Skip to the end")
+  second.click("Add Crack")
+  expect score(first) == ["0", "0.0", "29"] and first.is_disabled("Undo")
+
+  first.click("Step forward")
+  go_to(second, :friday)
+  second.click("Add Crack")
+  expect score(first) == ["0", "0.1", "29"]
+}
+
+test "a saved game that makes no sense gives way to the manager's Monday" {
+  tab = open_tab("/")
+  tab.store(:local, "omelets", each("[", `{"day":"sunday","plans":{"monday":"xyz"}}`))
+  tab.reload()
+  expect tab.has_text(css(".briefing"), "The standoff") and score(tab) == ["0", "0.0", "27"]
+}
