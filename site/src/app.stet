@@ -1,3 +1,4 @@
+import widgets/dialog
 import widgets/tabs
 import widgets/toasts
 import widgets/tooltips
@@ -32,6 +33,7 @@ view Page() {
         </div>
       </tabs.Panel>
     </main>
+    <dialog.ConfirmDialog/>
     <toasts.ToastList/>
     <tooltips.Tooltips/>
   </div>

@@ -2,6 +2,7 @@
 import extra/undo
 import ./playback
 import ./progress
+import ./rules/cards { Plan }
 import ./rules/days { Day }
 import ./rules/draft { Draft }
 import ./rules/service { run }
@@ -51,10 +52,7 @@ pub fn redo_edit() {
   if @history.redo(edit @draft) { plan_changed() }
 }
 
-pub fn restore_managers_plan() {
-  original = Draft(@day.managers_plan())
-  revise(it => it = original)
-}
+pub fn adopt(plan: Plan) { revise(it => it = Draft(plan)) }
 
 fn plan_changed() {
   playback.reset()

@@ -10,6 +10,7 @@ import ./rules/crew { Cook }
 import ./rules/draft { Row }
 import ./scene/faces { Portrait, mood_of }
 import ./scene/glyphs { CardGlyph, Inline }
+import ./sharing
 import ./wording { doing, instructions }
 
 // The cook who gets the cards that are picked from the tray.
@@ -56,8 +57,9 @@ pub view Routines() {
       <IconButton
         label="Restore the manager's routines"
         icon={icons.clipboard_list}
-        on.click={game.restore_managers_plan()}
+        on.click={game.adopt(game.day.managers_plan())}
       />
+      <IconButton label="Copy a link to these routines" icon={icons.share_2} on.click={sharing.copy_link()}/>
     </header>
     <Tray/>
     <div class="lists">
