@@ -5,6 +5,8 @@ import widgets/tooltips
 import ./accounts { Delays, Eggs }
 import ./controls { Controls }
 import ./game
+import ./help { Help }
+import ./keys
 import ./playback
 import ./routines { Routines }
 import ./rules/days { Day }
@@ -14,10 +16,11 @@ import ./verdict { CircleAlarm, Verdict }
 import ./week { Briefing, DayTabs, Scoreboard }
 
 view Page() {
-  <div class="diner">
+  <div on.keydown={keys.press(event)}>
     <header class="masthead">
       <h1>"Forty Omelets " <span>"by Noon"</span></h1>
       <DayTabs/>
+      <Help/>
     </header>
     <main>
       <tabs.Panel id="days" class="play-area">

@@ -62,3 +62,36 @@ test "a window of the bus lights up for each omelet, and the clock's hands tell 
   tab.click("Skip to the end")
   expect tab.count(css(".window.fed")) == 6
 }
+
+test "the help gives each card's time, and names the cook who is quicker at it" {
+  tab = open_tab("/")
+  tab.click("How to play")
+  expect tab.texts(css(".cards small"))[3..9] == [
+    "0.1 min",
+    "0.4 min, or 0.2 for Dot",
+    "0.8 min, or 0.4 for Mei",
+    "0.1 min",
+    "0.1 min",
+    "0.4 min, or 0.2 for Gus",
+  ]
+  tab.click("Got it")
+  expect tab.count(css(".cards")) == 0
+}
+
+test "the keys do what the help says" {
+  tab = open_tab("/")
+  for (key, minutes) in [
+    ("k", "0.1"), ("e", "22.2"), ("k", "22.2"), ("j", "22.1"), ("s", "0.0"), ("j", "0.0"),
+  ] {
+    tab.press(key)
+    expect tab.texts(css(".figure-hurry b")) == [minutes]
+  }
+
+  tab.press("p")
+  expect tab.is_visible("Pause")
+  tab.click("Add Serve")
+  tab.press("ctrl+z")
+  expect tab.texts(css(".figure-economize b")) == ["27"]
+  tab.press("ctrl+shift+z")
+  expect tab.texts(css(".figure-economize b")) == ["28"]
+}
