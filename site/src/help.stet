@@ -11,7 +11,9 @@ import ./wording { instructions, minutes }
 pub view Help() {
   var is_open = false
 
-  <button class="opener" on.click={@is_open = true}><Icon name={icons.book_open}/>"How to play"</button>
+  <button class="opener" on.click={@is_open = true}>
+    <Icon name={icons.book_open}/>"How to play"
+  </button>
   if @is_open {
     <dialog.Dialog class="help" aria-label="How to play" on.close={@is_open = false}>
       <header>
@@ -29,11 +31,26 @@ pub view Help() {
 
 view Basics() {
   <ul>
-    <li><b>"Cooks do just what their cards say,"</b> " top to bottom, over and over. If a card can't be done, they walk to it anyway, shrug, and go on."</li>
-    <li><b>"An omelet is two eggs,"</b> " fetched, cracked, whisked, cooked and served. The bowl and the jug are shared, so one cook can finish what another began."</li>
-    <li><b>"A pan or the whisk is yours"</b> " from Fetch until Wash. Then it goes to whoever has waited longest. So does the aisle, which fits one. Ties go to Dot, and then Gus."</li>
-    <li><b>"Eggs keep cooking,"</b> " attended or otherwise. Serve them while the gauge is in the green."</li>
-    <li><b>"Stars are for services that feed all forty."</b> " The quick one and the thrifty one needn't be the same."</li>
+    <li>
+      <b>"Cooks do just what their cards say,"</b>
+      " top to bottom, over and over. If a card can't be done, they walk to it anyway, shrug, and go on."
+    </li>
+    <li>
+      <b>"An omelet is two eggs,"</b>
+      " fetched, cracked, whisked, cooked and served. The bowl and the jug are shared, so one cook can finish what another began."
+    </li>
+    <li>
+      <b>"A pan or the whisk is yours"</b>
+      " from Fetch until Wash. Then it goes to whoever has waited longest. So does the aisle, which fits one. Ties go to Dot, and then Gus."
+    </li>
+    <li>
+      <b>"Eggs keep cooking,"</b>
+      " attended or otherwise. Serve them while the gauge is in the green."
+    </li>
+    <li>
+      <b>"Stars are for services that feed all forty."</b>
+      " The quick one and the thrifty one needn't be the same."
+    </li>
   </ul>
 }
 
@@ -48,6 +65,7 @@ view CardGuide() {
 
 fn timing(card: Card) -> Text {
   usual = Cook.all.map(cook => ticks_for(card, cook)).max() else panic("there are cooks")
-  expert = Cook.all.first_where(cook => ticks_for(card, cook) < usual) else return "{minutes(usual)} min"
+  expert =
+    Cook.all.first_where(cook => ticks_for(card, cook) < usual) else return "{minutes(usual)} min"
   "{minutes(usual)} min, or {minutes(ticks_for(card, expert))} for {expert.label}"
 }

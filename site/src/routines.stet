@@ -59,7 +59,11 @@ pub view Routines() {
         icon={icons.clipboard_list}
         on.click={game.adopt(game.day.managers_plan())}
       />
-      <IconButton label="Copy a link to these routines" icon={icons.share_2} on.click={sharing.copy_link()}/>
+      <IconButton
+        label="Copy a link to these routines"
+        icon={icons.share_2}
+        on.click={sharing.copy_link()}
+      />
     </header>
     <Tray/>
     <div class="lists">

@@ -44,7 +44,7 @@ test "another day has its own clock and stove, and Undo doesn't reach back to th
   tab.click("Add Serve")
   tab.click("Open the diner")
   go_to(tab, :thursday)
-  expect tab.texts(css("time")) == ["10:54"] and tab.is_visible("Open the diner")
+  expect tab.texts(css("time")) == ["10:52"] and tab.is_visible("Open the diner")
   expect tab.is_disabled("Undo")
   tab.click("Hint")
   expect tab.texts(css(".heat")) == [

@@ -9,7 +9,7 @@ pub table Day | label: Str | title: Str            | par_minutes: Int | par_card
   tuesday     | "Tue"      | "Low on gas"          | 88               | 13
   wednesday   | "Wed"      | "A hook in the aisle" | 63               | 13
   thursday    | "Thu"      | "Full blast"          | 52               | 13
-  friday      | "Fri"      | "Not an egg to spare" | 89               | 10
+  friday      | "Fri"      | "Not an egg to spare" | 89               | 9
 }
 
 pub fn Day.setup(self) -> Setup {
@@ -22,11 +22,11 @@ pub fn Day.setup(self) -> Setup {
     }
     :wednesday => Setup { minutes_to_noon: 90, hook: 4 }
     :thursday => Setup {
-      minutes_to_noon: 66,
+      minutes_to_noon: 68,
       iron: Heat { sets_at: 6, burns_at: 10 },
       copper: Heat { sets_at: 4, burns_at: 6 },
     }
-    :friday => Setup { minutes_to_noon: 100, eggs: 80, bowl_size: 2, sink: 3, hook: 1 }
+    :friday => Setup { minutes_to_noon: 110, eggs: 80, bowl_size: 2, sink: 3, hook: 1 }
   }
 }
 

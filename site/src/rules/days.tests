@@ -7,9 +7,9 @@ import ./service { Service, run }
 table answers(day: Day) -> (Str, Str) {
   :monday    => ("eewkkbW-iosI-cosC", "ek-cosC-wbW")
   :tuesday   => ("iosI-cosC-eewkkbW", "iosI-cosC-ewkbW")
-  :wednesday => ("eioksI-cosC-ewkbW", "ek-osIi-bsCWcwo")
-  :thursday  => ("ecoksC-iosI-eWwkb", "ek-WCcwbos-iosI")
-  :friday    => ("ewkbW-osCc-ewkbW", "Wwbb-osCc-ek")
+  :wednesday => ("eioksI-cosC-ewkbW", "ek-cosC-wibosIW")
+  :thursday  => ("ecoksC-iosI-ewkbW", "ek-iosI-wcbosCW")
+  :friday    => ("ewkbW-cosC-ewkbW", "-ewkbW-cosC")
 }
 
 fn score_of(day: Day, code: Str) -> service.Score {
