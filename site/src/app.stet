@@ -53,18 +53,25 @@ view Stage() {
         progress={playback.part_of_tick}
       />
       <div role="status">
-        if playback.is_over {
-          <Verdict service={game.service} kitchen={playback.frame.kitchen}>
-            if game.service.ending == :fed and Day.all.get(Int(game.day) + 1) is some(tomorrow) {
-              <button class="small primary" on.click={game.choose_day(tomorrow)}>"Next day"</button>
-            }
-            <button class="small" on.click={playback.seek(playback.tick - 1)}>"Look around"</button>
-          </Verdict>
-        } else {
-          <CircleAlarm kitchen={playback.frame.kitchen}/>
-        }
+        if playback.is_over { <Finale/> } else { <CircleAlarm kitchen={playback.frame.kitchen}/> }
       </div>
     </div>
     <Controls/>
   </section>
+}
+
+view Finale() {
+  var is_put_aside = false
+  live next_day = if game.service.ending == :fed { Day.all.get(Int(game.day) + 1) } else { none }
+
+  if @is_put_aside {
+    <CircleAlarm kitchen={playback.frame.kitchen}/>
+  } else {
+    <Verdict service={game.service} kitchen={playback.frame.kitchen}>
+      if @next_day is some(day) {
+        <button class="small primary" on.click={game.choose_day(day)}>"Next day"</button>
+      }
+      <button class="small" on.click={@is_put_aside = true}>"Look around"</button>
+    </Verdict>
+  }
 }

@@ -13,6 +13,10 @@ test "the circle is named at the end, without Gus, who is only stuck behind it" 
 
   tab.click("Look around")
   expect tab.count(css(".verdict")) == 0 and tab.texts(css(".alarm")) == [mondays_circle]
+  expect tab.texts(css(".figure-hurry b")) == ["22.2"]
+  tab.click("Step back")
+  tab.click("Step forward")
+  expect tab.count(css(".verdict")) == 1
 }
 
 test "the circle is named on the tick that it closes, while Gus is still cooking" {
