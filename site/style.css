@@ -57,9 +57,24 @@ main { max-width: 96rem; margin: auto; padding: .75rem 1rem 2rem }
 .panel > header { display: flex; flex-wrap: wrap; align-items: center; padding: .4rem .75rem }
 .panel > header h2 { margin-inline-end: auto }
 
-.portrait { flex: none; width: 2.25rem; height: 2.25rem }
+.portrait { flex: none; width: 2.25rem; height: 2.25rem; background: #fbe9c4; border-radius: 50% }
 .picture { position: relative }
 .stage { overflow: hidden }
 .scene { display: block; width: 100%; user-select: none }
 .inked { stroke: var(--ink); stroke-width: 1.4; stroke-linejoin: round; stroke-linecap: round }
 .doodle { flex: none; width: 1.5rem; height: 1.5rem; vertical-align: middle }
+
+/* In one column, the routines come straight after the picture and the score. */
+@media (max-width: 70rem) {
+  main { max-width: 50rem; padding-inline: .5rem }
+  .play-area { grid-template-columns: minmax(0, 1fr) }
+  .column { display: contents }
+  .timeline, .eggs { order: 1 }
+  .delays { order: 2 }
+}
+
+@media (max-width: 50rem) {
+  .masthead { gap: .25rem .5rem; padding-inline: .75rem }
+  .masthead [role=tablist] { order: 1; justify-content: space-between; width: 100% }
+  h1 { flex: 1; font-size: 1.15rem }
+}

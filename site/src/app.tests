@@ -95,3 +95,13 @@ test "the keys do what the help says" {
   tab.press("ctrl+shift+z")
   expect tab.texts(css(".figure-economize b")) == ["28"]
 }
+
+test "the page fits a phone, a tablet and a small laptop" {
+  set_time_limit(120s)
+  tab = open_tab("/")
+  tab.click("Skip to the end")
+  for width in [360, 768, 1130] {
+    tab.resize(width, 800)
+    expect not tab.overflows_horizontally(css("html"))
+  }
+}

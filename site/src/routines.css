@@ -90,3 +90,11 @@ footer button { font-size: inherit }
 .routine :global(ul) { flex: 1; align-content: start; gap: .25rem; min-height: 5rem; margin: 0; padding: 0 .25rem 0 0 }
 .routine :global(li) { gap: 0; margin: 0; padding: 0; background: none; border: 0; box-shadow: none }
 .routine :global(li > button) { width: 14px; min-width: 0; height: 30px; min-height: 0; margin: 0; padding: 6px 1px }
+
+@media (max-width: 34rem) {
+  .ticket { min-height: 2.25rem; font-size: .75rem; text-align: start; white-space: normal }
+  .lists { gap: .15rem; padding-inline: .25rem }
+  .routine .ticket :global(.doodle) { display: none }
+  .doing { height: 3.1rem }
+  .remove { width: 1.5rem }
+}

@@ -21,7 +21,7 @@ fn in_view<T: Copy>(all: [Span<T>]) -> List<Span<T>> {
 }
 
 pub view Timeline() {
-  <section class="panel" aria-label="Timeline">
+  <section class="panel timeline" aria-label="Timeline">
     <header>
       <h2>"Timeline"</h2>
       <Legend/>

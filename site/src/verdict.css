@@ -1,12 +1,12 @@
 .verdict {
   --edge: var(--ketchup);
   position: absolute;
-  top: 3%;
+  bottom: 3%;
   right: 2%;
   display: grid;
   grid-template-columns: 8.5rem 1fr;
   align-items: center;
-  gap: .5rem;
+  gap: .75rem;
   width: min(26rem, 96%);
   padding: .75rem;
   background: var(--card);
@@ -18,7 +18,7 @@
 .won { --edge: #3f9a4d }
 .verdict h2 { font-family: var(--font-heading); line-height: 1.2 }
 .verdict p { margin: .4rem 0; font-size: .85rem; line-height: 1.3 }
-.result { color: var(--muted-foreground) }
+.verdict .result { font-size: .78rem; color: var(--muted-foreground) }
 .row { --gap: .4rem }
 
 .ring { fill: none; stroke: var(--ketchup); stroke-width: 4 }
@@ -27,7 +27,8 @@
 
 .alarm {
   position: absolute;
-  inset: 0 0 auto;
+  inset: 19% 0 auto;
+  text-align: center;
   margin: 0;
   padding: .5rem .75rem;
   font-size: .9rem;
@@ -38,5 +39,5 @@
 /* On a phone they'd hide the whole picture, so they go below it. */
 @media (max-width: 40rem) {
   .verdict, .alarm { position: static }
-  .verdict { grid-template-columns: 7rem 1fr; width: auto; margin: .5rem; box-shadow: none }
+  .verdict { grid-template-columns: 7rem 1fr; gap: 1rem; width: auto; margin: .5rem; box-shadow: none }
 }

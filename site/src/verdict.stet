@@ -23,7 +23,7 @@ pub view Verdict(service: Service, kitchen: Kitchen, children: view()) {
   live score = service.score
 
   <div class="verdict" class.won={service.ending == :fed}>
-    <svg viewBox="-85 -90 170 170" aria-hidden="true">
+    <svg viewBox="-94 -90 188 188" aria-hidden="true">
       if not @links.is_empty() {
         <Ring links={@links}/>
       } else {
@@ -81,19 +81,19 @@ view Ring(links: [Link]) {
     <path
       class="arrow"
       d="M -7 -8 l 14 9 l -14 7 z"
-      transform="rotate({(turn + share) * 360.0 - 30.0}) translate(0 {-ring_radius})"
+      transform="rotate({(turn + share) * 360.0 - 33.0}) translate(0 {-ring_radius})"
     />
     <g transform={on_ring(turn)}>
       <g transform="translate(0 5) scale(1.2)"><Face cook={link.cook} mood={:cross}/></g>
     </g>
-    <g transform={on_ring(turn + share * 0.45)}>
+    <g transform={on_ring(turn + share * 0.44)}>
       <circle class="wanted" r="18"/>
       <ThingGlyph thing={link.thing}/>
     </g>
   }
 }
 
-const ring_radius = 58.0
+const ring_radius = 70.0
 
 // A whole turn goes once around the ring, from the top.
 fn on_ring(turn: F64) -> Text {

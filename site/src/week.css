@@ -15,3 +15,7 @@
 .figure b { font: 700 1.5rem/1.2 var(--font-heading); font-variant-numeric: lining-nums tabular-nums }
 .figure small { display: block; font-size: .7rem }
 .goal { font-size: .75rem; color: var(--muted-foreground) }
+
+@media (max-width: 34rem) {
+  .figure b { width: 100% }
+}

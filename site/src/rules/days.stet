@@ -46,7 +46,7 @@ pub fn Day.story(self) -> Str {
   match self {
     :monday => "Forty tourists, two pans and one whisk. The manager swears these routines will work. Open the diner and see."
     :tuesday =>
-      "The gas is low, so omelets take twice as long. They cook just as well with nobody watching."
+      "Omelets take twice as long today. They cook just as well with nobody watching."
     :wednesday =>
       "Someone has hung the whisk in the aisle. Whoever waits for it will wait right there."
     :thursday =>

@@ -31,7 +31,7 @@ pub view Cooks(frame: Frame, next: Frame, progress: F64) {
 fn footing(cook: Cook, frame: Frame) -> (F64, F64) {
   spot = frame.kitchen.worker(cook).spot
   if is_in_aisle(spot) { return (F64(spot_x(spot)), 364.0) }
-  (F64(spot_x(spot) + Int(cook) * 40 - 46), F64(366 + Int(cook) * 45))
+  (F64(spot_x(spot) + Int(cook) * 48 - 54), F64(366 + Int(cook) * 45))
 }
 
 fn placement(cook: Cook, frame: Frame, next: Frame, progress: F64) -> Text {
