@@ -38,3 +38,24 @@ test "the slider moves the clock, and uncovers the morning as far as it has gone
   waits = tab.attribute(css(".overview .mei .waits"), "d") else ""
   expect waits.starts_with("M 5 20 H 8 M")
 }
+
+test "two like cards in a row get a bar each" {
+  tab = open_tab("/?day=monday&plan=eek--")
+  tab.type("Time", "5")
+  expect tab.count("Dot takes two eggs (0.2 min)") == 2
+}
+
+// Dot pours at tick 22, and then waits forever for the copper pan. Iron sets in 16 and burns in 36.
+test "an unattended omelet sets and then burns, on the stove and on the timeline" {
+  tab = open_tab("/?day=monday&plan=ewikboc-c-")
+  for (tick, state) in [
+    (37, "runny"), (38, "ready"), (57, "ready"), (58, "ruined"), (65, "ruined"),
+  ] {
+    tab.type("Time", "{tick}")
+    expect tab.texts(css(".burner-iron text")) == [state]
+  }
+
+  expect tab.texts(css(".of-iron .bar")) == ["Dot", "runny", "ready", "ruined"]
+  expect tab.attribute(css(".of-iron .ready"), "style") == "--from: 38; --to: 58;"
+  expect tab.texts(css(".eggs li")) == ["2 eggs burnt"]
+}

@@ -28,8 +28,10 @@ pub fn up_to<T: Copy>(all: [Span<T>], end: Int) -> List<Span<T>> {
   all.filter(span => span.from < end).map(span => Span { ..span, to: min(span.to, end) })
 }
 
+// Two cards in a row get a span each, even if they're alike.
 pub fn of_cook(frames: [Frame], cook: Cook) -> List<Span<Activity>> {
-  spans(frames.map(frame => frame.activity(cook)))
+  by_tick = frames.map(frame => (frame.activity(cook), frame.kitchen.worker(cook).cards_done))
+  spans(by_tick).map(span => Span { from: span.from, to: span.to, what: span.what.0 })
 }
 
 pub type Contents = nothing | runny | ready | ruined
