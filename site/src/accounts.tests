@@ -18,6 +18,7 @@ test "a cook who only fetches eggs holds four, and drops the rest" {
   tab.click("Skip to the end")
   expect tab.texts(css(".eggs dd")) == ["0", "4", "0", "92"]
   expect tab.texts(css(".eggs li")) == ["92 eggs dropped from full hands"]
+  expect tab.count(css(".splat")) == 92
 }
 
 test "the waits are added up as far as the clock has got" {

@@ -7,6 +7,8 @@ import ../rules/kitchen { Kitchen }
 import ../rules/setup { Setup }
 import ./glyphs { Egg, FryingPan, Omelet, ThingGlyph }
 
+const golden_angle = 2.4
+
 pub fn spot_x(spot: Int) -> Int { 70 + spot * 120 }
 
 pub view Room(setup: Setup, kitchen: Kitchen) {
@@ -25,6 +27,8 @@ pub view Room(setup: Setup, kitchen: Kitchen) {
     </g>
   }
   <Hatch omelets={kitchen.food.omelets}/>
+  <Splats spot={setup.spot(:fridge)} eggs={kitchen.food.lost_to(:dropped)}/>
+  <Splats spot={setup.spot(:counter)} eggs={kitchen.food.lost_to(:spilled)}/>
 }
 
 view Walls() {
@@ -199,6 +203,19 @@ view Hatch(omelets: Int) {
       <g class="order-up" key={omelets}><g transform="translate(0 -16) scale(1.7)"><Omelet/></g></g>
     }
   </g>
+}
+
+// Eggs that hit the floor spread out from the spot, as a sunflower's seeds do.
+view Splats(spot: Int, eggs: Int) {
+  for egg in 0..eggs {
+    (distance, angle) = (F64(egg).sqrt(), F64(egg) * golden_angle)
+    x = F64(spot_x(spot)) + distance * angle.cos() * 15.0
+    y = 385.0 + distance * angle.sin() * 7.0
+    <g class="splat" transform="translate({x} {y})">
+      <path fill="white" stroke="#cdbfa6" d="M -13 0 q -1 -7 9 -6 q 9 -4 12 2 q 11 5 0 9 q -8 4 -13 0 q -8 1 -8 -5"/>
+      <ellipse rx="4.5" ry="3.2" fill="#ffb81f"/>
+    </g>
+  }
 }
 
 // These stand in front of the cooks, and leave room behind them for one to pass.
