@@ -3,7 +3,6 @@ import fields
 import extra/data_table
 import ./game
 import ./playback
-import ./rules/crew { Cook }
 import ./rules/food { Food, Mishap }
 import ./rules/spans { Delay }
 import ./wording { loss, minutes }
@@ -53,7 +52,7 @@ fn row_for(delay: Delay) -> DelayRow {
 }
 
 pub view Delays() {
-  live activities = Cook.all.flat_map(cook => spans.of_cook(game.service.frames, cook))
+  live activities = spans.of_all_cooks(game.service.frames)
   live rows = spans.delays(spans.up_to(@activities, playback.tick)).map(row_for)
   live columns = [
     data_table.column("cook", "Cook"),

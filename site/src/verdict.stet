@@ -49,6 +49,7 @@ pub view Verdict(service: Service, kitchen: Kitchen, children: view()) {
 
 view Troubles(service: Service, kitchen: Kitchen) {
   live worst = Mishap.all.max_by(mishap => kitchen.food.lost_to(mishap))
+  live delays = spans.delays(spans.up_to(spans.of_all_cooks(service.frames), kitchen.tick))
 
   if @worst is some(mishap) and kitchen.food.lost_to(mishap) > 0 {
     <p class="reason">"The biggest loss: {loss(kitchen.food, mishap)}."</p>
@@ -56,6 +57,10 @@ view Troubles(service: Service, kitchen: Kitchen) {
   if spans.first_futile_card(service.frames) is some((cook, card, excuse)) {
     <p class="reason">
       "{cook.label} shrugged at every {card.label} card, at first with “{excuse.label}”."
+    </p>
+  } else if @delays.first() is some(delay) {
+    <p class="reason">
+      "{delay.link.cook.label} spent {minutes(delay.ticks)} minutes waiting for {waiting_on(delay.link)}."
     </p>
   }
 }

@@ -41,3 +41,10 @@ test "if the whisk is never fetched, the verdict says what was spilled and who s
     "Dot shrugged at every Whisk card, at first with “no whisk in hand”.",
   ]
 }
+
+// They both reach the hook after one tick.
+test "waiting all morning for a cook who never washes up isn't a circle" {
+  tab = open_tab("/?day=monday&plan=w-w-")
+  tab.click("Skip to the end")
+  expect tab.texts(css(".reason")) == ["Gus spent 139.9 minutes waiting for Dot's whisk."]
+}

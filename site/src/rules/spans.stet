@@ -34,6 +34,10 @@ pub fn of_cook(frames: [Frame], cook: Cook) -> List<Span<Activity>> {
   spans(by_tick).map(span => Span { from: span.from, to: span.to, what: span.what.0 })
 }
 
+pub fn of_all_cooks(frames: [Frame]) -> List<Span<Activity>> {
+  Cook.all.flat_map(cook => of_cook(frames, cook))
+}
+
 pub type Contents = nothing | runny | ready | ruined
 pub data Use { holder: Cook?, contents: Contents }
 
