@@ -75,6 +75,6 @@ main { max-width: 96rem; margin: auto; padding: .75rem 1rem 2rem }
 
 @media (max-width: 50rem) {
   .masthead { gap: .25rem .5rem; padding-inline: .75rem }
-  .masthead [role=tablist] { order: 1; justify-content: space-between; width: 100% }
+  .masthead [role=tablist] { order: 1; justify-content: space-between; gap: 0; width: 100% }
   h1 { flex: 1; font-size: 1.15rem }
 }
