@@ -57,6 +57,7 @@
 
 /* The height is fixed, so that the cards don't jump about as the words change. */
 .doing {
+  contain: strict;
   display: grid;
   align-items: center;
   height: 2.4rem;

@@ -8,13 +8,17 @@
 .of-cook { height: 1.65rem }
 .of-thing { height: 1.1rem }
 
-.lanes { position: relative; overflow: hidden }
+.lanes { contain: strict; position: relative; overflow: hidden }
 .lanes p { position: absolute; inset: 40% 1rem auto; font-size: .9rem; text-align: center; color: var(--muted-foreground) }
+
+/* This changes with every frame. If it were inherited, every bar would be restyled each time. */
+@property --now { syntax: "<number>"; inherits: false; initial-value: 0 }
 
 /* The strip stays put until the present is most of the way across, and then it slides. */
 .strip { position: absolute; top: 0; bottom: 0; left: min(1px, 88% - var(--now) * var(--tick)) }
 
 .strip::after {
+  --now: inherit;
   content: "";
   position: absolute;
   inset: 1rem auto 0 calc(var(--now) * var(--tick) - 1px);
