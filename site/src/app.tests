@@ -105,3 +105,10 @@ test "the page fits a phone, a tablet and a small laptop" {
     expect not tab.overflows_horizontally(css("html"))
   }
 }
+
+test "nothing that a restless player does breaks the page" {
+  set_time_limit(120s)
+  tab = open_tab("/")
+  tab.set_frame_rate(4)
+  tab.run_random_steps(80)
+}

@@ -71,3 +71,28 @@ test "a card is dragged from one cook to another" {
   tab.drag(css(".routine.dot .words", text: "Serve"), css(".routine.mei ul"))
   expect cards(tab, :dot) == ["Crack"] and cards(tab, :mei) == ["Serve"]
 }
+
+test "following Monday's hint, by moving one card with the keys, feeds the bus" {
+  tab = open_tab("/")
+  tab.focus(css(".routine.mei [aria-label='Move Fetch iron']"))
+  for key in ["space", "down", "space"] { tab.press(key) }
+  expect cards(tab, :mei)[3..7] == ["Whisk", "Wash whisk", "Fetch iron", "Cook"]
+  tab.click("Skip to the end")
+  expect tab.is_visible("Everybody ate!")
+}
+
+test "a move that's called off changes nothing" {
+  tab = open_tab("/")
+  before = cards(tab, :mei)
+  tab.focus(css(".routine.mei [aria-label='Move Fetch iron']"))
+  for key in ["space", "down", "escape"] { tab.press(key) }
+  expect cards(tab, :mei) == before and tab.is_disabled("Undo")
+}
+
+test "a card that's still lifted when the day changes doesn't disturb the new day's routines" {
+  tab = open_tab("/")
+  tab.focus(css(".routine.dot [aria-label='Move Fetch eggs']"))
+  for key in ["space", "down"] { tab.press(key) }
+  tab.click(css("[role=tab]:nth-child(4)"))
+  expect cards(tab, :dot) == ["Fetch iron", "Cook", "Serve", "Wash iron"]
+}

@@ -45,8 +45,7 @@ pub fn Day.managers_plan(self) -> Plan {
 pub fn Day.story(self) -> Str {
   match self {
     :monday => "Forty tourists, two pans and one whisk. The manager swears these routines will work. Open the diner and see."
-    :tuesday =>
-      "Omelets take twice as long today. They cook just as well with nobody watching."
+    :tuesday => "Omelets take twice as long today. They cook just as well with nobody watching."
     :wednesday =>
       "Someone has hung the whisk in the aisle. Whoever waits for it will wait right there."
     :thursday =>

@@ -212,7 +212,11 @@ view Splats(spot: Int, eggs: Int) {
     x = F64(spot_x(spot)) + distance * angle.cos() * 15.0
     y = 385.0 + distance * angle.sin() * 7.0
     <g class="splat" transform="translate({x} {y})">
-      <path fill="white" stroke="#cdbfa6" d="M -13 0 q -1 -7 9 -6 q 9 -4 12 2 q 11 5 0 9 q -8 4 -13 0 q -8 1 -8 -5"/>
+      <path
+        fill="white"
+        stroke="#cdbfa6"
+        d="M -13 0 q -1 -7 9 -6 q 9 -4 12 2 q 11 5 0 9 q -8 4 -13 0 q -8 1 -8 -5"
+      />
       <ellipse rx="4.5" ry="3.2" fill="#ffb81f"/>
     </g>
   }
