@@ -58,4 +58,6 @@ test "an unattended omelet sets and then burns, on the stove and on the timeline
   expect tab.texts(css(".of-iron .bar")) == ["Dot", "runny", "ready", "ruined"]
   expect tab.attribute(css(".of-iron .ready"), "style") == "--from: 38; --to: 58;"
   expect tab.texts(css(".eggs li")) == ["2 eggs burnt"]
+  expect tab.texts(css(".lane.dot .wait")) == ["Gus's copper pan"]
+  expect tab.attribute(css(".ruler span", text: "9:43"), "style") == "--from: 30;"
 }

@@ -187,8 +187,8 @@ view Gauge(ticks: Int, heat: food.Heat) {
 
   <g class="inked" transform="translate(-23 -39)">
     <rect width="46" height="8" fill="#fff0b0"/>
-    <rect x={@ready_from} width={46 - @ready_from} height="8" fill="#63c174"/>
-    <path stroke-width="3" d="M {46 * ticks / heat.burns_at} -2 v 12"/>
+    <rect class="good" x={@ready_from} width={46 - @ready_from} height="8" fill="#63c174"/>
+    <path class="needle" stroke-width="3" d="M {46 * ticks / heat.burns_at} -2 v 12"/>
   </g>
 }
 
