@@ -29,7 +29,7 @@ These are proved of the simulation, for any routines and any arrangement of the 
 don't show that it never panics.
 
 - **A utensil has one holder at most.** Its type has room for only one. Only the holder can put it
-  back, and a card that uses a utensil is only ever accepted from its holder.
+  back, and a Whisk, Cook, Serve or Wash card is only accepted from the holder of its utensil.
 - **A free utensil goes to the cook who has waited longest.** A wait is timed from its start, nobody
   loses their place in line, and nobody is left waiting for something that's free. The aisle is
   shared in the same way. That cooks ask for the right things at the right time is only tested.
