@@ -1,4 +1,6 @@
-import test_tabs { css, open_tab }
+import test_tabs { BrowserTab, css, open_tab }
+import ./rules/crew { Cook, Thing }
+import ./rules/days { Day }
 
 with test_tabs
 
@@ -26,6 +28,64 @@ test "the circle is named on the tick that it closes, while Gus is still cooking
   tab.click("Step forward")
   expect tab.texts(css(".alarm")) == [mondays_circle]
   expect tab.texts(css(".gus .doing")) == ["watches the omelet set"]
+}
+
+fn managers_ending(day: Day) -> BrowserTab {
+  tab = open_tab("/?day={day.name}&plan={day.managers_plan().code()}")
+  tab.click("Skip to the end")
+  tab
+}
+
+// The faces and things on the ring, read clockwise from Dot's or else Gus's face.
+fn around_the_ring(tab: BrowserTab) -> List<Text> {
+  var found = List<(F64, Text)>()
+  for at in 1..=tab.count(css(".verdict > svg > g")) {
+    place = ".verdict > svg > g:nth-of-type({at})"
+    angle = clockwise_angle(tab.attribute(css(place), "transform") else panic("it has a place"))
+    for cook in Cook.all {
+      if tab.count(css("{place} .face-{cook.name}")) > 0 { found.push((angle, cook.label)) }
+    }
+
+    for thing in Thing.all {
+      if tab.count(css("{place} .glyph-{thing.name}")) > 0 { found.push((angle, thing.label)) }
+    }
+  }
+
+  names = found.sorted_by(it => it.0).map(it => it.1)
+  first = names.find("Dot") else names.find("Gus") else panic("one of them is in every circle")
+  names[first..] + names[..first]
+}
+
+fn clockwise_angle(transform: Str) -> F64 {
+  numbers = transform.replace("translate(", "").replace(")", "").split(' ').list()
+  [x, y] = numbers.filter_map(number => number.to_float()) else panic("it has two numbers")
+  x.atan2(-y)
+}
+
+test "a circle of three is named in full, and drawn in the order of its waiting" {
+  circle = "A circle! Dot waits for Gus's whisk. Gus waits for Mei's iron pan. "
+    + "Mei waits for Dot's copper pan."
+  tab = managers_ending(:tuesday)
+  expect tab.texts(css(".reason")) == [circle]
+  expect around_the_ring(tab) == ["Dot", "whisk", "Gus", "iron pan", "Mei", "copper pan"]
+  tab.click("Look around")
+  expect tab.texts(css(".alarm")) == [circle]
+}
+
+// Gus stands at the hook, in the aisle, and Dot can't get back past him to wash the whisk.
+test "a circle through the aisle names the cook who is standing in it" {
+  tab = managers_ending(:wednesday)
+  expect tab.texts(css(".reason"))
+    == ["A circle! Dot waits for Gus to leave the aisle. Gus waits for Dot's whisk."]
+  expect around_the_ring(tab) == ["Dot", "aisle", "Gus", "whisk"]
+}
+
+test "a circle that leaves Dot free to work is still named when noon comes" {
+  tab = managers_ending(:friday)
+  expect tab.texts(css(".verdict h2")) == ["It's noon, and the bus can't wait"]
+  expect tab.texts(css(".reason"))
+    == ["A circle! Gus waits for Mei's copper pan. Mei waits for Gus's iron pan."]
+  expect around_the_ring(tab) == ["Gus", "copper pan", "Mei", "iron pan"]
 }
 
 // Dot's round takes 31 ticks, so she cracks 90 eggs by noon. Six of them stay in the bowl.

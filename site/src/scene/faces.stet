@@ -23,7 +23,7 @@ table skin(cook: Cook) -> Literal {
 }
 
 pub view Face(cook: Cook, mood: Mood) {
-  <g class="inked">
+  <g class="inked face-{cook.name}">
     match cook {
       :dot => <path
         fill="#e3e0dc"

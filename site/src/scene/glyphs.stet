@@ -9,7 +9,7 @@ pub view Egg(x: Int = 0, y: Int = 0) {
 }
 
 pub view FryingPan(pan: Pan) {
-  <g class="inked">
+  <g class="inked glyph-{pan.name}">
     <path stroke-width="3.4" d="M 6 -6 l 6 -6"/>
     <circle r="9.5" fill={if pan == :iron { "#4a505c" } else { "#cf6f35" }}/>
     <circle r="6.5" stroke="none" fill={if pan == :iron { "#737b8a" } else { "#f2a66f" }}/>
@@ -29,13 +29,13 @@ pub view ThingGlyph(thing: Thing) {
     :iron => <FryingPan pan={:iron}/>
     :copper => <FryingPan pan={:copper}/>
     :whisk => {
-      <g class="inked" transform="rotate(35)">
+      <g class="inked glyph-whisk" transform="rotate(35)">
         <path fill="#eef2f6" d="M 0 4 c -13 -22 13 -22 0 0 c -4 -21 4 -21 0 0"/>
         <rect x="-2" y="3" width="4" height="10" rx="2" fill="#d9453a"/>
       </g>
     }
     :aisle => {
-      <g class="inked">
+      <g class="inked glyph-aisle">
         <path fill="#d3a262" d="M -10 -11 h 20 v 5 h -20 z M -10 6 h 20 v 5 h -20 z"/>
         <path fill="none" d="M -8 0 h 16 m -3 -3 l 3 3 l -3 3 M -5 -3 l -3 3 l 3 3"/>
       </g>
