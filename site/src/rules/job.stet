@@ -47,6 +47,32 @@ pub fn read_card(card: Card, cook: Cook, custody: Custody, food: Food, setup: Se
     ticks >= setup.heat(pan).sets_at and food.omelets < omelets_ordered
   }
 
+  // Serve never passes over an omelet that's ready, and only watches one that has yet to set.
+  spec is_serving = card == :serve and food.omelets < omelets_ordered
+  spec has_one_ready = any pan: Pan {
+    custody.holder(pan.thing) == cook and has_set(pan, food, setup)
+  }
+
+  spec has_one_cooking = any pan: Pan {
+    custody.holder(pan.thing) == cook and food.pan(pan) is :cooking(_)
+  }
+
+  claim (result is :work(:empty_pan(pan)) and has_set(pan, food, setup))
+    == (is_serving and has_one_ready)
+  claim (result == :watch) == (is_serving and has_one_cooking and not has_one_ready)
+
+  // Cook never pours into a pan that's on the stove, or into a dirty one if a clean one is in hand.
+  claim if result is :work(:pour(pan)) {
+    food.in_jug >= eggs_per_omelet and food.pan(pan) is :clean | :dirty and every other: Pan {
+      if custody.holder(other.thing) == cook and food.pan(other) == :clean {
+        food.pan(pan) == :clean
+      }
+    }
+  }
+
+  // A cook does what the card says, or nothing.
+  claim if result is :work(job) { is_asked_for(job, card) }
+
   has_whisk = custody.holder(:whisk) == cook
   match card {
     :fetch_eggs => work_if(food.unused >= eggs_per_omelet, :fetch_eggs, :fridge_empty)
@@ -59,6 +85,23 @@ pub fn read_card(card: Card, cook: Cook, custody: Custody, food: Food, setup: Se
     :wash_whisk => work_if(has_whisk, :wash_whisk, :nothing_to_wash)
     :wash_iron => work_if(custody.holder(:iron) == cook, :wash_pan(:iron), :nothing_to_wash)
     :wash_copper => work_if(custody.holder(:copper) == cook, :wash_pan(:copper), :nothing_to_wash)
+  }
+}
+
+spec fn has_set(pan: Pan, food: Food, setup: Setup) -> Bool {
+  food.pan(pan) is :cooking(ticks) and setup.heat(pan).sets_at <= ticks
+}
+
+spec fn is_asked_for(job: Job, card: Card) -> Bool {
+  match job {
+    :fetch_eggs => card == :fetch_eggs
+    :pick_up => card.takes is not none
+    :crack => card == :crack
+    :whisk => card == :whisk
+    :pour(_) => card == :cook
+    :empty_pan(_) => card == :serve
+    :wash_pan(pan) => card == if pan == :iron { Card.wash_iron } else { Card.wash_copper }
+    :wash_whisk => card == :wash_whisk
   }
 }
 

@@ -52,3 +52,35 @@ test "Cook passes over a pan that's busy or dirty, if the other one is clean" {
   food.pour(:copper)
   expect reading(:cook, :dot, food) == :work(:pour(:iron))
 }
+
+// Both omelets are poured at once, and copper's sets at 10 ticks and burns at 18.
+fn cooking_in_both(ticks: Int) -> Food {
+  var food = cooking_in(:iron, 0)
+  food.pour(:copper)
+  for _ in 0..ticks {
+    for pan in Pan.all { food.heat(pan, Setup {}.heat(pan)) }
+  }
+
+  food
+}
+
+test "with both pans, Serve takes the omelet that's ready, and doesn't watch the runny one" {
+  expect reading(:serve, :dot, cooking_in_both(9)) == :watch
+  expect reading(:serve, :dot, cooking_in_both(each(10, 15))) == :work(:empty_pan(:copper))
+
+  var iron_first = cooking_in(:iron, 35)
+  iron_first.pour(:copper)
+  expect reading(:serve, :dot, iron_first) == :work(:empty_pan(:iron))
+}
+
+test "if both omelets are ready, Serve takes the iron pan's" {
+  expect reading(:serve, :dot, cooking_in_both(16)) == :work(:empty_pan(:iron))
+}
+
+test "Serve sees to a good omelet before it scrapes out a burnt one" {
+  var food = cooking_in(:iron, 36)
+  food.pour(:copper)
+  expect reading(:serve, :dot, food) == :watch
+  for _ in 0..10 { food.heat(:copper, Setup {}.copper) }
+  expect reading(:serve, :dot, food) == :work(:empty_pan(:copper))
+}
