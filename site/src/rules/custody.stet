@@ -36,6 +36,21 @@ pub spec fn Custody.is_first_in_line(self, cook: Cook, thing: Thing) -> Bool {
   }
 }
 
+// Whether a thing that came free has gone to whoever was first in line before. If there was no
+// line, those who ask for it now are tied, and nobody who's left waiting is senior to its new
+// holder.
+pub spec fn Custody.went_to_first_in_line(self, thing: Thing, before: Custody) -> Bool {
+  if any cook: Cook { before.wait_of(cook)?.thing == thing } {
+    @holder(thing) is some(holder) and before.is_first_in_line(holder, thing)
+  } else {
+    every cook: Cook {
+      if @wait_of(cook)?.thing == thing {
+        @holder(thing) is some(holder) and Int(holder) < Int(cook)
+      }
+    }
+  }
+}
+
 // Every cook asks for what they need, and only then is anything handed out, so that being asked
 // about first is no advantage.
 pub fn Custody.share_out(edit self, needs: PerCook<Thing?>, now: Int) {
@@ -54,6 +69,14 @@ pub fn Custody.share_out(edit self, needs: PerCook<Thing?>, now: Int) {
   claim every cook: Cook {
     if old @wait_of(cook) is some(wait) and wait.since < now and old @holder(wait.thing) is none {
       if (old self).is_first_in_line(cook, wait.thing) { @holder(wait.thing) == cook }
+    }
+  }
+
+  claim if every cook: Cook {
+    if old @wait_of(cook) is some(wait) { wait.since < now }
+  } {
+    every thing: Thing {
+      if old @holder(thing) is none { @went_to_first_in_line(thing, old self) }
     }
   }
 

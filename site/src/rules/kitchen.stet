@@ -51,19 +51,22 @@ pub fn Kitchen.advance(edit self, setup: Setup, plan: Plan) -> PerCook<Activity>
   spec before = old @custody
   claim @tick == old @tick + 1 and @food.stock == old @food.stock
 
-  // If a thing changes hands, it goes to the cook who has waited longest.
+  // A thing stays with its holder until they give it up. Then it goes to the cook who has waited
+  // longest, even if the one who gave it up wants it straight back.
   claim every thing: Thing {
-    every cook: Cook {
-      if before.is_first_in_line(cook, thing) {
-        @custody.holder(thing) == cook or @custody.holder(thing) == before.holder(thing)
-      }
+    if before.holder(thing) is some(holder)
+        and not gives_up(thing, result[Int(holder)], old @worker(holder), @worker(holder)) {
+      @custody.holder(thing) == holder
+    } else {
+      @custody.went_to_first_in_line(thing, before)
     }
   }
 
   // A wait is timed from when it really began, and it ends only when the cook gets the thing.
   claim every cook: Cook {
     match before.wait_of(cook) {
-      some(wait) => @custody.wait_of(cook) == wait or @custody.holder(wait.thing) == cook
+      some(wait) => @custody.wait_of(cook) == wait
+        or (@custody.wait_of(cook) is none and @custody.holder(wait.thing) == cook)
       none => if @custody.wait_of(cook) is some(wait) { wait.since == @tick }
     }
   }
@@ -91,6 +94,17 @@ pub fn Kitchen.advance(edit self, setup: Setup, plan: Plan) -> PerCook<Activity>
   @tick += 1
   @custody.share_out(@needs(setup, plan), @tick)
   activities
+}
+
+// A holder gives up a utensil by finishing its Wash card, and the aisle by stepping out of it.
+spec fn gives_up(thing: Thing, activity: Activity, before: Worker, after: Worker) -> Bool {
+  has_finished = after.cards_done > before.cards_done
+  match thing {
+    :iron => activity == :work(:wash_iron) and has_finished
+    :copper => activity == :work(:wash_copper) and has_finished
+    :whisk => activity == :work(:wash_whisk) and has_finished
+    :aisle => activity is :walk(_) and not is_in_aisle(after.spot)
+  }
 }
 
 fn Kitchen.take_turns(edit self, setup: Setup, plan: Plan) -> PerCook<Activity> {
@@ -141,10 +155,16 @@ fn Kitchen.act(edit self, cook: Cook, setup: Setup, plan: Plan) -> Activity {
   claim @tick == old @tick and @food.stock == old @food.stock
   claim every other: Cook { @custody.wait_of(other) == before.wait_of(other) }
 
+  claim every other: Cook {
+    if other != cook { @worker(other) == old @worker(other) }
+  }
+
   // All that a cook can do to the custody of things is to put back their own.
   claim every thing: Thing {
-    if @custody.holder(thing) != before.holder(thing) {
-      before.holder(thing) == cook and @custody.holder(thing) is none
+    if before.holder(thing) == cook and gives_up(thing, result, old @worker(cook), @worker(cook)) {
+      @custody.holder(thing) is none
+    } else {
+      @custody.holder(thing) == before.holder(thing)
     }
   }
 

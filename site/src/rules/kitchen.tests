@@ -30,3 +30,13 @@ test "washing a utensil passes it on, and each cook gets a turn" {
   holders = [1, 6, 7, 11, 17].map(tick => after(tick, "wW-wW-wW").0.custody.holder(:whisk))
   expect holders.filter_map(holder => holder) == [Cook.dot, Cook.dot, Cook.gus, Cook.mei, Cook.dot]
 }
+
+// With the hook over the sink, Dot asks for the whisk again on the tick that she hangs it up.
+test "a cook who wants a utensil straight back goes to the end of the line" {
+  (setup, plan) = (Setup { hook: 1 }, Plan.from_code("wW-wW-") else panic("the code is valid"))
+  var kitchen = Kitchen(setup, plan)
+  for _ in 0..4 { _ = kitchen.advance(setup, plan) }
+  expect kitchen.custody.holder(:whisk) == Cook.dot
+  _ = kitchen.advance(setup, plan)
+  expect link_from(kitchen.custody, :dot) == Link { cook: :dot, thing: :whisk, holder: :gus }
+}
