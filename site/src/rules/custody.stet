@@ -82,6 +82,15 @@ pub fn Custody.share_out(edit self, needs: PerCook<Thing?>, now: Int) {
 
   claim every cook: Cook { (@wait_of(cook) is none) == (@blocker(cook) is none) }
 
+  // Each cook gets what they need or waits for it, and gets nothing else.
+  claim every cook: Cook {
+    wanted = old @wait_of(cook)?.thing else needs[Int(cook)]
+    every thing: Thing {
+      (@wait_of(cook)?.thing == thing) == (wanted == thing and @holder(thing) != cook)
+        and if @holder(thing) == cook { wanted == thing or old @holder(thing) == cook }
+    }
+  }
+
   for cook in Cook.all {
     if needs[Int(cook)] is some(thing) { @ask(cook, thing, now) }
   }

@@ -7,8 +7,10 @@ import ./food { Food, Pan }
 import ./job { Excuse, Job, read_card }
 import ./setup { Setup, Spot, is_in_aisle, starting_spot }
 
+type Count = Int where it >= 0
+
 // `progress` counts the ticks of work that have gone into the current card.
-pub data Worker { spot: Spot = starting_spot, cards_done: Int = 0, progress: Int = 0 }
+pub data Worker { spot: Spot = starting_spot, cards_done: Count = 0, progress: Int = 0 }
 
 // What a cook spent one tick on.
 pub type Activity = idle | walk(Card) | work(Card) | watch | shrug(Card, Excuse) | wait(Link)
@@ -28,6 +30,9 @@ pub type Kitchen {
   }
 
 pub fn Kitchen.new(setup: Setup, plan: Plan) -> Kitchen {
+  claim result.tick == 0 and result.is_shared_out(setup, plan)
+  claim every thing: Thing { result.custody.went_to_first_in_line(thing, Custody()) }
+
   workers = [Worker {}, Worker {}, Worker {}]
   var kitchen = Kitchen { tick: 0, custody: Custody(), food: Food(setup.eggs), workers }
   kitchen.custody.share_out(kitchen.needs(setup, plan), 0)
@@ -46,10 +51,63 @@ fn Kitchen.card(self, cook: Cook, plan: Plan) -> Card? {
   plan.routine(cook)[try @card_index(cook, plan)]
 }
 
+// Whether the cook's next move takes the thing: a step in the aisle, or a Fetch at its station.
+pub spec fn Kitchen.calls_for(self, cook: Cook, thing: Thing, setup: Setup, plan: Plan) -> Bool {
+  card = @card(cook, plan) else return false
+  (here, goal) = (@worker(cook).spot, setup.spot(card.station))
+  if here == goal { return card.takes == thing }
+  thing == :aisle and is_in_aisle(if here < goal { here + 1 } else { here - 1 })
+}
+
+// This is how things stand between ticks. A cook waits just when their next move calls for a thing
+// that they don't hold, and then another cook has it.
+pub spec fn Kitchen.is_shared_out(self, setup: Setup, plan: Plan) -> Bool {
+  every cook: Cook {
+    every thing: Thing {
+      is_waiting = @custody.wait_of(cook)?.thing == thing
+      is_waiting == (@calls_for(cook, thing, setup, plan) and @custody.holder(thing) != cook)
+        and if is_waiting { @custody.holder(thing) is not none }
+    }
+  }
+}
+
+// Whether just those cooks who are waiting are shown to be, each for the right thing and holder.
+pub spec fn shows_real_waits(activities: PerCook<Activity>, custody: Custody) -> Bool {
+  every cook: Cook {
+    match activities[Int(cook)] {
+      :wait(link) => link.cook == cook
+        and custody.wait_of(cook)?.thing == link.thing
+        and custody.holder(link.thing) == link.holder
+      else => custody.wait_of(cook) is none
+    }
+  }
+}
+
 // Runs the kitchen for one tick, and returns what each cook did in it.
 pub fn Kitchen.advance(edit self, setup: Setup, plan: Plan) -> PerCook<Activity> {
+  proved require @is_shared_out(setup, plan)
   spec before = old @custody
   claim @tick == old @tick + 1 and @food.stock == old @food.stock
+  claim @is_shared_out(setup, plan)
+
+  // The waits that are reported are the real ones, and a cook who waits gets nothing done.
+  claim shows_real_waits(result, before)
+  claim every cook: Cook {
+    if result[Int(cook)] is :wait(_) { @worker(cook) == old @worker(cook) }
+  }
+
+  // Nobody takes a utensil that isn't theirs, or is handed a thing that they have no use for.
+  claim every cook: Cook {
+    if result[Int(cook)] is :work(card) and card.takes is some(thing) {
+      before.holder(thing) == cook
+    }
+  }
+
+  claim every thing: Thing {
+    if @custody.holder(thing) is some(cook) and before.holder(thing) != cook {
+      @calls_for(cook, thing, setup, plan)
+    }
+  }
 
   // A thing stays with its holder until they give it up. Then it goes to the cook who has waited
   // longest, even if the one who gave it up wants it straight back.
@@ -108,6 +166,30 @@ spec fn gives_up(thing: Thing, activity: Activity, before: Worker, after: Worker
 }
 
 fn Kitchen.take_turns(edit self, setup: Setup, plan: Plan) -> PerCook<Activity> {
+  proved require @is_shared_out(setup, plan)
+  spec before = old @custody
+  claim @tick == old @tick and @food.stock == old @food.stock
+  claim shows_real_waits(result, before)
+  claim every cook: Cook {
+    @custody.wait_of(cook) == before.wait_of(cook)
+      and if before.wait_of(cook) is not none { @worker(cook) == old @worker(cook) }
+  }
+
+  claim every thing: Thing {
+    if before.holder(thing) is some(holder)
+        and gives_up(thing, result[Int(holder)], old @worker(holder), @worker(holder)) {
+      @custody.holder(thing) is none
+    } else {
+      @custody.holder(thing) == before.holder(thing)
+    }
+  }
+
+  claim every cook: Cook {
+    if result[Int(cook)] is :work(card) and card.takes is some(thing) {
+      before.holder(thing) == cook
+    }
+  }
+
   claim every pan: Pan {
     if @food.pan(pan) is :cooking(_) {
       old @food.pan(pan) == :clean or old @food.pan(pan) == @food.pan(pan)
@@ -129,6 +211,8 @@ fn Kitchen.needs(self, setup: Setup, plan: Plan) -> PerCook<Thing?> {
 
 // What the cook has to hold before their next move.
 fn Kitchen.need(self, cook: Cook, setup: Setup, plan: Plan) -> Thing? {
+  claim every thing: Thing { (result == thing) == @calls_for(cook, thing, setup, plan) }
+
   card = try @card(cook, plan)
   next = @next_spot(cook, card, setup) else return card.takes
   if is_in_aisle(next) { Thing.aisle } else { none }
@@ -147,10 +231,19 @@ fn Kitchen.wait_or_act(
   setup: Setup,
   plan: Plan,
 ) -> Activity {
+  proved require if at_start.blocker(cook) is none { @may_move(cook, setup, plan) }
+
   if link_from(at_start, cook) is some(link) { :wait(link) } else { @act(cook, setup, plan) }
 }
 
+spec fn Kitchen.may_move(self, cook: Cook, setup: Setup, plan: Plan) -> Bool {
+  every thing: Thing {
+    if @calls_for(cook, thing, setup, plan) { @custody.holder(thing) == cook }
+  }
+}
+
 fn Kitchen.act(edit self, cook: Cook, setup: Setup, plan: Plan) -> Activity {
+  proved require @may_move(cook, setup, plan)
   spec before = old @custody
   claim @tick == old @tick and @food.stock == old @food.stock
   claim every other: Cook { @custody.wait_of(other) == before.wait_of(other) }
@@ -158,6 +251,9 @@ fn Kitchen.act(edit self, cook: Cook, setup: Setup, plan: Plan) -> Activity {
   claim every other: Cook {
     if other != cook { @worker(other) == old @worker(other) }
   }
+
+  claim result is not :wait(_)
+  claim if result is :work(card) and card.takes is some(thing) { before.holder(thing) == cook }
 
   // All that a cook can do to the custody of things is to put back their own.
   claim every thing: Thing {
@@ -201,7 +297,7 @@ fn Kitchen.act(edit self, cook: Cook, setup: Setup, plan: Plan) -> Activity {
 }
 
 fn Kitchen.step(edit self, cook: Cook, next: Spot) {
-  require not is_in_aisle(next) or @custody.holder(:aisle) == cook
+  proved require not is_in_aisle(next) or @custody.holder(:aisle) == cook
 
   @workers[Int(cook)].spot = next
   if not is_in_aisle(next) { @custody.put_back(cook, :aisle) }
