@@ -52,6 +52,14 @@ pub type Food {
 
 pub fn Food.new(stock: Size) -> Food { Food { stock, unused: stock } }
 
+// Eggs only move one way: none goes back to the fridge, or comes back from a plate or the floor.
+pub spec fn Food.comes_after(self, earlier: Food) -> Bool {
+  @stock == earlier.stock
+    and @unused <= earlier.unused
+    and @omelets >= earlier.omelets
+    and every mishap: Mishap { @lost_to(mishap) >= earlier.lost_to(mishap) }
+}
+
 pub fn Food.carried_by(self, cook: Cook) -> Int { @carried[Int(cook)] }
 
 pub fn Food.pan(self, pan: Pan) -> PanState { @pans[Int(pan)] }
@@ -61,6 +69,10 @@ pub fn Food.lost_to(self, mishap: Mishap) -> Int { @waste[Int(mishap)] }
 pub fn Food.ledger(self) -> Ledger {
   claim result.unused + result.in_progress + result.served + result.spoiled == @stock
   claim min(min(result.unused, result.in_progress), min(result.served, result.spoiled)) >= 0
+
+  // With the sum, these leave in progress just the eggs that are in hand, bowl, jug or pan.
+  claim result.unused == @unused and result.served == @omelets * eggs_per_omelet
+  claim result.spoiled == Mishap.all.sum(mishap => @lost_to(mishap))
 
   Ledger {
     unused: @unused,

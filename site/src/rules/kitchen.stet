@@ -3,7 +3,7 @@ import ./cards { Card, Plan, ticks_for }
 import ./circle { Link, is_deadlocked, link_from }
 import ./crew { Cook, PerCook, Thing }
 import ./custody { Custody }
-import ./food { Food, Pan }
+import ./food { Food, Pan, PanState, eggs_per_omelet }
 import ./job { Excuse, Job, read_card }
 import ./setup { Setup, Spot, is_in_aisle, starting_spot }
 
@@ -146,6 +146,30 @@ pub fn Kitchen.advance(edit self, setup: Setup, plan: Plan) -> PerCook<Activity>
     }
   }
 
+  // It burns on the very tick that its time comes, and until then only its cook can take it off.
+  claim every pan: Pan {
+    if old @food.pan(pan) is :cooking(earlier) and @food.pan(pan) is not :cooking(_) {
+      is_due_to_burn(pan, old @food, setup)
+        or (before.holder(pan.thing) is some(holder)
+          and takes_off(pan, earlier + 1, result[Int(holder)], @food.pan(pan), setup))
+    }
+  }
+
+  claim @food.lost_to(:burnt)
+    == old @food.lost_to(:burnt)
+      + eggs_per_omelet * Pan.all.count(pan => is_due_to_burn(pan, old @food, setup))
+
+  // An omelet is counted just when a good one is turned out, and every one starts raw.
+  claim @food.omelets
+    == old @food.omelets + Pan.all.count(
+      pan => not is_due_to_burn(pan, old @food, setup) and is_turned_out(pan, old @food, @food)
+    )
+  claim every pan: Pan {
+    if old @food.pan(pan) is not :cooking(_) and @food.pan(pan) is :cooking(ticks) { ticks == 0 }
+  }
+
+  claim @food.comes_after(old @food)
+
   @food.heat(:iron, setup.iron)
   @food.heat(:copper, setup.copper)
   activities = @take_turns(setup, plan)
@@ -163,6 +187,33 @@ spec fn gives_up(thing: Thing, activity: Activity, before: Worker, after: Worker
     :whisk => activity == :work(:wash_whisk) and has_finished
     :aisle => activity is :walk(_) and not is_in_aisle(after.spot)
   }
+}
+
+spec fn is_due_to_burn(pan: Pan, food: Food, setup: Setup) -> Bool {
+  food.pan(pan) is :cooking(ticks) and ticks + 1 >= setup.heat(pan).burns_at
+}
+
+spec fn is_turned_out(pan: Pan, before: Food, after: Food) -> Bool {
+  before.pan(pan) is :cooking(_) and after.pan(pan) == :dirty
+}
+
+// An omelet that has cooked for so many ticks may be served if it has set, or else washed away.
+spec fn takes_off(pan: Pan, ticks: Int, activity: Activity, left: PanState, setup: Setup) -> Bool {
+  match left {
+    :dirty => activity == :work(:serve) and ticks >= setup.heat(pan).sets_at
+    :clean => activity == :work(if pan == :iron { :wash_iron } else { :wash_copper })
+    else => false
+  }
+}
+
+// What cooks can do to the food, as against the stove: they pour raw eggs, and burn none.
+spec fn is_work_of_cooks(before: Food, after: Food) -> Bool {
+  after.comes_after(before)
+    and after.lost_to(:burnt) == before.lost_to(:burnt)
+    and after.omelets == before.omelets + Pan.all.count(pan => is_turned_out(pan, before, after))
+    and every pan: Pan {
+      if before.pan(pan) == :clean and after.pan(pan) is :cooking(ticks) { ticks == 0 }
+    }
 }
 
 fn Kitchen.take_turns(edit self, setup: Setup, plan: Plan) -> PerCook<Activity> {
@@ -195,6 +246,15 @@ fn Kitchen.take_turns(edit self, setup: Setup, plan: Plan) -> PerCook<Activity> 
       old @food.pan(pan) == :clean or old @food.pan(pan) == @food.pan(pan)
     }
   }
+
+  claim every pan: Pan {
+    if old @food.pan(pan) is :cooking(ticks) and @food.pan(pan) is not :cooking(_) {
+      before.holder(pan.thing) is some(holder)
+        and takes_off(pan, ticks, result[Int(holder)], @food.pan(pan), setup)
+    }
+  }
+
+  claim is_work_of_cooks(old @food, @food)
 
   // What's put back during the tick isn't handed out until its end, so go by how it began.
   at_start = copy @custody
@@ -271,6 +331,14 @@ fn Kitchen.act(edit self, cook: Cook, setup: Setup, plan: Plan) -> Activity {
         and (old @food.pan(pan) == :clean or @food.pan(pan) is not :cooking(_))
     }
   }
+
+  claim every pan: Pan {
+    if old @food.pan(pan) is :cooking(ticks) and @food.pan(pan) is not :cooking(_) {
+      takes_off(pan, ticks, result, @food.pan(pan), setup)
+    }
+  }
+
+  claim is_work_of_cooks(old @food, @food)
 
   card = @card(cook, plan) else return :idle
   if @next_spot(cook, card, setup) is some(next) {
