@@ -90,10 +90,10 @@ pub fn Kitchen.advance(edit self, setup: Setup, plan: Plan) -> PerCook<Activity>
   claim @tick == old @tick + 1 and @food.stock == old @food.stock
   claim @is_shared_out(setup, plan)
 
-  // The waits that are reported are the real ones, and a cook who waits gets nothing done.
+  // What's reported is what happened. The waits are the real ones, and the rest is by the cards.
   claim shows_real_waits(result, before)
   claim every cook: Cook {
-    if result[Int(cook)] is :wait(_) { @worker(cook) == old @worker(cook) }
+    follows_routine(cook, result[Int(cook)], old @worker(cook), @worker(cook), setup, plan)
   }
 
   // Nobody takes a utensil that isn't theirs, or is handed a thing that they have no use for.
@@ -178,6 +178,44 @@ pub fn Kitchen.advance(edit self, setup: Setup, plan: Plan) -> PerCook<Activity>
   activities
 }
 
+// A cook takes their cards in order, over and over. They walk to each a spot at a time, and work on
+// it there for just as long as it takes. One who waits or watches gets no further.
+spec fn follows_routine(
+  cook: Cook,
+  activity: Activity,
+  before: Worker,
+  after: Worker,
+  setup: Setup,
+  plan: Plan,
+) -> Bool {
+  routine = plan.routine(cook)
+  if routine.is_empty() { return activity == :idle and after == before }
+  card = routine[before.cards_done % routine.size]
+  goal = setup.spot(card.station)
+  has_turned_card =
+    after.spot == goal and after.cards_done == before.cards_done + 1 and after.progress == 0
+  match activity {
+    :idle => false
+    :wait(_) => after == before
+    :watch => card == :serve and before.spot == goal and after == before
+    :shrug(shown, _) => shown == card and before.spot == goal and has_turned_card
+    :walk(shown) => shown == card
+      and before.spot != goal
+      and after.spot == (if before.spot < goal { before.spot + 1 } else { before.spot - 1 })
+      and after.cards_done == before.cards_done
+      and after.progress == before.progress
+    :work(shown) => shown == card
+      and before.spot == goal
+      and if before.progress + 1 >= ticks_for(card, cook) {
+        has_turned_card
+      } else {
+        after.spot == goal
+          and after.cards_done == before.cards_done
+          and after.progress == before.progress + 1
+      }
+  }
+}
+
 // A holder gives up a utensil by finishing its Wash card, and the aisle by stepping out of it.
 spec fn gives_up(thing: Thing, activity: Activity, before: Worker, after: Worker) -> Bool {
   has_finished = after.cards_done > before.cards_done
@@ -221,9 +259,9 @@ fn Kitchen.take_turns(edit self, setup: Setup, plan: Plan) -> PerCook<Activity> 
   spec before = old @custody
   claim @tick == old @tick and @food.stock == old @food.stock
   claim shows_real_waits(result, before)
+  claim every cook: Cook { @custody.wait_of(cook) == before.wait_of(cook) }
   claim every cook: Cook {
-    @custody.wait_of(cook) == before.wait_of(cook)
-      and if before.wait_of(cook) is not none { @worker(cook) == old @worker(cook) }
+    follows_routine(cook, result[Int(cook)], old @worker(cook), @worker(cook), setup, plan)
   }
 
   claim every thing: Thing {
@@ -313,6 +351,7 @@ fn Kitchen.act(edit self, cook: Cook, setup: Setup, plan: Plan) -> Activity {
   }
 
   claim result is not :wait(_)
+  claim follows_routine(cook, result, old @worker(cook), @worker(cook), setup, plan)
   claim if result is :work(card) and card.takes is some(thing) { before.holder(thing) == cook }
 
   // All that a cook can do to the custody of things is to put back their own.
