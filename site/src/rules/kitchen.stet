@@ -83,6 +83,15 @@ pub spec fn shows_real_waits(activities: PerCook<Activity>, custody: Custody) ->
   }
 }
 
+// The kitchen a tick later, and what each cook did in between. Claims can't call `advance` itself.
+pub fn Kitchen.advanced(self, setup: Setup, plan: Plan) -> (Kitchen, PerCook<Activity>) {
+  proved require @is_shared_out(setup, plan)
+
+  var later = copy self
+  activities = later.advance(setup, plan)
+  (later, activities)
+}
+
 // Runs the kitchen for one tick, and returns what each cook did in it.
 pub fn Kitchen.advance(edit self, setup: Setup, plan: Plan) -> PerCook<Activity> {
   proved require @is_shared_out(setup, plan)

@@ -3,7 +3,7 @@
 import ./cards { Plan }
 import ./circle { link_from }
 import ./crew { Cook, PerCook }
-import ./kitchen { Activity, Kitchen }
+import ./kitchen { Activity, Kitchen, shows_real_waits }
 import ./setup { Setup, omelets_ordered, ticks_per_minute }
 
 // Service is called off once nobody has moved for this long.
@@ -29,8 +29,32 @@ pub fn run(setup: Setup, plan: Plan) -> Service {
   // Food accounts for its stock, and this is what makes that the eggs that the day began with.
   claim every frame in result.frames { frame.kitchen.food.stock == setup.eggs }
 
+  // The frames are the kitchen's own ticks, from its opening and with none left out. So all that's
+  // claimed of `Kitchen.advance` holds from each frame to the next.
+  claim result.frames[0].kitchen == Kitchen(setup, plan)
+  claim every at in 0..result.score.ticks {
+    leads_to(result.frames[at], result.frames[at + 1].kitchen, setup, plan)
+  }
+
+  claim every at, frame in result.frames {
+    frame.kitchen.tick == at and shows_real_waits(frame.activities, frame.kitchen.custody)
+  }
+
+  spec last = result.frames[result.score.ticks].kitchen
+  claim result.score.omelets == last.food.omelets
+  claim result.score.cards == Cook.all.sum(cook => plan.routine(cook).size)
+
   var kitchen = Kitchen(setup, plan), frames = List<Frame>()
   loop {
+    invariant kitchen.tick == frames.size
+      and kitchen.food.stock == setup.eggs
+      and kitchen.is_shared_out(setup, plan)
+    invariant every at, frame in frames {
+      frame.kitchen.tick == at
+        and frame.kitchen.food.stock == setup.eggs
+        and shows_real_waits(frame.activities, frame.kitchen.custody)
+    }
+
     if ending_of(kitchen, setup, plan) is some(ending) {
       score = Score { omelets: kitchen.food.omelets, ticks: kitchen.tick, cards: plan.card_count() }
       frames.push(last_frame(kitchen))
@@ -40,6 +64,11 @@ pub fn run(setup: Setup, plan: Plan) -> Service {
     at_start = copy kitchen
     frames.push(Frame { kitchen: at_start, activities: kitchen.advance(setup, plan) })
   }
+}
+
+spec fn leads_to(frame: Frame, next: Kitchen, setup: Setup, plan: Plan) -> Bool {
+  frame.kitchen.is_shared_out(setup, plan)
+    and frame.kitchen.advanced(setup, plan) == (next, frame.activities)
 }
 
 fn ending_of(kitchen: Kitchen, setup: Setup, plan: Plan) -> Ending? {
@@ -58,6 +87,12 @@ fn has_stopped(cook: Cook, kitchen: Kitchen, plan: Plan) -> Bool {
 
 // At the end everyone stops work, and whoever was waiting still is.
 fn last_frame(kitchen: Kitchen) -> Frame {
+  proved require every cook: Cook {
+    (kitchen.custody.wait_of(cook) is none) == (kitchen.custody.blocker(cook) is none)
+  }
+
+  claim result.kitchen == kitchen and shows_real_waits(result.activities, kitchen.custody)
+
   var activities: PerCook<Activity> = [:idle, :idle, :idle]
   for cook in Cook.all {
     if link_from(kitchen.custody, cook) is some(link) { activities[Int(cook)] = :wait(link) }
