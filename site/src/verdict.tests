@@ -108,3 +108,21 @@ test "waiting all morning for a cook who never washes up isn't a circle" {
   tab.click("Skip to the end")
   expect tab.texts(css(".reason")) == ["Gus spent 139.9 minutes waiting for Dot's whisk."]
 }
+
+// Gus and Mei wash each pan as soon as they've poured into it.
+test "service ends as the last egg is lost, and not while it's still in a pan" {
+  tab = open_tab("/?day=monday&plan=eewkkbW-ioI-coC")
+  tab.click("Skip to the end")
+  expect tab.texts(css(".verdict h2")) == ["That was the last egg"]
+  expect tab.texts(css(".reason"))[0] == "The biggest loss: 96 eggs washed down the sink."
+  expect tab.texts(css(".eggs dd")) == ["0", "0", "0", "96"] and not tab.is_visible("Next day")
+  tab.click("Step back")
+  expect tab.texts(css(".eggs dd")) == ["0", "2", "0", "94"] and tab.count(css(".verdict")) == 0
+}
+
+test "the eggs aren't gone while a cook still has some in hand" {
+  tab = open_tab("/?day=monday&plan=e--")
+  tab.click("Skip to the end")
+  expect tab.texts(css(".eggs dd")) == ["0", "4", "0", "92"]
+  expect tab.texts(css(".verdict h2")) == ["It's noon, and the bus can't wait"]
+}

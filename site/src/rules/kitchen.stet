@@ -5,7 +5,7 @@ import ./crew { Cook, PerCook, Thing }
 import ./custody { Custody }
 import ./food { Food, Pan, PanState, eggs_per_omelet }
 import ./job { Excuse, Job, read_card }
-import ./setup { Setup, Spot, is_in_aisle, starting_spot }
+import ./setup { Setup, Spot, is_in_aisle, omelets_ordered, starting_spot }
 
 type Count = Int where it >= 0
 
@@ -32,6 +32,9 @@ pub type Kitchen {
 pub fn Kitchen.new(setup: Setup, plan: Plan) -> Kitchen {
   claim result.tick == 0 and result.is_shared_out(setup, plan)
   claim every thing: Thing { result.custody.went_to_first_in_line(thing, Custody()) }
+  claim every thing: Thing {
+    if result.custody.holder(thing) is some(cook) { result.calls_for(cook, thing, setup, plan) }
+  }
 
   workers = [Worker {}, Worker {}, Worker {}]
   var kitchen = Kitchen { tick: 0, custody: Custody(), food: Food(setup.eggs), workers }
@@ -68,6 +71,13 @@ pub spec fn Kitchen.is_shared_out(self, setup: Setup, plan: Plan) -> Bool {
       is_waiting == (@calls_for(cook, thing, setup, plan) and @custody.holder(thing) != cook)
         and if is_waiting { @custody.holder(thing) is not none }
     }
+  }
+}
+
+// Everyone is waiting for something that's held, or has no cards.
+pub spec fn Kitchen.is_stuck(self, plan: Plan) -> Bool {
+  every cook: Cook {
+    @custody.blocker(cook) is not none or plan.routine(cook).is_empty()
   }
 }
 
@@ -148,6 +158,14 @@ pub fn Kitchen.advance(edit self, setup: Setup, plan: Plan) -> PerCook<Activity>
     if is_deadlocked(before, group) { is_deadlocked(@custody, group) }
   }
 
+  // A standstill is for ever: nobody moves, nothing changes hands, and nothing more is served.
+  claim if (old self).is_stuck(plan) {
+    @is_stuck(plan)
+      and @workers == old @workers
+      and @custody == before
+      and @food.omelets == old @food.omelets
+  }
+
   // An omelet that stays on the stove keeps cooking, wherever the cooks are, until it burns.
   claim every pan: Pan {
     if old @food.pan(pan) is :cooking(earlier) and @food.pan(pan) is :cooking(later) {
@@ -178,6 +196,7 @@ pub fn Kitchen.advance(edit self, setup: Setup, plan: Plan) -> PerCook<Activity>
   }
 
   claim @food.comes_after(old @food)
+  claim if old @food.omelets <= omelets_ordered { @food.omelets <= omelets_ordered }
 
   @food.heat(:iron, setup.iron)
   @food.heat(:copper, setup.copper)
@@ -257,6 +276,7 @@ spec fn takes_off(pan: Pan, ticks: Int, activity: Activity, left: PanState, setu
 spec fn is_work_of_cooks(before: Food, after: Food) -> Bool {
   after.comes_after(before)
     and after.lost_to(:burnt) == before.lost_to(:burnt)
+    and after.omelets <= max(before.omelets, omelets_ordered)
     and after.omelets == before.omelets + Pan.all.count(pan => is_turned_out(pan, before, after))
     and every pan: Pan {
       if before.pan(pan) == :clean and after.pan(pan) is :cooking(ticks) { ticks == 0 }

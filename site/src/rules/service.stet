@@ -1,8 +1,8 @@
 // A whole service, from the bus's arrival to its end. Nothing in it is random, so it's worked out
 // all at once, and the page plays it back.
 import ./cards { Plan }
-import ./circle { link_from }
-import ./crew { Cook, PerCook }
+import ./circle { is_deadlocked, link_from }
+import ./crew { Cook, PerCook, Thing }
 import ./kitchen { Activity, Kitchen, shows_real_waits }
 import ./setup { Setup, omelets_ordered, ticks_per_minute }
 
@@ -44,11 +44,46 @@ pub fn run(setup: Setup, plan: Plan) -> Service {
   claim result.score.omelets == last.food.omelets
   claim result.score.cards == Cook.all.sum(cook => plan.routine(cook).size)
 
+  // The ending that's given is true of the last frame, and none was true of an earlier one.
+  claim has_come(result.ending, last, setup, plan)
+  claim every at in 0..result.score.ticks {
+    every ending: Ending { not has_come(ending, result.frames[at].kitchen, setup, plan) }
+  }
+
+  // Noon isn't blamed for a service that was lost anyway.
+  claim if result.ending == :noon {
+    every ending: Ending { ending == :noon or not has_come(ending, last, setup, plan) }
+  }
+
+  // If anyone has cards, a standstill has a circle in it, which `circle.find` is sure to name.
+  claim if result.ending == :standstill and result.score.cards > 0 {
+    is_deadlocked(last.custody, with_cards(plan))
+  }
+
   var kitchen = Kitchen(setup, plan), frames = List<Frame>()
   loop {
     invariant kitchen.tick == frames.size
       and kitchen.food.stock == setup.eggs
       and kitchen.is_shared_out(setup, plan)
+    invariant kitchen.food.omelets <= omelets_ordered and kitchen.tick <= setup.noon()
+    invariant every thing: Thing {
+      if kitchen.custody.holder(thing) is some(cook) { not plan.routine(cook).is_empty() }
+    }
+
+    invariant every frame in frames {
+      every ending: Ending { not has_come(ending, frame.kitchen, setup, plan) }
+    }
+
+    invariant Kitchen(setup, plan) == if frames.is_empty() { kitchen } else { frames[0].kitchen }
+    invariant every at, frame in frames {
+      leads_to(
+        frame,
+        if at + 1 < frames.size { frames[at + 1].kitchen } else { kitchen },
+        setup,
+        plan,
+      )
+    }
+
     invariant every at, frame in frames {
       frame.kitchen.tick == at
         and frame.kitchen.food.stock == setup.eggs
@@ -69,6 +104,27 @@ pub fn run(setup: Setup, plan: Plan) -> Service {
 spec fn leads_to(frame: Frame, next: Kitchen, setup: Setup, plan: Plan) -> Bool {
   frame.kitchen.is_shared_out(setup, plan)
     and frame.kitchen.advanced(setup, plan) == (next, frame.activities)
+}
+
+spec fn has_come(ending: Ending, kitchen: Kitchen, setup: Setup, plan: Plan) -> Bool {
+  match ending {
+    :fed => kitchen.food.omelets == omelets_ordered
+    :standstill => kitchen.is_stuck(plan) and every cook: Cook {
+      if kitchen.custody.wait_of(cook) is some(wait) {
+        wait.since + 2 * ticks_per_minute <= kitchen.tick
+      }
+    }
+    :out_of_eggs => kitchen.food.ledger().served + kitchen.food.ledger().spoiled == setup.eggs
+    :noon => kitchen.tick == setup.minutes_to_noon * ticks_per_minute
+  }
+}
+
+spec fn with_cards(plan: Plan) -> PerCook<Bool> {
+  [
+    not plan.routine(:dot).is_empty(),
+    not plan.routine(:gus).is_empty(),
+    not plan.routine(:mei).is_empty(),
+  ]
 }
 
 fn ending_of(kitchen: Kitchen, setup: Setup, plan: Plan) -> Ending? {

@@ -41,6 +41,12 @@ test "service ends when the last egg goes down the sink" {
   expect run(Setup { eggs: 96 }, plan).ending == :noon
 }
 
+test "a fortieth omelet that takes the last two eggs is a win" {
+  plan = Plan.from_code("ewkbW-cosC-ewkbW") else panic("the code is valid")
+  service = run(Setup { eggs: 80 }, plan)
+  expect service.ending == :fed and service.frames[service.score.ticks].kitchen.food.unused == 0
+}
+
 // This goes only by what the cooks are seen to do, and not by Custody's own record of the waits.
 fn expect_fair_shares(frames: [Frame], thing: Thing) {
   var waited: PerCook<Int> = [0, 0, 0]
