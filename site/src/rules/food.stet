@@ -29,7 +29,7 @@ pub data Ledger { unused: Int, in_progress: Int, served: Int, spoiled: Int }
 
 // Everything is counted in eggs, apart from `omelets`.
 pub type Food {
-  pub readonly stock: Int,
+  pub readonly stock: Size,
   pub readonly unused: Int,
   carried: PerCook<Int> = [0, 0, 0],
   pub readonly in_bowl: Int = 0,
@@ -49,6 +49,11 @@ pub type Food {
   claim @unused >= 0 and @in_bowl >= 0 and @in_jug >= 0 and @omelets >= 0
   claim every cook: Cook { @carried_by(cook) >= 0 }
   claim every mishap: Mishap { @lost_to(mishap) >= 0 }
+  // No count can overflow.
+  claim every mishap: Mishap { @lost_to(mishap) <= @stock }
+  claim every pan: Pan {
+    if @pan(pan) is :cooking(ticks) { ticks < Int.max_value() }
+  }
 
 pub fn Food.new(stock: Size) -> Food { Food { stock, unused: stock } }
 

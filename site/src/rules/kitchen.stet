@@ -16,7 +16,7 @@ pub data Worker { spot: Spot = starting_spot, cards_done: Count = 0, progress: I
 pub type Activity = idle | walk(Card) | work(Card) | watch | shrug(Card, Excuse) | wait(Link)
 
 pub type Kitchen {
-  pub readonly tick: Int,
+  pub readonly tick: Count,
   pub readonly custody: Custody,
   pub readonly food: Food,
   workers: PerCook<Worker>,
@@ -26,7 +26,7 @@ pub type Kitchen {
     if is_in_aisle(@worker(cook).spot) { @custody.holder(:aisle) == cook }
   }
   claim every cook: Cook {
-    if @custody.wait_of(cook) is some(wait) { wait.since <= @tick }
+    if @custody.wait_of(cook) is some(wait) { 0 <= wait.since <= @tick }
   }
 
 pub fn Kitchen.new(setup: Setup, plan: Plan) -> Kitchen {
@@ -74,6 +74,13 @@ pub spec fn Kitchen.is_shared_out(self, setup: Setup, plan: Plan) -> Bool {
   }
 }
 
+// No count is about to overflow.
+pub spec fn Kitchen.has_room_to_count(self) -> Bool {
+  @tick < Int.max_value() and every cook: Cook {
+    max(@worker(cook).cards_done, @worker(cook).progress) <= @tick
+  }
+}
+
 // Everyone is waiting for something that's held, or has no cards.
 pub spec fn Kitchen.is_stuck(self, plan: Plan) -> Bool {
   every cook: Cook {
@@ -93,9 +100,10 @@ pub spec fn shows_real_waits(activities: PerCook<Activity>, custody: Custody) ->
   }
 }
 
-// The kitchen a tick later, and what each cook did in between. Claims can't call `advance` itself.
+// The kitchen a tick later, and what each cook did in between.
 pub fn Kitchen.advanced(self, setup: Setup, plan: Plan) -> (Kitchen, PerCook<Activity>) {
-  proved require @is_shared_out(setup, plan)
+  proved require @is_shared_out(setup, plan) and @has_room_to_count()
+  claim never panics
 
   var later = copy self
   activities = later.advance(setup, plan)
@@ -104,7 +112,8 @@ pub fn Kitchen.advanced(self, setup: Setup, plan: Plan) -> (Kitchen, PerCook<Act
 
 // Runs the kitchen for one tick, and returns what each cook did in it.
 pub fn Kitchen.advance(edit self, setup: Setup, plan: Plan) -> PerCook<Activity> {
-  proved require @is_shared_out(setup, plan)
+  proved require @is_shared_out(setup, plan) and @has_room_to_count()
+  claim never panics
   spec before = old @custody
   claim @tick == old @tick + 1 and @food.stock == old @food.stock
   claim @is_shared_out(setup, plan)
@@ -284,7 +293,8 @@ spec fn is_work_of_cooks(before: Food, after: Food) -> Bool {
 }
 
 fn Kitchen.take_turns(edit self, setup: Setup, plan: Plan) -> PerCook<Activity> {
-  proved require @is_shared_out(setup, plan)
+  proved require @is_shared_out(setup, plan) and @has_room_to_count()
+  claim never panics
   spec before = old @custody
   claim @tick == old @tick and @food.stock == old @food.stock
   claim shows_real_waits(result, before)
@@ -359,6 +369,8 @@ fn Kitchen.wait_or_act(
   plan: Plan,
 ) -> Activity {
   proved require if at_start.blocker(cook) is none { @may_move(cook, setup, plan) }
+  proved require max(@worker(cook).cards_done, @worker(cook).progress) < Int.max_value()
+  claim never panics
 
   if link_from(at_start, cook) is some(link) { :wait(link) } else { @act(cook, setup, plan) }
 }
@@ -371,6 +383,8 @@ spec fn Kitchen.may_move(self, cook: Cook, setup: Setup, plan: Plan) -> Bool {
 
 fn Kitchen.act(edit self, cook: Cook, setup: Setup, plan: Plan) -> Activity {
   proved require @may_move(cook, setup, plan)
+  proved require max(@worker(cook).cards_done, @worker(cook).progress) < Int.max_value()
+  claim never panics
   spec before = old @custody
   claim @tick == old @tick and @food.stock == old @food.stock
   claim every other: Cook { @custody.wait_of(other) == before.wait_of(other) }

@@ -22,6 +22,8 @@ pub data Score { omelets: Int, ticks: Int, cards: Int }
 pub data Service { frames: List<Frame>, ending: Ending, score: Score }
 
 pub fn run(setup: Setup, plan: Plan) -> Service {
+  claim never panics
+  claim terminates
   claim (result.ending == :fed) == (result.score.omelets >= omelets_ordered)
   claim result.score.ticks <= setup.noon()
   claim result.frames.size == result.score.ticks + 1
@@ -66,6 +68,7 @@ pub fn run(setup: Setup, plan: Plan) -> Service {
       and kitchen.food.stock == setup.eggs
       and kitchen.is_shared_out(setup, plan)
     invariant kitchen.food.omelets <= omelets_ordered and kitchen.tick <= setup.noon()
+    invariant kitchen.has_room_to_count()
     invariant every thing: Thing {
       if kitchen.custody.holder(thing) is some(cook) { not plan.routine(cook).is_empty() }
     }
@@ -96,13 +99,14 @@ pub fn run(setup: Setup, plan: Plan) -> Service {
       return Service { frames, ending, score }
     }
 
-    at_start = copy kitchen
-    frames.push(Frame { kitchen: at_start, activities: kitchen.advance(setup, plan) })
+    (next, activities) = kitchen.advanced(setup, plan)
+    frames.push(Frame { kitchen: replace(edit kitchen, next), activities })
   }
 }
 
 spec fn leads_to(frame: Frame, next: Kitchen, setup: Setup, plan: Plan) -> Bool {
   frame.kitchen.is_shared_out(setup, plan)
+    and frame.kitchen.has_room_to_count()
     and frame.kitchen.advanced(setup, plan) == (next, frame.activities)
 }
 
