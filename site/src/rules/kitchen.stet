@@ -3,8 +3,12 @@ import ./cards { Card, Plan, ticks_for }
 import ./circle { Link, is_deadlocked, link_from }
 import ./crew { Cook, PerCook, Thing }
 import ./custody { Custody }
-import ./food { Food, Pan, PanState, eggs_per_omelet }
+import ./food { Food, Pan, eggs_per_omelet }
 import ./job { Excuse, Job, read_card }
+import ./laws {
+  follows_routine, gives_up, is_due_to_burn, is_turned_out, is_work_of_cooks, shows_real_waits,
+  takes_off,
+}
 import ./setup { Setup, Spot, is_in_aisle, omelets_ordered, starting_spot }
 
 type Count = Int where it >= 0
@@ -85,18 +89,6 @@ pub spec fn Kitchen.has_room_to_count(self) -> Bool {
 pub spec fn Kitchen.is_stuck(self, plan: Plan) -> Bool {
   every cook: Cook {
     @custody.blocker(cook) is not none or plan.routine(cook).is_empty()
-  }
-}
-
-// Whether just those cooks who are waiting are shown to be, each for the right thing and holder.
-pub spec fn shows_real_waits(activities: PerCook<Activity>, custody: Custody) -> Bool {
-  every cook: Cook {
-    match activities[Int(cook)] {
-      :wait(link) => link.cook == cook
-        and custody.wait_of(cook)?.thing == link.thing
-        and custody.holder(link.thing) == link.holder
-      else => custody.wait_of(cook) is none
-    }
   }
 }
 
@@ -213,83 +205,6 @@ pub fn Kitchen.advance(edit self, setup: Setup, plan: Plan) -> PerCook<Activity>
   @tick += 1
   @custody.share_out(@needs(setup, plan), @tick)
   activities
-}
-
-// A cook takes their cards in order, over and over. They walk to each a spot at a time, and work on
-// it there for just as long as it takes. One who waits or watches gets no further.
-spec fn follows_routine(
-  cook: Cook,
-  activity: Activity,
-  before: Worker,
-  after: Worker,
-  setup: Setup,
-  plan: Plan,
-) -> Bool {
-  routine = plan.routine(cook)
-  if routine.is_empty() { return activity == :idle and after == before }
-  card = routine[before.cards_done % routine.size]
-  goal = setup.spot(card.station)
-  has_turned_card =
-    after.spot == goal and after.cards_done == before.cards_done + 1 and after.progress == 0
-  match activity {
-    :idle => false
-    :wait(_) => after == before
-    :watch => card == :serve and before.spot == goal and after == before
-    :shrug(shown, _) => shown == card and before.spot == goal and has_turned_card
-    :walk(shown) => shown == card
-      and before.spot != goal
-      and after.spot == (if before.spot < goal { before.spot + 1 } else { before.spot - 1 })
-      and after.cards_done == before.cards_done
-      and after.progress == before.progress
-    :work(shown) => shown == card
-      and before.spot == goal
-      and if before.progress + 1 >= ticks_for(card, cook) {
-        has_turned_card
-      } else {
-        after.spot == goal
-          and after.cards_done == before.cards_done
-          and after.progress == before.progress + 1
-      }
-  }
-}
-
-// A holder gives up a utensil by finishing its Wash card, and the aisle by stepping out of it.
-spec fn gives_up(thing: Thing, activity: Activity, before: Worker, after: Worker) -> Bool {
-  has_finished = after.cards_done > before.cards_done
-  match thing {
-    :iron => activity == :work(:wash_iron) and has_finished
-    :copper => activity == :work(:wash_copper) and has_finished
-    :whisk => activity == :work(:wash_whisk) and has_finished
-    :aisle => activity is :walk(_) and not is_in_aisle(after.spot)
-  }
-}
-
-spec fn is_due_to_burn(pan: Pan, food: Food, setup: Setup) -> Bool {
-  food.pan(pan) is :cooking(ticks) and ticks + 1 >= setup.heat(pan).burns_at
-}
-
-spec fn is_turned_out(pan: Pan, before: Food, after: Food) -> Bool {
-  before.pan(pan) is :cooking(_) and after.pan(pan) == :dirty
-}
-
-// An omelet that has cooked for so many ticks may be served if it has set, or else washed away.
-spec fn takes_off(pan: Pan, ticks: Int, activity: Activity, left: PanState, setup: Setup) -> Bool {
-  match left {
-    :dirty => activity == :work(:serve) and ticks >= setup.heat(pan).sets_at
-    :clean => activity == :work(if pan == :iron { :wash_iron } else { :wash_copper })
-    else => false
-  }
-}
-
-// What cooks can do to the food, as against the stove: they pour raw eggs, and burn none.
-spec fn is_work_of_cooks(before: Food, after: Food) -> Bool {
-  after.comes_after(before)
-    and after.lost_to(:burnt) == before.lost_to(:burnt)
-    and after.omelets <= max(before.omelets, omelets_ordered)
-    and after.omelets == before.omelets + Pan.all.count(pan => is_turned_out(pan, before, after))
-    and every pan: Pan {
-      if before.pan(pan) == :clean and after.pan(pan) is :cooking(ticks) { ticks == 0 }
-    }
 }
 
 fn Kitchen.take_turns(edit self, setup: Setup, plan: Plan) -> PerCook<Activity> {

@@ -3,7 +3,8 @@
 import ./cards { Plan }
 import ./circle { is_deadlocked, link_from }
 import ./crew { Cook, PerCook, Thing }
-import ./kitchen { Activity, Kitchen, shows_real_waits }
+import ./kitchen { Activity, Kitchen }
+import ./laws { shows_real_waits }
 import ./setup { Setup, omelets_ordered, ticks_per_minute }
 
 // Service is called off once nobody has moved for this long.

@@ -1,0 +1,103 @@
+// The terms in which kitchen.stet's claims are written. None of this runs, and it's kept apart from
+// the code that it judges, so that one slip can't change both.
+import ./cards { Plan, ticks_for }
+import ./crew { Cook, PerCook, Thing }
+import ./custody { Custody }
+import ./food { Food, Pan, PanState }
+import ./kitchen { Activity, Worker }
+import ./setup { Setup, is_in_aisle, omelets_ordered }
+
+// Whether just those cooks who are waiting are shown to be, each for the right thing and holder.
+pub spec fn shows_real_waits(activities: PerCook<Activity>, custody: Custody) -> Bool {
+  every cook: Cook {
+    match activities[Int(cook)] {
+      :wait(link) => link.cook == cook
+        and custody.wait_of(cook)?.thing == link.thing
+        and custody.holder(link.thing) == link.holder
+      else => custody.wait_of(cook) is none
+    }
+  }
+}
+
+// A cook takes their cards in order, over and over. They walk to each a spot at a time, and work on
+// it there for just as long as it takes. One who waits or watches gets no further.
+pub spec fn follows_routine(
+  cook: Cook,
+  activity: Activity,
+  before: Worker,
+  after: Worker,
+  setup: Setup,
+  plan: Plan,
+) -> Bool {
+  routine = plan.routine(cook)
+  if routine.is_empty() { return activity == :idle and after == before }
+  card = routine[before.cards_done % routine.size]
+  goal = setup.spot(card.station)
+  has_turned_card =
+    after.spot == goal and after.cards_done == before.cards_done + 1 and after.progress == 0
+  match activity {
+    :idle => false
+    :wait(_) => after == before
+    :watch => card == :serve and before.spot == goal and after == before
+    :shrug(shown, _) => shown == card and before.spot == goal and has_turned_card
+    :walk(shown) => shown == card
+      and before.spot != goal
+      and after.spot == (if before.spot < goal { before.spot + 1 } else { before.spot - 1 })
+      and after.cards_done == before.cards_done
+      and after.progress == before.progress
+    :work(shown) => shown == card
+      and before.spot == goal
+      and if before.progress + 1 >= ticks_for(card, cook) {
+        has_turned_card
+      } else {
+        after.spot == goal
+          and after.cards_done == before.cards_done
+          and after.progress == before.progress + 1
+      }
+  }
+}
+
+// A holder gives up a utensil by finishing its Wash card, and the aisle by stepping out of it.
+pub spec fn gives_up(thing: Thing, activity: Activity, before: Worker, after: Worker) -> Bool {
+  has_finished = after.cards_done > before.cards_done
+  match thing {
+    :iron => activity == :work(:wash_iron) and has_finished
+    :copper => activity == :work(:wash_copper) and has_finished
+    :whisk => activity == :work(:wash_whisk) and has_finished
+    :aisle => activity is :walk(_) and not is_in_aisle(after.spot)
+  }
+}
+
+pub spec fn is_due_to_burn(pan: Pan, food: Food, setup: Setup) -> Bool {
+  food.pan(pan) is :cooking(ticks) and ticks + 1 >= setup.heat(pan).burns_at
+}
+
+pub spec fn is_turned_out(pan: Pan, before: Food, after: Food) -> Bool {
+  before.pan(pan) is :cooking(_) and after.pan(pan) == :dirty
+}
+
+// An omelet that has cooked for so many ticks may be served if it has set, or else washed away.
+pub spec fn takes_off(
+  pan: Pan,
+  ticks: Int,
+  activity: Activity,
+  left: PanState,
+  setup: Setup,
+) -> Bool {
+  match left {
+    :dirty => activity == :work(:serve) and ticks >= setup.heat(pan).sets_at
+    :clean => activity == :work(if pan == :iron { :wash_iron } else { :wash_copper })
+    else => false
+  }
+}
+
+// What cooks can do to the food, as against the stove: they pour raw eggs, and burn none.
+pub spec fn is_work_of_cooks(before: Food, after: Food) -> Bool {
+  after.comes_after(before)
+    and after.lost_to(:burnt) == before.lost_to(:burnt)
+    and after.omelets <= max(before.omelets, omelets_ordered)
+    and after.omelets == before.omelets + Pan.all.count(pan => is_turned_out(pan, before, after))
+    and every pan: Pan {
+      if before.pan(pan) == :clean and after.pan(pan) is :cooking(ticks) { ticks == 0 }
+    }
+}
