@@ -11,9 +11,27 @@ import ./setup { Setup }
 // The ticks from `from` up to `to`, but not including that, in which `what` stayed the same.
 pub data Span<T> { from: Int, to: Int, what: T }
 
+// The spans run from tick 0 to `end`, in order, with no gap or overlap.
+spec fn cover<T>(all: [Span<T>], end: Int) -> Bool {
+  (all.last()?.to else 0) == end and every at, span in all {
+    span.from == (if at == 0 { 0 } else { all[at - 1].to }) and 0 <= span.from < span.to <= end
+  }
+}
+
 pub fn spans<T: Equal + Copy>(by_tick: [T]) -> List<Span<T>> {
+  claim cover(result, by_tick.size)
+  claim every span in result {
+    every tick in span.from..span.to { by_tick[tick] == span.what }
+  }
+
   var found = List<Span<T>>(), from = 0
   for tick, what in by_tick {
+    invariant cover(found, from) and from <= tick and (tick < by_tick.size or from == tick)
+    invariant every earlier in from..tick { by_tick[earlier] == by_tick[tick] }
+    invariant every span in found {
+      every earlier in span.from..span.to { by_tick[earlier] == span.what }
+    }
+
     if tick + 1 == by_tick.size or by_tick[tick + 1] != what {
       found.push(Span { from, to: tick + 1, what })
       from = tick + 1
@@ -30,6 +48,11 @@ pub fn up_to<T: Copy>(all: [Span<T>], end: Int) -> List<Span<T>> {
 
 // Two cards in a row get a span each, even if they're alike.
 pub fn of_cook(frames: [Frame], cook: Cook) -> List<Span<Activity>> {
+  claim cover(result, frames.size)
+  claim every span in result {
+    every tick in span.from..span.to { frames[tick].activity(cook) == span.what }
+  }
+
   by_tick = frames.map(frame => (frame.activity(cook), frame.kitchen.worker(cook).cards_done))
   spans(by_tick).map(span => Span { from: span.from, to: span.to, what: span.what.0 })
 }
@@ -42,6 +65,13 @@ pub type Contents = nothing | runny | ready | ruined
 pub data Use { holder: Cook?, contents: Contents }
 
 pub fn of_thing(frames: [Frame], thing: Thing, setup: Setup) -> List<Span<Use>> {
+  claim cover(result, frames.size)
+  claim every span in result {
+    every tick in span.from..span.to {
+      frames[tick].kitchen.custody.holder(thing) == span.what.holder
+    }
+  }
+
   spans(frames.map(frame => Use {
     holder: frame.kitchen.custody.holder(thing),
     contents: contents(frame.kitchen, thing, setup),
@@ -61,8 +91,33 @@ pub data Delay { link: Link, times: Int = 0, ticks: Int = 0 }
 
 // The costliest delay comes first.
 pub fn delays(activities: [Span<Activity>]) -> List<Delay> {
+  // Each wait is added to just one delay, which is the one for its cook, thing and holder.
+  claim every delay in result {
+    delay.times == activities.count(span => span.what == :wait(delay.link))
+      and delay.ticks == activities.sum(span => ticks_waited(span, delay.link))
+  }
+
+  claim every span in activities {
+    if span.what is :wait(link) { result.any(delay => delay.link == link) }
+  }
+
+  claim every at, delay in result {
+    every earlier in 0..at { result[earlier].link != delay.link }
+  }
+
+  claim every at in 1..result.size { result[at - 1].ticks >= result[at].ticks }
+
   var totals = Map<Link, Delay>()
-  for span in activities {
+  for at, span in activities {
+    invariant every link: Link {
+      times = activities[..at].count(it => it.what == :wait(link))
+      ticks = activities[..at].sum(it => ticks_waited(it, link))
+      match totals.get(link) {
+        some(delay) => delay.link == link and delay.times == times and delay.ticks == ticks
+        none => times == 0 and ticks == 0
+      }
+    }
+
     :wait(link) = span.what else continue
     edit delay = totals.get_or_insert(link, Delay { link })
     delay.times += 1
@@ -70,6 +125,10 @@ pub fn delays(activities: [Span<Activity>]) -> List<Delay> {
   }
 
   totals.values().sorted_by(delay => -delay.ticks)
+}
+
+spec fn ticks_waited(span: Span<Activity>, link: Link) -> Int {
+  if span.what == :wait(link) { span.to - span.from } else { 0 }
 }
 
 // The first shrug at a card that its cook never once managed, which is usually the root of the
