@@ -17,6 +17,15 @@ pub fn improved(best: Best?, score: Score) -> Best? {
     result is some(after) and after.ticks <= before.ticks and after.cards <= before.cards
   }
 
+  // A win always counts, and each best is one that the player really scored.
+  claim if score.omelets >= omelets_ordered {
+    result is some(after)
+      and after.ticks <= score.ticks
+      and after.cards <= score.cards
+      and (after.ticks == score.ticks or after.ticks == best?.ticks)
+      and (after.cards == score.cards or after.cards == best?.cards)
+  }
+
   if score.omelets < omelets_ordered { return best }
   before = best else return Best { ticks: score.ticks, cards: score.cards }
   Best { ticks: min(before.ticks, score.ticks), cards: min(before.cards, score.cards) }
@@ -40,3 +49,7 @@ pub fn Goal.wording(self, day: Day) -> Text {
 }
 
 pub fn stars(day: Day, best: Best?) -> Int { Goal.all.count(goal => goal.is_met(day, best)) }
+
+pub proof fn no_star_is_taken_back(day: Day, goal: Goal, best: Best?, score: Score) {
+  claim if goal.is_met(day, best) { goal.is_met(day, improved(best, score)) }
+}

@@ -28,6 +28,16 @@ fn Draft.cards(self, cook: Cook) -> List<Card> { @lists[Int(cook)].map(row => ro
 pub fn Draft.is_full(self, cook: Cook) -> Bool { @lists[Int(cook)].size >= longest_routine }
 
 pub fn Draft.add(edit self, cook: Cook, card: Card) {
+  claim if old @is_full(cook) {
+    identical(self, old self)
+  } else {
+    @lists[Int(cook)] == old @lists[Int(cook)] + [Row { id: old @next_id, card }]
+  }
+
+  claim every other: Cook {
+    other == cook or @lists[Int(other)] == old @lists[Int(other)]
+  }
+
   if @is_full(cook) { return }
   @lists[Int(cook)].push(Row { id: @next_id, card })
   @next_id += 1
@@ -41,6 +51,12 @@ pub fn Draft.clear(edit self, cook: Cook) { @lists[Int(cook)].clear() }
 
 // The card ends up at `index` of its new routine. If that has no room, the card stays where it was.
 pub fn Draft.move(edit self, id: Int, from: Cook, to: Cook, index: Size) {
+  // No card is lost or doubled by a move.
+  claim is_permutation(
+    @lists[0] + @lists[1] + @lists[2],
+    old @lists[0] + old @lists[1] + old @lists[2],
+  )
+
   at = @lists[Int(from)].find_where(row => row.id == id) else return
   if from != to and @is_full(to) { return }
   row = @lists[Int(from)].remove(at)
