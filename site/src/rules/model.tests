@@ -1,0 +1,290 @@
+// A slow, plain diner, written from README.md and How to play, which every service has to agree
+// with. It follows each egg by itself, and keeps a line for each thing in place of timed waits. It
+// takes only types and the day's setup from the real code, and has to stay that way.
+import ./cards { Card, Plan }
+import ./circle { Link }
+import ./crew { Cook, Thing }
+import ./days { Day }
+import ./food { Ledger, Mishap, Pan, PanState }
+import ./job { Excuse }
+import ./kitchen { Activity }
+import ./service { Ending, Frame, run }
+import ./setup { Setup, Spot }
+
+type Place = fridge | hands(Cook) | bowl | jug | pan(Pan) | plate | lost(Mishap)
+
+data Diner {
+  setup: Setup,
+  plan: Plan,
+  eggs: List<Place>,
+  // The cook at the head of a line holds the thing.
+  lines: [List<Cook>; 4] = [[], [], [], []],
+  spots: [Int; 3] = [1, 1, 1],
+  positions: [Int; 3] = [0, 0, 0],
+  ticks_worked: [Int; 3] = [0, 0, 0],
+  pans: [PanState; 2] = [:clean, :clean],
+  is_whisk_dirty: Bool = false,
+  tick: Int = 0,
+  still_for: Int = 0,
+}
+
+fn Diner.count(self, place: Place) -> Int { @eggs.count(egg => egg == place) }
+
+fn Diner.move(edit self, eggs: Int, from: Place, to: Place) {
+  for _ in 0..eggs {
+    @eggs[@eggs.find(from) else panic("the eggs are there")] = to
+  }
+}
+
+fn Diner.holder(self, thing: Thing) -> Cook? { @lines[Int(thing)].first() }
+
+fn Diner.put_back(edit self, cook: Cook, thing: Thing) {
+  @lines[Int(thing)].retain(it => it != cook)
+}
+
+fn Diner.card(self, cook: Cook) -> Card? { @plan.routines[Int(cook)].get(@positions[Int(cook)]) }
+
+// Where the cook will be after this tick, unless they have to wait.
+fn Diner.heading(self, cook: Cook, card: Card) -> Int {
+  goal: Int = match card {
+    :fetch_eggs => 0
+    :fetch_iron | :fetch_copper => 2
+    :fetch_whisk => @setup.hook
+    :crack | :whisk => 5
+    :cook | :serve => 6
+    :wash_whisk | :wash_iron | :wash_copper => @setup.sink
+  }
+
+  @spots[Int(cook)] + (goal - @spots[Int(cook)]).clamp(-1, 1)
+}
+
+fn Diner.join_lines(edit self) {
+  for cook in Cook.all {
+    card = @card(cook) else continue
+    next = @heading(cook, card)
+    thing: Thing = match (card, next == @spots[Int(cook)]) {
+      (_, false) if next is 3 | 4 => :aisle
+      (:fetch_iron, true) => :iron
+      (:fetch_copper, true) => :copper
+      (:fetch_whisk, true) => :whisk
+      else => continue
+    }
+
+    if not @lines[Int(thing)].has(cook) { @lines[Int(thing)].push(cook) }
+  }
+}
+
+fn Diner.wait(self, cook: Cook) -> Activity? {
+  thing = try Thing.all.first_where(it => (@lines[Int(it)].find(cook) else 0) > 0)
+  :wait(Link { cook, thing, holder: @lines[Int(thing)][0] })
+}
+
+fn Diner.pass_tick(edit self) -> List<Activity> {
+  for pan in Pan.all {
+    :cooking(ticks) = @pans[Int(pan)] else continue
+    is_burnt = ticks + 1 >= [@setup.iron, @setup.copper][Int(pan)].burns_at
+    @pans[Int(pan)] = if is_burnt { :ruined } else { :cooking(ticks + 1) }
+    if is_burnt { @move(2, :pan(pan), :lost(:burnt)) }
+  }
+
+  waits = Cook.all.map(cook => @wait(cook))
+  var activities = List<Activity>()
+  for cook in Cook.all { activities.push(waits[Int(cook)] else @take_turn(cook)) }
+  @still_for = if activities.all(it => it is :wait(_) | :idle) { @still_for + 1 } else { 0 }
+  @tick += 1
+  @join_lines()
+  activities
+}
+
+table time_for(card: Card) -> [Int; 3] {
+  :fetch_eggs                               => [2, 2, 2]
+  :crack                                    => [2, 4, 4]
+  :whisk                                    => [8, 8, 4]
+  :wash_whisk or :wash_iron or :wash_copper => [4, 2, 4]
+  else                                      => [1, 1, 1]
+}
+
+fn Diner.take_turn(edit self, cook: Cook) -> Activity {
+  at = Int(cook)
+  card = @card(cook) else return :idle
+  next = @heading(cook, card)
+  if next != @spots[at] {
+    @spots[at] = next
+    if next is not 3 | 4 { @put_back(cook, :aisle) }
+    return :walk(card)
+  }
+
+  // The card is tried on a copy, which is only kept once the cook has put in the time.
+  var done = copy self
+  activity = done.do_card(cook, card)
+  if activity == :watch { return activity }
+  @ticks_worked[at] += 1
+  if activity is :shrug(_, _) or @ticks_worked[at] == time_for(card)[at] {
+    self = done
+    @ticks_worked[at] = 0
+    @positions[at] = (@positions[at] + 1) % @plan.routines[at].size
+  }
+
+  activity
+}
+
+fn Diner.pan_of(self, cook: Cook, will_do: fn(Pan, PanState) -> Bool) -> Pan? {
+  if @holder(:iron) == cook and will_do(:iron, @pans[0]) { return Pan.iron }
+  if @holder(:copper) == cook and will_do(:copper, @pans[1]) { return Pan.copper }
+  none
+}
+
+fn Diner.do_card(edit self, cook: Cook, card: Card) -> Activity {
+  match card {
+    :fetch_whisk | :fetch_iron | :fetch_copper => {}
+    :fetch_eggs => {
+      if @count(:fridge) < 2 { return :shrug(card, :fridge_empty) }
+      @move(2, :fridge, if @count(:hands(cook)) == 4 { :lost(:dropped) } else { :hands(cook) })
+    }
+    :crack => {
+      if @count(:hands(cook)) == 0 { return :shrug(card, :no_eggs) }
+      @move(
+        2,
+        :hands(cook),
+        if @count(:bowl) == @setup.bowl_size { :lost(:spilled) } else { :bowl },
+      )
+    }
+    :whisk => {
+      if @holder(:whisk) != cook { return :shrug(card, :no_whisk) }
+      if @count(:bowl) == 0 { return :shrug(card, :bowl_empty) }
+      @move(@count(:bowl), :bowl, if @is_whisk_dirty { :lost(:tainted) } else { :jug })
+      @is_whisk_dirty = true
+    }
+    :cook => {
+      clean = @pan_of(cook, (_, state) => state == :clean)
+      pan = clean
+        else @pan_of(cook, (_, state) => state == :dirty)
+        else return :shrug(card, :no_pan)
+      if @count(:jug) == 0 { return :shrug(card, :jug_empty) }
+      @move(2, :jug, if clean is none { :lost(:stuck) } else { :pan(pan) })
+      @pans[Int(pan)] = if clean is none { :ruined } else { :cooking(0) }
+    }
+    :serve => {
+      if @count(:plate) == 80 { return :shrug(card, :order_filled) }
+      sets_at = [@setup.iron.sets_at, @setup.copper.sets_at]
+      ready = @pan_of(cook, (pan, state) => state is :cooking(ticks) and ticks >= sets_at[Int(pan)])
+      if ready is none and @pan_of(cook, (_, state) => state is :cooking(_)) is not none {
+        return :watch
+      }
+
+      pan = ready
+        else @pan_of(cook, (_, state) => state == :ruined)
+        else return :shrug(card, :nothing_cooking)
+      @move(@count(:pan(pan)), :pan(pan), :plate)
+      @pans[Int(pan)] = :dirty
+    }
+    :wash_whisk => {
+      if @holder(:whisk) != cook { return :shrug(card, :nothing_to_wash) }
+      @is_whisk_dirty = false
+      @put_back(cook, :whisk)
+    }
+    :wash_iron | :wash_copper => {
+      (pan, thing) = if card == :wash_iron {
+        (Pan.iron, Thing.iron)
+      } else {
+        (Pan.copper, Thing.copper)
+      }
+
+      if @holder(thing) != cook { return :shrug(card, :nothing_to_wash) }
+      @move(@count(:pan(pan)), :pan(pan), :lost(:rinsed))
+      @pans[Int(pan)] = :clean
+      @put_back(cook, thing)
+    }
+  }
+
+  :work(card)
+}
+
+fn Diner.ledger(self) -> Ledger {
+  Ledger {
+    unused: @count(:fridge),
+    in_progress: @eggs.count(egg => egg is :hands(_) | :bowl | :jug | :pan(_)),
+    served: @count(:plate),
+    spoiled: @eggs.count(egg => egg is :lost(_)),
+  }
+}
+
+fn Diner.ending(self) -> Ending? {
+  if @count(:plate) == 80 { return :fed }
+  if @still_for == 20 or @plan.routines.all(routine => routine.is_empty()) { return :standstill }
+  if @eggs.all(egg => egg is :plate | :lost(_)) { return :out_of_eggs }
+  if @tick == @setup.minutes_to_noon * 10 { return :noon }
+  none
+}
+
+fn expect_agreement(setup: Setup, plan: Plan) {
+  service = run(setup, plan)
+  var diner = Diner { setup, plan, eggs: List.filled(setup.eggs, Place.fridge) }
+  diner.join_lines()
+  for tick, frame in service.frames {
+    (kitchen, food) = (frame.kitchen, frame.kitchen.food)
+    expect food.ledger() == diner.ledger()
+    expect (food.in_bowl, food.in_jug) == (diner.count(:bowl), diner.count(:jug))
+    for mishap in Mishap.all { expect food.lost_to(mishap) == diner.count(:lost(mishap)) }
+    for pan in Pan.all { expect food.pan(pan) == diner.pans[Int(pan)] }
+    for thing in Thing.all { expect kitchen.custody.holder(thing) == diner.holder(thing) }
+    for cook in Cook.all { expect kitchen.worker(cook).spot == diner.spots[Int(cook)] }
+    if tick == service.score.ticks {
+      expect diner.ending() == service.ending
+    } else {
+      expect diner.ending() is none
+      expect frame.activities[..] == diner.pass_tick()[..]
+    }
+  }
+}
+
+const codes = [
+  "eewkkbW-iosI-cosC", "eioksI-cosC-ewkbW", "ek-cosC-wibosIW", "eewkkbW-icoossIC-ek",
+  "ekcwbosWC-ewkbiWosI-icoossIC", "iosIewkbW-ewkbWcosC-ek", "iosI-ewkbW-ecoksC",
+  "eeewkbkbW-ioososI-coC", "eewkkbW-ios-cosC", "--",
+]
+
+fn plan_of(code: Str) -> Plan { Plan.from_code(code) else panic("the code is valid") }
+
+test "whole mornings agree with a plain diner" {
+  set_time_limit(120s)
+  expect_agreement(Day.all[each(0..Day.all.size)].setup(), plan_of(codes[each(0..codes.size)]))
+}
+
+test "those mornings end in every way, and spoil eggs in every way" {
+  services = Day.all.flat_map(day => codes.map(code => run(day.setup(), plan_of(code))))
+  for ending in Ending.all { expect services.any(service => service.ending == ending) }
+  for mishap in Mishap.all {
+    expect services.any(it => it.frames[it.score.ticks].kitchen.food.lost_to(mishap) > 0)
+  }
+}
+
+type Start = Int where 0 <= it < codes.size
+type Edit = add(Cook, Card, at: u8) | remove(Cook, at: u8)
+type Eggs = Int where 0 <= it <= 30
+
+// Routines that are wholly random seldom cook anything, so these start from ones that do.
+test "edited routines in any kitchen agree with a plain diner" (
+  start: Start,
+  edits: List<Edit>,
+  day: Day,
+  sink: Spot,
+  hook: Spot,
+  eggs: Eggs,
+) {
+  var plan = plan_of(codes[start])
+  for change in edits {
+    match change {
+      :add(cook, card, at) => {
+        edit routine = plan.routines[Int(cook)]
+        routine.insert(Int(at) % (routine.size + 1), card)
+      }
+      :remove(cook, at) => {
+        edit routine = plan.routines[Int(cook)]
+        if not routine.is_empty() { _ = routine.remove(Int(at) % routine.size) }
+      }
+    }
+  }
+
+  expect_agreement(Setup { ..day.setup(), minutes_to_noon: 25, sink, hook, eggs }, plan)
+}
