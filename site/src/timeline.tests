@@ -1,4 +1,7 @@
-import test_tabs { css, open_tab }
+import test_tabs { BrowserTab, css, open_tab }
+import ./rules/circle { Link }
+import ./rules/days { Day }
+import ./rules/service { run }
 
 with test_tabs
 
@@ -60,4 +63,89 @@ test "an unattended omelet sets and then burns, on the stove and on the timeline
   expect tab.texts(css(".eggs li")) == ["2 eggs burnt"]
   expect tab.texts(css(".lane.dot .wait")) == ["Gus's copper pan"]
   expect tab.attribute(css(".ruler span", text: "9:43"), "style") == "--from: 30;"
+}
+
+// Each bar's kind, ticks and story, as in "work 1-3 Dot takes two eggs (0.2 min)".
+fn bars(tab: BrowserTab, lane: Str) -> List<Text> {
+  var found = List<Text>()
+  for at in 1..=tab.count(css("{lane} .bar")) {
+    bar = css("{lane} > .bar:nth-of-type({at}), {lane} > div:nth-of-type({at}) > .bar")
+    kind = (tab.attribute(bar, "class") else "").words().list()[2]
+    ticks = (tab.attribute(bar, "style") else "").replace("--from: ", "").replace("; --to: ", "-")
+    found.push("{kind} {ticks.replace(";", "")} {tab.name_of(bar)}")
+  }
+
+  found
+}
+
+// Worked out from the cards' times. Copper sets ten ticks after the pour ends, at tick 24.
+test "one cook's round is told bar by bar, in their own lane and in the pan's" {
+  tab = open_tab("/?day=monday&plan=-ewckbossCW-")
+  tab.type("Time", "47")
+  expect tab.texts(css(".names > div"))
+    == ["Dot", "Gus", "Mei", "iron pan", "copper pan", "whisk", "aisle"]
+  expect bars(tab, ".lane.of-cook:nth-of-type(2)") == ["idle 0-47 Dot stands by (4.7 min)"]
+  expect bars(tab, ".lane.of-cook:nth-of-type(3)") == [
+    "walk 0-1 Gus walks to the fridge (0.1 min)",
+    "work 1-3 Gus takes two eggs (0.2 min)",
+    "walk 3-5 Gus walks to the hook (0.2 min)",
+    "work 5-6 Gus takes the whisk (0.1 min)",
+    "work 6-7 Gus takes the copper pan (0.1 min)",
+    "walk 7-10 Gus walks to the counter (0.3 min)",
+    "work 10-14 Gus cracks two eggs (0.4 min)",
+    "work 14-22 Gus whisks the bowl (0.8 min)",
+    "walk 22-23 Gus walks to the stove (0.1 min)",
+    "work 23-24 Gus pours an omelet (0.1 min)",
+    "watch 24-33 Gus watches the omelet set (0.9 min)",
+    "work 33-34 Gus turns out the pan (0.1 min)",
+    "shrug 34-35 Gus shrugs: nothing to serve (0.1 min)",
+    "walk 35-40 Gus walks to the sink (0.5 min)",
+    "work 40-42 Gus washes the copper pan (0.2 min)",
+    "work 42-44 Gus washes the whisk (0.2 min)",
+    "walk 44-45 Gus walks to the fridge (0.1 min)",
+    "work 45-47 Gus takes two eggs (0.2 min)",
+  ]
+  expect bars(tab, ".lane.of-thing:nth-of-type(6)") == [
+    "nothing 6-24 Gus has the copper pan (1.8 min)",
+    "runny 24-34 Gus has the copper pan, and its omelet is runny (1.0 min)",
+    "nothing 34-42 Gus has the copper pan (0.8 min)",
+  ]
+  expect tab.attribute(css(".overview .gus .waits"), "d") == ""
+}
+
+test "a wait that began long ago is still drawn, and the lanes follow the clock back" {
+  tab = open_tab("/?day=monday&plan=i-i-")
+  tab.click("Skip to the end")
+  tab.type("Time", "700")
+  expect bars(tab, ".lane.gus")
+    == ["wait 1-1400 Gus waits for the iron pan, which Dot has (139.9 min)"]
+  expect tab.count(css(".lane.gus .glyph-iron")) == 1
+  expect tab.attribute(css(".strip"), "style") == "--now: 700;"
+  expect tab.attribute(css(".now"), "d") == "M 700 0 v 25"
+}
+
+// This counts ticks in the frames themselves, and uses no spans.
+test "on every day, the table of waits has each tick that a cook spent waiting" {
+  day = Day.all[each(0..Day.all.size)]
+  service = run(day.setup(), day.managers_plan())
+  var totals = Map<Link, (Int, Int)>()
+  for tick, frame in service.frames[..service.score.ticks] {
+    for cook in Cook.all {
+      :wait(link) = frame.activity(cook) else continue
+      edit total = totals.get_or_insert(link, (0, 0))
+      if tick == 0 or service.frames[tick - 1].activity(cook) != :wait(link) { total.0 += 1 }
+      total.1 += 1
+    }
+  }
+
+  rows = totals.map(
+    (
+      link,
+      (times, ticks),
+    ) => "{link.cook.label} {link.thing.label} {link.holder.label} {times} {ticks / 10}.{ticks % 10}"
+  )
+  tab = open_tab("/?day={day.name}&plan={day.managers_plan().code()}")
+  tab.click("Skip to the end")
+  expect tab.texts(css(".delays tbody tr > *")).chunks(5).map(row => row.join(" ")).sorted()
+    == rows.sorted()
 }
