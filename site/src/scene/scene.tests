@@ -1,0 +1,73 @@
+import test_tabs { BrowserTab, css, open_tab }
+import ../rules/crew { Cook, Thing }
+import ../rules/days { Day }
+import ../rules/food { Pan }
+import ../rules/kitchen { Kitchen }
+import ../rules/service { run }
+
+with test_tabs
+
+// Every place in the picture where the utensil is drawn. Thought bubbles don't count.
+fn places_of(tab: BrowserTab, thing: Thing) -> List<Text> {
+  places: List<Text> = ["hanging", "station-stove", "cook.dot", "cook.gus", "cook.mei"]
+  places.flat_map(
+    place => List.filled(tab.count(css(".scene .{place} .glyph-{thing.name}")), place)
+  )
+}
+
+fn rightful_place(kitchen: Kitchen, thing: Thing) -> Text {
+  holder = kitchen.custody.holder(thing) else return "hanging"
+  is_on_stove =
+    Pan.all.any(pan => pan.thing == thing and kitchen.food.pan(pan) is :cooking(_) | :ruined)
+  if is_on_stove { "station-stove" } else { "cook.{holder.name}" }
+}
+
+fn expect_picture_of(tab: BrowserTab, frame: Frame) {
+  (kitchen, food) = (frame.kitchen, frame.kitchen.food)
+  for thing in [Thing.iron, Thing.copper, Thing.whisk] {
+    expect places_of(tab, thing) == [rightful_place(kitchen, thing)]
+  }
+
+  for pan in Pan.all {
+    expect (tab.count(css(".held-{pan.name} .crumbs")) == 1) == (food.pan(pan) == :dirty)
+  }
+
+  expect (tab.count(css(".held-whisk .crumbs")) == 1) == food.is_whisk_dirty
+  for cook in Cook.all {
+    expect tab.count(css(".cook.{cook.name} .glyph-egg")) == food.carried_by(cook)
+  }
+
+  expect tab.count(css(".splat")) == food.lost_to(:dropped) + food.lost_to(:spilled)
+  for thing in Thing.all {
+    expect tab.count(css(".bubble.waiting .glyph-{thing.name}"))
+      == frame.activities.count(activity => activity is :wait(link) and link.thing == thing)
+  }
+}
+
+test "each utensil is drawn just once, where it is, and each cook with their own eggs" {
+  set_time_limit(120s)
+  day = Day.all[each(0..Day.all.size)]
+  service = run(day.setup(), day.managers_plan())
+  tab = open_tab("/?day={day.name}&plan={day.managers_plan().code()}")
+  for tick in 0..120 by 7 {
+    tab.type("Time", "{tick}")
+    expect_picture_of(tab, service.frames[tick])
+  }
+}
+
+test "the hook and the sink are drawn in the aisle on the days that they're there" {
+  tab = open_tab("/?day=wednesday&plan=w--")
+  tab.type("Time", "3")
+  expect tab.attribute(css(".station-hook"), "transform") == "translate(550 250)"
+  expect tab.attribute(css(".cook.dot"), "transform") == "translate(550.0 364.0)"
+  tab.visit("/?day=friday&plan=W--")
+  expect tab.attribute(css(".station-sink"), "transform") == "translate(430 250)"
+}
+
+// Dot pours at tick 22. The gauge is 46 wide for copper's 18 ticks, and the green begins at 10.
+test "the copper pan's gauge goes by its own heat" {
+  tab = open_tab("/?day=monday&plan=ewckbos--")
+  tab.type("Time", "31")
+  expect tab.attribute(css(".burner-copper .needle"), "d") == "M 23 -2 v 12"
+  expect tab.attribute(css(".burner-copper .good"), "x") == "25"
+}
