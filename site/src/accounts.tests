@@ -10,6 +10,9 @@ test "every egg is accounted for, before and after a service" {
   expect tab.texts(css(".eggs dd")) == ["96", "0", "0", "0"]
   tab.click("Skip to the end")
   expect tab.texts(css(".eggs dd")) == ["78", "6", "12", "0"]
+  for at, count in [78, 6, 12, 0] {
+    expect tab.attribute(css(".shares .share-{at}"), "style") == "flex-grow: {count};"
+  }
 }
 
 test "a cook who only fetches eggs holds four, and drops the rest" {
@@ -29,4 +32,18 @@ test "the waits are added up as far as the clock has got" {
   tab.type("Time", "9")
   expect tab.texts(css(".delays tbody tr > *")).chunks(5).map(row => row.join(" "))
     == ["Mei aisle Dot 1 0.3", "Gus aisle Dot 1 0.2", "Gus aisle Mei 1 0.1"]
+}
+
+// Of the eight eggs in each of Dot's twelve rounds, she drops four and taints two. Gus never washes
+// his pan, so he serves one omelet and the rest stick.
+test "each way that eggs were spoiled is listed, and the verdict names the worst" {
+  tab = open_tab("/?day=monday&plan=eeeewkbkbW-ios-")
+  tab.click("Skip to the end")
+  expect tab.texts(css(".eggs h2")) == ["All 96 eggs"]
+  expect tab.texts(css(".eggs li")) == [
+    "48 eggs dropped from full hands",
+    "24 eggs beaten with a dirty whisk",
+    "22 eggs stuck to a dirty pan",
+  ]
+  expect tab.texts(css(".reason"))[0] == "The biggest loss: 48 eggs dropped from full hands."
 }

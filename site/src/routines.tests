@@ -96,3 +96,17 @@ test "a card that's still lifted when the day changes doesn't disturb the new da
   tab.click(css("[role=tab]:nth-child(4)"))
   expect cards(tab, :dot) == ["Fetch iron", "Cook", "Serve", "Wash iron"]
 }
+
+test "undo and redo are edits too, which turn back the clock and are saved" {
+  tab = open_tab("/")
+  tab.click("Add Serve")
+  steps: List<Text> = if each(false, true) { ["Undo", "Redo"] } else { ["Undo"] }
+  for step in steps {
+    tab.click("Step forward")
+    tab.click(step)
+    expect tab.texts(css(".figure-hurry b")) == ["0.0"]
+  }
+
+  tab.reload()
+  expect cards(tab, :dot).size == if steps.size == 2 { 10 } else { 9 }
+}

@@ -36,3 +36,14 @@ test "a damaged link changes nothing, and says so" {
   tab = open_tab(each("/?day=monday&plan=ek", "/?day=sunday&plan=e--", "/?plan=e--"))
   expect tab.is_visible("The routines in that link couldn't be read.") and card_count(tab) == 27
 }
+
+test "a link asks about the routines of its own day, and not those on the screen" {
+  tab = open_tab("/?day=friday&plan=e--")
+  tab.visit("/?day=monday&plan=ek--")
+  expect card_count(tab) == 2
+  tab.click("Restore the manager's routines")
+  tab.visit("/?day=friday&plan=ekw--")
+  tab.click("Keep mine")
+  tab.click(css("[role=tab]:nth-child(5)"))
+  expect card_count(tab) == 1
+}

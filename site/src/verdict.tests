@@ -116,6 +116,7 @@ test "service ends as the last egg is lost, and not while it's still in a pan" {
   expect tab.texts(css(".verdict h2")) == ["That was the last egg"]
   expect tab.texts(css(".reason"))[0] == "The biggest loss: 96 eggs washed down the sink."
   expect tab.texts(css(".eggs dd")) == ["0", "0", "0", "96"] and not tab.is_visible("Next day")
+  expect tab.count(css(".verdict.won")) == 0
   tab.click("Step back")
   expect tab.texts(css(".eggs dd")) == ["0", "2", "0", "94"] and tab.count(css(".verdict")) == 0
 }
@@ -125,4 +126,18 @@ test "the eggs aren't gone while a cook still has some in hand" {
   tab.click("Skip to the end")
   expect tab.texts(css(".eggs dd")) == ["0", "4", "0", "92"]
   expect tab.texts(css(".verdict h2")) == ["It's noon, and the bus can't wait"]
+}
+
+test "of several waits, the verdict names the one at the top of the table" {
+  tab = managers_ending(:thursday)
+  expect tab.texts(css(".delays tbody tr:first-child > *"))[..3] == ["Mei", "aisle", "Dot"]
+  expect tab.texts(css(".reason"))[1] == "Mei spent 3.5 minutes waiting for Dot to leave the aisle."
+}
+
+// Gus's first Crack comes before he has any eggs, but his later ones work. He never has a pan.
+test "the verdict blames the first card that never worked, and not one that sometimes did" {
+  tab = open_tab("/?day=monday&plan=-keos-")
+  tab.click("Skip to the end")
+  expect tab.texts(css(".reason"))[1]
+    == "Gus shrugged at every Cook card, at first with “no empty pan in hand”."
 }

@@ -72,3 +72,61 @@ test "a saved game that makes no sense gives way to the manager's Monday" {
   tab.reload()
   expect tab.has_text(css(".briefing"), "The standoff") and score(tab) == ["0", "0.0", "27"]
 }
+
+fn stars_by_day(tab: BrowserTab) -> List<Int> {
+  Day.all.map(day => tab.count(css("[role=tab]:nth-child({Int(day) + 1}) .earned")))
+}
+
+// Friday's par is 89 minutes and 9 cards, and these routines are quick but not short.
+test "a win is saved when it's been seen to the end, for its own day and by that day's goals" {
+  tab = open_tab("/?day=friday&plan=ewkbW-cosC-ewkbW")
+  tab.type("Time", "500")
+  expect stars_by_day(tab) == [0, 0, 0, 0, 0]
+  tab.click("Skip to the end")
+  expect stars_by_day(tab) == [0, 0, 0, 0, 2]
+  expect tab.texts(css(".goal")).map(goal => goal.replace(" ,", ","))
+    == ["40 omelets by noon, earned", "within 89 minutes, earned", "with 9 cards or fewer"]
+  expect tab.count(css(".reason")) == 0
+  expect tab.count(css(".verdict.won")) == 1 and not tab.is_visible("Next day")
+}
+
+test "a slower win keeps the best time, and a loss keeps both bests" {
+  tab = open_tab("/?day=monday&plan=eewkkbW-iosI-cosC")
+  tab.click("Skip to the end")
+  expect tab.texts(css(".figure small")) == ["best 63.0", "best 15"]
+  for code in ["ek-cosC-wbW", "e--"] {
+    tab.visit("/?day=monday&plan={code}")
+    tab.click("Use them")
+    tab.click("Skip to the end")
+    expect tab.texts(css(".figure small")) == ["best 63.0", "best 9"]
+  }
+
+  expect stars_by_day(tab) == [3, 0, 0, 0, 0]
+}
+
+// This is written out, so that a change that would lose players' games fails here.
+test "a game that was saved earlier is still read" {
+  tab = open_tab("/")
+  tab.store(
+    :local,
+    "omelets",
+    `{"day":"thursday","plans":{"thursday":"ewic-kbos-WIC"},"bests":{"tuesday":{"ticks":881,"cards":13},"wednesday":{"ticks":630,"cards":13},"thursday":{"ticks":521,"cards":14}}}`,
+  )
+  tab.reload()
+  expect tab.texts(css(".routine .words")) == [
+    "Fetch eggs", "Fetch whisk", "Fetch iron", "Fetch copper", "Crack", "Whisk", "Cook", "Serve",
+    "Wash whisk", "Wash iron", "Wash copper",
+  ]
+  expect tab.texts(css(".figure small")) == ["best 52.1", "best 14"]
+  expect stars_by_day(tab) == [0, 2, 3, 1, 0]
+}
+
+test "the game can still be played and won when nothing can be saved" {
+  tab = open_tab("/")
+  tab.set_storage_full(true)
+  write(tab, "Dot", "Fetch eggs, Crack")
+  write(tab, "Gus", "Fetch copper, Cook, Serve, Wash copper")
+  write(tab, "Mei", "Fetch whisk, Whisk, Wash whisk")
+  tab.click("Skip to the end")
+  expect tab.is_visible("Everybody ate!") and stars_by_day(tab) == [2, 0, 0, 0, 0]
+}

@@ -5,7 +5,11 @@ import ../rules/crew { Thing }
 import ../rules/food { Pan }
 
 pub view Egg(x: Int = 0, y: Int = 0) {
-  <path class="inked glyph-egg" fill="#fff6e3" d="M {x} {y - 8} c 7 0 10 15 0 15 c -10 0 -7 -15 0 -15"/>
+  <path
+    class="inked glyph-egg"
+    fill="#fff6e3"
+    d="M {x} {y - 8} c 7 0 10 15 0 15 c -10 0 -7 -15 0 -15"
+  />
 }
 
 pub view FryingPan(pan: Pan) {
