@@ -21,6 +21,18 @@ test "service runs by itself, and stops while it's paused" {
   expect tab.texts(css("time")) == ["9:40"] and tab.is_visible("Pause")
 }
 
+test "service doesn't leap ahead while the tab is hidden" {
+  tab = open_tab("/")
+  tab.set_frame_rate(10)
+  tab.click("Open the diner")
+  wait(1s)
+  tab.hide()
+  wait(1m)
+  tab.show()
+  wait(1s)
+  expect tab.texts(css("time")) == ["9:42"]
+}
+
 test "the picture shows what's left in the fridge, and what's on its hook" {
   tab = open_tab("/")
   expect tab.count(css(".station-fridge ellipse")) == 96 and tab.count(css(".hanging")) == 3

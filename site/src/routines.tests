@@ -110,3 +110,12 @@ test "undo and redo are edits too, which turn back the clock and are saved" {
   tab.reload()
   expect cards(tab, :dot).size == if steps.size == 2 { 10 } else { 9 }
 }
+
+test "each Fetch and Wash card has a picture of its own utensil" {
+  tab = open_tab("/")
+  for name in ["whisk", "iron", "copper"] {
+    for verb in ["Fetch", "Wash"] {
+      expect tab.count(css("[aria-label='Add {verb} {name}'] .glyph-{name}")) == 1
+    }
+  }
+}

@@ -1,3 +1,4 @@
+import math { tau }
 import test_tabs { BrowserTab, css, open_tab }
 import ./rules/crew { Cook, Thing }
 import ./rules/days { Day }
@@ -36,7 +37,7 @@ fn managers_ending(day: Day) -> BrowserTab {
   tab
 }
 
-// The faces and things on the ring, read clockwise from Dot's or else Gus's face.
+// The faces, things and arrows on the ring, read clockwise from Dot's or else Gus's face.
 fn around_the_ring(tab: BrowserTab) -> List<Text> {
   var found = List<(F64, Text)>()
   for at in 1..=tab.count(css(".verdict > svg > g")) {
@@ -49,6 +50,14 @@ fn around_the_ring(tab: BrowserTab) -> List<Text> {
     for thing in Thing.all {
       if tab.count(css("{place} .glyph-{thing.name}")) > 0 { found.push((angle, thing.label)) }
     }
+  }
+
+  // An arrow is drawn at the top, pointing clockwise, and then turned into place.
+  for at in 1..=tab.count(css(".arrow")) {
+    transform = tab.attribute(css(".arrow:nth-of-type({at})"), "transform") else ""
+    degrees = transform.replace("rotate(", "").cut(')').0.to_float() else panic("it's turned")
+    turn = degrees / 360.0
+    found.push(((turn - turn.round()) * tau, "→"))
   }
 
   names = found.sorted_by(it => it.0).map(it => it.1)
@@ -67,7 +76,8 @@ test "a circle of three is named in full, and drawn in the order of its waiting"
     + "Mei waits for Dot's copper pan."
   tab = managers_ending(:tuesday)
   expect tab.texts(css(".reason")) == [circle]
-  expect around_the_ring(tab) == ["Dot", "whisk", "Gus", "iron pan", "Mei", "copper pan"]
+  expect around_the_ring(tab)
+    == ["Dot", "whisk", "→", "Gus", "iron pan", "→", "Mei", "copper pan", "→"]
   tab.click("Look around")
   expect tab.texts(css(".alarm")) == [circle]
 }
@@ -77,7 +87,7 @@ test "a circle through the aisle names the cook who is standing in it" {
   tab = managers_ending(:wednesday)
   expect tab.texts(css(".reason"))
     == ["A circle! Dot waits for Gus to leave the aisle. Gus waits for Dot's whisk."]
-  expect around_the_ring(tab) == ["Dot", "aisle", "Gus", "whisk"]
+  expect around_the_ring(tab) == ["Dot", "aisle", "→", "Gus", "whisk", "→"]
 }
 
 test "a circle that leaves Dot free to work is still named when noon comes" {
@@ -85,7 +95,7 @@ test "a circle that leaves Dot free to work is still named when noon comes" {
   expect tab.texts(css(".verdict h2")) == ["It's noon, and the bus can't wait"]
   expect tab.texts(css(".reason"))
     == ["A circle! Gus waits for Mei's copper pan. Mei waits for Gus's iron pan."]
-  expect around_the_ring(tab) == ["Gus", "copper pan", "Mei", "iron pan"]
+  expect around_the_ring(tab) == ["Gus", "copper pan", "→", "Mei", "iron pan", "→"]
 }
 
 // Dot's round takes 31 ticks, so she cracks 90 eggs by noon. Six of them stay in the bowl.

@@ -38,3 +38,6 @@ test "each of the manager's plans goes wrong in its own way" {
   expect things_in_circle(:thursday).is_empty()
   expect things_in_circle(:friday) == [Thing.copper, Thing.iron]
 }
+
+// Friday's story gives these away.
+expect Day.friday.setup().eggs == 80 and Day.friday.setup().bowl_size == 2
