@@ -88,7 +88,7 @@ pub fn read_card(card: Card, cook: Cook, custody: Custody, food: Food, setup: Se
   }
 }
 
-spec fn has_set(pan: Pan, food: Food, setup: Setup) -> Bool {
+pub spec fn has_set(pan: Pan, food: Food, setup: Setup) -> Bool {
   food.pan(pan) is :cooking(ticks) and setup.heat(pan).sets_at <= ticks
 }
 

@@ -6,15 +6,15 @@ import ./custody { Custody }
 import ./food { Food, Pan, eggs_per_omelet }
 import ./job { Excuse, Job, read_card }
 import ./laws {
-  follows_routine, gives_up, is_due_to_burn, is_turned_out, is_work_of_cooks, shows_real_waits,
-  takes_off,
+  follows_routine, gives_up, is_due_to_burn, is_turned_out, is_work_of_cooks, passes_over,
+  shows_real_waits, takes_off,
 }
 import ./setup { Setup, Spot, is_in_aisle, omelets_ordered, starting_spot }
 
 type Count = Int where it >= 0
 
 // `progress` counts the ticks of work that have gone into the current card.
-pub data Worker { spot: Spot = starting_spot, cards_done: Count = 0, progress: Int = 0 }
+pub data Worker { spot: Spot = starting_spot, cards_done: Count = 0, progress: Count = 0 }
 
 // What a cook spent one tick on.
 pub type Activity = idle | walk(Card) | work(Card) | watch | shrug(Card, Excuse) | wait(Link)
@@ -34,7 +34,7 @@ pub type Kitchen {
   }
 
 pub fn Kitchen.new(setup: Setup, plan: Plan) -> Kitchen {
-  claim result.tick == 0 and result.is_shared_out(setup, plan)
+  claim result.tick == 0 and result.food.unused == setup.eggs and result.is_shared_out(setup, plan)
   claim every thing: Thing { result.custody.went_to_first_in_line(thing, Custody()) }
   claim every thing: Thing {
     if result.custody.holder(thing) is some(cook) { result.calls_for(cook, thing, setup, plan) }
@@ -196,6 +196,11 @@ pub fn Kitchen.advance(edit self, setup: Setup, plan: Plan) -> PerCook<Activity>
     if old @food.pan(pan) is not :cooking(_) and @food.pan(pan) is :cooking(ticks) { ticks == 0 }
   }
 
+  // No cook stands by a ready omelet, with a Serve card, and lets it burn.
+  claim every cook: Cook {
+    not passes_over(cook, result[Int(cook)], before, old @food, @food, setup)
+  }
+
   claim @food.comes_after(old @food)
   claim if old @food.omelets <= omelets_ordered { @food.omelets <= omelets_ordered }
 
@@ -247,6 +252,9 @@ fn Kitchen.take_turns(edit self, setup: Setup, plan: Plan) -> PerCook<Activity> 
   }
 
   claim is_work_of_cooks(old @food, @food)
+  claim every cook: Cook {
+    not passes_over(cook, result[Int(cook)], before, old @food, @food, setup)
+  }
 
   // What's put back during the tick isn't handed out until its end, so go by how it began.
   at_start = copy @custody
@@ -336,6 +344,7 @@ fn Kitchen.act(edit self, cook: Cook, setup: Setup, plan: Plan) -> Activity {
   }
 
   claim is_work_of_cooks(old @food, @food)
+  claim not passes_over(cook, result, before, old @food, @food, setup)
 
   card = @card(cook, plan) else return :idle
   if @next_spot(cook, card, setup) is some(next) {

@@ -4,6 +4,7 @@ import ./cards { Plan, ticks_for }
 import ./crew { Cook, PerCook, Thing }
 import ./custody { Custody }
 import ./food { Food, Pan, PanState }
+import ./job { has_set }
 import ./kitchen { Activity, Worker }
 import ./setup { Setup, is_in_aisle, omelets_ordered }
 
@@ -89,6 +90,26 @@ pub spec fn takes_off(
     :clean => activity == :work(if pan == :iron { :wash_iron } else { :wash_copper })
     else => false
   }
+}
+
+// Whether a cook who is on a Serve card has left an omelet of theirs that's ready on the stove,
+// with passengers still to feed, and without turning out their other one either.
+pub spec fn passes_over(
+  cook: Cook,
+  activity: Activity,
+  custody: Custody,
+  before: Food,
+  after: Food,
+  setup: Setup,
+) -> Bool {
+  activity is :watch | :work(:serve) | :shrug(:serve, _)
+    and after.omelets < omelets_ordered
+    and (any pan: Pan {
+      custody.holder(pan.thing) == cook and has_set(pan, after, setup)
+    })
+    and not any pan: Pan {
+      custody.holder(pan.thing) == cook and is_turned_out(pan, before, after)
+    }
 }
 
 // What cooks can do to the food, as against the stove: they pour raw eggs, and burn none.
