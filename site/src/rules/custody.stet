@@ -95,6 +95,15 @@ pub fn Custody.share_out(edit self, needs: PerCook<Thing?>, now: Int) {
     if needs[Int(cook)] is some(thing) { @ask(cook, thing, now) }
   }
 
+  // Those who have only just asked are behind whoever was first in line already.
+  prove every cook: Cook {
+    if old @wait_of(cook) is some(wait)
+        and wait.since < now
+        and (old self).is_first_in_line(cook, wait.thing) {
+      @is_first_in_line(cook, wait.thing)
+    }
+  }
+
   for thing in Thing.all { @hand_out(thing) }
 }
 

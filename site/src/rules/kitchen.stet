@@ -208,6 +208,16 @@ pub fn Kitchen.advance(edit self, setup: Setup, plan: Plan) -> PerCook<Activity>
   @food.heat(:copper, setup.copper)
   activities = @take_turns(setup, plan)
   @tick += 1
+
+  // In a standstill nobody has taken a turn, so there's nothing new to share out.
+  prove if (old self).is_stuck(plan) {
+    (every cook: Cook {
+      activities[Int(cook)] is :wait(_) | :idle and @worker(cook) == old @worker(cook)
+    })
+      and (every thing: Thing { @custody.holder(thing) == before.holder(thing) })
+      and @food.omelets == old @food.omelets
+  }
+
   @custody.share_out(@needs(setup, plan), @tick)
   activities
 }

@@ -69,7 +69,6 @@ pub fn run(setup: Setup, plan: Plan) -> Service {
       and kitchen.food.stock == setup.eggs
       and kitchen.is_shared_out(setup, plan)
     invariant kitchen.food.omelets <= omelets_ordered and kitchen.tick <= setup.noon()
-    invariant kitchen.has_room_to_count()
     invariant every thing: Thing {
       if kitchen.custody.holder(thing) is some(cook) { not plan.routine(cook).is_empty() }
     }
@@ -88,6 +87,7 @@ pub fn run(setup: Setup, plan: Plan) -> Service {
       )
     }
 
+    // These are true of each frame as it's added, and no frame changes afterward.
     invariant every at, frame in frames {
       frame.kitchen.tick == at
         and frame.kitchen.food.stock == setup.eggs

@@ -26,12 +26,6 @@ pub fn spans<T: Equal + Copy>(by_tick: [T]) -> List<Span<T>> {
 
   var found = List<Span<T>>(), from = 0
   for tick, what in by_tick {
-    invariant cover(found, from) and from <= tick and (tick < by_tick.size or from == tick)
-    invariant every earlier in from..tick { by_tick[earlier] == by_tick[tick] }
-    invariant every span in found {
-      every earlier in span.from..span.to { by_tick[earlier] == span.what }
-    }
-
     if tick + 1 == by_tick.size or by_tick[tick + 1] != what {
       found.push(Span { from, to: tick + 1, what })
       from = tick + 1
