@@ -25,32 +25,50 @@ stars, and routines can be shared by a link. **How to play** explains each card 
 
 ## The rules that it keeps
 
-These are proved of the simulation, for any routines and any arrangement of the kitchen. The proofs
-don't show that it never panics.
+These are proved of the service that the page plays, for any routines and any arrangement of the
+kitchen. Its frames are the kitchen's own ticks, with none left out, and working them out always
+ends and never panics.
 
-- **A utensil has one holder at most.** Its type has room for only one. Only the holder can put it
-  back, and a Whisk, Cook, Serve or Wash card is only accepted from the holder of its utensil.
-- **A free utensil goes to the cook who has waited longest.** A wait is timed from its start, nobody
-  loses their place in line, and nobody is left waiting for something that's free. The aisle is
-  shared in the same way. That cooks ask for the right things at the right time is only tested.
+- **A utensil has one holder at most.** Its type has room for only one. It stays with its holder
+  until they've washed it, and a Fetch, Whisk, Cook, Serve or Wash card is only accepted from them.
+- **A free utensil goes to the cook who has waited longest,** even if its last holder wants it
+  straight back, and a tie goes to the senior. A cook waits just when their next move takes a thing
+  that another holds, and keeps their place in line until they get it. The aisle is shared in the
+  same way, so two cooks are never in it at once.
 - **Every egg is unused, in progress, served or spoiled.** At every tick the four counts add up to
-  the eggs that the day began with, and none is negative. Which count an egg belongs in is only
-  tested.
+  the eggs that the day began with, and none is negative. No egg goes back to the fridge, or comes
+  back from being served or spoiled. Two are served just when a Serve card turns out an omelet that
+  has set and hasn't burnt. What the other cards do to the eggs is only tested.
 - **A circle of waiting is always found, and is never a false alarm.** If some cooks are all waiting
   on each other, a circle is found among them. Each of its links is a real wait, and they never get
-  out of it. Putting it into words on the page is only tested.
-- **Eggs keep cooking.** An omelet that stays on the stove gains one tick for each that passes,
-  wherever the cooks are, and is never still good after its time to burn. A Serve card is never
-  accepted for one that's runny.
-- A service never runs past noon, and is won just when forty omelets have been served. One that
-  falls short changes no best score, and a new score never makes a best one worse.
+  out of it. Putting it into words and drawing it are only tested.
+- **Eggs keep cooking.** An omelet starts raw and gains one tick for each that passes, wherever the
+  cooks are. It burns on the very tick that its time comes, and until then only its cook can take it
+  off the stove. Serve never passes over one that's ready, unless it takes the cook's other one or
+  everyone is fed.
+- **Cooks follow their routines.** One who isn't waiting takes their cards in order, walks a spot a
+  tick, and works for just the card's time. Whether they can do a card or have to shrug is only
+  tested, and so are the tables of times, stations and utensils, which the claims take as given.
+- **The ending is true, and comes as soon as it's true.** The bus is fed with exactly forty omelets,
+  the eggs are gone only when all are served or spoiled, and noon comes only at noon. A standstill
+  is called after two minutes, is for ever, and has a circle in it if anyone has cards. The score is
+  the last frame's omelets and time, and the routines' cards.
+- **The timeline's waits are real.** A frame shows a cook waiting just when they are, with the right
+  thing and holder. The spans that bars are drawn from match the frames at every tick, in what each
+  cook does and who holds each thing, and the table's totals add up the spans that it's given.
+  Gathering the cooks' spans, cutting them off at the clock, and calling an omelet runny or ready
+  there are only tested.
+- **A win counts, and a loss changes nothing.** Each best is one that was really scored, and no new
+  score takes a star away. Passing the right day and score to that rule is only tested.
 
-That a cook holds the aisle before stepping into it is checked on every step, and it's proved from
-that check that two cooks are never in it at once.
+In the editor, it's proved that a routine never has more than sixteen cards, that a new card goes at
+the end of its cook's routine, and that a move loses none.
 
-Everything else is only tested: how long walks and cards take, that every star can be earned, the
-timeline and its totals, the editor, saving, links, and all that the page draws. Page tests read back
-its figures, lists and main drawings.
+Everything else is only tested: that every star can be earned, the rest of the editor, saving, links,
+playback, and all that the page draws, which isn't proved free of panics either. The simulation is
+compared tick by tick with a plain one that follows each egg, on whole mornings and on generated
+routines and kitchens. Page tests read back the figures, lists, timeline, circles and endings, and
+where each utensil and egg is drawn. They don't check colors, or most of the cards' pictures.
 
 ## What was decided where the brief is silent
 
@@ -61,6 +79,10 @@ its figures, lists and main drawings.
 - Of two cooks who have waited equally long, the senior goes first: Dot, then Gus, then Mei.
 - The bowl and the jug are shared, and nobody waits for eggs. A cook who can't do a card shrugs and
   goes on, so every wait is for one thing that one cook holds.
+- A cook who holds both pans reaches for the iron one if either will do. Cook prefers a clean pan,
+  and Serve sees to a good omelet, even a runny one, before it scrapes out a ruined one.
+- Within a tick the stove heats first, and then Dot, Gus and Mei act in turn. So an omelet can burn
+  on the tick that its cook reaches for it, and the last eggs in the jug go to the senior cook.
 - A tick is six seconds, an omelet is two eggs, and a routine has at most sixteen cards.
 - A circle is named as soon as it closes. Service goes on around it until nobody has moved for two
   minutes, the eggs are gone, or it's noon.
@@ -70,7 +92,7 @@ its figures, lists and main drawings.
 
 | In site/src | |
 |-|-|
-| rules/ | The simulation and its claims, with no vars or views. Begin at kitchen.stet. days.tests has spoilers |
+| rules/ | The simulation and its claims, with no vars or views. Begin at kitchen.stet, whose claims use the terms in laws.stet. model.tests has the plain simulation. It and days.tests have spoilers |
 | game, playback, progress | The state: the routines, the clock, and what's saved |
 | scene/ | The drawings |
 | app.stet and the rest | The views, each with its own styles, and the links and keys |
