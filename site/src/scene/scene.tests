@@ -71,3 +71,20 @@ test "the copper pan's gauge goes by its own heat" {
   expect tab.attribute(css(".burner-copper .needle"), "d") == "M 23 -2 v 12"
   expect tab.attribute(css(".burner-copper .good"), "x") == "25"
 }
+
+// Dot pours at tick 21, and each further Whisk card keeps her from the stove for a tick longer. On
+// Thursday, copper sets in four ticks and burns in six.
+test "an omelet is good if the stove calls it ready as its cook turns it out, and not otherwise" {
+  (code, tick, caption, omelets) = each(
+    ("ewckbos--", 25, "ready", "1"),
+    ("ewckbobbs--", 26, "ready", "1"),
+    ("ewckbobbbs--", 27, "ruined", "0"),
+  )
+  tab = open_tab("/?day=thursday&plan={code}")
+  tab.type("Time", "{tick}")
+  expect tab.texts(css(".dot .doing")) == ["turns out the pan"]
+  expect tab.texts(css(".burner-copper text")) == [caption]
+  tab.click("Step forward")
+  expect tab.texts(css(".tally")) == [omelets]
+  expect tab.count(css(".of-copper .bar.{caption}")) == 1
+}
