@@ -4,7 +4,7 @@ import ./circle { Link, is_deadlocked, link_from }
 import ./crew { Cook, PerCook, Thing }
 import ./custody { Custody }
 import ./food { Food, Pan, eggs_per_omelet }
-import ./job { Excuse, Job, read_card }
+import ./job { Excuse, Job, has_set, read_card }
 import ./laws {
   follows_routine, gives_up, is_due_to_burn, is_turned_out, is_work_of_cooks, passes_over,
   shows_real_waits, takes_off,
@@ -194,6 +194,14 @@ pub fn Kitchen.advance(edit self, setup: Setup, plan: Plan) -> PerCook<Activity>
     )
   claim every pan: Pan {
     if old @food.pan(pan) is not :cooking(_) and @food.pan(pan) is :cooking(ticks) { ticks == 0 }
+  }
+
+  // What the player sees is what the cook finds. An omelet is served just if it's turned out in a
+  // tick that began with it on the stove, and then it was ready as that tick began.
+  claim @food.omelets
+    == old @food.omelets + Pan.all.count(pan => is_turned_out(pan, old @food, @food))
+  claim every pan: Pan {
+    if is_turned_out(pan, old @food, @food) { has_set(pan, old @food, setup) }
   }
 
   // No cook stands by a ready omelet, with a Serve card, and lets it burn.
