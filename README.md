@@ -38,7 +38,7 @@ ends and never panics.
 - **Every egg is unused, in progress, served or spoiled.** At every tick the four counts add up to
   the eggs that the day began with, and none is negative. No egg goes back to the fridge, or comes
   back from being served or spoiled. Two are served just when a Serve card turns out an omelet that
-  has set and hasn't burnt. What the other cards do to the eggs is only tested.
+  was ready as that tick began, which is how its frame has it. What the other cards do to the eggs is only tested.
 - **A circle of waiting is always found, and is never a false alarm.** If some cooks are all waiting
   on each other, a circle is found among them. Each of its links is a real wait, and they never get
   out of it. Putting it into words and drawing it are only tested.
@@ -81,8 +81,8 @@ where each utensil and egg is drawn. They don't check colors, or most of the car
   goes on, so every wait is for one thing that one cook holds.
 - A cook who holds both pans reaches for the iron one if either will do. Cook prefers a clean pan,
   and Serve sees to a good omelet, even a runny one, before it scrapes out a ruined one.
-- Within a tick the stove heats first, and then Dot, Gus and Mei act in turn. So an omelet can burn
-  on the tick that its cook reaches for it, and the last eggs in the jug go to the senior cook.
+- Within a tick Dot, Gus and Mei act in turn, so the last eggs in the jug go to the senior cook. Then
+  the stove heats, so an omelet's time counts from the start of its pour.
 - A tick is six seconds, an omelet is two eggs, and a routine has at most sixteen cards.
 - A circle is named as soon as it closes. Service goes on around it until nobody has moved for two
   minutes, the eggs are gone, or it's noon.

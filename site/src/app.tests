@@ -125,13 +125,13 @@ test "nothing that a restless player does breaks the page" {
   tab.run_random_steps(80)
 }
 
-// Dot beats four eggs, cracks two more, and pours an omelet at tick 40.
+// Dot beats four eggs, cracks two more, and pours an omelet during tick 39.
 test "the bowl, the jug and the stove's gauge show what's in them" {
   tab = open_tab("/?day=monday&plan=eewikkbekos--")
   tab.type("Time", "47")
   expect tab.texts(css(".station-counter text")) == ["bowl 2/6", "jug 2"]
 
-  // The gauge is 46 wide for iron's 36 ticks. Seven have passed, and the green begins at 16.
-  expect tab.attribute(css(".needle"), "d") == "M 8 -2 v 12"
+  // The gauge is 46 wide for iron's 36 ticks. Eight have passed, and the green begins at 16.
+  expect tab.attribute(css(".needle"), "d") == "M 10 -2 v 12"
   expect tab.attribute(css(".good"), "x") == "20"
 }

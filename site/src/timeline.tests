@@ -48,18 +48,19 @@ test "two like cards in a row get a bar each" {
   expect tab.count("Dot takes two eggs (0.2 min)") == 2
 }
 
-// Dot pours at tick 22, and then waits forever for the copper pan. Iron sets in 16 and burns in 36.
+// Dot pours during tick 21, and then waits forever for the copper pan. Iron sets in 16 ticks, and
+// burns in 36.
 test "an unattended omelet sets and then burns, on the stove and on the timeline" {
   tab = open_tab("/?day=monday&plan=ewikboc-c-")
   for (tick, state) in [
-    (37, "runny"), (38, "ready"), (57, "ready"), (58, "ruined"), (65, "ruined"),
+    (36, "runny"), (37, "ready"), (56, "ready"), (57, "ruined"), (65, "ruined"),
   ] {
     tab.type("Time", "{tick}")
     expect tab.texts(css(".burner-iron text")) == [state]
   }
 
   expect tab.texts(css(".of-iron .bar")) == ["Dot", "runny", "ready", "ruined"]
-  expect tab.attribute(css(".of-iron .ready"), "style") == "--from: 38; --to: 58;"
+  expect tab.attribute(css(".of-iron .ready"), "style") == "--from: 37; --to: 57;"
   expect tab.texts(css(".eggs li")) == ["2 eggs burnt"]
   expect tab.texts(css(".lane.dot .wait")) == ["Gus's copper pan"]
   expect tab.attribute(css(".ruler span", text: "9:43"), "style") == "--from: 30;"
@@ -78,7 +79,7 @@ fn bars(tab: BrowserTab, lane: Str) -> List<Text> {
   found
 }
 
-// Worked out from the cards' times. Copper sets ten ticks after the pour ends, at tick 24.
+// Worked out from the cards' times. Copper sets ten ticks after the pour begins, at tick 23.
 test "one cook's round is told bar by bar, in their own lane and in the pan's" {
   tab = open_tab("/?day=monday&plan=-ewckbossCW-")
   tab.type("Time", "47")
@@ -107,7 +108,8 @@ test "one cook's round is told bar by bar, in their own lane and in the pan's" {
   ]
   expect bars(tab, ".lane.of-thing:nth-of-type(6)") == [
     "nothing 6-24 Gus has the copper pan (1.8 min)",
-    "runny 24-34 Gus has the copper pan, and its omelet is runny (1.0 min)",
+    "runny 24-33 Gus has the copper pan, and its omelet is runny (0.9 min)",
+    "ready 33-34 Gus has the copper pan, and its omelet is ready (0.1 min)",
     "nothing 34-42 Gus has the copper pan (0.8 min)",
   ]
   expect tab.attribute(css(".overview .gus .waits"), "d") == ""

@@ -12,8 +12,9 @@ pub table Pan | thing: Thing {
 // A pan that's cooking or ruined is on the stove. A ruined pan's eggs already count as spoiled.
 pub type PanState = clean | dirty | cooking(ticks: Int) | ruined
 
-// The ticks on the stove after which an omelet is ready, and after which it's burnt.
-pub data Heat { sets_at: Int, burns_at: Int }
+// The ticks on the stove after which an omelet is ready, and after which it's burnt. The tick in
+// which it's poured is the first.
+pub data Heat { sets_at: Int, burns_at: Int } where 0 < sets_at < burns_at
 
 // The ways to spoil an egg. Each label can follow "4 eggs".
 pub table Mishap | label: Str {

@@ -6,8 +6,8 @@ import ./custody { Custody }
 import ./food { Food, Pan, eggs_per_omelet }
 import ./job { Excuse, Job, has_set, read_card }
 import ./laws {
-  follows_routine, gives_up, is_due_to_burn, is_turned_out, is_work_of_cooks, passes_over,
-  shows_real_waits, takes_off,
+  follows_routine, gives_up, has_burnt, is_due_to_burn, is_turned_out, is_work_of_cooks,
+  passes_over, shows_real_waits, takes_off,
 }
 import ./setup { Setup, Spot, is_in_aisle, omelets_ordered, starting_spot }
 
@@ -177,23 +177,19 @@ pub fn Kitchen.advance(edit self, setup: Setup, plan: Plan) -> PerCook<Activity>
   // It burns on the very tick that its time comes, and until then only its cook can take it off.
   claim every pan: Pan {
     if old @food.pan(pan) is :cooking(earlier) and @food.pan(pan) is not :cooking(_) {
-      is_due_to_burn(pan, old @food, setup)
+      (is_due_to_burn(pan, old @food, setup) and has_burnt(pan, old @food, @food))
         or (before.holder(pan.thing) is some(holder)
-          and takes_off(pan, earlier + 1, result[Int(holder)], @food.pan(pan), setup))
+          and takes_off(pan, earlier, result[Int(holder)], @food.pan(pan), setup))
     }
   }
 
   claim @food.lost_to(:burnt)
     == old @food.lost_to(:burnt)
-      + eggs_per_omelet * Pan.all.count(pan => is_due_to_burn(pan, old @food, setup))
+      + eggs_per_omelet * Pan.all.count(pan => has_burnt(pan, old @food, @food))
 
-  // An omelet is counted just when a good one is turned out, and every one starts raw.
-  claim @food.omelets
-    == old @food.omelets + Pan.all.count(
-      pan => not is_due_to_burn(pan, old @food, setup) and is_turned_out(pan, old @food, @food)
-    )
+  // A new omelet has cooked for just the tick in which it was poured.
   claim every pan: Pan {
-    if old @food.pan(pan) is not :cooking(_) and @food.pan(pan) is :cooking(ticks) { ticks == 0 }
+    if old @food.pan(pan) is not :cooking(_) and @food.pan(pan) is :cooking(ticks) { ticks == 1 }
   }
 
   // What the player sees is what the cook finds. An omelet is served just if it's turned out in a
@@ -204,7 +200,7 @@ pub fn Kitchen.advance(edit self, setup: Setup, plan: Plan) -> PerCook<Activity>
     if is_turned_out(pan, old @food, @food) { has_set(pan, old @food, setup) }
   }
 
-  // No cook stands by a ready omelet, with a Serve card, and lets it burn.
+  // A cook who's on a Serve card, and has an omelet ready, turns one out.
   claim every cook: Cook {
     not passes_over(cook, result[Int(cook)], before, old @food, @food, setup)
   }
@@ -212,9 +208,10 @@ pub fn Kitchen.advance(edit self, setup: Setup, plan: Plan) -> PerCook<Activity>
   claim @food.comes_after(old @food)
   claim if old @food.omelets <= omelets_ordered { @food.omelets <= omelets_ordered }
 
+  // The stove comes after the cooks, so that they find the pans as the frame shows them.
+  activities = @take_turns(setup, plan)
   @food.heat(:iron, setup.iron)
   @food.heat(:copper, setup.copper)
-  activities = @take_turns(setup, plan)
   @tick += 1
 
   // In a standstill nobody has taken a turn, so there's nothing new to share out.

@@ -6,7 +6,7 @@ fn after(ticks: Int, code: Str) -> (Kitchen, PerCook<Activity>) {
 }
 
 // Dot walks 1, takes eggs 2, walks 2, takes the whisk and pan 2, walks 3, cracks 2, whisks 8,
-// walks 1 and pours 1, which makes 22. The omelet sets 16 ticks later, and she serves it at once.
+// walks 1 and pours 1, which makes 22. Its 16 ticks begin with the pour, and serving it takes 1.
 test "one cook makes an omelet in the time that the cards add up to" {
   expect after(37, "ewikbosWI--").0.food.omelets == 0
   expect after(37, "ewikbosWI--").1[0] == :watch
@@ -20,10 +20,10 @@ test "cooks go through the aisle one at a time" {
 }
 
 test "an omelet burns while its cook waits at the other end of the kitchen" {
-  (kitchen, last) = after(22 + 36, "ewikboc-c-")
+  (kitchen, last) = after(21 + 36, "ewikboc-c-")
   expect last[0] == :wait(Link { cook: :dot, thing: :copper, holder: :gus })
   expect kitchen.food.lost_to(:burnt) == 2
-  expect after(22 + 35, "ewikboc-c-").0.food.pan(:iron) == :cooking(35)
+  expect after(21 + 35, "ewikboc-c-").0.food.pan(:iron) == :cooking(35)
 }
 
 test "washing a utensil passes it on, and each cook gets a turn" {

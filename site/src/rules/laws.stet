@@ -73,6 +73,10 @@ pub spec fn is_due_to_burn(pan: Pan, food: Food, setup: Setup) -> Bool {
   food.pan(pan) is :cooking(ticks) and ticks + 1 >= setup.heat(pan).burns_at
 }
 
+pub spec fn has_burnt(pan: Pan, before: Food, after: Food) -> Bool {
+  before.pan(pan) is :cooking(_) and after.pan(pan) == :ruined
+}
+
 pub spec fn is_turned_out(pan: Pan, before: Food, after: Food) -> Bool {
   before.pan(pan) is :cooking(_) and after.pan(pan) == :dirty
 }
@@ -92,8 +96,8 @@ pub spec fn takes_off(
   }
 }
 
-// Whether a cook who is on a Serve card has left an omelet of theirs that's ready on the stove,
-// with passengers still to feed, and without turning out their other one either.
+// Whether a cook who is on a Serve card had an omelet ready, with passengers still to feed, and has
+// turned out neither that one nor their other one.
 pub spec fn passes_over(
   cook: Cook,
   activity: Activity,
@@ -105,7 +109,7 @@ pub spec fn passes_over(
   activity is :watch | :work(:serve) | :shrug(:serve, _)
     and after.omelets < omelets_ordered
     and (any pan: Pan {
-      custody.holder(pan.thing) == cook and has_set(pan, after, setup)
+      custody.holder(pan.thing) == cook and has_set(pan, before, setup)
     })
     and not any pan: Pan {
       custody.holder(pan.thing) == cook and is_turned_out(pan, before, after)

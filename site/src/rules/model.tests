@@ -80,6 +80,9 @@ fn Diner.wait(self, cook: Cook) -> Activity? {
 }
 
 fn Diner.pass_tick(edit self) -> List<Activity> {
+  waits = Cook.all.map(cook => @wait(cook))
+  var activities = List<Activity>()
+  for cook in Cook.all { activities.push(waits[Int(cook)] else @take_turn(cook)) }
   for pan in Pan.all {
     :cooking(ticks) = @pans[Int(pan)] else continue
     is_burnt = ticks + 1 >= [@setup.iron, @setup.copper][Int(pan)].burns_at
@@ -87,9 +90,6 @@ fn Diner.pass_tick(edit self) -> List<Activity> {
     if is_burnt { @move(2, :pan(pan), :lost(:burnt)) }
   }
 
-  waits = Cook.all.map(cook => @wait(cook))
-  var activities = List<Activity>()
-  for cook in Cook.all { activities.push(waits[Int(cook)] else @take_turn(cook)) }
   @still_for = if activities.all(it => it is :wait(_) | :idle) { @still_for + 1 } else { 0 }
   @tick += 1
   @join_lines()

@@ -64,16 +64,16 @@ test "the hook and the sink are drawn in the aisle on the days that they're ther
   expect tab.attribute(css(".station-sink"), "transform") == "translate(430 250)"
 }
 
-// Dot pours at tick 22. The gauge is 46 wide for copper's 18 ticks, and the green begins at 10.
+// Dot pours during tick 21. The gauge is 46 wide for copper's 18 ticks, and the green begins at 10.
 test "the copper pan's gauge goes by its own heat" {
   tab = open_tab("/?day=monday&plan=ewckbos--")
-  tab.type("Time", "31")
+  tab.type("Time", "30")
   expect tab.attribute(css(".burner-copper .needle"), "d") == "M 23 -2 v 12"
   expect tab.attribute(css(".burner-copper .good"), "x") == "25"
 }
 
-// Dot pours at tick 21, and each further Whisk card keeps her from the stove for a tick longer. On
-// Thursday, copper sets in four ticks and burns in six.
+// Dot pours during tick 21, and each further Whisk card keeps her from the stove for a tick longer.
+// On Thursday, copper sets in four ticks and burns in six.
 test "an omelet is good if the stove calls it ready as its cook turns it out, and not otherwise" {
   (code, tick, caption, omelets) = each(
     ("ewckbos--", 25, "ready", "1"),
