@@ -87,6 +87,8 @@ where each utensil and egg is drawn. They don't check colors, or most of the car
 - A circle is named as soon as it closes. Service goes on around it until nobody has moved for two
   minutes, the eggs are gone, or it's noon.
 - Any edit to a routine turns the clock back to the start.
+- Tabs share the routines. If a tab has slept through a change to the ones that it shows, its next
+  edit isn't made. It shows the newer routines, and says why.
 
 ## Where things are
 

@@ -1,5 +1,6 @@
 // The day that's being played, its routines, and the service that those lead to.
 import extra/undo
+import widgets/toasts
 import ./playback
 import ./progress
 import ./rules/cards { Plan }
@@ -33,28 +34,34 @@ fn load_saved_plan() {
   playback.reset()
 }
 
-// Makes an edit that can be undone. One that leaves the routines as they were isn't counted, and
-// doesn't stop the service.
+// Makes an edit that can be undone. One that leaves the routines as they were isn't counted.
 pub fn revise(change: fn(edit Draft)) {
-  var revised = copy @draft
-  change(edit revised)
-  before = replace(edit @draft, revised)
-  if before.plan() == @plan { return }
-  @history.record(before)
-  plan_changed()
+  edit_and_save(() => {
+    var revised = copy @draft
+    change(edit revised)
+    before = replace(edit @draft, revised)
+    if before.plan() != @plan { @history.record(before) }
+  })
 }
 
-pub fn undo_edit() {
-  if @history.undo(edit @draft) { plan_changed() }
-}
+pub fn undo_edit() { edit_and_save(() => @history.undo(edit @draft)) }
 
-pub fn redo_edit() {
-  if @history.redo(edit @draft) { plan_changed() }
-}
+pub fn redo_edit() { edit_and_save(() => @history.redo(edit @draft)) }
 
 pub fn adopt(plan: Plan) { revise(it => it = Draft(plan)) }
 
-fn plan_changed() {
+// Every edit goes through here, so that none is saved over routines that the player hasn't seen.
+fn edit_and_save(make_edit: fn()) {
+  shown = copy @plan
+  progress.read_again()
+  if progress.plan_for(@day) != shown {
+    load_saved_plan()
+    toasts.show("Another tab had changed these routines, so here they are. Try that again.")
+    return
+  }
+
+  make_edit()
+  if @plan == shown { return }
   playback.reset()
   progress.keep_plan(@day, @plan)
 }

@@ -13,6 +13,9 @@ Saved is Json
 
 live saved = storage.slot("omelets", Saved {}, on.outside_change: game.catch_up())
 
+// A tab that the browser has frozen isn't told what other tabs save.
+pub fn read_again() { @saved.read_again() }
+
 pub fn last_day() -> Day { Day.from_name(@saved.value.day) else :monday }
 
 pub fn plan_for(day: Day) -> Plan {

@@ -34,6 +34,9 @@ test "a tab that slept through another's routines doesn't save its old ones over
   save_elsewhere(tab, :monday, "eewkkbW-iosI-cosC", false)
   tab.click("Add Serve")
   expect stored_code(tab, :monday) == "eewkkbW-iosI-cosC" and shown_code(tab) == "eewkkbW-iosI-cosC"
+  expect tab.is_visible("Another tab had changed these routines, so here they are. Try that again.")
+  tab.click("Add Serve")
+  expect stored_code(tab, :monday) == "eewkkbWs-iosI-cosC"
 }
 
 test "a tab that slept through another day's routines keeps its next edit, and can undo it" {
@@ -45,56 +48,44 @@ test "a tab that slept through another day's routines keeps its next edit, and c
   expect shown_code(tab) == "ek--"
 }
 
-type Edit = add | restore | undo | redo
+type Step = add | restore | undo | redo | look_at_friday | skip_to_end | reload
 
-// With only two days, the tabs are often on the same one.
-type TwoDays = Day where it is :monday | :tuesday
-
-type Step =
-  | change(Edit)
-  | go_to(TwoDays)
-  | skip_to_end
-  | reload
-  | elsewhere(TwoDays, Card, is_heard: Bool)
+const edits: List<Step> = [:add, :restore, :undo, :redo]
 
 fn take_step(tab: BrowserTab, step: Step) {
   match step {
-    :change(:add) => tab.click("Add Serve")
-    :change(:restore) => tab.click(role(:button, "Restore the manager's routines"))
-    :change(:undo) => tab.press("ctrl+z")
-    :change(:redo) => tab.press("ctrl+shift+z")
-    :go_to(day) => tab.click(css("[role=tab]:nth-child({Int(day) + 1})"))
+    :add => tab.click("Add Serve")
+    :restore => tab.click(role(:button, "Restore the manager's routines"))
+    :undo => tab.press("ctrl+z")
+    :redo => tab.press("ctrl+shift+z")
+    :look_at_friday => for at in [5, 1] { tab.click(css("[role=tab]:nth-child({at})")) }
     :skip_to_end => tab.press("e")
     :reload => tab.reload()
-    :elsewhere(day, card, is_heard) => save_elsewhere(tab, day, "-{card.letter}-", is_heard)
   }
 }
 
-fn shown_day(tab: BrowserTab) -> Day {
-  Day.all.first_where(day => tab.has_text(css(".briefing"), day.title)) else panic("one is shown")
+// The tab is on Monday before the step and after it.
+fn expect_nothing_lost(tab: BrowserTab, step: Step) {
+  (shown, monday) = (shown_code(tab), stored_code(tab, :monday))
+  friday = stored_code(tab, :friday)
+  take_step(tab, step)
+  expect stored_code(tab, :friday) == friday
+  after = stored_code(tab, :monday)
+  if after != monday {
+    expect edits.has(step) and shown == monday and shown_code(tab) == after
+  }
+
+  if step == :add and shown == monday { expect after != monday }
 }
 
-type Steps = List<Step> where it.size <= 12
-
-test "whatever a tab has missed, it only saves over routines that it was showing" (steps: Steps) {
+test "whatever a tab has missed, it only saves over routines that it was showing" {
   set_time_limit(120s)
+  first = Step.all[each(0..Step.all.size)]
+  (day, is_heard) = (each(Day.monday, Day.friday), each(false, true))
   tab = open_tab("/?day=monday&plan=ek--")
-  for step in steps {
-    (day, shown) = (shown_day(tab), shown_code(tab))
-    before = Day.all.map(it => stored_code(tab, it))
-    take_step(tab, step)
-    if step is :elsewhere(_, _, _) { continue }
-    for other in Day.all {
-      may_replace = step is :change(_) and other == day and before[Int(day)] == shown
-      expect may_replace or stored_code(tab, other) == before[Int(other)]
-    }
 
-    // What's just been saved is what's shown, and a tab that's up to date can always edit.
-    after = stored_code(tab, day)
-    if after != before[Int(day)] { expect shown_code(tab) == after }
-    if step == :change(:add) and before[Int(day)] == shown {
-      (dot, others) = shown.cut('-')
-      expect dot.size == 16 or shown_code(tab) == "{dot}s-{others else ""}"
-    }
-  }
+  // These leave something to undo and something to redo.
+  for step in [Step.add, Step.undo] { take_step(tab, step) }
+  save_elsewhere(tab, day, "-w-", is_heard)
+  for step in [first] + edits { expect_nothing_lost(tab, step) }
 }

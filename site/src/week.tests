@@ -129,4 +129,8 @@ test "the game can still be played and won when nothing can be saved" {
   write(tab, "Mei", "Fetch whisk, Whisk, Wash whisk")
   tab.click("Skip to the end")
   expect tab.is_visible("Everybody ate!") and stars_by_day(tab) == [2, 0, 0, 0, 0]
+  go_to(tab, :tuesday)
+  tab.click("Add Serve")
+  go_to(tab, :monday)
+  expect score(tab) == ["0", "0.0", "9"]
 }
