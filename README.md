@@ -46,9 +46,10 @@ ends and never panics.
   cooks are. It burns on the very tick that its time comes, and until then only its cook can take it
   off the stove. Serve never passes over one that's ready, unless it takes the cook's other one or
   everyone is fed.
-- **Cooks follow their routines.** One who isn't waiting takes their cards in order, walks a spot a
-  tick, and works for just the card's time. Whether they can do a card or have to shrug is only
-  tested, and so are the tables of times, stations and utensils, which the claims take as given.
+- **Cooks follow their routines.** One who isn't waiting takes their cards in order from the first,
+  walks a spot a tick, and works for just the card's time. Whether they can do a card or have to
+  shrug is only tested, and so are the tables of times, stations, utensils and heats, which the
+  claims take as given.
 - **The ending is true, and comes as soon as it's true.** The bus is fed with exactly forty omelets,
   the eggs are gone only when all are served or spoiled, and noon comes only at noon. A standstill
   is called after two minutes, is for ever, and has a circle in it if anyone has cards. The score is

@@ -6,8 +6,8 @@ import ./custody { Custody }
 import ./food { Food, Pan, eggs_per_omelet }
 import ./job { Excuse, Job, has_set, read_card }
 import ./laws {
-  follows_routine, gives_up, has_burnt, is_due_to_burn, is_turned_out, is_work_of_cooks,
-  passes_over, shows_real_waits, takes_off,
+  follows_routine, gives_up, has_burnt, is_due_to_burn, is_equipped, is_turned_out,
+  is_work_of_cooks, passes_over, shows_real_waits, takes_off,
 }
 import ./setup { Setup, Spot, is_in_aisle, omelets_ordered, starting_spot }
 
@@ -35,6 +35,10 @@ pub type Kitchen {
 
 pub fn Kitchen.new(setup: Setup, plan: Plan) -> Kitchen {
   claim result.tick == 0 and result.food.unused == setup.eggs and result.is_shared_out(setup, plan)
+  claim every cook: Cook {
+    result.worker(cook).cards_done == 0 and result.worker(cook).progress == 0
+  }
+
   claim every thing: Thing { result.custody.went_to_first_in_line(thing, Custody()) }
   claim every thing: Thing {
     if result.custody.holder(thing) is some(cook) { result.calls_for(cook, thing, setup, plan) }
@@ -116,13 +120,8 @@ pub fn Kitchen.advance(edit self, setup: Setup, plan: Plan) -> PerCook<Activity>
     follows_routine(cook, result[Int(cook)], old @worker(cook), @worker(cook), setup, plan)
   }
 
-  // Nobody takes a utensil that isn't theirs, or is handed a thing that they have no use for.
-  claim every cook: Cook {
-    if result[Int(cook)] is :work(card) and card.takes is some(thing) {
-      before.holder(thing) == cook
-    }
-  }
-
+  // Nobody uses a utensil that isn't theirs, or is handed a thing that they have no use for.
+  claim every cook: Cook { is_equipped(cook, result[Int(cook)], before) }
   claim every thing: Thing {
     if @custody.holder(thing) is some(cook) and before.holder(thing) != cook {
       @calls_for(cook, thing, setup, plan)
@@ -247,12 +246,7 @@ fn Kitchen.take_turns(edit self, setup: Setup, plan: Plan) -> PerCook<Activity> 
     }
   }
 
-  claim every cook: Cook {
-    if result[Int(cook)] is :work(card) and card.takes is some(thing) {
-      before.holder(thing) == cook
-    }
-  }
-
+  claim every cook: Cook { is_equipped(cook, result[Int(cook)], before) }
   claim every pan: Pan {
     if @food.pan(pan) is :cooking(_) {
       old @food.pan(pan) == :clean or old @food.pan(pan) == @food.pan(pan)
@@ -333,7 +327,7 @@ fn Kitchen.act(edit self, cook: Cook, setup: Setup, plan: Plan) -> Activity {
 
   claim result is not :wait(_)
   claim follows_routine(cook, result, old @worker(cook), @worker(cook), setup, plan)
-  claim if result is :work(card) and card.takes is some(thing) { before.holder(thing) == cook }
+  claim is_equipped(cook, result, before)
 
   // All that a cook can do to the custody of things is to put back their own.
   claim every thing: Thing {

@@ -58,6 +58,18 @@ pub spec fn follows_routine(
   }
 }
 
+// Whether the cook holds the utensil that this takes, if it takes one.
+pub spec fn is_equipped(cook: Cook, activity: Activity, custody: Custody) -> Bool {
+  match activity {
+    :work(:fetch_whisk | :whisk | :wash_whisk) => custody.holder(:whisk) == cook
+    :work(:fetch_iron | :wash_iron) => custody.holder(:iron) == cook
+    :work(:fetch_copper | :wash_copper) => custody.holder(:copper) == cook
+    :work(:cook | :serve) | :watch =>
+      custody.holder(:iron) == cook or custody.holder(:copper) == cook
+    else => true
+  }
+}
+
 // A holder gives up a utensil by finishing its Wash card, and the aisle by stepping out of it.
 pub spec fn gives_up(thing: Thing, activity: Activity, before: Worker, after: Worker) -> Bool {
   has_finished = after.cards_done > before.cards_done
