@@ -56,9 +56,9 @@ ends and never panics.
   the last frame's omelets and time, and the routines' cards.
 - **The timeline's waits are real.** A frame shows a cook waiting just when they are, with the right
   thing and holder. The spans that bars are drawn from match the frames at every tick, in what each
-  cook does and who holds each thing, and the table's totals add up the spans that it's given.
-  Gathering the cooks' spans, cutting them off at the clock, and calling an omelet runny or ready
-  there are only tested.
+  cook does, who holds each thing, and whether an omelet is runny, ready or ruined. Cutting them off
+  at the clock only shortens them to there, and the table's totals add up the spans that it's given.
+  Gathering the cooks' spans, and making each as long as it can be, are only tested.
 - **A win counts, and a loss changes nothing.** Each best is one that was really scored, and no new
   score takes a star away. Passing the right day and score to that rule is only tested.
 

@@ -16,7 +16,7 @@ const reach = 130
 live first_drawn = max(playback.tick - reach, 0)
 live last_drawn = min(playback.tick + reach, game.setup.noon())
 
-fn in_view<T: Copy>(all: [Span<T>]) -> List<Span<T>> {
+fn in_view<T: Equal + Copy>(all: [Span<T>]) -> List<Span<T>> {
   spans.up_to(all.filter(span => span.to > @first_drawn and span.from < @last_drawn), playback.seen)
 }
 

@@ -3,7 +3,7 @@ import ./cards { Card }
 import ./circle { Link }
 import ./crew { Cook, Thing }
 import ./food { Pan }
-import ./job { Excuse, is_ready }
+import ./job { Excuse, has_set, is_ready }
 import ./kitchen { Activity, Kitchen }
 import ./service { Frame }
 import ./setup { Setup }
@@ -36,7 +36,14 @@ pub fn spans<T: Equal + Copy>(by_tick: [T]) -> List<Span<T>> {
 }
 
 // Leaves out whatever happens from `end` on.
-pub fn up_to<T: Copy>(all: [Span<T>], end: Int) -> List<Span<T>> {
+pub fn up_to<T: Equal + Copy>(all: [Span<T>], end: Int) -> List<Span<T>> {
+  claim result.size == all.count(span => span.from < end)
+  claim every cut in result {
+    any span in all {
+      cut.what == span.what and cut.from == span.from < end and cut.to == min(span.to, end)
+    }
+  }
+
   all.filter(span => span.from < end).map(span => Span { ..span, to: min(span.to, end) })
 }
 
@@ -66,10 +73,31 @@ pub fn of_thing(frames: [Frame], thing: Thing, setup: Setup) -> List<Span<Use>> 
     }
   }
 
+  // A pan's bar says "ready" just when Serve would get a good omelet from it.
+  claim every span in result {
+    every tick in span.from..span.to {
+      every pan: Pan {
+        if pan.thing == thing {
+          is_true_of(span.what.contents, pan, frames[tick].kitchen, setup)
+        }
+      }
+    }
+  }
+
   spans(frames.map(frame => Use {
     holder: frame.kitchen.custody.holder(thing),
     contents: contents(frame.kitchen, thing, setup),
   }))
+}
+
+spec fn is_true_of(shown: Contents, pan: Pan, kitchen: Kitchen, setup: Setup) -> Bool {
+  state = kitchen.food.pan(pan)
+  match shown {
+    :nothing => state is :clean | :dirty
+    :runny => state is :cooking(_) and not has_set(pan, kitchen.food, setup)
+    :ready => has_set(pan, kitchen.food, setup)
+    :ruined => state == :ruined
+  }
 }
 
 fn contents(kitchen: Kitchen, thing: Thing, setup: Setup) -> Contents {
