@@ -63,7 +63,8 @@ ends and never panics.
   score takes a star away. Passing the right day and score to that rule is only tested.
 
 In the editor, it's proved that a routine never has more than sixteen cards, that a new card goes at
-the end of its cook's routine, and that a move loses none.
+the end of its cook's routine, and that removing a card takes no other with it. A move loses none,
+and puts the card at the place that it's given unless that routine is full.
 
 Everything else is only tested: that every star can be earned, the rest of the editor, saving, links,
 playback, and all that the page draws, which isn't proved free of panics either. The simulation is

@@ -7,6 +7,16 @@ pub data Row { id: Int, card: Card }
 pub type Draft { lists: PerCook<List<Row>> = [[], [], []], next_id: Int = 0 }
   // A longer routine couldn't be read back from a saved game or a link.
   claim every cook: Cook { @lists[Int(cook)].size <= longest_routine }
+  // No two cards share an id, so none is removed or moved in another's place.
+  claim every id: Int {
+    @copies_of(id) <= if id < @next_id { 1 } else { 0 }
+  }
+
+spec fn Draft.copies_of(self, id: Int) -> Int {
+  @lists[0].count(row => row.id == id)
+    + @lists[1].count(row => row.id == id)
+    + @lists[2].count(row => row.id == id)
+}
 
 pub fn Draft.new(plan: Plan) -> Draft {
   var draft = Draft {}
@@ -44,6 +54,11 @@ pub fn Draft.add(edit self, cook: Cook, card: Card) {
 }
 
 pub fn Draft.remove(edit self, cook: Cook, id: Int) {
+  claim @lists[Int(cook)] == old @lists[Int(cook)].filter(row => row.id != id)
+  claim every other: Cook {
+    other == cook or @lists[Int(other)] == old @lists[Int(other)]
+  }
+
   @lists[Int(cook)].retain(row => row.id != id)
 }
 
@@ -56,6 +71,14 @@ pub fn Draft.move(edit self, id: Int, from: Cook, to: Cook, index: Size) {
     @lists[0] + @lists[1] + @lists[2],
     old @lists[0] + old @lists[1] + old @lists[2],
   )
+
+  spec is_possible =
+    old @lists[Int(from)].any(row => row.id == id) and (from == to or not old @is_full(to))
+  claim if is_possible {
+    @lists[Int(to)][min(index, @lists[Int(to)].size - 1)].id == id
+  } else {
+    identical(self, old self)
+  }
 
   at = @lists[Int(from)].find_where(row => row.id == id) else return
   if from != to and @is_full(to) { return }
