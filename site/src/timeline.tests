@@ -151,3 +151,27 @@ test "on every day, the table of waits has each tick that a cook spent waiting" 
   expect tab.texts(css(".delays tbody tr > *")).chunks(5).map(row => row.join(" ")).sorted()
     == rows.sorted()
 }
+
+// What a picture is made of, which is enough to tell any two of the cards' pictures apart.
+fn picture_in(tab: BrowserTab, place: Str) -> (List<Int>, Text?) {
+  parts: List<Text> = ["path", "circle", ".glyph-iron", ".glyph-copper", ".glyph-whisk"]
+  first_line = css("{place} svg > path:first-child, {place} svg > g:first-child > path:first-child")
+  (parts.map(part => tab.count(css("{place} svg {part}"))), tab.attribute(first_line, "d"))
+}
+
+// The other cards take one tick, and their bars are too narrow for a picture.
+test "a bar has the same picture as the card that's being worked on" {
+  tab = open_tab("/?day=monday&plan=-ewickbWIC-")
+  tab.type("Time", "33")
+  cards: List<(Text, Text)> = [
+    ("Fetch eggs", "takes two eggs"),
+    ("Crack", "cracks two eggs"),
+    ("Whisk", "whisks the bowl"),
+    ("Wash whisk", "washes the whisk"),
+    ("Wash iron", "washes the iron pan"),
+    ("Wash copper", "washes the copper pan"),
+  ]
+  in_tray = cards.map(((label, _)) => picture_in(tab, "[aria-label='Add {label}']"))
+  expect Set.of(in_tray).size == cards.size
+  expect cards.map(((_, story)) => picture_in(tab, ".bar[aria-label^='Gus {story}']")) == in_tray
+}
