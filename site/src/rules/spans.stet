@@ -37,11 +37,9 @@ pub fn spans<T: Equal + Copy>(by_tick: [T]) -> List<Span<T>> {
 
 // Leaves out whatever happens from `end` on.
 pub fn up_to<T: Equal + Copy>(all: [Span<T>], end: Int) -> List<Span<T>> {
-  claim result.size == all.count(span => span.from < end)
-  claim every cut in result {
-    any span in all {
-      cut.what == span.what and cut.from == span.from < end and cut.to == min(span.to, end)
-    }
+  spec begun = all.filter(span => span.from < end)
+  claim result.size == begun.size and every at, cut in result {
+    cut.what == begun[at].what and cut.from == begun[at].from and cut.to == min(begun[at].to, end)
   }
 
   all.filter(span => span.from < end).map(span => Span { ..span, to: min(span.to, end) })
