@@ -12,6 +12,19 @@ only been tried in Chromium.
     stet prove          # proves the claims
     stet release        # writes the site to site/dist
 
+## Questions for the owner
+
+The brief doesn't settle these, and each can cost a player something.
+
+1. **When a cook has two omelets ready, should Serve take the one that will burn first?** It takes
+   the iron pan's, and the page doesn't say so. With `?day=monday&plan=ewkbW-icooessIC-`, the copper
+   one burns at 6.3 minutes, though the other order would have saved both. A change would alter what
+   some saved and shared routines score.
+2. **Should Undo outlast a change of day, or a reload?** Restoring the manager's routines, and
+   clearing a cook's, don't ask first. Undo is the only way back, and it's forgotten at either of
+   those, so one stray click can cost a winning routine. The stars stay. The game could instead ask
+   first, as it does for a link, or keep the routines that earned each best.
+
 ## How to play
 
 1. Press **Open the diner**, and watch the manager's routines go wrong.
@@ -25,9 +38,9 @@ stars, and routines can be shared by a link. **How to play** explains each card 
 
 ## The rules that it keeps
 
-These are proved of the service that the page plays, for any routines and any arrangement of the
-kitchen. Its frames are the kitchen's own ticks, with none left out, and working them out always
-ends and never panics.
+These are proved of the service that the page plays, for any routines and any kitchen where omelets
+set before they burn. Its frames are the kitchen's own ticks, with none left out, and working them
+out always ends and never panics.
 
 - **A utensil has one holder at most.** Its type has room for only one. It stays with its holder
   until they've washed it, and a Fetch, Whisk, Cook, Serve or Wash card is only accepted from them.
@@ -38,14 +51,15 @@ ends and never panics.
 - **Every egg is unused, in progress, served or spoiled.** At every tick the four counts add up to
   the eggs that the day began with, and none is negative. No egg goes back to the fridge, or comes
   back from being served or spoiled. Two are served just when a Serve card turns out an omelet that
-  was ready as that tick began, which is how its frame has it. What the other cards do to the eggs is only tested.
+  was ready as that tick began, which is how its frame has it. What the other cards do to the eggs
+  is only tested.
 - **A circle of waiting is always found, and is never a false alarm.** If some cooks are all waiting
   on each other, a circle is found among them. Each of its links is a real wait, and they never get
   out of it. Putting it into words and drawing it are only tested.
-- **Eggs keep cooking.** An omelet starts raw and gains one tick for each that passes, wherever the
-  cooks are. It burns on the very tick that its time comes, and until then only its cook can take it
-  off the stove. Serve never passes over one that's ready, unless it takes the cook's other one or
-  everyone is fed.
+- **Eggs keep cooking.** An omelet cooks for every tick from the one in which it's poured, wherever
+  the cooks are. It burns on the very tick that its time comes, and until then only its cook can
+  take it off the stove. Serve never passes over one that's ready, unless it takes the cook's other
+  one or everyone is fed.
 - **Cooks follow their routines.** One who isn't waiting takes their cards in order from the first,
   walks a spot a tick, and works for just the card's time. Whether they can do a card or have to
   shrug is only tested, and so are the tables of times, stations, utensils and heats, which the
@@ -70,7 +84,7 @@ Everything else is only tested: that every star can be earned, the rest of the e
 playback, and all that the page draws, which isn't proved free of panics either. The simulation is
 compared tick by tick with a plain one that follows each egg, on whole mornings and on generated
 routines and kitchens. Page tests read back the figures, lists, timeline, circles and endings, and
-where each utensil and egg is drawn. They don't check colors, or most of the cards' pictures.
+where each utensil and egg is drawn. They don't check colors, or most of the cards' own pictures.
 
 ## What was decided where the brief is silent
 
@@ -83,8 +97,8 @@ where each utensil and egg is drawn. They don't check colors, or most of the car
   goes on, so every wait is for one thing that one cook holds.
 - A cook who holds both pans reaches for the iron one if either will do. Cook prefers a clean pan,
   and Serve sees to a good omelet, even a runny one, before it scrapes out a ruined one.
-- Within a tick Dot, Gus and Mei act in turn, so the last eggs in the jug go to the senior cook. Then
-  the stove heats, so an omelet's time counts from the start of its pour.
+- Within a tick Dot, Gus and Mei act in turn, so the last eggs in the jug go to the senior cook.
+  Then the stove heats, so an omelet's time counts from the start of its pour.
 - A tick is six seconds, an omelet is two eggs, and a routine has at most sixteen cards.
 - A circle is named as soon as it closes. Service goes on around it until nobody has moved for two
   minutes, the eggs are gone, or it's noon.
