@@ -89,3 +89,13 @@ test "whatever a tab has missed, it only saves over routines that it was showing
   save_elsewhere(tab, day, "-w-", is_heard)
   for step in [first] + edits { expect_nothing_lost(tab, step) }
 }
+
+test "an edit that couldn't be saved isn't taken for another tab's, and is saved with the next" {
+  tab = open_tab("/?day=monday&plan=ek--")
+  tab.set_storage_full(true)
+  for _ in 0..2 { tab.click("Add Serve") }
+  expect shown_code(tab) == "ekss--" and stored_code(tab, :monday) == "ek--"
+  tab.set_storage_full(false)
+  tab.click("Add Serve")
+  expect shown_code(tab) == "eksss--" and stored_code(tab, :monday) == "eksss--"
+}
