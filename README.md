@@ -12,19 +12,6 @@ only been tried in Chromium.
     stet prove          # proves the claims
     stet release        # writes the site to site/dist
 
-## Questions for the owner
-
-The brief doesn't settle these, and each can cost a player something.
-
-1. **When a cook has two omelets ready, should Serve take the one that will burn first?** It takes
-   the iron pan's, and the page doesn't say so. With `?day=monday&plan=ewkbW-icooessIC-`, the copper
-   one burns at 6.3 minutes, though the other order would have saved both. A change would alter what
-   some saved and shared routines score.
-2. **Should Undo outlast a change of day, or a reload?** Restoring the manager's routines, and
-   clearing a cook's, don't ask first. Undo is the only way back, and it's forgotten at either of
-   those, so one stray click can cost a winning routine. The stars stay. The game could instead ask
-   first, as it does for a link, or keep the routines that earned each best.
-
 ## How to play
 
 1. Press **Open the diner**, and watch the manager's routines go wrong.
@@ -35,6 +22,18 @@ The brief doesn't settle these, and each can cost a player something.
 There are five days, each with its own kitchen and three stars: one for feeding the bus by noon, one
 for doing it quickly, and one for doing it with few cards. The browser remembers your routines and
 stars, and routines can be shared by a link. **How to play** explains each card and lists the keys.
+
+A cook with two omelets ready serves the one with less time left before it burns, or on a tie the
+iron pan's.
+
+Each day keeps the routines that earned its best minutes, and those that earned its fewest cards. A
+win that beats a best replaces that best's routines. One that only equals it replaces them if it's
+better than they are on the other figure, or if none are kept, as in a game from an earlier version.
+A win is judged against what's saved, even in a tab that missed another's save. The button beside a
+best brings its routines back, which is an edit like any other.
+
+The card at the end of service hides no cook. It shows which of the three goals that service met,
+and how far it was from the others. After a win, the cooks look pleased.
 
 ## The rules that it keeps
 
@@ -95,14 +94,17 @@ where each utensil and egg is drawn. They don't check colors, or most of the car
 - Of two cooks who have waited equally long, the senior goes first: Dot, then Gus, then Mei.
 - The bowl and the jug are shared, and nobody waits for eggs. A cook who can't do a card shrugs and
   goes on, so every wait is for one thing that one cook holds.
-- A cook who holds both pans reaches for the iron one if either will do. Cook prefers a clean pan,
-  and Serve sees to a good omelet, even a runny one, before it scrapes out a ruined one.
+- Cook prefers a clean pan, and Serve sees to a good omelet, even a runny one, before it scrapes out
+  a ruined one. A cook with nothing to choose between their two pans reaches for the iron one.
 - Within a tick Dot, Gus and Mei act in turn, so the last eggs in the jug go to the senior cook.
   Then the stove heats, so an omelet's time counts from the start of its pour.
 - A tick is six seconds, an omelet is two eggs, and a routine has at most sixteen cards.
 - A circle is named as soon as it closes. Service goes on around it until nobody has moved for two
   minutes, the eggs are gone, or it's noon.
-- Any edit to a routine turns the clock back to the start.
+- Any edit to a routine turns the clock back to the start. Clear and Restore don't ask first, and
+  Undo is forgotten at a reload or a change of day.
+- A service that doesn't feed the bus meets no goal, however short it was or few its cards. Its card
+  says how far over each limit it went, or else that the goal only counts once the bus is fed.
 - Tabs share the routines. If a tab has slept through a change to the ones that it shows, its next
   edit isn't made. It shows the newer routines, and says why.
 
