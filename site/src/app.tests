@@ -90,6 +90,13 @@ test "the help gives each card's time, and names the cook who is quicker at it" 
   expect tab.count(css(".cards")) == 0
 }
 
+test "the help says which of two omelets Serve takes" {
+  tab = open_tab("/")
+  tab.click("How to play")
+  expect tab.texts(css(".cards dd"))[7]
+    .contains("If two are ready, take the one that will burn first, or on a tie the iron pan's.")
+}
+
 test "the keys do what the help says" {
   tab = open_tab("/")
   for (key, minutes) in [

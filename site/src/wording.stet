@@ -55,7 +55,7 @@ pub table instructions(card: Card) -> Str {
   :crack                     => "Crack two of your eggs into the shared bowl. If it's full, they spill."
   :whisk                     => "Beat the whole bowl and tip it into the shared jug. A dirty whisk spoils it."
   :cook                      => "Pour two eggs from the jug into your pan, and leave it on the stove. They stick to a dirty pan."
-  :serve                     => "Wait for your omelet to set, and send it out. A ruined one goes in the bin."
+  :serve                     => "Wait for your omelet to set, and send it out. If two are ready, take the one that will burn first, or on a tie the iron pan's. A ruined one goes in the bin."
   :wash_whisk                => "Clean the whisk and hang it up for the next cook."
   :wash_iron or :wash_copper => "Clean the pan, omelet and all, and hang it up for the next cook."
 }

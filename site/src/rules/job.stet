@@ -118,14 +118,22 @@ fn read_cook(cook: Cook, custody: Custody, food: Food) -> Reading {
 
 fn read_serve(cook: Cook, custody: Custody, food: Food, setup: Setup) -> Reading {
   if food.omelets >= omelets_ordered { return :shrug(:order_filled) }
-  if held_pan(cook, custody, pan => is_ready(pan, food, setup)) is some(pan) {
-    return :work(:empty_pan(pan))
-  }
-
+  if most_urgent_pan(cook, custody, food, setup) is some(pan) { return :work(:empty_pan(pan)) }
   if held_pan(cook, custody, pan => food.pan(pan) is :cooking(_)) is not none { return :watch }
   ruined =
     held_pan(cook, custody, pan => food.pan(pan) == :ruined) else return :shrug(:nothing_cooking)
   :work(:empty_pan(ruined))
+}
+
+// Of the cook's omelets that are ready, the one that will burn first. A tie goes to the iron pan.
+fn most_urgent_pan(cook: Cook, custody: Custody, food: Food, setup: Setup) -> Pan? {
+  ready = Pan.all.filter(pan => custody.holder(pan.thing) == cook and is_ready(pan, food, setup))
+  ready.min_by(pan => ticks_until_burnt(pan, food, setup))
+}
+
+fn ticks_until_burnt(pan: Pan, food: Food, setup: Setup) -> Int {
+  :cooking(ticks) = food.pan(pan) else panic("an omelet that's ready is cooking")
+  setup.heat(pan).burns_at - ticks
 }
 
 pub fn is_ready(pan: Pan, food: Food, setup: Setup) -> Bool {

@@ -73,8 +73,18 @@ test "with both pans, Serve takes the omelet that's ready, and doesn't watch the
   expect reading(:serve, :dot, iron_first) == :work(:empty_pan(:iron))
 }
 
-test "if both omelets are ready, Serve takes the iron pan's" {
-  expect reading(:serve, :dot, cooking_in_both(16)) == :work(:empty_pan(:iron))
+// Iron's burns at 36 ticks and copper's at 18, so they tie when iron's has a start of 18.
+test "if both omelets are ready, Serve takes the one that will burn first, or on a tie the iron's" {
+  expect reading(:serve, :dot, cooking_in_both(16)) == :work(:empty_pan(:copper))
+
+  (start, taken) = each((17, Pan.copper), (18, Pan.iron), (19, Pan.iron))
+  var food = cooking_in(:iron, start)
+  food.pour(:copper)
+  for _ in 0..10 {
+    for pan in Pan.all { food.heat(pan, Setup {}.heat(pan)) }
+  }
+
+  expect reading(:serve, :dot, food) == :work(:empty_pan(taken))
 }
 
 test "Serve sees to a good omelet before it scrapes out a burnt one" {

@@ -172,7 +172,11 @@ fn Diner.do_card(edit self, cook: Cook, card: Card) -> Activity {
         return :watch
       }
 
-      pan = ready
+      is_copper_nearer_to_burning = @holder(:copper) == cook
+        and @pans is [:cooking(iron), :cooking(copper)]
+        and copper >= sets_at[1]
+        and @setup.copper.burns_at - copper < @setup.iron.burns_at - iron
+      pan = (if is_copper_nearer_to_burning { some(Pan.copper) } else { ready })
         else @pan_of(cook, (_, state) => state == :ruined)
         else return :shrug(card, :nothing_cooking)
       @move(@count(:pan(pan)), :pan(pan), :plate)
@@ -241,7 +245,8 @@ fn expect_agreement(setup: Setup, plan: Plan) {
 const codes = [
   "eewkkbW-iosI-cosC", "eioksI-cosC-ewkbW", "ek-cosC-wibosIW", "eewkkbW-icoossIC-ek",
   "ekcwbosWC-ewkbiWosI-icoossIC", "iosIewkbW-ewkbWcosC-ek", "iosI-ewkbW-ecoksC",
-  "eeewkbkbW-ioososI-coC", "eewkkbW-ios-cosC", "--",
+  "eeewkbkbW-ioososI-coC", "eewkkbW-ios-cosC", "--", "wbW-ciooWssCI-ek", "ewkbW--icoobokssIC",
+  "eewkkbW-icobobbssIC-",
 ]
 
 fn plan_of(code: Str) -> Plan { Plan.from_code(code) else panic("the code is valid") }

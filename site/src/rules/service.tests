@@ -1,6 +1,8 @@
 import ./cards { Card }
 import ./circle
 import ./crew { Thing }
+import ./days { Day }
+import ./food { Food, PanState }
 import ./setup { Spot }
 
 fn served_by(code: Str) -> Service {
@@ -45,6 +47,46 @@ test "a fortieth omelet that takes the last two eggs is a win" {
   plan = Plan.from_code("ewkbW-cosC-ewkbW") else panic("the code is valid")
   service = run(Setup { eggs: 80 }, plan)
   expect service.ending == :fed and service.frames[service.score.ticks].kitchen.food.unused == 0
+}
+
+fn served_on(day: Day, code: Str) -> Service {
+  run(day.setup(), Plan.from_code(code) else panic("the code is valid"))
+}
+
+fn Service.food_left(self) -> Food { @frames[@score.ticks].kitchen.food }
+
+// The iron pan, and then the copper one.
+fn Service.pans_at(self, tick: Int) -> (PanState, PanState) {
+  food = @frames[tick].kitchen.food
+  (food.pan(:iron), food.pan(:copper))
+}
+
+test "a cook with both pans saves the copper omelet, which would burn first" {
+  fed = served_on(:monday, "wbW-ciooWssCI-ek")
+  expect fed.score == Score { omelets: 40, ticks: 805, cards: 14 }
+  expect fed.food_left().ledger().spoiled == 0
+
+  late = served_on(:monday, "ewkbW-icooessIC-")
+  expect late.ending == :noon and late.score.omelets == 27
+  expect (late.food_left().lost_to(:dropped), late.food_left().lost_to(:burnt)) == (38, 0)
+}
+
+// On Thursday, iron sets in six ticks and burns in ten, and copper in four and six.
+test "the iron omelet goes first when it's nearer to burning" {
+  service = served_on(:thursday, "ewkbW--icoobokssIC")
+  expect service.pans_at(50) == (:cooking(9), :cooking(4))
+  expect service.pans_at(51) == (:dirty, :cooking(5))
+  expect service.pans_at(52) == (:dirty, :dirty)
+  expect service.ending == :noon and service.score.omelets == 22
+  expect service.food_left().ledger().spoiled == 0
+}
+
+test "when both omelets have one tick left, the iron one is served and the copper one burns" {
+  service = served_on(:thursday, "eewkkbW-icobobbssIC-")
+  expect service.pans_at(43) == (:cooking(9), :cooking(5))
+  expect service.pans_at(44) == (:dirty, :ruined)
+  expect service.ending == :noon and service.score.omelets == 24
+  expect service.food_left().lost_to(:burnt) == 36
 }
 
 // This goes only by what the cooks are seen to do, and not by Custody's own record of the waits.
