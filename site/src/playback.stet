@@ -44,7 +44,7 @@ fn move_to(moment: F64) {
   @furthest = max(@furthest, @tick)
   if @is_over {
     @is_playing = false
-    progress.keep_score(game.day, game.service.score)
+    progress.keep_score(game.day, game.plan, game.service.score)
   }
 }
 

@@ -29,8 +29,9 @@ pub fn keep_day(day: Day) { @saved.change(it => it.day = day.name) }
 
 pub fn keep_plan(day: Day, plan: Plan) { @saved.change(it => it.plans[day.name] = plan.code()) }
 
-pub fn keep_score(day: Day, score: Score) {
+// `change` starts from the newest save, so a tab that missed one can't displace a better win.
+pub fn keep_score(day: Day, plan: Plan, score: Score) {
   @saved.change(it => {
-    if improved(it.bests.get(day.name), score) is some(better) { it.bests[day.name] = better }
+    if improved(it.bests.get(day.name), plan, score) is some(better) { it.bests[day.name] = better }
   })
 }

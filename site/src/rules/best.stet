@@ -1,17 +1,23 @@
-// A player's best results on one day, and the stars that those earn.
+// A player's best results on one day, the routines behind them, and the stars that they earn.
 import json { Json }
+import ./cards { Plan }
 import ./days { Day }
 import ./service { Score }
 import ./setup { omelets_ordered, ticks_per_minute }
 
+// Routines that fed the whole bus, by their code, and what they scored.
+pub data Win { code: Text, ticks: Int, cards: Int }
+pub Win is Json
+
 // The two may come from different services, since speed and thrift call for different routines.
-pub data Best { ticks: Int, cards: Int }
+// A best has no win behind it if it was earned before the game kept them.
+pub data Best { ticks: Int, cards: Int, quickest: Win? = none, thriftiest: Win? = none }
 pub Best is Json
 
 pub type Goal = feed | hurry | economize
 
 // Only a service that fed the whole bus counts.
-pub fn improved(best: Best?, score: Score) -> Best? {
+pub fn improved(best: Best?, plan: Plan, score: Score) -> Best? {
   claim if score.omelets < omelets_ordered { result == best }
   claim if best is some(before) {
     result is some(after) and after.ticks <= before.ticks and after.cards <= before.cards
@@ -27,8 +33,21 @@ pub fn improved(best: Best?, score: Score) -> Best? {
   }
 
   if score.omelets < omelets_ordered { return best }
-  before = best else return Best { ticks: score.ticks, cards: score.cards }
-  Best { ticks: min(before.ticks, score.ticks), cards: min(before.cards, score.cards) }
+  win = Win { code: plan.code(), ticks: score.ticks, cards: score.cards }
+  var record = best else Best { ticks: win.ticks, cards: win.cards }
+  has_fewer_cards = record.quickest.map(kept => win.cards < kept.cards) else true
+  if win.ticks < record.ticks or (win.ticks == record.ticks and has_fewer_cards) {
+    record.ticks = win.ticks
+    record.quickest = win
+  }
+
+  has_fewer_ticks = record.thriftiest.map(kept => win.ticks < kept.ticks) else true
+  if win.cards < record.cards or (win.cards == record.cards and has_fewer_ticks) {
+    record.cards = win.cards
+    record.thriftiest = win
+  }
+
+  record
 }
 
 pub fn Goal.is_met(self, day: Day, best: Best?) -> Bool {
@@ -50,6 +69,6 @@ pub fn Goal.wording(self, day: Day) -> Text {
 
 pub fn stars(day: Day, best: Best?) -> Int { Goal.all.count(goal => goal.is_met(day, best)) }
 
-pub proof fn no_star_is_taken_back(day: Day, goal: Goal, best: Best?, score: Score) {
-  claim if goal.is_met(day, best) { goal.is_met(day, improved(best, score)) }
+pub proof fn no_star_is_taken_back(day: Day, goal: Goal, best: Best?, plan: Plan, score: Score) {
+  claim if goal.is_met(day, best) { goal.is_met(day, improved(best, plan, score)) }
 }

@@ -12,14 +12,15 @@ table answers(day: Day) -> (Str, Str) {
   :friday    => ("ewkbW-cosC-ewkbW", "-ewkbW-cosC")
 }
 
-fn score_of(day: Day, code: Str) -> service.Score {
-  run(day.setup(), Plan.from_code(code) else panic("the code is valid")).score
+fn after_playing(best: Best?, day: Day, code: Str) -> Best? {
+  plan = Plan.from_code(code) else panic("the code is valid")
+  improved(best, plan, run(day.setup(), plan).score)
 }
 
 test "every star of every day can be earned" {
   for day in Day.all {
     (quick, short) = answers(day)
-    expect stars(day, improved(improved(none, score_of(day, quick)), score_of(day, short))) == 3
+    expect stars(day, after_playing(after_playing(none, day, quick), day, short)) == 3
   }
 }
 
