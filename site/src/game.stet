@@ -3,6 +3,7 @@ import extra/undo
 import widgets/toasts
 import ./playback
 import ./progress
+import ./rules/best { Goal }
 import ./rules/cards { Plan }
 import ./rules/days { Day }
 import ./rules/draft { Draft }
@@ -49,6 +50,11 @@ pub fn undo_edit() { edit_and_save(() => @history.undo(edit @draft)) }
 pub fn redo_edit() { edit_and_save(() => @history.redo(edit @draft)) }
 
 pub fn adopt(plan: Plan) { revise(it => it = Draft(plan)) }
+
+// They're looked up within the edit, by when any save that this tab missed has been read.
+pub fn bring_back(goal: Goal) {
+  revise(it => if goal.best_plan(progress.best_for(@day)) is some(plan) { it = Draft(plan) })
+}
 
 // Every edit goes through here, so that none is saved over routines that the player hasn't seen.
 fn edit_and_save(make_edit: fn()) {

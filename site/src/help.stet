@@ -49,7 +49,7 @@ view Basics() {
     </li>
     <li>
       <b>"Stars are for services that feed all forty."</b>
-      " The quick one and the thrifty one needn't be the same."
+      " The quick one and the thrifty one needn't be the same, and the button beside each best brings back the routines that earned it."
     </li>
   </ul>
 }

@@ -1,4 +1,4 @@
-import test_tabs { BrowserTab, css, open_tab, role }
+import test_tabs { BrowserTab, css, open_blank_tab, open_tab, role }
 import ./rules/cards { Card }
 import ./rules/crew { Cook }
 
@@ -98,4 +98,168 @@ test "an edit that couldn't be saved isn't taken for another tab's, and is saved
   tab.set_storage_full(false)
   tab.click("Add Serve")
   expect shown_code(tab) == "eksss--" and stored_code(tab, :monday) == "eksss--"
+}
+
+const minutes_button = role(:button, "Bring back the routines with the fewest minutes")
+const cards_button = role(:button, "Bring back the routines with the fewest cards")
+
+fn buttons(tab: BrowserTab) -> (Bool, Bool) {
+  (tab.is_visible(minutes_button), tab.is_visible(cards_button))
+}
+
+fn bests(tab: BrowserTab) -> List<Text> { tab.texts(css(".figure small")) }
+
+fn brought_back(tab: BrowserTab, button: Str) -> Text {
+  tab.click(button)
+  shown_code(tab)
+}
+
+fn play_monday(tab: BrowserTab, code: Str) {
+  tab.visit("/?day=monday&plan={code}")
+  if tab.is_visible("Use them") { tab.click("Use them") }
+  tab.click("Skip to the end")
+}
+
+// These take 112.8 minutes with 9 cards, and 63.0 with 15.
+fn win_monday_both_ways(tab: BrowserTab) {
+  for code in ["ek-cosC-wbW", "eewkkbW-iosI-cosC"] { play_monday(tab, code) }
+}
+
+test "each best's routines outlast Clear, another day and a reload, and come back as an edit" {
+  tab = open_tab("/")
+  win_monday_both_ways(tab)
+  tab.click("Clear Dot's routine")
+  tab.click(css("[role=tab]:nth-child(2)"))
+  expect buttons(tab) == (false, false)
+  tab.click(css("[role=tab]:nth-child(1)"))
+  tab.reload()
+  expect brought_back(tab, cards_button) == "ek-cosC-wbW"
+  tab.click("Step forward")
+  expect brought_back(tab, minutes_button) == "eewkkbW-iosI-cosC"
+  expect tab.texts(css(".figure-hurry b")) == ["0.0"]
+  expect stored_code(tab, :monday) == "eewkkbW-iosI-cosC"
+  for _ in 0..2 { tab.click("Undo") }
+  expect shown_code(tab) == "-iosI-cosC" and tab.is_disabled("Undo")
+}
+
+// These take 102.3 and 109.0 minutes, and the manager's lose.
+test "of wins with the fewest cards the quickest is kept, and Restore and a loss change nothing" {
+  tab = open_tab("/")
+  win_monday_both_ways(tab)
+  for code in ["-cosC-ewkbW", "ewkbW--cosC"] { play_monday(tab, code) }
+  tab.click(role(:button, "Restore the manager's routines"))
+  tab.click("Skip to the end")
+  expect bests(tab) == ["best 63.0", "best 9"]
+  expect brought_back(tab, cards_button) == "-cosC-ewkbW"
+  expect brought_back(tab, minutes_button) == "eewkkbW-iosI-cosC"
+}
+
+test "bringing back routines that are already showing leaves the clock, Undo and Redo alone" {
+  tab = open_tab("/")
+  play_monday(tab, "ek-cosC-wbW")
+  tab.reload()
+  for step in [Step.add, Step.undo, Step.skip_to_end] { take_step(tab, step) }
+  expect brought_back(tab, each(minutes_button, cards_button)) == "ek-cosC-wbW"
+  expect tab.is_visible("Everybody ate!") and tab.is_disabled("Undo") and tab.is_enabled("Redo")
+}
+
+test "routines can be brought back by touch or by keyboard" {
+  tab = open_blank_tab()
+  tab.add_touch_screen()
+  win_monday_both_ways(tab)
+  tab.tap(cards_button)
+  expect shown_code(tab) == "ek-cosC-wbW"
+  tab.press_in(minutes_button, each("enter", "space"))
+  expect shown_code(tab) == "eewkkbW-iosI-cosC" and tab.is_focused(minutes_button)
+}
+
+test "a best from before routines were kept has no button until a win equals it" {
+  tab = open_tab("/")
+  tab.store(
+    :local,
+    "omelets",
+    `{"day":"monday","plans":{},"bests":{"monday":{"ticks":630,"cards":9}}}`,
+  )
+  tab.reload()
+  expect tab.count(css(".days .earned")) == 3 and buttons(tab) == (false, false)
+  play_monday(tab, "ek-cosCC-wbW")
+  expect tab.is_visible("Everybody ate!") and buttons(tab) == (false, false)
+  play_monday(tab, "ek-cosC-wbW")
+  expect buttons(tab) == (false, true) and bests(tab) == ["best 63.0", "best 9"]
+}
+
+// This is written out, so that a change that would lose players' routines fails here.
+test "routines that were kept earlier are still read, and a damaged code only loses its button" {
+  tab = open_tab("/")
+  tab.store(
+    :local,
+    "omelets",
+    `{"bests":{"monday":{"ticks":630,"cards":9,"quickest":{"code":"eewkkbW-iosI-cosC","ticks":630,"cards":15},"thriftiest":{"code":"xyz","ticks":1128,"cards":9}}}}`,
+  )
+  tab.reload()
+  expect bests(tab) == ["best 63.0", "best 9"] and buttons(tab) == (true, false)
+  expect brought_back(tab, minutes_button) == "eewkkbW-iosI-cosC"
+}
+
+test "a win in one tab gives another its buttons" {
+  (first, second) = (open_tab("/"), open_tab("/"))
+  play_monday(first, "ek-cosC-wbW")
+  second.click("Clear Dot's routine")
+  expect brought_back(second, cards_button) == "ek-cosC-wbW" and shown_code(first) == "ek-cosC-wbW"
+}
+
+// Another tab plays each of these, and this one hears nothing of it.
+fn sleep_through(tab: BrowserTab, codes: [Str]) {
+  other = open_tab("/", browser: "awake")
+  other.store(:local, "omelets", tab.stored(:local, "omelets"))
+  for code in codes { play_monday(other, code) }
+  tab.store(:local, "omelets", other.stored(:local, "omelets"), is_heard: false)
+}
+
+test "whichever of two wins a tab slept through, the better one's routines are kept" {
+  (own, missed) = each(("ek-cosC-wbW", "-cosC-ewkbW"), ("-cosC-ewkbW", "ek-cosC-wbW"))
+  tab = open_tab("/?day=monday&plan={own}")
+  sleep_through(tab, [missed])
+  expect shown_code(tab) == own
+  tab.click("Skip to the end")
+  tab.reload()
+  expect bests(tab) == ["best 102.3", "best 9"]
+  for button in [minutes_button, cards_button] {
+    tab.click("Clear Gus's routine")
+    expect brought_back(tab, button) == "-cosC-ewkbW"
+  }
+}
+
+test "a tab that slept through a better win brings back that one's routines" {
+  tab = open_tab("/")
+  for code in ["ek-cosC-wbW", "e--"] { play_monday(tab, code) }
+  sleep_through(tab, ["-cosC-ewkbW", "e--"])
+  expect brought_back(tab, cards_button) == "-cosC-ewkbW"
+}
+
+test "a win that couldn't be saved doesn't later displace a better one from another tab" {
+  tab = open_tab("/?day=monday&plan=ek-cosC-wbW")
+  tab.set_storage_full(true)
+  tab.click("Skip to the end")
+  expect buttons(tab) == (true, true)
+  tab.set_storage_full(false)
+  sleep_through(tab, ["-cosC-ewkbW"])
+  tab.press("e")
+  tab.reload()
+  tab.click("Clear Gus's routine")
+  expect brought_back(tab, cards_button) == "-cosC-ewkbW"
+}
+
+test "each button stays beside its best, even when the clock shows its widest figure" {
+  set_time_limit(120s)
+  tab = open_tab("/")
+  play_monday(tab, "ek-cosC-wbW")
+  for width in [320, 390, 560, 1440] {
+    tab.resize(width, 900)
+    for (goal, button) in [("hurry", minutes_button), ("economize", cards_button)] {
+      (best, box) = (tab.bounding_box(css(".figure-{goal} small")), tab.bounding_box(button))
+      expect 0.0 <= box.x - (best.x + best.width) < 10.0 and box.y < best.y
+      expect min(box.width, box.height) >= 24.0
+    }
+  }
 }

@@ -2,6 +2,7 @@
 import icons { Icon }
 import widgets/menus
 import widgets/tabs
+import ./controls { IconButton }
 import ./game
 import ./playback
 import ./progress
@@ -75,7 +76,8 @@ pub view Scoreboard() {
 }
 
 view Figure(goal: Goal, amount: Str, unit: Str, best: Text?) {
-  live is_met = goal.is_met(game.day, progress.best_for(game.day))
+  live record = progress.best_for(game.day)
+  live is_met = goal.is_met(game.day, @record)
 
   <div class="figure-{goal.name}">
     <p class="figure">
@@ -83,6 +85,13 @@ view Figure(goal: Goal, amount: Str, unit: Str, best: Text?) {
       <span>
         {unit} if best is some(figure) { <small>"best {figure}"</small> }
       </span>
+      if goal.best_plan(@record) is not none {
+        <IconButton
+          label="Bring back the routines with the fewest {unit.lower_ascii()}"
+          icon={icons.history}
+          on.click={game.bring_back(goal)}
+        />
+      }
     </p>
     <p class="goal">
       <Star is_earned={@is_met}/>

@@ -59,6 +59,17 @@ pub fn Goal.is_met(self, day: Day, best: Best?) -> Bool {
   }
 }
 
+// The routines that are kept with the goal's best. Feeding the bus has no best of its own.
+pub fn Goal.best_plan(self, best: Best?) -> Plan? {
+  win = try match self {
+    :feed => none
+    :hurry => best?.quickest
+    :economize => best?.thriftiest
+  }
+
+  Plan.from_code(win.code)
+}
+
 pub fn Goal.wording(self, day: Day) -> Text {
   match self {
     :feed => "{omelets_ordered} omelets by noon"
