@@ -1,14 +1,14 @@
+/* The card lies over the street and the wall. Its bottom margin is as deep as the part of the
+   picture where cooks can be, so a card that needs more room pushes the picture down. */
 .verdict {
   --edge: var(--ketchup);
-  position: absolute;
-  bottom: 3%;
-  right: 2%;
   display: grid;
-  grid-template-columns: 8.5rem 1fr;
+  grid-template-columns: 7.5rem 1fr;
   align-items: center;
   gap: .75rem;
-  width: min(26rem, 96%);
-  padding: .75rem;
+  width: min(44rem, 98%);
+  margin: 1% auto 22.5%;
+  padding: .5rem .75rem;
   background: var(--card);
   border: 3px solid var(--edge);
   border-radius: 14px;
@@ -38,6 +38,6 @@
 
 /* On a phone they'd hide the whole picture, so they go below it. */
 @media (max-width: 40rem) {
-  .verdict, .alarm { position: static }
+  .alarm { position: static }
   .verdict { grid-template-columns: 7rem 1fr; gap: 1rem; width: auto; margin: .5rem; box-shadow: none }
 }

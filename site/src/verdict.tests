@@ -151,3 +151,30 @@ test "the verdict blames the first card that never worked, and not one that some
   expect tab.texts(css(".reason"))[1]
     == "Gus shrugged at every Cook card, at first with “no empty pan in hand”."
 }
+
+// The last is a win with a circle in it.
+const endings = [
+  ("wednesday", "iosIewkbW-ewkbWcosC-ek", "They could stand there forever"),
+  ("tuesday", "ekcwbosWC-ewkbiWosI-icoossIC", "They could stand there forever"),
+  ("thursday", "iosI-ewkbW-ecoksC", "It's noon, and the bus can't wait"),
+  ("monday", "eewkkbW-ioI-coC", "That was the last egg"),
+  ("monday", "ek-cosC-wbW", "Everybody ate!"),
+  ("monday", "eewkkbiWI-cosC-eiwkbWIk", "Everybody ate!"),
+]
+
+test "the card hides no cook or bubble, and isn't cut off, at any ending and any width" {
+  set_time_limit(120s)
+  (day, code, heading) = endings[each(0..endings.size)]
+  tab = open_tab("/?day={day}&plan={code}")
+  tab.click("Skip to the end")
+  expect tab.texts(css(".verdict h2")) == [heading]
+  for width in [320, 390, 640, 641, 800, 1120, 1121, 1440, 2560] {
+    tab.resize(width, 900)
+    (card, picture) = (tab.bounding_box(css(".verdict")), tab.bounding_box(css(".picture")))
+    cooks = tab.bounding_boxes(css(".scene .cook, .scene .bubble"))
+    expect cooks.size == 6 and not cooks.any(cook => cook.overlaps(card))
+    expect picture.y <= card.y and card.y + card.height <= picture.y + picture.height
+    expect not tab.overflows_horizontally(css(".verdict"))
+      and not tab.overflows_horizontally(css(".stage"))
+  }
+}
