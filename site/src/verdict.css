@@ -3,10 +3,10 @@
 .verdict {
   --edge: var(--ketchup);
   display: grid;
-  grid-template-columns: 7.5rem 1fr;
+  grid-template-columns: minmax(5rem, 15%) 1fr fit-content(37%);
   align-items: center;
   gap: .75rem;
-  width: min(44rem, 98%);
+  width: min(50rem, 98%);
   margin: 1% auto 22.5%;
   padding: .5rem .75rem;
   background: var(--card);
@@ -15,11 +15,16 @@
   box-shadow: 0 6px 24px #0005;
 }
 
-.won { --edge: #3f9a4d }
+.won { --edge: #3f9a4d; background: color-mix(in srgb, var(--edge) 16%, var(--card)) }
 .verdict h2 { font-family: var(--font-heading); line-height: 1.2 }
 .verdict p { margin: .4rem 0; font-size: .85rem; line-height: 1.3 }
 .verdict .result { font-size: .78rem; color: var(--muted-foreground) }
 .row { --gap: .4rem }
+
+.standings { margin: 0 0 .5rem; padding: 0; list-style: none; font-size: .78rem; line-height: 1.3 }
+.standings li { display: flex; align-items: center; gap: .3rem; margin: .15rem 0 }
+.standings b { white-space: nowrap; color: var(--primary-text) }
+.met b { color: light-dark(#1f6b2c, #8fe09c) }
 
 .ring { fill: none; stroke: var(--ketchup); stroke-width: 4 }
 .arrow { fill: var(--ketchup) }
@@ -39,5 +44,6 @@
 /* On a phone they'd hide the whole picture, so they go below it. */
 @media (max-width: 40rem) {
   .alarm { position: static }
-  .verdict { grid-template-columns: 7rem 1fr; gap: 1rem; width: auto; margin: .5rem; box-shadow: none }
+  .verdict { grid-template-columns: 7rem 1fr; gap: .25rem 1rem; width: auto; margin: .5rem; box-shadow: none }
+  .next { grid-column: 1 / -1 }
 }

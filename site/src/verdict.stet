@@ -1,13 +1,16 @@
 // What the page says about a circle, and about how the service ended.
 import math { tau }
+import ./rules/best { Goal, Standing }
 import ./rules/circle { Link }
+import ./rules/days { Day }
 import ./rules/food { Mishap }
 import ./rules/kitchen { Kitchen }
-import ./rules/service { Ending, Service }
+import ./rules/service { Ending, Score, Service }
 import ./rules/setup { omelets_ordered }
 import ./rules/spans
 import ./scene/faces { Face }
 import ./scene/glyphs { Egg, Omelet, ThingGlyph }
+import ./week { Star }
 import ./wording { loss, minutes, waiting_on }
 
 table headline(ending: Ending) -> Str {
@@ -18,7 +21,7 @@ table headline(ending: Ending) -> Str {
 }
 
 // `kitchen` is the kitchen as the service ended, and the children are buttons for what to do next.
-pub view Verdict(service: Service, kitchen: Kitchen, children: view()) {
+pub view Verdict(day: Day, service: Service, kitchen: Kitchen, children: view()) {
   live links = circle.find(kitchen.custody)
   live score = service.score
 
@@ -42,9 +45,35 @@ pub view Verdict(service: Service, kitchen: Kitchen, children: view()) {
       if service.ending != :fed and @links.is_empty() {
         <Troubles service={service} kitchen={kitchen}/>
       }
+    </div>
+    <div class="next">
+      <Standings day={day} score={@score}/>
       <div class="row">children()</div>
     </div>
   </div>
+}
+
+// These go by this service alone, whatever stars the day has already.
+view Standings(day: Day, score: Score) {
+  <ul class="standings" aria-label="Goals">
+    for goal in Goal.all {
+      standing = goal.standing(day, score)
+      <li class.met={standing == :met}>
+        <Star is_earned={standing == :met}/>
+        <span>"{goal.wording(day)}: " <b>{in_words(goal, standing)}</b></span>
+      </li>
+    }
+  </ul>
+}
+
+fn in_words(goal: Goal, standing: Standing) -> Text {
+  match (standing, goal) {
+    (:met, _) => "met"
+    (:unfed, _) => "feed the bus first"
+    (:missed_by(omelets), :feed) => "{omelets.with_noun("omelet", "omelets")} short"
+    (:missed_by(ticks), :hurry) => "{minutes(ticks)} minutes over"
+    (:missed_by(cards), :economize) => "{cards.with_noun("card", "cards")} too many"
+  }
 }
 
 view Troubles(service: Service, kitchen: Kitchen) {

@@ -178,3 +178,68 @@ test "the card hides no cook or bubble, and isn't cut off, at any ending and any
       and not tab.overflows_horizontally(css(".stage"))
   }
 }
+
+// The card's three lines, and which of them have a star.
+fn standings(tab: BrowserTab) -> (List<Text>, List<Int>) {
+  stars = [1, 2, 3].map(at => tab.count(css(".standings li:nth-child({at}) .earned")))
+  (tab.texts(css(".standings li")), stars)
+}
+
+test "a win's card gives this service's goals and misses, whatever the day's bests are" {
+  tab = open_tab("/?day=monday&plan=wbW-ciooWssCI-ek")
+  tab.store(
+    :local,
+    "omelets",
+    `{"plans":{"monday":"wbW-ciooWssCI-ek"},"bests":{"monday":{"ticks":630,"cards":9}}}`,
+  )
+  tab.click("Skip to the end")
+  expect tab.count(css(".days .earned")) == 3
+  expect standings(tab)
+    == (
+      [
+        "40 omelets by noon: met",
+        "within 80 minutes: 0.5 minutes over",
+        "with 9 cards or fewer: 5 cards too many",
+      ],
+      [1, 0, 0],
+    )
+}
+
+test "the card goes by its own day's goals" {
+  tab = open_tab("/?day=friday&plan=ewkbW-cosC-ewkbW")
+  tab.click("Skip to the end")
+  expect standings(tab)
+    == (
+      [
+        "40 omelets by noon: met",
+        "within 89 minutes: met",
+        "with 9 cards or fewer: 5 cards too many",
+      ],
+      [1, 1, 0],
+    )
+}
+
+// The manager's Wednesday stops at 25.4 minutes, and Monday's noon comes at 140.
+test "a loss meets no goal, even one whose limit it stayed within" {
+  expect standings(managers_ending(:wednesday))
+    == (
+      [
+        "40 omelets by noon: 33 omelets short",
+        "within 63 minutes: feed the bus first",
+        "with 13 cards or fewer: 7 cards too many",
+      ],
+      [0, 0, 0],
+    )
+
+  tab = open_tab("/?day=monday&plan=e--")
+  tab.click("Skip to the end")
+  expect standings(tab)
+    == (
+      [
+        "40 omelets by noon: 40 omelets short",
+        "within 80 minutes: 60.0 minutes over",
+        "with 9 cards or fewer: feed the bus first",
+      ],
+      [0, 0, 0],
+    )
+}

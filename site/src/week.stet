@@ -30,7 +30,7 @@ pub view DayTabs() {
   </tabs.Tabs>
 }
 
-view Star(is_earned: Bool) {
+pub view Star(is_earned: Bool) {
   <span class="star" class.earned={is_earned}><Icon name={icons.star}/></span>
 }
 

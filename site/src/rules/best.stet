@@ -59,6 +59,20 @@ pub fn Goal.is_met(self, day: Day, best: Best?) -> Bool {
   }
 }
 
+// How one service did against a goal. A miss is in omelets, ticks or cards, as the goal is. A
+// service that stayed within a limit, but left passengers hungry, is `unfed`.
+pub type Standing = met | missed_by(Int) | unfed
+
+pub fn Goal.standing(self, day: Day, score: Score) -> Standing {
+  gap = match self {
+    :feed => omelets_ordered - score.omelets
+    :hurry => score.ticks - day.par_minutes * ticks_per_minute
+    :economize => score.cards - day.par_cards
+  }
+
+  if gap > 0 { :missed_by(gap) } else if score.omelets < omelets_ordered { :unfed } else { :met }
+}
+
 // The routines that are kept with the goal's best. Feeding the bus has no best of its own.
 pub fn Goal.best_plan(self, best: Best?) -> Plan? {
   win = try match self {

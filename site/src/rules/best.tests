@@ -60,3 +60,11 @@ expect stars(:monday, none) == 0
 expect stars(:monday, Best { ticks: 801, cards: 10 }) == 1
 expect stars(:monday, Best { ticks: 800, cards: 10 }) == 2
 expect stars(:monday, Best { ticks: 800, cards: 9 }) == 3
+
+fn mondays_standings(omelets: Int, ticks: Int, cards: Int) -> List<Standing> {
+  Goal.all.map(goal => goal.standing(:monday, Score { omelets, ticks, cards }))
+}
+
+expect mondays_standings(40, 800, 9) == [Standing.met, :met, :met]
+expect mondays_standings(40, 801, 10) == [Standing.met, :missed_by(1), :missed_by(1)]
+expect mondays_standings(39, 800, 9) == [Standing.missed_by(1), :unfed, :unfed]
