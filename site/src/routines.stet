@@ -91,13 +91,13 @@ view Tray() {
 
 view Routine(cook: Cook, board: sortable.board<Row, Int>) {
   live rows = game.draft.rows(cook)
-  live activity = playback.frame.activity(cook)
+  live mood = mood_of(cook, playback.frame)
   live current_id = playback.frame.kitchen.card_index(cook, game.plan).map(at => @rows[at].id)
 
   <div
     class="routine {cook.name}"
     class.chosen={cook == @chosen}
-    class.waiting={@activity is :wait(_)}
+    class.waiting={@mood == :cross}
     tabindex="-1"
   >
     <button
@@ -106,10 +106,12 @@ view Routine(cook: Cook, board: sortable.board<Row, Int>) {
       aria-pressed={cook == @chosen}
       on.click={@chosen = cook}
     >
-      <Portrait cook={cook} mood={mood_of(@activity)}/>
+      <Portrait cook={cook} mood={@mood}/>
       <span><b>{cook.label}</b><small>"{cook.talent} fast"</small></span>
     </button>
-    <p class="doing">{doing(@activity)}</p>
+    <p class="doing">
+      {if @mood == :pleased { "takes a bow" } else { doing(playback.frame.activity(cook)) }}
+    </p>
     <sortable.Column board={board} index={Int(cook)} label="{cook.label}'s routine">
       view row(row) {
         <Ticket cook={cook} row={row} is_current={@current_id == row.id}/>

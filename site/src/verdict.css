@@ -3,7 +3,7 @@
 .verdict {
   --edge: var(--ketchup);
   display: grid;
-  grid-template-columns: minmax(5rem, 15%) 1fr fit-content(37%);
+  grid-template-columns: minmax(6rem, 15%) 1fr fit-content(37%);
   align-items: center;
   gap: .75rem;
   width: min(50rem, 98%);
@@ -17,6 +17,8 @@
 
 .won { --edge: #3f9a4d; background: color-mix(in srgb, var(--edge) 16%, var(--card)) }
 .verdict h2 { font-family: var(--font-heading); line-height: 1.2 }
+.won h2 { font-size: clamp(1.1rem, 5vw, 1.6rem) }
+.won :global(button:not(.primary)) { background: var(--card) }
 .verdict p { margin: .4rem 0; font-size: .85rem; line-height: 1.3 }
 .verdict .result { font-size: .78rem; color: var(--muted-foreground) }
 .row { --gap: .4rem }

@@ -2,6 +2,7 @@
 import math { tau }
 import ./rules/best { Goal, Standing }
 import ./rules/circle { Link }
+import ./rules/crew { Cook }
 import ./rules/days { Day }
 import ./rules/food { Mishap }
 import ./rules/kitchen { Kitchen }
@@ -27,7 +28,9 @@ pub view Verdict(day: Day, service: Service, kitchen: Kitchen, children: view())
 
   <div class="verdict" class.won={service.ending == :fed}>
     <svg viewBox="-94 -90 188 188" aria-hidden="true">
-      if not @links.is_empty() {
+      if service.ending == :fed {
+        <Cheers/>
+      } else if not @links.is_empty() {
         <Ring links={@links}/>
       } else {
         <g transform="scale(5)">
@@ -51,6 +54,15 @@ pub view Verdict(day: Day, service: Service, kitchen: Kitchen, children: view())
       <div class="row">children()</div>
     </div>
   </div>
+}
+
+view Cheers() {
+  for cook in Cook.all {
+    <g transform="translate({Int(cook) * 60 - 60} {if cook == :gus { -22 } else { -6 }}) scale(1.8)">
+      <Face cook={cook} mood={:pleased}/>
+    </g>
+  }
+  <g transform="translate(0 46) scale(4)"><Omelet/></g>
 }
 
 // These go by this service alone, whatever stars the day has already.

@@ -243,3 +243,33 @@ test "a loss meets no goal, even one whose limit it stayed within" {
       [0, 0, 0],
     )
 }
+
+// How many faces look pleased in the picture, over the routines and on the card.
+fn pleased_faces(tab: BrowserTab) -> List<Int> {
+  [".scene", ".routine", ".verdict"].map(part => tab.count(css("{part} .looks-pleased")))
+}
+
+// Dot is waiting for the aisle as the fortieth omelet goes out.
+test "the cooks are pleased by a win, even one who was waiting, and not before it" {
+  tab = open_tab("/?day=monday&plan=ek-cosC-wbW")
+  tab.click("Skip to the end")
+  expect pleased_faces(tab) == [3, 3, 3] and tab.count(css(".heart")) == 3
+  expect tab.count(css(".looks-cross, .bubble.waiting, .routine.waiting")) == 0
+  expect tab.texts(css(".doing")) == List.filled(3, "takes a bow")
+  tab.click("Step back")
+  expect pleased_faces(tab) == [0, 0, 0] and tab.count(css(".heart")) == 0
+}
+
+test "nobody is pleased by a loss" {
+  tab = managers_ending(:wednesday)
+  expect pleased_faces(tab) == [0, 0, 0] and tab.count(css(".scene .looks-cross")) == 3
+}
+
+// Dot and Mei get stuck once the jug has enough in it, and Gus cooks the rest.
+test "a win with a circle in it still names the circle, and nobody scowls" {
+  tab = open_tab("/?day=monday&plan=eewkkbiWI-cosC-eiwkbWIk")
+  tab.click("Skip to the end")
+  expect tab.texts(css(".reason"))
+    == ["A circle! Dot waits for Mei's iron pan. Mei waits for Dot's whisk."]
+  expect pleased_faces(tab) == [3, 3, 3] and tab.count(css(".looks-cross")) == 0
+}

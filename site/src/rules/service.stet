@@ -15,6 +15,8 @@ pub data Frame { kitchen: Kitchen, activities: PerCook<Activity> }
 
 pub fn Frame.activity(self, cook: Cook) -> Activity { @activities[Int(cook)] }
 
+pub fn Frame.is_bus_fed(self) -> Bool { @kitchen.food.omelets >= omelets_ordered }
+
 pub type Ending = fed | standstill | out_of_eggs | noon
 
 pub data Score { omelets: Int, ticks: Int, cards: Int }

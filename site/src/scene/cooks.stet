@@ -5,7 +5,7 @@ import ../rules/food { Pan }
 import ../rules/kitchen { Activity, Kitchen }
 import ../rules/service { Frame }
 import ../rules/setup { is_in_aisle }
-import ./faces { Face, mood_of }
+import ./faces { Face, Mood, mood_of }
 import ./glyphs { CardGlyph, Egg, FryingPan, ThingGlyph }
 import ./room { Crates, spot_x }
 
@@ -13,7 +13,7 @@ import ./room { Crates, spot_x }
 pub view Cooks(frame: Frame, next: Frame, progress: F64) {
   for cook in Cook.all {
     <g class="cook {cook.name}" transform={placement(cook, frame, next, progress)}>
-      <Figure cook={cook} kitchen={frame.kitchen} activity={frame.activity(cook)}/>
+      <Figure cook={cook} kitchen={frame.kitchen} mood={mood_of(cook, frame)}/>
     </g>
   }
 
@@ -22,7 +22,7 @@ pub view Cooks(frame: Frame, next: Frame, progress: F64) {
   // The bubbles come last, so that nothing stands in front of one.
   for cook in Cook.all {
     <g transform={placement(cook, frame, next, progress)}>
-      <Bubble activity={frame.activity(cook)}/>
+      <Bubble activity={frame.activity(cook)} is_pleased={frame.is_bus_fed()}/>
     </g>
   }
 }
@@ -42,7 +42,7 @@ fn placement(cook: Cook, frame: Frame, next: Frame, progress: F64) -> Text {
   "translate({across.to_fixed(1)} {down.to_fixed(1)})"
 }
 
-view Figure(cook: Cook, kitchen: Kitchen, activity: Activity) {
+view Figure(cook: Cook, kitchen: Kitchen, mood: Mood) {
   <ellipse rx="21" ry="5" opacity=".15"/>
   <g class="inked">
     <path stroke-width="7" d="M -7 -14 v 11 M 7 -14 v 11"/>
@@ -50,7 +50,7 @@ view Figure(cook: Cook, kitchen: Kitchen, activity: Activity) {
     <path class="apron" d="M -9 -48 h 18 l 8 16 v 20 h -34 v -20 z"/>
   </g>
   <text class="name" y="-19">{cook.label}</text>
-  <g transform="translate(0 -62) scale(1.1)"><Face cook={cook} mood={mood_of(activity)}/></g>
+  <g transform="translate(0 -62) scale(1.1)"><Face cook={cook} mood={mood}/></g>
   <Armful cook={cook} kitchen={kitchen}/>
 }
 
@@ -75,11 +75,16 @@ view Armful(cook: Cook, kitchen: Kitchen) {
   for egg in 0..@eggs { <Egg x={egg * 9 - (@eggs - 1) * 9 / 2} y={-38}/> }
 }
 
-view Bubble(activity: Activity) {
+view Bubble(activity: Activity, is_pleased: Bool) {
   if activity is :walk(_) { return }
-  <g class="bubble" class.waiting={activity is :wait(_)} transform="translate(41 -82)">
+  <g
+    class="bubble"
+    class.waiting={activity is :wait(_) and not is_pleased}
+    transform="translate(41 -82)"
+  >
     <path class="balloon" d="M -17 5 a 18 18 0 1 1 7 10 l -13 2 z"/>
     match activity {
+      _ if is_pleased => <path class="heart" d="M 0 11 c -20 -13 -7 -26 0 -15 c 7 -11 20 2 0 15"/>
       :work(card) => <CardGlyph card={card}/>
       :wait(link) => <ThingGlyph thing={link.thing}/>
       :shrug(_, _) => <text y="7">"?"</text>

@@ -1,15 +1,18 @@
 // The cooks' heads, each centered on the origin.
 import ../rules/crew { Cook }
-import ../rules/kitchen { Activity }
+import ../rules/service { Frame }
 
 pub table Mood | features: Str {
   content      | "M -4 6 q 4 4 8 0"
   cross        | "M -4 9 q 4 -4 8 0 M -8 -5 l 5 2 M 8 -5 l -5 2"
   puzzled      | "M -3 8 l 6 -1 M 3 -5 q 3 -2 5 0"
+  pleased      | "M -6 5.5 a 6 6 0 0 0 12 0 z"
 }
 
-pub fn mood_of(activity: Activity) -> Mood {
-  match activity {
+// Once the bus is fed, nobody minds what they were waiting for.
+pub fn mood_of(cook: Cook, frame: Frame) -> Mood {
+  if frame.is_bus_fed() { return :pleased }
+  match frame.activity(cook) {
     :wait(_) => :cross
     :shrug(_, _) => :puzzled
     else => :content
@@ -23,7 +26,7 @@ table skin(cook: Cook) -> Literal {
 }
 
 pub view Face(cook: Cook, mood: Mood) {
-  <g class="inked face-{cook.name}">
+  <g class="inked face-{cook.name} looks-{mood.name}">
     match cook {
       :dot => <path
         fill="#e3e0dc"
@@ -33,8 +36,12 @@ pub view Face(cook: Cook, mood: Mood) {
       :mei => <path fill="#26202b" d="M -12 -10 q -7 8 -5 23 h 34 q 2 -15 -5 -23"/>
     }
     <circle r="14" fill={skin(cook)}/>
-    <path stroke-width="3" d="M -5 0 v .5 M 5 0 v .5"/>
-    <path fill="none" d={mood.features}/>
+    if mood == :pleased {
+      <path fill="none" d="M -7.5 1 q 2.5 -4 5 0 M 2.5 1 q 2.5 -4 5 0"/>
+    } else {
+      <path stroke-width="3" d="M -5 0 v .5 M 5 0 v .5"/>
+    }
+    <path fill={if mood == :pleased { "white" } else { "none" }} d={mood.features}/>
     if cook == :dot {
       <path fill="none" stroke-width="1" d="M -1 0 a 4.2 4.2 0 1 0 0 .1 h 2 a 4.2 4.2 0 1 0 0 -.1"/>
     } else if cook == :gus {
