@@ -59,6 +59,8 @@ out always ends and never panics.
   the cooks are. It burns on the very tick that its time comes, and until then only its cook can
   take it off the stove. Serve never passes over one that's ready, unless it takes the cook's other
   one or everyone is fed.
+- **A cook with two omelets ready never serves the one that could have waited longer,** and on a tie
+  serves the iron pan's. So no omelet burns while its cook serves another that had time to spare.
 - **Cooks follow their routines.** One who isn't waiting takes their cards in order from the first,
   walks a spot a tick, and works for just the card's time. Whether they can do a card or have to
   shrug is only tested, and so are the tables of times, stations, utensils and heats, which the

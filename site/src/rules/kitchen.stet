@@ -7,7 +7,7 @@ import ./food { Food, Pan, eggs_per_omelet }
 import ./job { Excuse, Job, has_set, read_card }
 import ./laws {
   follows_routine, gives_up, has_burnt, is_due_to_burn, is_equipped, is_turned_out,
-  is_work_of_cooks, passes_over, shows_real_waits, takes_off,
+  is_work_of_cooks, passes_over, serves_out_of_turn, shows_real_waits, takes_off,
 }
 import ./setup { Setup, Spot, is_in_aisle, omelets_ordered, starting_spot }
 
@@ -204,6 +204,19 @@ pub fn Kitchen.advance(edit self, setup: Setup, plan: Plan) -> PerCook<Activity>
     not passes_over(cook, result[Int(cook)], before, old @food, @food, setup)
   }
 
+  // Of two that are ready, it's the one that will burn first. So no omelet burns while its cook is
+  // serving another that had time to spare.
+  claim not serves_out_of_turn(before, old @food, @food, setup)
+  claim every served: Pan {
+    every lost: Pan {
+      if is_turned_out(served, old @food, @food)
+          and has_burnt(lost, old @food, @food)
+          and before.holder(served.thing) == before.holder(lost.thing) {
+        is_due_to_burn(served, old @food, setup)
+      }
+    }
+  }
+
   claim @food.comes_after(old @food)
   claim if old @food.omelets <= omelets_ordered { @food.omelets <= omelets_ordered }
 
@@ -264,6 +277,8 @@ fn Kitchen.take_turns(edit self, setup: Setup, plan: Plan) -> PerCook<Activity> 
   claim every cook: Cook {
     not passes_over(cook, result[Int(cook)], before, old @food, @food, setup)
   }
+
+  claim not serves_out_of_turn(before, old @food, @food, setup)
 
   // What's put back during the tick isn't handed out until its end, so go by how it began.
   at_start = copy @custody
@@ -354,6 +369,7 @@ fn Kitchen.act(edit self, cook: Cook, setup: Setup, plan: Plan) -> Activity {
 
   claim is_work_of_cooks(old @food, @food)
   claim not passes_over(cook, result, before, old @food, @food, setup)
+  claim not serves_out_of_turn(before, old @food, @food, setup)
 
   card = @card(cook, plan) else return :idle
   if @next_spot(cook, card, setup) is some(next) {

@@ -128,6 +128,17 @@ pub spec fn passes_over(
     }
 }
 
+// Whether a cook with two omelets ready has turned out the one that could have waited longer, or on
+// a tie the copper pan's.
+pub spec fn serves_out_of_turn(custody: Custody, before: Food, after: Food, setup: Setup) -> Bool {
+  (:cooking(iron), :cooking(copper)) = (before.pan(:iron), before.pan(:copper)) else return false
+  is_iron_due_first = setup.iron.burns_at - iron <= setup.copper.burns_at - copper
+  custody.holder(:iron) == custody.holder(:copper)
+    and iron >= setup.iron.sets_at
+    and copper >= setup.copper.sets_at
+    and is_turned_out(if is_iron_due_first { :copper } else { :iron }, before, after)
+}
+
 // What cooks can do to the food, as against the stove: they pour raw eggs, and burn none.
 pub spec fn is_work_of_cooks(before: Food, after: Food) -> Bool {
   after.comes_after(before)
