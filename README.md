@@ -75,7 +75,12 @@ out always ends and never panics.
   at the clock only shortens them to there, and the table's totals add up the spans that it's given.
   Gathering the cooks' spans, and making each as long as it can be, are only tested.
 - **A win counts, and a loss changes nothing.** Each best is one that was really scored, and no new
-  score takes a star away. Passing the right day and score to that rule is only tested.
+  score takes a star away. A service meets a goal just if it would earn that star by itself, and a
+  miss is by just the amount that's given. Putting that on the card is only tested.
+- **The routines kept with a best fed the whole bus on that day with just that figure, and only a
+  better win replaces them.** That's one that beats the best, or equals it and is better on the
+  other figure, and it always does replace them. Passing the right day, routines, score and saved
+  bests to these rules is only tested, and so is reading routines back from the code that's kept.
 
 In the editor, it's proved that a routine never has more than sixteen cards, that a new card goes at
 the end of its cook's routine, and that removing a card takes no other with it. A move loses none,
@@ -85,7 +90,8 @@ Everything else is only tested: that every star can be earned, the rest of the e
 playback, and all that the page draws, which isn't proved free of panics either. The simulation is
 compared tick by tick with a plain one that follows each egg, on whole mornings and on generated
 routines and kitchens. Page tests read back the figures, lists, timeline, circles and endings, and
-where each utensil and egg is drawn. They don't check colors, or most of the cards' own pictures.
+where each utensil and egg is drawn. They measure that the card hides no cook, for six endings at
+nine widths. They don't check colors, or most of the cards' own pictures.
 
 ## What was decided where the brief is silent
 
@@ -107,8 +113,10 @@ where each utensil and egg is drawn. They don't check colors, or most of the car
   Undo is forgotten at a reload or a change of day.
 - A service that doesn't feed the bus meets no goal, however short it was or few its cards. Its card
   says how far over each limit it went, or else that the goal only counts once the bus is fed.
+- A win can have a circle in it, if the third cook finishes alone. The card still names it.
 - Tabs share the routines. If a tab has slept through a change to the ones that it shows, its next
-  edit isn't made. It shows the newer routines, and says why.
+  edit isn't made. It shows the newer routines, and says why. If it plays its old ones to the end
+  instead, that service counts, and the newer routines then appear in place of the card.
 
 ## Where things are
 

@@ -2,7 +2,7 @@
 import json { Json }
 import ./cards { Plan }
 import ./days { Day }
-import ./service { Score }
+import ./service { Score, run }
 import ./setup { omelets_ordered, ticks_per_minute }
 
 // Routines that fed the whole bus, by their code, and what they scored.
@@ -32,6 +32,23 @@ pub fn improved(best: Best?, plan: Plan, score: Score) -> Best? {
       and (after.cards == score.cards or after.cards == best?.cards)
   }
 
+  // A best's routines become this service's just when it's the better win, and otherwise stay.
+  spec is_won = score.omelets >= omelets_ordered
+  spec this = some(Win { code: plan.code(), ticks: score.ticks, cards: score.cards })
+  claim result?.quickest
+    == if is_won and beats(score.ticks, score.cards, best?.ticks, best?.quickest?.cards) {
+      this
+    } else {
+      best?.quickest
+    }
+
+  claim result?.thriftiest
+    == if is_won and beats(score.cards, score.ticks, best?.cards, best?.thriftiest?.ticks) {
+      this
+    } else {
+      best?.thriftiest
+    }
+
   if score.omelets < omelets_ordered { return best }
   win = Win { code: plan.code(), ticks: score.ticks, cards: score.cards }
   var record = best else Best { ticks: win.ticks, cards: win.cards }
@@ -50,6 +67,13 @@ pub fn improved(best: Best?, plan: Plan, score: Score) -> Best? {
   record
 }
 
+// `other` is a win's other figure, and `kept_other` that of the best's routines, if it has any.
+spec fn beats(figure: Int, other: Int, best: Int?, kept_other: Int?) -> Bool {
+  to_beat = best else return true
+  if figure != to_beat { return figure < to_beat }
+  if kept_other is some(kept) { other < kept }
+}
+
 pub fn Goal.is_met(self, day: Day, best: Best?) -> Bool {
   record = best else return false
   match self {
@@ -64,6 +88,17 @@ pub fn Goal.is_met(self, day: Day, best: Best?) -> Bool {
 pub type Standing = met | missed_by(Int) | unfed
 
 pub fn Goal.standing(self, day: Day, score: Score) -> Standing {
+  // A miss is by just as much as would have to be made up.
+  claim if result is :missed_by(by) {
+    by > 0 and match self {
+      :feed => score.omelets + by == omelets_ordered
+      :hurry => score.ticks - by == day.par_minutes * ticks_per_minute
+      :economize => score.cards - by == day.par_cards
+    }
+  }
+
+  claim if result == :unfed { self != :feed and score.omelets < omelets_ordered }
+
   gap = match self {
     :feed => omelets_ordered - score.omelets
     :hurry => score.ticks - day.par_minutes * ticks_per_minute
@@ -96,4 +131,50 @@ pub fn stars(day: Day, best: Best?) -> Int { Goal.all.count(goal => goal.is_met(
 
 pub proof fn no_star_is_taken_back(day: Day, goal: Goal, best: Best?, plan: Plan, score: Score) {
   claim if goal.is_met(day, best) { goal.is_met(day, improved(best, plan, score)) }
+}
+
+pub proof fn a_goal_is_met_just_if_it_earns_its_star(
+  day: Day,
+  goal: Goal,
+  plan: Plan,
+  score: Score,
+) {
+  claim (goal.standing(day, score) == :met) == goal.is_met(day, improved(none, plan, score))
+}
+
+// Whether the code is that of routines which feed the bus on this day, with just these figures.
+spec fn Win.is_real(self, day: Day) -> Bool {
+  any plan: Plan {
+    service = run(day.setup(), plan)
+    plan.code() == @code
+      and service.ending == :fed
+      and service.score.ticks == @ticks
+      and service.score.cards == @cards
+  }
+}
+
+// This is true of a new game, and of one that was saved before routines were kept.
+spec fn keeps_real_wins(best: Best?, day: Day) -> Bool {
+  record = best else return true
+  (if record.quickest is some(win) { win.is_real(day) and win.ticks == record.ticks })
+    and (if record.thriftiest is some(win) { win.is_real(day) and win.cards == record.cards })
+}
+
+pub proof fn kept_routines_earned_their_best(day: Day, best: Best?, plan: Plan) {
+  require keeps_real_wins(best, day)
+  claim keeps_real_wins(improved(best, plan, run(day.setup(), plan).score), day)
+}
+
+pub proof fn only_a_better_win_replaces_routines(day: Day, best: Best?, plan: Plan, score: Score) {
+  require keeps_real_wins(best, day)
+
+  spec after = improved(best, plan, score)
+  claim if best?.quickest is some(was) {
+    after?.quickest is some(now) and (now == was or (now.ticks, now.cards) < (was.ticks, was.cards))
+  }
+
+  claim if best?.thriftiest is some(was) {
+    after?.thriftiest is some(now)
+      and (now == was or (now.cards, now.ticks) < (was.cards, was.ticks))
+  }
 }
