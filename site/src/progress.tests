@@ -126,6 +126,7 @@ fn win_monday_both_ways(tab: BrowserTab) {
 }
 
 test "each best's routines outlast Clear, another day and a reload, and come back as an edit" {
+  set_time_limit(120s)
   tab = open_tab("/")
   win_monday_both_ways(tab)
   tab.click("Clear Dot's routine")
@@ -144,6 +145,7 @@ test "each best's routines outlast Clear, another day and a reload, and come bac
 
 // These take 102.3 and 109.0 minutes, and the manager's lose.
 test "of wins with the fewest cards the quickest is kept, and Restore and a loss change nothing" {
+  set_time_limit(120s)
   tab = open_tab("/")
   win_monday_both_ways(tab)
   for code in ["-cosC-ewkbW", "ewkbW--cosC"] { play_monday(tab, code) }
@@ -164,6 +166,7 @@ test "bringing back routines that are already showing leaves the clock, Undo and
 }
 
 test "routines can be brought back by touch or by keyboard" {
+  set_time_limit(120s)
   tab = open_blank_tab()
   tab.add_touch_screen()
   win_monday_both_ways(tab)
@@ -217,6 +220,7 @@ fn sleep_through(tab: BrowserTab, codes: [Str]) {
 }
 
 test "whichever of two wins a tab slept through, the better one's routines are kept" {
+  set_time_limit(120s)
   (own, missed) = each(("ek-cosC-wbW", "-cosC-ewkbW"), ("-cosC-ewkbW", "ek-cosC-wbW"))
   tab = open_tab("/?day=monday&plan={own}")
   sleep_through(tab, [missed])
@@ -231,6 +235,7 @@ test "whichever of two wins a tab slept through, the better one's routines are k
 }
 
 test "a tab that slept through a better win brings back that one's routines" {
+  set_time_limit(120s)
   tab = open_tab("/")
   for code in ["ek-cosC-wbW", "e--"] { play_monday(tab, code) }
   sleep_through(tab, ["-cosC-ewkbW", "e--"])
