@@ -19,9 +19,21 @@ only been tried in Chromium.
 3. Mend the routines. Click a cook and then a card to add it, and drag cards into order or to
    another cook.
 
-There are five days, each with its own kitchen and three stars: one for feeding the bus by noon, one
+There are seven days, each with its own kitchen and three stars: one for feeding the bus by noon, one
 for doing it quickly, and one for doing it with few cards. The browser remembers your routines and
 stars, and routines can be shared by a link. **How to play** explains each card and lists the keys.
+
+On Saturday and Sunday each cook has their own carton, bowl and jug, and shrugs if their own is
+empty. No egg passes between cooks, and each cook's eggs always add up to their carton. The pans,
+whisk and aisle are shared as ever, and the eggs are gone only when everyone's are.
+
+**Fetch any pan** puts a cook in both pans' lines, and they leave both on getting either. A free pan
+goes to whoever has waited longest for it, by either card, and the iron one is handed out first. A
+cook who already holds a pan takes nothing and doesn't wait. **Wash pan** washes the pan in hand, or
+the iron one of two.
+
+A circle is the smallest group of cooks who wait only on each other. One who waits for any pan is
+waiting on both holders, and so is in no circle while either is still at work.
 
 A cook with two omelets ready serves the one with less time left before it burns, or on a tie the
 iron pan's.
@@ -97,11 +109,11 @@ nine widths. They don't check colors, or most of the cards' own pictures.
 
 - There's a sixth kind of card, **Serve**. Cook leaves the pan on the stove and Serve comes back for
   it, which is what lets eggs go unattended.
-- The pans are named, iron and copper, and a cook waits for the one on their card even if the other
-  is free. A utensil is a cook's from Fetch until Wash.
+- The pans are named, iron and copper, and a cook who asks for one by name waits for it even if the
+  other is free. A utensil is a cook's from Fetch until Wash.
 - Of two cooks who have waited equally long, the senior goes first: Dot, then Gus, then Mei.
-- The bowl and the jug are shared, and nobody waits for eggs. A cook who can't do a card shrugs and
-  goes on, so every wait is for one thing that one cook holds.
+- On weekdays the bowl and the jug are shared. Nobody waits for eggs: a cook who can't do a card
+  shrugs and goes on, so every wait is for something that other cooks hold.
 - Cook prefers a clean pan, and Serve sees to a good omelet, even a runny one, before it scrapes out
   a ruined one. A cook with nothing to choose between their two pans reaches for the iron one.
 - Within a tick Dot, Gus and Mei act in turn, so the last eggs in the jug go to the senior cook.
