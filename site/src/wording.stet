@@ -45,6 +45,7 @@ table working_on(card: Card) -> Str {
   :wash_whisk   => "washes the whisk"
   :wash_iron    => "washes the iron pan"
   :wash_copper  => "washes the copper pan"
+  :wash_pan     => "washes a pan"
 }
 
 pub table instructions(card: Card) -> Str {
@@ -58,6 +59,7 @@ pub table instructions(card: Card) -> Str {
   :serve                     => "Wait for your omelet to set, and send it out. If two are ready, take the one that will burn first, or on a tie the iron pan's. A ruined one goes in the bin."
   :wash_whisk                => "Clean the whisk and hang it up for the next cook."
   :wash_iron or :wash_copper => "Clean the pan, omelet and all, and hang it up for the next cook."
+  :wash_pan                  => "Clean whichever pan you hold, omelet and all, and hang it up. If you hold both, it's the iron one."
 }
 
 expect clock_time(Setup { minutes_to_noon: 140 }, 259) == "10:05"

@@ -19,18 +19,19 @@ pub table Card | label: Str     | letter: Char | station: Station | takes: Thing
   wash_whisk   | "Wash whisk"   | 'W'          | :sink            | none
   wash_iron    | "Wash iron"    | 'I'          | :sink            | none
   wash_copper  | "Wash copper"  | 'C'          | :sink            | none
+  wash_pan     | "Wash pan"     | 'P'          | :sink            | none
 }
 
 // How long a card takes once the cook has walked to its station. Each cook has one talent.
 pub table ticks_for(card: Card, cook: Cook) -> Int {
-  :crack                                    | :dot => 2
-  :crack                                    | _    => 4
-  :wash_whisk or :wash_iron or :wash_copper | :gus => 2
-  :wash_whisk or :wash_iron or :wash_copper | _    => 4
-  :whisk                                    | :mei => 4
-  :whisk                                    | _    => 8
-  :fetch_eggs                               | _    => 2
-  _                                         | _    => 1
+  :crack      | :dot => 2
+  :crack      | _    => 4
+  :wash_whisk or :wash_iron or :wash_copper or :wash_pan | :gus => 2
+  :wash_whisk or :wash_iron or :wash_copper or :wash_pan | _ => 4
+  :whisk      | :mei => 4
+  :whisk      | _    => 8
+  :fetch_eggs | _    => 2
+  _           | _    => 1
 }
 
 pub data Plan { routines: PerCook<List<Card>> }

@@ -3,6 +3,7 @@ import ./cards { Card }
 import ./crew { Cook }
 import ./custody { Custody }
 import ./food { Food, Pan, eggs_per_omelet }
+import ./laws { washes }
 import ./setup { Setup, omelets_ordered }
 
 // Why a card couldn't be done.
@@ -71,7 +72,12 @@ pub fn read_card(card: Card, cook: Cook, custody: Custody, food: Food, setup: Se
   }
 
   // A cook does what the card says, or nothing.
-  claim if result is :work(job) { is_asked_for(job, card) }
+  claim if result is :work(job) { is_asked_for(job, card, cook, custody) }
+
+  // Wash pan is only shrugged at by a cook who has no pan.
+  claim if card == :wash_pan {
+    (result is :work(_)) == any pan: Pan { custody.holder(pan.thing) == cook }
+  }
 
   has_whisk = custody.holder(:whisk) == cook
   match card {
@@ -85,6 +91,10 @@ pub fn read_card(card: Card, cook: Cook, custody: Custody, food: Food, setup: Se
     :wash_whisk => work_if(has_whisk, :wash_whisk, :nothing_to_wash)
     :wash_iron => work_if(custody.holder(:iron) == cook, :wash_pan(:iron), :nothing_to_wash)
     :wash_copper => work_if(custody.holder(:copper) == cook, :wash_pan(:copper), :nothing_to_wash)
+    :wash_pan => {
+      pan = held_pan(cook, custody, _ => true) else return :shrug(:nothing_to_wash)
+      :work(:wash_pan(pan))
+    }
   }
 }
 
@@ -92,7 +102,7 @@ pub spec fn has_set(pan: Pan, food: Food, setup: Setup) -> Bool {
   food.pan(pan) is :cooking(ticks) and setup.heat(pan).sets_at <= ticks
 }
 
-spec fn is_asked_for(job: Job, card: Card) -> Bool {
+spec fn is_asked_for(job: Job, card: Card, cook: Cook, custody: Custody) -> Bool {
   match job {
     :fetch_eggs => card == :fetch_eggs
     :pick_up => card.takes is not none
@@ -100,7 +110,7 @@ spec fn is_asked_for(job: Job, card: Card) -> Bool {
     :whisk => card == :whisk
     :pour(_) => card == :cook
     :empty_pan(_) => card == :serve
-    :wash_pan(pan) => card == if pan == :iron { Card.wash_iron } else { Card.wash_copper }
+    :wash_pan(pan) => washes(card, pan, cook, custody)
     :wash_whisk => card == :wash_whisk
   }
 }

@@ -94,3 +94,12 @@ test "Serve sees to a good omelet before it scrapes out a burnt one" {
   for _ in 0..10 { food.heat(:copper, Setup {}.copper) }
   expect reading(:serve, :dot, food) == :work(:empty_pan(:copper))
 }
+
+test "Wash pan takes the pan in hand, or the iron one of two, and with none it's a shrug" {
+  var custody = dot_with_both_pans()
+  for pan in [Pan.iron, Pan.copper] {
+    expect read_card(:wash_pan, :dot, custody, Food(6), Setup {}) == :work(:wash_pan(pan))
+    expect read_card(:wash_pan, :gus, custody, Food(6), Setup {}) == :shrug(:nothing_to_wash)
+    custody.put_back(:dot, pan.thing)
+  }
+}

@@ -132,7 +132,7 @@ pub fn Kitchen.advance(edit self, setup: Setup, plan: Plan) -> PerCook<Activity>
   // longest, even if the one who gave it up wants it straight back.
   claim every thing: Thing {
     if before.holder(thing) is some(holder)
-        and not gives_up(thing, result[Int(holder)], old @worker(holder), @worker(holder)) {
+        and not gives_up(thing, before, result[Int(holder)], old @worker(holder), @worker(holder)) {
       @custody.holder(thing) == holder
     } else {
       @custody.went_to_first_in_line(thing, before)
@@ -178,7 +178,7 @@ pub fn Kitchen.advance(edit self, setup: Setup, plan: Plan) -> PerCook<Activity>
     if old @food.pan(pan) is :cooking(earlier) and @food.pan(pan) is not :cooking(_) {
       (is_due_to_burn(pan, old @food, setup) and has_burnt(pan, old @food, @food))
         or (before.holder(pan.thing) is some(holder)
-          and takes_off(pan, earlier, result[Int(holder)], @food.pan(pan), setup))
+          and takes_off(pan, earlier, before, result[Int(holder)], @food.pan(pan), setup))
     }
   }
 
@@ -252,7 +252,7 @@ fn Kitchen.take_turns(edit self, setup: Setup, plan: Plan) -> PerCook<Activity> 
 
   claim every thing: Thing {
     if before.holder(thing) is some(holder)
-        and gives_up(thing, result[Int(holder)], old @worker(holder), @worker(holder)) {
+        and gives_up(thing, before, result[Int(holder)], old @worker(holder), @worker(holder)) {
       @custody.holder(thing) is none
     } else {
       @custody.holder(thing) == before.holder(thing)
@@ -269,7 +269,7 @@ fn Kitchen.take_turns(edit self, setup: Setup, plan: Plan) -> PerCook<Activity> 
   claim every pan: Pan {
     if old @food.pan(pan) is :cooking(ticks) and @food.pan(pan) is not :cooking(_) {
       before.holder(pan.thing) is some(holder)
-        and takes_off(pan, ticks, result[Int(holder)], @food.pan(pan), setup)
+        and takes_off(pan, ticks, before, result[Int(holder)], @food.pan(pan), setup)
     }
   }
 
@@ -346,7 +346,8 @@ fn Kitchen.act(edit self, cook: Cook, setup: Setup, plan: Plan) -> Activity {
 
   // All that a cook can do to the custody of things is to put back their own.
   claim every thing: Thing {
-    if before.holder(thing) == cook and gives_up(thing, result, old @worker(cook), @worker(cook)) {
+    if before.holder(thing) == cook
+        and gives_up(thing, before, result, old @worker(cook), @worker(cook)) {
       @custody.holder(thing) is none
     } else {
       @custody.holder(thing) == before.holder(thing)
@@ -363,7 +364,7 @@ fn Kitchen.act(edit self, cook: Cook, setup: Setup, plan: Plan) -> Activity {
 
   claim every pan: Pan {
     if old @food.pan(pan) is :cooking(ticks) and @food.pan(pan) is not :cooking(_) {
-      takes_off(pan, ticks, result, @food.pan(pan), setup)
+      takes_off(pan, ticks, before, result, @food.pan(pan), setup)
     }
   }
 

@@ -1,6 +1,6 @@
 // The terms in which kitchen.stet's claims are written. None of this runs, and it's kept apart from
 // the code that it judges, so that one slip can't change both.
-import ./cards { Plan, ticks_for }
+import ./cards { Card, Plan, ticks_for }
 import ./crew { Cook, PerCook, Thing }
 import ./custody { Custody }
 import ./food { Food, Pan, PanState }
@@ -64,18 +64,34 @@ pub spec fn is_equipped(cook: Cook, activity: Activity, custody: Custody) -> Boo
     :work(:fetch_whisk | :whisk | :wash_whisk) => custody.holder(:whisk) == cook
     :work(:fetch_iron | :wash_iron) => custody.holder(:iron) == cook
     :work(:fetch_copper | :wash_copper) => custody.holder(:copper) == cook
-    :work(:cook | :serve) | :watch =>
+    :work(:cook | :serve | :wash_pan) | :watch =>
       custody.holder(:iron) == cook or custody.holder(:copper) == cook
     else => true
   }
 }
 
+// Whether it's this pan that the card tells the cook to wash. Of two in hand, Wash pan is the
+// iron's.
+pub spec fn washes(card: Card, pan: Pan, cook: Cook, custody: Custody) -> Bool {
+  match pan {
+    :iron => card == :wash_iron or (card == :wash_pan and custody.holder(:iron) == cook)
+    :copper => card == :wash_copper or (card == :wash_pan and custody.holder(:iron) != cook)
+  }
+}
+
 // A holder gives up a utensil by finishing its Wash card, and the aisle by stepping out of it.
-pub spec fn gives_up(thing: Thing, activity: Activity, before: Worker, after: Worker) -> Bool {
+pub spec fn gives_up(
+  thing: Thing,
+  custody: Custody,
+  activity: Activity,
+  before: Worker,
+  after: Worker,
+) -> Bool {
+  holder = custody.holder(thing) else return false
   has_finished = after.cards_done > before.cards_done
   match thing {
-    :iron => activity == :work(:wash_iron) and has_finished
-    :copper => activity == :work(:wash_copper) and has_finished
+    :iron => activity is :work(card) and washes(card, :iron, holder, custody) and has_finished
+    :copper => activity is :work(card) and washes(card, :copper, holder, custody) and has_finished
     :whisk => activity == :work(:wash_whisk) and has_finished
     :aisle => activity is :walk(_) and not is_in_aisle(after.spot)
   }
@@ -97,13 +113,15 @@ pub spec fn is_turned_out(pan: Pan, before: Food, after: Food) -> Bool {
 pub spec fn takes_off(
   pan: Pan,
   ticks: Int,
+  custody: Custody,
   activity: Activity,
   left: PanState,
   setup: Setup,
 ) -> Bool {
+  holder = custody.holder(pan.thing) else return false
   match left {
     :dirty => activity == :work(:serve) and ticks >= setup.heat(pan).sets_at
-    :clean => activity == :work(if pan == :iron { :wash_iron } else { :wash_copper })
+    :clean => activity is :work(card) and washes(card, pan, holder, custody)
     else => false
   }
 }

@@ -52,7 +52,7 @@ fn Diner.heading(self, cook: Cook, card: Card) -> Int {
     :fetch_whisk => @setup.hook
     :crack | :whisk => 5
     :cook | :serve => 6
-    :wash_whisk | :wash_iron | :wash_copper => @setup.sink
+    :wash_whisk | :wash_iron | :wash_copper | :wash_pan => @setup.sink
   }
 
   @spots[Int(cook)] + (goal - @spots[Int(cook)]).clamp(-1, 1)
@@ -97,11 +97,11 @@ fn Diner.pass_tick(edit self) -> List<Activity> {
 }
 
 table time_for(card: Card) -> [Int; 3] {
-  :fetch_eggs                               => [2, 2, 2]
-  :crack                                    => [2, 4, 4]
-  :whisk                                    => [8, 8, 4]
-  :wash_whisk or :wash_iron or :wash_copper => [4, 2, 4]
-  else                                      => [1, 1, 1]
+  :fetch_eggs => [2, 2, 2]
+  :crack      => [2, 4, 4]
+  :whisk      => [8, 8, 4]
+  :wash_whisk or :wash_iron or :wash_copper or :wash_pan => [4, 2, 4]
+  else        => [1, 1, 1]
 }
 
 fn Diner.take_turn(edit self, cook: Cook) -> Activity {
@@ -187,8 +187,8 @@ fn Diner.do_card(edit self, cook: Cook, card: Card) -> Activity {
       @is_whisk_dirty = false
       @put_back(cook, :whisk)
     }
-    :wash_iron | :wash_copper => {
-      (pan, thing) = if card == :wash_iron {
+    :wash_iron | :wash_copper | :wash_pan => {
+      (pan, thing) = if card == :wash_iron or (card == :wash_pan and @holder(:iron) == cook) {
         (Pan.iron, Thing.iron)
       } else {
         (Pan.copper, Thing.copper)
@@ -246,7 +246,7 @@ const codes = [
   "eewkkbW-iosI-cosC", "eioksI-cosC-ewkbW", "ek-cosC-wibosIW", "eewkkbW-icoossIC-ek",
   "ekcwbosWC-ewkbiWosI-icoossIC", "iosIewkbW-ewkbWcosC-ek", "iosI-ewkbW-ecoksC",
   "eeewkbkbW-ioososI-coC", "eewkkbW-ios-cosC", "--", "wbW-ciooWssCI-ek", "ewkbW--icoobokssIC",
-  "eewkkbW-icobobbssIC-",
+  "eewkkbW-icobobbssIC-", "eewkkbW-ciooPsPP-cosP",
 ]
 
 fn plan_of(code: Str) -> Plan { Plan.from_code(code) else panic("the code is valid") }

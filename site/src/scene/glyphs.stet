@@ -20,6 +20,11 @@ pub view FryingPan(pan: Pan) {
   </g>
 }
 
+pub view BothPans() {
+  <g transform="translate(-4.5 -3) scale(.8)"><FryingPan pan={:iron}/></g>
+  <g transform="translate(3.5 4) scale(.8)"><FryingPan pan={:copper}/></g>
+}
+
 pub view Omelet() {
   <g class="inked">
     <ellipse cy="4" rx="12" ry="5.5" fill="white"/>
@@ -80,14 +85,15 @@ pub view CardGlyph(card: Card) {
       <path fill="#ffd84d" d="M 0 0 c 7 6 3 10 0 10 c -3 0 -7 -4 0 -10"/>
     }
     :serve => <Omelet/>
-    :wash_whisk => <Washing thing={:whisk}/>
-    :wash_iron => <Washing thing={:iron}/>
-    :wash_copper => <Washing thing={:copper}/>
+    :wash_whisk => <Washing><ThingGlyph thing={:whisk}/></Washing>
+    :wash_iron => <Washing><ThingGlyph thing={:iron}/></Washing>
+    :wash_copper => <Washing><ThingGlyph thing={:copper}/></Washing>
+    :wash_pan => <Washing><BothPans/></Washing>
   }
 }
 
-view Washing(thing: Thing) {
-  <ThingGlyph thing={thing}/>
+view Washing(children: view()) {
+  children()
   <g fill="#dff3ff" stroke="#2f86c0">
     <circle cx="-6" cy="6" r="5"/>
     <circle cx="3" cy="8" r="3.5"/>
