@@ -42,13 +42,13 @@ pub data DelayRow { cook: Text, thing: Text, holder: Text, times: Int, ticks: In
 pub DelayRow is fields.Fields
 
 fn row_for(delay: Delay) -> DelayRow {
-  DelayRow {
-    cook: delay.link.cook.label,
-    thing: delay.link.thing.label,
-    holder: delay.link.holder.label,
-    times: delay.times,
-    ticks: delay.ticks,
+  (thing, holder): (Text, Text) = match delay.link.obstacle {
+    :held(wanted, by) => (wanted.label, by.label)
+    :both_pans(iron, copper) if iron == copper => ("any pan", "{iron.label} (both)")
+    :both_pans(iron, copper) => ("any pan", "{iron.label} (iron), {copper.label} (copper)")
   }
+
+  DelayRow { cook: delay.link.cook.label, thing, holder, times: delay.times, ticks: delay.ticks }
 }
 
 pub view Delays() {

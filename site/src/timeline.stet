@@ -7,7 +7,7 @@ import ./rules/kitchen { Activity }
 import ./rules/setup { ticks_per_minute }
 import ./rules/spans { Span }
 import ./scene/faces { Portrait }
-import ./scene/glyphs { CardGlyph, Inline, ThingGlyph }
+import ./scene/glyphs { CardGlyph, Inline, ObstacleGlyph }
 import ./wording { clock_time, doing, minutes, waiting_on }
 
 // Bars are only drawn within this many ticks of now, which is more than the widest lane shows.
@@ -83,7 +83,7 @@ view CookLane(cook: Cook) {
         match span.what {
           :work(card) if span.to - span.from > 1 => <Inline><CardGlyph card={card}/></Inline>
           :wait(link) if span.to - span.from > 1 => {
-            <Inline><ThingGlyph thing={link.thing}/></Inline>
+            <Inline><ObstacleGlyph obstacle={link.obstacle}/></Inline>
             if span.to - span.from > 6 { <span>{waiting_on(link)}</span> }
           }
           else => {}

@@ -140,12 +140,15 @@ test "on every day, the table of waits has each tick that a cook spent waiting" 
     }
   }
 
-  rows = totals.map(
-    (
-      link,
-      (times, ticks),
-    ) => "{link.cook.label} {link.thing.label} {link.holder.label} {times} {ticks / 10}.{ticks % 10}"
-  )
+  rows = totals.map((link, (times, ticks)) => {
+    awaited = match link.obstacle {
+      :held(thing, holder) => "{thing.label} {holder.label}"
+      :both_pans(iron, copper) => "any pan {iron.label} (iron), {copper.label} (copper)"
+    }
+
+    "{link.cook.label} {awaited} {times} {ticks / 10}.{ticks % 10}"
+  })
+
   tab = open_tab("/?day={day.name}&plan={day.managers_plan().code()}")
   tab.click("Skip to the end")
   expect tab.texts(css(".delays tbody tr > *")).chunks(5).map(row => row.join(" ")).sorted()

@@ -10,7 +10,7 @@ import ./rules/service { Ending, Score, Service }
 import ./rules/setup { omelets_ordered }
 import ./rules/spans
 import ./scene/faces { Face }
-import ./scene/glyphs { Egg, Omelet, ThingGlyph }
+import ./scene/glyphs { Egg, ObstacleGlyph, Omelet }
 import ./week { Star }
 import ./wording { loss, minutes, waiting_on }
 
@@ -134,7 +134,7 @@ view Ring(links: [Link]) {
     </g>
     <g transform={on_ring(turn + share * 0.44)}>
       <circle class="wanted" r="18"/>
-      <ThingGlyph thing={link.thing}/>
+      <ObstacleGlyph obstacle={link.obstacle}/>
     </g>
   }
 }

@@ -23,14 +23,21 @@ pub fn doing(activity: Activity) -> Text {
     :work(card) => working_on(card)
     :watch => "watches the omelet set"
     :shrug(_, excuse) => "shrugs: {excuse.label}"
-    :wait(link) => "waits for the {link.thing.label}, which {link.holder.label} has"
+    :wait(link) => match link.obstacle {
+      :held(thing, holder) => "waits for the {thing.label}, which {holder.label} has"
+      :both_pans(iron, copper) if iron == copper => "waits for any pan, and {iron.label} has both"
+      :both_pans(iron, copper) => "waits for any pan, which {iron.label} and {copper.label} have"
+    }
   }
 }
 
 // This follows "waits for".
 pub fn waiting_on(link: Link) -> Text {
-  if link.thing == :aisle { return "{link.holder.label} to leave the aisle" }
-  "{link.holder.label}'s {link.thing.label}"
+  match link.obstacle {
+    :held(:aisle, holder) => "{holder.label} to leave the aisle"
+    :held(thing, holder) => "{holder.label}'s {thing.label}"
+    :both_pans(iron, copper) => "{iron.label}'s iron pan or {copper.label}'s copper pan"
+  }
 }
 
 table working_on(card: Card) -> Str {

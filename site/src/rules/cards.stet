@@ -1,5 +1,5 @@
 // The cards that routines are made of.
-import ./crew { Cook, PerCook, Thing }
+import ./crew { Cook, Need, PerCook }
 
 pub const longest_routine = 16
 
@@ -7,11 +7,11 @@ pub const longest_routine = 16
 pub type Station = fridge | sink | rack | hook | counter | stove
 
 // A card's `letter` stands for it in saved games and in links, so it mustn't change.
-pub table Card | label: Str     | letter: Char | station: Station | takes: Thing? {
+pub table Card | label: Str     | letter: Char | station: Station | takes: Need? {
   fetch_eggs   | "Fetch eggs"   | 'e'          | :fridge          | none
-  fetch_whisk  | "Fetch whisk"  | 'w'          | :hook            | Thing.whisk
-  fetch_iron   | "Fetch iron"   | 'i'          | :rack            | Thing.iron
-  fetch_copper | "Fetch copper" | 'c'          | :rack            | Thing.copper
+  fetch_whisk  | "Fetch whisk"  | 'w'          | :hook            | Need.the(:whisk)
+  fetch_iron   | "Fetch iron"   | 'i'          | :rack            | Need.the(:iron)
+  fetch_copper | "Fetch copper" | 'c'          | :rack            | Need.the(:copper)
   crack        | "Crack"        | 'k'          | :counter         | none
   whisk        | "Whisk"        | 'b'          | :counter         | none
   cook         | "Cook"         | 'o'          | :stove           | none

@@ -1,52 +1,110 @@
 // Finds the cooks who are waiting on each other in a circle.
-import ./crew { Cook, PerCook, Thing }
+import ./crew { Cook, Need, PerCook, Thing }
 import ./custody { Custody }
 
-// The cook is waiting for the thing, which the holder has.
-pub data Link { cook: Cook, thing: Thing, holder: Cook }
+// What a cook is waiting for, and who has it.
+pub type Obstacle = held(Thing, by: Cook) | both_pans(iron: Cook, copper: Cook)
+pub data Link { cook: Cook, obstacle: Obstacle }
 
-// Each link is a real wait and leads to the next, the last leads to the first, and no cook repeats.
-pub spec fn is_circle(custody: Custody, links: [Link]) -> Bool {
-  every at, link in links {
-    custody.wait_of(link.cook)?.thing == link.thing
-      and custody.holder(link.thing) == link.holder
-      and link.holder == links[if at + 1 < links.size { at + 1 } else { 0 }].cook
-      and every earlier in 0..at { links[earlier].cook != link.cook }
+// Each thing that would end the wait, with its holder.
+pub fn Link.holdings(self) -> List<(Thing, Cook)> {
+  match @obstacle {
+    :held(thing, holder) => [(thing, holder)]
+    :both_pans(iron, copper) => [(Thing.iron, iron), (Thing.copper, copper)]
   }
 }
 
-// The group has someone in it, and each of its members is waiting on another member.
+pub spec fn Link.is_real(self, custody: Custody) -> Bool {
+  need = custody.wait_of(@cook)?.need
+  match @obstacle {
+    :held(thing, holder) => need == Need.the(thing) and custody.holder(thing) == holder
+    :both_pans(iron, copper) =>
+      need == Need.any_pan and custody.holder(:iron) == iron and custody.holder(:copper) == copper
+  }
+}
+
+spec fn waits_on(custody: Custody, cook: Cook, holder: Cook) -> Bool {
+  any thing: Thing {
+    custody.is_in_line(cook, thing) and custody.holder(thing) == holder
+  }
+}
+
+// The group has someone in it, and each of its members is waiting only on other members.
 pub spec fn is_deadlocked(custody: Custody, group: PerCook<Bool>) -> Bool {
   (any cook: Cook { group[Int(cook)] }) and every cook: Cook {
-    if group[Int(cook)] { custody.blocker(cook) is some(holder) and group[Int(holder)] }
+    if group[Int(cook)] {
+      custody.is_blocked(cook) and every holder: Cook {
+        if waits_on(custody, cook, holder) { group[Int(holder)] }
+      }
+    }
+  }
+}
+
+pub spec fn named_in(links: [Link]) -> PerCook<Bool> {
+  [
+    links.any(link => link.cook == :dot),
+    links.any(link => link.cook == :gus),
+    links.any(link => link.cook == :mei),
+  ]
+}
+
+// Each link is a real wait, no cook repeats, and the cooks wait only on each other. Unless one of
+// them is waiting on two, each link leads to the next, and the last to the first.
+pub spec fn is_circle(custody: Custody, links: [Link]) -> Bool {
+  has_fork = links.any(link => link.obstacle is :both_pans(iron, copper) and iron != copper)
+  every at, link in links {
+    next = links[if at + 1 < links.size { at + 1 } else { 0 }]
+    link.is_real(custody)
+      and is_deadlocked(custody, named_in(links))
+      and (has_fork or waits_on(custody, link.cook, next.cook))
+      and every earlier in 0..at { links[earlier].cook != link.cook }
   }
 }
 
 pub fn link_from(custody: Custody, cook: Cook) -> Link? {
   wait = try custody.wait_of(cook)
-  Link { cook, thing: wait.thing, holder: try custody.holder(wait.thing) }
+  obstacle: Obstacle = match wait.need {
+    :the(thing) => :held(thing, try custody.holder(thing))
+    :any_pan => :both_pans(try custody.holder(:iron), try custody.holder(:copper))
+  }
+
+  Link { cook, obstacle }
 }
 
-// Returns the circle, or an empty list if there's none. Three cooks are too few to make two.
+// Returns the smallest group of cooks who wait only on each other, or an empty list if there's
+// none. Three cooks are too few to make two circles.
 pub fn find(custody: Custody) -> List<Link> {
   claim is_circle(custody, result)
 
-  // No group of cooks is ever stuck on each other without a circle being named among them.
+  // No group of cooks is ever stuck on each other without a circle being named among them. So no
+  // such group is smaller than the one that's named.
   claim every group: PerCook<Bool> {
     if is_deadlocked(custody, group) {
       result.size >= 2 and every link in result { group[Int(link.cook)] }
     }
   }
 
-  // A circle has at least two cooks, so Dot or Gus is in it.
-  through(custody, :dot) else through(custody, :gus) else []
+  pair(custody, :dot, :gus)
+    else pair(custody, :dot, :mei)
+    else pair(custody, :gus, :mei)
+    else all_three(custody)
+    else []
 }
 
-fn through(custody: Custody, cook: Cook) -> List<Link>? {
-  first = try link_from(custody, cook)
-  second = try link_from(custody, first.holder)
-  if second.holder == cook { return [first, second] }
-  third = try link_from(custody, second.holder)
-  if third.holder == cook { return [first, second, third] }
-  none
+fn pair(custody: Custody, one: Cook, other: Cook) -> List<Link>? {
+  (first, second) = (try link_from(custody, one), try link_from(custody, other))
+  if first.is_only_on(other) and second.is_only_on(one) { [first, second] } else { none }
+}
+
+fn all_three(custody: Custody) -> List<Link>? {
+  dot = try link_from(custody, :dot)
+  (gus, mei) = (try link_from(custody, :gus), try link_from(custody, :mei))
+  if dot.is_only_on(:mei) or mei.is_only_on(:gus) { [dot, mei, gus] } else { [dot, gus, mei] }
+}
+
+fn Link.is_only_on(self, cook: Cook) -> Bool {
+  match @obstacle {
+    :held(_, holder) => holder == cook
+    :both_pans(iron, copper) => iron == cook and copper == cook
+  }
 }

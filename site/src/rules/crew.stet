@@ -15,5 +15,15 @@ pub table Thing | label: Str {
   aisle         | "aisle"
 }
 
+// What a cook can wait for.
+pub type Need = the(Thing) | any_pan
+
+pub fn Need.is_met_by(self, thing: Thing) -> Bool {
+  match self {
+    :the(named) => thing == named
+    :any_pan => thing is :iron | :copper
+  }
+}
+
 // One value for each cook, in the order of `Cook.all`.
 pub type PerCook<T> = [T; 3]

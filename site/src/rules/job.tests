@@ -1,7 +1,7 @@
 fn dot_with_both_pans() -> Custody {
   var custody = Custody()
   for pan in Pan.all {
-    custody.ask(:dot, pan.thing, 0)
+    custody.ask(:dot, :the(pan.thing), 0)
     custody.hand_out(pan.thing)
   }
 

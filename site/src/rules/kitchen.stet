@@ -1,7 +1,7 @@
 // The whole kitchen at one moment, and how it gets to the next.
 import ./cards { Card, Plan, ticks_for }
 import ./circle { Link, is_deadlocked, link_from }
-import ./crew { Cook, PerCook, Thing }
+import ./crew { Cook, Need, PerCook, Thing }
 import ./custody { Custody }
 import ./food { Food, Pan, eggs_per_omelet }
 import ./job { Excuse, Job, has_set, read_card }
@@ -39,7 +39,10 @@ pub fn Kitchen.new(setup: Setup, plan: Plan) -> Kitchen {
     result.worker(cook).cards_done == 0 and result.worker(cook).progress == 0
   }
 
-  claim every thing: Thing { result.custody.went_to_first_in_line(thing, Custody()) }
+  claim every thing: Thing {
+    result.custody.went_to_first_in_line(thing, Custody(), result.needs(setup, plan))
+  }
+
   claim every thing: Thing {
     if result.custody.holder(thing) is some(cook) { result.calls_for(cook, thing, setup, plan) }
   }
@@ -62,22 +65,26 @@ fn Kitchen.card(self, cook: Cook, plan: Plan) -> Card? {
   plan.routine(cook)[try @card_index(cook, plan)]
 }
 
-// Whether the cook's next move takes the thing: a step in the aisle, or a Fetch at its station.
-pub spec fn Kitchen.calls_for(self, cook: Cook, thing: Thing, setup: Setup, plan: Plan) -> Bool {
-  card = @card(cook, plan) else return false
+// What the cook's next move takes: the aisle for a step in it, or what they've come to fetch.
+spec fn Kitchen.called_for(self, cook: Cook, setup: Setup, plan: Plan) -> Need? {
+  card = try @card(cook, plan)
   (here, goal) = (@worker(cook).spot, setup.spot(card.station))
-  if here == goal { return card.takes == thing }
-  thing == :aisle and is_in_aisle(if here < goal { here + 1 } else { here - 1 })
+  if here == goal { return card.takes }
+  if is_in_aisle(if here < goal { here + 1 } else { here - 1 }) { Need.the(:aisle) } else { none }
 }
 
-// This is how things stand between ticks. A cook waits just when their next move calls for a thing
-// that they don't hold, and then another cook has it.
+pub spec fn Kitchen.calls_for(self, cook: Cook, thing: Thing, setup: Setup, plan: Plan) -> Bool {
+  @called_for(cook, setup, plan) is some(need) and need.is_met_by(thing)
+}
+
+// This is how things stand between ticks. A cook waits just when their next move calls for
+// something that they don't hold, and then other cooks have all that would do.
 pub spec fn Kitchen.is_shared_out(self, setup: Setup, plan: Plan) -> Bool {
   every cook: Cook {
-    every thing: Thing {
-      is_waiting = @custody.wait_of(cook)?.thing == thing
-      is_waiting == (@calls_for(cook, thing, setup, plan) and @custody.holder(thing) != cook)
-        and if is_waiting { @custody.holder(thing) is not none }
+    if @may_move(cook, setup, plan) {
+      @custody.wait_of(cook) is none
+    } else {
+      @custody.wait_of(cook)?.need == @called_for(cook, setup, plan) and @custody.is_blocked(cook)
     }
   }
 }
@@ -91,9 +98,7 @@ pub spec fn Kitchen.has_room_to_count(self) -> Bool {
 
 // Everyone is waiting for something that's held, or has no cards.
 pub spec fn Kitchen.is_stuck(self, plan: Plan) -> Bool {
-  every cook: Cook {
-    @custody.blocker(cook) is not none or plan.routine(cook).is_empty()
-  }
+  every cook: Cook { @custody.is_blocked(cook) or plan.routine(cook).is_empty() }
 }
 
 // The kitchen a tick later, and what each cook did in between.
@@ -135,23 +140,21 @@ pub fn Kitchen.advance(edit self, setup: Setup, plan: Plan) -> PerCook<Activity>
         and not gives_up(thing, before, result[Int(holder)], old @worker(holder), @worker(holder)) {
       @custody.holder(thing) == holder
     } else {
-      @custody.went_to_first_in_line(thing, before)
+      @custody.went_to_first_in_line(thing, before, @needs(setup, plan))
     }
   }
 
-  // A wait is timed from when it really began, and it ends only when the cook gets the thing.
+  // A wait is timed from when it really began, and it ends only when the cook gets what they need.
   claim every cook: Cook {
     match before.wait_of(cook) {
       some(wait) => @custody.wait_of(cook) == wait
-        or (@custody.wait_of(cook) is none and @custody.holder(wait.thing) == cook)
+        or (@custody.wait_of(cook) is none and @custody.has(cook, wait.need))
       none => if @custody.wait_of(cook) is some(wait) { wait.since == @tick }
     }
   }
 
   // Nobody is left waiting for a thing that's free.
-  claim every cook: Cook {
-    (@custody.wait_of(cook) is none) == (@custody.blocker(cook) is none)
-  }
+  claim every cook: Cook { @custody.wait_of(cook) is none or @custody.is_blocked(cook) }
 
   // Cooks who wait on each other in a circle never get out of it.
   claim every group: PerCook<Bool> {
@@ -289,17 +292,17 @@ fn Kitchen.take_turns(edit self, setup: Setup, plan: Plan) -> PerCook<Activity> 
   ]
 }
 
-fn Kitchen.needs(self, setup: Setup, plan: Plan) -> PerCook<Thing?> {
+fn Kitchen.needs(self, setup: Setup, plan: Plan) -> PerCook<Need?> {
   [@need(:dot, setup, plan), @need(:gus, setup, plan), @need(:mei, setup, plan)]
 }
 
 // What the cook has to hold before their next move.
-fn Kitchen.need(self, cook: Cook, setup: Setup, plan: Plan) -> Thing? {
-  claim every thing: Thing { (result == thing) == @calls_for(cook, thing, setup, plan) }
+fn Kitchen.need(self, cook: Cook, setup: Setup, plan: Plan) -> Need? {
+  claim result == @called_for(cook, setup, plan)
 
   card = try @card(cook, plan)
   next = @next_spot(cook, card, setup) else return card.takes
-  if is_in_aisle(next) { Thing.aisle } else { none }
+  if is_in_aisle(next) { Need.the(:aisle) } else { none }
 }
 
 // Returns none if the cook is already at the card's station.
@@ -315,7 +318,7 @@ fn Kitchen.wait_or_act(
   setup: Setup,
   plan: Plan,
 ) -> Activity {
-  proved require if at_start.blocker(cook) is none { @may_move(cook, setup, plan) }
+  proved require if not at_start.is_blocked(cook) { @may_move(cook, setup, plan) }
   proved require max(@worker(cook).cards_done, @worker(cook).progress) < Int.max_value()
   claim never panics
 
@@ -323,9 +326,7 @@ fn Kitchen.wait_or_act(
 }
 
 spec fn Kitchen.may_move(self, cook: Cook, setup: Setup, plan: Plan) -> Bool {
-  every thing: Thing {
-    if @calls_for(cook, thing, setup, plan) { @custody.holder(thing) == cook }
-  }
+  if @called_for(cook, setup, plan) is some(need) { @custody.has(cook, need) }
 }
 
 fn Kitchen.act(edit self, cook: Cook, setup: Setup, plan: Plan) -> Activity {

@@ -8,13 +8,11 @@ import ./job { has_set }
 import ./kitchen { Activity, Worker }
 import ./setup { Setup, is_in_aisle, omelets_ordered }
 
-// Whether just those cooks who are waiting are shown to be, each for the right thing and holder.
+// Whether just those cooks who are waiting are shown to be, each for the right things and holders.
 pub spec fn shows_real_waits(activities: PerCook<Activity>, custody: Custody) -> Bool {
   every cook: Cook {
     match activities[Int(cook)] {
-      :wait(link) => link.cook == cook
-        and custody.wait_of(cook)?.thing == link.thing
-        and custody.holder(link.thing) == link.holder
+      :wait(link) => link.cook == cook and link.is_real(custody)
       else => custody.wait_of(cook) is none
     }
   }

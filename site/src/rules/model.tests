@@ -76,7 +76,7 @@ fn Diner.join_lines(edit self) {
 
 fn Diner.wait(self, cook: Cook) -> Activity? {
   thing = try Thing.all.first_where(it => (@lines[Int(it)].find(cook) else 0) > 0)
-  :wait(Link { cook, thing, holder: @lines[Int(thing)][0] })
+  :wait(Link { cook, obstacle: :held(thing, @lines[Int(thing)][0]) })
 }
 
 fn Diner.pass_tick(edit self) -> List<Activity> {

@@ -151,7 +151,7 @@ fn has_stopped(cook: Cook, kitchen: Kitchen, plan: Plan) -> Bool {
 // At the end everyone stops work, and whoever was waiting still is.
 fn last_frame(kitchen: Kitchen) -> Frame {
   proved require every cook: Cook {
-    (kitchen.custody.wait_of(cook) is none) == (kitchen.custody.blocker(cook) is none)
+    kitchen.custody.wait_of(cook) is none or kitchen.custody.is_blocked(cook)
   }
 
   claim result.kitchen == kitchen and shows_real_waits(result.activities, kitchen.custody)

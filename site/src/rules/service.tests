@@ -1,6 +1,6 @@
 import ./cards { Card }
 import ./circle
-import ./crew { Thing }
+import ./crew { Need, Thing }
 import ./days { Day }
 import ./food { Food, PanState }
 import ./setup { Spot }
@@ -95,9 +95,9 @@ fn expect_fair_shares(frames: [Frame], thing: Thing) {
   for tick in 1..frames.size {
     (before, after) = (frames[tick - 1], frames[tick])
     for cook in Cook.all {
-      is_waiting = before.activity(cook) is :wait(link) and link.thing == thing
+      is_waiting = before.activity(cook) is :wait(link) and link.holdings().any(it => it.0 == thing)
       waited[Int(cook)] = if is_waiting { waited[Int(cook)] + 1 } else { 0 }
-      if before.activity(cook) is :work(card) and card.takes == thing {
+      if before.activity(cook) is :work(card) and card.takes == Need.the(thing) {
         expect before.kitchen.custody.holder(thing) == cook
       }
     }

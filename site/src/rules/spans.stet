@@ -111,7 +111,7 @@ pub data Delay { link: Link, times: Int = 0, ticks: Int = 0 }
 
 // The costliest delay comes first.
 pub fn delays(activities: [Span<Activity>]) -> List<Delay> {
-  // Each wait is added to just one delay, which is the one for its cook, thing and holder.
+  // Each wait is added to just one delay, which is the one for its cook and obstacle.
   claim every delay in result {
     delay.times == activities.count(span => span.what == :wait(delay.link))
       and delay.ticks == activities.sum(span => ticks_waited(span, delay.link))

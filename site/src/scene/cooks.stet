@@ -6,7 +6,7 @@ import ../rules/kitchen { Activity, Kitchen }
 import ../rules/service { Frame }
 import ../rules/setup { is_in_aisle }
 import ./faces { Face, Mood, mood_of }
-import ./glyphs { CardGlyph, Egg, FryingPan, ThingGlyph }
+import ./glyphs { CardGlyph, Egg, FryingPan, ObstacleGlyph, ThingGlyph }
 import ./room { Crates, spot_x }
 
 // `progress` is how far the tick has got, from 0 at `frame` to 1 at `next`.
@@ -86,7 +86,7 @@ view Bubble(activity: Activity, is_pleased: Bool) {
     match activity {
       _ if is_pleased => <path class="heart" d="M 0 11 c -20 -13 -7 -26 0 -15 c 7 -11 20 2 0 15"/>
       :work(card) => <CardGlyph card={card}/>
-      :wait(link) => <ThingGlyph thing={link.thing}/>
+      :wait(link) => <ObstacleGlyph obstacle={link.obstacle}/>
       :shrug(_, _) => <text y="7">"?"</text>
       :watch => <text y="2">"…"</text>
       else => <text y="6">"zz"</text>

@@ -1,6 +1,7 @@
 // Small drawings that the kitchen, the cards and the timeline share. Each is centered on the
 // origin, and is about 24 wide.
 import ../rules/cards { Card }
+import ../rules/circle { Obstacle }
 import ../rules/crew { Thing }
 import ../rules/food { Pan }
 
@@ -20,7 +21,7 @@ pub view FryingPan(pan: Pan) {
   </g>
 }
 
-pub view BothPans() {
+view BothPans() {
   <g transform="translate(-4.5 -3) scale(.8)"><FryingPan pan={:iron}/></g>
   <g transform="translate(3.5 4) scale(.8)"><FryingPan pan={:copper}/></g>
 }
@@ -50,6 +51,10 @@ pub view ThingGlyph(thing: Thing) {
       </g>
     }
   }
+}
+
+pub view ObstacleGlyph(obstacle: Obstacle) {
+  if obstacle is :held(thing, _) { <ThingGlyph thing={thing}/> } else { <BothPans/> }
 }
 
 pub view CardGlyph(card: Card) {
