@@ -78,12 +78,16 @@ test "a window of the bus lights up for each omelet, and the clock's hands tell 
 test "the help gives each card's time, and names the cook who is quicker at it" {
   tab = open_tab("/")
   tab.click("How to play")
-  expect tab.texts(css(".cards small"))[3..9] == [
+  expect tab.texts(css(".cards small"))[3..] == [
+    "0.1 min",
     "0.1 min",
     "0.4 min, or 0.2 for Dot",
     "0.8 min, or 0.4 for Mei",
     "0.1 min",
     "0.1 min",
+    "0.4 min, or 0.2 for Gus",
+    "0.4 min, or 0.2 for Gus",
+    "0.4 min, or 0.2 for Gus",
     "0.4 min, or 0.2 for Gus",
   ]
   tab.click("Got it")
@@ -93,7 +97,7 @@ test "the help gives each card's time, and names the cook who is quicker at it" 
 test "the help says which of two omelets Serve takes" {
   tab = open_tab("/")
   tab.click("How to play")
-  expect tab.texts(css(".cards dd"))[7]
+  expect tab.texts(css(".cards dd"))[8]
     .contains("If two are ready, take the one that will burn first, or on a tie the iron pan's.")
 }
 

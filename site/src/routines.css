@@ -22,7 +22,9 @@
 .at-sink { --stock: #d3ebfb }
 
 .tray { display: grid; grid-template-columns: repeat(4, 1fr); gap: .3rem; padding: 0 .75rem }
-.tray p { grid-column: 1 / -1; margin: 0 0 .15rem; font-size: .85rem; color: var(--muted-foreground) }
+
+/* The words share a row with the first card, so that each Wash card is under its Fetch card. */
+.tray p { grid-area: 1 / 2 / 2 / -1; align-self: center; margin: 0 0 0 .25rem; font-size: .85rem; color: var(--muted-foreground) }
 .tray b { padding: .05rem .4rem; color: white; background: var(--apron); border-radius: 1rem }
 .tray .ticket { cursor: pointer }
 .tray .ticket:hover { border-color: var(--apron); box-shadow: 0 0 0 1px var(--apron) }

@@ -41,18 +41,19 @@ pub fn waiting_on(link: Link) -> Text {
 }
 
 table working_on(card: Card) -> Str {
-  :fetch_eggs   => "takes two eggs"
-  :fetch_whisk  => "takes the whisk"
-  :fetch_iron   => "takes the iron pan"
-  :fetch_copper => "takes the copper pan"
-  :crack        => "cracks two eggs"
-  :whisk        => "whisks the bowl"
-  :cook         => "pours an omelet"
-  :serve        => "turns out the pan"
-  :wash_whisk   => "washes the whisk"
-  :wash_iron    => "washes the iron pan"
-  :wash_copper  => "washes the copper pan"
-  :wash_pan     => "washes a pan"
+  :fetch_eggs    => "takes two eggs"
+  :fetch_whisk   => "takes the whisk"
+  :fetch_iron    => "takes the iron pan"
+  :fetch_copper  => "takes the copper pan"
+  :fetch_any_pan => "takes or keeps a pan"
+  :crack         => "cracks two eggs"
+  :whisk         => "whisks the bowl"
+  :cook          => "pours an omelet"
+  :serve         => "turns out the pan"
+  :wash_whisk    => "washes the whisk"
+  :wash_iron     => "washes the iron pan"
+  :wash_copper   => "washes the copper pan"
+  :wash_pan      => "washes a pan"
 }
 
 pub table instructions(card: Card) -> Str {
@@ -60,6 +61,7 @@ pub table instructions(card: Card) -> Str {
   :fetch_whisk               => "Take the whisk, waiting as long as it takes. Keep it until you wash it."
   :fetch_iron                => "Take the slow, forgiving pan, waiting as long as it takes. Keep it until you wash it."
   :fetch_copper              => "Take the quick, fierce pan, waiting as long as it takes. Keep it until you wash it."
+  :fetch_any_pan             => "Wait in both pans' lines, and take the first that you're offered, or the iron one if both are free. If you already hold a pan, take nothing."
   :crack                     => "Crack two of your eggs into the shared bowl. If it's full, they spill."
   :whisk                     => "Beat the whole bowl and tip it into the shared jug. A dirty whisk spoils it."
   :cook                      => "Pour two eggs from the jug into your pan, and leave it on the stove. They stick to a dirty pan."

@@ -7,19 +7,20 @@ pub const longest_routine = 16
 pub type Station = fridge | sink | rack | hook | counter | stove
 
 // A card's `letter` stands for it in saved games and in links, so it mustn't change.
-pub table Card | label: Str     | letter: Char | station: Station | takes: Need? {
-  fetch_eggs   | "Fetch eggs"   | 'e'          | :fridge          | none
-  fetch_whisk  | "Fetch whisk"  | 'w'          | :hook            | Need.the(:whisk)
-  fetch_iron   | "Fetch iron"   | 'i'          | :rack            | Need.the(:iron)
-  fetch_copper | "Fetch copper" | 'c'          | :rack            | Need.the(:copper)
-  crack        | "Crack"        | 'k'          | :counter         | none
-  whisk        | "Whisk"        | 'b'          | :counter         | none
-  cook         | "Cook"         | 'o'          | :stove           | none
-  serve        | "Serve"        | 's'          | :stove           | none
-  wash_whisk   | "Wash whisk"   | 'W'          | :sink            | none
-  wash_iron    | "Wash iron"    | 'I'          | :sink            | none
-  wash_copper  | "Wash copper"  | 'C'          | :sink            | none
-  wash_pan     | "Wash pan"     | 'P'          | :sink            | none
+pub table Card  | label: Str      | letter: Char | station: Station | takes: Need? {
+  fetch_eggs    | "Fetch eggs"    | 'e'          | :fridge          | none
+  fetch_whisk   | "Fetch whisk"   | 'w'          | :hook            | Need.the(:whisk)
+  fetch_iron    | "Fetch iron"    | 'i'          | :rack            | Need.the(:iron)
+  fetch_copper  | "Fetch copper"  | 'c'          | :rack            | Need.the(:copper)
+  fetch_any_pan | "Fetch any pan" | 'p'          | :rack            | Need.any_pan
+  crack         | "Crack"         | 'k'          | :counter         | none
+  whisk         | "Whisk"         | 'b'          | :counter         | none
+  cook          | "Cook"          | 'o'          | :stove           | none
+  serve         | "Serve"         | 's'          | :stove           | none
+  wash_whisk    | "Wash whisk"    | 'W'          | :sink            | none
+  wash_iron     | "Wash iron"     | 'I'          | :sink            | none
+  wash_copper   | "Wash copper"   | 'C'          | :sink            | none
+  wash_pan      | "Wash pan"      | 'P'          | :sink            | none
 }
 
 // How long a card takes once the cook has walked to its station. Each cook has one talent.

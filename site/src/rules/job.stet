@@ -82,7 +82,7 @@ pub fn read_card(card: Card, cook: Cook, custody: Custody, food: Food, setup: Se
   has_whisk = custody.holder(:whisk) == cook
   match card {
     :fetch_eggs => work_if(food.unused >= eggs_per_omelet, :fetch_eggs, :fridge_empty)
-    :fetch_whisk | :fetch_iron | :fetch_copper => :work(:pick_up)
+    :fetch_whisk | :fetch_iron | :fetch_copper | :fetch_any_pan => :work(:pick_up)
     :crack => work_if(food.carried_by(cook) >= eggs_per_omelet, :crack, :no_eggs)
     :whisk if has_whisk => work_if(food.in_bowl > 0, :whisk, :bowl_empty)
     :whisk => :shrug(:no_whisk)

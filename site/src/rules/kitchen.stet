@@ -6,7 +6,7 @@ import ./custody { Custody }
 import ./food { Food, Pan, eggs_per_omelet }
 import ./job { Excuse, Job, has_set, read_card }
 import ./laws {
-  follows_routine, gives_up, has_burnt, is_due_to_burn, is_equipped, is_turned_out,
+  follows_routine, gives_up, has_burnt, holds_both_pans, is_due_to_burn, is_equipped, is_turned_out,
   is_work_of_cooks, passes_over, serves_out_of_turn, shows_real_waits, takes_off,
 }
 import ./setup { Setup, Spot, is_in_aisle, omelets_ordered, starting_spot }
@@ -46,6 +46,8 @@ pub fn Kitchen.new(setup: Setup, plan: Plan) -> Kitchen {
   claim every thing: Thing {
     if result.custody.holder(thing) is some(cook) { result.calls_for(cook, thing, setup, plan) }
   }
+
+  claim every cook: Cook { not holds_both_pans(cook, result.custody) }
 
   workers = [Worker {}, Worker {}, Worker {}]
   var kitchen = Kitchen { tick: 0, custody: Custody(), food: Food(setup.eggs), workers }
@@ -130,6 +132,13 @@ pub fn Kitchen.advance(edit self, setup: Setup, plan: Plan) -> PerCook<Activity>
   claim every thing: Thing {
     if @custody.holder(thing) is some(cook) and before.holder(thing) != cook {
       @calls_for(cook, thing, setup, plan)
+    }
+  }
+
+  // Fetch any pan never gives a cook a second pan.
+  claim every cook: Cook {
+    if @card(cook, plan) == Card.fetch_any_pan and holds_both_pans(cook, @custody) {
+      holds_both_pans(cook, before)
     }
   }
 

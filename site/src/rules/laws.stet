@@ -62,10 +62,14 @@ pub spec fn is_equipped(cook: Cook, activity: Activity, custody: Custody) -> Boo
     :work(:fetch_whisk | :whisk | :wash_whisk) => custody.holder(:whisk) == cook
     :work(:fetch_iron | :wash_iron) => custody.holder(:iron) == cook
     :work(:fetch_copper | :wash_copper) => custody.holder(:copper) == cook
-    :work(:cook | :serve | :wash_pan) | :watch =>
+    :work(:fetch_any_pan | :cook | :serve | :wash_pan) | :watch =>
       custody.holder(:iron) == cook or custody.holder(:copper) == cook
     else => true
   }
+}
+
+pub spec fn holds_both_pans(cook: Cook, custody: Custody) -> Bool {
+  custody.holder(:iron) == cook and custody.holder(:copper) == cook
 }
 
 // Whether it's this pan that the card tells the cook to wash. Of two in hand, Wash pan is the

@@ -19,6 +19,7 @@ data Diner {
   eggs: List<Place>,
   // The cook at the head of a line holds the thing.
   lines: [List<Cook>; 4] = [[], [], [], []],
+  is_in_both_lines: [Bool; 3] = [false, false, false],
   spots: [Int; 3] = [1, 1, 1],
   positions: [Int; 3] = [0, 0, 0],
   ticks_worked: [Int; 3] = [0, 0, 0],
@@ -48,7 +49,7 @@ fn Diner.card(self, cook: Cook) -> Card? { @plan.routines[Int(cook)].get(@positi
 fn Diner.heading(self, cook: Cook, card: Card) -> Int {
   goal: Int = match card {
     :fetch_eggs => 0
-    :fetch_iron | :fetch_copper => 2
+    :fetch_iron | :fetch_copper | :fetch_any_pan => 2
     :fetch_whisk => @setup.hook
     :crack | :whisk => 5
     :cook | :serve => 6
@@ -67,16 +68,43 @@ fn Diner.join_lines(edit self) {
       (:fetch_iron, true) => :iron
       (:fetch_copper, true) => :copper
       (:fetch_whisk, true) => :whisk
+      (:fetch_any_pan, true) if not Pan.all.any(pan => @lines[Int(pan.thing)].has(cook)) => {
+        for pan in Pan.all { @lines[Int(pan.thing)].push(cook) }
+        @is_in_both_lines[Int(cook)] = true
+        continue
+      }
       else => continue
     }
 
     if not @lines[Int(thing)].has(cook) { @lines[Int(thing)].push(cook) }
   }
+
+  for (pan, other) in [(Thing.iron, Thing.copper), (Thing.copper, Thing.iron)] {
+    cook = @holder(pan) else continue
+    if @is_in_both_lines[Int(cook)] { @put_back(cook, other) }
+    @is_in_both_lines[Int(cook)] = false
+  }
 }
 
 fn Diner.wait(self, cook: Cook) -> Activity? {
+  if @is_in_both_lines[Int(cook)] {
+    return :wait(Link { cook, obstacle: :both_pans(@lines[0][0], @lines[1][0]) })
+  }
+
   thing = try Thing.all.first_where(it => (@lines[Int(it)].find(cook) else 0) > 0)
   :wait(Link { cook, obstacle: :held(thing, @lines[Int(thing)][0]) })
+}
+
+fn Diner.waits_only_on(self, cook: Cook, group: [Cook]) -> Bool {
+  holders = @lines.filter(line => (line.find(cook) else 0) > 0).map(line => line[0])
+  not holders.is_empty() and holders.all(holder => group.has(holder))
+}
+
+// The smaller groups come first.
+const groups: List<List<Cook>> = [[:dot, :gus], [:dot, :mei], [:gus, :mei], [:dot, :gus, :mei]]
+
+fn Diner.circle(self) -> List<Cook> {
+  groups.first_where(group => group.all(cook => @waits_only_on(cook, group))) else []
 }
 
 fn Diner.pass_tick(edit self) -> List<Activity> {
@@ -136,7 +164,7 @@ fn Diner.pan_of(self, cook: Cook, will_do: fn(Pan, PanState) -> Bool) -> Pan? {
 
 fn Diner.do_card(edit self, cook: Cook, card: Card) -> Activity {
   match card {
-    :fetch_whisk | :fetch_iron | :fetch_copper => {}
+    :fetch_whisk | :fetch_iron | :fetch_copper | :fetch_any_pan => {}
     :fetch_eggs => {
       if @count(:fridge) < 2 { return :shrug(card, :fridge_empty) }
       @move(2, :fridge, if @count(:hands(cook)) == 4 { :lost(:dropped) } else { :hands(cook) })
@@ -233,6 +261,8 @@ fn expect_agreement(setup: Setup, plan: Plan) {
     for pan in Pan.all { expect food.pan(pan) == diner.pans[Int(pan)] }
     for thing in Thing.all { expect kitchen.custody.holder(thing) == diner.holder(thing) }
     for cook in Cook.all { expect kitchen.worker(cook).spot == diner.spots[Int(cook)] }
+    named = circle.find(kitchen.custody).map(link => link.cook)
+    expect named.sorted_by(cook => Int(cook)) == diner.circle()
     if tick == service.score.ticks {
       expect diner.ending() == service.ending
     } else {
@@ -246,7 +276,8 @@ const codes = [
   "eewkkbW-iosI-cosC", "eioksI-cosC-ewkbW", "ek-cosC-wibosIW", "eewkkbW-icoossIC-ek",
   "ekcwbosWC-ewkbiWosI-icoossIC", "iosIewkbW-ewkbWcosC-ek", "iosI-ewkbW-ecoksC",
   "eeewkbkbW-ioososI-coC", "eewkkbW-ios-cosC", "--", "wbW-ciooWssCI-ek", "ewkbW--icoobokssIC",
-  "eewkkbW-icobobbssIC-", "eewkkbW-ciooPsPP-cosP",
+  "eewkkbW-icobobbssIC-", "eewkkbW-ciooPsPP-cosP", "ewkbW-posP-posP", "icIC-pP-eiI",
+  "ewkpbosWP-epwkbosWP-epwkbosWP", "eewkkbWposPposP-cposP-pwWicPP",
 ]
 
 fn plan_of(code: Str) -> Plan { Plan.from_code(code) else panic("the code is valid") }

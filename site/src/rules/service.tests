@@ -100,6 +100,14 @@ fn expect_fair_shares(frames: [Frame], thing: Thing) {
       if before.activity(cook) is :work(card) and card.takes == Need.the(thing) {
         expect before.kitchen.custody.holder(thing) == cook
       }
+
+      // A cook who gets the iron pan by asking for any pan has left the copper one's line.
+      if thing == :copper
+          and before.activity(cook) is :wait(link)
+          and link.obstacle is :both_pans(_, _)
+          and after.kitchen.custody.holder(:iron) == cook {
+        waited[Int(cook)] = 0
+      }
     }
 
     holder = after.kitchen.custody.holder(thing) else continue
@@ -120,4 +128,62 @@ test "with any routines, things go to whoever was seen to wait longest" (
   if service.ending == :standstill {
     expect not circle.find(service.frames[service.score.ticks].kitchen.custody).is_empty()
   }
+}
+
+fn Service.holder_at(self, tick: Int, thing: Thing) -> Cook? {
+  @frames[tick].kitchen.custody.holder(thing)
+}
+
+fn Service.waiting_since(self, tick: Int, cook: Cook) -> Int? {
+  @frames[tick].kitchen.custody.wait_of(cook)?.since
+}
+
+// The tick at which a circle is first named, and its cooks.
+fn Service.first_circle(self) -> (Int, List<Cook>)? {
+  tick = try @frames.find_where(frame => not circle.find(frame.kitchen.custody).is_empty())
+  (tick, circle.find(@frames[tick].kitchen.custody).map(link => link.cook))
+}
+
+test "a cook who waits for any pan is in a circle only if no holder can get out" {
+  both = served_on(:monday, "wep-icw-")
+  expect both.first_circle() == some((8, [Cook.dot, Cook.gus]))
+  expect both.holder_at(8, :iron) == Cook.gus and both.holder_at(8, :copper) == Cook.gus
+
+  behind = served_on(:monday, "ep-iec-cei")
+  expect behind.first_circle() == some((8, [Cook.gus, Cook.mei]))
+  expect behind.frames[8].kitchen.custody.wait_of(:dot)?.need == Need.any_pan
+
+  at_work = served_on(:monday, "wep-iw-c")
+  expect at_work.first_circle() is none and at_work.ending == :noon
+  expect at_work.frames.all(frame => frame.activity(:mei) is not :wait(_))
+}
+
+test "a pan goes to whoever has waited longest, by name or for any pan" {
+  service = served_on(:monday, "icIC-pP-eiI")
+  expect service.holder_at(1, :iron) == Cook.dot and service.holder_at(1, :copper) == Cook.gus
+  expect service.waiting_since(10, :mei) == 5 and service.waiting_since(10, :gus) == 6
+  expect service.holder_at(10, :iron) == Cook.dot and service.holder_at(11, :iron) == Cook.mei
+  expect service.holder_at(14, :copper) == Cook.dot and service.holder_at(15, :copper) == Cook.gus
+  expect service.waiting_since(24, :gus) == 20 and service.waiting_since(24, :mei) == 22
+  expect service.holder_at(24, :iron) == Cook.dot and service.holder_at(25, :iron) == Cook.gus
+}
+
+test "of two free pans, Fetch any pan takes the iron one, even from a cook who asked for it" {
+  service = served_on(:monday, "pP-iI-cC")
+  expect service.holder_at(1, :iron) == Cook.dot and service.holder_at(1, :copper) == Cook.mei
+  expect service.waiting_since(1, :gus) == 1
+}
+
+test "a cook with a pan still walks to the rack for any pan, and takes nothing" {
+  service = served_on(:monday, "cep--")
+  activities = service.frames[6..9].map(frame => frame.activity(:dot))
+  expect activities == [Activity.walk(:fetch_any_pan), :walk(:fetch_any_pan), :work(:fetch_any_pan)]
+  expect service.frames.all(frame => frame.kitchen.custody.holder(:iron) is none)
+}
+
+test "Monday can be fed with the new cards, and takes as long as ever without them" {
+  expect served_on(:monday, "ewkbW-posP-posP").score
+    == Score { omelets: 40, ticks: 1174, cards: 13 }
+  expect served_on(:monday, "eewkkbW-iosI-cosC").score
+    == Score { omelets: 40, ticks: 630, cards: 15 }
 }

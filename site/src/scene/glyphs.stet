@@ -66,6 +66,7 @@ pub view CardGlyph(card: Card) {
     :fetch_whisk => <ThingGlyph thing={:whisk}/>
     :fetch_iron => <ThingGlyph thing={:iron}/>
     :fetch_copper => <ThingGlyph thing={:copper}/>
+    :fetch_any_pan => <BothPans/>
     :crack => {
       <g class="inked">
         <path
