@@ -52,6 +52,9 @@ fn row_for(delay: Delay) -> DelayRow {
 }
 
 pub view Delays() {
+  // Each cook can wait for four things from two holders, and for any pan from four pairs of them.
+  // That's 36 rows at most, which all have to be on the one page.
+  var query = data_table.Query { page_size: 36 }
   live activities = spans.of_all_cooks(game.service.frames)
   live rows = spans.delays(spans.up_to(@activities, playback.tick)).map(row_for)
   live columns = [
@@ -62,8 +65,13 @@ pub view Delays() {
     data_table.column("ticks", "Minutes", numeric: true),
   ]
 
-  // Three cooks, four things and two other holders make 24 rows at most, which is under a page.
-  live table = data_table.table(@rows, row => "{row.cook} {row.thing} {row.holder}", @columns)
+  live table = data_table.table(
+    @rows,
+    row => "{row.cook} {row.thing} {row.holder}",
+    @columns,
+    @query,
+    on.query: @query = value,
+  )
 
   <section class="panel delays" aria-label="Waits">
     <header><h2>"Who waited for what"</h2></header>

@@ -47,3 +47,13 @@ test "each way that eggs were spoiled is listed, and the verdict names the worst
   ]
   expect tab.texts(css(".reason"))[0] == "The biggest loss: 48 eggs dropped from full hands."
 }
+
+// These routines were found by a search, and have 34 of the 36 waits that there can be.
+test "the table leaves out no wait, however many kinds there are, and can still be sorted" {
+  tab = open_tab("/?day=monday&plan=cwCWpwPWcwCWioIe-kciCIpwPWpoPopPk-kcoCpoPciCIpwPWe")
+  tab.click("Skip to the end")
+  expect tab.count(css(".delays tbody tr")) == 34
+  tab.click(css(".delays th button", text: "Cook"))
+  cooks = tab.texts(css(".delays tbody tr > :first-child"))
+  expect cooks.size == 34 and cooks == cooks.sorted()
+}

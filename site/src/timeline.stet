@@ -2,6 +2,7 @@
 import ./game
 import ./overview { Overview }
 import ./playback
+import ./rules/circle { Link }
 import ./rules/crew { Cook, Thing }
 import ./rules/kitchen { Activity }
 import ./rules/setup { ticks_per_minute }
@@ -84,13 +85,22 @@ view CookLane(cook: Cook) {
           :work(card) if span.to - span.from > 1 => <Inline><CardGlyph card={card}/></Inline>
           :wait(link) if span.to - span.from > 1 => {
             <Inline><ObstacleGlyph obstacle={link.obstacle}/></Inline>
-            if span.to - span.from > 6 { <span>{waiting_on(link)}</span> }
+            if span.to - span.from > 6 { <span>{wait_caption(link)}</span> }
           }
           else => {}
         }
       </Bar>
     }
   </div>
+}
+
+fn wait_caption(link: Link) -> Text {
+  :both_pans(iron, copper) = link.obstacle else return waiting_on(link)
+  if iron == copper {
+    "any pan: {iron.label}'s"
+  } else {
+    "any pan: {iron.label}'s or {copper.label}'s"
+  }
 }
 
 fn kind_of(activity: Activity) -> Literal {

@@ -178,3 +178,35 @@ test "a bar has the same picture as the card that's being worked on" {
   expect Set.of(in_tray).size == cards.size
   expect cards.map(((_, story)) => picture_in(tab, ".bar[aria-label^='Gus {story}']")) == in_tray
 }
+
+// Gus and Mei never wash up, and Dot is back at the rack with her eggs after five ticks.
+test "a wait for any pan is shown with both holders wherever it's told, and counted once" {
+  (code, holders, words, caption, held_by) = each(
+    (
+      "ep-i-c",
+      ["Gus", "Mei"],
+      "which Gus and Mei have",
+      "Gus's or Mei's",
+      "Gus (iron), Mei (copper)",
+    ),
+    (
+      "ep-c-i",
+      ["Mei", "Gus"],
+      "which Mei and Gus have",
+      "Mei's or Gus's",
+      "Mei (iron), Gus (copper)",
+    ),
+    ("ep-ic-", ["Gus", "Gus"], "and Gus has both", "Gus's", "Gus (both)"),
+  )
+  tab = open_tab("/?day=monday&plan={code}")
+  tab.type("Time", "25")
+  for at, pan in ["iron", "copper"] {
+    expect tab.count(css(".bubble.waiting .awaited-{pan} .glyph-{pan}")) == 1
+    expect tab.texts(css(".bubble.waiting .awaited-{pan} text")) == [holders[at]]
+  }
+
+  expect tab.texts(css(".dot .doing")) == ["waits for any pan, {words}"]
+  expect bars(tab, ".lane.dot").last() == "wait 5-25 Dot waits for any pan, {words} (2.0 min)"
+  expect tab.texts(css(".lane.dot .wait")) == ["any pan: {caption}"]
+  expect tab.texts(css(".delays tbody tr > *")) == ["Dot", "any pan", held_by, "1", "2.0"]
+}

@@ -42,6 +42,7 @@ fn around_the_ring(tab: BrowserTab) -> List<Text> {
   var found = List<(F64, Text)>()
   for at in 1..=tab.count(css(".verdict > svg > g")) {
     place = ".verdict > svg > g:nth-of-type({at})"
+    if tab.count(css("{place}.chord")) > 0 { continue }
     angle = clockwise_angle(tab.attribute(css(place), "transform") else panic("it has a place"))
     for cook in Cook.all {
       if tab.count(css("{place} .face-{cook.name}")) > 0 { found.push((angle, cook.label)) }
@@ -53,16 +54,46 @@ fn around_the_ring(tab: BrowserTab) -> List<Text> {
   }
 
   // An arrow is drawn at the top, pointing clockwise, and then turned into place.
-  for at in 1..=tab.count(css(".arrow")) {
-    transform = tab.attribute(css(".arrow:nth-of-type({at})"), "transform") else ""
-    degrees = transform.replace("rotate(", "").cut(')').0.to_float() else panic("it's turned")
-    turn = degrees / 360.0
+  for at in 1..=tab.count(css("svg > .arrow")) {
+    turn = turn_of(tab, "svg > .arrow:nth-of-type({at})")
     found.push(((turn - turn.round()) * tau, "→"))
   }
 
   names = found.sorted_by(it => it.0).map(it => it.1)
   first = names.find("Dot") else names.find("Gus") else panic("one of them is in every circle")
   names[first..] + names[..first]
+}
+
+fn turn_of(tab: BrowserTab, place: Str) -> F64 {
+  transform = tab.attribute(css(place), "transform") else ""
+  degrees = transform.replace("rotate(", "").cut(')').0.to_float() else panic("it's turned")
+  degrees / 360.0
+}
+
+fn face_at(tab: BrowserTab, turn: F64) -> Str {
+  cook = Cook.all.first_where(it => {
+    transform = tab.attribute(css(".verdict > svg > g:has(.face-{it.name})"), "transform") else ""
+    (clockwise_angle(transform) - turn * tau).cos() > 0.99
+  })
+
+  cook?.label else "nobody"
+}
+
+// A chord is drawn from a sixth of a turn after the top to a sixth before it, and then turned.
+fn across_the_ring(tab: BrowserTab) -> List<Text> {
+  var found = List<Text>()
+  for at in 1..=tab.count(css(".verdict > svg > g")) {
+    place = ".chord:nth-of-type({at})"
+    for thing in Thing.all {
+      if tab.count(css("{place} .glyph-{thing.name}")) == 0 { continue }
+      turn = turn_of(tab, place)
+      found.push(
+        "{face_at(tab, turn + 1.0 / 6.0)} {thing.label} → {face_at(tab, turn - 1.0 / 6.0)}"
+      )
+    }
+  }
+
+  found
 }
 
 fn clockwise_angle(transform: Str) -> F64 {
@@ -80,6 +111,26 @@ test "a circle of three is named in full, and drawn in the order of its waiting"
     == ["Dot", "whisk", "→", "Gus", "iron pan", "→", "Mei", "copper pan", "→"]
   tab.click("Look around")
   expect tab.texts(css(".alarm")) == [circle]
+}
+
+test "a circle with a wait for any pan tells and draws both pans, each with its holder" {
+  tab = open_tab("/?day=monday&plan=wep-iew-cei")
+  tab.click("Skip to the end")
+  expect tab.texts(css(".reason")) == [
+    "A circle! Dot waits for Gus's iron pan or Mei's copper pan. Mei waits for Gus's iron pan. "
+      + "Gus waits for Dot's whisk.",
+  ]
+  expect around_the_ring(tab)
+    == ["Dot", "copper pan", "→", "Mei", "iron pan", "→", "Gus", "whisk", "→"]
+  expect across_the_ring(tab) == ["Dot iron pan → Gus"]
+}
+
+test "a cook who holds both pans is the only one in a circle with whoever waits for any" {
+  tab = open_tab("/?day=monday&plan=wep-icw-")
+  tab.click("Skip to the end")
+  expect tab.texts(css(".reason"))
+    == ["A circle! Dot waits for Gus's iron pan or Gus's copper pan. Gus waits for Dot's whisk."]
+  expect around_the_ring(tab) == ["Dot", "iron pan", "copper pan", "→", "Gus", "whisk", "→"]
 }
 
 // Gus stands at the hook, in the aisle, and Dot can't get back past him to wash the whisk.

@@ -82,14 +82,39 @@ view Bubble(activity: Activity, is_pleased: Bool) {
     class.waiting={activity is :wait(_) and not is_pleased}
     transform="translate(41 -82)"
   >
-    <path class="balloon" d="M -17 5 a 18 18 0 1 1 7 10 l -13 2 z"/>
-    match activity {
-      _ if is_pleased => <path class="heart" d="M 0 11 c -20 -13 -7 -26 0 -15 c 7 -11 20 2 0 15"/>
-      :work(card) => <CardGlyph card={card}/>
-      :wait(link) => <ObstacleGlyph obstacle={link.obstacle}/>
-      :shrug(_, _) => <text y="7">"?"</text>
-      :watch => <text y="2">"…"</text>
-      else => <text y="6">"zz"</text>
+    if not is_pleased and activity is :wait(link) and link.obstacle is :both_pans(iron, copper) {
+      <PanBalloon holders={[iron, copper]}/>
+    } else {
+      <Balloon activity={activity} is_pleased={is_pleased}/>
     }
   </g>
+}
+
+// A wait for any pan shows both, each over the name of its holder.
+view PanBalloon(holders: [Cook]) {
+  <path
+    class="balloon"
+    d="M -17 5 v -16 q 0 -10 10 -10 h 62 q 10 0 10 10 v 22 q 0 10 -10 10 h -65 l -13 -4 z"
+  />
+  <text class="either" x="24" y="-2">"or"</text>
+  for pan in Pan.all {
+    holder = holders[Int(pan)]
+    <g class="awaited-{pan.name} {holder.name}" transform="translate({Int(pan) * 44 + 2} -7)">
+      <g transform="scale(.95)"><FryingPan pan={pan}/></g>
+      <rect class="apron" x="-15" y="11" width="30" height="14" rx="4"/>
+      <text class="name" y="22.5">{holder.label}</text>
+    </g>
+  }
+}
+
+view Balloon(activity: Activity, is_pleased: Bool) {
+  <path class="balloon" d="M -17 5 a 18 18 0 1 1 7 10 l -13 2 z"/>
+  match activity {
+    _ if is_pleased => <path class="heart" d="M 0 11 c -20 -13 -7 -26 0 -15 c 7 -11 20 2 0 15"/>
+    :work(card) => <CardGlyph card={card}/>
+    :wait(link) => <ObstacleGlyph obstacle={link.obstacle}/>
+    :shrug(_, _) => <text y="7">"?"</text>
+    :watch => <text y="2">"…"</text>
+    else => <text y="6">"zz"</text>
+  }
 }
