@@ -17,7 +17,7 @@ pub view Eggs(food: Food) {
   ]
 
   <section class="panel eggs" aria-label="Eggs">
-    <header><h2>"All {food.stock} eggs"</h2></header>
+    <header><h2>"All {food.stock.total()} eggs"</h2></header>
     <div class="shares">
       for at, (_, count) in @shares key at {
         <span class="share-{at}" style.flex-grow={count}></span>

@@ -56,7 +56,7 @@ pub view Scoreboard() {
   <section class="panel scoreboard" aria-label="Score">
     <Figure
       goal={:feed}
-      amount="{playback.frame.kitchen.food.omelets}"
+      amount="{playback.frame.kitchen.food.omelets()}"
       unit="Good omelets"
       best={none}
     />

@@ -26,7 +26,7 @@ pub fn Day.setup(self) -> Setup {
       iron: Heat { sets_at: 6, burns_at: 10 },
       copper: Heat { sets_at: 4, burns_at: 6 },
     }
-    :friday => Setup { minutes_to_noon: 110, eggs: 80, bowl_size: 2, sink: 3, hook: 1 }
+    :friday => Setup { minutes_to_noon: 110, eggs: :shared(80), bowl_size: 2, sink: 3, hook: 1 }
   }
 }
 

@@ -42,4 +42,4 @@ test "each of the manager's plans goes wrong in its own way" {
 }
 
 // Friday's story gives these away.
-expect Day.friday.setup().eggs == 80 and Day.friday.setup().bowl_size == 2
+expect Day.friday.setup().eggs == :shared(80) and Day.friday.setup().bowl_size == 2

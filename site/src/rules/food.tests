@@ -7,27 +7,27 @@ fn ledger(food: Food) -> (Int, Int, Int, Int) {
 
 // A dozen eggs, of which four are beaten and in the jug.
 fn with_four_beaten() -> Food {
-  var food = Food(12)
+  var food = Food(:shared(12))
   for _ in 0..2 {
     food.fetch(:dot)
     food.crack(:dot, 6)
   }
 
-  food.whisk()
+  food.whisk(:dot)
   food
 }
 
 test "two eggs go from the fridge to a plate" {
   var food = with_four_beaten()
-  food.pour(:iron)
+  food.pour(:dot, :iron)
   expect ledger(food) == (8, 4, 0, 0)
   food.empty_pan(:iron)
-  expect ledger(food) == (8, 2, 2, 0) and food.omelets == 1
+  expect ledger(food) == (8, 2, 2, 0) and food.omelets() == 1
 }
 
 test "an omelet burns on the very tick that the heat says, and is counted once" {
   var food = with_four_beaten()
-  food.pour(:copper)
+  food.pour(:dot, :copper)
   for _ in 0..3 { food.heat(:copper, quick) }
   expect food.pan(:copper) == :cooking(3)
   food.heat(:copper, quick)
@@ -39,15 +39,15 @@ test "an omelet burns on the very tick that the heat says, and is counted once" 
 
 test "eggs stick to a pan that hasn't been washed" {
   var food = with_four_beaten()
-  food.pour(:iron)
+  food.pour(:dot, :iron)
   food.empty_pan(:iron)
-  food.pour(:iron)
+  food.pour(:dot, :iron)
   expect food.lost_to(:stuck) == 2 and ledger(food) == (8, 0, 2, 2)
 }
 
 test "washing a pan rinses away the omelet that's in it" {
   var food = with_four_beaten()
-  food.pour(:iron)
+  food.pour(:dot, :iron)
   food.wash_pan(:iron)
   expect food.lost_to(:rinsed) == 2 and food.pan(:iron) == :clean
 }
@@ -56,14 +56,42 @@ test "a dirty whisk spoils the bowl, but not what's already in the jug" {
   var food = with_four_beaten()
   food.fetch(:gus)
   food.crack(:gus, 6)
-  food.whisk()
-  expect food.lost_to(:tainted) == 2 and food.in_jug == 4
+  food.whisk(:dot)
+  expect food.lost_to(:tainted) == 2 and food.supply(:dot).in_jug == 4
 }
 
 test "hands and the bowl both overflow" {
-  var food = Food(12)
+  var food = Food(:shared(12))
   for _ in 0..3 { food.fetch(:mei) }
   expect food.carried_by(:mei) == 4 and food.lost_to(:dropped) == 2
   for _ in 0..2 { food.crack(:mei, 2) }
-  expect food.in_bowl == 2 and food.lost_to(:spilled) == 2
+  expect food.supply(:dot).in_bowl == 2 and food.lost_to(:spilled) == 2
+}
+
+fn ledger_of(food: Food, cook: Cook) -> (Int, Int, Int, Int) {
+  eggs = food.ledger_of(cook)
+  (eggs.unused, eggs.in_progress, eggs.served, eggs.spoiled)
+}
+
+test "with eggs apiece, what's served, burnt or rinsed away is counted to the cook who poured it" {
+  var food = Food(:apiece(10))
+  for cook in [Cook.gus, Cook.gus, Cook.mei, Cook.dot] {
+    food.fetch(cook)
+    food.crack(cook, 6)
+  }
+
+  for cook in [Cook.gus, Cook.mei] {
+    food.whisk(cook)
+    food.wash_whisk()
+  }
+
+  food.pour(:gus, :iron)
+  food.pour(:mei, :copper)
+  food.empty_pan(:iron)
+  for _ in 0..4 { food.heat(:copper, quick) }
+  food.wash_pan(:iron)
+  food.pour(:gus, :iron)
+  food.wash_pan(:iron)
+  expect Cook.all.map(cook => ledger_of(food, cook)) == [(8, 2, 0, 0), (6, 0, 2, 2), (8, 0, 0, 2)]
+  expect ledger(food) == (22, 2, 2, 4) and food.supply(:dot).in_bowl == 2
 }

@@ -2,18 +2,21 @@
 import ./cards { Card }
 import ./crew { Cook }
 import ./custody { Custody }
-import ./food { Food, Pan, eggs_per_omelet }
+import ./food { Food, Pan, Stock, eggs_per_omelet }
 import ./laws { washes }
 import ./setup { Setup, omelets_ordered }
 
 // Why a card couldn't be done.
 pub table Excuse  | label: Str {
   fridge_empty    | "the fridge is empty"
+  carton_empty    | "their carton is empty"
   no_eggs         | "no eggs in hand"
   no_whisk        | "no whisk in hand"
   bowl_empty      | "the bowl is empty"
+  own_bowl_empty  | "their bowl is empty"
   no_pan          | "no empty pan in hand"
   jug_empty       | "the jug is empty"
+  own_jug_empty   | "their jug is empty"
   nothing_cooking | "nothing to serve"
   nothing_to_wash | "nothing to wash"
   order_filled    | "everyone is fed"
@@ -35,7 +38,7 @@ pub type Reading = work(Job) | watch | shrug(Excuse)
 pub fn read_card(card: Card, cook: Cook, custody: Custody, food: Food, setup: Setup) -> Reading {
   // A cook only works with a utensil that they hold, and with eggs that are there.
   claim match result {
-    :work(:fetch_eggs) => food.unused >= eggs_per_omelet
+    :work(:fetch_eggs) => food.supply(cook).unused >= eggs_per_omelet
     :work(:crack) => food.carried_by(cook) >= eggs_per_omelet
     :work(:whisk) | :work(:wash_whisk) => custody.holder(:whisk) == cook
     :work(:pour(pan)) | :work(:empty_pan(pan)) | :work(:wash_pan(pan)) =>
@@ -45,11 +48,11 @@ pub fn read_card(card: Card, cook: Cook, custody: Custody, food: Food, setup: Se
 
   // Nobody is served a runny omelet, or one that they didn't order.
   claim if result is :work(:empty_pan(pan)) and food.pan(pan) is :cooking(ticks) {
-    ticks >= setup.heat(pan).sets_at and food.omelets < omelets_ordered
+    ticks >= setup.heat(pan).sets_at and food.omelets() < omelets_ordered
   }
 
   // Serve never passes over an omelet that's ready, and only watches one that has yet to set.
-  spec is_serving = card == :serve and food.omelets < omelets_ordered
+  spec is_serving = card == :serve and food.omelets() < omelets_ordered
   spec has_one_ready = any pan: Pan {
     custody.holder(pan.thing) == cook and has_set(pan, food, setup)
   }
@@ -64,11 +67,13 @@ pub fn read_card(card: Card, cook: Cook, custody: Custody, food: Food, setup: Se
 
   // Cook never pours into a pan that's on the stove, or into a dirty one if a clean one is in hand.
   claim if result is :work(:pour(pan)) {
-    food.in_jug >= eggs_per_omelet and food.pan(pan) is :clean | :dirty and every other: Pan {
-      if custody.holder(other.thing) == cook and food.pan(other) == :clean {
-        food.pan(pan) == :clean
+    food.supply(cook).in_jug >= eggs_per_omelet
+      and food.pan(pan) is :clean | :dirty
+      and every other: Pan {
+        if custody.holder(other.thing) == cook and food.pan(other) == :clean {
+          food.pan(pan) == :clean
+        }
       }
-    }
   }
 
   // A cook does what the card says, or nothing.
@@ -80,11 +85,13 @@ pub fn read_card(card: Card, cook: Cook, custody: Custody, food: Food, setup: Se
   }
 
   has_whisk = custody.holder(:whisk) == cook
+  supply = food.supply(cook)
   match card {
-    :fetch_eggs => work_if(food.unused >= eggs_per_omelet, :fetch_eggs, :fridge_empty)
+    :fetch_eggs =>
+      work_if(supply.unused >= eggs_per_omelet, :fetch_eggs, lacking(:fridge_empty, food.stock))
     :fetch_whisk | :fetch_iron | :fetch_copper | :fetch_any_pan => :work(:pick_up)
     :crack => work_if(food.carried_by(cook) >= eggs_per_omelet, :crack, :no_eggs)
-    :whisk if has_whisk => work_if(food.in_bowl > 0, :whisk, :bowl_empty)
+    :whisk if has_whisk => work_if(supply.in_bowl > 0, :whisk, lacking(:bowl_empty, food.stock))
     :whisk => :shrug(:no_whisk)
     :cook => read_cook(cook, custody, food)
     :serve => read_serve(cook, custody, food, setup)
@@ -119,15 +126,23 @@ fn work_if(is_possible: Bool, job: Job, excuse: Excuse) -> Reading {
   if is_possible { :work(job) } else { :shrug(excuse) }
 }
 
+// If each cook has their own eggs, the others may still have plenty.
+table lacking(excuse: Excuse, stock: Stock) -> Excuse {
+  :fridge_empty | :apiece(_) => :carton_empty
+  :bowl_empty   | :apiece(_) => :own_bowl_empty
+  :jug_empty    | :apiece(_) => :own_jug_empty
+  _             | _          => excuse
+}
+
 fn read_cook(cook: Cook, custody: Custody, food: Food) -> Reading {
   clean = held_pan(cook, custody, pan => food.pan(pan) == :clean)
   dirty = held_pan(cook, custody, pan => food.pan(pan) == :dirty)
   pan = clean else dirty else return :shrug(:no_pan)
-  work_if(food.in_jug >= eggs_per_omelet, :pour(pan), :jug_empty)
+  work_if(food.supply(cook).in_jug >= eggs_per_omelet, :pour(pan), lacking(:jug_empty, food.stock))
 }
 
 fn read_serve(cook: Cook, custody: Custody, food: Food, setup: Setup) -> Reading {
-  if food.omelets >= omelets_ordered { return :shrug(:order_filled) }
+  if food.omelets() >= omelets_ordered { return :shrug(:order_filled) }
   if most_urgent_pan(cook, custody, food, setup) is some(pan) { return :work(:empty_pan(pan)) }
   if held_pan(cook, custody, pan => food.pan(pan) is :cooking(_)) is not none { return :watch }
   ruined =

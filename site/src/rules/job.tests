@@ -10,14 +10,14 @@ fn dot_with_both_pans() -> Custody {
 
 // The jug has two more omelets in it.
 fn cooking_in(pan: Pan, ticks: Int) -> Food {
-  var food = Food(6)
+  var food = Food(:shared(6))
   for _ in 0..3 {
     food.fetch(:dot)
     food.crack(:dot, 6)
   }
 
-  food.whisk()
-  food.pour(pan)
+  food.whisk(:dot)
+  food.pour(:dot, pan)
   for _ in 0..ticks { food.heat(pan, Setup {}.heat(pan)) }
   food
 }
@@ -27,12 +27,12 @@ fn reading(card: Card, cook: Cook, food: Food) -> Reading {
 }
 
 test "a cook who can't do a card says why" {
-  expect reading(:fetch_eggs, :gus, Food(0)) == :shrug(:fridge_empty)
-  expect reading(:crack, :gus, Food(6)) == :shrug(:no_eggs)
-  expect reading(:whisk, :gus, Food(6)) == :shrug(:no_whisk)
-  expect reading(:cook, :gus, Food(6)) == :shrug(:no_pan)
-  expect reading(:cook, :dot, Food(6)) == :shrug(:jug_empty)
-  expect reading(:wash_iron, :gus, Food(6)) == :shrug(:nothing_to_wash)
+  expect reading(:fetch_eggs, :gus, Food(:shared(0))) == :shrug(:fridge_empty)
+  expect reading(:crack, :gus, Food(:shared(6))) == :shrug(:no_eggs)
+  expect reading(:whisk, :gus, Food(:shared(6))) == :shrug(:no_whisk)
+  expect reading(:cook, :gus, Food(:shared(6))) == :shrug(:no_pan)
+  expect reading(:cook, :dot, Food(:shared(6))) == :shrug(:jug_empty)
+  expect reading(:wash_iron, :gus, Food(:shared(6))) == :shrug(:nothing_to_wash)
 }
 
 test "Serve watches an omelet until it sets, and scrapes out one that's burnt" {
@@ -49,14 +49,14 @@ test "Cook passes over a pan that's busy or dirty, if the other one is clean" {
   expect reading(:cook, :dot, food) == :work(:pour(:copper))
   food.empty_pan(:iron)
   expect reading(:cook, :dot, food) == :work(:pour(:copper))
-  food.pour(:copper)
+  food.pour(:dot, :copper)
   expect reading(:cook, :dot, food) == :work(:pour(:iron))
 }
 
 // Both omelets are poured at once, and copper's sets at 10 ticks and burns at 18.
 fn cooking_in_both(ticks: Int) -> Food {
   var food = cooking_in(:iron, 0)
-  food.pour(:copper)
+  food.pour(:dot, :copper)
   for _ in 0..ticks {
     for pan in Pan.all { food.heat(pan, Setup {}.heat(pan)) }
   }
@@ -69,7 +69,7 @@ test "with both pans, Serve takes the omelet that's ready, and doesn't watch the
   expect reading(:serve, :dot, cooking_in_both(each(10, 15))) == :work(:empty_pan(:copper))
 
   var iron_first = cooking_in(:iron, 35)
-  iron_first.pour(:copper)
+  iron_first.pour(:dot, :copper)
   expect reading(:serve, :dot, iron_first) == :work(:empty_pan(:iron))
 }
 
@@ -79,7 +79,7 @@ test "if both omelets are ready, Serve takes the one that will burn first, or on
 
   (start, taken) = each((17, Pan.copper), (18, Pan.iron), (19, Pan.iron))
   var food = cooking_in(:iron, start)
-  food.pour(:copper)
+  food.pour(:dot, :copper)
   for _ in 0..10 {
     for pan in Pan.all { food.heat(pan, Setup {}.heat(pan)) }
   }
@@ -89,7 +89,7 @@ test "if both omelets are ready, Serve takes the one that will burn first, or on
 
 test "Serve sees to a good omelet before it scrapes out a burnt one" {
   var food = cooking_in(:iron, 36)
-  food.pour(:copper)
+  food.pour(:dot, :copper)
   expect reading(:serve, :dot, food) == :watch
   for _ in 0..10 { food.heat(:copper, Setup {}.copper) }
   expect reading(:serve, :dot, food) == :work(:empty_pan(:copper))
@@ -98,8 +98,21 @@ test "Serve sees to a good omelet before it scrapes out a burnt one" {
 test "Wash pan takes the pan in hand, or the iron one of two, and with none it's a shrug" {
   var custody = dot_with_both_pans()
   for pan in [Pan.iron, Pan.copper] {
-    expect read_card(:wash_pan, :dot, custody, Food(6), Setup {}) == :work(:wash_pan(pan))
-    expect read_card(:wash_pan, :gus, custody, Food(6), Setup {}) == :shrug(:nothing_to_wash)
+    expect read_card(:wash_pan, :dot, custody, Food(:shared(6)), Setup {}) == :work(:wash_pan(pan))
+    expect read_card(:wash_pan, :gus, custody, Food(:shared(6)), Setup {})
+      == :shrug(:nothing_to_wash)
     custody.put_back(:dot, pan.thing)
   }
+}
+
+test "a cook whose own carton, bowl or jug is empty shrugs, however much the others have" {
+  var food = Food(:apiece(4)), custody = dot_with_both_pans()
+  custody.ask(:dot, :the(:whisk), 0)
+  custody.hand_out(:whisk)
+  for cook in [Cook.dot, Cook.dot, Cook.gus, Cook.mei] { food.fetch(cook) }
+  for cook in [Cook.gus, Cook.mei] { food.crack(cook, 6) }
+  food.whisk(:mei)
+  expect read_card(:fetch_eggs, :dot, custody, food, Setup {}) == :shrug(:carton_empty)
+  expect read_card(:whisk, :dot, custody, food, Setup {}) == :shrug(:own_bowl_empty)
+  expect read_card(:cook, :dot, custody, food, Setup {}) == :shrug(:own_jug_empty)
 }

@@ -34,7 +34,10 @@ pub type Kitchen {
   }
 
 pub fn Kitchen.new(setup: Setup, plan: Plan) -> Kitchen {
-  claim result.tick == 0 and result.food.unused == setup.eggs and result.is_shared_out(setup, plan)
+  claim result.tick == 0
+    and result.food.stock == setup.eggs
+    and result.food.ledger().unused == setup.eggs.total()
+    and result.is_shared_out(setup, plan)
   claim every cook: Cook {
     result.worker(cook).cards_done == 0 and result.worker(cook).progress == 0
   }
@@ -175,7 +178,7 @@ pub fn Kitchen.advance(edit self, setup: Setup, plan: Plan) -> PerCook<Activity>
     @is_stuck(plan)
       and @workers == old @workers
       and @custody == before
-      and @food.omelets == old @food.omelets
+      and @food.omelets() == old @food.omelets()
   }
 
   // An omelet that stays on the stove keeps cooking, wherever the cooks are, until it burns.
@@ -205,8 +208,8 @@ pub fn Kitchen.advance(edit self, setup: Setup, plan: Plan) -> PerCook<Activity>
 
   // What the player sees is what the cook finds. An omelet is served just if it's turned out in a
   // tick that began with it on the stove, and then it was ready as that tick began.
-  claim @food.omelets
-    == old @food.omelets + Pan.all.count(pan => is_turned_out(pan, old @food, @food))
+  claim @food.omelets()
+    == old @food.omelets() + Pan.all.count(pan => is_turned_out(pan, old @food, @food))
   claim every pan: Pan {
     if is_turned_out(pan, old @food, @food) { has_set(pan, old @food, setup) }
   }
@@ -230,7 +233,7 @@ pub fn Kitchen.advance(edit self, setup: Setup, plan: Plan) -> PerCook<Activity>
   }
 
   claim @food.comes_after(old @food)
-  claim if old @food.omelets <= omelets_ordered { @food.omelets <= omelets_ordered }
+  claim if old @food.omelets() <= omelets_ordered { @food.omelets() <= omelets_ordered }
 
   // The stove comes after the cooks, so that they find the pans as the frame shows them.
   activities = @take_turns(setup, plan)
@@ -244,7 +247,7 @@ pub fn Kitchen.advance(edit self, setup: Setup, plan: Plan) -> PerCook<Activity>
       activities[Int(cook)] is :wait(_) | :idle and @worker(cook) == old @worker(cook)
     })
       and (every thing: Thing { @custody.holder(thing) == before.holder(thing) })
-      and @food.omelets == old @food.omelets
+      and @food.omelets() == old @food.omelets()
   }
 
   @custody.share_out(@needs(setup, plan), @tick)
@@ -425,8 +428,8 @@ fn Kitchen.finish(edit self, cook: Cook, job: Job, setup: Setup) {
     // The utensil became the cook's when it was handed out, before this tick.
     :pick_up => {}
     :crack => @food.crack(cook, setup.bowl_size)
-    :whisk => @food.whisk()
-    :pour(pan) => @food.pour(pan)
+    :whisk => @food.whisk(cook)
+    :pour(pan) => @food.pour(cook, pan)
     :empty_pan(pan) => @food.empty_pan(pan)
     :wash_pan(pan) => {
       @food.wash_pan(pan)

@@ -8,9 +8,9 @@ fn after(ticks: Int, code: Str) -> (Kitchen, PerCook<Activity>) {
 // Dot walks 1, takes eggs 2, walks 2, takes the whisk and pan 2, walks 3, cracks 2, whisks 8,
 // walks 1 and pours 1, which makes 22. Its 16 ticks begin with the pour, and serving it takes 1.
 test "one cook makes an omelet in the time that the cards add up to" {
-  expect after(37, "ewikbosWI--").0.food.omelets == 0
+  expect after(37, "ewikbosWI--").0.food.omelets() == 0
   expect after(37, "ewikbosWI--").1[0] == :watch
-  expect after(38, "ewikbosWI--").0.food.omelets == 1
+  expect after(38, "ewikbosWI--").0.food.omelets() == 1
 }
 
 test "cooks go through the aisle one at a time" {

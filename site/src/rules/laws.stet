@@ -139,7 +139,7 @@ pub spec fn passes_over(
   setup: Setup,
 ) -> Bool {
   activity is :watch | :work(:serve) | :shrug(:serve, _)
-    and after.omelets < omelets_ordered
+    and after.omelets() < omelets_ordered
     and (any pan: Pan {
       custody.holder(pan.thing) == cook and has_set(pan, before, setup)
     })
@@ -163,8 +163,9 @@ pub spec fn serves_out_of_turn(custody: Custody, before: Food, after: Food, setu
 pub spec fn is_work_of_cooks(before: Food, after: Food) -> Bool {
   after.comes_after(before)
     and after.lost_to(:burnt) == before.lost_to(:burnt)
-    and after.omelets <= max(before.omelets, omelets_ordered)
-    and after.omelets == before.omelets + Pan.all.count(pan => is_turned_out(pan, before, after))
+    and after.omelets() <= max(before.omelets(), omelets_ordered)
+    and after.omelets()
+      == before.omelets() + Pan.all.count(pan => is_turned_out(pan, before, after))
     and every pan: Pan {
       if before.pan(pan) == :clean and after.pan(pan) is :cooking(ticks) { ticks == 0 }
     }

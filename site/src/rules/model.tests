@@ -5,7 +5,7 @@ import ./cards { Card, Plan }
 import ./circle { Link }
 import ./crew { Cook, Thing }
 import ./days { Day }
-import ./food { Ledger, Mishap, Pan, PanState }
+import ./food { Ledger, Mishap, Pan, PanState, Stock }
 import ./job { Excuse }
 import ./kitchen { Activity }
 import ./service { Ending, Frame, run }
@@ -13,10 +13,13 @@ import ./setup { Setup, Spot }
 
 type Place = fridge | hands(Cook) | bowl | jug | pan(Pan) | plate | lost(Mishap)
 
+// An egg has no owner on a day when they're shared.
+data Egg { owner: Cook?, place: Place }
+
 data Diner {
   setup: Setup,
   plan: Plan,
-  eggs: List<Place>,
+  eggs: List<Egg>,
   // The cook at the head of a line holds the thing.
   lines: [List<Cook>; 4] = [[], [], [], []],
   is_in_both_lines: [Bool; 3] = [false, false, false],
@@ -29,11 +32,21 @@ data Diner {
   still_for: Int = 0,
 }
 
-fn Diner.count(self, place: Place) -> Int { @eggs.count(egg => egg == place) }
+fn Diner.count(self, place: Place) -> Int { @eggs.count(egg => egg.place == place) }
 
-fn Diner.move(edit self, eggs: Int, from: Place, to: Place) {
+// A cook only sees, and only moves, eggs that are shared or their own.
+fn Egg.is_for(self, cook: Cook, place: Place) -> Bool {
+  @place == place and (@owner else cook) == cook
+}
+
+fn Diner.count_for(self, cook: Cook, place: Place) -> Int {
+  @eggs.count(egg => egg.is_for(cook, place))
+}
+
+fn Diner.move(edit self, cook: Cook, eggs: Int, from: Place, to: Place) {
   for _ in 0..eggs {
-    @eggs[@eggs.find(from) else panic("the eggs are there")] = to
+    at = @eggs.find_where(egg => egg.is_for(cook, from)) else panic("the eggs are there")
+    @eggs[at].place = to
   }
 }
 
@@ -115,7 +128,14 @@ fn Diner.pass_tick(edit self) -> List<Activity> {
     :cooking(ticks) = @pans[Int(pan)] else continue
     is_burnt = ticks + 1 >= [@setup.iron, @setup.copper][Int(pan)].burns_at
     @pans[Int(pan)] = if is_burnt { :ruined } else { :cooking(ticks + 1) }
-    if is_burnt { @move(2, :pan(pan), :lost(:burnt)) }
+    if is_burnt {
+      @move(
+        @holder(pan.thing) else panic("a pan on the stove is held"),
+        2,
+        :pan(pan),
+        :lost(:burnt),
+      )
+    }
   }
 
   @still_for = if activities.all(it => it is :wait(_) | :idle) { @still_for + 1 } else { 0 }
@@ -163,24 +183,42 @@ fn Diner.pan_of(self, cook: Cook, will_do: fn(Pan, PanState) -> Bool) -> Pan? {
 }
 
 fn Diner.do_card(edit self, cook: Cook, card: Card) -> Activity {
+  is_shared = @setup.eggs is :shared(_)
   match card {
     :fetch_whisk | :fetch_iron | :fetch_copper | :fetch_any_pan => {}
     :fetch_eggs => {
-      if @count(:fridge) < 2 { return :shrug(card, :fridge_empty) }
-      @move(2, :fridge, if @count(:hands(cook)) == 4 { :lost(:dropped) } else { :hands(cook) })
+      if @count_for(cook, :fridge) < 2 {
+        return :shrug(card, if is_shared { :fridge_empty } else { :carton_empty })
+      }
+
+      @move(
+        cook,
+        2,
+        :fridge,
+        if @count(:hands(cook)) == 4 { :lost(:dropped) } else { :hands(cook) },
+      )
     }
     :crack => {
       if @count(:hands(cook)) == 0 { return :shrug(card, :no_eggs) }
       @move(
+        cook,
         2,
         :hands(cook),
-        if @count(:bowl) == @setup.bowl_size { :lost(:spilled) } else { :bowl },
+        if @count_for(cook, :bowl) == @setup.bowl_size { :lost(:spilled) } else { :bowl },
       )
     }
     :whisk => {
       if @holder(:whisk) != cook { return :shrug(card, :no_whisk) }
-      if @count(:bowl) == 0 { return :shrug(card, :bowl_empty) }
-      @move(@count(:bowl), :bowl, if @is_whisk_dirty { :lost(:tainted) } else { :jug })
+      if @count_for(cook, :bowl) == 0 {
+        return :shrug(card, if is_shared { :bowl_empty } else { :own_bowl_empty })
+      }
+
+      @move(
+        cook,
+        @count_for(cook, :bowl),
+        :bowl,
+        if @is_whisk_dirty { :lost(:tainted) } else { :jug },
+      )
       @is_whisk_dirty = true
     }
     :cook => {
@@ -188,8 +226,11 @@ fn Diner.do_card(edit self, cook: Cook, card: Card) -> Activity {
       pan = clean
         else @pan_of(cook, (_, state) => state == :dirty)
         else return :shrug(card, :no_pan)
-      if @count(:jug) == 0 { return :shrug(card, :jug_empty) }
-      @move(2, :jug, if clean is none { :lost(:stuck) } else { :pan(pan) })
+      if @count_for(cook, :jug) == 0 {
+        return :shrug(card, if is_shared { :jug_empty } else { :own_jug_empty })
+      }
+
+      @move(cook, 2, :jug, if clean is none { :lost(:stuck) } else { :pan(pan) })
       @pans[Int(pan)] = if clean is none { :ruined } else { :cooking(0) }
     }
     :serve => {
@@ -207,7 +248,7 @@ fn Diner.do_card(edit self, cook: Cook, card: Card) -> Activity {
       pan = (if is_copper_nearer_to_burning { some(Pan.copper) } else { ready })
         else @pan_of(cook, (_, state) => state == :ruined)
         else return :shrug(card, :nothing_cooking)
-      @move(@count(:pan(pan)), :pan(pan), :plate)
+      @move(cook, @count(:pan(pan)), :pan(pan), :plate)
       @pans[Int(pan)] = :dirty
     }
     :wash_whisk => {
@@ -223,7 +264,7 @@ fn Diner.do_card(edit self, cook: Cook, card: Card) -> Activity {
       }
 
       if @holder(thing) != cook { return :shrug(card, :nothing_to_wash) }
-      @move(@count(:pan(pan)), :pan(pan), :lost(:rinsed))
+      @move(cook, @count(:pan(pan)), :pan(pan), :lost(:rinsed))
       @pans[Int(pan)] = :clean
       @put_back(cook, thing)
     }
@@ -232,31 +273,44 @@ fn Diner.do_card(edit self, cook: Cook, card: Card) -> Activity {
   :work(card)
 }
 
-fn Diner.ledger(self) -> Ledger {
+fn tally(eggs: [Egg]) -> Ledger {
   Ledger {
-    unused: @count(:fridge),
-    in_progress: @eggs.count(egg => egg is :hands(_) | :bowl | :jug | :pan(_)),
-    served: @count(:plate),
-    spoiled: @eggs.count(egg => egg is :lost(_)),
+    unused: eggs.count(egg => egg.place == :fridge),
+    in_progress: eggs.count(egg => egg.place is :hands(_) | :bowl | :jug | :pan(_)),
+    served: eggs.count(egg => egg.place == :plate),
+    spoiled: eggs.count(egg => egg.place is :lost(_)),
   }
 }
 
 fn Diner.ending(self) -> Ending? {
   if @count(:plate) == 80 { return :fed }
   if @still_for == 20 or @plan.routines.all(routine => routine.is_empty()) { return :standstill }
-  if @eggs.all(egg => egg is :plate | :lost(_)) { return :out_of_eggs }
+  if @eggs.all(egg => egg.place is :plate | :lost(_)) { return :out_of_eggs }
   if @tick == @setup.minutes_to_noon * 10 { return :noon }
   none
 }
 
 fn expect_agreement(setup: Setup, plan: Plan) {
   service = run(setup, plan)
-  var diner = Diner { setup, plan, eggs: List.filled(setup.eggs, Place.fridge) }
+  eggs = match setup.eggs {
+    :shared(count) => List.filled(count, Egg { owner: none, place: :fridge })
+    :apiece(count) => Cook.all.flat_map(owner => List.filled(count, Egg { owner, place: :fridge }))
+  }
+
+  var diner = Diner { setup, plan, eggs }
   diner.join_lines()
   for tick, frame in service.frames {
     (kitchen, food) = (frame.kitchen, frame.kitchen.food)
-    expect food.ledger() == diner.ledger()
-    expect (food.in_bowl, food.in_jug) == (diner.count(:bowl), diner.count(:jug))
+    expect food.ledger() == tally(diner.eggs)
+    for cook in Cook.all {
+      supply = food.supply(cook)
+      expect (supply.in_bowl, supply.in_jug)
+        == (diner.count_for(cook, :bowl), diner.count_for(cook, :jug))
+      if setup.eggs is :apiece(_) {
+        expect food.ledger_of(cook) == tally(diner.eggs.filter(egg => egg.owner == cook))
+      }
+    }
+
     for mishap in Mishap.all { expect food.lost_to(mishap) == diner.count(:lost(mishap)) }
     for pan in Pan.all { expect food.pan(pan) == diner.pans[Int(pan)] }
     for thing in Thing.all { expect kitchen.custody.holder(thing) == diner.holder(thing) }
@@ -308,6 +362,7 @@ test "edited routines in any kitchen agree with a plain diner" (
   hook: Spot,
   eggs: Eggs,
 ) {
+  set_time_limit(120s)
   var plan = plan_of(codes[start])
   for change in edits {
     match change {
@@ -322,5 +377,8 @@ test "edited routines in any kitchen agree with a plain diner" (
     }
   }
 
-  expect_agreement(Setup { ..day.setup(), minutes_to_noon: 25, sink, hook, eggs }, plan)
+  stocks: List<Stock> = [:shared(eggs), :apiece(eggs)]
+  for stock in stocks {
+    expect_agreement(Setup { ..day.setup(), minutes_to_noon: 25, sink, hook, eggs: stock }, plan)
+  }
 }

@@ -15,7 +15,7 @@ pub data Frame { kitchen: Kitchen, activities: PerCook<Activity> }
 
 pub fn Frame.activity(self, cook: Cook) -> Activity { @activities[Int(cook)] }
 
-pub fn Frame.is_bus_fed(self) -> Bool { @kitchen.food.omelets >= omelets_ordered }
+pub fn Frame.is_bus_fed(self) -> Bool { @kitchen.food.omelets() >= omelets_ordered }
 
 pub type Ending = fed | standstill | out_of_eggs | noon
 
@@ -46,7 +46,7 @@ pub fn run(setup: Setup, plan: Plan) -> Service {
   }
 
   spec last = result.frames[result.score.ticks].kitchen
-  claim result.score.omelets == last.food.omelets
+  claim result.score.omelets == last.food.omelets()
   claim result.score.cards == Cook.all.sum(cook => plan.routine(cook).size)
 
   // The ending that's given is true of the last frame, and none was true of an earlier one.
@@ -70,7 +70,7 @@ pub fn run(setup: Setup, plan: Plan) -> Service {
     invariant kitchen.tick == frames.size
       and kitchen.food.stock == setup.eggs
       and kitchen.is_shared_out(setup, plan)
-    invariant kitchen.food.omelets <= omelets_ordered and kitchen.tick <= setup.noon()
+    invariant kitchen.food.omelets() <= omelets_ordered and kitchen.tick <= setup.noon()
     invariant every thing: Thing {
       if kitchen.custody.holder(thing) is some(cook) { not plan.routine(cook).is_empty() }
     }
@@ -97,7 +97,12 @@ pub fn run(setup: Setup, plan: Plan) -> Service {
     }
 
     if ending_of(kitchen, setup, plan) is some(ending) {
-      score = Score { omelets: kitchen.food.omelets, ticks: kitchen.tick, cards: plan.card_count() }
+      score = Score {
+        omelets: kitchen.food.omelets(),
+        ticks: kitchen.tick,
+        cards: plan.card_count(),
+      }
+
       frames.push(last_frame(kitchen))
       return Service { frames, ending, score }
     }
@@ -115,13 +120,14 @@ spec fn leads_to(frame: Frame, next: Kitchen, setup: Setup, plan: Plan) -> Bool 
 
 spec fn has_come(ending: Ending, kitchen: Kitchen, setup: Setup, plan: Plan) -> Bool {
   match ending {
-    :fed => kitchen.food.omelets == omelets_ordered
+    :fed => kitchen.food.omelets() == omelets_ordered
     :standstill => kitchen.is_stuck(plan) and every cook: Cook {
       if kitchen.custody.wait_of(cook) is some(wait) {
         wait.since + 2 * ticks_per_minute <= kitchen.tick
       }
     }
-    :out_of_eggs => kitchen.food.ledger().served + kitchen.food.ledger().spoiled == setup.eggs
+    :out_of_eggs =>
+      kitchen.food.ledger().served + kitchen.food.ledger().spoiled == setup.eggs.total()
     :noon => kitchen.tick == setup.minutes_to_noon * ticks_per_minute
   }
 }
@@ -136,7 +142,7 @@ spec fn with_cards(plan: Plan) -> PerCook<Bool> {
 
 fn ending_of(kitchen: Kitchen, setup: Setup, plan: Plan) -> Ending? {
   eggs = kitchen.food.ledger()
-  if kitchen.food.omelets >= omelets_ordered { return :fed }
+  if kitchen.food.omelets() >= omelets_ordered { return :fed }
   if Cook.all.all(cook => has_stopped(cook, kitchen, plan)) { return :standstill }
   if eggs.unused + eggs.in_progress == 0 { return :out_of_eggs }
   if kitchen.tick >= setup.noon() { return :noon }

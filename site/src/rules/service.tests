@@ -39,14 +39,15 @@ expect served_by("--").score == Score { omelets: 0, ticks: 0, cards: 0 }
 
 test "service ends when the last egg goes down the sink" {
   plan = Plan.from_code("ewkbWioI--") else panic("the code is valid")
-  expect run(Setup { eggs: 6 }, plan).ending == :out_of_eggs
-  expect run(Setup { eggs: 96 }, plan).ending == :noon
+  expect run(Setup { eggs: :shared(6) }, plan).ending == :out_of_eggs
+  expect run(Setup { eggs: :shared(96) }, plan).ending == :noon
 }
 
 test "a fortieth omelet that takes the last two eggs is a win" {
   plan = Plan.from_code("ewkbW-cosC-ewkbW") else panic("the code is valid")
-  service = run(Setup { eggs: 80 }, plan)
-  expect service.ending == :fed and service.frames[service.score.ticks].kitchen.food.unused == 0
+  service = run(Setup { eggs: :shared(80) }, plan)
+  expect service.ending == :fed
+    and service.frames[service.score.ticks].kitchen.food.ledger().unused == 0
 }
 
 fn served_on(day: Day, code: Str) -> Service {

@@ -1,6 +1,6 @@
 // How the kitchen is arranged for one service.
 import ./cards { Station }
-import ./food { Heat, Pan }
+import ./food { Heat, Pan, Stock }
 
 pub const omelets_ordered = 40
 pub const ticks_per_minute = 10
@@ -15,7 +15,7 @@ pub fn is_in_aisle(spot: Int) -> Bool { spot == 3 or spot == 4 }
 
 pub data Setup {
   minutes_to_noon: Size = 120,
-  eggs: Size = 96,
+  eggs: Stock = :shared(96),
   bowl_size: Int = 6,
   sink: Spot = 1,
   hook: Spot = 2,

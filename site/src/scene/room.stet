@@ -1,7 +1,7 @@
 // The kitchen's walls and fittings. Each fitting is drawn around its own spot, with y = 0 at the
 // height of the worktops.
 import ../rules/cards { Station }
-import ../rules/food { Food, Pan }
+import ../rules/food { Food, Pan, Supply }
 import ../rules/job { is_ready }
 import ../rules/kitchen { Kitchen }
 import ../rules/setup { Setup }
@@ -17,16 +17,16 @@ pub view Room(setup: Setup, kitchen: Kitchen) {
   for station in Station.all {
     <g class="station-{station.name}" transform="translate({spot_x(setup.spot(station))} 250)">
       match station {
-        :fridge => <Fridge eggs={kitchen.food.unused}/>
+        :fridge => <Fridge eggs={kitchen.food.ledger().unused}/>
         :sink => <Sink/>
         :rack => <Rack pans={Pan.all.filter(pan => kitchen.custody.holder(pan.thing) is none)}/>
         :hook => <Hook has_whisk={kitchen.custody.holder(:whisk) is none}/>
-        :counter => <Counter food={kitchen.food} bowl_size={setup.bowl_size}/>
+        :counter => <Counter supply={kitchen.food.supply(:dot)} bowl_size={setup.bowl_size}/>
         :stove => <Stove food={kitchen.food} setup={setup}/>
       }
     </g>
   }
-  <Hatch omelets={kitchen.food.omelets}/>
+  <Hatch omelets={kitchen.food.omelets()}/>
   <Splats spot={setup.spot(:fridge)} eggs={kitchen.food.lost_to(:dropped)}/>
   <Splats spot={setup.spot(:counter)} eggs={kitchen.food.lost_to(:spilled)}/>
 }
@@ -125,19 +125,25 @@ view Hook(has_whisk: Bool) {
   }
 }
 
-view Counter(food: Food, bowl_size: Int) {
-  live depth = min(food.in_jug * 3, 36)
+view Counter(supply: Supply, bowl_size: Int) {
+  live depth = min(supply.in_jug * 3, 36)
 
   <Cabinet color="#f3d27a"/>
-  for yolk in 0..food.in_bowl {
-    <circle class="inked" cx={yolk * 7 - food.in_bowl * 7 / 2 - 22} cy="-26" r="5" fill="#ffb81f"/>
+  for yolk in 0..supply.in_bowl {
+    <circle
+      class="inked"
+      cx={yolk * 7 - supply.in_bowl * 7 / 2 - 22}
+      cy="-26"
+      r="5"
+      fill="#ffb81f"
+    />
   }
   <path class="inked" fill="#6fb3e0" d="M -51 -25 h 50 a 25 23 0 0 1 -50 0"/>
   <rect x="12" y="-42" width="28" height="40" fill="#f3fbff"/>
   <rect x="12" y={-2 - @depth} width="28" height={@depth} fill="#ffcf3f"/>
   <path class="inked" fill="none" d="M 7 -42 h 33 v 40 h -28 v -34 z M 40 -34 c 13 0 13 22 0 22"/>
-  <text class="caption" x="-27" y="-40">"bowl {food.in_bowl}/{bowl_size}"</text>
-  <text class="caption" x="26" y="-52">"jug {food.in_jug}"</text>
+  <text class="caption" x="-27" y="-40">"bowl {supply.in_bowl}/{bowl_size}"</text>
+  <text class="caption" x="26" y="-52">"jug {supply.in_jug}"</text>
 }
 
 view Stove(food: Food, setup: Setup) {

@@ -7,7 +7,7 @@ import ./street { Street }
 
 pub view Scene(setup: Setup, frame: Frame, next: Frame, progress: F64) {
   <svg class="scene" viewBox="0 0 960 470" role="img" aria-label="The diner's kitchen">
-    <Street setup={setup} tick={frame.kitchen.tick} omelets={frame.kitchen.food.omelets}/>
+    <Street setup={setup} tick={frame.kitchen.tick} omelets={frame.kitchen.food.omelets()}/>
     <Room setup={setup} kitchen={frame.kitchen}/>
     <Cooks frame={frame} next={next} progress={progress}/>
   </svg>
