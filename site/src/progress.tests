@@ -204,6 +204,39 @@ test "routines that were kept earlier are still read, and a damaged code only lo
   expect brought_back(tab, minutes_button) == "eewkkbW-iosI-cosC"
 }
 
+test "a game from before the weekend keeps all that it had, and gains the manager's weekend" {
+  tab = open_tab("/")
+  tab.store(
+    :local,
+    "omelets",
+    `{"day":"friday","plans":{"friday":"ek--W"},"bests":{"friday":{"ticks":880,"cards":14,"quickest":{"code":"ewkbW-cosC-ewkbW","ticks":880,"cards":14},"thriftiest":{"code":"ewkbW-cosC-ewkbW","ticks":880,"cards":14}}}}`,
+  )
+  tab.reload()
+  expect shown_code(tab) == "ek--W" and buttons(tab) == (true, true)
+  for (at, code) in [(6, "ewkpbosWP-epwkbosWP-epwkbosWP"), (7, "ewkbWposP-ewkbWposP-ewkbWposP")] {
+    tab.click(css("[role=tab]:nth-child({at})"))
+    expect shown_code(tab) == code and buttons(tab) == (false, false)
+    expect tab.count(css(".scoreboard .earned")) == 0 and tab.count(css(".days .earned")) == 2
+  }
+}
+
+test "Saturday's two wins earn three stars, and their routines come back after a reload" {
+  set_time_limit(120s)
+  (short, quick) =
+    ("epoksPwbW-epoksPwbW-epoksPwbW", "eewkkbWposPposP-eewkkbWposPposP-eewkkbWposPposP")
+  tab = open_tab("/?day=saturday&plan={short}")
+  tab.click("Skip to the end")
+  tab.visit("/?day=saturday&plan={quick}")
+  tab.click("Use them")
+  tab.click("Skip to the end")
+  tab.reload()
+  expect tab.count(css("[role=tab]:nth-child(6) .earned")) == 3
+    and bests(tab) == ["best 69.7", "best 27"]
+  expect brought_back(tab, cards_button) == short and brought_back(tab, minutes_button) == quick
+  tab.click("Copy a link to these routines")
+  expect (tab.copied() else "").ends_with("/?day=saturday&plan={quick}")
+}
+
 test "a win in one tab gives another its buttons" {
   (first, second) = (open_tab("/"), open_tab("/"))
   play_monday(first, "ek-cosC-wbW")

@@ -33,7 +33,7 @@ test "a link asks before it replaces routines that the player wrote" {
 }
 
 test "a damaged link changes nothing, and says so" {
-  tab = open_tab(each("/?day=monday&plan=ek", "/?day=sunday&plan=e--", "/?plan=e--"))
+  tab = open_tab(each("/?day=monday&plan=ek", "/?day=someday&plan=e--", "/?plan=e--"))
   expect tab.is_visible("The routines in that link couldn't be read.") and card_count(tab) == 27
 }
 

@@ -125,6 +125,22 @@ test "a circle with a wait for any pan tells and draws both pans, each with its 
   expect across_the_ring(tab) == ["Dot iron pan → Gus"]
 }
 
+test "Saturday's circle is named as it closes, and all four of its waits are drawn" {
+  circle = "A circle! Dot waits for Gus's iron pan or Mei's copper pan. Gus waits for Dot's whisk. "
+    + "Mei waits for Dot's whisk."
+  tab = managers_ending(:saturday)
+  expect tab.texts(css(".result")) == ["0 of 40 omelets · 3.4 minutes · 27 cards"]
+  expect tab.texts(css(".reason")) == [circle]
+  expect around_the_ring(tab) == ["Dot", "iron pan", "→", "Gus", "Mei", "whisk", "→"]
+  expect across_the_ring(tab) == ["Dot copper pan → Mei", "Gus whisk → Dot"]
+  expect tab.texts(css(".delays tbody tr > *")).chunks(5).map(row => row.join(" "))
+    == ["Gus whisk Dot 1 2.8", "Mei whisk Dot 1 2.8", "Dot any pan Gus (iron), Mei (copper) 1 2.0"]
+  tab.type("Time", "13")
+  expect tab.count(css(".alarm")) == 0
+  tab.click("Step forward")
+  expect tab.texts(css(".alarm")) == [circle]
+}
+
 test "a cook who holds both pans is the only one in a circle with whoever waits for any" {
   tab = open_tab("/?day=monday&plan=wep-icw-")
   tab.click("Skip to the end")
@@ -135,7 +151,7 @@ test "a cook who holds both pans is the only one in a circle with whoever waits 
 
 // Gus stands at the hook, in the aisle, and Dot can't get back past him to wash the whisk.
 test "a circle through the aisle names the cook who is standing in it" {
-  tab = managers_ending(:wednesday)
+  tab = managers_ending(each(Day.wednesday, Day.sunday))
   expect tab.texts(css(".reason"))
     == ["A circle! Dot waits for Gus to leave the aisle. Gus waits for Dot's whisk."]
   expect around_the_ring(tab) == ["Dot", "aisle", "→", "Gus", "whisk", "→"]
@@ -207,6 +223,7 @@ test "the verdict blames the first card that never worked, and not one that some
 const endings = [
   ("wednesday", "iosIewkbW-ewkbWcosC-ek", "They could stand there forever"),
   ("tuesday", "ekcwbosWC-ewkbiWosI-icoossIC", "They could stand there forever"),
+  ("saturday", "ewkpbosWP-epwkbosWP-epwkbosWP", "They could stand there forever"),
   ("thursday", "iosI-ewkbW-ecoksC", "It's noon, and the bus can't wait"),
   ("monday", "eewkkbW-ioI-coC", "That was the last egg"),
   ("monday", "ek-cosC-wbW", "Everybody ate!"),

@@ -68,7 +68,7 @@ test "two tabs follow each other's edits, and neither can undo the other's" {
 
 test "a saved game that makes no sense gives way to the manager's Monday" {
   tab = open_tab("/")
-  tab.store(:local, "omelets", each("[", `{"day":"sunday","plans":{"monday":"xyz"}}`))
+  tab.store(:local, "omelets", each("[", `{"day":"someday","plans":{"monday":"xyz"}}`))
   tab.reload()
   expect tab.has_text(css(".briefing"), "The standoff") and score(tab) == ["0", "0.0", "27"]
 }
@@ -81,13 +81,34 @@ fn stars_by_day(tab: BrowserTab) -> List<Int> {
 test "a win is saved when it's been seen to the end, for its own day and by that day's goals" {
   tab = open_tab("/?day=friday&plan=ewkbW-cosC-ewkbW")
   tab.type("Time", "500")
-  expect stars_by_day(tab) == [0, 0, 0, 0, 0]
+  expect stars_by_day(tab) == [0, 0, 0, 0, 0, 0, 0]
   tab.click("Skip to the end")
-  expect stars_by_day(tab) == [0, 0, 0, 0, 2]
+  expect stars_by_day(tab) == [0, 0, 0, 0, 2, 0, 0]
   expect tab.texts(css(".goal")).map(goal => goal.replace(" ,", ","))
     == ["40 omelets by noon, earned", "within 89 minutes, earned", "with 9 cards or fewer"]
   expect tab.count(css(".reason")) == 0
-  expect tab.count(css(".verdict.won")) == 1 and not tab.is_visible("Next day")
+  expect tab.count(css(".verdict.won")) == 1 and tab.is_visible("Next day")
+}
+
+test "Next day leads on from Friday to Sunday, and no further" {
+  set_time_limit(120s)
+  tab = open_tab("/")
+  for (day, code, next) in [
+    ("friday", "ewkbW-cosC-ewkbW", "Every cook for themselves"),
+    ("saturday", "epoksPwbW-epoksPwbW-epoksPwbW", "After you"),
+  ] {
+    tab.visit("/?day={day}&plan={code}")
+    tab.click("Skip to the end")
+    tab.click("Next day")
+    expect tab.texts(css(".briefing b")) == ["{next}."]
+  }
+
+  tab.visit("/?day=sunday&plan=ecwokbsCW-ecwokbsCW-ecwokbsCW")
+  tab.click("Skip to the end")
+  expect tab.is_visible("Everybody ate!") and not tab.is_visible("Next day")
+  expect stars_by_day(tab) == [0, 0, 0, 0, 2, 2, 2]
+  expect tab.texts(css(".goal")).map(goal => goal.replace(" ,", ","))
+    == ["40 omelets by noon, earned", "within 90 minutes", "with 27 cards or fewer, earned"]
 }
 
 test "a slower win keeps the best time, and a loss keeps both bests" {
@@ -101,7 +122,7 @@ test "a slower win keeps the best time, and a loss keeps both bests" {
     expect tab.texts(css(".figure small")) == ["best 63.0", "best 9"]
   }
 
-  expect stars_by_day(tab) == [3, 0, 0, 0, 0]
+  expect stars_by_day(tab) == [3, 0, 0, 0, 0, 0, 0]
 }
 
 // This is written out, so that a change that would lose players' games fails here.
@@ -118,7 +139,7 @@ test "a game that was saved earlier is still read" {
     "Wash whisk", "Wash iron", "Wash copper",
   ]
   expect tab.texts(css(".figure small")) == ["best 52.1", "best 14"]
-  expect stars_by_day(tab) == [0, 2, 3, 1, 0]
+  expect stars_by_day(tab) == [0, 2, 3, 1, 0, 0, 0]
 }
 
 test "the game can still be played and won when nothing can be saved" {
@@ -128,7 +149,7 @@ test "the game can still be played and won when nothing can be saved" {
   write(tab, "Gus", "Fetch copper, Cook, Serve, Wash copper")
   write(tab, "Mei", "Fetch whisk, Whisk, Wash whisk")
   tab.click("Skip to the end")
-  expect tab.is_visible("Everybody ate!") and stars_by_day(tab) == [2, 0, 0, 0, 0]
+  expect tab.is_visible("Everybody ate!") and stars_by_day(tab) == [2, 0, 0, 0, 0, 0, 0]
   go_to(tab, :tuesday)
   tab.click("Add Serve")
   go_to(tab, :monday)

@@ -10,6 +10,8 @@ table answers(day: Day) -> (Str, Str) {
   :wednesday => ("eioksI-cosC-ewkbW", "ek-cosC-wibosIW")
   :thursday  => ("ecoksC-iosI-ewkbW", "ek-iosI-wcbosCW")
   :friday    => ("ewkbW-cosC-ewkbW", "-ewkbW-cosC")
+  :saturday  => ("eewkkbWposPposP-eewkkbWposPposP-eewkkbWposPposP", "epoksPwbW-epoksPwbW-epoksPwbW")
+  :sunday    => ("eecwkkbosCWiosI-eecwkkbosCWiosI-eecwkkbosCWiosI", "ecwokbsCW-ecwokbsCW-ecwokbsCW")
 }
 
 fn after_playing(best: Best?, day: Day, code: Str) -> Best? {
@@ -39,7 +41,12 @@ test "each of the manager's plans goes wrong in its own way" {
   expect things_in_circle(:wednesday).has(:aisle)
   expect things_in_circle(:thursday).is_empty()
   expect things_in_circle(:friday) == [Thing.copper, Thing.iron]
+  expect things_in_circle(:saturday) == [Thing.iron, Thing.copper, Thing.whisk, Thing.whisk]
+  expect things_in_circle(:sunday) == [Thing.aisle, Thing.whisk]
 }
 
 // Friday's story gives these away.
 expect Day.friday.setup().eggs == :shared(80) and Day.friday.setup().bowl_size == 2
+
+// So does Sunday's.
+expect Day.sunday.setup().eggs == :apiece(28) and Day.sunday.setup().hook == 4

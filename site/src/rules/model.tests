@@ -332,6 +332,7 @@ const codes = [
   "eeewkbkbW-ioososI-coC", "eewkkbW-ios-cosC", "--", "wbW-ciooWssCI-ek", "ewkbW--icoobokssIC",
   "eewkkbW-icobobbssIC-", "eewkkbW-ciooPsPP-cosP", "ewkbW-posP-posP", "icIC-pP-eiI",
   "ewkpbosWP-epwkbosWP-epwkbosWP", "eewkkbWposPposP-cposP-pwWicPP",
+  "epoksPwbW-ecwokbsCW-eewkkbWposPposP",
 ]
 
 fn plan_of(code: Str) -> Plan { Plan.from_code(code) else panic("the code is valid") }

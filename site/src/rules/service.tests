@@ -2,7 +2,7 @@ import ./cards { Card }
 import ./circle
 import ./crew { Need, Thing }
 import ./days { Day }
-import ./food { Food, PanState }
+import ./food { Food, Ledger, Mishap, PanState }
 import ./setup { Spot }
 
 fn served_by(code: Str) -> Service {
@@ -187,4 +187,69 @@ test "Monday can be fed with the new cards, and takes as long as ever without th
     == Score { omelets: 40, ticks: 1174, cards: 13 }
   expect served_on(:monday, "eewkkbW-iosI-cosC").score
     == Score { omelets: 40, ticks: 630, cards: 15 }
+}
+
+fn all_with(routine: Str) -> Text { "{routine}-{routine}-{routine}" }
+
+fn Service.omelets_by_cook(self) -> List<Int> {
+  Cook.all.map(cook => @food_left().supply(cook).omelets)
+}
+
+test "Saturday's manager has all three cooks in one circle" {
+  service = run(Day.saturday.setup(), Day.saturday.managers_plan())
+  expect [Thing.whisk, Thing.iron, Thing.copper].filter_map(thing => service.holder_at(5, thing))
+    == [Cook.dot, Cook.gus, Cook.mei]
+  expect Thing.all.all(thing => service.holder_at(4, thing) is none)
+  expect service.first_circle() == some((14, [Cook.dot, Cook.gus, Cook.mei]))
+  expect service.ending == :standstill
+    and service.score == Score { omelets: 0, ticks: 34, cards: 27 }
+}
+
+test "two cooks who wait on each other aren't a circle while the third can free a pan" {
+  service = served_on(:saturday, "ewkpbosWP-epwkbosWP-eposP")
+  for frame in service.frames[15..24] {
+    expect frame.activity(:dot) is :wait(dot) and dot.obstacle == :both_pans(:gus, :mei)
+    expect frame.activity(:gus) is :wait(gus) and gus.obstacle == :held(:whisk, :dot)
+  }
+
+  expect service.first_circle() is none and service.holder_at(24, :copper) == Cook.dot
+  expect service.ending == :noon and service.omelets_by_cook() == [9, 9, 0]
+  expect service.food_left().ledger_of(:mei)
+    == Ledger { unused: 0, in_progress: 4, served: 0, spoiled: 28 }
+}
+
+test "routines that pass eggs from cook to cook feed nobody at the weekend" {
+  service = served_on(:saturday, "eioksI-cosC-ewkbW")
+  food = service.food_left()
+  expect service.ending == :noon and service.score.omelets == 0
+  expect food.supply(:dot).in_bowl == 6 and food.supply(:dot).waste[Int(Mishap.spilled)] == 26
+  expect food.supply(:gus).unused == 32 and food.supply(:mei).in_jug == 32
+}
+
+test "Saturday is fed by three like routines, and quickest by whisking four eggs at once" {
+  plain = served_on(:saturday, all_with("ewkbWposP"))
+  expect plain.ending == :noon and plain.score == Score { omelets: 38, ticks: 850, cards: 27 }
+  expect served_on(:saturday, all_with("epoksPwbW")).score
+    == Score { omelets: 40, ticks: 838, cards: 27 }
+  quick = served_on(:saturday, all_with("eewkkbWposPposP"))
+  expect quick.score == Score { omelets: 40, ticks: 697, cards: 45 }
+  expect quick.omelets_by_cook() == [14, 14, 12]
+}
+
+test "Sunday jams in the aisle, unless only one pan's holder goes for the whisk" {
+  jammed = run(Day.sunday.setup(), Day.sunday.managers_plan())
+  expect jammed.first_circle() == some((19, [Cook.dot, Cook.gus]))
+  expect jammed.ending == :standstill and jammed.score.ticks == 39
+  expect served_on(:sunday, all_with("ecwokbsCW")).score
+    == Score { omelets: 40, ticks: 1240, cards: 27 }
+  expect served_on(:sunday, all_with("eecwkkbosCWiosI")).score
+    == Score { omelets: 40, ticks: 820, cards: 45 }
+}
+
+test "the eggs are gone only when everyone's are" {
+  (code, ending) =
+    each(("ewkbWpoP-ewkbWpoP-", Ending.noon), ("ewkbWpoP-ewkbWpoP-ewkbWpoP", Ending.out_of_eggs))
+  plan = Plan.from_code(code) else panic("the code is valid")
+  service = run(Setup { eggs: :apiece(4) }, plan)
+  expect service.ending == ending and service.food_left().ledger_of(:dot).spoiled == 4
 }

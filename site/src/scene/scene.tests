@@ -50,7 +50,7 @@ test "each utensil is drawn just once, where it is, and each cook with their own
   day = Day.all[each(0..Day.all.size)]
   service = run(day.setup(), day.managers_plan())
   tab = open_tab("/?day={day.name}&plan={day.managers_plan().code()}")
-  for tick in 0..120 by 7 {
+  for tick in 0..min(120, service.frames.size) by 7 {
     tab.type("Time", "{tick}")
     expect_picture_of(tab, service.frames[tick])
   }
