@@ -13,12 +13,12 @@ dd { min-width: 2ch; margin: 0; font-weight: 700; font-variant-numeric: tabular-
 ul { margin: 0 .75rem .6rem; padding-left: 1.1rem; font-size: .85rem; color: var(--primary-text) }
 
 .delays { overflow: hidden }
-.delays :global(:is(td, th)) { height: auto; padding-block: .3rem; background: var(--card) }
-.delays > :global(div) { margin: 0 .75rem .75rem }
+:is(.delays, .by-cook) :global(:is(td, th)) { height: auto; padding-block: .3rem; background: var(--card) }
+:is(.delays, .by-cook) > :global(div) { margin: 0 .75rem .75rem }
 
 @media (max-width: 34rem) {
   dl { display: grid; grid-template-columns: 1fr 1fr }
-  .delays :global(table) { min-width: 0 }
-  .delays :global(:is(td, th, th button)) { min-width: 0; margin: 0; padding-inline: 0; font-size: .75rem }
-  .delays :global(th svg) { display: none }
+  :is(.delays, .by-cook) :global(table) { min-width: 0 }
+  :is(.delays, .by-cook) :global(:is(td, th, th button)) { min-width: 0; margin: 0; padding-inline: 0; font-size: .75rem }
+  :is(.delays, .by-cook) :global(th svg) { display: none }
 }

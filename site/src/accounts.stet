@@ -3,7 +3,8 @@ import fields
 import extra/data_table
 import ./game
 import ./playback
-import ./rules/food { Food, Mishap }
+import ./rules/crew { Cook }
+import ./rules/food { Food, Ledger, Mishap }
 import ./rules/spans { Delay }
 import ./wording { loss, minutes }
 
@@ -28,6 +29,7 @@ pub view Eggs(food: Food) {
         <div class="share-{at}"><dt>{label}</dt><dd>"{count}"</dd></div>
       }
     </dl>
+    if food.stock is :apiece(_) { <EggsByCook food={food}/> }
     if @eggs.spoiled > 0 {
       <ul>
         for mishap in Mishap.all {
@@ -36,6 +38,29 @@ pub view Eggs(food: Food) {
       </ul>
     }
   </section>
+}
+
+pub data EggRow { cook: Text, unused: Int, in_progress: Int, served: Int, spoiled: Int }
+pub EggRow is fields.Fields
+
+view EggsByCook(food: Food) {
+  live rows = Cook.all.map(cook => {
+    Ledger { unused, in_progress, served, spoiled } = food.ledger_of(cook)
+    EggRow { cook: cook.label, unused, in_progress, served, spoiled }
+  })
+
+  live columns = [
+    data_table.column("cook", "Cook", sortable: false),
+    data_table.column("unused", "Unused", sortable: false, numeric: true),
+    data_table.column("in_progress", "In progress", sortable: false, numeric: true),
+    data_table.column("served", "Served", sortable: false, numeric: true),
+    data_table.column("spoiled", "Spoiled", sortable: false, numeric: true),
+  ]
+  live table = data_table.table(@rows, row => row.cook, @columns)
+
+  <div class="by-cook">
+    <data_table.Table table={@table} label="Each cook's eggs" cards={false}/>
+  </div>
 }
 
 pub data DelayRow { cook: Text, thing: Text, holder: Text, times: Int, ticks: Int }

@@ -1,4 +1,4 @@
-import test_tabs { css, open_tab }
+import test_tabs { BrowserTab, css, open_tab }
 import ./rules/crew { Cook }
 
 with test_tabs
@@ -56,4 +56,27 @@ test "the table leaves out no wait, however many kinds there are, and can still 
   tab.click(css(".delays th button", text: "Cook"))
   cooks = tab.texts(css(".delays tbody tr > :first-child"))
   expect cooks.size == 34 and cooks == cooks.sorted()
+}
+
+fn eggs_by_cook(tab: BrowserTab) -> List<Text> {
+  tab.texts(css(".eggs tbody tr > *")).chunks(5).map(row => row.join(" "))
+}
+
+test "at the weekend the eggs are counted for each cook, as well as in all" {
+  tab = open_tab("/?day=saturday&plan=eioksI-cosC-ewkbW")
+  expect tab.texts(css(".eggs h2")) == ["All 96 eggs"]
+  expect tab.texts(css(".eggs thead th")) == ["Cook", "Unused", "In progress", "Served", "Spoiled"]
+  tab.click("Skip to the end")
+  expect eggs_by_cook(tab) == ["Dot 0 6 0 26", "Gus 32 0 0 0", "Mei 0 32 0 0"]
+  expect tab.texts(css(".eggs dd")) == ["32", "38", "0", "26"]
+
+  tab.visit("/?day=saturday&plan=ewkpbosWP-epwkbosWP-eposP")
+  tab.click("Use them")
+  tab.click("Skip to the end")
+  expect eggs_by_cook(tab) == ["Dot 12 2 18 0", "Gus 12 2 18 0", "Mei 0 4 0 28"]
+
+  tab.click(css("[role=tab]:nth-child(7)"))
+  expect tab.texts(css(".eggs h2")) == ["All 84 eggs"] and eggs_by_cook(tab)[2] == "Mei 28 0 0 0"
+  tab.click(css("[role=tab]:nth-child(1)"))
+  expect eggs_by_cook(tab).is_empty()
 }

@@ -1,5 +1,10 @@
 text { text-anchor: middle; font-weight: 700; fill: var(--ink) }
 .caption { font-size: 13px }
+.name { font-size: 13px; fill: white }
+.apron { fill: var(--apron) }
+.bowl { fill: var(--apron, #6fb3e0) }
+.jug { fill: none }
+.shelf .jug { stroke: var(--apron); stroke-width: 3.5 }
 .tally { font-size: 26px; fill: #b5322a }
 .chalk { font: italic 14px var(--font-heading); fill: #f4f1e6 }
 .stencil { font-size: 13px; fill: #6b4820 }

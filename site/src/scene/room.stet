@@ -1,6 +1,7 @@
 // The kitchen's walls and fittings. Each fitting is drawn around its own spot, with y = 0 at the
 // height of the worktops.
 import ../rules/cards { Station }
+import ../rules/crew { Cook }
 import ../rules/food { Food, Pan, Supply }
 import ../rules/job { is_ready }
 import ../rules/kitchen { Kitchen }
@@ -17,11 +18,11 @@ pub view Room(setup: Setup, kitchen: Kitchen) {
   for station in Station.all {
     <g class="station-{station.name}" transform="translate({spot_x(setup.spot(station))} 250)">
       match station {
-        :fridge => <Fridge eggs={kitchen.food.ledger().unused}/>
+        :fridge => <Fridge food={kitchen.food}/>
         :sink => <Sink/>
         :rack => <Rack pans={Pan.all.filter(pan => kitchen.custody.holder(pan.thing) is none)}/>
         :hook => <Hook has_whisk={kitchen.custody.holder(:whisk) is none}/>
-        :counter => <Counter supply={kitchen.food.supply(:dot)} bowl_size={setup.bowl_size}/>
+        :counter => <Counter food={kitchen.food} bowl_size={setup.bowl_size}/>
         :stove => <Stove food={kitchen.food} setup={setup}/>
       }
     </g>
@@ -66,12 +67,20 @@ view Chalkboard() {
   <text class="chalk" x="490" y="198">"Tomorrow: omelet"</text>
 }
 
-view Fridge(eggs: Int) {
+view Fridge(food: Food) {
   <g class="inked">
     <rect x="-46" y="-92" width="92" height="156" rx="14" fill="#f6a9a0"/>
-    <rect x="-37" y="-82" width="74" height="76" rx="6" fill="#42606f"/>
     <path stroke-width="4" d="M 35 22 v 22"/>
   </g>
+  if food.stock is :shared(_) {
+    <SharedEggs eggs={food.ledger().unused}/>
+  } else {
+    for cook in Cook.all { <Carton cook={cook} eggs={food.supply(cook).unused}/> }
+  }
+}
+
+view SharedEggs(eggs: Int) {
+  <rect class="inked" x="-37" y="-82" width="74" height="76" rx="6" fill="#42606f"/>
   for egg in 0..eggs {
     <ellipse
       cx={F64(egg % 12) * 5.7 - 31.4}
@@ -82,6 +91,24 @@ view Fridge(eggs: Int) {
     />
   }
   <text class="caption" y="11">{eggs.with_noun("egg", "eggs")}</text>
+}
+
+// The three are high in the fridge, where no cook stands in front of them.
+view Carton(cook: Cook, eggs: Int) {
+  <g class="carton {cook.name}" transform="translate(0 {Int(cook) * 34 - 85})">
+    <rect class="inked apron" x="-41" width="82" height="31" rx="5"/>
+    <text class="name" x="-22" y="13">{cook.label}</text>
+    <text class="name" x="27" y="13">"{eggs}"</text>
+    for egg in 0..eggs {
+      <ellipse
+        cx={F64(egg / 2) * 4.8 - 36.0}
+        cy={19.0 + F64(egg % 2) * 6.8}
+        rx="2"
+        ry="2.8"
+        fill="#fff6e3"
+      />
+    }
+  </g>
 }
 
 view Cabinet(color: Literal) {
@@ -125,25 +152,44 @@ view Hook(has_whisk: Bool) {
   }
 }
 
-view Counter(supply: Supply, bowl_size: Int) {
-  live depth = min(supply.in_jug * 3, 36)
-
+view Counter(food: Food, bowl_size: Int) {
   <Cabinet color="#f3d27a"/>
-  for yolk in 0..supply.in_bowl {
-    <circle
-      class="inked"
-      cx={yolk * 7 - supply.in_bowl * 7 / 2 - 22}
-      cy="-26"
-      r="5"
-      fill="#ffb81f"
-    />
+  if food.stock is :shared(_) {
+    supply = food.supply(:dot)
+    <g transform="translate(-26 -2)"><Bowl eggs={supply.in_bowl}/></g>
+    <g transform="translate(26 -2)"><Jug eggs={supply.in_jug}/></g>
+    <text class="caption" x="-27" y="-40">"bowl {supply.in_bowl}/{bowl_size}"</text>
+    <text class="caption" x="26" y="-52">"jug {supply.in_jug}"</text>
+  } else {
+    for cook in Cook.all { <Shelf cook={cook} supply={food.supply(cook)} bowl_size={bowl_size}/> }
   }
-  <path class="inked" fill="#6fb3e0" d="M -51 -25 h 50 a 25 23 0 0 1 -50 0"/>
-  <rect x="12" y="-42" width="28" height="40" fill="#f3fbff"/>
-  <rect x="12" y={-2 - @depth} width="28" height={@depth} fill="#ffcf3f"/>
-  <path class="inked" fill="none" d="M 7 -42 h 33 v 40 h -28 v -34 z M 40 -34 c 13 0 13 22 0 22"/>
-  <text class="caption" x="-27" y="-40">"bowl {supply.in_bowl}/{bowl_size}"</text>
-  <text class="caption" x="26" y="-52">"jug {supply.in_jug}"</text>
+}
+
+view Shelf(cook: Cook, supply: Supply, bowl_size: Int) {
+  <g class="shelf {cook.name}" transform="translate(0 {Int(cook) * 31 - 68})">
+    <path class="inked apron" d="M -84 4 v -20 h 32 v 16 h 110 v 4 z"/>
+    <text class="name" x="-68" y="-1">{cook.label}</text>
+    <g transform="translate(-34 -1) scale(.6)"><Bowl eggs={supply.in_bowl}/></g>
+    <text class="caption" x="-6" y="-5">"{supply.in_bowl}/{bowl_size}"</text>
+    <g transform="translate(22 -1) scale(.6)"><Jug eggs={supply.in_jug}/></g>
+    <text class="caption" x="48" y="-5">"{supply.in_jug}"</text>
+  </g>
+}
+
+// A bowl and a jug stand on the origin, and have their cook's color if they have a cook.
+view Bowl(eggs: Int) {
+  for yolk in 0..eggs {
+    <circle class="inked" cx={yolk * 7 - eggs * 7 / 2 + 4} cy="-24" r="5" fill="#ffb81f"/>
+  }
+  <path class="inked bowl" d="M -25 -23 h 50 a 25 23 0 0 1 -50 0"/>
+}
+
+view Jug(eggs: Int) {
+  live depth = min(eggs * 3, 36)
+
+  <rect x="-14" y="-40" width="28" height="40" fill="#f3fbff"/>
+  <rect class="beaten" x="-14" y={-@depth} width="28" height={@depth} fill="#ffcf3f"/>
+  <path class="inked jug" d="M -19 -40 h 33 v 40 h -28 v -34 z M 14 -32 c 13 0 13 22 0 22"/>
 }
 
 view Stove(food: Food, setup: Setup) {

@@ -89,3 +89,22 @@ test "an omelet is good if the stove calls it ready as its cook turns it out, an
   expect tab.texts(css(".tally")) == [omelets]
   expect tab.count(css(".of-copper .bar.{caption}")) == 1
 }
+
+test "at the weekend each carton, bowl and jug has its cook's name, and shows what's in it" {
+  tab = open_tab("/?day=saturday&plan=eioksI-cosC-ewkbW")
+  tab.click("Skip to the end")
+  for (cook, carton, bowl, jug) in [
+    (Cook.dot, 0, 6, 0),
+    (Cook.gus, 32, 0, 0),
+    (Cook.mei, 0, 0, 32),
+  ] {
+    expect tab.texts(css(".carton.{cook.name} text")) == ["{cook.label}", "{carton}"]
+    expect tab.count(css(".carton.{cook.name} ellipse")) == carton
+    expect tab.texts(css(".shelf.{cook.name} text")) == ["{cook.label}", "{bowl}/6", "{jug}"]
+    expect tab.count(css(".shelf.{cook.name} circle")) == bowl
+    expect (tab.attribute(css(".shelf.{cook.name} .beaten"), "height") == "0") == (jug == 0)
+  }
+
+  tab.click(css("[role=tab]:nth-child(1)"))
+  expect tab.count(css(".carton, .shelf")) == 0
+}
