@@ -20,5 +20,7 @@ ul { margin: 0 .75rem .6rem; padding-left: 1.1rem; font-size: .85rem; color: var
   dl { display: grid; grid-template-columns: 1fr 1fr }
   :is(.delays, .by-cook) :global(table) { min-width: 0 }
   :is(.delays, .by-cook) :global(:is(td, th, th button)) { min-width: 0; margin: 0; padding-inline: 0; font-size: .75rem }
+  .delays :global(td), .delays :global(td *) { white-space: normal }
+  .delays :global(th:not(:last-child)) { padding-right: .4rem }
   :is(.delays, .by-cook) :global(th svg) { display: none }
 }

@@ -129,6 +129,23 @@ test "the page fits a phone, a tablet and a small laptop" {
   }
 }
 
+test "all seven days, and all of a weekend's page, fit the narrowest phone" {
+  set_time_limit(120s)
+  tab = open_tab("/?day=saturday&plan=ewkpbosWP-epwkbosWP-epwkbosWP")
+  tab.click("Skip to the end")
+  tab.resize(320, 800)
+  for part in ["html", ".days", ".counts", ".tray", ".by-cook > div", ".delays > div"] {
+    expect not tab.overflows_horizontally(css(part))
+  }
+
+  (days, stars) =
+    (tab.bounding_boxes(css(".days [role=tab]")), tab.bounding_boxes(css(".days .stars")))
+  expect days.size == 7 and days.all(day => day.x >= 0.0 and day.x + day.width <= 320.0)
+  expect tab.bounding_box(css(".dot .doing span")).height
+    <= tab.bounding_box(css(".dot .doing")).height
+  for at, day in days { expect day.y == days[0].y and stars[at].width < day.width }
+}
+
 test "nothing that a restless player does breaks the page" {
   set_time_limit(120s)
   tab = open_tab("/")

@@ -21,7 +21,7 @@
 .at-stove { --stock: #ffd5ba }
 .at-sink { --stock: #d3ebfb }
 
-.tray { display: grid; grid-template-columns: repeat(4, 1fr); gap: .3rem; padding: 0 .75rem }
+.tray { display: grid; grid-template-columns: 1fr 1fr 1fr 1.1fr; gap: .3rem; padding: 0 .75rem }
 
 /* The words share a row with the first card, so that each Wash card is under its Fetch card. */
 .tray p { grid-area: 1 / 2 / 2 / -1; align-self: center; margin: 0 0 0 .25rem; font-size: .85rem; color: var(--muted-foreground) }
@@ -98,6 +98,8 @@ footer button { font-size: inherit }
   .ticket { min-height: 2.25rem; font-size: .75rem; text-align: start; white-space: normal }
   .lists { gap: .15rem; padding-inline: .25rem }
   .routine .ticket :global(.doodle) { display: none }
-  .doing { height: 3.1rem }
+  .tray { grid-template-columns: repeat(4, 1fr) }
+  .tray :global(.doodle) { width: min(1.5rem, 5vw) }
+  .doing { height: 3.6rem }
   .remove { width: 1.5rem }
 }

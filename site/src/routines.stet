@@ -110,7 +110,9 @@ view Routine(cook: Cook, board: sortable.board<Row, Int>) {
       <span><b>{cook.label}</b><small>"{cook.talent} fast"</small></span>
     </button>
     <p class="doing">
-      {if @mood == :pleased { "takes a bow" } else { doing(playback.frame.activity(cook)) }}
+      <span>
+        {if @mood == :pleased { "takes a bow" } else { doing(playback.frame.activity(cook)) }}
+      </span>
     </p>
     <sortable.Column board={board} index={Int(cook)} label="{cook.label}'s routine">
       view row(row) {

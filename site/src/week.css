@@ -18,5 +18,7 @@
 .goal { font-size: .75rem; color: var(--muted-foreground) }
 
 @media (max-width: 34rem) {
+  .days :global([role=tab]) { flex: 1; min-width: 0; padding-inline: 0 }
+  .stars :global(svg) { width: .7rem; height: .7rem }
   .figure b { width: 100% }
 }

@@ -12,6 +12,13 @@ text { text-anchor: middle; font-weight: 700; fill: var(--ink) }
 .flame { fill: none; stroke: #f2683a; stroke-width: 6; stroke-dasharray: 1 8.2; stroke-linecap: round }
 .smoke { fill: none; stroke: #6d6a6a; stroke-width: 6; stroke-linecap: round; opacity: .6 }
 
+/* On a phone, Counts gives these at a size that can be read. The tally has room to grow. */
+@media (max-width: 40rem) {
+  .count { display: none }
+  .served { font-size: 22px; transform: translateY(-6px) }
+  .tally { font-size: 36px }
+}
+
 @media (prefers-reduced-motion: no-preference) {
   .order-up { animation: slide-in .35s ease-out }
 }

@@ -90,7 +90,7 @@ view SharedEggs(eggs: Int) {
       fill="#fff6e3"
     />
   }
-  <text class="caption" y="11">{eggs.with_noun("egg", "eggs")}</text>
+  <text class="caption count" y="11">{eggs.with_noun("egg", "eggs")}</text>
 }
 
 // The three are high in the fridge, where no cook stands in front of them.
@@ -98,7 +98,7 @@ view Carton(cook: Cook, eggs: Int) {
   <g class="carton {cook.name}" transform="translate(0 {Int(cook) * 34 - 85})">
     <rect class="inked apron" x="-41" width="82" height="31" rx="5"/>
     <text class="name" x="-22" y="13">{cook.label}</text>
-    <text class="name" x="27" y="13">"{eggs}"</text>
+    <text class="name count" x="27" y="13">"{eggs}"</text>
     for egg in 0..eggs {
       <ellipse
         cx={F64(egg / 2) * 4.8 - 36.0}
@@ -158,8 +158,8 @@ view Counter(food: Food, bowl_size: Int) {
     supply = food.supply(:dot)
     <g transform="translate(-26 -2)"><Bowl eggs={supply.in_bowl}/></g>
     <g transform="translate(26 -2)"><Jug eggs={supply.in_jug}/></g>
-    <text class="caption" x="-27" y="-40">"bowl {supply.in_bowl}/{bowl_size}"</text>
-    <text class="caption" x="26" y="-52">"jug {supply.in_jug}"</text>
+    <text class="caption count" x="-27" y="-40">"bowl {supply.in_bowl}/{bowl_size}"</text>
+    <text class="caption count" x="26" y="-52">"jug {supply.in_jug}"</text>
   } else {
     for cook in Cook.all { <Shelf cook={cook} supply={food.supply(cook)} bowl_size={bowl_size}/> }
   }
@@ -170,21 +170,21 @@ view Shelf(cook: Cook, supply: Supply, bowl_size: Int) {
     <path class="inked apron" d="M -84 4 v -20 h 32 v 16 h 110 v 4 z"/>
     <text class="name" x="-68" y="-1">{cook.label}</text>
     <g transform="translate(-34 -1) scale(.6)"><Bowl eggs={supply.in_bowl}/></g>
-    <text class="caption" x="-6" y="-5">"{supply.in_bowl}/{bowl_size}"</text>
+    <text class="caption count" x="-6" y="-5">"{supply.in_bowl}/{bowl_size}"</text>
     <g transform="translate(22 -1) scale(.6)"><Jug eggs={supply.in_jug}/></g>
-    <text class="caption" x="48" y="-5">"{supply.in_jug}"</text>
+    <text class="caption count" x="48" y="-5">"{supply.in_jug}"</text>
   </g>
 }
 
 // A bowl and a jug stand on the origin, and have their cook's color if they have a cook.
-view Bowl(eggs: Int) {
+pub view Bowl(eggs: Int) {
   for yolk in 0..eggs {
     <circle class="inked" cx={yolk * 7 - eggs * 7 / 2 + 4} cy="-24" r="5" fill="#ffb81f"/>
   }
   <path class="inked bowl" d="M -25 -23 h 50 a 25 23 0 0 1 -50 0"/>
 }
 
-view Jug(eggs: Int) {
+pub view Jug(eggs: Int) {
   live depth = min(eggs * 3, 36)
 
   <rect x="-14" y="-40" width="28" height="40" fill="#f3fbff"/>
@@ -247,7 +247,7 @@ view Gauge(ticks: Int, heat: food.Heat) {
 view Hatch(omelets: Int) {
   <g transform="translate(905 250)">
     <path class="inked" fill="#ffe9b8" d="M -42 0 v -50 a 42 36 0 0 1 84 0 v 50 z"/>
-    <text class="caption" y="-56">"served"</text>
+    <text class="caption served" y="-56">"served"</text>
     <text class="tally" y="-29">"{omelets}"</text>
     <rect class="inked" x="-46" y="-2" width="92" height="9" rx="3" fill="#b9834a"/>
     if omelets > 0 {

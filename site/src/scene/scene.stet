@@ -2,6 +2,7 @@
 import ../rules/service { Frame }
 import ../rules/setup { Setup }
 import ./cooks { Cooks }
+import ./counts { Counts }
 import ./room { Room }
 import ./street { Street }
 
@@ -11,4 +12,5 @@ pub view Scene(setup: Setup, frame: Frame, next: Frame, progress: F64) {
     <Room setup={setup} kitchen={frame.kitchen}/>
     <Cooks frame={frame} next={next} progress={progress}/>
   </svg>
+  <Counts food={frame.kitchen.food} bowl_size={setup.bowl_size}/>
 }

@@ -108,3 +108,25 @@ test "at the weekend each carton, bowl and jug has its cook's name, and shows wh
   tab.click(css("[role=tab]:nth-child(1)"))
   expect tab.count(css(".carton, .shelf")) == 0
 }
+
+test "on a phone the counts are under the picture, at a size that can be read" {
+  set_time_limit(120s)
+  tab = open_tab("/?day=monday&plan=eewikkbekos--")
+  tab.type("Time", "47")
+  tab.resize(1280, 800)
+  expect not tab.is_visible(css(".counts")) and tab.is_visible(css(".station-fridge .count"))
+  tab.resize(390, 800)
+  expect tab.texts(css(".counts span")) == ["90 eggs", "bowl 2/6", "jug 2"]
+  expect not tab.is_visible(css(".station-fridge .count"))
+
+  tab.visit("/?day=saturday&plan=eioksI-cosC-ewkbW")
+  tab.click("Skip to the end")
+  expect tab.texts(css(".counts p > *")).chunks(4).map(row => row.join(" "))
+    == ["Dot 0 eggs bowl 6/6 jug 0", "Gus 32 eggs bowl 0/6 jug 0", "Mei 0 eggs bowl 0/6 jug 32"]
+  (picture, counts) = (tab.bounding_box(css(".scene")), tab.bounding_box(css(".counts")))
+  expect (counts.y - (picture.y + picture.height)).abs() < 1.0
+
+  // Each is as tall as a line of the page's own small print.
+  small_print = tab.bounding_boxes(css(".standings b"))[0].height
+  expect tab.bounding_boxes(css(".counts b, .tally")).all(box => box.height >= small_print)
+}
