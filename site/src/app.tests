@@ -101,6 +101,15 @@ test "the help says which of two omelets Serve takes" {
     .contains("If two are ready, take the one that will burn first, or on a tie the iron pan's.")
 }
 
+test "the help explains the weekend, and the two cards for whichever pan" {
+  tab = open_tab("/")
+  tab.click("How to play")
+  expect tab.has_text(css(".help ul:first-of-type"), "with their own carton, bowl and jug")
+  (cards, guide) = (tab.texts(css(".cards dt")), tab.texts(css(".cards dd")))
+  expect cards[4] == "Fetch any pan" and guide[4].starts_with("Wait in both pans' lines")
+  expect cards[12] == "Wash pan" and guide[12].contains("If you hold both, it's the iron one.")
+}
+
 test "the keys do what the help says" {
   tab = open_tab("/")
   for (key, minutes) in [

@@ -37,11 +37,19 @@ view Basics() {
     </li>
     <li>
       <b>"An omelet is two eggs,"</b>
-      " fetched, cracked, whisked, cooked and served. The bowl and the jug are shared, so one cook can finish what another began."
+      " fetched, cracked, whisked, cooked and served. On weekdays the bowl and the jug are shared, so one cook can finish what another began."
+    </li>
+    <li>
+      <b>"At the weekend, every cook is on their own,"</b>
+      " with their own carton, bowl and jug. A cook whose own is empty shrugs, however much the others have. The pans, whisk and aisle are still shared."
     </li>
     <li>
       <b>"A pan or the whisk is yours"</b>
       " from Fetch until Wash. Then it goes to whoever has waited longest. So does the aisle, which fits one. Ties go to Dot, and then Gus."
+    </li>
+    <li>
+      <b>"A circle is the smallest group of cooks who wait only on each other,"</b>
+      " and they never get out. A cook who waits for any pan is waiting on both holders, and either can free them."
     </li>
     <li>
       <b>"Eggs keep cooking,"</b>

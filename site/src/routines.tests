@@ -118,4 +118,8 @@ test "each Fetch and Wash card has a picture of its own utensil" {
       expect tab.count(css("[aria-label='Add {verb} {name}'] .glyph-{name}")) == 1
     }
   }
+
+  for card in ["Fetch any pan", "Wash pan"] {
+    expect tab.count(css("[aria-label='Add {card}'] :is(.glyph-iron, .glyph-copper)")) == 2
+  }
 }

@@ -57,14 +57,14 @@ table working_on(card: Card) -> Str {
 }
 
 pub table instructions(card: Card) -> Str {
-  :fetch_eggs                => "Take two eggs from the fridge. Hands hold four, and any more are dropped."
+  :fetch_eggs                => "Take two eggs from the fridge, or at the weekend from your own carton. Hands hold four, and any more are dropped."
   :fetch_whisk               => "Take the whisk, waiting as long as it takes. Keep it until you wash it."
   :fetch_iron                => "Take the slow, forgiving pan, waiting as long as it takes. Keep it until you wash it."
   :fetch_copper              => "Take the quick, fierce pan, waiting as long as it takes. Keep it until you wash it."
   :fetch_any_pan             => "Wait in both pans' lines, and take the first that you're offered, or the iron one if both are free. If you already hold a pan, take nothing."
-  :crack                     => "Crack two of your eggs into the shared bowl. If it's full, they spill."
-  :whisk                     => "Beat the whole bowl and tip it into the shared jug. A dirty whisk spoils it."
-  :cook                      => "Pour two eggs from the jug into your pan, and leave it on the stove. They stick to a dirty pan."
+  :crack                     => "Crack two of your eggs into the shared bowl, or at the weekend your own. If it's full, they spill."
+  :whisk                     => "Beat the whole bowl and tip it into the jug. At the weekend, use your own of each. A dirty whisk spoils it."
+  :cook                      => "Pour two eggs into your pan from the shared jug, or at the weekend your own, and leave it on the stove. They stick to a dirty pan."
   :serve                     => "Wait for your omelet to set, and send it out. If two are ready, take the one that will burn first, or on a tie the iron pan's. A ruined one goes in the bin."
   :wash_whisk                => "Clean the whisk and hang it up for the next cook."
   :wash_iron or :wash_copper => "Clean the pan, omelet and all, and hang it up for the next cook."
