@@ -73,7 +73,10 @@ pub type Food {
   claim every owner: Cook {
     supply = @supplies[Int(owner)]
     @stock.carton_of(owner)
-      == supply.unused + @in_progress(owner) + supply.omelets * eggs_per_omelet + supply.waste.sum()
+      == supply.unused
+        + (@in_hands_and_pans(owner) + supply.in_bowl + supply.in_jug)
+        + supply.omelets * eggs_per_omelet
+        + supply.waste.sum()
   }
   // The sum is never made to balance by eggs that don't exist.
   claim every owner: Cook {
@@ -90,6 +93,16 @@ pub type Food {
   claim every pan: Pan {
     if @pan(pan) is :cooking(ticks) { ticks < Int.max_value() }
   }
+
+// How many of the owner's eggs the cooks are carrying or cooking.
+spec fn Food.in_hands_and_pans(self, owner: Cook) -> Int {
+  carried = match @stock {
+    :shared(_) => if owner == :dot { @carried[0] + @carried[1] + @carried[2] } else { 0 }
+    :apiece(_) => @carried_by(owner)
+  }
+
+  carried + @eggs_in(:iron, owner) + @eggs_in(:copper, owner)
+}
 
 pub fn Food.new(stock: Stock) -> Food {
   supplies = [
@@ -108,6 +121,13 @@ pub spec fn Food.comes_after(self, earlier: Food) -> Bool {
       and now.omelets >= then.omelets
       and every mishap: Mishap { now.waste[Int(mishap)] >= then.waste[Int(mishap)] }
   }
+}
+
+// Whether eggs have only moved on, and none has been served or burnt.
+spec fn Food.is_prepared_from(self, earlier: Food) -> Bool {
+  @comes_after(earlier)
+    and @omelets() == earlier.omelets()
+    and @lost_to(:burnt) == earlier.lost_to(:burnt)
 }
 
 pub spec fn Food.own_supply(self, owner: Cook) -> Supply { @supplies[Int(owner)] }
@@ -198,6 +218,7 @@ fn Food.slot_of(self, cook: Cook) -> Int { Int(@stock.owner_for(cook)) }
 
 pub fn Food.fetch(edit self, cook: Cook) {
   require @supply(cook).unused >= eggs_per_omelet
+  claim @is_prepared_from(old self)
 
   edit supply = @supplies[@slot_of(cook)]
   supply.unused -= eggs_per_omelet
@@ -210,6 +231,7 @@ pub fn Food.fetch(edit self, cook: Cook) {
 
 pub fn Food.crack(edit self, cook: Cook, bowl_size: Int) {
   require @carried_by(cook) >= eggs_per_omelet
+  claim @is_prepared_from(old self)
 
   edit supply = @supplies[@slot_of(cook)]
   @carried[Int(cook)] -= eggs_per_omelet
@@ -222,6 +244,8 @@ pub fn Food.crack(edit self, cook: Cook, bowl_size: Int) {
 
 // Beats all that's in the bowl, and tips it into the jug.
 pub fn Food.whisk(edit self, cook: Cook) {
+  claim @is_prepared_from(old self)
+
   edit supply = @supplies[@slot_of(cook)]
   if @is_whisk_dirty {
     supply.waste[Int(Mishap.tainted)] += supply.in_bowl
@@ -235,6 +259,7 @@ pub fn Food.whisk(edit self, cook: Cook) {
 
 pub fn Food.pour(edit self, cook: Cook, pan: Pan) {
   require @supply(cook).in_jug >= eggs_per_omelet and @pan(pan) is :clean | :dirty
+  claim @is_prepared_from(old self)
 
   is_clean = @pan(pan) == :clean
   edit supply = @supplies[@slot_of(cook)]
@@ -250,7 +275,9 @@ pub fn Food.pour(edit self, cook: Cook, pan: Pan) {
 
 // Cooks what's in the pan for one tick. It takes no cook, since none has to be there.
 pub fn Food.heat(edit self, pan: Pan, heat: Heat) {
-  claim @stock == old @stock
+  spec is_due = old @pan(pan) is :cooking(cooked) and cooked + 1 >= heat.burns_at
+  claim @comes_after(old self) and @omelets() == old @omelets()
+  claim @lost_to(:burnt) == old @lost_to(:burnt) + if is_due { eggs_per_omelet } else { 0 }
   claim every other: Pan {
     if other != pan { @pan(other) == old @pan(other) }
   }
@@ -273,11 +300,16 @@ pub fn Food.heat(edit self, pan: Pan, heat: Heat) {
 
 // Slides an omelet onto a plate, or scrapes a ruined one into the bin.
 pub fn Food.empty_pan(edit self, pan: Pan) {
+  claim @comes_after(old self) and @lost_to(:burnt) == old @lost_to(:burnt)
+  claim @omelets() == old @omelets() + if old @pan(pan) is :cooking(_) { 1 } else { 0 }
+
   if @pan(pan) is :cooking(_) { @supplies[@slot_of(@pourer(pan))].omelets += 1 }
   @pans[Int(pan)] = :dirty
 }
 
 pub fn Food.wash_pan(edit self, pan: Pan) {
+  claim @is_prepared_from(old self)
+
   if @pan(pan) is :cooking(_) {
     @supplies[@slot_of(@pourer(pan))].waste[Int(Mishap.rinsed)] += eggs_per_omelet
   }

@@ -7,7 +7,7 @@ import ./food { Food, Pan, eggs_per_omelet }
 import ./job { Excuse, Job, has_set, read_card }
 import ./laws {
   follows_routine, gives_up, has_burnt, holds_both_pans, is_due_to_burn, is_equipped, is_turned_out,
-  is_work_of_cooks, passes_over, serves_out_of_turn, shows_real_waits, takes_off,
+  is_work_of_cooks, keeps_own_eggs, passes_over, serves_out_of_turn, shows_real_waits, takes_off,
 }
 import ./setup { Setup, Spot, is_in_aisle, omelets_ordered, starting_spot }
 
@@ -31,6 +31,10 @@ pub type Kitchen {
   }
   claim every cook: Cook {
     if @custody.wait_of(cook) is some(wait) { 0 <= wait.since <= @tick }
+  }
+  // An omelet is in the pan of the cook who poured it, so nobody serves or rinses away another's.
+  claim every pan: Pan {
+    if @food.pan(pan) is :cooking(_) { @custody.holder(pan.thing) == @food.pourer(pan) }
   }
 
 pub fn Kitchen.new(setup: Setup, plan: Plan) -> Kitchen {
@@ -116,6 +120,16 @@ pub fn Kitchen.advanced(self, setup: Setup, plan: Plan) -> (Kitchen, PerCook<Act
   (later, activities)
 }
 
+// A tick later, each cook who was named is waiting for the same things from the same holders.
+pub proof fn nobody_named_gets_out(kitchen: Kitchen, setup: Setup, plan: Plan) {
+  require kitchen.is_shared_out(setup, plan) and kitchen.has_room_to_count()
+
+  spec later = kitchen.advanced(setup, plan).0
+  claim every link in circle.find(kitchen.custody) { link.is_real(later.custody) }
+  claim circle.find(kitchen.custody).is_empty()
+    or circle.find(later.custody) == circle.find(kitchen.custody)
+}
+
 // Runs the kitchen for one tick, and returns what each cook did in it.
 pub fn Kitchen.advance(edit self, setup: Setup, plan: Plan) -> PerCook<Activity> {
   proved require @is_shared_out(setup, plan) and @has_room_to_count()
@@ -171,6 +185,14 @@ pub fn Kitchen.advance(edit self, setup: Setup, plan: Plan) -> PerCook<Activity>
   // Cooks who wait on each other in a circle never get out of it.
   claim every group: PerCook<Bool> {
     if is_deadlocked(before, group) { is_deadlocked(@custody, group) }
+  }
+
+  claim every group: PerCook<Bool> {
+    every cook: Cook {
+      if is_deadlocked(before, group) and group[Int(cook)] {
+        link_from(@custody, cook) == link_from(before, cook)
+      }
+    }
   }
 
   // A standstill is for ever: nobody moves, nothing changes hands, and nothing more is served.
@@ -232,6 +254,12 @@ pub fn Kitchen.advance(edit self, setup: Setup, plan: Plan) -> PerCook<Activity>
     }
   }
 
+  // If cooks have their own eggs, none passes between them. Each cook's add up to their carton, as
+  // Food claims, and nobody else's work can change what they have.
+  claim if @food.stock is :apiece(_) {
+    every cook: Cook { keeps_own_eggs(cook, result[Int(cook)], old @food, @food) }
+  }
+
   claim @food.comes_after(old @food)
   claim if old @food.omelets() <= omelets_ordered { @food.omelets() <= omelets_ordered }
 
@@ -250,7 +278,36 @@ pub fn Kitchen.advance(edit self, setup: Setup, plan: Plan) -> PerCook<Activity>
       and @food.omelets() == old @food.omelets()
   }
 
-  @custody.share_out(@needs(setup, plan), @tick)
+  // Waits are as they were, and a cook who's waiting has put nothing back.
+  spec unshared = @custody
+  prove every cook: Cook { unshared.wait_of(cook) == before.wait_of(cook) }
+  prove every thing: Thing {
+    if before.holder(thing) is some(holder) and before.wait_of(holder) is not none {
+      unshared.holder(thing) == holder
+    }
+  }
+
+  prove every thing: Thing {
+    unshared.holder(thing) is none or unshared.holder(thing) == before.holder(thing)
+  }
+
+  prove every cook: Cook {
+    if before.wait_of(cook) is some(wait) { @called_for(cook, setup, plan) == wait.need }
+  }
+
+  needs = @needs(setup, plan)
+  @custody.share_out(needs, @tick)
+  prove @needs(setup, plan) == needs
+  prove every cook: Cook {
+    if @card(cook, plan) == Card.fetch_any_pan {
+      (unshared.wait_of(cook)?.need else needs[Int(cook)]) is none | some(:any_pan | :the(:aisle))
+    }
+  }
+
+  prove every thing: Thing {
+    if unshared.holder(thing) is none { @custody.went_to_first_in_line(thing, unshared, needs) }
+  }
+
   activities
 }
 
@@ -286,6 +343,10 @@ fn Kitchen.take_turns(edit self, setup: Setup, plan: Plan) -> PerCook<Activity> 
       before.holder(pan.thing) is some(holder)
         and takes_off(pan, ticks, before, result[Int(holder)], @food.pan(pan), setup)
     }
+  }
+
+  claim if @food.stock is :apiece(_) {
+    every cook: Cook { keeps_own_eggs(cook, result[Int(cook)], old @food, @food) }
   }
 
   claim is_work_of_cooks(old @food, @food)
@@ -381,6 +442,12 @@ fn Kitchen.act(edit self, cook: Cook, setup: Setup, plan: Plan) -> Activity {
     }
   }
 
+  claim if @food.stock is :apiece(_) {
+    every other: Cook {
+      keeps_own_eggs(other, if other == cook { result } else { :idle }, old @food, @food)
+    }
+  }
+
   claim is_work_of_cooks(old @food, @food)
   claim not passes_over(cook, result, before, old @food, @food, setup)
   claim not serves_out_of_turn(before, old @food, @food, setup)
@@ -423,6 +490,8 @@ fn Kitchen.turn_card(edit self, cook: Cook) {
 }
 
 fn Kitchen.finish(edit self, cook: Cook, job: Job, setup: Setup) {
+  proved require if job is :pour(pan) | :wash_pan(pan) { @custody.holder(pan.thing) == cook }
+
   match job {
     :fetch_eggs => @food.fetch(cook)
     // The utensil became the cook's when it was handed out, before this tick.

@@ -159,6 +159,18 @@ pub spec fn serves_out_of_turn(custody: Custody, before: Food, after: Food, setu
     and is_turned_out(if is_iron_due_first { :copper } else { :iron }, before, after)
 }
 
+// Whether the cook's hands, carton, bowl, jug and omelets have changed only by their own work at a
+// card that uses them.
+pub spec fn keeps_own_eggs(cook: Cook, activity: Activity, before: Food, after: Food) -> Bool {
+  (was, now) = (before.own_supply(cook), after.own_supply(cook))
+  (now.unused == was.unused or activity == :work(:fetch_eggs))
+    and (after.carried_by(cook) == before.carried_by(cook)
+      or activity is :work(:fetch_eggs | :crack))
+    and (now.in_bowl == was.in_bowl or activity is :work(:crack | :whisk))
+    and (now.in_jug == was.in_jug or activity is :work(:whisk | :cook))
+    and (now.omelets == was.omelets or activity == :work(:serve))
+}
+
 // What cooks can do to the food, as against the stove: they pour raw eggs, and burn none.
 pub spec fn is_work_of_cooks(before: Food, after: Food) -> Bool {
   after.comes_after(before)

@@ -161,7 +161,9 @@ view Counter(food: Food, bowl_size: Int) {
     <text class="caption count" x="-27" y="-40">"bowl {supply.in_bowl}/{bowl_size}"</text>
     <text class="caption count" x="26" y="-52">"jug {supply.in_jug}"</text>
   } else {
-    for cook in Cook.all { <Shelf cook={cook} supply={food.supply(cook)} bowl_size={bowl_size}/> }
+    for cook in Cook.all {
+      <Shelf cook={cook} supply={food.supply(cook)} bowl_size={bowl_size}/>
+    }
   }
 }
 
