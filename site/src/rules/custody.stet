@@ -153,7 +153,18 @@ pub fn Custody.share_out(edit self, needs: PerCook<Need?>, now: Int) {
   }
 
   // The iron pan comes before the copper one.
+  spec asked = self
   for thing in Thing.all { @hand_out(thing) }
+
+  prove every cook: Cook {
+    every thing: Thing {
+      if asked.holder(thing) is none
+          and asked.is_first_in_line(cook, thing)
+          and @stayed_in_line(cook, thing, asked) {
+        @holder(thing) == cook
+      }
+    }
+  }
 }
 
 // Asking again changes nothing, so it can't cost a cook their place in line.

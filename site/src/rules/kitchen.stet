@@ -128,6 +128,15 @@ pub proof fn nobody_named_gets_out(kitchen: Kitchen, setup: Setup, plan: Plan) {
   claim every link in circle.find(kitchen.custody) { link.is_real(later.custody) }
   claim circle.find(kitchen.custody).is_empty()
     or circle.find(later.custody) == circle.find(kitchen.custody)
+
+  spec links = circle.find(kitchen.custody)
+  prove every link in links {
+    is_deadlocked(kitchen.custody, circle.named_in(links))
+      and circle.named_in(links)[Int(link.cook)]
+  }
+
+  prove every link in links { link_from(kitchen.custody, link.cook) == link }
+  prove every link in links { link_from(later.custody, link.cook) == link }
 }
 
 // Runs the kitchen for one tick, and returns what each cook did in it.
@@ -306,6 +315,17 @@ pub fn Kitchen.advance(edit self, setup: Setup, plan: Plan) -> PerCook<Activity>
 
   prove every thing: Thing {
     if unshared.holder(thing) is none { @custody.went_to_first_in_line(thing, unshared, needs) }
+  }
+
+  // So a cook whose holders are all waiting can't have been handed anything.
+  prove every cook: Cook {
+    if before.is_blocked(cook) and every thing: Thing {
+      if before.is_in_line(cook, thing) {
+        before.holder(thing) is some(holder) and before.wait_of(holder) is not none
+      }
+    } {
+      @custody.wait_of(cook) == before.wait_of(cook)
+    }
   }
 
   activities
