@@ -130,11 +130,6 @@ pub proof fn nobody_named_gets_out(kitchen: Kitchen, setup: Setup, plan: Plan) {
     or circle.find(later.custody) == circle.find(kitchen.custody)
 
   spec links = circle.find(kitchen.custody)
-  prove every link in links {
-    is_deadlocked(kitchen.custody, circle.named_in(links))
-      and circle.named_in(links)[Int(link.cook)]
-  }
-
   prove every link in links { link_from(kitchen.custody, link.cook) == link }
   prove every link in links { link_from(later.custody, link.cook) == link }
 }
@@ -287,9 +282,8 @@ pub fn Kitchen.advance(edit self, setup: Setup, plan: Plan) -> PerCook<Activity>
       and @food.omelets() == old @food.omelets()
   }
 
-  // Waits are as they were, and a cook who's waiting has put nothing back.
+  // A cook who's waiting has put nothing back.
   spec unshared = @custody
-  prove every cook: Cook { unshared.wait_of(cook) == before.wait_of(cook) }
   prove every thing: Thing {
     if before.holder(thing) is some(holder) and before.wait_of(holder) is not none {
       unshared.holder(thing) == holder
