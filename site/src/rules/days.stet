@@ -72,6 +72,6 @@ pub fn Day.hint(self) -> Str {
     :thursday => "Run errands before Cook, and not after it. A cook who's going back to wash a pan can bring eggs too."
     :friday => "The bowl has to be whisked after every Crack. One busy pan can be better than two that get in the way."
     :saturday => "Whisk four eggs at once. It takes no longer than two, and fills a cook's jug for two omelets."
-    :sunday => "Agree on one pan, and let only its holder go for the whisk. Then nobody waits for the whisk in the aisle."
+    :sunday => "Agree on one pan, and let only its holder go for the whisk. The others then queue at the rack, and not in the aisle."
   }
 }
