@@ -55,18 +55,27 @@ out always ends and never panics.
 
 - **A utensil has one holder at most.** Its type has room for only one. It stays with its holder
   until they've washed it, and a Fetch, Whisk, Cook, Serve or Wash card is only accepted from them.
+  Wash pan gives up the pan in hand, or the iron one of two.
 - **A free utensil goes to the cook who has waited longest,** even if its last holder wants it
-  straight back, and a tie goes to the senior. A cook waits just when their next move takes a thing
-  that another holds, and keeps their place in line until they get it. The aisle is shared in the
-  same way, so two cooks are never in it at once.
+  straight back, and a tie goes to the senior. That holds for a pan by either card. The iron one is
+  handed out first, and whoever gets it has left the copper one's line. A cook waits just when their
+  next move takes something that they lack and others hold all that would do, and keeps their place
+  in line until they get it. The aisle is shared in the same way, so two cooks are never in it at
+  once.
+- **Fetch any pan never gives a cook a second pan,** and one who holds a pan doesn't wait for it.
 - **Every egg is unused, in progress, served or spoiled.** At every tick the four counts add up to
   the eggs that the day began with, and none is negative. No egg goes back to the fridge, or comes
   back from being served or spoiled. Two are served just when a Serve card turns out an omelet that
   was ready as that tick began, which is how its frame has it. What the other cards do to the eggs
   is only tested.
-- **A circle of waiting is always found, and is never a false alarm.** If some cooks are all waiting
-  on each other, a circle is found among them. Each of its links is a real wait, and they never get
-  out of it. Putting it into words and drawing it are only tested.
+- **Where cooks have their own eggs, none passes between them.** At every tick each cook's four
+  counts add up to their carton. Their hands, carton, bowl, jug and omelets served change only while
+  they work at a card that uses them, and an omelet's pan is always held by the cook who poured it.
+  That it's Saturday and Sunday which have such a kitchen is only tested.
+- **A circle of waiting is always found, and is never a false alarm.** If some cooks wait only on
+  each other, a circle is found among them, so it's the smallest such group. Each of its waits is
+  real, with the right holders. Nobody who's named ever gets out, and the circle never changes.
+  Putting it into words and drawing it are only tested.
 - **Eggs keep cooking.** An omelet cooks for every tick from the one in which it's poured, wherever
   the cooks are. It burns on the very tick that its time comes, and until then only its cook can
   take it off the stove. Serve never passes over one that's ready, unless it takes the cook's other
@@ -82,10 +91,10 @@ out always ends and never panics.
   is called after two minutes, is for ever, and has a circle in it if anyone has cards. The score is
   the last frame's omelets and time, and the routines' cards.
 - **The timeline's waits are real.** A frame shows a cook waiting just when they are, with the right
-  thing and holder. The spans that bars are drawn from match the frames at every tick, in what each
+  things and holders. The spans that bars are drawn from match the frames at every tick, in what each
   cook does, who holds each thing, and whether an omelet is runny, ready or ruined. Cutting them off
-  at the clock only shortens them to there, and the table's totals add up the spans that it's given.
-  Gathering the cooks' spans, and making each as long as it can be, are only tested.
+  at the clock only shortens them to there, and the table's totals add up the spans that it's given,
+  each just once. Gathering the cooks' spans, and making each as long as it can be, are only tested.
 - **A win counts, and a loss changes nothing.** Each best is one that was really scored, and no new
   score takes a star away. A service meets a goal just if it would earn that star by itself, and a
   miss is by just the amount that's given. Putting that on the card is only tested.
@@ -102,8 +111,9 @@ Everything else is only tested: that every star can be earned, the rest of the e
 playback, and all that the page draws, which isn't proved free of panics either. The simulation is
 compared tick by tick with a plain one that follows each egg, on whole mornings and on generated
 routines and kitchens. Page tests read back the figures, lists, timeline, circles and endings, and
-where each utensil and egg is drawn. They measure that the card hides no cook, for six endings at
-nine widths. They don't check colors, or most of the cards' own pictures.
+where each utensil and egg is drawn. They measure that the card hides no cook, for seven endings at
+nine widths, that a phone's counts are as tall as its small print, and that a Saturday fits 320
+pixels. They don't check colors, or most of the cards' own pictures.
 
 ## What was decided where the brief is silent
 
@@ -119,6 +129,13 @@ nine widths. They don't check colors, or most of the cards' own pictures.
 - Within a tick Dot, Gus and Mei act in turn, so the last eggs in the jug go to the senior cook.
   Then the stove heats, so an omelet's time counts from the start of its pour.
 - A tick is six seconds, an omelet is two eggs, and a routine has at most sixteen cards.
+- A cook who waits on a circle from outside it is stuck too, but isn't named.
+- Whoever is first in line gets the iron pan, even if they'd have taken the copper one and that
+  leaves another cook waiting for iron beside it.
+- A wait for any pan is one bar and one row of the table for as long as the same cooks hold the same
+  pans, and a new one when either changes hands.
+- On a phone the counts of eggs, bowls and jugs move to a strip just under the picture. The table of
+  each cook's eggs is only shown at the weekend.
 - A circle is named as soon as it closes. Service goes on around it until nobody has moved for two
   minutes, the eggs are gone, or it's noon.
 - Any edit to a routine turns the clock back to the start. Clear and Restore don't ask first, and
