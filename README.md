@@ -12,6 +12,14 @@ only been tried in Chromium.
     stet prove          # proves the claims
     stet release        # writes the site to site/dist
 
+## A question for the owner
+
+**May a cook go home with a pan or the whisk?** The ticket for Go home doesn't say. For now they
+can't: they shrug, go on with their cards, and leave at the first Go home after they've washed up.
+Either other answer breaks a rule below. If they hung it up, a utensil would leave its holder
+unwashed, perhaps with their omelet in it. If they took it along, the others could wait for ever
+with no circle to name.
+
 ## How to play
 
 1. Press **Open the diner**, and watch the manager's routines go wrong.
@@ -31,6 +39,13 @@ whisk and aisle are shared as ever, and the eggs are gone only when everyone's a
 goes to whoever has waited longest for it, by either card, and the iron one is handed out first. A
 cook who already holds a pan takes nothing and doesn't wait. **Wash pan** washes the pan in hand, or
 the iron one of two.
+
+**Go home** is done at the fridge, and takes anyone six seconds. While the fridge has eggs for that
+cook, they look in and go on, which isn't a shrug. Once it has none, they go home: they leave the
+picture, and never move, wait or are handed anything again in that service. At the weekend only their
+own carton matters. Eggs in their hands, bowl or jug stay in progress, and their cards all count in
+the score. When somebody has gone home, and everyone else has too or has no cards, service ends at
+once. Routines without the card play just as they did before there was one.
 
 A circle is the smallest group of cooks who wait only on each other. One who waits for any pan is
 waiting on both holders, and so is in no circle while either is still at work.
@@ -136,8 +151,10 @@ pixels. They don't check colors, or most of the cards' own pictures.
   pans, and a new one when either changes hands.
 - On a phone the counts of eggs, bowls and jugs move to a strip just under the picture. The table of
   each cook's eggs is only shown at the weekend.
-- A circle is named as soon as it closes. Service goes on around it until nobody has moved for two
-  minutes, the eggs are gone, or it's noon.
+- A circle is named as soon as it closes. Service goes on around it until every cook who has cards
+  has waited for two minutes or gone home, the eggs are gone, or it's noon.
+- If the last cook goes home on the stroke of noon, the ending is that everyone has gone home.
+- A cook who has gone home takes no bow after a win, and no card of theirs is marked as current.
 - Any edit to a routine turns the clock back to the start. Clear and Restore don't ask first, and
   Undo is forgotten at a reload or a change of day.
 - A service that doesn't feed the bus meets no goal, however short it was or few its cards. Its card
