@@ -89,6 +89,7 @@ test "the help gives each card's time, and names the cook who is quicker at it" 
     "0.4 min, or 0.2 for Gus",
     "0.4 min, or 0.2 for Gus",
     "0.4 min, or 0.2 for Gus",
+    "0.1 min",
   ]
   tab.click("Got it")
   expect tab.count(css(".cards")) == 0
@@ -108,6 +109,14 @@ test "the help explains the weekend, and the two cards for whichever pan" {
   (cards, guide) = (tab.texts(css(".cards dt")), tab.texts(css(".cards dd")))
   expect cards[4] == "Fetch any pan" and guide[4].starts_with("Wait in both pans' lines")
   expect cards[12] == "Wash pan" and guide[12].contains("If you hold both, it's the iron one.")
+}
+
+test "the help explains Go home" {
+  tab = open_tab("/")
+  tab.click("How to play")
+  guide = tab.texts(css(".cards dd"))[13]
+  expect tab.texts(css(".cards dt"))[13] == "Go home"
+  expect guide.contains("Once it has none, go home") and guide.contains("a pan or the whisk does")
 }
 
 test "the keys do what the help says" {

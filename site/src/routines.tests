@@ -123,3 +123,15 @@ test "each Fetch and Wash card has a picture of its own utensil" {
     expect tab.count(css("[aria-label='Add {card}'] :is(.glyph-iron, .glyph-copper)")) == 2
   }
 }
+
+test "Go home is in the tray on every day, with a picture that no other card has" {
+  tab = open_tab("/")
+  for day in 1..=7 {
+    tab.click(css("[role=tab]:nth-child({day})"))
+    tab.click("Add Go home")
+    expect cards(tab, :dot).last() == "Go home"
+  }
+
+  expect tab.count(css("[aria-label='Add Go home'] .glyph-home")) == 1
+  expect tab.count(css(".tray .glyph-home")) == 1
+}

@@ -47,3 +47,11 @@ test "a link asks about the routines of its own day, and not those on the screen
   tab.click(css("[role=tab]:nth-child(5)"))
   expect card_count(tab) == 1
 }
+
+test "Go home outlasts a reload, and is h in a link" {
+  tab = open_tab("/?day=friday&plan=hek-cosC-wbW")
+  tab.reload()
+  expect tab.texts(css(".routine.dot .words")) == ["Go home", "Fetch eggs", "Crack"]
+  tab.click("Copy a link to these routines")
+  expect (tab.copied() else "").ends_with("/?day=friday&plan=hek-cosC-wbW")
+}

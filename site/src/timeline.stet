@@ -106,6 +106,7 @@ fn wait_caption(link: Link) -> Text {
 fn kind_of(activity: Activity) -> Literal {
   match activity {
     :idle => "idle"
+    :home => "home"
     :walk(_) => "walk"
     :work(_) => "work"
     :watch => "watch"

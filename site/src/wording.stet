@@ -19,6 +19,7 @@ pub fn loss(food: Food, mishap: Mishap) -> Text { "{food.lost_to(mishap)} eggs {
 pub fn doing(activity: Activity) -> Text {
   match activity {
     :idle => "stands by"
+    :home => "has gone home"
     :walk(card) => "walks to the {card.station.name}"
     :work(card) => working_on(card)
     :watch => "watches the omelet set"
@@ -54,6 +55,7 @@ table working_on(card: Card) -> Str {
   :wash_iron     => "washes the iron pan"
   :wash_copper   => "washes the copper pan"
   :wash_pan      => "washes a pan"
+  :go_home       => "looks in the fridge"
 }
 
 pub table instructions(card: Card) -> Str {
@@ -69,6 +71,7 @@ pub table instructions(card: Card) -> Str {
   :wash_whisk                => "Clean the whisk and hang it up for the next cook."
   :wash_iron or :wash_copper => "Clean the pan, omelet and all, and hang it up for the next cook."
   :wash_pan                  => "Clean whichever pan you hold, omelet and all, and hang it up. If you hold both, it's the iron one."
+  :go_home => "Look in the fridge. While it has eggs for you, go on to your next card. Once it has none, go home for the rest of service. At the weekend only your own carton matters. Eggs in your hands, bowl or jug don't keep you at work, but a pan or the whisk does, until you've washed it."
 }
 
 expect clock_time(Setup { minutes_to_noon: 140 }, 259) == "10:05"

@@ -21,6 +21,7 @@ pub table Card  | label: Str      | letter: Char | station: Station | takes: Nee
   wash_iron     | "Wash iron"     | 'I'          | :sink            | none
   wash_copper   | "Wash copper"   | 'C'          | :sink            | none
   wash_pan      | "Wash pan"      | 'P'          | :sink            | none
+  go_home       | "Go home"       | 'h'          | :fridge          | none
 }
 
 // How long a card takes once the cook has walked to its station. Each cook has one talent.

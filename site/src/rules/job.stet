@@ -1,6 +1,6 @@
 // What a literal-minded cook makes of a card, once they're standing at its station.
 import ./cards { Card }
-import ./crew { Cook }
+import ./crew { Cook, Thing }
 import ./custody { Custody }
 import ./food { Food, Pan, Stock, eggs_per_omelet }
 import ./laws { washes }
@@ -19,6 +19,7 @@ pub table Excuse  | label: Str {
   own_jug_empty   | "their jug is empty"
   nothing_cooking | "nothing to serve"
   nothing_to_wash | "nothing to wash"
+  washing_up_left | "still has to wash up"
   order_filled    | "everyone is fed"
 }
 
@@ -31,6 +32,8 @@ pub type Job =
   | empty_pan(Pan)
   | wash_pan(Pan)
   | wash_whisk
+  | look_in
+  | go_home
 
 // A cook who has come to serve an omelet that's still runny watches it until it sets.
 pub type Reading = work(Job) | watch | shrug(Excuse)
@@ -102,6 +105,10 @@ pub fn read_card(card: Card, cook: Cook, custody: Custody, food: Food, setup: Se
       pan = held_pan(cook, custody, _ => true) else return :shrug(:nothing_to_wash)
       :work(:wash_pan(pan))
     }
+    :go_home if supply.unused > 0 => :work(:look_in)
+    // A utensil stays with its holder until it's washed, and nobody could wash one that went home.
+    :go_home =>
+      work_if(Thing.all.all(thing => custody.holder(thing) != cook), :go_home, :washing_up_left)
   }
 }
 
@@ -119,6 +126,7 @@ spec fn is_asked_for(job: Job, card: Card, cook: Cook, custody: Custody) -> Bool
     :empty_pan(_) => card == :serve
     :wash_pan(pan) => washes(card, pan, cook, custody)
     :wash_whisk => card == :wash_whisk
+    :look_in | :go_home => card == :go_home
   }
 }
 

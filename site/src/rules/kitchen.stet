@@ -14,10 +14,15 @@ import ./setup { Setup, Spot, is_in_aisle, omelets_ordered, starting_spot }
 type Count = Int where it >= 0
 
 // `progress` counts the ticks of work that have gone into the current card.
-pub data Worker { spot: Spot = starting_spot, cards_done: Count = 0, progress: Count = 0 }
+pub data Worker {
+  spot: Spot = starting_spot,
+  cards_done: Count = 0,
+  progress: Count = 0,
+  is_home: Bool = false,
+}
 
 // What a cook spent one tick on.
-pub type Activity = idle | walk(Card) | work(Card) | watch | shrug(Card, Excuse) | wait(Link)
+pub type Activity = idle | home | walk(Card) | work(Card) | watch | shrug(Card, Excuse) | wait(Link)
 
 pub type Kitchen {
   pub readonly tick: Count,
@@ -64,10 +69,12 @@ pub fn Kitchen.new(setup: Setup, plan: Plan) -> Kitchen {
 
 pub fn Kitchen.worker(self, cook: Cook) -> Worker { @workers[Int(cook)] }
 
-// Where the cook is in their routine, which starts again after its last card.
+pub fn Kitchen.is_home(self, cook: Cook) -> Bool { @worker(cook).is_home }
+
+// Where the cook is in their routine, which starts again after its last card until they go home.
 pub fn Kitchen.card_index(self, cook: Cook, plan: Plan) -> Int? {
   size = plan.routine(cook).size
-  if size == 0 { none } else { @worker(cook).cards_done % size }
+  if size == 0 or @is_home(cook) { none } else { @worker(cook).cards_done % size }
 }
 
 fn Kitchen.card(self, cook: Cook, plan: Plan) -> Card? {
@@ -466,6 +473,7 @@ fn Kitchen.act(edit self, cook: Cook, setup: Setup, plan: Plan) -> Activity {
   claim not passes_over(cook, result, before, old @food, @food, setup)
   claim not serves_out_of_turn(before, old @food, @food, setup)
 
+  if @is_home(cook) { return :home }
   card = @card(cook, plan) else return :idle
   if @next_spot(cook, card, setup) is some(next) {
     @step(cook, next)
@@ -522,5 +530,7 @@ fn Kitchen.finish(edit self, cook: Cook, job: Job, setup: Setup) {
       @food.wash_whisk()
       @custody.put_back(cook, :whisk)
     }
+    :look_in => {}
+    :go_home => @workers[Int(cook)].is_home = true
   }
 }

@@ -19,7 +19,7 @@ pub spec fn shows_real_waits(activities: PerCook<Activity>, custody: Custody) ->
 }
 
 // A cook takes their cards in order, over and over. They walk to each a spot at a time, and work on
-// it there for just as long as it takes. One who waits or watches gets no further.
+// it there for just as long as it takes. One who waits, watches or has gone home gets no further.
 pub spec fn follows_routine(
   cook: Cook,
   activity: Activity,
@@ -28,6 +28,7 @@ pub spec fn follows_routine(
   setup: Setup,
   plan: Plan,
 ) -> Bool {
+  if before.is_home { return activity == :home and after == before }
   routine = plan.routine(cook)
   if routine.is_empty() { return activity == :idle and after == before }
   card = routine[before.cards_done % routine.size]
@@ -35,7 +36,7 @@ pub spec fn follows_routine(
   has_turned_card =
     after.spot == goal and after.cards_done == before.cards_done + 1 and after.progress == 0
   match activity {
-    :idle => false
+    :idle | :home => false
     :wait(_) => after == before
     :watch => card == :serve and before.spot == goal and after == before
     :shrug(shown, _) => shown == card and before.spot == goal and has_turned_card

@@ -23,6 +23,7 @@ data Diner {
   // The cook at the head of a line holds the thing.
   lines: [List<Cook>; 4] = [[], [], [], []],
   is_in_both_lines: [Bool; 3] = [false, false, false],
+  at_home: List<Cook> = [],
   spots: [Int; 3] = [1, 1, 1],
   positions: [Int; 3] = [0, 0, 0],
   ticks_worked: [Int; 3] = [0, 0, 0],
@@ -56,12 +57,14 @@ fn Diner.put_back(edit self, cook: Cook, thing: Thing) {
   @lines[Int(thing)].retain(it => it != cook)
 }
 
-fn Diner.card(self, cook: Cook) -> Card? { @plan.routines[Int(cook)].get(@positions[Int(cook)]) }
+fn Diner.card(self, cook: Cook) -> Card? {
+  if @at_home.has(cook) { none } else { @plan.routines[Int(cook)].get(@positions[Int(cook)]) }
+}
 
 // Where the cook will be after this tick, unless they have to wait.
 fn Diner.heading(self, cook: Cook, card: Card) -> Int {
   goal: Int = match card {
-    :fetch_eggs => 0
+    :fetch_eggs | :go_home => 0
     :fetch_iron | :fetch_copper | :fetch_any_pan => 2
     :fetch_whisk => @setup.hook
     :crack | :whisk => 5
@@ -154,6 +157,7 @@ table time_for(card: Card) -> [Int; 3] {
 
 fn Diner.take_turn(edit self, cook: Cook) -> Activity {
   at = Int(cook)
+  if @at_home.has(cook) { return :home }
   card = @card(cook) else return :idle
   next = @heading(cook, card)
   if next != @spots[at] {
@@ -268,6 +272,14 @@ fn Diner.do_card(edit self, cook: Cook, card: Card) -> Activity {
       @pans[Int(pan)] = :clean
       @put_back(cook, thing)
     }
+    :go_home => {
+      if @count_for(cook, :fridge) > 0 { return :work(card) }
+      if [Thing.iron, Thing.copper, Thing.whisk].any(utensil => @holder(utensil) == cook) {
+        return :shrug(card, :washing_up_left)
+      }
+
+      @at_home.push(cook)
+    }
   }
 
   :work(card)
@@ -315,6 +327,7 @@ fn expect_agreement(setup: Setup, plan: Plan) {
     for pan in Pan.all { expect food.pan(pan) == diner.pans[Int(pan)] }
     for thing in Thing.all { expect kitchen.custody.holder(thing) == diner.holder(thing) }
     for cook in Cook.all { expect kitchen.worker(cook).spot == diner.spots[Int(cook)] }
+    for cook in Cook.all { expect kitchen.is_home(cook) == diner.at_home.has(cook) }
     named = circle.find(kitchen.custody).map(link => link.cook)
     expect named.sorted_by(cook => Int(cook)) == diner.circle()
     if tick == service.score.ticks {
@@ -332,7 +345,8 @@ const codes = [
   "eeewkbkbW-ioososI-coC", "eewkkbW-ios-cosC", "--", "wbW-ciooWssCI-ek", "ewkbW--icoobokssIC",
   "eewkkbW-icobobbssIC-", "eewkkbW-ciooPsPP-cosP", "ewkbW-posP-posP", "icIC-pP-eiI",
   "ewkpbosWP-epwkbosWP-epwkbosWP", "eewkkbWposPposP-cposP-pwWicPP",
-  "epoksPwbW-ecwokbsCW-eewkkbWposPposP",
+  "epoksPwbW-ecwokbsCW-eewkkbWposPposP", "heecwkkbosCWiosI-ecwkbosCW-heecwkkbosCWiosI",
+  "hek-cosC-wbW", "he-h-", "he-wi-iw", "eewkkbhW-iohsIh-hcosC", "ihe-ei-wheWh",
 ]
 
 fn plan_of(code: Str) -> Plan { Plan.from_code(code) else panic("the code is valid") }

@@ -154,7 +154,7 @@ fn has_stopped(cook: Cook, kitchen: Kitchen, plan: Plan) -> Bool {
   kitchen.tick - wait.since >= patience
 }
 
-// At the end everyone stops work, and whoever was waiting still is.
+// At the end everyone stops work, and whoever was waiting or at home still is.
 fn last_frame(kitchen: Kitchen) -> Frame {
   proved require every cook: Cook {
     kitchen.custody.wait_of(cook) is none or kitchen.custody.is_blocked(cook)
@@ -164,6 +164,7 @@ fn last_frame(kitchen: Kitchen) -> Frame {
 
   var activities: PerCook<Activity> = [:idle, :idle, :idle]
   for cook in Cook.all {
+    if kitchen.is_home(cook) { activities[Int(cook)] = :home }
     if link_from(kitchen.custody, cook) is some(link) { activities[Int(cook)] = :wait(link) }
   }
 

@@ -253,3 +253,64 @@ test "the eggs are gone only when everyone's are" {
   service = run(Setup { eggs: :apiece(4) }, plan)
   expect service.ending == ending and service.food_left().ledger_of(:dot).spoiled == 4
 }
+
+// The first tick at which each cook has gone home.
+fn Service.home_times(self) -> List<Int?> {
+  Cook.all.map(cook => @frames.find_where(frame => frame.kitchen.is_home(cook)))
+}
+
+test "Sunday is fed sooner when the cooks who are out of eggs go home" {
+  service = served_on(:sunday, "heecwkkbosCWiosI-ecwkbosCW-heecwkkbosCWiosI")
+  expect service.home_times() == [some(801), none, some(876)]
+  expect service.score == Score { omelets: 40, ticks: 997, cards: 41 }
+  expect service.omelets_by_cook() == [14, 12, 14]
+  expect served_on(:sunday, "eecwkkbosCWiosI-ecwkbosCW-eecwkkbosCWiosI").score
+    == Score { omelets: 40, ticks: 1156, cards: 39 }
+}
+
+test "Friday is fed by noon only once Dot goes home" {
+  late = served_on(:friday, "ek-cosC-wbW")
+  expect late.ending == :noon and late.score.omelets == 34
+  service = served_on(:friday, "hek-cosC-wbW")
+  expect service.home_times() == [some(962), none, none]
+  expect service.score == Score { omelets: 40, ticks: 1011, cards: 10 }
+}
+
+test "the others go on cooking from the jug after a cook has gone home" {
+  service = served_on(:monday, "hek-cosC-wbW")
+  expect service.home_times() == [some(884), none, none]
+  expect service.score == Score { omelets: 40, ticks: 1102, cards: 10 }
+  expect service.food_left().ledger().in_progress == 16
+}
+
+test "a cook who looks in as the last eggs are taken goes home only if the taker is senior" {
+  expect served_on(:monday, "he-h-").home_times() == [some(146), some(145), none]
+  expect served_on(:monday, "h-he-").home_times() == [some(146), some(146), none]
+}
+
+test "at the weekend only a cook's own carton keeps them at work, and looking in is no shrug" {
+  service = served_on(:saturday, "he-h-")
+  expect service.home_times() == [some(50), none, none] and service.ending == :noon
+  expect service.food_left().ledger_of(:dot)
+    == Ledger { unused: 0, in_progress: 4, served: 0, spoiled: 28 }
+  expect service.frames[1..850].all(frame => frame.activity(:gus) == :work(:go_home))
+}
+
+test "Go home costs time and a card even if nobody goes" {
+  service = served_on(:monday, "heewkkbW-iosI-cosC")
+  expect service.home_times() == [none, none, none]
+  expect service.score == Score { omelets: 40, ticks: 650, cards: 16 }
+}
+
+// Dot's first Go home always finds her holding the utensil, and her second never does.
+test "a cook with a pan or the whisk doesn't go home until they've washed it" {
+  (fetch, wash) = each(("i", "I"), ("c", "C"), ("w", "W"), ("p", "P"))
+  kept = served_on(:saturday, "{fetch}eh--")
+  expect kept.home_times() == [none, none, none] and kept.ending == :noon
+  expect kept.frames.any(frame => frame.activity(:dot) == :shrug(:go_home, :washing_up_left))
+
+  // A round takes 15 ticks and the first takes one less, and her carton lasts for 16 of them.
+  washed = served_on(:saturday, "{fetch}eh{wash}h--")
+  expect washed.home_times() == [some(239), none, none]
+  expect washed.frames[231].activity(:dot) == :shrug(:go_home, :washing_up_left)
+}

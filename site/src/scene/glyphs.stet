@@ -95,6 +95,13 @@ pub view CardGlyph(card: Card) {
     :wash_iron => <Washing><ThingGlyph thing={:iron}/></Washing>
     :wash_copper => <Washing><ThingGlyph thing={:copper}/></Washing>
     :wash_pan => <Washing><BothPans/></Washing>
+    :go_home => {
+      <g class="inked glyph-home">
+        <path fill="#fff6e3" d="M -8 -1 h 16 v 11 h -16 z"/>
+        <path fill="#d9453a" d="M -12 -1 l 12 -10 l 12 10 z"/>
+        <path fill="#6fb3e0" d="M -2.5 10 v -7 h 5 v 7 z"/>
+      </g>
+    }
   }
 }
 
