@@ -16,6 +16,7 @@ import ./wording { loss, minutes, waiting_on }
 
 table headline(ending: Ending) -> Str {
   :fed         => "Everybody ate!"
+  :gone_home   => "Everyone has gone home"
   :standstill  => "They could stand there forever"
   :out_of_eggs => "That was the last egg"
   :noon        => "It's noon, and the bus can't wait"

@@ -341,3 +341,38 @@ test "a win with a circle in it still names the circle, and nobody scowls" {
     == ["A circle! Dot waits for Mei's iron pan. Mei waits for Dot's whisk."]
   expect pleased_faces(tab) == [3, 3, 3] and tab.count(css(".looks-cross")) == 0
 }
+
+// Dot and Gus never need the aisle or a utensil, and neither has a card that they never manage.
+test "when everyone has gone home, the card says so with the usual figures, troubles and goals" {
+  tab = open_tab("/?day=monday&plan=he-h-")
+  tab.click("Skip to the end")
+  expect tab.texts(css(".verdict h2")) == ["Everyone has gone home"]
+  expect tab.texts(css(".result")) == ["0 of 40 omelets · 14.6 minutes · 3 cards"]
+  expect tab.texts(css(".reason")) == ["The biggest loss: 92 eggs dropped from full hands."]
+  expect tab.texts(css(".eggs dd")) == ["0", "4", "0", "92"] and not tab.is_visible("Next day")
+  expect standings(tab)
+    == (
+      [
+        "40 omelets by noon: 40 omelets short",
+        "within 80 minutes: feed the bus first",
+        "with 9 cards or fewer: feed the bus first",
+      ],
+      [0, 0, 0],
+    )
+}
+
+test "a cook who looks in the fridge all morning isn't said to have shrugged" {
+  tab = open_tab("/?day=saturday&plan=he-h-")
+  tab.click("Skip to the end")
+  expect tab.texts(css(".verdict h2")) == ["It's noon, and the bus can't wait"]
+  expect tab.texts(css(".reason")) == ["The biggest loss: 28 eggs dropped from full hands."]
+}
+
+test "a circle that's left behind by a cook who goes home is named at the end" {
+  tab = open_tab("/?day=saturday&plan=he-wi-iw")
+  tab.click("Skip to the end")
+  expect tab.texts(css(".verdict h2")) == ["They could stand there forever"]
+  expect tab.texts(css(".result")) == ["0 of 40 omelets · 5.0 minutes · 6 cards"]
+  expect tab.texts(css(".reason"))
+    == ["A circle! Gus waits for Mei's iron pan. Mei waits for Gus's whisk."]
+}

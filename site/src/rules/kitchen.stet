@@ -112,9 +112,13 @@ pub spec fn Kitchen.has_room_to_count(self) -> Bool {
   }
 }
 
-// Everyone is waiting for something that's held, or has no cards.
+pub spec fn Kitchen.is_at_work(self, cook: Cook, plan: Plan) -> Bool {
+  not plan.routine(cook).is_empty() and not @is_home(cook)
+}
+
+// Everyone is waiting for something that's held, has no cards or has gone home.
 pub spec fn Kitchen.is_stuck(self, plan: Plan) -> Bool {
-  every cook: Cook { @custody.is_blocked(cook) or plan.routine(cook).is_empty() }
+  every cook: Cook { @custody.is_blocked(cook) or not @is_at_work(cook, plan) }
 }
 
 // The kitchen a tick later, and what each cook did in between.
@@ -283,7 +287,7 @@ pub fn Kitchen.advance(edit self, setup: Setup, plan: Plan) -> PerCook<Activity>
   // In a standstill nobody has taken a turn, so there's nothing new to share out.
   prove if (old self).is_stuck(plan) {
     (every cook: Cook {
-      activities[Int(cook)] is :wait(_) | :idle and @worker(cook) == old @worker(cook)
+      activities[Int(cook)] is :wait(_) | :idle | :home and @worker(cook) == old @worker(cook)
     })
       and (every thing: Thing { @custody.holder(thing) == before.holder(thing) })
       and @food.omelets() == old @food.omelets()

@@ -30,7 +30,7 @@ data Diner {
   pans: [PanState; 2] = [:clean, :clean],
   is_whisk_dirty: Bool = false,
   tick: Int = 0,
-  still_for: Int = 0,
+  ticks_waited: [Int; 3] = [0, 0, 0],
 }
 
 fn Diner.count(self, place: Place) -> Int { @eggs.count(egg => egg.place == place) }
@@ -141,7 +141,10 @@ fn Diner.pass_tick(edit self) -> List<Activity> {
     }
   }
 
-  @still_for = if activities.all(it => it is :wait(_) | :idle) { @still_for + 1 } else { 0 }
+  for at, activity in activities {
+    @ticks_waited[at] = if activity is :wait(_) { @ticks_waited[at] + 1 } else { 0 }
+  }
+
   @tick += 1
   @join_lines()
   activities
@@ -296,7 +299,12 @@ fn tally(eggs: [Egg]) -> Ledger {
 
 fn Diner.ending(self) -> Ending? {
   if @count(:plate) == 80 { return :fed }
-  if @still_for == 20 or @plan.routines.all(routine => routine.is_empty()) { return :standstill }
+  at_work = Cook.all.filter(cook => @card(cook) is not none)
+  if at_work.is_empty() and not @at_home.is_empty() { return :gone_home }
+  if at_work.all(cook => @ticks_waited[Int(cook)] >= 20 and @wait(cook) is not none) {
+    return :standstill
+  }
+
   if @eggs.all(egg => egg.place is :plate | :lost(_)) { return :out_of_eggs }
   if @tick == @setup.minutes_to_noon * 10 { return :noon }
   none

@@ -7,7 +7,7 @@ import ./kitchen { Activity, Kitchen }
 import ./laws { shows_real_waits }
 import ./setup { Setup, omelets_ordered, ticks_per_minute }
 
-// Service is called off once nobody has moved for this long.
+// Service is called off once every cook who is still at work has waited this long.
 const patience = 2 * ticks_per_minute
 
 // The kitchen as a tick begins, and what each cook does during that tick.
@@ -17,7 +17,7 @@ pub fn Frame.activity(self, cook: Cook) -> Activity { @activities[Int(cook)] }
 
 pub fn Frame.is_bus_fed(self) -> Bool { @kitchen.food.omelets() >= omelets_ordered }
 
-pub type Ending = fed | standstill | out_of_eggs | noon
+pub type Ending = fed | gone_home | standstill | out_of_eggs | noon
 
 pub data Score { omelets: Int, ticks: Int, cards: Int }
 
@@ -62,7 +62,7 @@ pub fn run(setup: Setup, plan: Plan) -> Service {
 
   // If anyone has cards, a standstill has a circle in it, which `circle.find` is sure to name.
   claim if result.ending == :standstill and result.score.cards > 0 {
-    is_deadlocked(last.custody, with_cards(plan))
+    is_deadlocked(last.custody, at_work(last, plan))
   }
 
   var kitchen = Kitchen(setup, plan), frames = List<Frame>()
@@ -121,36 +121,50 @@ spec fn leads_to(frame: Frame, next: Kitchen, setup: Setup, plan: Plan) -> Bool 
 spec fn has_come(ending: Ending, kitchen: Kitchen, setup: Setup, plan: Plan) -> Bool {
   match ending {
     :fed => kitchen.food.omelets() == omelets_ordered
-    :standstill => kitchen.is_stuck(plan) and every cook: Cook {
-      if kitchen.custody.wait_of(cook) is some(wait) {
-        wait.since + 2 * ticks_per_minute <= kitchen.tick
+    :gone_home => has_everyone_left(kitchen, plan)
+    :standstill => kitchen.is_stuck(plan)
+      and not has_everyone_left(kitchen, plan)
+      and every cook: Cook {
+        if kitchen.custody.wait_of(cook) is some(wait) {
+          wait.since + 2 * ticks_per_minute <= kitchen.tick
+        }
       }
-    }
     :out_of_eggs =>
       kitchen.food.ledger().served + kitchen.food.ledger().spoiled == setup.eggs.total()
     :noon => kitchen.tick == setup.minutes_to_noon * ticks_per_minute
   }
 }
 
-spec fn with_cards(plan: Plan) -> PerCook<Bool> {
-  [
-    not plan.routine(:dot).is_empty(),
-    not plan.routine(:gus).is_empty(),
-    not plan.routine(:mei).is_empty(),
-  ]
+// Somebody has gone home, and everyone else has too or has no cards.
+spec fn has_everyone_left(kitchen: Kitchen, plan: Plan) -> Bool {
+  (any cook: Cook { kitchen.is_home(cook) })
+    and every cook: Cook { not kitchen.is_at_work(cook, plan) }
+}
+
+spec fn at_work(kitchen: Kitchen, plan: Plan) -> PerCook<Bool> {
+  [kitchen.is_at_work(:dot, plan), kitchen.is_at_work(:gus, plan), kitchen.is_at_work(:mei, plan)]
 }
 
 fn ending_of(kitchen: Kitchen, setup: Setup, plan: Plan) -> Ending? {
   eggs = kitchen.food.ledger()
   if kitchen.food.omelets() >= omelets_ordered { return :fed }
+  if Cook.all.any(cook => kitchen.is_home(cook))
+      and Cook.all.all(cook => is_off_duty(cook, kitchen, plan)) {
+    return :gone_home
+  }
+
   if Cook.all.all(cook => has_stopped(cook, kitchen, plan)) { return :standstill }
   if eggs.unused + eggs.in_progress == 0 { return :out_of_eggs }
   if kitchen.tick >= setup.noon() { return :noon }
   none
 }
 
+fn is_off_duty(cook: Cook, kitchen: Kitchen, plan: Plan) -> Bool {
+  kitchen.is_home(cook) or plan.routine(cook).is_empty()
+}
+
 fn has_stopped(cook: Cook, kitchen: Kitchen, plan: Plan) -> Bool {
-  wait = kitchen.custody.wait_of(cook) else return plan.routine(cook).is_empty()
+  wait = kitchen.custody.wait_of(cook) else return is_off_duty(cook, kitchen, plan)
   kitchen.tick - wait.since >= patience
 }
 

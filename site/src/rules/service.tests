@@ -314,3 +314,29 @@ test "a cook with a pan or the whisk doesn't go home until they've washed it" {
   expect washed.home_times() == [some(239), none, none]
   expect washed.frames[231].activity(:dot) == :shrug(:go_home, :washing_up_left)
 }
+
+test "service ends as the last cook with cards goes home, even on the stroke of noon" {
+  service = served_on(:monday, each("he-h-", "h-he-"))
+  expect service.ending == :gone_home
+    and service.score == Score { omelets: 0, ticks: 146, cards: 3 }
+  expect service.food_left().ledger().in_progress == 4
+  expect service.food_left().lost_to(:dropped) == 92
+
+  plan = Plan.from_code("he--") else panic("the code is valid")
+  at_noon = run(Setup { minutes_to_noon: 5, eggs: :apiece(32) }, plan)
+  expect at_noon.ending == :gone_home and at_noon.score.ticks == 50
+}
+
+test "a circle ends the service once the third cook has gone home, and it has lasted two minutes" {
+  service = served_on(:saturday, "he-wi-iw")
+  expect service.first_circle() == some((2, [Cook.gus, Cook.mei]))
+  expect service.home_times() == [some(50), none, none]
+  expect service.ending == :standstill and service.score.ticks == 50
+
+  plan = Plan.from_code("he-wi-iw") else panic("the code is valid")
+  early = run(Setup { eggs: :apiece(2) }, plan)
+  expect early.home_times() == [some(5), none, none]
+  expect early.ending == :standstill and early.score.ticks == 2 + 20
+}
+
+expect served_by("--").ending == :standstill
