@@ -92,6 +92,7 @@ view Tray() {
 view Routine(cook: Cook, board: sortable.board<Row, Int>) {
   live rows = game.draft.rows(cook)
   live mood = mood_of(cook, playback.frame)
+  live activity = playback.frame.activity(cook)
   live current_id = playback.frame.kitchen.card_index(cook, game.plan).map(at => @rows[at].id)
 
   <div
@@ -111,7 +112,7 @@ view Routine(cook: Cook, board: sortable.board<Row, Int>) {
     </button>
     <p class="doing">
       <span>
-        {if @mood == :pleased { "takes a bow" } else { doing(playback.frame.activity(cook)) }}
+        {if @mood == :pleased and @activity != :home { "takes a bow" } else { doing(@activity) }}
       </span>
     </p>
     <sortable.Column board={board} index={Int(cook)} label="{cook.label}'s routine">

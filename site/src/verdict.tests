@@ -226,6 +226,7 @@ const endings = [
   ("saturday", "ewkpbosWP-epwkbosWP-epwkbosWP", "They could stand there forever"),
   ("thursday", "iosI-ewkbW-ecoksC", "It's noon, and the bus can't wait"),
   ("monday", "eewkkbW-ioI-coC", "That was the last egg"),
+  ("monday", "he-h-", "Everyone has gone home"),
   ("monday", "ek-cosC-wbW", "Everybody ate!"),
   ("monday", "eewkkbiWI-cosC-eiwkbWIk", "Everybody ate!"),
 ]
@@ -236,11 +237,14 @@ test "the card hides no cook or bubble, and isn't cut off, at any ending and any
   tab = open_tab("/?day={day}&plan={code}")
   tab.click("Skip to the end")
   expect tab.texts(css(".verdict h2")) == [heading]
+
+  // Mei has no cards in he-h-, and so is the only one left.
+  present = if code == "he-h-" { 1 } else { 3 }
   for width in [320, 390, 640, 641, 800, 1120, 1121, 1440, 2560] {
     tab.resize(width, 900)
     (card, picture) = (tab.bounding_box(css(".verdict")), tab.bounding_box(css(".picture")))
     cooks = tab.bounding_boxes(css(".scene .cook, .scene .bubble"))
-    expect cooks.size == 6 and not cooks.any(cook => cook.overlaps(card))
+    expect cooks.size == 2 * present and not cooks.any(cook => cook.overlaps(card))
     expect picture.y <= card.y and card.y + card.height <= picture.y + picture.height
     expect not tab.overflows_horizontally(css(".verdict"))
       and not tab.overflows_horizontally(css(".stage"))

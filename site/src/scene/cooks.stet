@@ -11,7 +11,9 @@ import ./room { Crates, spot_x }
 
 // `progress` is how far the tick has got, from 0 at `frame` to 1 at `next`.
 pub view Cooks(frame: Frame, next: Frame, progress: F64) {
-  for cook in Cook.all {
+  live present = Cook.all.filter(cook => not frame.kitchen.is_home(cook))
+
+  for cook in @present {
     <g class="cook {cook.name}" transform={placement(cook, frame, next, progress)}>
       <Figure cook={cook} kitchen={frame.kitchen} mood={mood_of(cook, frame)}/>
     </g>
@@ -20,7 +22,7 @@ pub view Cooks(frame: Frame, next: Frame, progress: F64) {
   <Crates/>
 
   // The bubbles come last, so that nothing stands in front of one.
-  for cook in Cook.all {
+  for cook in @present {
     <g transform={placement(cook, frame, next, progress)}>
       <Bubble activity={frame.activity(cook)} is_pleased={frame.is_bus_fed()}/>
     </g>

@@ -130,3 +130,40 @@ test "on a phone the counts are under the picture, at a size that can be read" {
   small_print = tab.bounding_boxes(css(".standings b"))[0].height
   expect tab.bounding_boxes(css(".counts b, .tally")).all(box => box.height >= small_print)
 }
+
+test "a cook who has gone home leaves the picture, and comes back when the clock is turned back" {
+  tab = open_tab("/?day=sunday&plan=heecwkkbosCWiosI-ecwkbosCW-heecwkkbosCWiosI")
+  moments: List<(Int, List<Text>)> = [
+    (900, ["Gus"]),
+    (850, ["Gus", "Mei"]),
+    (801, ["Gus", "Mei"]),
+    (800, ["Dot", "Gus", "Mei"]),
+  ]
+  for (tick, present) in moments {
+    tab.type("Time", "{tick}")
+    expect tab.texts(css(".cook .name")) == present
+    for cook in Cook.all {
+      is_home = not present.has(cook.label)
+      expect (tab.texts(css(".{cook.name} .doing")) == ["has gone home"]) == is_home
+      expect tab.count(css(".{cook.name} .current")) == if is_home { 0 } else { 1 }
+    }
+  }
+
+  expect tab.texts(css(".dot .doing")) == ["looks in the fridge"]
+  expect tab.count(css(".bubble .glyph-home")) == 1
+}
+
+test "a cook who has gone home stays there after a win, and leaves no bubble behind" {
+  tab = open_tab("/?day=friday&plan=hek-cosC-wbW")
+  tab.click("Skip to the end")
+  expect tab.texts(css(".result")) == ["40 of 40 omelets · 101.1 minutes · 10 cards"]
+  expect tab.texts(css(".doing")) == ["has gone home", "takes a bow", "takes a bow"]
+  expect tab.texts(css(".cook .name")) == ["Gus", "Mei"] and tab.count(css(".bubble")) == 2
+}
+
+test "a cook who can't leave with a pan says why" {
+  tab = open_tab("/?day=saturday&plan=iehIh--")
+  tab.type("Time", "231")
+  expect tab.texts(css(".dot .doing")) == ["shrugs: still has to wash up"]
+  expect places_of(tab, :iron) == ["cook.dot"]
+}
