@@ -33,10 +33,11 @@ pub view Overview() {
 view Track(cook: Cook) {
   live y = 5.0 + F64(Int(cook)) * 7.5
   live waits = spans.of_cook(game.service.frames, cook).filter(span => span.what is :wait(_))
+  live end = game.service.home_time(cook) else game.service.score.ticks
 
   if game.plan.routine(cook).is_empty() { return }
   <g class={cook.name}>
-    <path class="busy" d="M 0 {@y} H {game.service.score.ticks}"/>
+    <path class="busy" d="M 0 {@y} H {@end}"/>
     <path class="waits" d={@waits.map(span => "M {span.from} {@y} H {span.to}").join(" ")}/>
   </g>
 }

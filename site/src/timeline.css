@@ -17,6 +17,9 @@
 /* The strip stays put until the present is most of the way across, and then it slides. */
 .strip { position: absolute; top: 0; bottom: 0; left: min(1px, 88% - var(--now) * var(--tick)) }
 
+/* The mark of a cook who has just gone home sticks out past the present. */
+.strip.roomy { left: min(1px, min(88%, 100% - 4rem) - var(--now) * var(--tick)) }
+
 .strip::after {
   --now: inherit;
   content: "";
@@ -63,6 +66,8 @@
 .watch, .runny { background: #fdeeb5 }
 .shrug { background: light-dark(#5d534f, #b5aaa4) }
 .wait { font-weight: 700; background: repeating-linear-gradient(135deg, #ffd9d4 0 4px, #ffbfb7 0 8px); box-shadow: inset 0 0 0 1px var(--ketchup) }
+.home { color: var(--foreground); background: var(--muted); box-shadow: inset 2px 0 0 var(--apron) }
+.bar.home { justify-content: start; min-width: max-content; padding-inline: 3px }
 .nothing { color: white; background: var(--apron) }
 .ready { background: var(--yolk) }
 .ruined { color: white; background: #57443c }

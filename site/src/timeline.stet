@@ -22,6 +22,8 @@ fn in_view<T: Equal + Copy>(all: [Span<T>]) -> List<Span<T>> {
 }
 
 pub view Timeline() {
+  live does_anyone_leave = Cook.all.any(cook => game.service.home_time(cook) is not none)
+
   <section class="panel timeline" aria-label="Timeline">
     <header>
       <h2>"Timeline"</h2>
@@ -38,7 +40,11 @@ pub view Timeline() {
         if playback.seen == 0 {
           <p>"Open the diner, and every step and every wait will be written here."</p>
         }
-        <div class="strip" style.--now={F64(playback.tick) + playback.part_of_tick}>
+        <div
+          class="strip"
+          class.roomy={@does_anyone_leave}
+          style.--now={F64(playback.tick) + playback.part_of_tick}
+        >
           <Ruler/>
           for cook in Cook.all { <CookLane cook={cook}/> }
           for thing in Thing.all { <ThingLane thing={thing}/> }
@@ -57,6 +63,7 @@ view Legend() {
     <span><i class="watch"></i>"watches"</span>
     <span><i class="shrug"></i>"shrugs"</span>
     <span><i class="wait"></i>"waits"</span>
+    <span><i class="home"></i>"gone home"</span>
   </div>
 }
 
@@ -71,7 +78,8 @@ view Ruler() {
 }
 
 view CookLane(cook: Cook) {
-  live all = spans.of_cook(game.service.frames, cook)
+  live all = spans.of_cook(game.service.frames, cook).filter(span => span.what != :home)
+  live home_time = game.service.home_time(cook)
 
   <div class="lane of-cook {cook.name}">
     for span in in_view(@all) key span.from {
@@ -91,7 +99,23 @@ view CookLane(cook: Cook) {
         }
       </Bar>
     }
+    if @home_time is some(from) and from <= playback.seen { <HomeBar cook={cook} from={from}/> }
   </div>
+}
+
+// This is drawn before it has any length, since the last cook's leaving ends the service.
+view HomeBar(cook: Cook, from: Int) {
+  <Bar
+    from={from}
+    to={playback.seen}
+    kind={kind_of(:home)}
+    story="{cook.label} {doing(:home)}, from {minutes(from)} minutes on"
+  >
+    <Inline><CardGlyph card={:go_home}/></Inline>
+    <span>
+      if playback.seen - from > 18 { "gone home at {minutes(from)} min" } else { {minutes(from)} }
+    </span>
+  </Bar>
 }
 
 fn wait_caption(link: Link) -> Text {

@@ -210,3 +210,32 @@ test "a wait for any pan is shown with both holders wherever it's told, and coun
   expect tab.texts(css(".lane.dot .wait")) == ["any pan: {caption}"]
   expect tab.texts(css(".delays tbody tr > *")) == ["Dot", "any pan", held_by, "1", "2.0"]
 }
+
+test "the timeline shows from when a cook has gone home, but not before the clock gets there" {
+  tab = open_tab("/?day=sunday&plan=heecwkkbosCWiosI-ecwkbosCW-heecwkkbosCWiosI")
+  tab.type("Time", "800")
+  expect tab.count(css(".bar.home")) == 0
+  tab.click("Step forward")
+  expect tab.texts(css(".bar.home")) == ["80.1"]
+
+  tab.click("Skip to the end")
+  expect bars(tab, ".lane.dot")
+    == ["home 801-997 Dot has gone home, from 80.1 minutes on (19.6 min)"]
+  expect tab.texts(css(".bar.home")) == ["gone home at 80.1 min", "gone home at 87.6 min"]
+  expect Cook.all.map(cook => tab.attribute(css(".overview .{cook.name} .busy"), "d") else "")
+    == ["M 0 5 H 801", "M 0 12.5 H 997", "M 0 20 H 876"]
+
+  tab.click(css(".lane.mei .home"))
+  expect tab.texts(css(".figure-hurry b")) == ["87.6"]
+}
+
+test "the cook whose leaving ends the service has a mark on the timeline too, even on a phone" {
+  tab = open_tab("/?day=monday&plan=he-h-")
+  tab.click("Skip to the end")
+  expect tab.texts(css(".bar.home")) == ["14.6", "14.5"]
+  for width in [320, 1121, 1280] {
+    tab.resize(width, 800)
+    (lanes, mark) = (tab.bounding_box(css(".lanes")), tab.bounding_box(css(".dot .home .caption")))
+    expect mark.width >= 40.0 and lanes.x <= mark.x and mark.x + mark.width <= lanes.x + lanes.width
+  }
+}

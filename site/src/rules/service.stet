@@ -24,6 +24,11 @@ pub data Score { omelets: Int, ticks: Int, cards: Int }
 // There's a frame for each tick from 0 to `score.ticks`, including both.
 pub data Service { frames: List<Frame>, ending: Ending, score: Score }
 
+// The first tick at which the cook has gone home.
+pub fn Service.home_time(self, cook: Cook) -> Int? {
+  @frames.find_where(frame => frame.kitchen.is_home(cook))
+}
+
 pub fn run(setup: Setup, plan: Plan) -> Service {
   claim never panics
   claim terminates

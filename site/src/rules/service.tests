@@ -254,10 +254,7 @@ test "the eggs are gone only when everyone's are" {
   expect service.ending == ending and service.food_left().ledger_of(:dot).spoiled == 4
 }
 
-// The first tick at which each cook has gone home.
-fn Service.home_times(self) -> List<Int?> {
-  Cook.all.map(cook => @frames.find_where(frame => frame.kitchen.is_home(cook)))
-}
+fn Service.home_times(self) -> List<Int?> { Cook.all.map(cook => @home_time(cook)) }
 
 test "Sunday is fed sooner when the cooks who are out of eggs go home" {
   service = served_on(:sunday, "heecwkkbosCWiosI-ecwkbosCW-heecwkkbosCWiosI")
