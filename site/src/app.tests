@@ -114,6 +114,10 @@ test "the help explains the weekend, and the two cards for whichever pan" {
 test "the help explains Go home" {
   tab = open_tab("/")
   tab.click("How to play")
+  expect tab.has_text(
+    css(".help ul:first-of-type"),
+    "Service ends once everyone with cards has gone",
+  )
   guide = tab.texts(css(".cards dd"))[13]
   expect tab.texts(css(".cards dt"))[13] == "Go home"
   expect guide.contains("Once it has none, go home") and guide.contains("a pan or the whisk does")

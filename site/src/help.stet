@@ -52,6 +52,10 @@ view Basics() {
       " and they never get out. A cook who waits for any pan is waiting on both holders, and either can free them."
     </li>
     <li>
+      <b>"A cook who's out of eggs can go home,"</b>
+      " if they have the card for it and have washed up. That gets them out of the others' way, but their cards still count. Service ends once everyone with cards has gone."
+    </li>
+    <li>
       <b>"Eggs keep cooking,"</b>
       " attended or otherwise. Serve them while the gauge is in the green."
     </li>
