@@ -71,7 +71,7 @@ pub table instructions(card: Card) -> Str {
   :wash_whisk                => "Clean the whisk and hang it up for the next cook."
   :wash_iron or :wash_copper => "Clean the pan, omelet and all, and hang it up for the next cook."
   :wash_pan                  => "Clean whichever pan you hold, omelet and all, and hang it up. If you hold both, it's the iron one."
-  :go_home => "Look in the fridge. While it has eggs for you, go on to your next card. Once it has none, go home for the rest of service. At the weekend only your own carton matters. Eggs in your hands, bowl or jug don't keep you at work, but a pan or the whisk does, until you've washed it."
+  :go_home                   => "Look in the fridge. While it has eggs for you, go on to your next card. Once it has none, go home for the rest of service. At the weekend only your own carton matters. Eggs in your hands, bowl or jug don't keep you at work, but a pan or the whisk does, until you've washed it."
 }
 
 expect clock_time(Setup { minutes_to_noon: 140 }, 259) == "10:05"

@@ -135,6 +135,9 @@ pub spec fn Food.own_supply(self, owner: Cook) -> Supply { @supplies[Int(owner)]
 // The supply that the cook's cards use.
 pub fn Food.supply(self, cook: Cook) -> read Supply {
   claim if @stock is :apiece(_) { result == @own_supply(cook) }
+  claim if @stock is :shared(_) {
+    result.unused == Cook.all.sum(owner => @own_supply(owner).unused)
+  }
 
   @supplies[Int(@stock.owner_for(cook))]
 }

@@ -3,7 +3,7 @@ import ./cards { Card }
 import ./crew { Cook, Thing }
 import ./custody { Custody }
 import ./food { Food, Pan, Stock, eggs_per_omelet }
-import ./laws { washes }
+import ./laws { has_eggs_for, holds_nothing, washes }
 import ./setup { Setup, omelets_ordered }
 
 // Why a card couldn't be done.
@@ -86,6 +86,11 @@ pub fn read_card(card: Card, cook: Cook, custody: Custody, food: Food, setup: Se
   claim if card == :wash_pan {
     (result is :work(_)) == any pan: Pan { custody.holder(pan.thing) == cook }
   }
+
+  // Go home lets a cook leave just when the fridge has no eggs for them, and they hold nothing.
+  spec is_out_of_eggs = card == :go_home and not has_eggs_for(cook, food)
+  claim (result == :work(:go_home)) == (is_out_of_eggs and holds_nothing(cook, custody))
+  claim (result == :work(:look_in)) == (card == :go_home and not is_out_of_eggs)
 
   has_whisk = custody.holder(:whisk) == cook
   supply = food.supply(cook)

@@ -6,8 +6,9 @@ import ./custody { Custody }
 import ./food { Food, Pan, eggs_per_omelet }
 import ./job { Excuse, Job, has_set, read_card }
 import ./laws {
-  follows_routine, gives_up, has_burnt, holds_both_pans, is_due_to_burn, is_equipped, is_turned_out,
-  is_work_of_cooks, keeps_own_eggs, passes_over, serves_out_of_turn, shows_real_waits, takes_off,
+  follows_routine, gives_up, has_burnt, has_eggs_for, holds_both_pans, holds_nothing,
+  leaves_by_the_card, is_due_to_burn, is_equipped, is_turned_out, is_work_of_cooks, keeps_own_eggs,
+  passes_over, serves_out_of_turn, shows_real_waits, takes_off,
 }
 import ./setup { Setup, Spot, is_in_aisle, omelets_ordered, starting_spot }
 
@@ -41,6 +42,15 @@ pub type Kitchen {
   claim every pan: Pan {
     if @food.pan(pan) is :cooking(_) { @custody.holder(pan.thing) == @food.pourer(pan) }
   }
+  // Nobody is at home while the fridge has eggs for them. Nor does anyone there hold a thing, or
+  // wait for one, so nobody at work can be left waiting on them.
+  claim every cook: Cook {
+    if @is_home(cook) {
+      not has_eggs_for(cook, @food)
+        and holds_nothing(cook, @custody)
+        and @custody.wait_of(cook) is none
+    }
+  }
 
 pub fn Kitchen.new(setup: Setup, plan: Plan) -> Kitchen {
   claim result.tick == 0
@@ -48,7 +58,9 @@ pub fn Kitchen.new(setup: Setup, plan: Plan) -> Kitchen {
     and result.food.ledger().unused == setup.eggs.total()
     and result.is_shared_out(setup, plan)
   claim every cook: Cook {
-    result.worker(cook).cards_done == 0 and result.worker(cook).progress == 0
+    result.worker(cook).cards_done == 0
+      and result.worker(cook).progress == 0
+      and not result.is_home(cook)
   }
 
   claim every thing: Thing {
@@ -157,6 +169,22 @@ pub fn Kitchen.advance(edit self, setup: Setup, plan: Plan) -> PerCook<Activity>
   claim shows_real_waits(result, before)
   claim every cook: Cook {
     follows_routine(cook, result[Int(cook)], old @worker(cook), @worker(cook), setup, plan)
+  }
+
+  // A cook goes home when their card lets them, and then stays there and does nothing.
+  claim every cook: Cook {
+    leaves_by_the_card(cook, result[Int(cook)], before, old @food, @is_home(cook))
+  }
+
+  claim every cook: Cook {
+    if old @is_home(cook) {
+      result[Int(cook)] == :home and @worker(cook) == old @worker(cook)
+    }
+  }
+
+  // Looking in while the fridge has eggs for them is no shrug.
+  claim every cook: Cook {
+    if result[Int(cook)] is :shrug(:go_home, _) { not has_eggs_for(cook, @food) }
   }
 
   // Nobody uses a utensil that isn't theirs, or is handed a thing that they have no use for.
@@ -280,8 +308,13 @@ pub fn Kitchen.advance(edit self, setup: Setup, plan: Plan) -> PerCook<Activity>
 
   // The stove comes after the cooks, so that they find the pans as the frame shows them.
   activities = @take_turns(setup, plan)
+  spec unheated = @food
   @food.heat(:iron, setup.iron)
   @food.heat(:copper, setup.copper)
+  prove every cook: Cook {
+    if has_eggs_for(cook, @food) { has_eggs_for(cook, unheated) }
+  }
+
   @tick += 1
 
   // In a standstill nobody has taken a turn, so there's nothing new to share out.
@@ -306,10 +339,24 @@ pub fn Kitchen.advance(edit self, setup: Setup, plan: Plan) -> PerCook<Activity>
   }
 
   prove every cook: Cook {
+    if before.wait_of(cook) is not none { @worker(cook) == old @worker(cook) }
+  }
+
+  prove every cook: Cook {
+    if before.wait_of(cook) is some(wait) { (old self).called_for(cook, setup, plan) == wait.need }
+  }
+
+  prove every cook: Cook {
     if before.wait_of(cook) is some(wait) { @called_for(cook, setup, plan) == wait.need }
   }
 
   needs = @needs(setup, plan)
+  prove every cook: Cook {
+    if @is_home(cook) {
+      needs[Int(cook)] is none and unshared.wait_of(cook) is none and holds_nothing(cook, unshared)
+    }
+  }
+
   @custody.share_out(needs, @tick)
   prove @needs(setup, plan) == needs
   prove every cook: Cook {
@@ -322,18 +369,39 @@ pub fn Kitchen.advance(edit self, setup: Setup, plan: Plan) -> PerCook<Activity>
     if unshared.holder(thing) is none { @custody.went_to_first_in_line(thing, unshared, needs) }
   }
 
-  // So a cook whose holders are all waiting can't have been handed anything.
-  prove every cook: Cook {
-    if before.is_blocked(cook) and every thing: Thing {
-      if before.is_in_line(cook, thing) {
-        before.holder(thing) is some(holder) and before.wait_of(holder) is not none
-      }
-    } {
-      @custody.wait_of(cook) == before.wait_of(cook)
-    }
+  proof circles_last(before, @custody)
+  prove if (old self).is_stuck(plan) {
+    every cook: Cook { @custody.wait_of(cook) == before.wait_of(cook) }
   }
 
   activities
+}
+
+// A cook whose holders are all waiting can't have been handed anything.
+proof fn circles_last(before: Custody, after: Custody) {
+  require every thing: Thing {
+    if before.holder(thing) is some(holder) and before.wait_of(holder) is not none {
+      after.holder(thing) == holder
+    }
+  }
+
+  require every cook: Cook {
+    if before.wait_of(cook) is some(wait) {
+      after.wait_of(cook) == wait or after.has(cook, wait.need)
+    }
+  }
+
+  claim every group: PerCook<Bool> {
+    if is_deadlocked(before, group) { is_deadlocked(after, group) }
+  }
+
+  claim every group: PerCook<Bool> {
+    every cook: Cook {
+      if is_deadlocked(before, group) and group[Int(cook)] {
+        link_from(after, cook) == link_from(before, cook)
+      }
+    }
+  }
 }
 
 fn Kitchen.take_turns(edit self, setup: Setup, plan: Plan) -> PerCook<Activity> {
@@ -354,6 +422,14 @@ fn Kitchen.take_turns(edit self, setup: Setup, plan: Plan) -> PerCook<Activity> 
     } else {
       @custody.holder(thing) == before.holder(thing)
     }
+  }
+
+  claim every cook: Cook {
+    leaves_by_the_card(cook, result[Int(cook)], before, old @food, @is_home(cook))
+  }
+
+  claim every cook: Cook {
+    if result[Int(cook)] is :shrug(:go_home, _) { not has_eggs_for(cook, @food) }
   }
 
   claim every cook: Cook { is_equipped(cook, result[Int(cook)], before) }
@@ -383,11 +459,14 @@ fn Kitchen.take_turns(edit self, setup: Setup, plan: Plan) -> PerCook<Activity> 
 
   // What's put back during the tick isn't handed out until its end, so go by how it began.
   at_start = copy @custody
-  [
-    @wait_or_act(:dot, at_start, setup, plan),
-    @wait_or_act(:gus, at_start, setup, plan),
-    @wait_or_act(:mei, at_start, setup, plan),
-  ]
+  dot = @wait_or_act(:dot, at_start, setup, plan)
+  prove leaves_by_the_card(:dot, dot, before, old @food, @is_home(:dot))
+  gus = @wait_or_act(:gus, at_start, setup, plan)
+  prove leaves_by_the_card(:gus, gus, before, old @food, @is_home(:gus))
+  mei = @wait_or_act(:mei, at_start, setup, plan)
+  prove leaves_by_the_card(:mei, mei, before, old @food, @is_home(:mei))
+  prove @food.comes_after(old @food)
+  [dot, gus, mei]
 }
 
 fn Kitchen.needs(self, setup: Setup, plan: Plan) -> PerCook<Need?> {
@@ -416,7 +495,10 @@ fn Kitchen.wait_or_act(
   setup: Setup,
   plan: Plan,
 ) -> Activity {
-  proved require if not at_start.is_blocked(cook) { @may_move(cook, setup, plan) }
+  proved require if not at_start.is_blocked(cook) {
+    @may_move(cook, setup, plan) and @custody.wait_of(cook) is none
+  }
+
   proved require max(@worker(cook).cards_done, @worker(cook).progress) < Int.max_value()
   claim never panics
 
@@ -428,7 +510,7 @@ spec fn Kitchen.may_move(self, cook: Cook, setup: Setup, plan: Plan) -> Bool {
 }
 
 fn Kitchen.act(edit self, cook: Cook, setup: Setup, plan: Plan) -> Activity {
-  proved require @may_move(cook, setup, plan)
+  proved require @may_move(cook, setup, plan) and @custody.wait_of(cook) is none
   proved require max(@worker(cook).cards_done, @worker(cook).progress) < Int.max_value()
   claim never panics
   spec before = old @custody
@@ -442,6 +524,14 @@ fn Kitchen.act(edit self, cook: Cook, setup: Setup, plan: Plan) -> Activity {
   claim result is not :wait(_)
   claim follows_routine(cook, result, old @worker(cook), @worker(cook), setup, plan)
   claim is_equipped(cook, result, before)
+  claim every other: Cook {
+    if has_eggs_for(other, @food) { has_eggs_for(other, old @food) }
+  }
+
+  claim leaves_by_the_card(cook, result, before, old @food, @is_home(cook))
+
+  // It goes by the fridge as the cook finds it, after their seniors have had their turns.
+  claim if @is_home(cook) or result is :shrug(:go_home, _) { not has_eggs_for(cook, old @food) }
 
   // All that a cook can do to the custody of things is to put back their own.
   claim every thing: Thing {
@@ -517,6 +607,11 @@ fn Kitchen.turn_card(edit self, cook: Cook) {
 
 fn Kitchen.finish(edit self, cook: Cook, job: Job, setup: Setup) {
   proved require if job is :pour(pan) | :wash_pan(pan) { @custody.holder(pan.thing) == cook }
+  proved require if job == :go_home {
+    not has_eggs_for(cook, @food)
+      and holds_nothing(cook, @custody)
+      and @custody.wait_of(cook) is none
+  }
 
   match job {
     :fetch_eggs => @food.fetch(cook)

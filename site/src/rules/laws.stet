@@ -73,6 +73,30 @@ pub spec fn holds_both_pans(cook: Cook, custody: Custody) -> Bool {
   custody.holder(:iron) == cook and custody.holder(:copper) == cook
 }
 
+pub spec fn holds_nothing(cook: Cook, custody: Custody) -> Bool {
+  every thing: Thing { custody.holder(thing) != cook }
+}
+
+// Whether the fridge has eggs for the cook. `Food.supply` claims which of its eggs those are.
+pub spec fn has_eggs_for(cook: Cook, food: Food) -> Bool { food.supply(cook).unused > 0 }
+
+// A cook only leaves by doing Go home. If the fridge had no eggs for them and they held nothing,
+// the card does send them home. They only shrug at it over something that they hold.
+pub spec fn leaves_by_the_card(
+  cook: Cook,
+  activity: Activity,
+  custody: Custody,
+  food: Food,
+  is_home: Bool,
+) -> Bool {
+  match activity {
+    :home => is_home
+    :work(:go_home) => is_home or has_eggs_for(cook, food)
+    :shrug(:go_home, _) => not is_home and not holds_nothing(cook, custody)
+    else => not is_home
+  }
+}
+
 // Whether it's this pan that the card tells the cook to wash. Of two in hand, Wash pan is the
 // iron's.
 pub spec fn washes(card: Card, pan: Pan, cook: Cook, custody: Custody) -> Bool {

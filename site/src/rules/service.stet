@@ -50,6 +50,9 @@ pub fn run(setup: Setup, plan: Plan) -> Service {
     frame.kitchen.tick == at and shows_real_waits(frame.activities, frame.kitchen.custody)
   }
 
+  // A frame shows a cook at home just when they are, and only one with the card ever is.
+  claim every frame in result.frames { shows_who_is_home(frame, plan) }
+
   spec last = result.frames[result.score.ticks].kitchen
   claim result.score.omelets == last.food.omelets()
   claim result.score.cards == Cook.all.sum(cook => plan.routine(cook).size)
@@ -80,6 +83,11 @@ pub fn run(setup: Setup, plan: Plan) -> Service {
       if kitchen.custody.holder(thing) is some(cook) { not plan.routine(cook).is_empty() }
     }
 
+    invariant every cook: Cook {
+      if kitchen.is_home(cook) { plan.routine(cook).has(:go_home) }
+    }
+
+    invariant every frame in frames { shows_who_is_home(frame, plan) }
     invariant every frame in frames {
       every ending: Ending { not has_come(ending, frame.kitchen, setup, plan) }
     }
@@ -121,6 +129,13 @@ spec fn leads_to(frame: Frame, next: Kitchen, setup: Setup, plan: Plan) -> Bool 
   frame.kitchen.is_shared_out(setup, plan)
     and frame.kitchen.has_room_to_count()
     and frame.kitchen.advanced(setup, plan) == (next, frame.activities)
+}
+
+spec fn shows_who_is_home(frame: Frame, plan: Plan) -> Bool {
+  every cook: Cook {
+    (frame.activity(cook) == :home) == frame.kitchen.is_home(cook)
+      and if frame.kitchen.is_home(cook) { plan.routine(cook).has(:go_home) }
+  }
 }
 
 spec fn has_come(ending: Ending, kitchen: Kitchen, setup: Setup, plan: Plan) -> Bool {
@@ -180,6 +195,7 @@ fn last_frame(kitchen: Kitchen) -> Frame {
   }
 
   claim result.kitchen == kitchen and shows_real_waits(result.activities, kitchen.custody)
+  claim every cook: Cook { (result.activity(cook) == :home) == kitchen.is_home(cook) }
 
   var activities: PerCook<Activity> = [:idle, :idle, :idle]
   for cook in Cook.all {
