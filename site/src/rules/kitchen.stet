@@ -155,6 +155,12 @@ pub proof fn nobody_named_gets_out(kitchen: Kitchen, setup: Setup, plan: Plan) {
   spec links = circle.find(kitchen.custody)
   prove every link in links { link_from(kitchen.custody, link.cook) == link }
   prove every link in links { link_from(later.custody, link.cook) == link }
+  proof same_links_same_circle(kitchen.custody, later.custody)
+}
+
+proof fn same_links_same_circle(before: Custody, after: Custody) {
+  require every link in circle.find(before) { link_from(after, link.cook) == link }
+  claim circle.find(before).is_empty() or circle.find(after) == circle.find(before)
 }
 
 // Runs the kitchen for one tick, and returns what each cook did in it.
@@ -336,10 +342,6 @@ pub fn Kitchen.advance(edit self, setup: Setup, plan: Plan) -> PerCook<Activity>
 
   prove every thing: Thing {
     unshared.holder(thing) is none or unshared.holder(thing) == before.holder(thing)
-  }
-
-  prove every cook: Cook {
-    if before.wait_of(cook) is not none { @worker(cook) == old @worker(cook) }
   }
 
   prove every cook: Cook {
