@@ -41,11 +41,12 @@ cook who already holds a pan takes nothing and doesn't wait. **Wash pan** washes
 the iron one of two.
 
 **Go home** is done at the fridge, and takes anyone six seconds. While the fridge has eggs for that
-cook, they look in and go on, which isn't a shrug. Once it has none, they go home: they leave the
-picture, and never move, wait or are handed anything again in that service. At the weekend only their
-own carton matters. Eggs in their hands, bowl or jug stay in progress, and their cards all count in
-the score. When somebody has gone home, and everyone else has too or has no cards, service ends at
-once. Routines without the card play just as they did before there was one.
+cook, they look in and go on, which isn't a shrug. Once it has none, they go home, unless they've a
+pan or the whisk to wash first. They leave the picture, and never move, wait or are handed anything
+again in that service. At the weekend only their own carton matters. Eggs in their hands, bowl or
+jug stay in progress, and their cards all count in the score. When somebody has gone home, and
+everyone else has too or has no cards, service ends at once. Routines without the card play just as
+they did before there was one.
 
 A circle is the smallest group of cooks who wait only on each other. One who waits for any pan is
 waiting on both holders, and so is in no circle while either is still at work.
@@ -97,14 +98,23 @@ out always ends and never panics.
   one or everyone is fed.
 - **A cook with two omelets ready never serves the one that could have waited longer,** and on a tie
   serves the iron pan's. So no omelet burns while its cook serves another that had time to spare.
-- **Cooks follow their routines.** One who isn't waiting takes their cards in order from the first,
-  walks a spot a tick, and works for just the card's time. Whether they can do a card or have to
-  shrug is only tested, and so are the tables of times, stations, utensils and heats, which the
-  claims take as given.
+- **Nobody goes home while the fridge has eggs for them,** which is any eggs where they're shared,
+  and otherwise those in their own carton. A cook only leaves by a Go home card, so one without it
+  never does. The card always lets them go if the fridge has none for them and they hold nothing,
+  and it's never a shrug while the fridge has some. That routines without the card play tick for
+  tick as they used to is only tested.
+- **A cook who has gone home never moves, waits or is handed anything again,** and holds nothing, so
+  nobody waits on them. A frame shows them at home just when they are. Taking them out of the
+  picture, and the time on the timeline, are only tested.
+- **Cooks follow their routines.** One who isn't waiting or at home takes their cards in order from
+  the first, walks a spot a tick, and works for just the card's time. Whether they can do a card or
+  have to shrug is only tested, and so are the tables of times, stations, utensils and heats, which
+  the claims take as given.
 - **The ending is true, and comes as soon as it's true.** The bus is fed with exactly forty omelets,
-  the eggs are gone only when all are served or spoiled, and noon comes only at noon. A standstill
-  is called after two minutes, is for ever, and has a circle in it if anyone has cards. The score is
-  the last frame's omelets and time, and the routines' cards.
+  the eggs are gone only when all are served or spoiled, and noon comes only at noon. Everyone has
+  gone home just when somebody has, and the rest have too or have no cards. A standstill is called
+  once every cook who's still at work has waited two minutes, is for ever, and has a circle in it if
+  anyone has cards. The score is the last frame's omelets and time, and all the routines' cards.
 - **The timeline's waits are real.** A frame shows a cook waiting just when they are, with the right
   things and holders. The spans that bars are drawn from match the frames at every tick, in what each
   cook does, who holds each thing, and whether an omelet is runny, ready or ruined. Cutting them off
@@ -126,7 +136,7 @@ Everything else is only tested: that every star can be earned, the rest of the e
 playback, and all that the page draws, which isn't proved free of panics either. The simulation is
 compared tick by tick with a plain one that follows each egg, on whole mornings and on generated
 routines and kitchens. Page tests read back the figures, lists, timeline, circles and endings, and
-where each utensil and egg is drawn. They measure that the card hides no cook, for seven endings at
+where each utensil and egg is drawn. They measure that the card hides no cook, for eight endings at
 nine widths, that a phone's counts are as tall as its small print, and that a Saturday fits 320
 pixels. They don't check colors, or most of the cards' own pictures.
 
@@ -155,6 +165,7 @@ pixels. They don't check colors, or most of the cards' own pictures.
   has waited for two minutes or gone home, the eggs are gone, or it's noon.
 - If the last cook goes home on the stroke of noon, the ending is that everyone has gone home.
 - A cook who has gone home takes no bow after a win, and no card of theirs is marked as current.
+  A cook with no cards stays in the picture, even when everyone has gone home.
 - Any edit to a routine turns the clock back to the start. Clear and Restore don't ask first, and
   Undo is forgotten at a reload or a change of day.
 - A service that doesn't feed the bus meets no goal, however short it was or few its cards. Its card
