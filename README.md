@@ -65,80 +65,77 @@ and how far it was from the others. After a win, the cooks look pleased.
 
 ## The rules that it keeps
 
-These are proved of the service that the page plays, for any routines and any kitchen where omelets
-set before they burn. Its frames are the kitchen's own ticks, with none left out, and working them
-out always ends and never panics.
+Service runs in ticks of six seconds. These rules are proved at every tick, for any routines and any
+kitchen where omelets set before they burn. Working out a service skips no tick, always ends and
+never panics.
 
-- **A utensil has one holder at most.** Its type has room for only one. It stays with its holder
-  until they've washed it, and a Fetch, Whisk, Cook, Serve or Wash card is only accepted from them.
-  Wash pan gives up the pan in hand, or the iron one of two.
+- **A utensil has one holder at most,** who keeps it until they've washed it. Nobody else can use
+  it. Wash pan gives up the pan in hand, or the iron one of two.
 - **A free utensil goes to the cook who has waited longest,** even if its last holder wants it
-  straight back, and a tie goes to the senior. That holds for a pan by either card. The iron one is
-  handed out first, and whoever gets it has left the copper one's line. A cook waits just when their
-  next move takes something that they lack and others hold all that would do, and keeps their place
-  in line until they get it. The aisle is shared in the same way, so two cooks are never in it at
-  once.
+  straight back. A tie goes to Dot, and then Gus. A wait for any pan counts for both pans, and the
+  iron one is handed out first. The aisle is shared in the same way, so two cooks are never in it.
+- **A cook waits just when others hold what their next move needs,** and keeps their place in line
+  until they get it.
 - **Fetch any pan never gives a cook a second pan,** and one who holds a pan doesn't wait for it.
-- **Every egg is unused, in progress, served or spoiled.** At every tick the four counts add up to
-  the eggs that the day began with, and none is negative. No egg goes back to the fridge, or comes
-  back from being served or spoiled. Two are served just when a Serve card turns out an omelet that
-  was ready as that tick began, which is how its frame has it. What the other cards do to the eggs
-  is only tested.
-- **Where cooks have their own eggs, none passes between them.** At every tick each cook's four
-  counts add up to their carton. Their hands, carton, bowl, jug and omelets served change only while
-  they work at a card that uses them, and an omelet's pan is always held by the cook who poured it.
-  That it's Saturday and Sunday which have such a kitchen is only tested.
-- **A circle of waiting is always found, and is never a false alarm.** If some cooks wait only on
-  each other, a circle is found among them, so it's the smallest such group. Each of its waits is
-  real, with the right holders. Nobody who's named ever gets out, and the circle never changes.
-  Putting it into words and drawing it are only tested.
-- **Eggs keep cooking.** An omelet cooks for every tick from the one in which it's poured, wherever
-  the cooks are. It burns on the very tick that its time comes, and until then only its cook can
-  take it off the stove. Serve never passes over one that's ready, unless it takes the cook's other
-  one or everyone is fed.
-- **A cook with two omelets ready never serves the one that could have waited longer,** and on a tie
-  serves the iron pan's. So no omelet burns while its cook serves another that had time to spare.
-- **Nobody goes home while the fridge has eggs for them,** which is any eggs where they're shared,
-  and otherwise those in their own carton. A cook only leaves by a Go home card, so one without it
-  never does. The card always lets them go if the fridge has none for them and they hold nothing,
-  and it's never a shrug while the fridge has some. That routines without the card play tick for
-  tick as they used to is only tested.
-- **A cook who has gone home never moves, waits or is handed anything again,** and holds nothing, so
-  nobody waits on them. A frame shows them at home just when they are. Taking them out of the
-  picture, and the time on the timeline, are only tested.
+- **Every egg is unused, in progress, served or spoiled.** The four counts add up to the eggs that
+  the day began with, and none is negative. No egg goes back to the fridge, or comes back from being
+  served or spoiled. Two are served just when Serve turns out an omelet that was ready. What the
+  other cards do to the eggs is only tested.
+- **Where cooks have their own eggs, none passes between them.** Each cook's four counts add up to
+  their carton. Only their own work changes their hands, carton, bowl, jug and omelets served, and
+  nobody else holds the pan while their omelet cooks.
+- **A circle of waiting is always found, and is never a false alarm.** It's the smallest group of
+  cooks who wait only on each other, and each of its waits is real, with the right holders. Nobody
+  in it ever gets out, and it never changes.
+- **Eggs keep cooking.** An omelet cooks from the tick in which it's poured, wherever the cooks are.
+  It burns just when its time comes, and until then only its cook can take it off the stove. While
+  anyone is hungry, a cook who has an omelet ready turns one out at Serve.
+- **A cook with two omelets ready serves the one that will burn first,** or on a tie the iron pan's.
+  So no omelet burns while its cook serves another that had time to spare.
+- **Nobody goes home while the fridge has eggs for them,** and looking in then is no shrug. Where
+  cooks have their own eggs, only their own carton matters. Once there are none, Go home always lets
+  them leave if they hold nothing. A cook without the card never leaves. That routines without it
+  play just as they used to is only tested.
+- **A cook who has gone home never moves, waits or is handed anything again.** They hold nothing, so
+  nobody waits on them.
 - **Cooks follow their routines.** One who isn't waiting or at home takes their cards in order from
-  the first, walks a spot a tick, and works for just the card's time. Whether they can do a card or
-  have to shrug is only tested, and so are the tables of times, stations, utensils and heats, which
-  the claims take as given.
+  the first, walks a step a tick, and works for just the card's time, once any omelet that they've
+  come to serve has set. When they shrug at a card other than Go home is only tested.
 - **The ending is true, and comes as soon as it's true.** The bus is fed with exactly forty omelets,
   the eggs are gone only when all are served or spoiled, and noon comes only at noon. Everyone has
-  gone home just when somebody has, and the rest have too or have no cards. A standstill is called
-  once every cook who's still at work has waited two minutes, is for ever, and has a circle in it if
-  anyone has cards. The score is the last frame's omelets and time, and all the routines' cards.
-- **The timeline's waits are real.** A frame shows a cook waiting just when they are, with the right
-  things and holders. The spans that bars are drawn from match the frames at every tick, in what each
-  cook does, who holds each thing, and whether an omelet is runny, ready or ruined. Cutting them off
-  at the clock only shortens them to there, and the table's totals add up the spans that it's given,
-  each just once. Gathering the cooks' spans, and making each as long as it can be, are only tested.
-- **A win counts, and a loss changes nothing.** Each best is one that was really scored, and no new
-  score takes a star away. A service meets a goal just if it would earn that star by itself, and a
-  miss is by just the amount that's given. Putting that on the card is only tested.
-- **The routines kept with a best fed the whole bus on that day with just that figure, and only a
-  better win replaces them.** That's one that beats the best, or equals it and is better on the
-  other figure, and it always does replace them. Passing the right day, routines, score and saved
-  bests to these rules is only tested, and so is reading routines back from the code that's kept.
+  gone home when somebody has, and the rest have too or have no cards. A standstill is called once
+  every cook still at work has waited two minutes. It would last for ever, and has a circle in it if
+  anyone has cards. The score is the omelets and time at the end, and all the routines' cards.
+- **The timeline's figures are real.** At each tick they match what each cook was doing, who held
+  each thing, and whether an omelet was runny, ready or ruined. A cook is recorded as waiting or at
+  home just when they are. Each total in the table of waits is the sum of the waits that it's given.
+  Gathering those waits, where one bar ends and the next begins, and the minute that's given for
+  going home are only tested.
 
-In the editor, it's proved that a routine never has more than sixteen cards, that a new card goes at
-the end of its cook's routine, and that removing a card takes no other with it. A move loses none,
-and puts the card at the place that it's given unless that routine is full.
+These are proved of stars, bests and the editor:
 
-Everything else is only tested: that every star can be earned, the rest of the editor, saving, links,
-playback, and all that the page draws, which isn't proved free of panics either. The simulation is
-compared tick by tick with a plain one that follows each egg, on whole mornings and on generated
-routines and kitchens. Page tests read back the figures, lists, timeline, circles and endings, and
-where each utensil and egg is drawn. They measure that the card hides no cook, for eight endings at
-nine widths, that a phone's counts are as tall as its small print, and that a Saturday fits 320
-pixels. They don't check colors, or most of the cards' own pictures.
+- **A win counts, and a loss changes nothing.** Each best was really scored, and no new score takes
+  a star away. A service meets a goal just if it would earn that star by itself, and a miss is by
+  just the amount that's given.
+- **The routines kept with a best fed the whole bus on that day, with just that figure.** They're
+  replaced just when a win beats the best, or equals it and is better on the other figure. Writing
+  those routines down as letters, and reading them back, are only tested.
+- **A routine never has more than sixteen cards.** If it has room, a new card goes at its end, and a
+  moved card goes where it's put. That it has room for all sixteen is only tested. A move loses no
+  card, and removing one takes no other with it.
+
+The proofs stop at the rules. Handing them the right day, routines, score and saved bests is only
+tested, and so is all that the page says and draws from their answers, which isn't proved free of
+panics either. So are each day's kitchen, including which days give cooks their own eggs, and each
+card's time, place and utensil. The same goes for saving, links, playback, the rest of the editor,
+and that every star can be earned.
+
+The tests compare the simulation tick by tick with a plain one that follows each egg, on whole
+mornings and on generated routines and kitchens. Page tests read back the figures, lists, timeline,
+circles and endings, and where each utensil and egg is drawn. They measure that the ending's card
+hides no cook, for eight endings at nine widths, that a phone's counts are as tall as its small
+print, and that a Saturday fits 320 pixels. They don't check colors, or most of the cards' own
+pictures.
 
 ## What was decided where the brief is silent
 
