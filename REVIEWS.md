@@ -34,3 +34,39 @@ All of it was on the released page, in Chromium.
 3. **Saved routines that can't be read give way to the manager's without a word,** and the next edit
    saves over them. This was seen by putting an unknown letter in Monday's save. A player could only
    meet it through a damaged save, or in a tab left open from before a new card was added.
+
+## 2027-01-08, of 3936f1d (a second look)
+
+**No bug was found.** The three points above still stand.
+
+### What was tried
+
+All of it was on the released page, in Chromium, and it aimed at what the first review left out.
+
+- What the page says in the middle of service, against a new simulation written for this review, at
+  1,746 moments of 294 services. They agreed on the bars of all seven lanes, each row of the table of
+  waits, each cook's current card, how eggs were spoiled, and the circle's words and first tick.
+- 94 of those services were picked from 100,000 for being odd. They had 88 different circles, a win
+  and a last egg on the stroke of noon, a win 0.1 minutes over the goal, and a forty-first omelet
+  that was ready with the fortieth.
+- Emulated touch: dragging, a cancelled drag, scrolling over cards, moving a card by two taps, and
+  the slider. Editing by the keys alone, keys under a dialog, and 259 Undos and Redos in a row.
+- Storage that's blocked, or full and then freed. A blocked clipboard, links with extra or escaped
+  parts, a reload while a link's question is open, and sorting the table of waits.
+- Dark mode, a phone on its side, and the browser's font at 24 pixels.
+- Whole mornings of up to 48 cards at 20×, also on a processor slowed six times. They kept time, and
+  ended just as skipping does. Memory stayed near 30 MB over 280 changes of day.
+
+Other browsers and a real phone still haven't been tried.
+
+### For the owner to decide
+
+1. **"Shrugged at every Serve card" overlooks a Serve that noon cuts short.** On Friday,
+   `eioksI-icoossIC-ewkbWposP` ends with that said of Gus. He did shrug at the forty that he finished,
+   but the timeline shows him watching his omelet set for the last 1.4 minutes, on a Serve card.
+2. **Two things don't fit 320 pixels.** If the browser won't copy a link, the notice that gives it
+   stays until it's closed, and with the ticket's case 1 its × is off the screen. It fits at 360. In
+   How to play, the cards' text loses its last 3 pixels until it's scrolled sideways.
+3. **With a very large font, the timeline's left edge has gaps.** At 2560 pixels with the browser's
+   font at 24, skip to the end of Monday's `eewkkbW-iosI-cosC`. Dot's lane is blank for its first
+   minute, though she was at work.
