@@ -301,3 +301,44 @@ test "each button stays beside its best, even when the clock shows its widest fi
     }
   }
 }
+
+fn look_at(tab: BrowserTab, day: Day) { tab.click(css("[role=tab]:nth-child({Int(day) + 1})")) }
+
+fn undo_and_redo(tab: BrowserTab) -> (Bool, Bool) {
+  (tab.is_enabled("Undo"), tab.is_enabled("Redo"))
+}
+
+test "routines that Restore replaced come back after another day and a reload, and go again" {
+  tab = open_tab("/?day=monday&plan=ek-cosC-wb")
+  take_step(tab, :restore)
+  look_at(tab, :tuesday)
+  expect undo_and_redo(tab) == (false, false)
+  look_at(tab, :monday)
+  tab.reload()
+  take_step(tab, :undo)
+  expect shown_code(tab) == "ek-cosC-wb" and stored_code(tab, :monday) == "ek-cosC-wb"
+  tab.reload()
+  take_step(tab, :redo)
+  expect shown_code(tab) == Day.monday.managers_plan().code()
+  expect stored(tab).plans.keys() == ["monday"]
+}
+
+test "routines that a link replaced come back after a look at another day" {
+  tab = open_tab("/?day=monday&plan=ek-cosC-wb")
+  tab.visit("/?day=monday&plan=h--")
+  tab.click("Use them")
+  for day in [Day.tuesday, Day.monday] { look_at(tab, day) }
+  take_step(tab, :undo)
+  expect shown_code(tab) == "ek-cosC-wb"
+}
+
+test "a day's Undo and Redo are forgotten if another tab changes it while this one looks away" {
+  tab = open_tab("/?day=monday&plan=ek--")
+  for step in [Step.add, Step.undo] { take_step(tab, step) }
+  look_at(tab, :tuesday)
+  save_elsewhere(tab, :monday, "e--", each(false, true))
+  look_at(tab, :monday)
+  expect shown_code(tab) == "e--" and undo_and_redo(tab) == (false, false)
+  tab.reload()
+  expect shown_code(tab) == "e--" and undo_and_redo(tab) == (false, false)
+}
