@@ -1,3 +1,4 @@
+import random
 import test_tabs { BrowserTab, css, open_blank_tab, open_tab, role }
 import ./rules/cards { Card }
 import ./rules/crew { Cook }
@@ -341,4 +342,133 @@ test "a day's Undo and Redo are forgotten if another tab changes it while this o
   expect shown_code(tab) == "e--" and undo_and_redo(tab) == (false, false)
   tab.reload()
   expect shown_code(tab) == "e--" and undo_and_redo(tab) == (false, false)
+}
+
+// Every version of a day's routines that Undo and Redo should reach, and the one that should show.
+data Versions { codes: List<Text>, at: Int = 0 }
+
+fn Versions.shown(self) -> Text { @codes[@at] }
+
+fn Versions.edit_to(edit self, code: Str) {
+  if code == @shown() { return }
+  @codes = @codes[..@at + 1] + [code]
+  @at += 1
+}
+
+// With so few days and routines, moves often meet on a day, or come back to earlier routines.
+table Pick | day: Day | code: Str {
+  first    | :monday  | "e--"
+  second   | :tuesday | "-h-"
+}
+
+type Move =
+  | clear_dot
+  | restore
+  | undo
+  | redo
+  | reload
+  | look(day: Pick)
+  | link(day: Pick, code: Pick)
+  | elsewhere(day: Pick, code: Pick, is_heard: Bool)
+
+// A page is too slow for a generated parameter's hundreds of runs, so the moves come from seeds.
+fn drawn_moves(seed: u64) -> List<Move> {
+  var deck: List<Move> = [:clear_dot, :restore, :undo, :undo, :undo, :redo, :redo, :reload]
+  for day in Pick.all {
+    deck.extend([:look(day), :look(day)])
+    for code in Pick.all { deck.push(:link(day, code)) }
+  }
+
+  var rng = random.new(seed), moves = List<Move>()
+  for _ in 0..30 {
+    moves.push(
+      if rng.below(8) == 0 {
+        :elsewhere(Pick.all[rng.below(2)], Pick.all[rng.below(2)], rng.below(2) == 0)
+      } else {
+        deck[rng.below(deck.size)]
+      }
+    )
+  }
+
+  moves
+}
+
+test "each day's Undo and Redo reach just this tab's edits since another tab's" {
+  set_time_limit(120s)
+  var week = Day.all.map(day => Versions { codes: [day.managers_plan().code()] })
+  var day = Day.monday
+  tab = open_tab("/")
+
+  // These leave both days something to lose, and end by reaching for all that's left.
+  opening: List<Move> = [:link(:second, :first), :restore, :undo, :link(:first, :second), :restore]
+  closing: List<Move> = [:look(:second), :undo, :reload, :redo, :look(:first), :redo, :undo]
+  for move in opening + drawn_moves(u64(each(0..4))) + closing {
+    edit today = week[Int(day)]
+    match move {
+      :clear_dot => if not today.shown().starts_with("-") {
+        tab.click("Clear Dot's routine")
+        today.edit_to("-{today.shown().cut('-').1 else ""}")
+      }
+      :restore => {
+        take_step(tab, :restore)
+        today.edit_to(day.managers_plan().code())
+      }
+      :undo => {
+        take_step(tab, :undo)
+        if today.at > 0 { today.at -= 1 }
+      }
+      :redo => {
+        take_step(tab, :redo)
+        if today.at + 1 < today.codes.size { today.at += 1 }
+      }
+      :reload => tab.reload()
+      :look(chosen) => {
+        day = chosen.day
+        look_at(tab, day)
+      }
+      :link(chosen, given) => {
+        day = chosen.day
+        tab.visit("/?day={day.name}&plan={given.code}")
+        if tab.is_visible("Use them") { tab.click("Use them") }
+        week[Int(day)].edit_to(given.code)
+      }
+      :elsewhere(chosen, given, is_heard) => {
+        save_elsewhere(tab, chosen.day, given.code, is_heard)
+        if not is_heard { tab.reload() }
+        edit changed = week[Int(chosen.day)]
+        if changed.shown() != given.code { changed = Versions { codes: [given.code] } }
+      }
+    }
+
+    expected = week[Int(day)]
+    expect shown_code(tab) == expected.shown()
+    expect undo_and_redo(tab) == (expected.at > 0, expected.at + 1 < expected.codes.size)
+    expect Day.all.map(it => stored_code(tab, it)) == week.map(it => it.shown())
+  }
+}
+
+test "twenty edits on each of two days can all be undone and redone, with reloads in between" {
+  set_time_limit(120s)
+  tab = open_tab("/")
+  var written = Map<Day, List<Text>>()
+  for day in [Day.monday, Day.sunday] {
+    look_at(tab, day)
+    for at in 0..20 {
+      written.get_or_insert(day, []).push(shown_code(tab))
+      take_step(tab, if at % 7 == 6 { :restore } else { :add })
+    }
+
+    written.get_or_insert(day, []).push(shown_code(tab))
+  }
+
+  for step in [Step.undo, Step.redo] {
+    tab.reload()
+    for day, codes in written {
+      look_at(tab, day)
+      for code in if step == :undo { codes[..20].reversed() } else { codes[1..] } {
+        take_step(tab, step)
+        expect shown_code(tab) == code
+      }
+    }
+  }
 }
