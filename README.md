@@ -60,6 +60,11 @@ better than they are on the other figure, or if none are kept, as in a game from
 A win is judged against what's saved, even in a tab that missed another's save. The button beside a
 best brings its routines back, which is an edit like any other.
 
+Each day has its own **Undo** and **Redo** in each tab, for its last thousand edits. They outlast a
+change of day, a reload and a link, and never reach into another day. They're forgotten once another
+tab has changed that day's routines, and may be when the tab is closed. Undo only brings back
+routines that this tab had for that day, and never saves over ones that you haven't seen.
+
 The card at the end of service hides no cook. It shows which of the three goals that service met,
 and how far it was from the others. After a win, the cooks look pleased.
 
@@ -127,8 +132,8 @@ These are proved of stars, bests and the editor:
 The proofs stop at the rules. Handing them the right day, routines, score and saved bests is only
 tested, and so is all that the page says and draws from their answers, which isn't proved free of
 panics either. So are each day's kitchen, including which days give cooks their own eggs, and each
-card's time, place and utensil. The same goes for saving, links, playback, the rest of the editor,
-and that every star can be earned.
+card's time, place and utensil. The same goes for saving, links, playback, Undo, the rest of the
+editor, and that every star can be earned.
 
 The tests compare the simulation tick by tick with a plain one that follows each egg, on whole
 mornings and on generated routines and kitchens. Page tests read back the figures, lists, timeline,
@@ -163,8 +168,11 @@ pictures.
 - If the last cook goes home on the stroke of noon, the ending is that everyone has gone home.
 - A cook who has gone home takes no bow after a win, and no card of theirs is marked as current.
   A cook with no cards stays in the picture, even when everyone has gone home.
-- Any edit to a routine turns the clock back to the start. Clear and Restore don't ask first, and
-  Undo is forgotten at a reload or a change of day.
+- Any edit to a routine turns the clock back to the start. Clear and Restore don't ask first.
+- If the browser won't save, the page says so, and Undo outlasts a change of day but may not outlast
+  a reload. A tab that's duplicated starts with a copy of the first one's Undo. A tab that sleeps
+  while another changes its routines, and changes them back, keeps its Undo.
+- Routines that a link replaces can be brought back by Undo, even if another day was on the screen.
 - A service that doesn't feed the bus meets no goal, however short it was or few its cards. Its card
   says how far over each limit it went, or else that the goal only counts once the bus is fed.
 - A win can have a circle in it, if the third cook finishes alone. The card still names it.
@@ -177,7 +185,7 @@ pictures.
 | In site/src | |
 |-|-|
 | rules/ | The simulation and its claims, with no vars or views. Begin at kitchen.stet, whose claims use the terms in laws.stet. model.tests has the plain simulation. It and days.tests have spoilers |
-| game, playback, progress | The state: the routines, the clock, and what's saved |
+| game, playback, progress, edits | The state: the routines, the clock, and what's saved |
 | scene/ | The drawings |
 | app.stet and the rest | The views, each with its own styles, and the links and keys |
 

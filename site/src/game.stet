@@ -1,6 +1,7 @@
 // The day that's being played, its routines, and the service that those lead to.
 import extra/undo
 import widgets/toasts
+import ./edits { Edits }
 import ./playback
 import ./progress
 import ./rules/best { Goal }
@@ -11,7 +12,7 @@ import ./rules/service { run }
 
 pub var day = progress.last_day()
 pub var draft = Draft(progress.plan_for(progress.last_day()))
-pub var history = undo.History<Draft>.new()
+pub var history = saved_history(progress.last_day())
 
 pub live setup = @day.setup()
 pub live plan = @draft.plan()
@@ -19,20 +20,31 @@ pub live service = run(@setup, @plan)
 
 pub fn choose_day(chosen: Day) {
   if chosen == @day { return }
+  progress.read_again()
   @day = chosen
   load_saved_plan()
   progress.keep_day(chosen)
 }
 
-// Another tab has saved something, which may be different routines for this day.
+// Other tabs may have saved while this one was away.
+task catch_up_on_opening { catch_up() }
+
+// Another tab has saved something, which may be different routines for any day.
 pub fn catch_up() {
+  progress.forget_outdated_edits()
   if progress.plan_for(@day) != @plan { load_saved_plan() }
 }
 
 fn load_saved_plan() {
   @draft = Draft(progress.plan_for(@day))
-  @history.clear()
+  load_history()
   playback.reset()
+}
+
+pub fn load_history() { @history = saved_history(@day) }
+
+fn saved_history(day: Day) -> undo.History<Draft> {
+  progress.edits_for(day)?.history() else undo.History<Draft>.new()
 }
 
 // Makes an edit that can be undone. One that leaves the routines as they were isn't counted.
@@ -70,4 +82,5 @@ fn edit_and_save(make_edit: fn()) {
   if @plan == shown { return }
   playback.reset()
   progress.keep_plan(@day, @plan)
+  progress.keep_edits(@day, Edits(@history, @draft))
 }

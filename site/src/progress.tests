@@ -51,7 +51,7 @@ test "a tab that slept through another day's routines keeps its next edit, and c
 
 type Step = add | restore | undo | redo | look_at_friday | skip_to_end | reload
 
-const edits: List<Step> = [:add, :restore, :undo, :redo]
+const edit_steps: List<Step> = [:add, :restore, :undo, :redo]
 
 fn take_step(tab: BrowserTab, step: Step) {
   match step {
@@ -73,7 +73,7 @@ fn expect_nothing_lost(tab: BrowserTab, step: Step) {
   expect stored_code(tab, :friday) == friday
   after = stored_code(tab, :monday)
   if after != monday {
-    expect edits.has(step) and shown == monday and shown_code(tab) == after
+    expect edit_steps.has(step) and shown == monday and shown_code(tab) == after
   }
 
   if step == :add and shown == monday { expect after != monday }
@@ -88,7 +88,7 @@ test "whatever a tab has missed, it only saves over routines that it was showing
   // These leave something to undo and something to redo.
   for step in [Step.add, Step.undo] { take_step(tab, step) }
   save_elsewhere(tab, day, "-w-", is_heard)
-  for step in [first] + edits { expect_nothing_lost(tab, step) }
+  for step in [first] + edit_steps { expect_nothing_lost(tab, step) }
 }
 
 test "an edit that couldn't be saved isn't taken for another tab's, and is saved with the next" {
@@ -141,7 +141,13 @@ test "each best's routines outlast Clear, another day and a reload, and come bac
   expect tab.texts(css(".figure-hurry b")) == ["0.0"]
   expect stored_code(tab, :monday) == "eewkkbW-iosI-cosC"
   for _ in 0..2 { tab.click("Undo") }
-  expect shown_code(tab) == "-iosI-cosC" and tab.is_disabled("Undo")
+  expect shown_code(tab) == "-iosI-cosC"
+  for code in ["eewkkbW-iosI-cosC", "ek-cosC-wbW", Day.monday.managers_plan().code()] {
+    tab.click("Undo")
+    expect shown_code(tab) == code
+  }
+
+  expect tab.is_disabled("Undo")
 }
 
 // These take 102.3 and 109.0 minutes, and the manager's lose.
@@ -158,9 +164,8 @@ test "of wins with the fewest cards the quickest is kept, and Restore and a loss
 }
 
 test "bringing back routines that are already showing leaves the clock, Undo and Redo alone" {
+  play_monday(open_tab("/"), "ek-cosC-wbW")
   tab = open_tab("/")
-  play_monday(tab, "ek-cosC-wbW")
-  tab.reload()
   for step in [Step.add, Step.undo, Step.skip_to_end] { take_step(tab, step) }
   expect brought_back(tab, each(minutes_button, cards_button)) == "ek-cosC-wbW"
   expect tab.is_visible("Everybody ate!") and tab.is_disabled("Undo") and tab.is_enabled("Redo")
@@ -471,4 +476,58 @@ test "twenty edits on each of two days can all be undone and redone, with reload
       }
     }
   }
+}
+
+test "two tabs each undo only their own edits, and lose just the day that the other changes" {
+  set_time_limit(120s)
+  (first, second) = (open_tab("/?day=monday&plan=e--"), open_tab("/"))
+  expect shown_code(second) == "e--" and undo_and_redo(second) == (false, false)
+  look_at(first, :tuesday)
+  take_step(first, :add)
+
+  // Monday ends up as the first tab left it.
+  for step in [Step.add, Step.undo] { take_step(second, step) }
+  first.reload()
+  take_step(first, :undo)
+  expect stored_code(first, :tuesday) == Day.tuesday.managers_plan().code()
+  look_at(first, :monday)
+  expect shown_code(first) == "e--" and undo_and_redo(first) == (false, false)
+  expect undo_and_redo(second) == (false, true)
+}
+
+// The browser thaws the page from before the link, which has heard nothing of what came after.
+test "a page that the tab goes Back to doesn't lose the edits made after it" {
+  tab = open_tab("/?day=monday&plan=e--")
+  later = open_tab("/?day=monday&plan=e--", browser: "later")
+  later.visit("/?day=monday&plan=h--")
+  later.click("Use them")
+  is_undone = each(false, true)
+  if is_undone { take_step(later, :undo) }
+  tab.store(:local, "omelets", later.stored(:local, "omelets"), is_heard: false)
+  tab.store(:session, "omelet-edits", later.stored(:session, "omelet-edits"), is_heard: false)
+  if is_undone {
+    take_step(tab, :redo)
+    expect shown_code(tab) == "h--"
+  } else {
+    for _ in 0..2 { take_step(tab, :undo) }
+    expect shown_code(tab) == "e--"
+  }
+}
+
+test "Undo outlasts a change of day even when nothing can be saved" {
+  tab = open_tab("/?day=monday&plan=ek--")
+  tab.set_storage_full(true)
+  for step in [Step.restore, Step.look_at_friday, Step.undo] { take_step(tab, step) }
+  expect shown_code(tab) == "ek--" and undo_and_redo(tab) == (true, true)
+}
+
+test "saved edits are read as they were written, and damaged ones only lose their Undo" {
+  (earlier, is_readable) = each((`["w--"]`, true), (`["w--","xyz"]`, false), ("7", false))
+  tab = open_tab("/?day=monday&plan=ek--")
+  edits_text = `{"monday":{"earlier":EARLIER,"shown":"ek--","later":["h--"]}}`
+  tab.store(:session, "omelet-edits", edits_text.replace("EARLIER", earlier), is_heard: false)
+  tab.reload()
+  expect shown_code(tab) == "ek--" and undo_and_redo(tab) == (is_readable, is_readable)
+  take_step(tab, :undo)
+  expect shown_code(tab) == if is_readable { "w--" } else { "ek--" }
 }
