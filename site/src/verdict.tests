@@ -380,3 +380,43 @@ test "a circle that's left behind by a cook who goes home is named at the end" {
   expect tab.texts(css(".reason"))
     == ["A circle! Gus waits for Mei's iron pan. Mei waits for Gus's whisk."]
 }
+
+fn ending_of(day: Str, code: Str) -> BrowserTab {
+  tab = open_tab("/?day={day}&plan={code}")
+  tab.click("Skip to the end")
+  tab
+}
+
+test "a cook who shrugged at Go home and is still at work is named, at noon or after a win" {
+  (day, code, result, names) = each(
+    ("saturday", "eewkkbWpohsP-pP-", "15 of 40 omelets · 85.0 minutes · 14 cards", "Dot"),
+    (
+      "sunday",
+      "eechwkkbosCWiosI-ecwkbosCW-eechwkkbosCWiosI",
+      "40 of 40 omelets · 127.6 minutes · 41 cards",
+      "Dot and Mei",
+    ),
+  )
+  tab = ending_of(day, code)
+  expect tab.texts(css(".result")) == [result]
+  expect tab.texts(css(".reason")).last() == "{names} couldn't go home without washing up first."
+}
+
+test "who couldn't go home is said in one sentence, after the troubles or the circle" {
+  expect ending_of("monday", "ihe-ch-wh").texts(css(".reason")) == [
+    "The biggest loss: 92 eggs dropped from full hands.",
+    "Dot, Gus and Mei couldn't go home without washing up first.",
+  ]
+  tab = open_tab("/?day=monday&plan=whe-ci-ic", browser: "second")
+  tab.click("Skip to the end")
+  expect tab.texts(css(".reason")) == [
+    "A circle! Gus waits for Mei's iron pan. Mei waits for Gus's copper pan.",
+    "Dot couldn't go home without washing up first.",
+  ]
+}
+
+test "a cook who shrugged at Go home, washed up and left isn't said to have been kept" {
+  tab = ending_of("monday", "eihIh--")
+  expect tab.texts(css(".result")) == ["0 of 40 omelets · 72.1 minutes · 5 cards"]
+  expect tab.texts(css(".reason")) == ["The biggest loss: 92 eggs dropped from full hands."]
+}
