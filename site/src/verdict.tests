@@ -1,7 +1,10 @@
 import math { tau }
+import random
 import test_tabs { BrowserTab, css, open_tab }
+import ./rules/cards { Card, Plan }
 import ./rules/crew { Cook, Thing }
 import ./rules/days { Day }
+import ./rules/service { run }
 
 with test_tabs
 
@@ -382,7 +385,7 @@ test "a circle that's left behind by a cook who goes home is named at the end" {
 }
 
 fn ending_of(day: Str, code: Str) -> BrowserTab {
-  tab = open_tab("/?day={day}&plan={code}")
+  tab = open_tab("/?day={day}&plan={code}", browser: "{day} {code}")
   tab.click("Skip to the end")
   tab
 }
@@ -407,9 +410,7 @@ test "who couldn't go home is said in one sentence, after the troubles or the ci
     "The biggest loss: 92 eggs dropped from full hands.",
     "Dot, Gus and Mei couldn't go home without washing up first.",
   ]
-  tab = open_tab("/?day=monday&plan=whe-ci-ic", browser: "second")
-  tab.click("Skip to the end")
-  expect tab.texts(css(".reason")) == [
+  expect ending_of("monday", "whe-ci-ic").texts(css(".reason")) == [
     "A circle! Gus waits for Mei's iron pan. Mei waits for Gus's copper pan.",
     "Dot couldn't go home without washing up first.",
   ]
@@ -419,4 +420,57 @@ test "a cook who shrugged at Go home, washed up and left isn't said to have been
   tab = ending_of("monday", "eihIh--")
   expect tab.texts(css(".result")) == ["0 of 40 omelets · 72.1 minutes · 5 cards"]
   expect tab.texts(css(".reason")) == ["The biggest loss: 92 eggs dropped from full hands."]
+}
+
+const workable = [
+  "eewkkbW-iosI-cosC", "ewkbWposP-ewkbWposP-ewkbWposP", "eecwkkbosCWiosI-ecwkbosCW-ecwkbosCW",
+  "eewkkbW-ioI-coC", "ie-ce-we", "eiI-ecC-ewW", "we-ci-ic", "ieeeeeeeewW-eoeoeoeoeowi-",
+]
+
+// Routines that get through some eggs, with Go home dropped in anywhere.
+fn drawn_plan(edit rng: random.Rng) -> Plan {
+  var plan = Plan.from_code(workable[rng.below(workable.size)]) else panic("the code is valid")
+  for edit routine in plan.routines {
+    if rng.below(4) > 0 { routine.insert(rng.below(routine.size + 1), Card.go_home) }
+  }
+
+  plan
+}
+
+// Who has shrugged at Go home since they were last seen at home, which is never if they've left.
+fn turned_back(service: Service) -> List<Cook> {
+  var is_turned_back = [false, false, false]
+  for frame in service.frames {
+    for at, activity in frame.activities {
+      if activity is :shrug(_, :washing_up_left) { is_turned_back[at] = true }
+      if activity == :home { is_turned_back[at] = false }
+    }
+  }
+
+  Cook.all.filter(cook => is_turned_back[Int(cook)])
+}
+
+// Of the services that are drawn, the page is shown the first with each group of such cooks, and
+// the first of each ending that has any.
+test "at any ending, the card names just the cooks whom washing up kept from going home" {
+  set_time_limit(120s)
+  var rng = random.new(1), groups = Set<List<Cook>>(), seen_endings = Set<Ending>()
+  for _ in 0..400 {
+    (day, plan) = (Day.all[rng.below(Day.all.size)], drawn_plan(edit rng))
+    service = run(day.setup(), plan)
+    kept = turned_back(service)
+    if groups.has(kept) and (kept.is_empty() or seen_endings.has(service.ending)) { continue }
+    groups.add(kept)
+    if not kept.is_empty() { seen_endings.add(service.ending) }
+
+    tab = ending_of(day.name, plan.code())
+    said = tab.texts(css(".reason")).filter(line => line.contains("couldn't go home"))
+    expect said.size == min(kept.size, 1)
+    expect Cook.all.filter(cook => said.any(line => line.contains(cook.label))) == kept
+    tab.close()
+  }
+
+  // Nobody is still at work when everyone has gone home.
+  expect groups.size == 8
+  expect Ending.all.filter(ending => not seen_endings.has(ending)) == [Ending.gone_home]
 }
