@@ -12,14 +12,6 @@ only been tried in Chromium.
     stet prove          # proves the claims
     stet release        # writes the site to site/dist
 
-## A question for the owner
-
-**May a cook go home with a pan or the whisk?** The ticket for Go home doesn't say. For now they
-can't: they shrug, go on with their cards, and leave at the first Go home after they've washed up.
-Either other answer breaks a rule below. If they hung it up, a utensil would leave its holder
-unwashed, perhaps with their omelet in it. If they took it along, the others could wait for ever
-with no circle to name.
-
 ## How to play
 
 1. Press **Open the diner**, and watch the manager's routines go wrong.
@@ -41,12 +33,15 @@ cook who already holds a pan takes nothing and doesn't wait. **Wash pan** washes
 the iron one of two.
 
 **Go home** is done at the fridge, and takes anyone six seconds. While the fridge has eggs for that
-cook, they look in and go on, which isn't a shrug. Once it has none, they go home, unless they've a
-pan or the whisk to wash first. They leave the picture, and never move, wait or are handed anything
-again in that service. At the weekend only their own carton matters. Eggs in their hands, bowl or
-jug stay in progress, and their cards all count in the score. When somebody has gone home, and
-everyone else has too or has no cards, service ends at once. Routines without the card play just as
-they did before there was one.
+cook, they look in and go on, which isn't a shrug. Once it has none, they go home. They leave the
+picture, and never move, wait or are handed anything again in that service. At the weekend only
+their own carton matters. Eggs in their hands, bowl or jug stay in progress, and their cards all
+count in the score. When somebody has gone home, and everyone else has too or has no cards, service
+ends at once. Routines without the card play just as they did before there was one.
+
+Nobody goes home with a pan or the whisk. They shrug, go on with their cards, and leave at the first
+Go home after they've washed up. If a cook has shrugged at it and is still at work when service
+ends, the card's last sentence says so, at any ending.
 
 A circle is the smallest group of cooks who wait only on each other. One who waits for any pan is
 waiting on both holders, and so is in no circle while either is still at work.
@@ -138,7 +133,7 @@ editor, and that every star can be earned.
 The tests compare the simulation tick by tick with a plain one that follows each egg, on whole
 mornings and on generated routines and kitchens. Page tests read back the figures, lists, timeline,
 circles and endings, and where each utensil and egg is drawn. They measure that the ending's card
-hides no cook, for eight endings at nine widths, that a phone's counts are as tall as its small
+hides no cook, for eleven endings at nine widths, that a phone's counts are as tall as its small
 print, and that a Saturday fits 320 pixels. They don't check colors, or most of the cards' own
 pictures.
 

@@ -12,7 +12,7 @@ import ./rules/spans
 import ./scene/faces { Face }
 import ./scene/glyphs { Egg, ObstacleGlyph, Omelet, ThingGlyph }
 import ./week { Star }
-import ./wording { loss, minutes, waiting_on }
+import ./wording { loss, minutes, names, waiting_on }
 
 table headline(ending: Ending) -> Str {
   :fed         => "Everybody ate!"
@@ -26,6 +26,7 @@ table headline(ending: Ending) -> Str {
 pub view Verdict(day: Day, service: Service, kitchen: Kitchen, children: view()) {
   live links = circle.find(kitchen.custody)
   live score = service.score
+  live kept = service.kept_by_washing_up()
 
   <div class="verdict" class.won={service.ending == :fed}>
     <svg viewBox="-94 -90 188 188" aria-hidden="true">
@@ -48,6 +49,9 @@ pub view Verdict(day: Day, service: Service, kitchen: Kitchen, children: view())
       if not @links.is_empty() { <p class="reason"><CircleInWords links={@links}/></p> }
       if service.ending != :fed and @links.is_empty() {
         <Troubles service={service} kitchen={kitchen}/>
+      }
+      if not @kept.is_empty() {
+        <p class="reason">"{names(@kept)} couldn't go home without washing up first."</p>
       }
     </div>
     <div class="next">

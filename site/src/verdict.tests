@@ -222,7 +222,7 @@ test "the verdict blames the first card that never worked, and not one that some
     == "Gus shrugged at every Cook card, at first with “no empty pan in hand”."
 }
 
-// The last is a win with a circle in it.
+// One win has a circle in it, and the last three also say who couldn't go home.
 const endings = [
   ("wednesday", "iosIewkbW-ewkbWcosC-ek", "They could stand there forever"),
   ("tuesday", "ekcwbosWC-ewkbiWosI-icoossIC", "They could stand there forever"),
@@ -232,6 +232,9 @@ const endings = [
   ("monday", "he-h-", "Everyone has gone home"),
   ("monday", "ek-cosC-wbW", "Everybody ate!"),
   ("monday", "eewkkbiWI-cosC-eiwkbWIk", "Everybody ate!"),
+  ("sunday", "eechwkkbosCWiosI-ecwkbosCW-eechwkkbosCWiosI", "Everybody ate!"),
+  ("monday", "whe-ci-ic", "It's noon, and the bus can't wait"),
+  ("monday", "ihe-cho-wh", "It's noon, and the bus can't wait"),
 ]
 
 test "the card hides no cook or bubble, and isn't cut off, at any ending and any width" {

@@ -1,6 +1,7 @@
 // Puts times and events into words.
 import ./rules/cards { Card }
 import ./rules/circle { Link }
+import ./rules/crew { Cook }
 import ./rules/food { Food, Mishap }
 import ./rules/kitchen { Activity }
 import ./rules/setup { Setup, ticks_per_minute }
@@ -14,6 +15,12 @@ pub fn clock_time(setup: Setup, tick: Int) -> Text {
 pub fn minutes(ticks: Int) -> Text { (F64(ticks) / F64(ticks_per_minute)).to_fixed(1) }
 
 pub fn loss(food: Food, mishap: Mishap) -> Text { "{food.lost_to(mishap)} eggs {mishap.label}" }
+
+pub fn names(cooks: [Cook]) -> Text {
+  labels = cooks.map(cook => cook.label)
+  if labels.size < 2 { return labels.join("") }
+  "{labels[..labels.size - 1].join(", ")} and {labels[labels.size - 1]}"
+}
 
 // This follows a cook's name.
 pub fn doing(activity: Activity) -> Text {
@@ -77,3 +84,5 @@ pub table instructions(card: Card) -> Str {
 expect clock_time(Setup { minutes_to_noon: 140 }, 259) == "10:05"
 expect clock_time(Setup { minutes_to_noon: 66 }, 660) == "12:00"
 expect minutes(676) == "67.6"
+expect names([:gus]) == "Gus" and names([:dot, :mei]) == "Dot and Mei"
+expect names(Cook.all) == "Dot, Gus and Mei"

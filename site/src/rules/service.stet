@@ -29,6 +29,13 @@ pub fn Service.home_time(self, cook: Cook) -> Int? {
   @frames.find_where(frame => frame.kitchen.is_home(cook))
 }
 
+// The cooks who shrugged at Go home, and were still at work when service ended.
+pub fn Service.kept_by_washing_up(self) -> List<Cook> {
+  Cook.all.filter(cook => {
+    @home_time(cook) is none and @frames.any(frame => frame.activity(cook) is :shrug(:go_home, _))
+  })
+}
+
 pub fn run(setup: Setup, plan: Plan) -> Service {
   claim never panics
   claim terminates
