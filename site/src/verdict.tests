@@ -477,3 +477,13 @@ test "at any ending, the card names just the cooks whom washing up kept from goi
   expect groups.size == 8
   expect Ending.all.filter(ending => not seen_endings.has(ending)) == [Ending.gone_home]
 }
+
+// Noon finds Gus 1.4 minutes into watching his first omelet set.
+test "a Serve card that noon cut short wasn't shrugged at, so the next trouble is named" {
+  tab = ending_of("friday", "eioksI-icoossIC-ewkbWposP")
+  expect tab.texts(css(".result")) == ["20 of 40 omelets · 110.0 minutes · 23 cards"]
+  expect tab.texts(css(".reason")) == [
+    "The biggest loss: 38 eggs spilled from a full bowl.",
+    "Mei shrugged at every Cook card, at first with “the jug is empty”.",
+  ]
+}
