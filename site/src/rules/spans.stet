@@ -154,6 +154,20 @@ spec fn ticks_waited(span: Span<Activity>, link: Link) -> Int {
 // The first shrug at a card that its cook never once managed, which is usually the root of the
 // trouble when nothing gets cooked.
 pub fn first_futile_card(frames: [Frame]) -> (Cook, Card, Excuse)? {
+  // What's said of the cook is true, and nothing is said only if there's no such card.
+  claim if result is some((cook, card, excuse)) {
+    gets_nowhere_with(card, cook, frames)
+      and any frame in frames { frame.activity(cook) == :shrug(card, excuse) }
+  }
+
+  claim if result is none {
+    every frame in frames {
+      every cook: Cook {
+        if frame.activity(cook) is :shrug(card, _) { not gets_nowhere_with(card, cook, frames) }
+      }
+    }
+  }
+
   var shrugs = List<(Cook, Card, Excuse)>(), managed = Set<(Cook, Card)>()
   for frame in frames {
     for cook in Cook.all {
@@ -166,4 +180,16 @@ pub fn first_futile_card(frames: [Frame]) -> (Cook, Card, Excuse)? {
   }
 
   shrugs.first_where(((cook, card, _)) => not managed.has((cook, card)))
+}
+
+// The cook spends no time on the card, other than in getting to it and shrugging. Every activity is
+// listed, so that a new one has to be judged too.
+spec fn gets_nowhere_with(card: Card, cook: Cook, frames: [Frame]) -> Bool {
+  every frame in frames {
+    match frame.activity(cook) {
+      :idle | :home | :walk(_) | :wait(_) | :shrug(_, _) => true
+      :work(worked) => worked != card
+      :watch => card != :serve
+    }
+  }
 }
