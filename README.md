@@ -111,6 +111,10 @@ never panics.
   home just when they are. Each total in the table of waits is the sum of the waits that it's given.
   Gathering those waits, where one bar ends and the next begins, and the minute that's given for
   going home are only tested.
+- **A cook who is said to have shrugged at every card of a kind** did shrug at one with the excuse
+  that's given, and never worked at one or watched an omelet on one, even if service ended before it
+  was done. If there's such a card, one is found. That it's the first, with its first excuse, is
+  only tested, and so is finding who couldn't go home.
 
 These are proved of stars, bests and the editor:
 

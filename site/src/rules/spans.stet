@@ -151,8 +151,8 @@ spec fn ticks_waited(span: Span<Activity>, link: Link) -> Int {
   if span.what == :wait(link) { span.to - span.from } else { 0 }
 }
 
-// The first shrug at a card that its cook never once managed, which is usually the root of the
-// trouble when nothing gets cooked.
+// The first shrug at a card that its cook never once got started on, which is usually the root of
+// the trouble when nothing gets cooked.
 pub fn first_futile_card(frames: [Frame]) -> (Cook, Card, Excuse)? {
   // What's said of the cook is true, and nothing is said only if there's no such card.
   claim if result is some((cook, card, excuse)) {
@@ -168,18 +168,31 @@ pub fn first_futile_card(frames: [Frame]) -> (Cook, Card, Excuse)? {
     }
   }
 
-  var shrugs = List<(Cook, Card, Excuse)>(), managed = Set<(Cook, Card)>()
-  for frame in frames {
+  var started = Set<(Cook, Card)>()
+  for at, frame in frames {
+    invariant every cook: Cook {
+      every card: Card {
+        started.has((cook, card)) != gets_nowhere_with(card, cook, frames[..at])
+      }
+    }
+
     for cook in Cook.all {
       match frame.activity(cook) {
-        :shrug(card, excuse) => shrugs.push((cook, card, excuse))
-        :work(card) => managed.add((cook, card))
+        :work(card) => started.add((cook, card))
+        :watch => started.add((cook, Card.serve))
         else => {}
       }
     }
   }
 
-  shrugs.first_where(((cook, card, _)) => not managed.has((cook, card)))
+  for frame in frames {
+    for cook in Cook.all {
+      :shrug(card, excuse) = frame.activity(cook) else continue
+      if not started.has((cook, card)) { return (cook, card, excuse) }
+    }
+  }
+
+  none
 }
 
 // The cook spends no time on the card, other than in getting to it and shrugging. Every activity is
