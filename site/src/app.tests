@@ -168,6 +168,13 @@ test "all seven days, and all of a weekend's page, fit the narrowest phone" {
   for at, day in days { expect day.y == days[0].y and stars[at].width < day.width }
 }
 
+test "the cards' text in How to play fits the narrowest phone" {
+  tab = open_tab("/")
+  tab.resize(320, 568)
+  tab.click("How to play")
+  expect not tab.overflows_horizontally(css(".cards"))
+}
+
 test "nothing that a restless player does breaks the page" {
   set_time_limit(120s)
   tab = open_tab("/")
