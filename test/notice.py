@@ -1,5 +1,6 @@
 #!/usr/bin/env python3
 """If the browser won't copy a link, the notice that gives it is all on the screen, and closes."""
+import random
 import sys
 
 sys.dont_write_bytecode = True
@@ -43,3 +44,12 @@ def check(tab, day, code, width, height, font):
 with open_tab() as tab:
     check(tab, "wednesday", "eewkkbWpoeewkbWs-ecwkbosCW-eewkbW", 320, 568, 16)
     check(tab, "wednesday", "-".join(["W" * 16] * 3), 320, 568, 16)
+
+    # Routines run from empty to full, in letters from the narrowest to the widest.
+    draw = random.Random(1)
+    for width, height in [(320, 568), (568, 320)]:
+        for font in [16, 24]:
+            for letters in ["W", "iI", "ewicpkbosWICPh"]:
+                sizes = [16, draw.randint(0, 16), draw.randint(0, 16)]
+                code = "-".join("".join(draw.choices(letters, k=size)) for size in sizes)
+                check(tab, draw.choice(["friday", "wednesday"]), code, width, height, font)

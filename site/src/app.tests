@@ -175,6 +175,19 @@ test "the cards' text in How to play fits the narrowest phone" {
   expect not tab.overflows_horizontally(css(".cards"))
 }
 
+test "nothing that opens over the page runs off a phone's screen, or past its own margin" {
+  set_time_limit(120s)
+  tab = open_tab("/?day=monday&plan=e--")
+  (opener, panel) = each(("How to play", ".help"), ("Hint", ".floating-panel"), ("", ".confirm"))
+  if opener.is_empty() { tab.visit("/?day=monday&plan=h--") } else { tab.click(opener) }
+  for width in [320, 340, 360, 390, 640] {
+    tab.resize(width, 568)
+    box = tab.bounding_box(css(panel))
+    expect 0.0 <= box.x and box.x + box.width <= F64(width)
+    expect not tab.overflows_horizontally(css("{panel}, {panel} :not(.sr-only)"))
+  }
+}
+
 test "nothing that a restless player does breaks the page" {
   set_time_limit(120s)
   tab = open_tab("/")
