@@ -64,6 +64,9 @@ main { max-width: 96rem; margin: auto; padding: .75rem 1rem 2rem }
 .inked { stroke: var(--ink); stroke-width: 1.4; stroke-linejoin: round; stroke-linecap: round }
 .doodle { flex: none; width: 1.5rem; height: 1.5rem; vertical-align: middle }
 
+/* A notice may hold a link, which has no spaces to break at. */
+.toast { overflow-wrap: anywhere }
+
 /* What's said about the service lies over the picture, and any room that it adds is more sky. */
 @media (width > 40rem) {
   .picture { display: grid; grid-template-columns: minmax(0, 1fr); background: #bfe5f7 }

@@ -7,4 +7,9 @@ ul { display: grid; gap: .4rem; padding-left: 1.1rem }
 .cards { display: grid; grid-template-columns: max-content 1fr; gap: .4rem .75rem; font-size: .85rem }
 dt { font-weight: 700; color: var(--foreground) }
 dd { margin: 0 }
-small { color: var(--muted-foreground); white-space: nowrap }
+
+/* A card's time stays on one line if it can. */
+small { display: inline-block; color: var(--muted-foreground) }
+
+/* Beside its name, a card's text would only have room for a word or two. */
+@media (max-width: 22rem) { .cards { grid-template-columns: 1fr } }
