@@ -8,7 +8,7 @@ It's a web page of HTML and SVG, written in Stet. Stet's pages are experimental,
 only been tried in Chromium.
 
     stet run --watch    # serves it on port 8080, and needs Node 22.15 or later
-    stet test           # runs the tests, some of which need Chromium
+    stet test --scripts # runs the tests, some of which need Chromium, and the scripts Python
     stet prove          # proves the claims
     stet release        # writes the site to site/dist
 
@@ -138,8 +138,10 @@ The tests compare the simulation tick by tick with a plain one that follows each
 mornings and on generated routines and kitchens. Page tests read back the figures, lists, timeline,
 circles and endings, and where each utensil and egg is drawn. They measure that the ending's card
 hides no cook, for eleven endings at nine widths, that a phone's counts are as tall as its small
-print, and that a Saturday fits 320 pixels. They don't check colors, or most of the cards' own
-pictures.
+print, and that a Saturday and the dialogs fit 320 pixels. They play Undo and Redo against a plain
+list of versions, through changes of day, links, reloads and other tabs' saves. The scripts in test/
+measure the notice for a link that wouldn't copy, and look for gaps in the timeline's lanes, at
+several widths and fonts. Nothing checks colors, or most of the cards' own pictures.
 
 ## What was decided where the brief is silent
 
@@ -162,6 +164,8 @@ pictures.
   pans, and a new one when either changes hands.
 - On a phone the counts of eggs, bowls and jugs move to a strip just under the picture. The table of
   each cook's eggs is only shown at the weekend.
+- However wide the timeline's lanes are, they show all that's been played of the time in view. That's
+  thirteen minutes at most, so in very wide lanes the bars grow. A tick is drawn once it's over.
 - A circle is named as soon as it closes. Service goes on around it until every cook who has cards
   has waited for two minutes or gone home, the eggs are gone, or it's noon.
 - If the last cook goes home on the stroke of noon, the ending is that everyone has gone home.

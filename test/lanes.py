@@ -40,7 +40,8 @@ def check_cooks(drawn, end, where):
     for cook, bars in zip(["Dot", "Gus", "Mei"], drawn["lanes"]):
         reached = drawn["view"]["left"]
         for bar in bars:
-            assert bar["left"] - reached < 1.5, f"{cook}'s lane is blank before {bar}, {where}."
+            gap = min(bar["left"], drawn["view"]["right"]) - reached
+            assert gap < 1.5, f"{cook}'s lane is blank before {bar}, {where}."
             reached = max(reached, bar["right"])
         is_whole = bars[-1]["to"] == end or drawn["view"]["right"] - reached < 1.5
         assert is_whole, f"{cook}'s lane is blank after {bars[-1]}, {where}."

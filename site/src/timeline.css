@@ -1,4 +1,4 @@
-.chart { --tick: 8px; display: grid; grid-template-columns: 5rem minmax(0, 1fr); row-gap: .4rem; padding: 0 .75rem .6rem; font-size: .72rem }
+.chart { display: grid; grid-template-columns: 5rem minmax(0, 1fr); row-gap: .4rem; padding: 0 .75rem .6rem; font-size: .72rem }
 .morning { align-self: center; color: var(--muted-foreground) }
 .names { padding-top: 1.1rem; white-space: nowrap }
 .names div { display: flex; align-items: center; gap: .2rem }
@@ -8,14 +8,16 @@
 .of-cook { height: 1.65rem }
 .of-thing { height: 1.1rem }
 
-.lanes { contain: strict; position: relative; overflow: hidden }
+/* In very wide lanes the ticks widen too, so that the view never goes beyond the bars' reach. For
+   the percentage, the strip and each lane are as wide as the view. */
+.lanes { --tick: max(8px, 100% / var(--reach)); contain: strict; position: relative; overflow: hidden }
 .lanes p { position: absolute; inset: 40% 1rem auto; font-size: .9rem; text-align: center; color: var(--muted-foreground) }
 
 /* This changes with every frame. If it were inherited, every bar would be restyled each time. */
 @property --now { syntax: "<number>"; inherits: false; initial-value: 0 }
 
 /* The strip stays put until the present is most of the way across, and then it slides. */
-.strip { position: absolute; top: 0; bottom: 0; left: min(1px, 88% - var(--now) * var(--tick)) }
+.strip { position: absolute; top: 0; bottom: 0; width: 100%; left: min(1px, 88% - var(--now) * var(--tick)) }
 
 /* The mark of a cook who has just gone home sticks out past the present. */
 .strip.roomy { left: min(1px, min(88%, 100% - 4rem) - var(--now) * var(--tick)) }

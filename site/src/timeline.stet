@@ -11,7 +11,7 @@ import ./scene/faces { Portrait }
 import ./scene/glyphs { CardGlyph, Inline, ObstacleGlyph }
 import ./wording { clock_time, doing, minutes, waiting_on }
 
-// Bars are only drawn within this many ticks of now, which is more than the widest lane shows.
+// Bars are only drawn within this many ticks of now. The styles see to it that no lane shows more.
 const reach = 130
 
 live first_drawn = max(playback.tick - reach, 0)
@@ -36,7 +36,7 @@ pub view Timeline() {
         }
         for thing in Thing.all { <div class="of-thing">{thing.label}</div> }
       </div>
-      <div class="lanes">
+      <div class="lanes" style.--reach={reach}>
         if playback.seen == 0 {
           <p>"Open the diner, and every step and every wait will be written here."</p>
         }
