@@ -8,7 +8,8 @@ It's a web page of HTML and SVG, written in Stet. Stet's pages are experimental,
 only been tried in Chromium.
 
     stet run --watch    # serves it on port 8080, and needs Node 22.15 or later
-    stet test --scripts # runs the tests, some of which need Chromium, and the scripts Python
+    stet test           # runs the tests, some of which need Chromium
+    stet test --scripts # also runs the scripts in test/, which need Python too
     stet prove          # proves the claims
     stet release        # writes the site to site/dist
 
@@ -164,8 +165,9 @@ several widths and fonts. Nothing checks colors, or most of the cards' own pictu
   pans, and a new one when either changes hands.
 - On a phone the counts of eggs, bowls and jugs move to a strip just under the picture. The table of
   each cook's eggs is only shown at the weekend.
-- However wide the timeline's lanes are, they show all that's been played of the time in view. That's
-  thirteen minutes at most, so in very wide lanes the bars grow. A tick is drawn once it's over.
+- However wide the timeline's lanes are, they show all that's been played of the time in view. The
+  view is thirteen minutes at most, so in very wide lanes the bars grow. A tick is drawn once it's
+  over.
 - A circle is named as soon as it closes. Service goes on around it until every cook who has cards
   has waited for two minutes or gone home, the eggs are gone, or it's noon.
 - If the last cook goes home on the stroke of noon, the ending is that everyone has gone home.

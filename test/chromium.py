@@ -74,7 +74,7 @@ class Tab:
 
     def open_link(self, day, code):
         """Opens routines in a browser that has none saved, and returns their link."""
-        self.call("Storage.clearDataForOrigin", origin=self.origin, storageTypes="local_storage")
+        self.run("if (location.protocol == 'http:') localStorage.clear()")
         link = f"{self.origin}/?day={day}&plan={code}"
         self.call("Page.navigate", url=link)
         cards = len(code.replace("-", ""))

@@ -34,11 +34,14 @@ test "the circle is named on the tick that it closes, while Gus is still cooking
   expect tab.texts(css(".gus .doing")) == ["watches the omelet set"]
 }
 
-fn managers_ending(day: Day) -> BrowserTab {
-  tab = open_tab("/?day={day.name}&plan={day.managers_plan().code()}")
+// Each has a browser of its own, which has no saved routines to ask about.
+fn ending_of(day: Str, code: Str) -> BrowserTab {
+  tab = open_tab("/?day={day}&plan={code}", browser: "{day} {code}")
   tab.click("Skip to the end")
   tab
 }
+
+fn managers_ending(day: Day) -> BrowserTab { ending_of(day.name, day.managers_plan().code()) }
 
 // The faces, things and arrows on the ring, read clockwise from Dot's or else Gus's face.
 fn around_the_ring(tab: BrowserTab) -> List<Text> {
@@ -387,12 +390,6 @@ test "a circle that's left behind by a cook who goes home is named at the end" {
     == ["A circle! Gus waits for Mei's iron pan. Mei waits for Gus's whisk."]
 }
 
-fn ending_of(day: Str, code: Str) -> BrowserTab {
-  tab = open_tab("/?day={day}&plan={code}", browser: "{day} {code}")
-  tab.click("Skip to the end")
-  tab
-}
-
 test "a cook who shrugged at Go home and is still at work is named, at noon or after a win" {
   (day, code, result, names) = each(
     ("saturday", "eewkkbWpohsP-pP-", "15 of 40 omelets · 85.0 minutes · 14 cards", "Dot"),
@@ -440,7 +437,7 @@ fn drawn_plan(edit rng: random.Rng) -> Plan {
   plan
 }
 
-// Who has shrugged at Go home since they were last seen at home, which is never if they've left.
+// This follows each cook through the service, and shares no code with the card.
 fn turned_back(service: Service) -> List<Cook> {
   var is_turned_back = [false, false, false]
   for frame in service.frames {
