@@ -184,6 +184,9 @@ several widths and fonts. Nothing checks colors, or most of the cards' own pictu
 - Tabs share the routines. If a tab has slept through a change to the ones that it shows, its next
   edit isn't made. It shows the newer routines, and says why. If it plays its old ones to the end
   instead, that service counts, and the newer routines then appear in place of the card.
+- A day's saved routines that can't be read give way to the manager's without a word, and the next
+  edit saves over them.
+- At 320 pixels with a 24-pixel font, the page scrolls sideways.
 
 ## Where things are
 
