@@ -1,4 +1,5 @@
-import test_tabs { BrowserTab, css, open_tab }
+import test_tabs { css, open_tab }
+import ./helpers { ending_of, look_at, table_rows }
 import ./rules/crew { Cook }
 
 with test_tabs
@@ -30,15 +31,14 @@ test "the waits are added up as far as the clock has got" {
   expect tab.is_visible("Nobody has waited yet.")
   tab.click("Skip to the end")
   tab.type("Time", "9")
-  expect tab.texts(css(".delays tbody tr > *")).chunks(5).map(row => row.join(" "))
+  expect table_rows(tab, ".delays")
     == ["Mei aisle Dot 1 0.3", "Gus aisle Dot 1 0.2", "Gus aisle Mei 1 0.1"]
 }
 
 // Of the eight eggs in each of Dot's twelve rounds, she drops four and taints two. Gus never washes
 // his pan, so he serves one omelet and the rest stick.
 test "each way that eggs were spoiled is listed, and the verdict names the worst" {
-  tab = open_tab("/?day=monday&plan=eeeewkbkbW-ios-")
-  tab.click("Skip to the end")
+  tab = ending_of(:monday, "eeeewkbkbW-ios-")
   expect tab.texts(css(".eggs h2")) == ["All 96 eggs"]
   expect tab.texts(css(".eggs li")) == [
     "48 eggs dropped from full hands",
@@ -50,16 +50,11 @@ test "each way that eggs were spoiled is listed, and the verdict names the worst
 
 // These routines were found by a search, and have 34 of the 36 waits that there can be.
 test "the table leaves out no wait, however many kinds there are, and can still be sorted" {
-  tab = open_tab("/?day=monday&plan=cwCWpwPWcwCWioIe-kciCIpwPWpoPopPk-kcoCpoPciCIpwPWe")
-  tab.click("Skip to the end")
+  tab = ending_of(:monday, "cwCWpwPWcwCWioIe-kciCIpwPWpoPopPk-kcoCpoPciCIpwPWe")
   expect tab.count(css(".delays tbody tr")) == 34
   tab.click(css(".delays th button", text: "Cook"))
   cooks = tab.texts(css(".delays tbody tr > :first-child"))
   expect cooks.size == 34 and cooks == cooks.sorted()
-}
-
-fn eggs_by_cook(tab: BrowserTab) -> List<Text> {
-  tab.texts(css(".eggs tbody tr > *")).chunks(5).map(row => row.join(" "))
 }
 
 test "at the weekend the eggs are counted for each cook, as well as in all" {
@@ -67,16 +62,17 @@ test "at the weekend the eggs are counted for each cook, as well as in all" {
   expect tab.texts(css(".eggs h2")) == ["All 96 eggs"]
   expect tab.texts(css(".eggs thead th")) == ["Cook", "Unused", "In progress", "Served", "Spoiled"]
   tab.click("Skip to the end")
-  expect eggs_by_cook(tab) == ["Dot 0 6 0 26", "Gus 32 0 0 0", "Mei 0 32 0 0"]
+  expect table_rows(tab, ".eggs") == ["Dot 0 6 0 26", "Gus 32 0 0 0", "Mei 0 32 0 0"]
   expect tab.texts(css(".eggs dd")) == ["32", "38", "0", "26"]
 
   tab.visit("/?day=saturday&plan=ewkpbosWP-epwkbosWP-eposP")
   tab.click("Use them")
   tab.click("Skip to the end")
-  expect eggs_by_cook(tab) == ["Dot 12 2 18 0", "Gus 12 2 18 0", "Mei 0 4 0 28"]
+  expect table_rows(tab, ".eggs") == ["Dot 12 2 18 0", "Gus 12 2 18 0", "Mei 0 4 0 28"]
 
-  tab.click(css("[role=tab]:nth-child(7)"))
-  expect tab.texts(css(".eggs h2")) == ["All 84 eggs"] and eggs_by_cook(tab)[2] == "Mei 28 0 0 0"
-  tab.click(css("[role=tab]:nth-child(1)"))
-  expect eggs_by_cook(tab).is_empty()
+  look_at(tab, :sunday)
+  expect tab.texts(css(".eggs h2")) == ["All 84 eggs"]
+    and table_rows(tab, ".eggs")[2] == "Mei 28 0 0 0"
+  look_at(tab, :monday)
+  expect table_rows(tab, ".eggs").is_empty()
 }

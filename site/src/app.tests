@@ -1,4 +1,5 @@
 import test_tabs { css, open_tab, wait }
+import ./helpers { ending_of }
 
 with test_tabs
 
@@ -153,8 +154,7 @@ test "the page fits a phone, a tablet and a small laptop" {
 
 test "all seven days, and all of a weekend's page, fit the narrowest phone" {
   set_time_limit(120s)
-  tab = open_tab("/?day=saturday&plan=ewkpbosWP-epwkbosWP-epwkbosWP")
-  tab.click("Skip to the end")
+  tab = ending_of(:saturday, "ewkpbosWP-epwkbosWP-epwkbosWP")
   tab.resize(320, 800)
   for part in ["html", ".days", ".counts", ".tray", ".by-cook > div", ".delays > div"] {
     expect not tab.overflows_horizontally(css(part))

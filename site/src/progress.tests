@@ -1,21 +1,8 @@
 import random
 import test_tabs { BrowserTab, css, open_blank_tab, open_tab, role }
-import ./rules/cards { Card }
-import ./rules/crew { Cook }
+import ./helpers { ending_of, look_at, open_saved_game, shown_bests, shown_code, stars_by_day }
 
 with test_tabs
-
-fn shown_code(tab: BrowserTab) -> Text {
-  letters = Cook.all.map(
-    cook => tab.texts(css(".routine.{cook.name} .words"))
-      .map(label => {
-        card = Card.all.first_where(it => it.label == label) else panic("it's a card")
-        "{card.letter}"
-      })
-      .join("")
-  )
-  letters.join("-")
-}
 
 fn stored(tab: BrowserTab) -> Saved { json.decode<Saved>(tab.stored(:local, "omelets") else "\{}") }
 
@@ -59,7 +46,7 @@ fn take_step(tab: BrowserTab, step: Step) {
     :restore => tab.click(role(:button, "Restore the manager's routines"))
     :undo => tab.press("ctrl+z")
     :redo => tab.press("ctrl+shift+z")
-    :look_at_friday => for at in [5, 1] { tab.click(css("[role=tab]:nth-child({at})")) }
+    :look_at_friday => for day in [Day.friday, Day.monday] { look_at(tab, day) }
     :skip_to_end => tab.press("e")
     :reload => tab.reload()
   }
@@ -108,8 +95,6 @@ fn buttons(tab: BrowserTab) -> (Bool, Bool) {
   (tab.is_visible(minutes_button), tab.is_visible(cards_button))
 }
 
-fn bests(tab: BrowserTab) -> List<Text> { tab.texts(css(".figure small")) }
-
 fn brought_back(tab: BrowserTab, button: Str) -> Text {
   tab.click(button)
   shown_code(tab)
@@ -131,9 +116,9 @@ test "each best's routines outlast Clear, another day and a reload, and come bac
   tab = open_tab("/")
   win_monday_both_ways(tab)
   tab.click("Clear Dot's routine")
-  tab.click(css("[role=tab]:nth-child(2)"))
+  look_at(tab, :tuesday)
   expect buttons(tab) == (false, false)
-  tab.click(css("[role=tab]:nth-child(1)"))
+  look_at(tab, :monday)
   tab.reload()
   expect brought_back(tab, cards_button) == "ek-cosC-wbW"
   tab.click("Step forward")
@@ -158,7 +143,7 @@ test "of wins with the fewest cards the quickest is kept, and Restore and a loss
   for code in ["-cosC-ewkbW", "ewkbW--cosC"] { play_monday(tab, code) }
   tab.click(role(:button, "Restore the manager's routines"))
   tab.click("Skip to the end")
-  expect bests(tab) == ["best 63.0", "best 9"]
+  expect shown_bests(tab) == ["best 63.0", "best 9"]
   expect brought_back(tab, cards_button) == "-cosC-ewkbW"
   expect brought_back(tab, minutes_button) == "eewkkbW-iosI-cosC"
 }
@@ -183,44 +168,33 @@ test "routines can be brought back by touch or by keyboard" {
 }
 
 test "a best from before routines were kept has no button until a win equals it" {
-  tab = open_tab("/")
-  tab.store(
-    :local,
-    "omelets",
-    `{"day":"monday","plans":{},"bests":{"monday":{"ticks":630,"cards":9}}}`,
-  )
-  tab.reload()
+  tab = open_saved_game(`{"day":"monday","plans":{},"bests":{"monday":{"ticks":630,"cards":9}}}`)
   expect tab.count(css(".days .earned")) == 3 and buttons(tab) == (false, false)
   play_monday(tab, "ek-cosCC-wbW")
   expect tab.is_visible("Everybody ate!") and buttons(tab) == (false, false)
   play_monday(tab, "ek-cosC-wbW")
-  expect buttons(tab) == (false, true) and bests(tab) == ["best 63.0", "best 9"]
+  expect buttons(tab) == (false, true) and shown_bests(tab) == ["best 63.0", "best 9"]
 }
 
 // This is written out, so that a change that would lose players' routines fails here.
 test "routines that were kept earlier are still read, and a damaged code only loses its button" {
-  tab = open_tab("/")
-  tab.store(
-    :local,
-    "omelets",
-    `{"bests":{"monday":{"ticks":630,"cards":9,"quickest":{"code":"eewkkbW-iosI-cosC","ticks":630,"cards":15},"thriftiest":{"code":"xyz","ticks":1128,"cards":9}}}}`,
+  tab = open_saved_game(
+    `{"bests":{"monday":{"ticks":630,"cards":9,"quickest":{"code":"eewkkbW-iosI-cosC","ticks":630,"cards":15},"thriftiest":{"code":"xyz","ticks":1128,"cards":9}}}}`
   )
-  tab.reload()
-  expect bests(tab) == ["best 63.0", "best 9"] and buttons(tab) == (true, false)
+  expect shown_bests(tab) == ["best 63.0", "best 9"] and buttons(tab) == (true, false)
   expect brought_back(tab, minutes_button) == "eewkkbW-iosI-cosC"
 }
 
 test "a game from before the weekend keeps all that it had, and gains the manager's weekend" {
-  tab = open_tab("/")
-  tab.store(
-    :local,
-    "omelets",
-    `{"day":"friday","plans":{"friday":"ek--W"},"bests":{"friday":{"ticks":880,"cards":14,"quickest":{"code":"ewkbW-cosC-ewkbW","ticks":880,"cards":14},"thriftiest":{"code":"ewkbW-cosC-ewkbW","ticks":880,"cards":14}}}}`,
+  tab = open_saved_game(
+    `{"day":"friday","plans":{"friday":"ek--W"},"bests":{"friday":{"ticks":880,"cards":14,"quickest":{"code":"ewkbW-cosC-ewkbW","ticks":880,"cards":14},"thriftiest":{"code":"ewkbW-cosC-ewkbW","ticks":880,"cards":14}}}}`
   )
-  tab.reload()
   expect shown_code(tab) == "ek--W" and buttons(tab) == (true, true)
-  for (at, code) in [(6, "ewkpbosWP-epwkbosWP-epwkbosWP"), (7, "ewkbWposP-ewkbWposP-ewkbWposP")] {
-    tab.click(css("[role=tab]:nth-child({at})"))
+  for (day, code) in [
+    (Day.saturday, "ewkpbosWP-epwkbosWP-epwkbosWP"),
+    (Day.sunday, "ewkbWposP-ewkbWposP-ewkbWposP"),
+  ] {
+    look_at(tab, day)
     expect shown_code(tab) == code and buttons(tab) == (false, false)
     expect tab.count(css(".scoreboard .earned")) == 0 and tab.count(css(".days .earned")) == 2
   }
@@ -230,14 +204,12 @@ test "Saturday's two wins earn three stars, and their routines come back after a
   set_time_limit(120s)
   (short, quick) =
     ("epoksPwbW-epoksPwbW-epoksPwbW", "eewkkbWposPposP-eewkkbWposPposP-eewkkbWposPposP")
-  tab = open_tab("/?day=saturday&plan={short}")
-  tab.click("Skip to the end")
+  tab = ending_of(:saturday, short)
   tab.visit("/?day=saturday&plan={quick}")
   tab.click("Use them")
   tab.click("Skip to the end")
   tab.reload()
-  expect tab.count(css("[role=tab]:nth-child(6) .earned")) == 3
-    and bests(tab) == ["best 69.7", "best 27"]
+  expect stars_by_day(tab) == [0, 0, 0, 0, 0, 3, 0] and shown_bests(tab) == ["best 69.7", "best 27"]
   expect brought_back(tab, cards_button) == short and brought_back(tab, minutes_button) == quick
   tab.click("Copy a link to these routines")
   expect (tab.copied() else "").ends_with("/?day=saturday&plan={quick}")
@@ -266,7 +238,7 @@ test "whichever of two wins a tab slept through, the better one's routines are k
   expect shown_code(tab) == own
   tab.click("Skip to the end")
   tab.reload()
-  expect bests(tab) == ["best 102.3", "best 9"]
+  expect shown_bests(tab) == ["best 102.3", "best 9"]
   for button in [minutes_button, cards_button] {
     tab.click("Clear Gus's routine")
     expect brought_back(tab, button) == "-cosC-ewkbW"
@@ -307,8 +279,6 @@ test "each button stays beside its best, even when the clock shows its widest fi
     }
   }
 }
-
-fn look_at(tab: BrowserTab, day: Day) { tab.click(css("[role=tab]:nth-child({Int(day) + 1})")) }
 
 fn undo_and_redo(tab: BrowserTab) -> (Bool, Bool) {
   (tab.is_enabled("Undo"), tab.is_enabled("Redo"))

@@ -1,10 +1,8 @@
 import test_tabs { BrowserTab, css, open_tab, wait }
+import ./helpers { look_at, shown_cards }
+import ./rules/days { Day }
 
 with test_tabs
-
-fn cards(tab: BrowserTab, cook: Cook) -> List<Text> {
-  tab.texts(css(".routine.{cook.name} .words"))
-}
 
 fn with_no_cards() -> BrowserTab {
   tab = open_tab("/")
@@ -18,20 +16,20 @@ test "cards go to the chosen cook, and can be taken away again" {
   tab.click("Give cards to Gus")
   tab.click("Add Fetch eggs")
   tab.click("Add Crack")
-  expect cards(tab, :gus) == ["Fetch eggs", "Crack"] and cards(tab, :dot).is_empty()
+  expect shown_cards(tab, :gus) == ["Fetch eggs", "Crack"] and shown_cards(tab, :dot).is_empty()
   tab.click("Remove Fetch eggs from Gus")
-  expect cards(tab, :gus) == ["Crack"] and not tab.is_disabled("Open the diner")
+  expect shown_cards(tab, :gus) == ["Crack"] and not tab.is_disabled("Open the diner")
 }
 
 test "an edit can be undone and redone, and restoring twice is one edit" {
   tab = with_no_cards()
   tab.click("Restore the manager's routines")
   tab.click("Restore the manager's routines")
-  expect cards(tab, :mei).size == 9
+  expect shown_cards(tab, :mei).size == 9
   tab.click("Undo")
-  expect cards(tab, :mei).is_empty()
+  expect shown_cards(tab, :mei).is_empty()
   tab.click("Redo")
-  expect cards(tab, :mei).size == 9 and tab.is_disabled("Redo")
+  expect shown_cards(tab, :mei).size == 9 and tab.is_disabled("Redo")
 }
 
 test "a seventeenth card is refused, with a reason" {
@@ -39,7 +37,7 @@ test "a seventeenth card is refused, with a reason" {
   for _ in 0..7 { tab.click("Add Serve") }
   expect not tab.is_visible("Dot can only remember 16 cards.")
   tab.click("Add Serve")
-  expect cards(tab, :dot).size == 16 and tab.is_visible("Dot can only remember 16 cards.")
+  expect shown_cards(tab, :dot).size == 16 and tab.is_visible("Dot can only remember 16 cards.")
 }
 
 test "an edit in the middle of service stops it and turns back the clock" {
@@ -69,32 +67,32 @@ test "a card is dragged from one cook to another" {
   tab.click("Add Crack")
   tab.click("Add Serve")
   tab.drag(css(".routine.dot .words", text: "Serve"), css(".routine.mei ul"))
-  expect cards(tab, :dot) == ["Crack"] and cards(tab, :mei) == ["Serve"]
+  expect shown_cards(tab, :dot) == ["Crack"] and shown_cards(tab, :mei) == ["Serve"]
 }
 
 test "following Monday's hint, by moving one card with the keys, feeds the bus" {
   tab = open_tab("/")
   tab.focus(css(".routine.mei [aria-label='Move Fetch iron']"))
   for key in ["space", "down", "space"] { tab.press(key) }
-  expect cards(tab, :mei)[3..7] == ["Whisk", "Wash whisk", "Fetch iron", "Cook"]
+  expect shown_cards(tab, :mei)[3..7] == ["Whisk", "Wash whisk", "Fetch iron", "Cook"]
   tab.click("Skip to the end")
   expect tab.is_visible("Everybody ate!")
 }
 
 test "a move that's called off changes nothing" {
   tab = open_tab("/")
-  before = cards(tab, :mei)
+  before = shown_cards(tab, :mei)
   tab.focus(css(".routine.mei [aria-label='Move Fetch iron']"))
   for key in ["space", "down", "escape"] { tab.press(key) }
-  expect cards(tab, :mei) == before and tab.is_disabled("Undo")
+  expect shown_cards(tab, :mei) == before and tab.is_disabled("Undo")
 }
 
 test "a card that's still lifted when the day changes doesn't disturb the new day's routines" {
   tab = open_tab("/")
   tab.focus(css(".routine.dot [aria-label='Move Fetch eggs']"))
   for key in ["space", "down"] { tab.press(key) }
-  tab.click(css("[role=tab]:nth-child(4)"))
-  expect cards(tab, :dot) == ["Fetch iron", "Cook", "Serve", "Wash iron"]
+  look_at(tab, :thursday)
+  expect shown_cards(tab, :dot) == ["Fetch iron", "Cook", "Serve", "Wash iron"]
 }
 
 test "undo and redo are edits too, which turn back the clock and are saved" {
@@ -108,7 +106,7 @@ test "undo and redo are edits too, which turn back the clock and are saved" {
   }
 
   tab.reload()
-  expect cards(tab, :dot).size == if steps.size == 2 { 10 } else { 9 }
+  expect shown_cards(tab, :dot).size == if steps.size == 2 { 10 } else { 9 }
 }
 
 test "each Fetch and Wash card has a picture of its own utensil" {
@@ -126,10 +124,10 @@ test "each Fetch and Wash card has a picture of its own utensil" {
 
 test "Go home is in the tray on every day, with a picture that no other card has" {
   tab = open_tab("/")
-  for day in 1..=7 {
-    tab.click(css("[role=tab]:nth-child({day})"))
+  for day in Day.all {
+    look_at(tab, day)
     tab.click("Add Go home")
-    expect cards(tab, :dot).last() == "Go home"
+    expect shown_cards(tab, :dot).last() == "Go home"
   }
 
   expect tab.count(css("[aria-label='Add Go home'] .glyph-home")) == 1

@@ -1,4 +1,5 @@
 import test_tabs { BrowserTab, css, open_tab }
+import ./helpers { ending_of, managers_ending, table_rows }
 import ./rules/circle { Link }
 import ./rules/days { Day }
 import ./rules/service { run }
@@ -116,8 +117,7 @@ test "one cook's round is told bar by bar, in their own lane and in the pan's" {
 }
 
 test "a wait that began long ago is still drawn, and the lanes follow the clock back" {
-  tab = open_tab("/?day=monday&plan=i-i-")
-  tab.click("Skip to the end")
+  tab = ending_of(:monday, "i-i-")
   tab.type("Time", "700")
   expect bars(tab, ".lane.gus")
     == ["wait 1-1400 Gus waits for the iron pan, which Dot has (139.9 min)"]
@@ -149,10 +149,8 @@ test "on every day, the table of waits has each tick that a cook spent waiting" 
     "{link.cook.label} {awaited} {times} {ticks / 10}.{ticks % 10}"
   })
 
-  tab = open_tab("/?day={day.name}&plan={day.managers_plan().code()}")
-  tab.click("Skip to the end")
-  expect tab.texts(css(".delays tbody tr > *")).chunks(5).map(row => row.join(" ")).sorted()
-    == rows.sorted()
+  tab = managers_ending(day)
+  expect table_rows(tab, ".delays").sorted() == rows.sorted()
 }
 
 // What a picture is made of, which is enough to tell any two of the cards' pictures apart.
@@ -230,8 +228,7 @@ test "the timeline shows from when a cook has gone home, but not before the cloc
 }
 
 test "the cook whose leaving ends the service has a mark on the timeline too, even on a phone" {
-  tab = open_tab("/?day=monday&plan=he-h-")
-  tab.click("Skip to the end")
+  tab = ending_of(:monday, "he-h-")
   expect tab.texts(css(".bar.home")) == ["14.6", "14.5"]
   for width in [320, 1121, 1280] {
     tab.resize(width, 800)

@@ -1,9 +1,11 @@
 import math { tau }
 import random
 import test_tabs { BrowserTab, css, open_tab }
+import ./helpers { ending_of, managers_ending, open_saved_game, table_rows }
 import ./rules/cards { Card, Plan }
 import ./rules/crew { Cook, Thing }
 import ./rules/days { Day }
+import ./rules/plans { plan_of }
 import ./rules/service { run }
 
 with test_tabs
@@ -11,8 +13,7 @@ with test_tabs
 const mondays_circle = "A circle! Dot waits for Mei's whisk. Mei waits for Dot's iron pan."
 
 test "the circle is named at the end, without Gus, who is only stuck behind it" {
-  tab = open_tab("/")
-  tab.click("Skip to the end")
+  tab = managers_ending(:monday)
   expect tab.is_visible("They could stand there forever")
   expect tab.texts(css(".result")) == ["6 of 40 omelets · 22.2 minutes · 27 cards"]
   expect tab.texts(css(".reason")) == [mondays_circle] and tab.count(css(".wanted")) == 2
@@ -33,15 +34,6 @@ test "the circle is named on the tick that it closes, while Gus is still cooking
   expect tab.texts(css(".alarm")) == [mondays_circle]
   expect tab.texts(css(".gus .doing")) == ["watches the omelet set"]
 }
-
-// Each has a browser of its own, which has no saved routines to ask about.
-fn ending_of(day: Str, code: Str) -> BrowserTab {
-  tab = open_tab("/?day={day}&plan={code}", browser: "{day} {code}")
-  tab.click("Skip to the end")
-  tab
-}
-
-fn managers_ending(day: Day) -> BrowserTab { ending_of(day.name, day.managers_plan().code()) }
 
 // The faces, things and arrows on the ring, read clockwise from Dot's or else Gus's face.
 fn around_the_ring(tab: BrowserTab) -> List<Text> {
@@ -120,8 +112,7 @@ test "a circle of three is named in full, and drawn in the order of its waiting"
 }
 
 test "a circle with a wait for any pan tells and draws both pans, each with its holder" {
-  tab = open_tab("/?day=monday&plan=wep-iew-cei")
-  tab.click("Skip to the end")
+  tab = ending_of(:monday, "wep-iew-cei")
   expect tab.texts(css(".reason")) == [
     "A circle! Dot waits for Gus's iron pan or Mei's copper pan. Mei waits for Gus's iron pan. "
       + "Gus waits for Dot's whisk.",
@@ -139,7 +130,7 @@ test "Saturday's circle is named as it closes, and all four of its waits are dra
   expect tab.texts(css(".reason")) == [circle]
   expect around_the_ring(tab) == ["Dot", "iron pan", "→", "Gus", "Mei", "whisk", "→"]
   expect across_the_ring(tab) == ["Dot copper pan → Mei", "Gus whisk → Dot"]
-  expect tab.texts(css(".delays tbody tr > *")).chunks(5).map(row => row.join(" "))
+  expect table_rows(tab, ".delays")
     == ["Gus whisk Dot 1 2.8", "Mei whisk Dot 1 2.8", "Dot any pan Gus (iron), Mei (copper) 1 2.0"]
   tab.type("Time", "13")
   expect tab.count(css(".alarm")) == 0
@@ -148,8 +139,7 @@ test "Saturday's circle is named as it closes, and all four of its waits are dra
 }
 
 test "a cook who holds both pans is the only one in a circle with whoever waits for any" {
-  tab = open_tab("/?day=monday&plan=wep-icw-")
-  tab.click("Skip to the end")
+  tab = ending_of(:monday, "wep-icw-")
   expect tab.texts(css(".reason"))
     == ["A circle! Dot waits for Gus's iron pan or Gus's copper pan. Gus waits for Dot's whisk."]
   expect around_the_ring(tab) == ["Dot", "iron pan", "copper pan", "→", "Gus", "whisk", "→"]
@@ -187,15 +177,13 @@ test "if the whisk is never fetched, the verdict says what was spilled and who s
 
 // They both reach the hook after one tick.
 test "waiting all morning for a cook who never washes up isn't a circle" {
-  tab = open_tab("/?day=monday&plan=w-w-")
-  tab.click("Skip to the end")
+  tab = ending_of(:monday, "w-w-")
   expect tab.texts(css(".reason")) == ["Gus spent 139.9 minutes waiting for Dot's whisk."]
 }
 
 // Gus and Mei wash each pan as soon as they've poured into it.
 test "service ends as the last egg is lost, and not while it's still in a pan" {
-  tab = open_tab("/?day=monday&plan=eewkkbW-ioI-coC")
-  tab.click("Skip to the end")
+  tab = ending_of(:monday, "eewkkbW-ioI-coC")
   expect tab.texts(css(".verdict h2")) == ["That was the last egg"]
   expect tab.texts(css(".reason"))[0] == "The biggest loss: 96 eggs washed down the sink."
   expect tab.texts(css(".eggs dd")) == ["0", "0", "0", "96"] and not tab.is_visible("Next day")
@@ -205,8 +193,7 @@ test "service ends as the last egg is lost, and not while it's still in a pan" {
 }
 
 test "the eggs aren't gone while a cook still has some in hand" {
-  tab = open_tab("/?day=monday&plan=e--")
-  tab.click("Skip to the end")
+  tab = ending_of(:monday, "e--")
   expect tab.texts(css(".eggs dd")) == ["0", "4", "0", "92"]
   expect tab.texts(css(".verdict h2")) == ["It's noon, and the bus can't wait"]
 }
@@ -219,32 +206,30 @@ test "of several waits, the verdict names the one at the top of the table" {
 
 // Gus's first Crack comes before he has any eggs, but his later ones work. He never has a pan.
 test "the verdict blames the first card that never worked, and not one that sometimes did" {
-  tab = open_tab("/?day=monday&plan=-keos-")
-  tab.click("Skip to the end")
+  tab = ending_of(:monday, "-keos-")
   expect tab.texts(css(".reason"))[1]
     == "Gus shrugged at every Cook card, at first with “no empty pan in hand”."
 }
 
 // One win has a circle in it, and the last three also say who couldn't go home.
 const endings = [
-  ("wednesday", "iosIewkbW-ewkbWcosC-ek", "They could stand there forever"),
-  ("tuesday", "ekcwbosWC-ewkbiWosI-icoossIC", "They could stand there forever"),
-  ("saturday", "ewkpbosWP-epwkbosWP-epwkbosWP", "They could stand there forever"),
-  ("thursday", "iosI-ewkbW-ecoksC", "It's noon, and the bus can't wait"),
-  ("monday", "eewkkbW-ioI-coC", "That was the last egg"),
-  ("monday", "he-h-", "Everyone has gone home"),
-  ("monday", "ek-cosC-wbW", "Everybody ate!"),
-  ("monday", "eewkkbiWI-cosC-eiwkbWIk", "Everybody ate!"),
-  ("sunday", "eechwkkbosCWiosI-ecwkbosCW-eechwkkbosCWiosI", "Everybody ate!"),
-  ("monday", "whe-ci-ic", "It's noon, and the bus can't wait"),
-  ("monday", "ihe-cho-wh", "It's noon, and the bus can't wait"),
+  (Day.wednesday, "iosIewkbW-ewkbWcosC-ek", "They could stand there forever"),
+  (Day.tuesday, "ekcwbosWC-ewkbiWosI-icoossIC", "They could stand there forever"),
+  (Day.saturday, "ewkpbosWP-epwkbosWP-epwkbosWP", "They could stand there forever"),
+  (Day.thursday, "iosI-ewkbW-ecoksC", "It's noon, and the bus can't wait"),
+  (Day.monday, "eewkkbW-ioI-coC", "That was the last egg"),
+  (Day.monday, "he-h-", "Everyone has gone home"),
+  (Day.monday, "ek-cosC-wbW", "Everybody ate!"),
+  (Day.monday, "eewkkbiWI-cosC-eiwkbWIk", "Everybody ate!"),
+  (Day.sunday, "eechwkkbosCWiosI-ecwkbosCW-eechwkkbosCWiosI", "Everybody ate!"),
+  (Day.monday, "whe-ci-ic", "It's noon, and the bus can't wait"),
+  (Day.monday, "ihe-cho-wh", "It's noon, and the bus can't wait"),
 ]
 
 test "the card hides no cook or bubble, and isn't cut off, at any ending and any width" {
   set_time_limit(120s)
   (day, code, heading) = endings[each(0..endings.size)]
-  tab = open_tab("/?day={day}&plan={code}")
-  tab.click("Skip to the end")
+  tab = ending_of(day, code)
   expect tab.texts(css(".verdict h2")) == [heading]
 
   // Mei has no cards in he-h-, and so is the only one left.
@@ -267,11 +252,8 @@ fn standings(tab: BrowserTab) -> (List<Text>, List<Int>) {
 }
 
 test "a win's card gives this service's goals and misses, whatever the day's bests are" {
-  tab = open_tab("/?day=monday&plan=wbW-ciooWssCI-ek")
-  tab.store(
-    :local,
-    "omelets",
-    `{"plans":{"monday":"wbW-ciooWssCI-ek"},"bests":{"monday":{"ticks":630,"cards":9}}}`,
+  tab = open_saved_game(
+    `{"plans":{"monday":"wbW-ciooWssCI-ek"},"bests":{"monday":{"ticks":630,"cards":9}}}`
   )
   tab.click("Skip to the end")
   expect tab.count(css(".days .earned")) == 3
@@ -287,8 +269,7 @@ test "a win's card gives this service's goals and misses, whatever the day's bes
 }
 
 test "the card goes by its own day's goals" {
-  tab = open_tab("/?day=friday&plan=ewkbW-cosC-ewkbW")
-  tab.click("Skip to the end")
+  tab = ending_of(:friday, "ewkbW-cosC-ewkbW")
   expect standings(tab)
     == (
       [
@@ -312,8 +293,7 @@ test "a loss meets no goal, even one whose limit it stayed within" {
       [0, 0, 0],
     )
 
-  tab = open_tab("/?day=monday&plan=e--")
-  tab.click("Skip to the end")
+  tab = ending_of(:monday, "e--")
   expect standings(tab)
     == (
       [
@@ -332,8 +312,7 @@ fn pleased_faces(tab: BrowserTab) -> List<Int> {
 
 // Dot is waiting for the aisle as the fortieth omelet goes out.
 test "the cooks are pleased by a win, even one who was waiting, and not before it" {
-  tab = open_tab("/?day=monday&plan=ek-cosC-wbW")
-  tab.click("Skip to the end")
+  tab = ending_of(:monday, "ek-cosC-wbW")
   expect pleased_faces(tab) == [3, 3, 3] and tab.count(css(".heart")) == 3
   expect tab.count(css(".looks-cross, .bubble.waiting, .routine.waiting")) == 0
   expect tab.texts(css(".doing")) == List.filled(3, "takes a bow")
@@ -348,8 +327,7 @@ test "nobody is pleased by a loss" {
 
 // Dot and Mei get stuck once the jug has enough in it, and Gus cooks the rest.
 test "a win with a circle in it still names the circle, and nobody scowls" {
-  tab = open_tab("/?day=monday&plan=eewkkbiWI-cosC-eiwkbWIk")
-  tab.click("Skip to the end")
+  tab = ending_of(:monday, "eewkkbiWI-cosC-eiwkbWIk")
   expect tab.texts(css(".reason"))
     == ["A circle! Dot waits for Mei's iron pan. Mei waits for Dot's whisk."]
   expect pleased_faces(tab) == [3, 3, 3] and tab.count(css(".looks-cross")) == 0
@@ -357,8 +335,7 @@ test "a win with a circle in it still names the circle, and nobody scowls" {
 
 // Dot and Gus never need the aisle or a utensil, and neither has a card that they never manage.
 test "when everyone has gone home, the card says so with the usual figures, troubles and goals" {
-  tab = open_tab("/?day=monday&plan=he-h-")
-  tab.click("Skip to the end")
+  tab = ending_of(:monday, "he-h-")
   expect tab.texts(css(".verdict h2")) == ["Everyone has gone home"]
   expect tab.texts(css(".result")) == ["0 of 40 omelets · 14.6 minutes · 3 cards"]
   expect tab.texts(css(".reason")) == ["The biggest loss: 92 eggs dropped from full hands."]
@@ -375,15 +352,13 @@ test "when everyone has gone home, the card says so with the usual figures, trou
 }
 
 test "a cook who looks in the fridge all morning isn't said to have shrugged" {
-  tab = open_tab("/?day=saturday&plan=he-h-")
-  tab.click("Skip to the end")
+  tab = ending_of(:saturday, "he-h-")
   expect tab.texts(css(".verdict h2")) == ["It's noon, and the bus can't wait"]
   expect tab.texts(css(".reason")) == ["The biggest loss: 28 eggs dropped from full hands."]
 }
 
 test "a circle that's left behind by a cook who goes home is named at the end" {
-  tab = open_tab("/?day=saturday&plan=he-wi-iw")
-  tab.click("Skip to the end")
+  tab = ending_of(:saturday, "he-wi-iw")
   expect tab.texts(css(".verdict h2")) == ["They could stand there forever"]
   expect tab.texts(css(".result")) == ["0 of 40 omelets · 5.0 minutes · 6 cards"]
   expect tab.texts(css(".reason"))
@@ -392,9 +367,9 @@ test "a circle that's left behind by a cook who goes home is named at the end" {
 
 test "a cook who shrugged at Go home and is still at work is named, at noon or after a win" {
   (day, code, result, names) = each(
-    ("saturday", "eewkkbWpohsP-pP-", "15 of 40 omelets · 85.0 minutes · 14 cards", "Dot"),
+    (Day.saturday, "eewkkbWpohsP-pP-", "15 of 40 omelets · 85.0 minutes · 14 cards", "Dot"),
     (
-      "sunday",
+      Day.sunday,
       "eechwkkbosCWiosI-ecwkbosCW-eechwkkbosCWiosI",
       "40 of 40 omelets · 127.6 minutes · 41 cards",
       "Dot and Mei",
@@ -406,18 +381,18 @@ test "a cook who shrugged at Go home and is still at work is named, at noon or a
 }
 
 test "who couldn't go home is said in one sentence, after the troubles or the circle" {
-  expect ending_of("monday", "ihe-ch-wh").texts(css(".reason")) == [
+  expect ending_of(:monday, "ihe-ch-wh").texts(css(".reason")) == [
     "The biggest loss: 92 eggs dropped from full hands.",
     "Dot, Gus and Mei couldn't go home without washing up first.",
   ]
-  expect ending_of("monday", "whe-ci-ic").texts(css(".reason")) == [
+  expect ending_of(:monday, "whe-ci-ic").texts(css(".reason")) == [
     "A circle! Gus waits for Mei's iron pan. Mei waits for Gus's copper pan.",
     "Dot couldn't go home without washing up first.",
   ]
 }
 
 test "a cook who shrugged at Go home, washed up and left isn't said to have been kept" {
-  tab = ending_of("monday", "eihIh--")
+  tab = ending_of(:monday, "eihIh--")
   expect tab.texts(css(".result")) == ["0 of 40 omelets · 72.1 minutes · 5 cards"]
   expect tab.texts(css(".reason")) == ["The biggest loss: 92 eggs dropped from full hands."]
 }
@@ -429,7 +404,7 @@ const workable = [
 
 // Routines that get through some eggs, with Go home dropped in anywhere.
 fn drawn_plan(edit rng: random.Rng) -> Plan {
-  var plan = Plan.from_code(workable[rng.below(workable.size)]) else panic("the code is valid")
+  var plan = plan_of(workable[rng.below(workable.size)])
   for edit routine in plan.routines {
     if rng.below(4) > 0 { routine.insert(rng.below(routine.size + 1), Card.go_home) }
   }
@@ -463,7 +438,7 @@ test "at any ending, the card names just the cooks whom washing up kept from goi
     groups.add(kept)
     if not kept.is_empty() { seen_endings.add(service.ending) }
 
-    tab = ending_of(day.name, plan.code())
+    tab = ending_of(day, plan.code())
     said = tab.texts(css(".reason")).filter(line => line.contains("couldn't go home"))
     expect said.size == min(kept.size, 1)
     expect Cook.all.filter(cook => said.any(line => line.contains(cook.label))) == kept
@@ -477,7 +452,7 @@ test "at any ending, the card names just the cooks whom washing up kept from goi
 
 // Noon finds Gus 1.4 minutes into watching his first omelet set.
 test "a Serve card that noon cut short wasn't shrugged at, so the next trouble is named" {
-  tab = ending_of("friday", "eioksI-icoossIC-ewkbWposP")
+  tab = ending_of(:friday, "eioksI-icoossIC-ewkbWposP")
   expect tab.texts(css(".result")) == ["20 of 40 omelets · 110.0 minutes · 23 cards"]
   expect tab.texts(css(".reason")) == [
     "The biggest loss: 38 eggs spilled from a full bowl.",

@@ -1,8 +1,9 @@
 import test_tabs { BrowserTab, css, open_tab }
+import ./helpers {
+  ending_of, look_at, open_saved_game, shown_bests, shown_cards, shown_score, stars_by_day,
+}
 
 with test_tabs
-
-fn go_to(tab: BrowserTab, day: Day) { tab.click(css("[role=tab]:nth-child({Int(day) + 1})")) }
 
 fn write(tab: BrowserTab, cook: Str, cards: Str) {
   tab.click("Clear {cook}'s routine")
@@ -10,32 +11,30 @@ fn write(tab: BrowserTab, cook: Str, cards: Str) {
   for card in cards.split_text(", ") { tab.click("Add {card}") }
 }
 
-fn score(tab: BrowserTab) -> List<Text> { tab.texts(css(".figure b")) }
-
 test "nine cards feed the bus and earn two stars, which outlast a reload" {
   tab = open_tab("/")
   write(tab, "Dot", "Fetch eggs, Crack")
   write(tab, "Gus", "Fetch copper, Cook, Serve, Wash copper")
   write(tab, "Mei", "Fetch whisk, Whisk, Wash whisk")
-  expect score(tab) == ["0", "0.0", "9"] and tab.count(css(".earned")) == 0
+  expect shown_score(tab) == ["0", "0.0", "9"] and tab.count(css(".earned")) == 0
 
   tab.click("Skip to the end")
-  expect tab.is_visible("Everybody ate!") and score(tab) == ["40", "112.8", "9"]
+  expect tab.is_visible("Everybody ate!") and shown_score(tab) == ["40", "112.8", "9"]
   expect tab.count(css(".days .earned")) == 2
   expect Goal.all.map(goal => tab.count(css(".figure-{goal.name} .earned"))) == [1, 0, 1]
 
   tab.click("Next day")
   tab.reload()
   expect tab.has_text(css(".briefing"), "Low on gas") and tab.count(css(".figure small")) == 0
-  go_to(tab, :monday)
-  expect score(tab) == ["0", "0.0", "9"]
-  expect tab.texts(css(".figure small")) == ["best 112.8", "best 9"]
+  look_at(tab, :monday)
+  expect shown_score(tab) == ["0", "0.0", "9"]
+  expect shown_bests(tab) == ["best 112.8", "best 9"]
 }
 
 test "a service that fails earns nothing" {
   tab = open_tab("/")
   tab.click("Skip to the end")
-  expect score(tab) == ["6", "22.2", "27"]
+  expect shown_score(tab) == ["6", "22.2", "27"]
   expect tab.count(css(".earned")) == 0 and not tab.is_visible("Next day")
 }
 
@@ -43,7 +42,7 @@ test "another day has its own clock and stove, and Undo doesn't reach back to th
   tab = open_tab("/")
   tab.click("Add Serve")
   tab.click("Open the diner")
-  go_to(tab, :thursday)
+  look_at(tab, :thursday)
   expect tab.texts(css("time")) == ["10:52"] and tab.is_visible("Open the diner")
   expect tab.is_disabled("Undo")
   tab.click("Hint")
@@ -58,23 +57,17 @@ test "two tabs follow each other's edits, and neither can undo the other's" {
   first.click("Add Serve")
   first.click("Skip to the end")
   second.click("Add Crack")
-  expect score(first) == ["0", "0.0", "29"] and first.is_disabled("Undo")
+  expect shown_score(first) == ["0", "0.0", "29"] and first.is_disabled("Undo")
 
   first.click("Step forward")
-  go_to(second, :friday)
+  look_at(second, :friday)
   second.click("Add Crack")
-  expect score(first) == ["0", "0.1", "29"]
+  expect shown_score(first) == ["0", "0.1", "29"]
 }
 
 test "a saved game that makes no sense gives way to the manager's Monday" {
-  tab = open_tab("/")
-  tab.store(:local, "omelets", each("[", `{"day":"someday","plans":{"monday":"xyz"}}`))
-  tab.reload()
-  expect tab.has_text(css(".briefing"), "The standoff") and score(tab) == ["0", "0.0", "27"]
-}
-
-fn stars_by_day(tab: BrowserTab) -> List<Int> {
-  Day.all.map(day => tab.count(css("[role=tab]:nth-child({Int(day) + 1}) .earned")))
+  tab = open_saved_game(each("[", `{"day":"someday","plans":{"monday":"xyz"}}`))
+  expect tab.has_text(css(".briefing"), "The standoff") and shown_score(tab) == ["0", "0.0", "27"]
 }
 
 // Friday's par is 89 minutes and 9 cards, and these routines are quick but not short.
@@ -112,14 +105,13 @@ test "Next day leads on from Friday to Sunday, and no further" {
 }
 
 test "a slower win keeps the best time, and a loss keeps both bests" {
-  tab = open_tab("/?day=monday&plan=eewkkbW-iosI-cosC")
-  tab.click("Skip to the end")
-  expect tab.texts(css(".figure small")) == ["best 63.0", "best 15"]
+  tab = ending_of(:monday, "eewkkbW-iosI-cosC")
+  expect shown_bests(tab) == ["best 63.0", "best 15"]
   for code in ["ek-cosC-wbW", "e--"] {
     tab.visit("/?day=monday&plan={code}")
     tab.click("Use them")
     tab.click("Skip to the end")
-    expect tab.texts(css(".figure small")) == ["best 63.0", "best 9"]
+    expect shown_bests(tab) == ["best 63.0", "best 9"]
   }
 
   expect stars_by_day(tab) == [3, 0, 0, 0, 0, 0, 0]
@@ -127,18 +119,13 @@ test "a slower win keeps the best time, and a loss keeps both bests" {
 
 // This is written out, so that a change that would lose players' games fails here.
 test "a game that was saved earlier is still read" {
-  tab = open_tab("/")
-  tab.store(
-    :local,
-    "omelets",
-    `{"day":"thursday","plans":{"thursday":"ewic-kbos-WIC"},"bests":{"tuesday":{"ticks":881,"cards":13},"wednesday":{"ticks":630,"cards":13},"thursday":{"ticks":521,"cards":14}}}`,
+  tab = open_saved_game(
+    `{"day":"thursday","plans":{"thursday":"ewic-kbos-WIC"},"bests":{"tuesday":{"ticks":881,"cards":13},"wednesday":{"ticks":630,"cards":13},"thursday":{"ticks":521,"cards":14}}}`
   )
-  tab.reload()
-  expect tab.texts(css(".routine .words")) == [
-    "Fetch eggs", "Fetch whisk", "Fetch iron", "Fetch copper", "Crack", "Whisk", "Cook", "Serve",
-    "Wash whisk", "Wash iron", "Wash copper",
-  ]
-  expect tab.texts(css(".figure small")) == ["best 52.1", "best 14"]
+  expect shown_cards(tab, :dot) == ["Fetch eggs", "Fetch whisk", "Fetch iron", "Fetch copper"]
+  expect shown_cards(tab, :gus) == ["Crack", "Whisk", "Cook", "Serve"]
+  expect shown_cards(tab, :mei) == ["Wash whisk", "Wash iron", "Wash copper"]
+  expect shown_bests(tab) == ["best 52.1", "best 14"]
   expect stars_by_day(tab) == [0, 2, 3, 1, 0, 0, 0]
 }
 
@@ -150,8 +137,8 @@ test "the game can still be played and won when nothing can be saved" {
   write(tab, "Mei", "Fetch whisk, Whisk, Wash whisk")
   tab.click("Skip to the end")
   expect tab.is_visible("Everybody ate!") and stars_by_day(tab) == [2, 0, 0, 0, 0, 0, 0]
-  go_to(tab, :tuesday)
+  look_at(tab, :tuesday)
   tab.click("Add Serve")
-  go_to(tab, :monday)
-  expect score(tab) == ["0", "0.0", "9"]
+  look_at(tab, :monday)
+  expect shown_score(tab) == ["0", "0.0", "9"]
 }

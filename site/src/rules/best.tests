@@ -1,8 +1,9 @@
 import ./cards { Card }
+import ./plans { plan_of }
 
 // The rule takes the score on trust, so here a plan is only a name for its service.
 fn after(best: Best?, code: Str, ticks: Int, cards: Int, omelets: Int = 40) -> Best? {
-  plan = Plan.from_code(code) else panic("the code is valid")
+  plan = plan_of(code)
   improved(best, plan, Score { omelets, ticks, cards })
 }
 

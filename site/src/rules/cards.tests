@@ -1,3 +1,5 @@
+import ./plans { plan_of }
+
 type Routine = List<Card> where it.size <= longest_routine
 
 test "a plan's code reads back as the same plan" (dot: Routine, gus: Routine, mei: Routine) {
@@ -6,7 +8,7 @@ test "a plan's code reads back as the same plan" (dot: Routine, gus: Routine, me
 }
 
 test "a code gives each cook their own cards" {
-  plan = Plan.from_code("ek--W") else panic("the code is valid")
+  plan = plan_of("ek--W")
   expect plan.routine(:dot) == [Card.fetch_eggs, Card.crack]
   expect plan.routine(:gus).is_empty()
   expect plan.routine(:mei) == [Card.wash_whisk]

@@ -1,6 +1,7 @@
 import ./best { Best, improved, stars }
 import ./circle
 import ./crew { Thing }
+import ./plans { plan_of }
 import ./service { Service, run }
 
 // These are spoilers: a quick plan and a short one for each day.
@@ -15,7 +16,7 @@ table answers(day: Day) -> (Str, Str) {
 }
 
 fn after_playing(best: Best?, day: Day, code: Str) -> Best? {
-  plan = Plan.from_code(code) else panic("the code is valid")
+  plan = plan_of(code)
   improved(best, plan, run(day.setup(), plan).score)
 }
 

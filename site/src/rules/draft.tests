@@ -1,5 +1,7 @@
+import ./plans { plan_of }
+
 // The ids count up from 0, in the order of the letters.
-fn draft_of(code: Str) -> Draft { Draft(Plan.from_code(code) else panic("the code is valid")) }
+fn draft_of(code: Str) -> Draft { Draft(plan_of(code)) }
 
 test "cards are added, moved and removed" {
   var draft = draft_of("eke-w-")

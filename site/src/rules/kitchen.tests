@@ -1,5 +1,7 @@
+import ./plans { plan_of }
+
 fn after(ticks: Int, code: Str) -> (Kitchen, PerCook<Activity>) {
-  plan = Plan.from_code(code) else panic("the code is valid")
+  plan = plan_of(code)
   var kitchen = Kitchen(Setup {}, plan), last: PerCook<Activity> = [:idle, :idle, :idle]
   for _ in 0..ticks { last = kitchen.advance(Setup {}, plan) }
   (kitchen, last)
@@ -33,7 +35,7 @@ test "washing a utensil passes it on, and each cook gets a turn" {
 
 // With the hook over the sink, Dot asks for the whisk again on the tick that she hangs it up.
 test "a cook who wants a utensil straight back goes to the end of the line" {
-  (setup, plan) = (Setup { hook: 1 }, Plan.from_code("wW-wW-") else panic("the code is valid"))
+  (setup, plan) = (Setup { hook: 1 }, plan_of("wW-wW-"))
   var kitchen = Kitchen(setup, plan)
   for _ in 0..4 { _ = kitchen.advance(setup, plan) }
   expect kitchen.custody.holder(:whisk) == Cook.dot

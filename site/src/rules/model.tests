@@ -8,6 +8,7 @@ import ./days { Day }
 import ./food { Ledger, Mishap, Pan, PanState, Stock }
 import ./job { Excuse }
 import ./kitchen { Activity }
+import ./plans { plan_of }
 import ./service { Ending, Frame, run }
 import ./setup { Setup, Spot }
 
@@ -356,8 +357,6 @@ const codes = [
   "epoksPwbW-ecwokbsCW-eewkkbWposPposP", "heecwkkbosCWiosI-ecwkbosCW-heecwkkbosCWiosI",
   "hek-cosC-wbW", "he-h-", "he-wi-iw", "eewkkbhW-iohsIh-hcosC", "ihe-ei-wheWh",
 ]
-
-fn plan_of(code: Str) -> Plan { Plan.from_code(code) else panic("the code is valid") }
 
 test "whole mornings agree with a plain diner" {
   set_time_limit(120s)

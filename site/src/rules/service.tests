@@ -3,11 +3,10 @@ import ./circle
 import ./crew { Need, Thing }
 import ./days { Day }
 import ./food { Food, Ledger, Mishap, PanState }
+import ./plans { plan_of }
 import ./setup { Spot }
 
-fn served_by(code: Str) -> Service {
-  run(Setup {}, Plan.from_code(code) else panic("the code is valid"))
-}
+fn served_by(code: Str) -> Service { run(Setup {}, plan_of(code)) }
 
 // The times in these tests agree with a separate prototype of the rules.
 test "service ends with the fortieth omelet" {
@@ -17,7 +16,7 @@ test "service ends with the fortieth omelet" {
 }
 
 test "an omelet that's served on the stroke of noon counts" {
-  plan = Plan.from_code("eewkkbW-iosI-cosC") else panic("the code is valid")
+  plan = plan_of("eewkkbW-iosI-cosC")
   expect run(Setup { minutes_to_noon: 63 }, plan).score.ticks == 630
   expect run(Setup { minutes_to_noon: 63 }, plan).ending == :fed
   expect run(Setup { minutes_to_noon: 62 }, plan).ending == :noon
@@ -38,21 +37,19 @@ test "a circle of two doesn't end the service while the third cook can move" {
 expect served_by("--").score == Score { omelets: 0, ticks: 0, cards: 0 }
 
 test "service ends when the last egg goes down the sink" {
-  plan = Plan.from_code("ewkbWioI--") else panic("the code is valid")
+  plan = plan_of("ewkbWioI--")
   expect run(Setup { eggs: :shared(6) }, plan).ending == :out_of_eggs
   expect run(Setup { eggs: :shared(96) }, plan).ending == :noon
 }
 
 test "a fortieth omelet that takes the last two eggs is a win" {
-  plan = Plan.from_code("ewkbW-cosC-ewkbW") else panic("the code is valid")
+  plan = plan_of("ewkbW-cosC-ewkbW")
   service = run(Setup { eggs: :shared(80) }, plan)
   expect service.ending == :fed
     and service.frames[service.score.ticks].kitchen.food.ledger().unused == 0
 }
 
-fn served_on(day: Day, code: Str) -> Service {
-  run(day.setup(), Plan.from_code(code) else panic("the code is valid"))
-}
+fn served_on(day: Day, code: Str) -> Service { run(day.setup(), plan_of(code)) }
 
 fn Service.food_left(self) -> Food { @frames[@score.ticks].kitchen.food }
 
@@ -122,7 +119,7 @@ test "with any routines, things go to whoever was seen to wait longest" (
   hook: Spot,
 ) {
   // Routines that are wholly random seldom put anything back, so these start from ones that do.
-  var plan = Plan.from_code("ewkbWiosI-ewkbWcosC-iosI") else panic("the code is valid")
+  var plan = plan_of("ewkbWiosI-ewkbWcosC-iosI")
   for (cook, card) in cards { plan.routines[Int(cook)].push(card) }
   service = run(Setup { minutes_to_noon: 12, sink, hook }, plan)
   for thing in Thing.all { expect_fair_shares(service.frames, thing) }
@@ -182,7 +179,7 @@ test "a cook with a pan still walks to the rack for any pan, and takes nothing" 
   expect service.frames.all(frame => frame.kitchen.custody.holder(:iron) is none)
 }
 
-test "Monday can be fed with the new cards, and takes as long as ever without them" {
+test "Monday can be fed with Fetch any pan and Wash pan, or with the pans by name" {
   expect served_on(:monday, "ewkbW-posP-posP").score
     == Score { omelets: 40, ticks: 1174, cards: 13 }
   expect served_on(:monday, "eewkkbW-iosI-cosC").score
@@ -249,7 +246,7 @@ test "Sunday jams in the aisle, unless only one pan's holder goes for the whisk"
 test "the eggs are gone only when everyone's are" {
   (code, ending) =
     each(("ewkbWpoP-ewkbWpoP-", Ending.noon), ("ewkbWpoP-ewkbWpoP-ewkbWpoP", Ending.out_of_eggs))
-  plan = Plan.from_code(code) else panic("the code is valid")
+  plan = plan_of(code)
   service = run(Setup { eggs: :apiece(4) }, plan)
   expect service.ending == ending and service.food_left().ledger_of(:dot).spoiled == 4
 }
@@ -319,7 +316,7 @@ test "service ends as the last cook with cards goes home, even on the stroke of 
   expect service.food_left().ledger().in_progress == 4
   expect service.food_left().lost_to(:dropped) == 92
 
-  plan = Plan.from_code("he--") else panic("the code is valid")
+  plan = plan_of("he--")
   at_noon = run(Setup { minutes_to_noon: 5, eggs: :apiece(32) }, plan)
   expect at_noon.ending == :gone_home and at_noon.score.ticks == 50
 }
@@ -330,7 +327,7 @@ test "a circle ends the service once the third cook has gone home, and it has la
   expect service.home_times() == [some(50), none, none]
   expect service.ending == :standstill and service.score.ticks == 50
 
-  plan = Plan.from_code("he-wi-iw") else panic("the code is valid")
+  plan = plan_of("he-wi-iw")
   early = run(Setup { eggs: :apiece(2) }, plan)
   expect early.home_times() == [some(5), none, none]
   expect early.ending == :standstill and early.score.ticks == 2 + 20

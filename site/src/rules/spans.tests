@@ -1,5 +1,6 @@
 import ./cards { Plan }
 import ./days { Day }
+import ./plans { plan_of }
 import ./service { run }
 
 test "spans cover each tick once, with what happened in it" (by_tick: List<Cook>, end: u8) {
@@ -29,7 +30,7 @@ const troubled = [
 // with it. Service is cut short at every tick, since it can end in the middle of anything.
 test "wherever service stops, the card that's blamed is the first that only ever got shrugs" {
   set_time_limit(120s)
-  plan = Plan.from_code(troubled[each(0..troubled.size)]) else panic("the code is valid")
+  plan = plan_of(troubled[each(0..troubled.size)])
   service = run(Setup { ..Day.all[each(0..Day.all.size)].setup(), minutes_to_noon: 15 }, plan)
   var shrugs = List<(Cook, Card, Excuse)>(), spent_time_on = Set<(Cook, Card)>()
   for tick, frame in service.frames[..service.score.ticks] {

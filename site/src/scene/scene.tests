@@ -1,4 +1,5 @@
 import test_tabs { BrowserTab, css, open_tab }
+import ../helpers { ending_of, look_at }
 import ../rules/crew { Cook, Thing }
 import ../rules/days { Day }
 import ../rules/food { Pan }
@@ -91,8 +92,7 @@ test "an omelet is good if the stove calls it ready as its cook turns it out, an
 }
 
 test "at the weekend each carton, bowl and jug has its cook's name, and shows what's in it" {
-  tab = open_tab("/?day=saturday&plan=eioksI-cosC-ewkbW")
-  tab.click("Skip to the end")
+  tab = ending_of(:saturday, "eioksI-cosC-ewkbW")
   for (cook, carton, bowl, jug) in [
     (Cook.dot, 0, 6, 0),
     (Cook.gus, 32, 0, 0),
@@ -105,7 +105,7 @@ test "at the weekend each carton, bowl and jug has its cook's name, and shows wh
     expect (tab.attribute(css(".shelf.{cook.name} .beaten"), "height") == "0") == (jug == 0)
   }
 
-  tab.click(css("[role=tab]:nth-child(1)"))
+  look_at(tab, :monday)
   expect tab.count(css(".carton, .shelf")) == 0
 }
 
@@ -154,8 +154,7 @@ test "a cook who has gone home leaves the picture, and comes back when the clock
 }
 
 test "a cook who has gone home stays there after a win, and leaves no bubble behind" {
-  tab = open_tab("/?day=friday&plan=hek-cosC-wbW")
-  tab.click("Skip to the end")
+  tab = ending_of(:friday, "hek-cosC-wbW")
   expect tab.texts(css(".result")) == ["40 of 40 omelets · 101.1 minutes · 10 cards"]
   expect tab.texts(css(".doing")) == ["has gone home", "takes a bow", "takes a bow"]
   expect tab.texts(css(".cook .name")) == ["Gus", "Mei"] and tab.count(css(".bubble")) == 2
