@@ -36,46 +36,77 @@ test "a tab that slept through another day's routines keeps its next edit, and c
   expect shown_code(tab) == "ek--"
 }
 
-type Step = add | restore | undo | redo | look_at_friday | skip_to_end | reload
-
-const edit_steps: List<Step> = [:add, :restore, :undo, :redo]
+// What the player can do in a tab, and what another tab can do behind its back.
+type Step =
+  | add
+  | clear_dot
+  | restore
+  | undo
+  | redo
+  | skip_to_end
+  | reload
+  | look(Day)
+  | link(Day, code: Text)
+  | elsewhere(Day, code: Text, is_heard: Bool)
 
 fn take_step(tab: BrowserTab, step: Step) {
   match step {
     :add => tab.click("Add Serve")
+    :clear_dot => tab.click("Clear Dot's routine")
     :restore => tab.click(role(:button, "Restore the manager's routines"))
     :undo => tab.press("ctrl+z")
     :redo => tab.press("ctrl+shift+z")
-    :look_at_friday => for day in [Day.friday, Day.monday] { look_at(tab, day) }
     :skip_to_end => tab.press("e")
     :reload => tab.reload()
+    :look(day) => look_at(tab, day)
+    :link(day, code) => {
+      tab.visit("/?day={day.name}&plan={code}")
+      if tab.is_visible("Use them") { tab.click("Use them") }
+    }
+    :elsewhere(day, code, is_heard) => save_elsewhere(tab, day, code, is_heard)
   }
 }
 
-// The tab is on Monday before the step and after it.
-fn expect_nothing_lost(tab: BrowserTab, step: Step) {
+fn take_steps(tab: BrowserTab, steps: [Step]) {
+  for step in steps { take_step(tab, step) }
+}
+
+const edit_steps: List<Step> = [:add, :restore, :undo, :redo]
+
+// The tab is on Monday before the steps and after them.
+fn expect_nothing_lost(tab: BrowserTab, steps: [Step]) {
   (shown, monday) = (shown_code(tab), stored_code(tab, :monday))
   friday = stored_code(tab, :friday)
-  take_step(tab, step)
+  take_steps(tab, steps)
   expect stored_code(tab, :friday) == friday
   after = stored_code(tab, :monday)
   if after != monday {
-    expect edit_steps.has(step) and shown == monday and shown_code(tab) == after
+    expect edit_steps.has(steps[0]) and shown == monday and shown_code(tab) == after
   }
 
-  if step == :add and shown == monday { expect after != monday }
+  if steps[0] == :add and shown == monday { expect after != monday }
 }
 
 test "whatever a tab has missed, it only saves over routines that it was showing" {
   set_time_limit(120s)
-  first = Step.all[each(0..Step.all.size)]
+  openings: List<List<Step>> = [
+    [:add],
+    [:restore],
+    [:undo],
+    [:redo],
+    [:look(:friday), :look(:monday)],
+    [:skip_to_end],
+    [:reload],
+  ]
+  first = openings[each(0..openings.size)]
   (day, is_heard) = (each(Day.monday, Day.friday), each(false, true))
   tab = open_tab("/?day=monday&plan=ek--")
 
   // These leave something to undo and something to redo.
-  for step in [Step.add, Step.undo] { take_step(tab, step) }
+  take_steps(tab, [:add, :undo])
   save_elsewhere(tab, day, "-w-", is_heard)
-  for step in [first] + edit_steps { expect_nothing_lost(tab, step) }
+  expect_nothing_lost(tab, first)
+  for step in edit_steps { expect_nothing_lost(tab, [step]) }
 }
 
 test "an edit that couldn't be saved isn't taken for another tab's, and is saved with the next" {
@@ -101,8 +132,7 @@ fn brought_back(tab: BrowserTab, button: Str) -> Text {
 }
 
 fn play_monday(tab: BrowserTab, code: Str) {
-  tab.visit("/?day=monday&plan={code}")
-  if tab.is_visible("Use them") { tab.click("Use them") }
+  take_step(tab, :link(:monday, code))
   tab.click("Skip to the end")
 }
 
@@ -151,7 +181,7 @@ test "of wins with the fewest cards the quickest is kept, and Restore and a loss
 test "bringing back routines that are already showing leaves the clock, Undo and Redo alone" {
   play_monday(open_tab("/"), "ek-cosC-wbW")
   tab = open_tab("/")
-  for step in [Step.add, Step.undo, Step.skip_to_end] { take_step(tab, step) }
+  take_steps(tab, [:add, :undo, :skip_to_end])
   expect brought_back(tab, each(minutes_button, cards_button)) == "ek-cosC-wbW"
   expect tab.is_visible("Everybody ate!") and tab.is_disabled("Undo") and tab.is_enabled("Redo")
 }
@@ -310,7 +340,7 @@ test "routines that a link replaced come back after a look at another day" {
 
 test "a day's Undo and Redo are forgotten if another tab changes it while this one looks away" {
   tab = open_tab("/?day=monday&plan=ek--")
-  for step in [Step.add, Step.undo] { take_step(tab, step) }
+  take_steps(tab, [:add, :undo])
   look_at(tab, :tuesday)
   save_elsewhere(tab, :monday, "e--", each(false, true))
   look_at(tab, :monday)
@@ -330,42 +360,30 @@ fn Versions.edit_to(edit self, code: Str) {
   @at += 1
 }
 
-// With so few days and routines, moves often meet on a day, or come back to earlier routines.
-table Pick | day: Day | code: Str {
-  first    | :monday  | "e--"
-  second   | :tuesday | "-h-"
-}
+// With so few days and routines, steps often meet on a day, or come back to earlier routines.
+const few_days = [Day.monday, Day.tuesday]
+const few_codes: List<Text> = ["e--", "-h-"]
 
-type Move =
-  | clear_dot
-  | restore
-  | undo
-  | redo
-  | reload
-  | look(day: Pick)
-  | link(day: Pick, code: Pick)
-  | elsewhere(day: Pick, code: Pick, is_heard: Bool)
-
-// A page is too slow for a generated parameter's hundreds of runs, so the moves come from seeds.
-fn drawn_moves(seed: u64) -> List<Move> {
-  var deck: List<Move> = [:clear_dot, :restore, :undo, :undo, :undo, :redo, :redo, :reload]
-  for day in Pick.all {
+// A page is too slow for a generated parameter's hundreds of runs, so the steps come from seeds.
+fn drawn_steps(seed: u64) -> List<Step> {
+  var deck: List<Step> = [:clear_dot, :restore, :undo, :undo, :undo, :redo, :redo, :reload]
+  for day in few_days {
     deck.extend([:look(day), :look(day)])
-    for code in Pick.all { deck.push(:link(day, code)) }
+    for code in few_codes { deck.push(:link(day, code)) }
   }
 
-  var rng = random.new(seed), moves = List<Move>()
+  var rng = random.new(seed), steps = List<Step>()
   for _ in 0..30 {
-    moves.push(
+    steps.push(
       if rng.below(8) == 0 {
-        :elsewhere(Pick.all[rng.below(2)], Pick.all[rng.below(2)], rng.below(2) == 0)
+        :elsewhere(few_days[rng.below(2)], few_codes[rng.below(2)], rng.below(2) == 0)
       } else {
         deck[rng.below(deck.size)]
       }
     )
   }
 
-  moves
+  steps
 }
 
 test "each day's Undo and Redo reach just this tab's edits since another tab's" {
@@ -375,43 +393,30 @@ test "each day's Undo and Redo reach just this tab's edits since another tab's" 
   tab = open_tab("/")
 
   // These leave both days something to lose, and end by reaching for all that's left.
-  opening: List<Move> = [:link(:second, :first), :restore, :undo, :link(:first, :second), :restore]
-  closing: List<Move> = [:look(:second), :undo, :reload, :redo, :look(:first), :redo, :undo]
-  for move in opening + drawn_moves(u64(each(0..4))) + closing {
+  opening: List<Step> = [:link(:tuesday, "e--"), :restore, :undo, :link(:monday, "-h-"), :restore]
+  closing: List<Step> = [:look(:tuesday), :undo, :reload, :redo, :look(:monday), :redo, :undo, :add]
+  for step in opening + drawn_steps(u64(each(0..4))) + closing {
     edit today = week[Int(day)]
-    match move {
-      :clear_dot => if not today.shown().starts_with("-") {
-        tab.click("Clear Dot's routine")
-        today.edit_to("-{today.shown().cut('-').1 else ""}")
+    (dots, some(others)) = today.shown().cut('-') else panic("there are three routines")
+
+    // An empty routine has no Clear button.
+    if step != :clear_dot or not dots.is_empty() { take_step(tab, step) }
+    match step {
+      :add => today.edit_to("{dots}s-{others}")
+      :clear_dot => today.edit_to("-{others}")
+      :restore => today.edit_to(day.managers_plan().code())
+      :undo => if today.at > 0 { today.at -= 1 }
+      :redo => if today.at + 1 < today.codes.size { today.at += 1 }
+      :skip_to_end | :reload => {}
+      :look(chosen) => day = chosen
+      :link(chosen, code) => {
+        day = chosen
+        week[Int(day)].edit_to(code)
       }
-      :restore => {
-        take_step(tab, :restore)
-        today.edit_to(day.managers_plan().code())
-      }
-      :undo => {
-        take_step(tab, :undo)
-        if today.at > 0 { today.at -= 1 }
-      }
-      :redo => {
-        take_step(tab, :redo)
-        if today.at + 1 < today.codes.size { today.at += 1 }
-      }
-      :reload => tab.reload()
-      :look(chosen) => {
-        day = chosen.day
-        look_at(tab, day)
-      }
-      :link(chosen, given) => {
-        day = chosen.day
-        tab.visit("/?day={day.name}&plan={given.code}")
-        if tab.is_visible("Use them") { tab.click("Use them") }
-        week[Int(day)].edit_to(given.code)
-      }
-      :elsewhere(chosen, given, is_heard) => {
-        save_elsewhere(tab, chosen.day, given.code, is_heard)
+      :elsewhere(chosen, code, is_heard) => {
         if not is_heard { tab.reload() }
-        edit changed = week[Int(chosen.day)]
-        if changed.shown() != given.code { changed = Versions { codes: [given.code] } }
+        edit changed = week[Int(chosen)]
+        if changed.shown() != code { changed = Versions { codes: [code] } }
       }
     }
 
@@ -456,7 +461,7 @@ test "two tabs each undo only their own edits, and lose just the day that the ot
   take_step(first, :add)
 
   // Monday ends up as the first tab left it.
-  for step in [Step.add, Step.undo] { take_step(second, step) }
+  take_steps(second, [:add, :undo])
   first.reload()
   take_step(first, :undo)
   expect stored_code(first, :tuesday) == Day.tuesday.managers_plan().code()
@@ -487,7 +492,7 @@ test "a page that the tab goes Back to doesn't lose the edits made after it" {
 test "Undo outlasts a change of day even when nothing can be saved" {
   tab = open_tab("/?day=monday&plan=ek--")
   tab.set_storage_full(true)
-  for step in [Step.restore, Step.look_at_friday, Step.undo] { take_step(tab, step) }
+  take_steps(tab, [:restore, :look(:friday), :look(:monday), :undo])
   expect shown_code(tab) == "ek--" and undo_and_redo(tab) == (true, true)
 }
 
