@@ -1,5 +1,5 @@
 // The ways in which the page's tests open the game, get around it and read it back.
-import test_tabs { BrowserTab, css, open_tab }
+import test_tabs { BrowserTab, css, open_tab, role }
 import ./rules/cards { Card }
 import ./rules/crew { Cook }
 import ./rules/days { Day }
@@ -33,6 +33,18 @@ pub fn shown_score(tab: BrowserTab) -> List<Text> { tab.texts(css(".figure b")) 
 
 pub fn shown_bests(tab: BrowserTab) -> List<Text> { tab.texts(css(".figure small")) }
 
+pub const minutes_button = role(:button, "Bring back the routines with the fewest minutes")
+pub const cards_button = role(:button, "Bring back the routines with the fewest cards")
+
+pub fn best_buttons(tab: BrowserTab) -> (Bool, Bool) {
+  (tab.is_visible(minutes_button), tab.is_visible(cards_button))
+}
+
+pub fn brought_back(tab: BrowserTab, button: Str) -> Text {
+  tab.click(button)
+  shown_code(tab)
+}
+
 pub fn shown_cards(tab: BrowserTab, cook: Cook) -> List<Text> {
   tab.texts(css(".routine.{cook.name} .words"))
 }
@@ -45,6 +57,10 @@ pub fn shown_code(tab: BrowserTab) -> Text {
 fn letter_for(label: Text) -> Text {
   card = Card.all.first_where(it => it.label == label) else panic("it's a card")
   "{card.letter}"
+}
+
+pub fn undo_and_redo(tab: BrowserTab) -> (Bool, Bool) {
+  (tab.is_enabled("Undo"), tab.is_enabled("Redo"))
 }
 
 // The tables of waits and of eggs both have five columns, which this joins with spaces.

@@ -9,8 +9,8 @@ import ./rules/days { Day }
 import ./rules/service { Score }
 
 // Days go by their names, and plans by their codes.
-data Saved { day: Text = "", plans: Map<Text, Text> = Map(), bests: Map<Text, Best> = Map() }
-Saved is Json
+pub data Saved { day: Text = "", plans: Map<Text, Text> = Map(), bests: Map<Text, Best> = Map() }
+pub Saved is Json
 
 live saved = storage.slot("omelets", Saved {}, on.outside_change: game.catch_up())
 

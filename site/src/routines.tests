@@ -1,5 +1,6 @@
 import test_tabs { BrowserTab, css, open_tab, wait }
 import ./helpers { look_at, shown_cards }
+import ./rules/crew { Cook }
 import ./rules/days { Day }
 
 with test_tabs
@@ -19,17 +20,6 @@ test "cards go to the chosen cook, and can be taken away again" {
   expect shown_cards(tab, :gus) == ["Fetch eggs", "Crack"] and shown_cards(tab, :dot).is_empty()
   tab.click("Remove Fetch eggs from Gus")
   expect shown_cards(tab, :gus) == ["Crack"] and not tab.is_disabled("Open the diner")
-}
-
-test "an edit can be undone and redone, and restoring twice is one edit" {
-  tab = with_no_cards()
-  tab.click("Restore the manager's routines")
-  tab.click("Restore the manager's routines")
-  expect shown_cards(tab, :mei).size == 9
-  tab.click("Undo")
-  expect shown_cards(tab, :mei).is_empty()
-  tab.click("Redo")
-  expect shown_cards(tab, :mei).size == 9 and tab.is_disabled("Redo")
 }
 
 test "a seventeenth card is refused, with a reason" {
@@ -93,20 +83,6 @@ test "a card that's still lifted when the day changes doesn't disturb the new da
   for key in ["space", "down"] { tab.press(key) }
   look_at(tab, :thursday)
   expect shown_cards(tab, :dot) == ["Fetch iron", "Cook", "Serve", "Wash iron"]
-}
-
-test "undo and redo are edits too, which turn back the clock and are saved" {
-  tab = open_tab("/")
-  tab.click("Add Serve")
-  steps: List<Text> = if each(false, true) { ["Undo", "Redo"] } else { ["Undo"] }
-  for step in steps {
-    tab.click("Step forward")
-    tab.click(step)
-    expect tab.texts(css(".figure-hurry b")) == ["0.0"]
-  }
-
-  tab.reload()
-  expect shown_cards(tab, :dot).size == if steps.size == 2 { 10 } else { 9 }
 }
 
 test "each Fetch and Wash card has a picture of its own utensil" {
