@@ -1,6 +1,9 @@
 import test_tabs { css, open_tab }
-import ./helpers { ending_of, look_at, table_rows }
+import ./helpers { ending_of, look_at, managers_ending, table_rows }
+import ./rules/circle { Link }
 import ./rules/crew { Cook }
+import ./rules/days { Day }
+import ./rules/service { run }
 
 with test_tabs
 
@@ -26,15 +29,6 @@ test "a cook who only fetches eggs holds four, and drops the rest" {
   expect tab.count(css(".splat")) == 92
 }
 
-test "the waits are added up as far as the clock has got" {
-  tab = open_tab("/")
-  expect tab.is_visible("Nobody has waited yet.")
-  tab.click("Skip to the end")
-  tab.type("Time", "9")
-  expect table_rows(tab, ".delays")
-    == ["Mei aisle Dot 1 0.3", "Gus aisle Dot 1 0.2", "Gus aisle Mei 1 0.1"]
-}
-
 // Of the eight eggs in each of Dot's twelve rounds, she drops four and taints two. Gus never washes
 // his pan, so he serves one omelet and the rest stick.
 test "each way that eggs were spoiled is listed, and the verdict names the worst" {
@@ -46,15 +40,6 @@ test "each way that eggs were spoiled is listed, and the verdict names the worst
     "22 eggs stuck to a dirty pan",
   ]
   expect tab.texts(css(".reason"))[0] == "The biggest loss: 48 eggs dropped from full hands."
-}
-
-// These routines were found by a search, and have 34 of the 36 waits that there can be.
-test "the table leaves out no wait, however many kinds there are, and can still be sorted" {
-  tab = ending_of(:monday, "cwCWpwPWcwCWioIe-kciCIpwPWpoPopPk-kcoCpoPciCIpwPWe")
-  expect tab.count(css(".delays tbody tr")) == 34
-  tab.click(css(".delays th button", text: "Cook"))
-  cooks = tab.texts(css(".delays tbody tr > :first-child"))
-  expect cooks.size == 34 and cooks == cooks.sorted()
 }
 
 test "at the weekend the eggs are counted for each cook, as well as in all" {
@@ -75,4 +60,49 @@ test "at the weekend the eggs are counted for each cook, as well as in all" {
     and table_rows(tab, ".eggs")[2] == "Mei 28 0 0 0"
   look_at(tab, :monday)
   expect table_rows(tab, ".eggs").is_empty()
+}
+
+test "the waits are added up as far as the clock has got" {
+  tab = open_tab("/")
+  expect tab.is_visible("Nobody has waited yet.")
+  tab.click("Skip to the end")
+  tab.type("Time", "9")
+  expect table_rows(tab, ".delays")
+    == ["Mei aisle Dot 1 0.3", "Gus aisle Dot 1 0.2", "Gus aisle Mei 1 0.1"]
+}
+
+// This counts ticks in the frames themselves, and uses no spans.
+test "on every day, the table of waits has each tick that a cook spent waiting" {
+  day = Day.all[each(0..Day.all.size)]
+  service = run(day.setup(), day.managers_plan())
+  var totals = Map<Link, (Int, Int)>()
+  for tick, frame in service.frames[..service.score.ticks] {
+    for cook in Cook.all {
+      :wait(link) = frame.activity(cook) else continue
+      edit total = totals.get_or_insert(link, (0, 0))
+      if tick == 0 or service.frames[tick - 1].activity(cook) != :wait(link) { total.0 += 1 }
+      total.1 += 1
+    }
+  }
+
+  rows = totals.map((link, (times, ticks)) => {
+    awaited = match link.obstacle {
+      :held(thing, holder) => "{thing.label} {holder.label}"
+      :both_pans(iron, copper) => "any pan {iron.label} (iron), {copper.label} (copper)"
+    }
+
+    "{link.cook.label} {awaited} {times} {ticks / 10}.{ticks % 10}"
+  })
+
+  tab = managers_ending(day)
+  expect table_rows(tab, ".delays").sorted() == rows.sorted()
+}
+
+// These routines were found by a search, and have 34 of the 36 waits that there can be.
+test "the table leaves out no wait, however many kinds there are, and can still be sorted" {
+  tab = ending_of(:monday, "cwCWpwPWcwCWioIe-kciCIpwPWpoPopPk-kcoCpoPciCIpwPWe")
+  expect tab.count(css(".delays tbody tr")) == 34
+  tab.click(css(".delays th button", text: "Cook"))
+  cooks = tab.texts(css(".delays tbody tr > :first-child"))
+  expect cooks.size == 34 and cooks == cooks.sorted()
 }

@@ -1,8 +1,6 @@
-import test_tabs { BrowserTab, css, open_tab }
-import ./helpers { ending_of, managers_ending, table_rows }
-import ./rules/circle { Link }
-import ./rules/days { Day }
-import ./rules/service { run }
+import test_tabs { BrowserTab, css, open_tab, wait }
+import ./helpers { ending_of }
+import ./rules/crew { Cook }
 
 with test_tabs
 
@@ -124,33 +122,6 @@ test "a wait that began long ago is still drawn, and the lanes follow the clock 
   expect tab.count(css(".lane.gus .glyph-iron")) == 1
   expect tab.attribute(css(".strip"), "style") == "--now: 700;"
   expect tab.attribute(css(".now"), "d") == "M 700 0 v 25"
-}
-
-// This counts ticks in the frames themselves, and uses no spans.
-test "on every day, the table of waits has each tick that a cook spent waiting" {
-  day = Day.all[each(0..Day.all.size)]
-  service = run(day.setup(), day.managers_plan())
-  var totals = Map<Link, (Int, Int)>()
-  for tick, frame in service.frames[..service.score.ticks] {
-    for cook in Cook.all {
-      :wait(link) = frame.activity(cook) else continue
-      edit total = totals.get_or_insert(link, (0, 0))
-      if tick == 0 or service.frames[tick - 1].activity(cook) != :wait(link) { total.0 += 1 }
-      total.1 += 1
-    }
-  }
-
-  rows = totals.map((link, (times, ticks)) => {
-    awaited = match link.obstacle {
-      :held(thing, holder) => "{thing.label} {holder.label}"
-      :both_pans(iron, copper) => "any pan {iron.label} (iron), {copper.label} (copper)"
-    }
-
-    "{link.cook.label} {awaited} {times} {ticks / 10}.{ticks % 10}"
-  })
-
-  tab = managers_ending(day)
-  expect table_rows(tab, ".delays").sorted() == rows.sorted()
 }
 
 // What a picture is made of, which is enough to tell any two of the cards' pictures apart.

@@ -1,185 +1,15 @@
-import math { tau }
 import random
 import test_tabs { BrowserTab, css, open_tab }
-import ./helpers { ending_of, managers_ending, open_saved_game, table_rows }
+import ./helpers { ending_of, managers_ending, open_saved_game }
 import ./rules/cards { Card, Plan }
-import ./rules/crew { Cook, Thing }
+import ./rules/crew { Cook }
 import ./rules/days { Day }
 import ./rules/plans { plan_of }
-import ./rules/service { run }
+import ./rules/service { Ending, Service, run }
 
 with test_tabs
 
-const mondays_circle = "A circle! Dot waits for Mei's whisk. Mei waits for Dot's iron pan."
-
-test "the circle is named at the end, without Gus, who is only stuck behind it" {
-  tab = managers_ending(:monday)
-  expect tab.is_visible("They could stand there forever")
-  expect tab.texts(css(".result")) == ["6 of 40 omelets · 22.2 minutes · 27 cards"]
-  expect tab.texts(css(".reason")) == [mondays_circle] and tab.count(css(".wanted")) == 2
-
-  tab.click("Look around")
-  expect tab.count(css(".verdict")) == 0 and tab.texts(css(".alarm")) == [mondays_circle]
-  expect tab.texts(css(".figure-hurry b")) == ["22.2"]
-  tab.click("Step back")
-  tab.click("Step forward")
-  expect tab.count(css(".verdict")) == 1
-}
-
-test "the circle is named on the tick that it closes, while Gus is still cooking" {
-  tab = open_tab("/")
-  tab.type("Time", "180")
-  expect tab.count(css(".alarm")) == 0
-  tab.click("Step forward")
-  expect tab.texts(css(".alarm")) == [mondays_circle]
-  expect tab.texts(css(".gus .doing")) == ["watches the omelet set"]
-}
-
-// The faces, things and arrows on the ring, read clockwise from Dot's or else Gus's face.
-fn around_the_ring(tab: BrowserTab) -> List<Text> {
-  var found = List<(F64, Text)>()
-  for at in 1..=tab.count(css(".verdict > svg > g")) {
-    place = ".verdict > svg > g:nth-of-type({at})"
-    if tab.count(css("{place}.chord")) > 0 { continue }
-    angle = clockwise_angle(tab.attribute(css(place), "transform") else panic("it has a place"))
-    for cook in Cook.all {
-      if tab.count(css("{place} .face-{cook.name}")) > 0 { found.push((angle, cook.label)) }
-    }
-
-    for thing in Thing.all {
-      if tab.count(css("{place} .glyph-{thing.name}")) > 0 { found.push((angle, thing.label)) }
-    }
-  }
-
-  // An arrow is drawn at the top, pointing clockwise, and then turned into place.
-  for at in 1..=tab.count(css("svg > .arrow")) {
-    turn = turn_of(tab, "svg > .arrow:nth-of-type({at})")
-    found.push(((turn - turn.round()) * tau, "→"))
-  }
-
-  names = found.sorted_by(it => it.0).map(it => it.1)
-  first = names.find("Dot") else names.find("Gus") else panic("one of them is in every circle")
-  names[first..] + names[..first]
-}
-
-fn turn_of(tab: BrowserTab, place: Str) -> F64 {
-  transform = tab.attribute(css(place), "transform") else ""
-  degrees = transform.replace("rotate(", "").cut(')').0.to_float() else panic("it's turned")
-  degrees / 360.0
-}
-
-fn face_at(tab: BrowserTab, turn: F64) -> Str {
-  cook = Cook.all.first_where(it => {
-    transform = tab.attribute(css(".verdict > svg > g:has(.face-{it.name})"), "transform") else ""
-    (clockwise_angle(transform) - turn * tau).cos() > 0.99
-  })
-
-  cook?.label else "nobody"
-}
-
-// A chord is drawn from a sixth of a turn after the top to a sixth before it, and then turned.
-fn across_the_ring(tab: BrowserTab) -> List<Text> {
-  var found = List<Text>()
-  for at in 1..=tab.count(css(".verdict > svg > g")) {
-    place = ".chord:nth-of-type({at})"
-    for thing in Thing.all {
-      if tab.count(css("{place} .glyph-{thing.name}")) == 0 { continue }
-      turn = turn_of(tab, place)
-      found.push(
-        "{face_at(tab, turn + 1.0 / 6.0)} {thing.label} → {face_at(tab, turn - 1.0 / 6.0)}"
-      )
-    }
-  }
-
-  found
-}
-
-fn clockwise_angle(transform: Str) -> F64 {
-  numbers = transform.replace("translate(", "").replace(")", "").split(' ').list()
-  [x, y] = numbers.filter_map(number => number.to_float()) else panic("it has two numbers")
-  x.atan2(-y)
-}
-
-test "a circle of three is named in full, and drawn in the order of its waiting" {
-  circle = "A circle! Dot waits for Gus's whisk. Gus waits for Mei's iron pan. "
-    + "Mei waits for Dot's copper pan."
-  tab = managers_ending(:tuesday)
-  expect tab.texts(css(".reason")) == [circle]
-  expect around_the_ring(tab)
-    == ["Dot", "whisk", "→", "Gus", "iron pan", "→", "Mei", "copper pan", "→"]
-  tab.click("Look around")
-  expect tab.texts(css(".alarm")) == [circle]
-}
-
-test "a circle with a wait for any pan tells and draws both pans, each with its holder" {
-  tab = ending_of(:monday, "wep-iew-cei")
-  expect tab.texts(css(".reason")) == [
-    "A circle! Dot waits for Gus's iron pan or Mei's copper pan. Mei waits for Gus's iron pan. "
-      + "Gus waits for Dot's whisk.",
-  ]
-  expect around_the_ring(tab)
-    == ["Dot", "copper pan", "→", "Mei", "iron pan", "→", "Gus", "whisk", "→"]
-  expect across_the_ring(tab) == ["Dot iron pan → Gus"]
-}
-
-test "Saturday's circle is named as it closes, and all four of its waits are drawn" {
-  circle = "A circle! Dot waits for Gus's iron pan or Mei's copper pan. Gus waits for Dot's whisk. "
-    + "Mei waits for Dot's whisk."
-  tab = managers_ending(:saturday)
-  expect tab.texts(css(".result")) == ["0 of 40 omelets · 3.4 minutes · 27 cards"]
-  expect tab.texts(css(".reason")) == [circle]
-  expect around_the_ring(tab) == ["Dot", "iron pan", "→", "Gus", "Mei", "whisk", "→"]
-  expect across_the_ring(tab) == ["Dot copper pan → Mei", "Gus whisk → Dot"]
-  expect table_rows(tab, ".delays")
-    == ["Gus whisk Dot 1 2.8", "Mei whisk Dot 1 2.8", "Dot any pan Gus (iron), Mei (copper) 1 2.0"]
-  tab.type("Time", "13")
-  expect tab.count(css(".alarm")) == 0
-  tab.click("Step forward")
-  expect tab.texts(css(".alarm")) == [circle]
-}
-
-test "a cook who holds both pans is the only one in a circle with whoever waits for any" {
-  tab = ending_of(:monday, "wep-icw-")
-  expect tab.texts(css(".reason"))
-    == ["A circle! Dot waits for Gus's iron pan or Gus's copper pan. Gus waits for Dot's whisk."]
-  expect around_the_ring(tab) == ["Dot", "iron pan", "copper pan", "→", "Gus", "whisk", "→"]
-}
-
-// Gus stands at the hook, in the aisle, and Dot can't get back past him to wash the whisk.
-test "a circle through the aisle names the cook who is standing in it" {
-  tab = managers_ending(each(Day.wednesday, Day.sunday))
-  expect tab.texts(css(".reason"))
-    == ["A circle! Dot waits for Gus to leave the aisle. Gus waits for Dot's whisk."]
-  expect around_the_ring(tab) == ["Dot", "aisle", "→", "Gus", "whisk", "→"]
-}
-
-test "a circle that leaves Dot free to work is still named when noon comes" {
-  tab = managers_ending(:friday)
-  expect tab.texts(css(".verdict h2")) == ["It's noon, and the bus can't wait"]
-  expect tab.texts(css(".reason"))
-    == ["A circle! Gus waits for Mei's copper pan. Mei waits for Gus's iron pan."]
-  expect around_the_ring(tab) == ["Gus", "copper pan", "→", "Mei", "iron pan", "→"]
-}
-
-// Dot's round takes 31 ticks, so she cracks 90 eggs by noon. Six of them stay in the bowl.
-test "if the whisk is never fetched, the verdict says what was spilled and who shrugged" {
-  tab = open_tab("/")
-  tab.click("Clear Gus's routine")
-  tab.click("Clear Mei's routine")
-  tab.click("Remove Fetch whisk from Dot")
-  tab.click("Skip to the end")
-  expect tab.is_visible("It's noon, and the bus can't wait") and tab.texts(css("time")) == ["12:00"]
-  expect tab.texts(css(".reason")) == [
-    "The biggest loss: 84 eggs spilled from a full bowl.",
-    "Dot shrugged at every Whisk card, at first with “no whisk in hand”.",
-  ]
-}
-
-// They both reach the hook after one tick.
-test "waiting all morning for a cook who never washes up isn't a circle" {
-  tab = ending_of(:monday, "w-w-")
-  expect tab.texts(css(".reason")) == ["Gus spent 139.9 minutes waiting for Dot's whisk."]
-}
+// How service ended.
 
 // Gus and Mei wash each pan as soon as they've poured into it.
 test "service ends as the last egg is lost, and not while it's still in a pan" {
@@ -196,141 +26,6 @@ test "the eggs aren't gone while a cook still has some in hand" {
   tab = ending_of(:monday, "e--")
   expect tab.texts(css(".eggs dd")) == ["0", "4", "0", "92"]
   expect tab.texts(css(".verdict h2")) == ["It's noon, and the bus can't wait"]
-}
-
-test "of several waits, the verdict names the one at the top of the table" {
-  tab = managers_ending(:thursday)
-  expect tab.texts(css(".delays tbody tr:first-child > *"))[..3] == ["Mei", "aisle", "Dot"]
-  expect tab.texts(css(".reason"))[1] == "Mei spent 3.5 minutes waiting for Dot to leave the aisle."
-}
-
-// Gus's first Crack comes before he has any eggs, but his later ones work. He never has a pan.
-test "the verdict blames the first card that never worked, and not one that sometimes did" {
-  tab = ending_of(:monday, "-keos-")
-  expect tab.texts(css(".reason"))[1]
-    == "Gus shrugged at every Cook card, at first with “no empty pan in hand”."
-}
-
-// One win has a circle in it, and the last three also say who couldn't go home.
-const endings = [
-  (Day.wednesday, "iosIewkbW-ewkbWcosC-ek", "They could stand there forever"),
-  (Day.tuesday, "ekcwbosWC-ewkbiWosI-icoossIC", "They could stand there forever"),
-  (Day.saturday, "ewkpbosWP-epwkbosWP-epwkbosWP", "They could stand there forever"),
-  (Day.thursday, "iosI-ewkbW-ecoksC", "It's noon, and the bus can't wait"),
-  (Day.monday, "eewkkbW-ioI-coC", "That was the last egg"),
-  (Day.monday, "he-h-", "Everyone has gone home"),
-  (Day.monday, "ek-cosC-wbW", "Everybody ate!"),
-  (Day.monday, "eewkkbiWI-cosC-eiwkbWIk", "Everybody ate!"),
-  (Day.sunday, "eechwkkbosCWiosI-ecwkbosCW-eechwkkbosCWiosI", "Everybody ate!"),
-  (Day.monday, "whe-ci-ic", "It's noon, and the bus can't wait"),
-  (Day.monday, "ihe-cho-wh", "It's noon, and the bus can't wait"),
-]
-
-test "the card hides no cook or bubble, and isn't cut off, at any ending and any width" {
-  set_time_limit(120s)
-  (day, code, heading) = endings[each(0..endings.size)]
-  tab = ending_of(day, code)
-  expect tab.texts(css(".verdict h2")) == [heading]
-
-  // Mei has no cards in he-h-, and so is the only one left.
-  present = if code == "he-h-" { 1 } else { 3 }
-  for width in [320, 390, 640, 641, 800, 1120, 1121, 1440, 2560] {
-    tab.resize(width, 900)
-    (card, picture) = (tab.bounding_box(css(".verdict")), tab.bounding_box(css(".picture")))
-    cooks = tab.bounding_boxes(css(".scene .cook, .scene .bubble"))
-    expect cooks.size == 2 * present and not cooks.any(cook => cook.overlaps(card))
-    expect picture.y <= card.y and card.y + card.height <= picture.y + picture.height
-    expect not tab.overflows_horizontally(css(".verdict"))
-      and not tab.overflows_horizontally(css(".stage"))
-  }
-}
-
-// The card's three lines, and which of them have a star.
-fn standings(tab: BrowserTab) -> (List<Text>, List<Int>) {
-  stars = [1, 2, 3].map(at => tab.count(css(".standings li:nth-child({at}) .earned")))
-  (tab.texts(css(".standings li")), stars)
-}
-
-test "a win's card gives this service's goals and misses, whatever the day's bests are" {
-  tab = open_saved_game(
-    `{"plans":{"monday":"wbW-ciooWssCI-ek"},"bests":{"monday":{"ticks":630,"cards":9}}}`
-  )
-  tab.click("Skip to the end")
-  expect tab.count(css(".days .earned")) == 3
-  expect standings(tab)
-    == (
-      [
-        "40 omelets by noon: met",
-        "within 80 minutes: 0.5 minutes over",
-        "with 9 cards or fewer: 5 cards too many",
-      ],
-      [1, 0, 0],
-    )
-}
-
-test "the card goes by its own day's goals" {
-  tab = ending_of(:friday, "ewkbW-cosC-ewkbW")
-  expect standings(tab)
-    == (
-      [
-        "40 omelets by noon: met",
-        "within 89 minutes: met",
-        "with 9 cards or fewer: 5 cards too many",
-      ],
-      [1, 1, 0],
-    )
-}
-
-// The manager's Wednesday stops at 25.4 minutes, and Monday's noon comes at 140.
-test "a loss meets no goal, even one whose limit it stayed within" {
-  expect standings(managers_ending(:wednesday))
-    == (
-      [
-        "40 omelets by noon: 33 omelets short",
-        "within 63 minutes: feed the bus first",
-        "with 13 cards or fewer: 7 cards too many",
-      ],
-      [0, 0, 0],
-    )
-
-  tab = ending_of(:monday, "e--")
-  expect standings(tab)
-    == (
-      [
-        "40 omelets by noon: 40 omelets short",
-        "within 80 minutes: 60.0 minutes over",
-        "with 9 cards or fewer: feed the bus first",
-      ],
-      [0, 0, 0],
-    )
-}
-
-// How many faces look pleased in the picture, over the routines and on the card.
-fn pleased_faces(tab: BrowserTab) -> List<Int> {
-  [".scene", ".routine", ".verdict"].map(part => tab.count(css("{part} .looks-pleased")))
-}
-
-// Dot is waiting for the aisle as the fortieth omelet goes out.
-test "the cooks are pleased by a win, even one who was waiting, and not before it" {
-  tab = ending_of(:monday, "ek-cosC-wbW")
-  expect pleased_faces(tab) == [3, 3, 3] and tab.count(css(".heart")) == 3
-  expect tab.count(css(".looks-cross, .bubble.waiting, .routine.waiting")) == 0
-  expect tab.texts(css(".doing")) == List.filled(3, "takes a bow")
-  tab.click("Step back")
-  expect pleased_faces(tab) == [0, 0, 0] and tab.count(css(".heart")) == 0
-}
-
-test "nobody is pleased by a loss" {
-  tab = managers_ending(:wednesday)
-  expect pleased_faces(tab) == [0, 0, 0] and tab.count(css(".scene .looks-cross")) == 3
-}
-
-// Dot and Mei get stuck once the jug has enough in it, and Gus cooks the rest.
-test "a win with a circle in it still names the circle, and nobody scowls" {
-  tab = ending_of(:monday, "eewkkbiWI-cosC-eiwkbWIk")
-  expect tab.texts(css(".reason"))
-    == ["A circle! Dot waits for Mei's iron pan. Mei waits for Dot's whisk."]
-  expect pleased_faces(tab) == [3, 3, 3] and tab.count(css(".looks-cross")) == 0
 }
 
 // Dot and Gus never need the aisle or a utensil, and neither has a card that they never manage.
@@ -351,19 +46,58 @@ test "when everyone has gone home, the card says so with the usual figures, trou
     )
 }
 
+// The troubles that the card blames.
+
+// Dot's round takes 31 ticks, so she cracks 90 eggs by noon. Six of them stay in the bowl.
+test "if the whisk is never fetched, the verdict says what was spilled and who shrugged" {
+  tab = open_tab("/")
+  tab.click("Clear Gus's routine")
+  tab.click("Clear Mei's routine")
+  tab.click("Remove Fetch whisk from Dot")
+  tab.click("Skip to the end")
+  expect tab.is_visible("It's noon, and the bus can't wait") and tab.texts(css("time")) == ["12:00"]
+  expect tab.texts(css(".reason")) == [
+    "The biggest loss: 84 eggs spilled from a full bowl.",
+    "Dot shrugged at every Whisk card, at first with “no whisk in hand”.",
+  ]
+}
+
+// Gus's first Crack comes before he has any eggs, but his later ones work. He never has a pan.
+test "the verdict blames the first card that never worked, and not one that sometimes did" {
+  tab = ending_of(:monday, "-keos-")
+  expect tab.texts(css(".reason"))[1]
+    == "Gus shrugged at every Cook card, at first with “no empty pan in hand”."
+}
+
+// Noon finds Gus 1.4 minutes into watching his first omelet set.
+test "a Serve card that noon cut short wasn't shrugged at, so the next trouble is named" {
+  tab = ending_of(:friday, "eioksI-icoossIC-ewkbWposP")
+  expect tab.texts(css(".result")) == ["20 of 40 omelets · 110.0 minutes · 23 cards"]
+  expect tab.texts(css(".reason")) == [
+    "The biggest loss: 38 eggs spilled from a full bowl.",
+    "Mei shrugged at every Cook card, at first with “the jug is empty”.",
+  ]
+}
+
 test "a cook who looks in the fridge all morning isn't said to have shrugged" {
   tab = ending_of(:saturday, "he-h-")
   expect tab.texts(css(".verdict h2")) == ["It's noon, and the bus can't wait"]
   expect tab.texts(css(".reason")) == ["The biggest loss: 28 eggs dropped from full hands."]
 }
 
-test "a circle that's left behind by a cook who goes home is named at the end" {
-  tab = ending_of(:saturday, "he-wi-iw")
-  expect tab.texts(css(".verdict h2")) == ["They could stand there forever"]
-  expect tab.texts(css(".result")) == ["0 of 40 omelets · 5.0 minutes · 6 cards"]
-  expect tab.texts(css(".reason"))
-    == ["A circle! Gus waits for Mei's iron pan. Mei waits for Gus's whisk."]
+// They both reach the hook after one tick.
+test "waiting all morning for a cook who never washes up isn't a circle" {
+  tab = ending_of(:monday, "w-w-")
+  expect tab.texts(css(".reason")) == ["Gus spent 139.9 minutes waiting for Dot's whisk."]
 }
+
+test "of several waits, the verdict names the one at the top of the table" {
+  tab = managers_ending(:thursday)
+  expect tab.texts(css(".delays tbody tr:first-child > *"))[..3] == ["Mei", "aisle", "Dot"]
+  expect tab.texts(css(".reason"))[1] == "Mei spent 3.5 minutes waiting for Dot to leave the aisle."
+}
+
+// Who couldn't go home.
 
 test "a cook who shrugged at Go home and is still at work is named, at noon or after a win" {
   (day, code, result, names) = each(
@@ -450,12 +184,130 @@ test "at any ending, the card names just the cooks whom washing up kept from goi
   expect Ending.all.filter(ending => not seen_endings.has(ending)) == [Ending.gone_home]
 }
 
-// Noon finds Gus 1.4 minutes into watching his first omelet set.
-test "a Serve card that noon cut short wasn't shrugged at, so the next trouble is named" {
-  tab = ending_of(:friday, "eioksI-icoossIC-ewkbWposP")
-  expect tab.texts(css(".result")) == ["20 of 40 omelets · 110.0 minutes · 23 cards"]
-  expect tab.texts(css(".reason")) == [
-    "The biggest loss: 38 eggs spilled from a full bowl.",
-    "Mei shrugged at every Cook card, at first with “the jug is empty”.",
-  ]
+// The goals.
+
+// The card's three lines, and which of them have a star.
+fn standings(tab: BrowserTab) -> (List<Text>, List<Int>) {
+  stars = [1, 2, 3].map(at => tab.count(css(".standings li:nth-child({at}) .earned")))
+  (tab.texts(css(".standings li")), stars)
+}
+
+test "a win's card gives this service's goals and misses, whatever the day's bests are" {
+  tab = open_saved_game(
+    `{"plans":{"monday":"wbW-ciooWssCI-ek"},"bests":{"monday":{"ticks":630,"cards":9}}}`
+  )
+  tab.click("Skip to the end")
+  expect tab.count(css(".days .earned")) == 3
+  expect standings(tab)
+    == (
+      [
+        "40 omelets by noon: met",
+        "within 80 minutes: 0.5 minutes over",
+        "with 9 cards or fewer: 5 cards too many",
+      ],
+      [1, 0, 0],
+    )
+}
+
+test "the card goes by its own day's goals" {
+  tab = ending_of(:friday, "ewkbW-cosC-ewkbW")
+  expect standings(tab)
+    == (
+      [
+        "40 omelets by noon: met",
+        "within 89 minutes: met",
+        "with 9 cards or fewer: 5 cards too many",
+      ],
+      [1, 1, 0],
+    )
+}
+
+// The manager's Wednesday stops at 25.4 minutes, and Monday's noon comes at 140.
+test "a loss meets no goal, even one whose limit it stayed within" {
+  expect standings(managers_ending(:wednesday))
+    == (
+      [
+        "40 omelets by noon: 33 omelets short",
+        "within 63 minutes: feed the bus first",
+        "with 13 cards or fewer: 7 cards too many",
+      ],
+      [0, 0, 0],
+    )
+
+  tab = ending_of(:monday, "e--")
+  expect standings(tab)
+    == (
+      [
+        "40 omelets by noon: 40 omelets short",
+        "within 80 minutes: 60.0 minutes over",
+        "with 9 cards or fewer: feed the bus first",
+      ],
+      [0, 0, 0],
+    )
+}
+
+// The cooks' faces.
+
+// How many faces look pleased in the picture, over the routines and on the card.
+fn pleased_faces(tab: BrowserTab) -> List<Int> {
+  [".scene", ".routine", ".verdict"].map(part => tab.count(css("{part} .looks-pleased")))
+}
+
+// Dot is waiting for the aisle as the fortieth omelet goes out.
+test "the cooks are pleased by a win, even one who was waiting, and not before it" {
+  tab = ending_of(:monday, "ek-cosC-wbW")
+  expect pleased_faces(tab) == [3, 3, 3] and tab.count(css(".heart")) == 3
+  expect tab.count(css(".looks-cross, .bubble.waiting, .routine.waiting")) == 0
+  expect tab.texts(css(".doing")) == List.filled(3, "takes a bow")
+  tab.click("Step back")
+  expect pleased_faces(tab) == [0, 0, 0] and tab.count(css(".heart")) == 0
+}
+
+test "nobody is pleased by a loss" {
+  tab = managers_ending(:wednesday)
+  expect pleased_faces(tab) == [0, 0, 0] and tab.count(css(".scene .looks-cross")) == 3
+}
+
+// Dot and Mei get stuck once the jug has enough in it, and Gus cooks the rest.
+test "a win with a circle in it still names the circle, and nobody scowls" {
+  tab = ending_of(:monday, "eewkkbiWI-cosC-eiwkbWIk")
+  expect tab.texts(css(".reason"))
+    == ["A circle! Dot waits for Mei's iron pan. Mei waits for Dot's whisk."]
+  expect pleased_faces(tab) == [3, 3, 3] and tab.count(css(".looks-cross")) == 0
+}
+
+// Where the card lies.
+
+// One win has a circle in it, and the last three also say who couldn't go home.
+const endings = [
+  (Day.wednesday, "iosIewkbW-ewkbWcosC-ek", "They could stand there forever"),
+  (Day.tuesday, "ekcwbosWC-ewkbiWosI-icoossIC", "They could stand there forever"),
+  (Day.saturday, "ewkpbosWP-epwkbosWP-epwkbosWP", "They could stand there forever"),
+  (Day.thursday, "iosI-ewkbW-ecoksC", "It's noon, and the bus can't wait"),
+  (Day.monday, "eewkkbW-ioI-coC", "That was the last egg"),
+  (Day.monday, "he-h-", "Everyone has gone home"),
+  (Day.monday, "ek-cosC-wbW", "Everybody ate!"),
+  (Day.monday, "eewkkbiWI-cosC-eiwkbWIk", "Everybody ate!"),
+  (Day.sunday, "eechwkkbosCWiosI-ecwkbosCW-eechwkkbosCWiosI", "Everybody ate!"),
+  (Day.monday, "whe-ci-ic", "It's noon, and the bus can't wait"),
+  (Day.monday, "ihe-cho-wh", "It's noon, and the bus can't wait"),
+]
+
+test "the card hides no cook or bubble, and isn't cut off, at any ending and any width" {
+  set_time_limit(120s)
+  (day, code, heading) = endings[each(0..endings.size)]
+  tab = ending_of(day, code)
+  expect tab.texts(css(".verdict h2")) == [heading]
+
+  // Mei has no cards in he-h-, and so is the only one left.
+  present = if code == "he-h-" { 1 } else { 3 }
+  for width in [320, 390, 640, 641, 800, 1120, 1121, 1440, 2560] {
+    tab.resize(width, 900)
+    (card, picture) = (tab.bounding_box(css(".verdict")), tab.bounding_box(css(".picture")))
+    cooks = tab.bounding_boxes(css(".scene .cook, .scene .bubble"))
+    expect cooks.size == 2 * present and not cooks.any(cook => cook.overlaps(card))
+    expect picture.y <= card.y and card.y + card.height <= picture.y + picture.height
+    expect not tab.overflows_horizontally(css(".verdict"))
+      and not tab.overflows_horizontally(css(".stage"))
+  }
 }

@@ -8,6 +8,40 @@ import ./setup { Spot }
 
 fn served_by(code: Str) -> Service { run(Setup {}, plan_of(code)) }
 
+fn served_on(day: Day, code: Str) -> Service { run(day.setup(), plan_of(code)) }
+
+fn all_with(routine: Str) -> Text { "{routine}-{routine}-{routine}" }
+
+fn Service.food_left(self) -> Food { @frames[@score.ticks].kitchen.food }
+
+fn Service.omelets_by_cook(self) -> List<Int> {
+  Cook.all.map(cook => @food_left().supply(cook).omelets)
+}
+
+// The iron pan, and then the copper one.
+fn Service.pans_at(self, tick: Int) -> (PanState, PanState) {
+  food = @frames[tick].kitchen.food
+  (food.pan(:iron), food.pan(:copper))
+}
+
+fn Service.holder_at(self, tick: Int, thing: Thing) -> Cook? {
+  @frames[tick].kitchen.custody.holder(thing)
+}
+
+fn Service.waiting_since(self, tick: Int, cook: Cook) -> Int? {
+  @frames[tick].kitchen.custody.wait_of(cook)?.since
+}
+
+// The tick at which a circle is first named, and its cooks.
+fn Service.first_circle(self) -> (Int, List<Cook>)? {
+  tick = try @frames.find_where(frame => not circle.find(frame.kitchen.custody).is_empty())
+  (tick, circle.find(@frames[tick].kitchen.custody).map(link => link.cook))
+}
+
+fn Service.home_times(self) -> List<Int?> { Cook.all.map(cook => @home_time(cook)) }
+
+// How service ends.
+
 // The times in these tests agree with a separate prototype of the rules.
 test "service ends with the fortieth omelet" {
   service = served_by("iosI-cosC-eewkkbW")
@@ -22,26 +56,6 @@ test "an omelet that's served on the stroke of noon counts" {
   expect run(Setup { minutes_to_noon: 62 }, plan).ending == :noon
 }
 
-test "service is called off two minutes after the last cook stops" {
-  service = served_by("ekiwbosWI-ewkbWcosC-ekwbiWosI")
-  expect service.ending == :standstill
-  expect service.score == Score { omelets: 6, ticks: 202 + 20, cards: 27 }
-}
-
-test "a circle of two doesn't end the service while the third cook can move" {
-  service = served_by("icIC-ciCI-wW")
-  expect service.ending == :noon
-  expect circle.find(service.frames[1200].kitchen.custody).size == 2
-}
-
-expect served_by("--").score == Score { omelets: 0, ticks: 0, cards: 0 }
-
-test "service ends when the last egg goes down the sink" {
-  plan = plan_of("ewkbWioI--")
-  expect run(Setup { eggs: :shared(6) }, plan).ending == :out_of_eggs
-  expect run(Setup { eggs: :shared(96) }, plan).ending == :noon
-}
-
 test "a fortieth omelet that takes the last two eggs is a win" {
   plan = plan_of("ewkbW-cosC-ewkbW")
   service = run(Setup { eggs: :shared(80) }, plan)
@@ -49,43 +63,100 @@ test "a fortieth omelet that takes the last two eggs is a win" {
     and service.frames[service.score.ticks].kitchen.food.ledger().unused == 0
 }
 
-fn served_on(day: Day, code: Str) -> Service { run(day.setup(), plan_of(code)) }
-
-fn Service.food_left(self) -> Food { @frames[@score.ticks].kitchen.food }
-
-// The iron pan, and then the copper one.
-fn Service.pans_at(self, tick: Int) -> (PanState, PanState) {
-  food = @frames[tick].kitchen.food
-  (food.pan(:iron), food.pan(:copper))
+test "service ends when the last egg goes down the sink" {
+  plan = plan_of("ewkbWioI--")
+  expect run(Setup { eggs: :shared(6) }, plan).ending == :out_of_eggs
+  expect run(Setup { eggs: :shared(96) }, plan).ending == :noon
 }
 
-test "a cook with both pans saves the copper omelet, which would burn first" {
-  fed = served_on(:monday, "wbW-ciooWssCI-ek")
-  expect fed.score == Score { omelets: 40, ticks: 805, cards: 14 }
-  expect fed.food_left().ledger().spoiled == 0
-
-  late = served_on(:monday, "ewkbW-icooessIC-")
-  expect late.ending == :noon and late.score.omelets == 27
-  expect (late.food_left().lost_to(:dropped), late.food_left().lost_to(:burnt)) == (38, 0)
+test "the eggs are gone only when everyone's are" {
+  (code, ending) =
+    each(("ewkbWpoP-ewkbWpoP-", Ending.noon), ("ewkbWpoP-ewkbWpoP-ewkbWpoP", Ending.out_of_eggs))
+  plan = plan_of(code)
+  service = run(Setup { eggs: :apiece(4) }, plan)
+  expect service.ending == ending and service.food_left().ledger_of(:dot).spoiled == 4
 }
 
-// On Thursday, iron sets in six ticks and burns in ten, and copper in four and six.
-test "the iron omelet goes first when it's nearer to burning" {
-  service = served_on(:thursday, "ewkbW--icoobokssIC")
-  expect service.pans_at(50) == (:cooking(9), :cooking(4))
-  expect service.pans_at(51) == (:dirty, :cooking(5))
-  expect service.pans_at(52) == (:dirty, :dirty)
-  expect service.ending == :noon and service.score.omelets == 22
-  expect service.food_left().ledger().spoiled == 0
+test "service is called off two minutes after the last cook stops" {
+  service = served_by("ekiwbosWI-ewkbWcosC-ekwbiWosI")
+  expect service.ending == :standstill
+  expect service.score == Score { omelets: 6, ticks: 202 + 20, cards: 27 }
 }
 
-test "when both omelets have one tick left, the iron one is served and the copper one burns" {
-  service = served_on(:thursday, "eewkkbW-icobobbssIC-")
-  expect service.pans_at(43) == (:cooking(9), :cooking(5))
-  expect service.pans_at(44) == (:dirty, :ruined)
-  expect service.ending == :noon and service.score.omelets == 24
-  expect service.food_left().lost_to(:burnt) == 36
+expect served_by("--").score == Score { omelets: 0, ticks: 0, cards: 0 }
+
+expect served_by("--").ending == :standstill
+
+test "service ends as the last cook with cards goes home, even on the stroke of noon" {
+  service = served_on(:monday, each("he-h-", "h-he-"))
+  expect service.ending == :gone_home
+    and service.score == Score { omelets: 0, ticks: 146, cards: 3 }
+  expect service.food_left().ledger().in_progress == 4
+  expect service.food_left().lost_to(:dropped) == 92
+
+  plan = plan_of("he--")
+  at_noon = run(Setup { minutes_to_noon: 5, eggs: :apiece(32) }, plan)
+  expect at_noon.ending == :gone_home and at_noon.score.ticks == 50
 }
+
+// Circles.
+
+test "a circle of two doesn't end the service while the third cook can move" {
+  service = served_by("icIC-ciCI-wW")
+  expect service.ending == :noon
+  expect circle.find(service.frames[1200].kitchen.custody).size == 2
+}
+
+test "a cook who waits for any pan is in a circle only if no holder can get out" {
+  both = served_on(:monday, "wep-icw-")
+  expect both.first_circle() == some((8, [Cook.dot, Cook.gus]))
+  expect both.holder_at(8, :iron) == Cook.gus and both.holder_at(8, :copper) == Cook.gus
+
+  behind = served_on(:monday, "ep-iec-cei")
+  expect behind.first_circle() == some((8, [Cook.gus, Cook.mei]))
+  expect behind.frames[8].kitchen.custody.wait_of(:dot)?.need == Need.any_pan
+
+  at_work = served_on(:monday, "wep-iw-c")
+  expect at_work.first_circle() is none and at_work.ending == :noon
+  expect at_work.frames.all(frame => frame.activity(:mei) is not :wait(_))
+}
+
+test "two cooks who wait on each other aren't a circle while the third can free a pan" {
+  service = served_on(:saturday, "ewkpbosWP-epwkbosWP-eposP")
+  for frame in service.frames[15..24] {
+    expect frame.activity(:dot) is :wait(dot) and dot.obstacle == :both_pans(:gus, :mei)
+    expect frame.activity(:gus) is :wait(gus) and gus.obstacle == :held(:whisk, :dot)
+  }
+
+  expect service.first_circle() is none and service.holder_at(24, :copper) == Cook.dot
+  expect service.ending == :noon and service.omelets_by_cook() == [9, 9, 0]
+  expect service.food_left().ledger_of(:mei)
+    == Ledger { unused: 0, in_progress: 4, served: 0, spoiled: 28 }
+}
+
+test "Saturday's manager has all three cooks in one circle" {
+  service = run(Day.saturday.setup(), Day.saturday.managers_plan())
+  expect [Thing.whisk, Thing.iron, Thing.copper].filter_map(thing => service.holder_at(5, thing))
+    == [Cook.dot, Cook.gus, Cook.mei]
+  expect Thing.all.all(thing => service.holder_at(4, thing) is none)
+  expect service.first_circle() == some((14, [Cook.dot, Cook.gus, Cook.mei]))
+  expect service.ending == :standstill
+    and service.score == Score { omelets: 0, ticks: 34, cards: 27 }
+}
+
+test "a circle ends the service once the third cook has gone home, and it has lasted two minutes" {
+  service = served_on(:saturday, "he-wi-iw")
+  expect service.first_circle() == some((2, [Cook.gus, Cook.mei]))
+  expect service.home_times() == [some(50), none, none]
+  expect service.ending == :standstill and service.score.ticks == 50
+
+  plan = plan_of("he-wi-iw")
+  early = run(Setup { eggs: :apiece(2) }, plan)
+  expect early.home_times() == [some(5), none, none]
+  expect early.ending == :standstill and early.score.ticks == 2 + 20
+}
+
+// Who gets what.
 
 // This goes only by what the cooks are seen to do, and not by Custody's own record of the waits.
 fn expect_fair_shares(frames: [Frame], thing: Thing) {
@@ -128,34 +199,6 @@ test "with any routines, things go to whoever was seen to wait longest" (
   }
 }
 
-fn Service.holder_at(self, tick: Int, thing: Thing) -> Cook? {
-  @frames[tick].kitchen.custody.holder(thing)
-}
-
-fn Service.waiting_since(self, tick: Int, cook: Cook) -> Int? {
-  @frames[tick].kitchen.custody.wait_of(cook)?.since
-}
-
-// The tick at which a circle is first named, and its cooks.
-fn Service.first_circle(self) -> (Int, List<Cook>)? {
-  tick = try @frames.find_where(frame => not circle.find(frame.kitchen.custody).is_empty())
-  (tick, circle.find(@frames[tick].kitchen.custody).map(link => link.cook))
-}
-
-test "a cook who waits for any pan is in a circle only if no holder can get out" {
-  both = served_on(:monday, "wep-icw-")
-  expect both.first_circle() == some((8, [Cook.dot, Cook.gus]))
-  expect both.holder_at(8, :iron) == Cook.gus and both.holder_at(8, :copper) == Cook.gus
-
-  behind = served_on(:monday, "ep-iec-cei")
-  expect behind.first_circle() == some((8, [Cook.gus, Cook.mei]))
-  expect behind.frames[8].kitchen.custody.wait_of(:dot)?.need == Need.any_pan
-
-  at_work = served_on(:monday, "wep-iw-c")
-  expect at_work.first_circle() is none and at_work.ending == :noon
-  expect at_work.frames.all(frame => frame.activity(:mei) is not :wait(_))
-}
-
 test "a pan goes to whoever has waited longest, by name or for any pan" {
   service = served_on(:monday, "icIC-pP-eiI")
   expect service.holder_at(1, :iron) == Cook.dot and service.holder_at(1, :copper) == Cook.gus
@@ -179,96 +222,37 @@ test "a cook with a pan still walks to the rack for any pan, and takes nothing" 
   expect service.frames.all(frame => frame.kitchen.custody.holder(:iron) is none)
 }
 
-test "Monday can be fed with Fetch any pan and Wash pan, or with the pans by name" {
-  expect served_on(:monday, "ewkbW-posP-posP").score
-    == Score { omelets: 40, ticks: 1174, cards: 13 }
-  expect served_on(:monday, "eewkkbW-iosI-cosC").score
-    == Score { omelets: 40, ticks: 630, cards: 15 }
+// Serving from two pans.
+
+test "a cook with both pans saves the copper omelet, which would burn first" {
+  fed = served_on(:monday, "wbW-ciooWssCI-ek")
+  expect fed.score == Score { omelets: 40, ticks: 805, cards: 14 }
+  expect fed.food_left().ledger().spoiled == 0
+
+  late = served_on(:monday, "ewkbW-icooessIC-")
+  expect late.ending == :noon and late.score.omelets == 27
+  expect (late.food_left().lost_to(:dropped), late.food_left().lost_to(:burnt)) == (38, 0)
 }
 
-fn all_with(routine: Str) -> Text { "{routine}-{routine}-{routine}" }
-
-fn Service.omelets_by_cook(self) -> List<Int> {
-  Cook.all.map(cook => @food_left().supply(cook).omelets)
+// On Thursday, iron sets in six ticks and burns in ten, and copper in four and six.
+test "the iron omelet goes first when it's nearer to burning" {
+  service = served_on(:thursday, "ewkbW--icoobokssIC")
+  expect service.pans_at(50) == (:cooking(9), :cooking(4))
+  expect service.pans_at(51) == (:dirty, :cooking(5))
+  expect service.pans_at(52) == (:dirty, :dirty)
+  expect service.ending == :noon and service.score.omelets == 22
+  expect service.food_left().ledger().spoiled == 0
 }
 
-test "Saturday's manager has all three cooks in one circle" {
-  service = run(Day.saturday.setup(), Day.saturday.managers_plan())
-  expect [Thing.whisk, Thing.iron, Thing.copper].filter_map(thing => service.holder_at(5, thing))
-    == [Cook.dot, Cook.gus, Cook.mei]
-  expect Thing.all.all(thing => service.holder_at(4, thing) is none)
-  expect service.first_circle() == some((14, [Cook.dot, Cook.gus, Cook.mei]))
-  expect service.ending == :standstill
-    and service.score == Score { omelets: 0, ticks: 34, cards: 27 }
+test "when both omelets have one tick left, the iron one is served and the copper one burns" {
+  service = served_on(:thursday, "eewkkbW-icobobbssIC-")
+  expect service.pans_at(43) == (:cooking(9), :cooking(5))
+  expect service.pans_at(44) == (:dirty, :ruined)
+  expect service.ending == :noon and service.score.omelets == 24
+  expect service.food_left().lost_to(:burnt) == 36
 }
 
-test "two cooks who wait on each other aren't a circle while the third can free a pan" {
-  service = served_on(:saturday, "ewkpbosWP-epwkbosWP-eposP")
-  for frame in service.frames[15..24] {
-    expect frame.activity(:dot) is :wait(dot) and dot.obstacle == :both_pans(:gus, :mei)
-    expect frame.activity(:gus) is :wait(gus) and gus.obstacle == :held(:whisk, :dot)
-  }
-
-  expect service.first_circle() is none and service.holder_at(24, :copper) == Cook.dot
-  expect service.ending == :noon and service.omelets_by_cook() == [9, 9, 0]
-  expect service.food_left().ledger_of(:mei)
-    == Ledger { unused: 0, in_progress: 4, served: 0, spoiled: 28 }
-}
-
-test "routines that pass eggs from cook to cook feed nobody at the weekend" {
-  service = served_on(:saturday, "eioksI-cosC-ewkbW")
-  food = service.food_left()
-  expect service.ending == :noon and service.score.omelets == 0
-  expect food.supply(:dot).in_bowl == 6 and food.supply(:dot).waste[Int(Mishap.spilled)] == 26
-  expect food.supply(:gus).unused == 32 and food.supply(:mei).in_jug == 32
-}
-
-test "Saturday is fed by three like routines, and quickest by whisking four eggs at once" {
-  plain = served_on(:saturday, all_with("ewkbWposP"))
-  expect plain.ending == :noon and plain.score == Score { omelets: 38, ticks: 850, cards: 27 }
-  expect served_on(:saturday, all_with("epoksPwbW")).score
-    == Score { omelets: 40, ticks: 838, cards: 27 }
-  quick = served_on(:saturday, all_with("eewkkbWposPposP"))
-  expect quick.score == Score { omelets: 40, ticks: 697, cards: 45 }
-  expect quick.omelets_by_cook() == [14, 14, 12]
-}
-
-test "Sunday jams in the aisle, unless only one pan's holder goes for the whisk" {
-  jammed = run(Day.sunday.setup(), Day.sunday.managers_plan())
-  expect jammed.first_circle() == some((19, [Cook.dot, Cook.gus]))
-  expect jammed.ending == :standstill and jammed.score.ticks == 39
-  expect served_on(:sunday, all_with("ecwokbsCW")).score
-    == Score { omelets: 40, ticks: 1240, cards: 27 }
-  expect served_on(:sunday, all_with("eecwkkbosCWiosI")).score
-    == Score { omelets: 40, ticks: 820, cards: 45 }
-}
-
-test "the eggs are gone only when everyone's are" {
-  (code, ending) =
-    each(("ewkbWpoP-ewkbWpoP-", Ending.noon), ("ewkbWpoP-ewkbWpoP-ewkbWpoP", Ending.out_of_eggs))
-  plan = plan_of(code)
-  service = run(Setup { eggs: :apiece(4) }, plan)
-  expect service.ending == ending and service.food_left().ledger_of(:dot).spoiled == 4
-}
-
-fn Service.home_times(self) -> List<Int?> { Cook.all.map(cook => @home_time(cook)) }
-
-test "Sunday is fed sooner when the cooks who are out of eggs go home" {
-  service = served_on(:sunday, "heecwkkbosCWiosI-ecwkbosCW-heecwkkbosCWiosI")
-  expect service.home_times() == [some(801), none, some(876)]
-  expect service.score == Score { omelets: 40, ticks: 997, cards: 41 }
-  expect service.omelets_by_cook() == [14, 12, 14]
-  expect served_on(:sunday, "eecwkkbosCWiosI-ecwkbosCW-eecwkkbosCWiosI").score
-    == Score { omelets: 40, ticks: 1156, cards: 39 }
-}
-
-test "Friday is fed by noon only once Dot goes home" {
-  late = served_on(:friday, "ek-cosC-wbW")
-  expect late.ending == :noon and late.score.omelets == 34
-  service = served_on(:friday, "hek-cosC-wbW")
-  expect service.home_times() == [some(962), none, none]
-  expect service.score == Score { omelets: 40, ticks: 1011, cards: 10 }
-}
+// Going home.
 
 test "the others go on cooking from the jug after a cook has gone home" {
   service = served_on(:monday, "hek-cosC-wbW")
@@ -309,28 +293,56 @@ test "a cook with a pan or the whisk doesn't go home until they've washed it" {
   expect washed.frames[231].activity(:dot) == :shrug(:go_home, :washing_up_left)
 }
 
-test "service ends as the last cook with cards goes home, even on the stroke of noon" {
-  service = served_on(:monday, each("he-h-", "h-he-"))
-  expect service.ending == :gone_home
-    and service.score == Score { omelets: 0, ticks: 146, cards: 3 }
-  expect service.food_left().ledger().in_progress == 4
-  expect service.food_left().lost_to(:dropped) == 92
+// What feeds the bus on each day.
 
-  plan = plan_of("he--")
-  at_noon = run(Setup { minutes_to_noon: 5, eggs: :apiece(32) }, plan)
-  expect at_noon.ending == :gone_home and at_noon.score.ticks == 50
+test "Monday can be fed with Fetch any pan and Wash pan, or with the pans by name" {
+  expect served_on(:monday, "ewkbW-posP-posP").score
+    == Score { omelets: 40, ticks: 1174, cards: 13 }
+  expect served_on(:monday, "eewkkbW-iosI-cosC").score
+    == Score { omelets: 40, ticks: 630, cards: 15 }
 }
 
-test "a circle ends the service once the third cook has gone home, and it has lasted two minutes" {
-  service = served_on(:saturday, "he-wi-iw")
-  expect service.first_circle() == some((2, [Cook.gus, Cook.mei]))
-  expect service.home_times() == [some(50), none, none]
-  expect service.ending == :standstill and service.score.ticks == 50
-
-  plan = plan_of("he-wi-iw")
-  early = run(Setup { eggs: :apiece(2) }, plan)
-  expect early.home_times() == [some(5), none, none]
-  expect early.ending == :standstill and early.score.ticks == 2 + 20
+test "Friday is fed by noon only once Dot goes home" {
+  late = served_on(:friday, "ek-cosC-wbW")
+  expect late.ending == :noon and late.score.omelets == 34
+  service = served_on(:friday, "hek-cosC-wbW")
+  expect service.home_times() == [some(962), none, none]
+  expect service.score == Score { omelets: 40, ticks: 1011, cards: 10 }
 }
 
-expect served_by("--").ending == :standstill
+test "routines that pass eggs from cook to cook feed nobody at the weekend" {
+  service = served_on(:saturday, "eioksI-cosC-ewkbW")
+  food = service.food_left()
+  expect service.ending == :noon and service.score.omelets == 0
+  expect food.supply(:dot).in_bowl == 6 and food.supply(:dot).waste[Int(Mishap.spilled)] == 26
+  expect food.supply(:gus).unused == 32 and food.supply(:mei).in_jug == 32
+}
+
+test "Saturday is fed by three like routines, and quickest by whisking four eggs at once" {
+  plain = served_on(:saturday, all_with("ewkbWposP"))
+  expect plain.ending == :noon and plain.score == Score { omelets: 38, ticks: 850, cards: 27 }
+  expect served_on(:saturday, all_with("epoksPwbW")).score
+    == Score { omelets: 40, ticks: 838, cards: 27 }
+  quick = served_on(:saturday, all_with("eewkkbWposPposP"))
+  expect quick.score == Score { omelets: 40, ticks: 697, cards: 45 }
+  expect quick.omelets_by_cook() == [14, 14, 12]
+}
+
+test "Sunday jams in the aisle, unless only one pan's holder goes for the whisk" {
+  jammed = run(Day.sunday.setup(), Day.sunday.managers_plan())
+  expect jammed.first_circle() == some((19, [Cook.dot, Cook.gus]))
+  expect jammed.ending == :standstill and jammed.score.ticks == 39
+  expect served_on(:sunday, all_with("ecwokbsCW")).score
+    == Score { omelets: 40, ticks: 1240, cards: 27 }
+  expect served_on(:sunday, all_with("eecwkkbosCWiosI")).score
+    == Score { omelets: 40, ticks: 820, cards: 45 }
+}
+
+test "Sunday is fed sooner when the cooks who are out of eggs go home" {
+  service = served_on(:sunday, "heecwkkbosCWiosI-ecwkbosCW-heecwkkbosCWiosI")
+  expect service.home_times() == [some(801), none, some(876)]
+  expect service.score == Score { omelets: 40, ticks: 997, cards: 41 }
+  expect service.omelets_by_cook() == [14, 12, 14]
+  expect served_on(:sunday, "eecwkkbosCWiosI-ecwkbosCW-eecwkkbosCWiosI").score
+    == Score { omelets: 40, ticks: 1156, cards: 39 }
+}

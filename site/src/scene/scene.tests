@@ -8,6 +8,37 @@ import ../rules/service { run }
 
 with test_tabs
 
+test "the picture shows what's left in the fridge, and what's on its hook" {
+  tab = open_tab("/")
+  expect tab.count(css(".station-fridge ellipse")) == 96 and tab.count(css(".hanging")) == 3
+
+  // Each cook walks for a tick, and takes two more to fetch two eggs.
+  for _ in 0..3 { tab.click("Step forward") }
+  expect tab.count(css(".station-fridge ellipse")) == 90 and tab.is_visible("90 eggs")
+  tab.click("Step back")
+  expect tab.is_visible("96 eggs")
+
+  tab.click("Skip to the end")
+  expect tab.texts(css(".tally")) == ["6"]
+  expect tab.count(css(".station-rack .hanging")) == 1
+    and tab.count(css(".station-hook .hanging")) == 0
+}
+
+test "each cook is drawn where they stand, with what they hold" {
+  tab = open_tab("/")
+
+  // They all reach the aisle with their eggs after five ticks, and Dot goes first.
+  for _ in 0..6 { tab.click("Step forward") }
+  expect tab.attribute(css(".cook.dot"), "transform") == "translate(430.0 364.0)"
+  expect tab.attribute(css(".cook.gus"), "transform") == "translate(304.0 411.0)"
+  expect tab.count(css(".bubble.waiting")) == 2
+
+  tab.click("Skip to the end")
+  expect tab.count(css(".dot .held-iron")) == 1 and tab.count(css(".held-iron")) == 1
+  expect tab.count(css(".mei .held-whisk")) == 1 and tab.count(css(".held-whisk")) == 1
+  expect tab.count(css(".bubble.waiting")) == 3
+}
+
 // Every place in the picture where the utensil is drawn. Thought bubbles don't count.
 fn places_of(tab: BrowserTab, thing: Thing) -> List<Text> {
   places: List<Text> = ["hanging", "station-stove", "cook.dot", "cook.gus", "cook.mei"]
@@ -64,6 +95,28 @@ test "the hook and the sink are drawn in the aisle on the days that they're ther
   expect tab.attribute(css(".cook.dot"), "transform") == "translate(550.0 364.0)"
   tab.visit("/?day=friday&plan=W--")
   expect tab.attribute(css(".station-sink"), "transform") == "translate(430 250)"
+}
+
+test "a window of the bus lights up for each omelet, and the clock's hands tell the time" {
+  tab = open_tab("/")
+  expect tab.count(css(".window")) == 40 and tab.count(css(".window.fed")) == 0
+
+  // It's 9:40, and the hands are turned back from noon.
+  expect tab.attribute(css(".hour-hand"), "transform") == "rotate(-70)"
+  expect tab.attribute(css(".minute-hand"), "transform") == "rotate(-840)"
+  tab.click("Skip to the end")
+  expect tab.count(css(".window.fed")) == 6
+}
+
+// Dot beats four eggs, cracks two more, and pours an omelet during tick 39.
+test "the bowl, the jug and the stove's gauge show what's in them" {
+  tab = open_tab("/?day=monday&plan=eewikkbekos--")
+  tab.type("Time", "47")
+  expect tab.texts(css(".station-counter text")) == ["bowl 2/6", "jug 2"]
+
+  // The gauge is 46 wide for iron's 36 ticks. Eight have passed, and the green begins at 16.
+  expect tab.attribute(css(".needle"), "d") == "M 10 -2 v 12"
+  expect tab.attribute(css(".good"), "x") == "20"
 }
 
 // Dot pours during tick 21. The gauge is 46 wide for copper's 18 ticks, and the green begins at 10.
