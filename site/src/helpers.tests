@@ -63,6 +63,11 @@ pub fn undo_and_redo(tab: BrowserTab) -> (Bool, Bool) {
   (tab.is_enabled("Undo"), tab.is_enabled("Redo"))
 }
 
+// The words of each notice, without its button.
+pub fn notices(tab: BrowserTab) -> List<Text> {
+  tab.texts(css(".toast")).map(notice => notice.replace(" ×", ""))
+}
+
 // The tables of waits and of eggs both have five columns, which this joins with spaces.
 pub fn table_rows(tab: BrowserTab, panel: Str) -> List<Text> {
   tab.texts(css("{panel} tbody tr > *")).chunks(5).map(row => row.join(" "))

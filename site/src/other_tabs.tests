@@ -1,11 +1,11 @@
 // Keeping up with other tabs, whether this one hears of their saves or sleeps through them.
-import test_tabs { BrowserTab, open_tab }
+import test_tabs { BrowserTab, css, open_tab }
 import ./helpers {
-  best_buttons, brought_back, cards_button, look_at, minutes_button, shown_bests, shown_code,
-  shown_score, undo_and_redo,
+  best_buttons, brought_back, cards_button, look_at, minutes_button, notices, shown_bests,
+  shown_code, shown_score, undo_and_redo,
 }
 import ./rules/days { Day }
-import ./steps { Step, play_monday, save_elsewhere, stored_code, take_step, take_steps }
+import ./steps { Step, play_monday, save_elsewhere, stored, stored_code, take_step, take_steps }
 
 with test_tabs
 
@@ -90,6 +90,13 @@ test "a day's Undo and Redo are forgotten if another tab changes it while this o
   expect shown_code(tab) == "e--" and undo_and_redo(tab) == (false, false)
 }
 
+test "a tab keeps its Undo if its routines are changed and changed back as it sleeps" {
+  tab = open_tab("/?day=monday&plan=e--")
+  for code in ["w--", "e--"] { save_elsewhere(tab, :monday, code, false) }
+  take_steps(tab, [:reload, :undo])
+  expect shown_code(tab) == Day.monday.managers_plan().code()
+}
+
 test "two tabs each undo only their own edits, and lose just the day that the other changes" {
   set_time_limit(120s)
   (first, second) = (open_tab("/?day=monday&plan=e--"), open_tab("/"))
@@ -131,6 +138,17 @@ test "a win in one tab gives another its buttons" {
   play_monday(first, "ek-cosC-wbW")
   second.click("Clear Dot's routine")
   expect brought_back(second, cards_button) == "ek-cosC-wbW" and shown_code(first) == "ek-cosC-wbW"
+}
+
+test "a tab that wins with routines that were replaced as it slept keeps the win, and catches up" {
+  tab = open_tab("/?day=monday&plan=ek-cosC-wbW")
+  save_elsewhere(tab, :monday, "e--", false)
+  tab.click("Skip to the end")
+  best = stored(tab).bests.get("monday") else panic("the win counts")
+  expect shown_bests(tab) == ["best 112.8", "best 9"]
+  expect best.quickest?.code == "ek-cosC-wbW" and best.thriftiest?.code == "ek-cosC-wbW"
+  expect shown_code(tab) == "e--" and stored_code(tab, :monday) == "e--"
+  expect tab.count(css(".verdict")) == 0 and notices(tab).is_empty() and tab.is_disabled("Undo")
 }
 
 // Another tab plays each of these, and this one hears nothing of it.

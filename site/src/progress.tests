@@ -1,12 +1,12 @@
 // What's saved, how earlier games are read, and playing on when nothing can be saved.
 import test_tabs { BrowserTab, css, open_tab }
 import ./helpers {
-  best_buttons, brought_back, look_at, minutes_button, open_saved_game, shown_bests, shown_cards,
-  shown_code, shown_score, stars_by_day,
+  best_buttons, brought_back, look_at, minutes_button, notices, open_saved_game, shown_bests,
+  shown_cards, shown_code, shown_score, stars_by_day,
 }
 import ./rules/best { Goal }
 import ./rules/days { Day }
-import ./steps { play_monday, stored_code }
+import ./steps { play_monday, stored, stored_code }
 
 with test_tabs
 
@@ -97,6 +97,28 @@ test "routines that were kept earlier are still read, and a damaged code only lo
 test "a saved game that makes no sense gives way to the manager's Monday" {
   tab = open_saved_game(each("[", `{"day":"someday","plans":{"monday":"xyz"}}`))
   expect tab.has_text(css(".briefing"), "The standoff") and shown_score(tab) == ["0", "0.0", "27"]
+}
+
+test "routines that can't be read give way without a word, and the next edit saves over just them" {
+  tab = open_saved_game(
+    `{"plans":{"monday":"xyz","friday":"ek--W"},"bests":{"monday":{"ticks":630,"cards":9}}}`
+  )
+  bests = stored(tab).bests
+  expect shown_code(tab) == Day.monday.managers_plan().code() and shown_score(tab)[2] == "27"
+  expect stars_by_day(tab) == [3, 0, 0, 0, 0, 0, 0]
+  expect notices(tab).is_empty() and tab.is_disabled("Undo")
+  tab.click("Add Serve")
+  expect stored_code(tab, :monday) == "ekiwbosWIs-ewkbWcosC-ekwbiWosI"
+  expect stored_code(tab, :friday) == "ek--W" and stored(tab).bests == bests
+  expect shown_bests(tab) == ["best 63.0", "best 9"]
+}
+
+test "the page says so when an edit can't be saved" {
+  tab = open_tab("/?day=monday&plan=ek--")
+  tab.set_storage_full(true)
+  expect not tab.is_visible("Your changes couldn't be saved on this device.")
+  tab.click("Add Serve")
+  expect tab.is_visible("Your changes couldn't be saved on this device.")
 }
 
 test "the game can still be played and won when nothing can be saved" {

@@ -1,5 +1,5 @@
 import test_tabs { BrowserTab, css, open_tab, wait }
-import ./helpers { look_at, shown_cards }
+import ./helpers { look_at, notices, shown_cards, shown_code }
 import ./rules/crew { Cook }
 import ./rules/days { Day }
 
@@ -60,6 +60,16 @@ test "a card is dragged from one cook to another" {
   expect shown_cards(tab, :dot) == ["Crack"] and shown_cards(tab, :mei) == ["Serve"]
 }
 
+test "a card that's dragged to a full routine is refused, with a reason, and that's no edit" {
+  tab = open_tab("/?day=monday&plan=eeeeeeeeeeeeeeee-k-")
+  tab.resize(1280, 1200)
+  tab.drag(css(".routine.gus .words", text: "Crack"), css(".routine.dot ul"))
+  expect notices(tab) == ["Dot can only remember 16 cards."]
+  expect shown_code(tab) == "eeeeeeeeeeeeeeee-k-"
+  tab.click("Undo")
+  expect shown_code(tab) == Day.monday.managers_plan().code()
+}
+
 test "following Monday's hint, by moving one card with the keys, feeds the bus" {
   tab = open_tab("/")
   tab.focus(css(".routine.mei [aria-label='Move Fetch iron']"))
@@ -67,6 +77,27 @@ test "following Monday's hint, by moving one card with the keys, feeds the bus" 
   expect shown_cards(tab, :mei)[3..7] == ["Whisk", "Wash whisk", "Fetch iron", "Cook"]
   tab.click("Skip to the end")
   expect tab.is_visible("Everybody ate!")
+}
+
+// This is the first day as README.md tells it, step by step.
+test "Monday's circle is broken by dragging Mei's Fetch iron below her Wash whisk" {
+  tab = open_tab("/")
+  tab.resize(1280, 900)
+  tab.click("Open the diner")
+  tab.click("Skip to the end")
+  expect tab.texts(css(".result")) == ["6 of 40 omelets · 22.2 minutes · 27 cards"]
+  expect tab.texts(css(".reason"))
+    == ["A circle! Dot waits for Mei's whisk. Mei waits for Dot's iron pan."]
+
+  tab.drag(
+    css(".routine.mei .words", text: "Fetch iron"),
+    css(".routine.mei .words", text: "Wash whisk"),
+  )
+  expect shown_code(tab) == "ekiwbosWI-ewkbWcosC-ekwbWiosI"
+  tab.click("Skip to the end")
+  expect tab.is_visible("Everybody ate!")
+  expect tab.texts(css(".result")) == ["40 of 40 omelets · 111.2 minutes · 27 cards"]
+  expect tab.texts(css(".standings b")) == ["met", "31.2 minutes over", "18 cards too many"]
 }
 
 test "a move that's called off changes nothing" {

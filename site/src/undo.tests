@@ -58,6 +58,16 @@ test "routines that a link replaced come back after a look at another day" {
   expect shown_code(tab) == "ek-cosC-wb"
 }
 
+test "routines that a link replaced come back even if another day was on the screen" {
+  tab = open_tab("/?day=friday&plan=e--")
+  tab.visit("/?day=monday&plan=ek--")
+  tab.visit("/?day=friday&plan=h--")
+  tab.click("Use them")
+  tab.click("Undo")
+  expect tab.has_text(css(".briefing"), "Not an egg to spare") and shown_code(tab) == "e--"
+  expect stored_code(tab, :monday) == "ek--"
+}
+
 test "twenty edits on each of two days can all be undone and redone, with reloads in between" {
   set_time_limit(120s)
   tab = open_tab("/")

@@ -91,6 +91,16 @@ test "waiting all morning for a cook who never washes up isn't a circle" {
   expect tab.texts(css(".reason")) == ["Gus spent 139.9 minutes waiting for Dot's whisk."]
 }
 
+test "a morning's wait for any pan is blamed on both holders, even if they're the same cook" {
+  (code, pans) = each(
+    ("ep-i-c", "Gus's iron pan or Mei's copper pan"),
+    ("ep-ic-", "Gus's iron pan or Gus's copper pan"),
+  )
+  tab = ending_of(:monday, code)
+  expect tab.texts(css(".result")) == ["0 of 40 omelets · 140.0 minutes · 4 cards"]
+  expect tab.texts(css(".reason")) == ["Dot spent 139.5 minutes waiting for {pans}."]
+}
+
 test "of several waits, the verdict names the one at the top of the table" {
   tab = managers_ending(:thursday)
   expect tab.texts(css(".delays tbody tr:first-child > *"))[..3] == ["Mei", "aisle", "Dot"]
