@@ -1,7 +1,5 @@
 // The day that's being played, its routines, and the service that those lead to.
-import extra/undo
 import widgets/toasts
-import ./edits { Edits }
 import ./playback
 import ./progress
 import ./rules/best { Goal }
@@ -10,9 +8,15 @@ import ./rules/days { Day }
 import ./rules/draft { Draft }
 import ./rules/service { run }
 
-pub var day = progress.last_day()
-pub var draft = Draft(progress.plan_for(progress.last_day()))
-pub var history = saved_history(progress.last_day())
+// The handlers keep the screen in step with what's saved.
+pub live saved = progress.saved_game(
+  on.outside_save: if @saved.plan_for(@day) != @plan { show_saved(@day) },
+  on.outside_edits: @history = @saved.history_for(@day),
+)
+
+pub var day = @saved.last_day()
+pub var draft = Draft(@saved.plan_for(@saved.last_day()))
+pub var history = @saved.history_for(@saved.last_day())
 
 pub live setup = @day.setup()
 pub live plan = @draft.plan()
@@ -20,31 +24,16 @@ pub live service = run(@setup, @plan)
 
 pub fn choose_day(chosen: Day) {
   if chosen == @day { return }
-  progress.read_again()
-  @day = chosen
-  load_saved_plan()
-  progress.keep_day(chosen)
+  @saved.catch_up()
+  show_saved(chosen)
+  @saved.keep_day(chosen)
 }
 
-// Other tabs may have saved while this one was away.
-task catch_up_on_opening { catch_up() }
-
-// Another tab has saved something, which may be different routines for any day.
-pub fn catch_up() {
-  progress.forget_outdated_edits()
-  if progress.plan_for(@day) != @plan { load_saved_plan() }
-}
-
-fn load_saved_plan() {
-  @draft = Draft(progress.plan_for(@day))
-  load_history()
+fn show_saved(day: Day) {
+  @day = day
+  @draft = Draft(@saved.plan_for(day))
+  @history = @saved.history_for(day)
   playback.reset()
-}
-
-pub fn load_history() { @history = saved_history(@day) }
-
-fn saved_history(day: Day) -> undo.History<Draft> {
-  progress.edits_for(day)?.history() else undo.History<Draft>.new()
 }
 
 // Makes an edit that can be undone. One that leaves the routines as they were isn't counted.
@@ -65,15 +54,14 @@ pub fn adopt(plan: Plan) { revise(it => it = Draft(plan)) }
 
 // They're looked up within the edit, by when any save that this tab missed has been read.
 pub fn bring_back(goal: Goal) {
-  revise(it => if goal.best_plan(progress.best_for(@day)) is some(plan) { it = Draft(plan) })
+  revise(it => if goal.best_plan(@saved.best_for(@day)) is some(plan) { it = Draft(plan) })
 }
 
 // Every edit goes through here, so that none is saved over routines that the player hasn't seen.
 fn edit_and_save(make_edit: fn()) {
   shown = copy @plan
-  progress.read_again()
-  if progress.plan_for(@day) != shown {
-    load_saved_plan()
+  @saved.catch_up()
+  if @plan != shown {
     toasts.show("Another tab had changed these routines, so here they are. Try that again.")
     return
   }
@@ -81,6 +69,5 @@ fn edit_and_save(make_edit: fn()) {
   make_edit()
   if @plan == shown { return }
   playback.reset()
-  progress.keep_plan(@day, @plan)
-  progress.keep_edits(@day, Edits(@history, @draft))
+  @saved.keep_routines(@day, @draft, @history)
 }

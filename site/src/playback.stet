@@ -1,6 +1,5 @@
 // Plays the service back.
 import ./game
-import ./progress
 
 pub table Speed | label: Str | ticks_per_second: F64 {
   stroll        | "1×"       | 4.0
@@ -44,7 +43,7 @@ fn move_to(moment: F64) {
   @furthest = max(@furthest, @tick)
   if @is_over {
     @is_playing = false
-    progress.keep_score(game.day, game.plan, game.service.score)
+    game.saved.keep_score(game.day, game.plan, game.service.score)
   }
 }
 

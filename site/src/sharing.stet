@@ -4,7 +4,6 @@ import router
 import widgets/dialog
 import widgets/toasts
 import ./game
-import ./progress
 import ./rules/cards { Plan }
 import ./rules/days { Day }
 
@@ -38,7 +37,7 @@ task open_link {
 }
 
 fn may_replace(day: Day, plan: Plan) -> Bool {
-  own = progress.plan_for(day)
+  own = game.saved.plan_for(day)
   if own == plan or own == day.managers_plan() { return true }
   await dialog.confirm(
     "Use the routines in this link?",

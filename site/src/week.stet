@@ -5,7 +5,6 @@ import widgets/tabs
 import ./controls { IconButton }
 import ./game
 import ./playback
-import ./progress
 import ./rules/best { Goal, stars }
 import ./rules/days { Day }
 import ./rules/food { Pan }
@@ -21,7 +20,7 @@ pub view DayTabs() {
     on.select={game.choose_day(value)}
   >
     view label(day) {
-      earned = stars(day, progress.best_for(day))
+      earned = stars(day, game.saved.best_for(day))
       {day.label}
       <span class="stars" role="img" aria-label={earned.with_noun("star", "stars")}>
         for star in 0..Goal.all.size { <Star is_earned={star < earned}/> }
@@ -51,7 +50,7 @@ pub view Briefing() {
 }
 
 pub view Scoreboard() {
-  live record = progress.best_for(game.day)
+  live record = game.saved.best_for(game.day)
 
   <section class="panel scoreboard" aria-label="Score">
     <Figure
@@ -76,7 +75,7 @@ pub view Scoreboard() {
 }
 
 view Figure(goal: Goal, amount: Str, unit: Str, best: Text?) {
-  live record = progress.best_for(game.day)
+  live record = game.saved.best_for(game.day)
   live is_met = goal.is_met(game.day, @record)
 
   <div class="figure-{goal.name}">
