@@ -39,18 +39,6 @@ pub fn Stock.total(self) -> Int {
   }
 }
 
-// Whose supply the cook uses. One that's shared is kept as Dot's, and the others' are empty.
-fn Stock.owner_for(self, cook: Cook) -> Cook {
-  if self is :shared(_) { :dot } else { cook }
-}
-
-fn Stock.carton_of(self, owner: Cook) -> Int {
-  match self {
-    :shared(eggs) => if owner == :dot { eggs } else { 0 }
-    :apiece(eggs) => eggs
-  }
-}
-
 // A carton, a bowl and a jug, and how their eggs have ended up. Everything is counted in eggs,
 // apart from `omelets`.
 pub data Supply {
@@ -61,62 +49,84 @@ pub data Supply {
   waste: [Int; 6] = [0; 6],
 }
 
+// On a weekday all three cooks use one supply, and at the weekend each has their own. Match on this
+// to show them all. What one cook's cards can reach is `Food.supply_for`.
+pub type Supplies = shared(Supply) | apiece(PerCook<Supply>)
+
+fn Supplies.used_by(self, cook: Cook) -> edit Supply {
+  match edit self {
+    :shared(supply) => supply
+    :apiece(own) => own[Int(cook)]
+  }
+}
+
+fn Supplies.total(self, count: fn(Supply) -> Int) -> Int {
+  match self {
+    :shared(supply) => count(supply)
+    :apiece(own) => count(own[0]) + count(own[1]) + count(own[2])
+  }
+}
+
 pub type Food {
   pub readonly stock: Stock,
-  supplies: PerCook<Supply>,
+  pub readonly supplies: Supplies,
   carried: PerCook<Int> = [0, 0, 0],
   pans: [PanState; 2] = [:clean, :clean],
   pourers: [Cook; 2] = [:dot, :dot],
   pub readonly is_whisk_dirty: Bool = false,
 }
   // Every egg of each carton is unused, in progress, served or spoiled.
-  claim every owner: Cook {
-    supply = @supplies[Int(owner)]
-    @stock.carton_of(owner)
-      == supply.unused
-        + (@in_hands_and_pans(owner) + supply.in_bowl + supply.in_jug)
-        + supply.omelets * eggs_per_omelet
-        + supply.waste.sum()
-  }
-  // The sum is never made to balance by eggs that don't exist.
-  claim every owner: Cook {
-    supply = @supplies[Int(owner)]
-    supply.unused >= 0 and supply.in_bowl >= 0 and supply.in_jug >= 0 and supply.omelets >= 0
+  claim match (@stock, @supplies) {
+    (:shared(eggs), :shared(supply)) =>
+      supply.accounts_for(eggs, @taken_by(:dot) + @taken_by(:gus) + @taken_by(:mei))
+    (:apiece(eggs), :apiece(own)) => every cook: Cook {
+      own[Int(cook)].accounts_for(eggs, @taken_by(cook))
+    }
+    else => false
   }
   claim every cook: Cook { @carried_by(cook) >= 0 }
   // No count can overflow.
-  claim every owner: Cook {
-    every mishap: Mishap {
-      0 <= @supplies[Int(owner)].waste[Int(mishap)] <= @stock.carton_of(owner)
-    }
-  }
   claim every pan: Pan {
     if @pan(pan) is :cooking(ticks) { ticks < Int.max_value() }
   }
 
-// How many of the owner's eggs the cooks are carrying or cooking.
-spec fn Food.in_hands_and_pans(self, owner: Cook) -> Int {
-  carried = match @stock {
-    :shared(_) => if owner == :dot { @carried[0] + @carried[1] + @carried[2] } else { 0 }
-    :apiece(_) => @carried_by(owner)
+// Whether the carton's eggs are all here, apart from those that cooks have taken. The sum is never
+// made to balance by eggs that don't exist.
+spec fn Supply.accounts_for(self, carton: Int, taken: Int) -> Bool {
+  carton == @unused + (taken + @in_bowl + @in_jug) + @omelets * eggs_per_omelet + @waste.sum()
+    and @unused >= 0
+    and @in_bowl >= 0
+    and @in_jug >= 0
+    and @omelets >= 0
+    and every mishap: Mishap { 0 <= @waste[Int(mishap)] <= carton }
+}
+
+// How many eggs the cook is carrying or cooking. The ledger counts these for itself, so that one
+// slip can't change both it and the claim.
+spec fn Food.taken_by(self, cook: Cook) -> Int {
+  in_iron = if @pan(:iron) is :cooking(_) and @pourer(:iron) == cook { eggs_per_omelet } else { 0 }
+  in_copper = if @pan(:copper) is :cooking(_) and @pourer(:copper) == cook {
+    eggs_per_omelet
+  } else {
+    0
   }
 
-  carried + @eggs_in(:iron, owner) + @eggs_in(:copper, owner)
+  @carried_by(cook) + in_iron + in_copper
 }
 
 pub fn Food.new(stock: Stock) -> Food {
-  supplies = [
-    Supply { unused: stock.carton_of(:dot) },
-    Supply { unused: stock.carton_of(:gus) },
-    Supply { unused: stock.carton_of(:mei) },
-  ]
+  supplies: Supplies = match stock {
+    :shared(eggs) => :shared(Supply { unused: eggs })
+    :apiece(eggs) => :apiece([Supply { unused: eggs }; 3])
+  }
+
   Food { stock, supplies }
 }
 
 // Eggs only move one way: none goes back to the fridge, or comes back from a plate or the floor.
 pub spec fn Food.comes_after(self, earlier: Food) -> Bool {
-  @stock == earlier.stock and every owner: Cook {
-    (now, then) = (@own_supply(owner), earlier.own_supply(owner))
+  @stock == earlier.stock and every cook: Cook {
+    (now, then) = (@supply_for(cook), earlier.supply_for(cook))
     now.unused <= then.unused
       and now.omelets >= then.omelets
       and every mishap: Mishap { now.waste[Int(mishap)] >= then.waste[Int(mishap)] }
@@ -130,16 +140,12 @@ spec fn Food.is_prepared_from(self, earlier: Food) -> Bool {
     and @lost_to(:burnt) == earlier.lost_to(:burnt)
 }
 
-pub spec fn Food.own_supply(self, owner: Cook) -> Supply { @supplies[Int(owner)] }
+// The supply that the cook's cards use, whether it's everyone's or their own.
+pub fn Food.supply_for(self, cook: Cook) -> read Supply {
+  claim if @supplies is :shared(supply) { result == supply }
+  claim if @supplies is :apiece(own) { result == own[Int(cook)] }
 
-// The supply that the cook's cards use.
-pub fn Food.supply(self, cook: Cook) -> read Supply {
-  claim if @stock is :apiece(_) { result == @own_supply(cook) }
-  claim if @stock is :shared(_) {
-    result.unused == Cook.all.sum(owner => @own_supply(owner).unused)
-  }
-
-  @supplies[Int(@stock.owner_for(cook))]
+  @supplies.used_by(cook)
 }
 
 pub fn Food.carried_by(self, cook: Cook) -> Int { @carried[Int(cook)] }
@@ -149,81 +155,66 @@ pub fn Food.pan(self, pan: Pan) -> PanState { @pans[Int(pan)] }
 // The cook who last poured into the pan, and so whose eggs are in it if it's cooking.
 pub fn Food.pourer(self, pan: Pan) -> Cook { @pourers[Int(pan)] }
 
-pub fn Food.omelets(self) -> Int {
-  @supplies[0].omelets + @supplies[1].omelets + @supplies[2].omelets
-}
+pub fn Food.omelets(self) -> Int { @supplies.total(it => it.omelets) }
 
-pub fn Food.lost_to(self, mishap: Mishap) -> Int {
-  at = Int(mishap)
-  @supplies[0].waste[at] + @supplies[1].waste[at] + @supplies[2].waste[at]
-}
+pub fn Food.lost_to(self, mishap: Mishap) -> Int { @supplies.total(it => it.waste[Int(mishap)]) }
 
 pub fn Food.ledger(self) -> Ledger {
   claim result.unused + result.in_progress + result.served + result.spoiled == @stock.total()
   claim min(min(result.unused, result.in_progress), min(result.served, result.spoiled)) >= 0
 
   // With the sum, these leave in progress just the eggs that are in hand, bowl, jug or pan.
-  claim result.unused == Cook.all.sum(owner => @own_supply(owner).unused)
-    and result.served == @omelets() * eggs_per_omelet
+  claim result.unused == match @supplies {
+    :shared(supply) => supply.unused
+    :apiece(own) => Cook.all.sum(cook => own[Int(cook)].unused)
+  }
+
+  claim result.served == @omelets() * eggs_per_omelet
   claim result.spoiled == Mishap.all.sum(mishap => @lost_to(mishap))
 
-  (dot, gus, mei) = (@ledger_of(:dot), @ledger_of(:gus), @ledger_of(:mei))
+  taken = @in_hands_and_pans(:dot) + @in_hands_and_pans(:gus) + @in_hands_and_pans(:mei)
   Ledger {
-    unused: dot.unused + gus.unused + mei.unused,
-    in_progress: dot.in_progress + gus.in_progress + mei.in_progress,
-    served: dot.served + gus.served + mei.served,
-    spoiled: dot.spoiled + gus.spoiled + mei.spoiled,
+    unused: @supplies.total(it => it.unused),
+    in_progress: taken + @supplies.total(it => it.in_bowl + it.in_jug),
+    served: @omelets() * eggs_per_omelet,
+    spoiled: @supplies.total(it => it.waste.sum()),
   }
 }
 
-// What has become of one cook's carton.
-pub fn Food.ledger_of(self, owner: Cook) -> Ledger {
-  spec own = @own_supply(owner)
+// What has become of one cook's carton, on a day when they have one.
+pub fn Food.ledger_of(self, cook: Cook) -> Ledger {
+  require @stock is :apiece(_)
+  spec own = @supply_for(cook)
+  claim @stock is :apiece(carton)
+    and result.unused + result.in_progress + result.served + result.spoiled == carton
   claim min(min(result.unused, result.in_progress), min(result.served, result.spoiled)) >= 0
   claim result.unused == own.unused and result.served == own.omelets * eggs_per_omelet
   claim result.spoiled == own.waste.sum()
-  claim if @stock is :apiece(carton) {
-    result.unused + result.in_progress + result.served + result.spoiled == carton
-      and result.in_progress
-        == @carried_by(owner)
-          + own.in_bowl
-          + own.in_jug
-          + eggs_per_omelet * Pan.all.count(
-            pan => @pan(pan) is :cooking(_) and @pourer(pan) == owner
-          )
-  }
+  spec pans = Pan.all.count(pan => @pan(pan) is :cooking(_) and @pourer(pan) == cook)
+  claim result.in_progress == @carried_by(cook) + own.in_bowl + own.in_jug + eggs_per_omelet * pans
 
-  supply = @supplies[Int(owner)]
+  supply = @supply_for(cook)
   Ledger {
     unused: supply.unused,
-    in_progress: @in_progress(owner),
+    in_progress: @in_hands_and_pans(cook) + supply.in_bowl + supply.in_jug,
     served: supply.omelets * eggs_per_omelet,
     spoiled: supply.waste.sum(),
   }
 }
 
-fn Food.in_progress(self, owner: Cook) -> Int {
-  supply = @supplies[Int(owner)]
-  in_hand = match @stock {
-    :shared(_) => if owner == :dot { @carried.sum() } else { 0 }
-    :apiece(_) => @carried_by(owner)
-  }
-
-  in_hand + supply.in_bowl + supply.in_jug + @eggs_in(:iron, owner) + @eggs_in(:copper, owner)
+fn Food.in_hands_and_pans(self, cook: Cook) -> Int {
+  @carried_by(cook) + @eggs_in(:iron, cook) + @eggs_in(:copper, cook)
 }
 
-fn Food.eggs_in(self, pan: Pan, owner: Cook) -> Int {
-  is_owners = @pan(pan) is :cooking(_) and @stock.owner_for(@pourer(pan)) == owner
-  if is_owners { eggs_per_omelet } else { 0 }
+fn Food.eggs_in(self, pan: Pan, cook: Cook) -> Int {
+  if @pan(pan) is :cooking(_) and @pourer(pan) == cook { eggs_per_omelet } else { 0 }
 }
-
-fn Food.slot_of(self, cook: Cook) -> Int { Int(@stock.owner_for(cook)) }
 
 pub fn Food.fetch(edit self, cook: Cook) {
-  require @supply(cook).unused >= eggs_per_omelet
+  require @supply_for(cook).unused >= eggs_per_omelet
   claim @is_prepared_from(old self)
 
-  edit supply = @supplies[@slot_of(cook)]
+  edit supply = @supplies.used_by(cook)
   supply.unused -= eggs_per_omelet
   if @carried[Int(cook)] < most_eggs_carried {
     @carried[Int(cook)] += eggs_per_omelet
@@ -236,7 +227,7 @@ pub fn Food.crack(edit self, cook: Cook, bowl_size: Int) {
   require @carried_by(cook) >= eggs_per_omelet
   claim @is_prepared_from(old self)
 
-  edit supply = @supplies[@slot_of(cook)]
+  edit supply = @supplies.used_by(cook)
   @carried[Int(cook)] -= eggs_per_omelet
   if supply.in_bowl < bowl_size {
     supply.in_bowl += eggs_per_omelet
@@ -249,7 +240,7 @@ pub fn Food.crack(edit self, cook: Cook, bowl_size: Int) {
 pub fn Food.whisk(edit self, cook: Cook) {
   claim @is_prepared_from(old self)
 
-  edit supply = @supplies[@slot_of(cook)]
+  edit supply = @supplies.used_by(cook)
   if @is_whisk_dirty {
     supply.waste[Int(Mishap.tainted)] += supply.in_bowl
   } else {
@@ -261,11 +252,11 @@ pub fn Food.whisk(edit self, cook: Cook) {
 }
 
 pub fn Food.pour(edit self, cook: Cook, pan: Pan) {
-  require @supply(cook).in_jug >= eggs_per_omelet and @pan(pan) is :clean | :dirty
+  require @supply_for(cook).in_jug >= eggs_per_omelet and @pan(pan) is :clean | :dirty
   claim @is_prepared_from(old self)
 
   is_clean = @pan(pan) == :clean
-  edit supply = @supplies[@slot_of(cook)]
+  edit supply = @supplies.used_by(cook)
   supply.in_jug -= eggs_per_omelet
   @pourers[Int(pan)] = cook
   if is_clean {
@@ -285,6 +276,12 @@ pub fn Food.heat(edit self, pan: Pan, heat: Heat) {
     if other != pan { @pan(other) == old @pan(other) }
   }
 
+  // It takes no egg from a carton, a hand, a bowl or a jug, and serves none.
+  claim every cook: Cook {
+    (now, then) = (@supply_for(cook), old @supply_for(cook))
+    now == Supply { ..then, waste: now.waste } and @carried_by(cook) == old @carried_by(cook)
+  }
+
   claim match old @pan(pan) {
     :cooking(earlier) if earlier + 1 < heat.burns_at =>
       @pan(pan) is :cooking(later) and later == earlier + 1
@@ -296,7 +293,7 @@ pub fn Food.heat(edit self, pan: Pan, heat: Heat) {
   if ticks + 1 < heat.burns_at {
     @pans[Int(pan)] = :cooking(ticks + 1)
   } else {
-    @supplies[@slot_of(@pourer(pan))].waste[Int(Mishap.burnt)] += eggs_per_omelet
+    @supplies.used_by(@pourer(pan)).waste[Int(Mishap.burnt)] += eggs_per_omelet
     @pans[Int(pan)] = :ruined
   }
 }
@@ -306,7 +303,7 @@ pub fn Food.empty_pan(edit self, pan: Pan) {
   claim @comes_after(old self) and @lost_to(:burnt) == old @lost_to(:burnt)
   claim @omelets() == old @omelets() + if old @pan(pan) is :cooking(_) { 1 } else { 0 }
 
-  if @pan(pan) is :cooking(_) { @supplies[@slot_of(@pourer(pan))].omelets += 1 }
+  if @pan(pan) is :cooking(_) { @supplies.used_by(@pourer(pan)).omelets += 1 }
   @pans[Int(pan)] = :dirty
 }
 
@@ -314,7 +311,7 @@ pub fn Food.wash_pan(edit self, pan: Pan) {
   claim @is_prepared_from(old self)
 
   if @pan(pan) is :cooking(_) {
-    @supplies[@slot_of(@pourer(pan))].waste[Int(Mishap.rinsed)] += eggs_per_omelet
+    @supplies.used_by(@pourer(pan)).waste[Int(Mishap.rinsed)] += eggs_per_omelet
   }
 
   @pans[Int(pan)] = :clean

@@ -57,7 +57,7 @@ test "a dirty whisk spoils the bowl, but not what's already in the jug" {
   food.fetch(:gus)
   food.crack(:gus, 6)
   food.whisk(:dot)
-  expect food.lost_to(:tainted) == 2 and food.supply(:dot).in_jug == 4
+  expect food.lost_to(:tainted) == 2 and food.supply_for(:dot).in_jug == 4
 }
 
 test "hands and the bowl both overflow" {
@@ -65,7 +65,7 @@ test "hands and the bowl both overflow" {
   for _ in 0..3 { food.fetch(:mei) }
   expect food.carried_by(:mei) == 4 and food.lost_to(:dropped) == 2
   for _ in 0..2 { food.crack(:mei, 2) }
-  expect food.supply(:dot).in_bowl == 2 and food.lost_to(:spilled) == 2
+  expect food.supply_for(:dot).in_bowl == 2 and food.lost_to(:spilled) == 2
 }
 
 fn ledger_of(food: Food, cook: Cook) -> (Int, Int, Int, Int) {
@@ -93,5 +93,5 @@ test "with eggs apiece, what's served, burnt or rinsed away is counted to the co
   food.pour(:gus, :iron)
   food.wash_pan(:iron)
   expect Cook.all.map(cook => ledger_of(food, cook)) == [(8, 2, 0, 0), (6, 0, 2, 2), (8, 0, 0, 2)]
-  expect ledger(food) == (22, 2, 2, 4) and food.supply(:dot).in_bowl == 2
+  expect ledger(food) == (22, 2, 2, 4) and food.supply_for(:dot).in_bowl == 2
 }

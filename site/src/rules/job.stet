@@ -41,7 +41,7 @@ pub type Reading = work(Job) | watch | shrug(Excuse)
 pub fn read_card(card: Card, cook: Cook, custody: Custody, food: Food, setup: Setup) -> Reading {
   // A cook only works with a utensil that they hold, and with eggs that are there.
   claim match result {
-    :work(:fetch_eggs) => food.supply(cook).unused >= eggs_per_omelet
+    :work(:fetch_eggs) => food.supply_for(cook).unused >= eggs_per_omelet
     :work(:crack) => food.carried_by(cook) >= eggs_per_omelet
     :work(:whisk) | :work(:wash_whisk) => custody.holder(:whisk) == cook
     :work(:pour(pan)) | :work(:empty_pan(pan)) | :work(:wash_pan(pan)) =>
@@ -70,7 +70,7 @@ pub fn read_card(card: Card, cook: Cook, custody: Custody, food: Food, setup: Se
 
   // Cook never pours into a pan that's on the stove, or into a dirty one if a clean one is in hand.
   claim if result is :work(:pour(pan)) {
-    food.supply(cook).in_jug >= eggs_per_omelet
+    food.supply_for(cook).in_jug >= eggs_per_omelet
       and food.pan(pan) is :clean | :dirty
       and every other: Pan {
         if custody.holder(other.thing) == cook and food.pan(other) == :clean {
@@ -93,7 +93,7 @@ pub fn read_card(card: Card, cook: Cook, custody: Custody, food: Food, setup: Se
   claim (result == :work(:look_in)) == (card == :go_home and not is_out_of_eggs)
 
   has_whisk = custody.holder(:whisk) == cook
-  supply = food.supply(cook)
+  supply = food.supply_for(cook)
   match card {
     :fetch_eggs =>
       work_if(supply.unused >= eggs_per_omelet, :fetch_eggs, lacking(:fridge_empty, food.stock))
@@ -151,7 +151,11 @@ fn read_cook(cook: Cook, custody: Custody, food: Food) -> Reading {
   clean = held_pan(cook, custody, pan => food.pan(pan) == :clean)
   dirty = held_pan(cook, custody, pan => food.pan(pan) == :dirty)
   pan = clean else dirty else return :shrug(:no_pan)
-  work_if(food.supply(cook).in_jug >= eggs_per_omelet, :pour(pan), lacking(:jug_empty, food.stock))
+  work_if(
+    food.supply_for(cook).in_jug >= eggs_per_omelet,
+    :pour(pan),
+    lacking(:jug_empty, food.stock),
+  )
 }
 
 fn read_serve(cook: Cook, custody: Custody, food: Food, setup: Setup) -> Reading {

@@ -615,6 +615,9 @@ fn Kitchen.finish(edit self, cook: Cook, job: Job, setup: Setup) {
       and @custody.wait_of(cook) is none
   }
 
+  claim @food.omelets()
+    == old @food.omelets() + Pan.all.count(pan => is_turned_out(pan, old @food, @food))
+
   match job {
     :fetch_eggs => @food.fetch(cook)
     // The utensil became the cook's when it was handed out, before this tick.

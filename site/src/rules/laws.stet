@@ -77,8 +77,8 @@ pub spec fn holds_nothing(cook: Cook, custody: Custody) -> Bool {
   every thing: Thing { custody.holder(thing) != cook }
 }
 
-// Whether the fridge has eggs for the cook. `Food.supply` claims which of its eggs those are.
-pub spec fn has_eggs_for(cook: Cook, food: Food) -> Bool { food.supply(cook).unused > 0 }
+// Whether the fridge has eggs for the cook. `Food.supply_for` claims which of its eggs those are.
+pub spec fn has_eggs_for(cook: Cook, food: Food) -> Bool { food.supply_for(cook).unused > 0 }
 
 // A cook only leaves by doing Go home. If the fridge had no eggs for them and they held nothing,
 // the card does send them home. They only shrug at it over something that they hold.
@@ -187,7 +187,7 @@ pub spec fn serves_out_of_turn(custody: Custody, before: Food, after: Food, setu
 // Whether the cook's hands, carton, bowl, jug and omelets have changed only by their own work at a
 // card that uses them.
 pub spec fn keeps_own_eggs(cook: Cook, activity: Activity, before: Food, after: Food) -> Bool {
-  (was, now) = (before.own_supply(cook), after.own_supply(cook))
+  (was, now) = (before.supply_for(cook), after.supply_for(cook))
   (now.unused == was.unused or activity == :work(:fetch_eggs))
     and (after.carried_by(cook) == before.carried_by(cook)
       or activity is :work(:fetch_eggs | :crack))

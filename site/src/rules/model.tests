@@ -324,7 +324,7 @@ fn expect_agreement(setup: Setup, plan: Plan) {
     (kitchen, food) = (frame.kitchen, frame.kitchen.food)
     expect food.ledger() == tally(diner.eggs)
     for cook in Cook.all {
-      supply = food.supply(cook)
+      supply = food.supply_for(cook)
       expect (supply.in_bowl, supply.in_jug)
         == (diner.count_for(cook, :bowl), diner.count_for(cook, :jug))
       if setup.eggs is :apiece(_) {

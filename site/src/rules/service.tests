@@ -15,7 +15,7 @@ fn all_with(routine: Str) -> Text { "{routine}-{routine}-{routine}" }
 fn Service.food_left(self) -> Food { @frames[@score.ticks].kitchen.food }
 
 fn Service.omelets_by_cook(self) -> List<Int> {
-  Cook.all.map(cook => @food_left().supply(cook).omelets)
+  Cook.all.map(cook => @food_left().supply_for(cook).omelets)
 }
 
 // The iron pan, and then the copper one.
@@ -314,8 +314,9 @@ test "routines that pass eggs from cook to cook feed nobody at the weekend" {
   service = served_on(:saturday, "eioksI-cosC-ewkbW")
   food = service.food_left()
   expect service.ending == :noon and service.score.omelets == 0
-  expect food.supply(:dot).in_bowl == 6 and food.supply(:dot).waste[Int(Mishap.spilled)] == 26
-  expect food.supply(:gus).unused == 32 and food.supply(:mei).in_jug == 32
+  expect food.supply_for(:dot).in_bowl == 6
+    and food.supply_for(:dot).waste[Int(Mishap.spilled)] == 26
+  expect food.supply_for(:gus).unused == 32 and food.supply_for(:mei).in_jug == 32
 }
 
 test "Saturday is fed by three like routines, and quickest by whisking four eggs at once" {

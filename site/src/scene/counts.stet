@@ -6,13 +6,13 @@ import ./room { Bowl, Jug }
 
 pub view Counts(food: Food, bowl_size: Int) {
   <div class="counts">
-    if food.stock is :shared(_) {
-      <p><SupplyCounts supply={food.supply(:dot)} bowl_size={bowl_size}/></p>
+    if food.supplies is :shared(supply) {
+      <p><SupplyCounts supply={supply} bowl_size={bowl_size}/></p>
     } else {
       for cook in Cook.all {
         <p class={cook.name}>
           <b>{cook.label}</b>
-          <SupplyCounts supply={food.supply(cook)} bowl_size={bowl_size}/>
+          <SupplyCounts supply={food.supply_for(cook)} bowl_size={bowl_size}/>
         </p>
       }
     }

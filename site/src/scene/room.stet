@@ -72,10 +72,12 @@ view Fridge(food: Food) {
     <rect x="-46" y="-92" width="92" height="156" rx="14" fill="#f6a9a0"/>
     <path stroke-width="4" d="M 35 22 v 22"/>
   </g>
-  if food.stock is :shared(_) {
-    <SharedEggs eggs={food.ledger().unused}/>
+  if food.supplies is :shared(supply) {
+    <SharedEggs eggs={supply.unused}/>
   } else {
-    for cook in Cook.all { <Carton cook={cook} eggs={food.supply(cook).unused}/> }
+    for cook in Cook.all {
+      <Carton cook={cook} eggs={food.supply_for(cook).unused}/>
+    }
   }
 }
 
@@ -154,15 +156,14 @@ view Hook(has_whisk: Bool) {
 
 view Counter(food: Food, bowl_size: Int) {
   <Cabinet color="#f3d27a"/>
-  if food.stock is :shared(_) {
-    supply = food.supply(:dot)
+  if food.supplies is :shared(supply) {
     <g transform="translate(-26 -2)"><Bowl eggs={supply.in_bowl}/></g>
     <g transform="translate(26 -2)"><Jug eggs={supply.in_jug}/></g>
     <text class="caption count" x="-27" y="-40">"bowl {supply.in_bowl}/{bowl_size}"</text>
     <text class="caption count" x="26" y="-52">"jug {supply.in_jug}"</text>
   } else {
     for cook in Cook.all {
-      <Shelf cook={cook} supply={food.supply(cook)} bowl_size={bowl_size}/>
+      <Shelf cook={cook} supply={food.supply_for(cook)} bowl_size={bowl_size}/>
     }
   }
 }
