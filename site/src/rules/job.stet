@@ -3,7 +3,7 @@ import ./cards { Card }
 import ./crew { Cook, Thing }
 import ./custody { Custody }
 import ./food { Food, Pan, Stock, eggs_per_omelet }
-import ./laws { has_eggs_for, holds_nothing, washes }
+import ./laws { has_eggs_for, has_set, holds_nothing, washes }
 import ./setup { Setup, omelets_ordered }
 
 // Why a card couldn't be done.
@@ -115,10 +115,6 @@ pub fn read_card(card: Card, cook: Cook, custody: Custody, food: Food, setup: Se
     :go_home =>
       work_if(Thing.all.all(thing => custody.holder(thing) != cook), :go_home, :washing_up_left)
   }
-}
-
-pub spec fn has_set(pan: Pan, food: Food, setup: Setup) -> Bool {
-  food.pan(pan) is :cooking(ticks) and setup.heat(pan).sets_at <= ticks
 }
 
 spec fn is_asked_for(job: Job, card: Card, cook: Cook, custody: Custody) -> Bool {

@@ -3,10 +3,11 @@ import ./cards { Card, Plan, ticks_for }
 import ./circle { Link, is_deadlocked, link_from }
 import ./crew { Cook, Need, PerCook, Thing }
 import ./custody { Custody }
+import ./deadlock { circles_last }
 import ./food { Food, Pan, eggs_per_omelet }
-import ./job { Excuse, Job, has_set, read_card }
+import ./job { Excuse, Job, read_card }
 import ./laws {
-  follows_routine, gives_up, has_burnt, has_eggs_for, holds_both_pans, holds_nothing,
+  follows_routine, gives_up, has_burnt, has_eggs_for, has_set, holds_both_pans, holds_nothing,
   leaves_by_the_card, is_due_to_burn, is_equipped, is_turned_out, is_work_of_cooks, keeps_own_eggs,
   passes_over, serves_out_of_turn, shows_real_waits, takes_off,
 }
@@ -141,26 +142,6 @@ pub fn Kitchen.advanced(self, setup: Setup, plan: Plan) -> (Kitchen, PerCook<Act
   var later = copy self
   activities = later.advance(setup, plan)
   (later, activities)
-}
-
-// A tick later, each cook who was named is waiting for the same things from the same holders.
-pub proof fn nobody_named_gets_out(kitchen: Kitchen, setup: Setup, plan: Plan) {
-  require kitchen.is_shared_out(setup, plan) and kitchen.has_room_to_count()
-
-  spec later = kitchen.advanced(setup, plan).0
-  claim every link in circle.find(kitchen.custody) { link.is_real(later.custody) }
-  claim circle.find(kitchen.custody).is_empty()
-    or circle.find(later.custody) == circle.find(kitchen.custody)
-
-  spec links = circle.find(kitchen.custody)
-  prove every link in links { link_from(kitchen.custody, link.cook) == link }
-  prove every link in links { link_from(later.custody, link.cook) == link }
-  proof same_links_same_circle(kitchen.custody, later.custody)
-}
-
-proof fn same_links_same_circle(before: Custody, after: Custody) {
-  require every link in circle.find(before) { link_from(after, link.cook) == link }
-  claim circle.find(before).is_empty() or circle.find(after) == circle.find(before)
 }
 
 // Runs the kitchen for one tick, and returns what each cook did in it.
@@ -377,33 +358,6 @@ pub fn Kitchen.advance(edit self, setup: Setup, plan: Plan) -> PerCook<Activity>
   }
 
   activities
-}
-
-// A cook whose holders are all waiting can't have been handed anything.
-proof fn circles_last(before: Custody, after: Custody) {
-  require every thing: Thing {
-    if before.holder(thing) is some(holder) and before.wait_of(holder) is not none {
-      after.holder(thing) == holder
-    }
-  }
-
-  require every cook: Cook {
-    if before.wait_of(cook) is some(wait) {
-      after.wait_of(cook) == wait or after.has(cook, wait.need)
-    }
-  }
-
-  claim every group: PerCook<Bool> {
-    if is_deadlocked(before, group) { is_deadlocked(after, group) }
-  }
-
-  claim every group: PerCook<Bool> {
-    every cook: Cook {
-      if is_deadlocked(before, group) and group[Int(cook)] {
-        link_from(after, cook) == link_from(before, cook)
-      }
-    }
-  }
 }
 
 fn Kitchen.take_turns(edit self, setup: Setup, plan: Plan) -> PerCook<Activity> {

@@ -1,10 +1,9 @@
-// The terms in which kitchen.stet's claims are written. None of this runs, and it's kept apart from
+// The terms in which the kitchen's claims are written. None of this runs, and it's kept apart from
 // the code that it judges, so that one slip can't change both.
 import ./cards { Card, Plan, ticks_for }
 import ./crew { Cook, PerCook, Thing }
 import ./custody { Custody }
 import ./food { Food, Pan, PanState }
-import ./job { has_set }
 import ./kitchen { Activity, Worker }
 import ./setup { Setup, is_in_aisle, omelets_ordered }
 
@@ -122,6 +121,10 @@ pub spec fn gives_up(
     :whisk => activity == :work(:wash_whisk) and has_finished
     :aisle => activity is :walk(_) and not is_in_aisle(after.spot)
   }
+}
+
+pub spec fn has_set(pan: Pan, food: Food, setup: Setup) -> Bool {
+  food.pan(pan) is :cooking(ticks) and setup.heat(pan).sets_at <= ticks
 }
 
 pub spec fn is_due_to_burn(pan: Pan, food: Food, setup: Setup) -> Bool {

@@ -3,8 +3,9 @@ import ./cards { Card }
 import ./circle { Link }
 import ./crew { Cook, Thing }
 import ./food { Pan }
-import ./job { Excuse, has_set, is_ready }
+import ./job { Excuse, is_ready }
 import ./kitchen { Activity, Kitchen }
+import ./laws { has_set }
 import ./service { Frame }
 import ./setup { Setup }
 

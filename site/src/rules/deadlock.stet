@@ -1,0 +1,55 @@
+// The proofs that cooks who wait on each other in a circle never get out of it. None of this runs.
+import ./cards { Plan }
+import ./circle { is_deadlocked, link_from }
+import ./crew { Cook, PerCook, Thing }
+import ./custody { Custody }
+import ./kitchen { Kitchen }
+import ./setup { Setup }
+
+// A cook whose holders are all waiting can't have been handed anything.
+pub proof fn circles_last(before: Custody, after: Custody) {
+  require every thing: Thing {
+    if before.holder(thing) is some(holder) and before.wait_of(holder) is not none {
+      after.holder(thing) == holder
+    }
+  }
+
+  require every cook: Cook {
+    if before.wait_of(cook) is some(wait) {
+      after.wait_of(cook) == wait or after.has(cook, wait.need)
+    }
+  }
+
+  claim every group: PerCook<Bool> {
+    if is_deadlocked(before, group) { is_deadlocked(after, group) }
+  }
+
+  claim every group: PerCook<Bool> {
+    every cook: Cook {
+      if is_deadlocked(before, group) and group[Int(cook)] {
+        link_from(after, cook) == link_from(before, cook)
+      }
+    }
+  }
+}
+
+// A tick later, each cook who was named is waiting for the same things from the same holders.
+pub proof fn nobody_named_gets_out(kitchen: Kitchen, setup: Setup, plan: Plan) {
+  require kitchen.is_shared_out(setup, plan) and kitchen.has_room_to_count()
+
+  spec later = kitchen.advanced(setup, plan).0
+  claim every link in circle.find(kitchen.custody) { link.is_real(later.custody) }
+  claim circle.find(kitchen.custody).is_empty()
+    or circle.find(later.custody) == circle.find(kitchen.custody)
+
+  // `find` only goes by each cook's link, so it's enough that those stay as they were.
+  spec links = circle.find(kitchen.custody)
+  prove every link in links { link_from(kitchen.custody, link.cook) == link }
+  prove every link in links { link_from(later.custody, link.cook) == link }
+  proof same_links_same_circle(kitchen.custody, later.custody)
+}
+
+proof fn same_links_same_circle(before: Custody, after: Custody) {
+  require every link in circle.find(before) { link_from(after, link.cook) == link }
+  claim circle.find(before).is_empty() or circle.find(after) == circle.find(before)
+}
