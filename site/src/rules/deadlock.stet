@@ -4,10 +4,11 @@ import ./circle { is_deadlocked, link_from }
 import ./crew { Cook, PerCook, Thing }
 import ./custody { Custody }
 import ./kitchen { Kitchen }
+import ./laws { circles_last }
 import ./setup { Setup }
 
 // A cook whose holders are all waiting can't have been handed anything.
-pub proof fn circles_last(before: Custody, after: Custody) {
+pub proof fn nobody_frees_a_circle(before: Custody, after: Custody) {
   require every thing: Thing {
     if before.holder(thing) is some(holder) and before.wait_of(holder) is not none {
       after.holder(thing) == holder
@@ -20,17 +21,7 @@ pub proof fn circles_last(before: Custody, after: Custody) {
     }
   }
 
-  claim every group: PerCook<Bool> {
-    if is_deadlocked(before, group) { is_deadlocked(after, group) }
-  }
-
-  claim every group: PerCook<Bool> {
-    every cook: Cook {
-      if is_deadlocked(before, group) and group[Int(cook)] {
-        link_from(after, cook) == link_from(before, cook)
-      }
-    }
-  }
+  claim circles_last(before, after)
 }
 
 // A tick later, each cook who was named is waiting for the same things from the same holders.

@@ -3,7 +3,7 @@ import ./cards { Card, Plan, ticks_for }
 import ./circle { Link, is_deadlocked, link_from }
 import ./crew { Cook, Need, PerCook, Thing }
 import ./custody { Custody }
-import ./deadlock { circles_last }
+import ./deadlock
 import ./food { Food, Pan, eggs_per_omelet }
 import ./job { Excuse, Job, read_card }
 import ./laws {
@@ -90,7 +90,7 @@ pub fn Kitchen.card_index(self, cook: Cook, plan: Plan) -> Int? {
   if size == 0 or @is_home(cook) { none } else { @worker(cook).cards_done % size }
 }
 
-fn Kitchen.card(self, cook: Cook, plan: Plan) -> Card? {
+pub fn Kitchen.card(self, cook: Cook, plan: Plan) -> Card? {
   plan.routine(cook)[try @card_index(cook, plan)]
 }
 
@@ -144,220 +144,93 @@ pub fn Kitchen.advanced(self, setup: Setup, plan: Plan) -> (Kitchen, PerCook<Act
   (later, activities)
 }
 
-// Runs the kitchen for one tick, and returns what each cook did in it.
+// Runs the kitchen for one tick, and returns what each cook did in it. Each law is spelled out in
+// laws.stet, in this order.
 pub fn Kitchen.advance(edit self, setup: Setup, plan: Plan) -> PerCook<Activity> {
   proved require @is_shared_out(setup, plan) and @has_room_to_count()
   claim never panics
-  spec before = old @custody
-  claim @tick == old @tick + 1 and @food.stock == old @food.stock
+  spec before = old self
+  claim @tick == before.tick + 1
+
+  // The cooks.
+  claim shows_real_waits(result, before.custody)
+  claim laws.all_follow_routines(result, before, self, setup, plan)
+  claim laws.all_are_equipped(result, before.custody)
+
+  // Going home.
+  claim laws.all_leave_by_the_card(result, before, self)
+  claim laws.nobody_comes_back(result, before, self)
+  claim laws.looking_in_is_no_shrug(result, @food)
+
+  // Who holds what, and who waits for it.
   claim @is_shared_out(setup, plan)
+  claim laws.things_go_only_where_needed(before, self, setup, plan)
+  claim laws.any_pan_is_never_a_second(before, self, plan)
+  claim laws.things_pass_in_turn(result, before, self, @needs(setup, plan))
+  claim laws.waits_are_timed_truly(before, self)
+  claim laws.circles_last(before.custody, @custody)
+  claim laws.standstills_last(before, self, plan)
 
-  // What's reported is what happened. The waits are the real ones, and the rest is by the cards.
-  claim shows_real_waits(result, before)
-  claim every cook: Cook {
-    follows_routine(cook, result[Int(cook)], old @worker(cook), @worker(cook), setup, plan)
-  }
+  // The stove.
+  claim laws.omelets_keep_cooking(before.food, @food, setup)
+  claim laws.omelets_burn_on_time(result, before, self, setup)
+  claim laws.only_ready_omelets_are_served(before.food, @food, setup)
+  claim laws.nobody_passes_over_an_omelet(result, before, self, setup)
+  claim not serves_out_of_turn(before.custody, before.food, @food, setup)
+  claim laws.none_burns_for_one_that_could_wait(before, self, setup)
 
-  // A cook goes home when their card lets them, and then stays there and does nothing.
-  claim every cook: Cook {
-    leaves_by_the_card(cook, result[Int(cook)], before, old @food, @is_home(cook))
-  }
-
-  claim every cook: Cook {
-    if old @is_home(cook) {
-      result[Int(cook)] == :home and @worker(cook) == old @worker(cook)
-    }
-  }
-
-  // Looking in while the fridge has eggs for them is no shrug.
-  claim every cook: Cook {
-    if result[Int(cook)] is :shrug(:go_home, _) { not has_eggs_for(cook, @food) }
-  }
-
-  // Nobody uses a utensil that isn't theirs, or is handed a thing that they have no use for.
-  claim every cook: Cook { is_equipped(cook, result[Int(cook)], before) }
-  claim every thing: Thing {
-    if @custody.holder(thing) is some(cook) and before.holder(thing) != cook {
-      @calls_for(cook, thing, setup, plan)
-    }
-  }
-
-  // Fetch any pan never gives a cook a second pan.
-  claim every cook: Cook {
-    if @card(cook, plan) == Card.fetch_any_pan and holds_both_pans(cook, @custody) {
-      holds_both_pans(cook, before)
-    }
-  }
-
-  // A thing stays with its holder until they give it up. Then it goes to the cook who has waited
-  // longest, even if the one who gave it up wants it straight back.
-  claim every thing: Thing {
-    if before.holder(thing) is some(holder)
-        and not gives_up(thing, before, result[Int(holder)], old @worker(holder), @worker(holder)) {
-      @custody.holder(thing) == holder
-    } else {
-      @custody.went_to_first_in_line(thing, before, @needs(setup, plan))
-    }
-  }
-
-  // A wait is timed from when it really began, and it ends only when the cook gets what they need.
-  claim every cook: Cook {
-    match before.wait_of(cook) {
-      some(wait) => @custody.wait_of(cook) == wait
-        or (@custody.wait_of(cook) is none and @custody.has(cook, wait.need))
-      none => if @custody.wait_of(cook) is some(wait) { wait.since == @tick }
-    }
-  }
-
-  // Nobody is left waiting for a thing that's free.
-  claim every cook: Cook { @custody.wait_of(cook) is none or @custody.is_blocked(cook) }
-
-  // Cooks who wait on each other in a circle never get out of it.
-  claim every group: PerCook<Bool> {
-    if is_deadlocked(before, group) { is_deadlocked(@custody, group) }
-  }
-
-  claim every group: PerCook<Bool> {
-    every cook: Cook {
-      if is_deadlocked(before, group) and group[Int(cook)] {
-        link_from(@custody, cook) == link_from(before, cook)
-      }
-    }
-  }
-
-  // A standstill is for ever: nobody moves, nothing changes hands, and nothing more is served.
-  claim if (old self).is_stuck(plan) {
-    @is_stuck(plan)
-      and @workers == old @workers
-      and @custody == before
-      and @food.omelets() == old @food.omelets()
-  }
-
-  // An omelet that stays on the stove keeps cooking, wherever the cooks are, until it burns.
-  claim every pan: Pan {
-    if old @food.pan(pan) is :cooking(earlier) and @food.pan(pan) is :cooking(later) {
-      later == earlier + 1 and later < setup.heat(pan).burns_at
-    }
-  }
-
-  // It burns on the very tick that its time comes, and until then only its cook can take it off.
-  claim every pan: Pan {
-    if old @food.pan(pan) is :cooking(earlier) and @food.pan(pan) is not :cooking(_) {
-      (is_due_to_burn(pan, old @food, setup) and has_burnt(pan, old @food, @food))
-        or (before.holder(pan.thing) is some(holder)
-          and takes_off(pan, earlier, before, result[Int(holder)], @food.pan(pan), setup))
-    }
-  }
-
-  claim @food.lost_to(:burnt)
-    == old @food.lost_to(:burnt)
-      + eggs_per_omelet * Pan.all.count(pan => has_burnt(pan, old @food, @food))
-
-  // A new omelet has cooked for just the tick in which it was poured.
-  claim every pan: Pan {
-    if old @food.pan(pan) is not :cooking(_) and @food.pan(pan) is :cooking(ticks) { ticks == 1 }
-  }
-
-  // What the player sees is what the cook finds. An omelet is served just if it's turned out in a
-  // tick that began with it on the stove, and then it was ready as that tick began.
-  claim @food.omelets()
-    == old @food.omelets() + Pan.all.count(pan => is_turned_out(pan, old @food, @food))
-  claim every pan: Pan {
-    if is_turned_out(pan, old @food, @food) { has_set(pan, old @food, setup) }
-  }
-
-  // A cook who's on a Serve card, and has an omelet ready, turns one out.
-  claim every cook: Cook {
-    not passes_over(cook, result[Int(cook)], before, old @food, @food, setup)
-  }
-
-  // Of two that are ready, it's the one that will burn first. So no omelet burns while its cook is
-  // serving another that had time to spare.
-  claim not serves_out_of_turn(before, old @food, @food, setup)
-  claim every served: Pan {
-    every lost: Pan {
-      if is_turned_out(served, old @food, @food)
-          and has_burnt(lost, old @food, @food)
-          and before.holder(served.thing) == before.holder(lost.thing) {
-        is_due_to_burn(served, old @food, setup)
-      }
-    }
-  }
-
-  // If cooks have their own eggs, none passes between them. Each cook's add up to their carton, as
-  // Food claims, and nobody else's work can change what they have.
-  claim if @food.stock is :apiece(_) {
-    every cook: Cook { keeps_own_eggs(cook, result[Int(cook)], old @food, @food) }
-  }
-
-  claim @food.comes_after(old @food)
-  claim if old @food.omelets() <= omelets_ordered { @food.omelets() <= omelets_ordered }
+  // The eggs.
+  claim @food.comes_after(before.food)
+  claim laws.all_keep_own_eggs(result, before.food, @food)
+  claim if before.food.omelets() <= omelets_ordered { @food.omelets() <= omelets_ordered }
 
   // The stove comes after the cooks, so that they find the pans as the frame shows them.
   activities = @take_turns(setup, plan)
-  spec unheated = @food
   @food.heat(:iron, setup.iron)
   @food.heat(:copper, setup.copper)
-  prove every cook: Cook {
-    if has_eggs_for(cook, @food) { has_eggs_for(cook, unheated) }
-  }
-
   @tick += 1
+  @share_out(setup, plan)
+  proof deadlock.nobody_frees_a_circle(before.custody, @custody)
+  activities
+}
 
-  // In a standstill nobody has taken a turn, so there's nothing new to share out.
-  prove if (old self).is_stuck(plan) {
-    (every cook: Cook {
-      activities[Int(cook)] is :wait(_) | :idle | :home and @worker(cook) == old @worker(cook)
-    })
-      and (every thing: Thing { @custody.holder(thing) == before.holder(thing) })
-      and @food.omelets() == old @food.omelets()
-  }
-
-  // A cook who's waiting has put nothing back.
-  spec unshared = @custody
-  prove every thing: Thing {
-    if before.holder(thing) is some(holder) and before.wait_of(holder) is not none {
-      unshared.holder(thing) == holder
+// Hands out what's free to those who need it next, and has the rest of them wait.
+fn Kitchen.share_out(edit self, setup: Setup, plan: Plan) {
+  // Whoever is waiting began in an earlier tick, and still needs the same thing.
+  proved require every cook: Cook {
+    if @custody.wait_of(cook) is some(wait) {
+      wait.since < @tick and @called_for(cook, setup, plan) == wait.need
     }
   }
 
-  prove every thing: Thing {
-    unshared.holder(thing) is none or unshared.holder(thing) == before.holder(thing)
-  }
-
-  prove every cook: Cook {
-    if before.wait_of(cook) is some(wait) { (old self).called_for(cook, setup, plan) == wait.need }
-  }
-
-  prove every cook: Cook {
-    if before.wait_of(cook) is some(wait) { @called_for(cook, setup, plan) == wait.need }
+  claim never panics
+  spec before = old self
+  claim @tick == before.tick and @food == before.food and @workers == before.workers
+  claim @is_shared_out(setup, plan)
+  claim laws.things_go_only_where_needed(before, self, setup, plan)
+  claim laws.any_pan_is_never_a_second(before, self, plan)
+  claim laws.waits_are_timed_truly(before, self)
+  claim every thing: Thing {
+    if before.custody.holder(thing) is some(holder) {
+      @custody.holder(thing) == holder
+    } else {
+      @custody.went_to_first_in_line(thing, before.custody, @needs(setup, plan))
+    }
   }
 
   needs = @needs(setup, plan)
   prove every cook: Cook {
-    if @is_home(cook) {
-      needs[Int(cook)] is none and unshared.wait_of(cook) is none and holds_nothing(cook, unshared)
-    }
+    if @is_home(cook) { needs[Int(cook)] is none }
   }
 
   @custody.share_out(needs, @tick)
   prove @needs(setup, plan) == needs
   prove every cook: Cook {
     if @card(cook, plan) == Card.fetch_any_pan {
-      (unshared.wait_of(cook)?.need else needs[Int(cook)]) is none | some(:any_pan | :the(:aisle))
+      (before.custody.wait_of(cook)?.need else needs[Int(cook)]) is none
+        | some(:any_pan | :the(:aisle))
     }
   }
-
-  prove every thing: Thing {
-    if unshared.holder(thing) is none { @custody.went_to_first_in_line(thing, unshared, needs) }
-  }
-
-  proof circles_last(before, @custody)
-  prove if (old self).is_stuck(plan) {
-    every cook: Cook { @custody.wait_of(cook) == before.wait_of(cook) }
-  }
-
-  activities
 }
 
 fn Kitchen.take_turns(edit self, setup: Setup, plan: Plan) -> PerCook<Activity> {
@@ -366,11 +239,13 @@ fn Kitchen.take_turns(edit self, setup: Setup, plan: Plan) -> PerCook<Activity> 
   spec before = old @custody
   claim @tick == old @tick and @food.stock == old @food.stock
   claim shows_real_waits(result, before)
-  claim every cook: Cook { @custody.wait_of(cook) == before.wait_of(cook) }
-  claim every cook: Cook {
-    follows_routine(cook, result[Int(cook)], old @worker(cook), @worker(cook), setup, plan)
-  }
+  claim laws.all_follow_routines(result, old self, self, setup, plan)
+  claim laws.all_are_equipped(result, before)
+  claim laws.all_leave_by_the_card(result, old self, self)
+  claim laws.looking_in_is_no_shrug(result, @food)
 
+  // Things are only put back, and nobody joins or leaves a line.
+  claim every cook: Cook { @custody.wait_of(cook) == before.wait_of(cook) }
   claim every thing: Thing {
     if before.holder(thing) is some(holder)
         and gives_up(thing, before, result[Int(holder)], old @worker(holder), @worker(holder)) {
@@ -380,15 +255,21 @@ fn Kitchen.take_turns(edit self, setup: Setup, plan: Plan) -> PerCook<Activity> 
     }
   }
 
-  claim every cook: Cook {
-    leaves_by_the_card(cook, result[Int(cook)], before, old @food, @is_home(cook))
+  // So a cook who's waiting still has all that they held, and needs what they did.
+  claim every thing: Thing {
+    if before.holder(thing) is some(holder) and before.wait_of(holder) is not none {
+      @custody.holder(thing) == holder
+    }
   }
 
   claim every cook: Cook {
-    if result[Int(cook)] is :shrug(:go_home, _) { not has_eggs_for(cook, @food) }
+    if before.wait_of(cook) is some(wait) { @called_for(cook, setup, plan) == wait.need }
   }
 
-  claim every cook: Cook { is_equipped(cook, result[Int(cook)], before) }
+  // In a standstill nobody takes a turn.
+  claim laws.standstills_last(old self, self, plan)
+
+  // Omelets are only poured and taken off, since the stove has yet to heat them.
   claim every pan: Pan {
     if @food.pan(pan) is :cooking(_) {
       old @food.pan(pan) == :clean or old @food.pan(pan) == @food.pan(pan)
@@ -402,16 +283,10 @@ fn Kitchen.take_turns(edit self, setup: Setup, plan: Plan) -> PerCook<Activity> 
     }
   }
 
-  claim if @food.stock is :apiece(_) {
-    every cook: Cook { keeps_own_eggs(cook, result[Int(cook)], old @food, @food) }
-  }
-
-  claim is_work_of_cooks(old @food, @food)
-  claim every cook: Cook {
-    not passes_over(cook, result[Int(cook)], before, old @food, @food, setup)
-  }
-
+  claim laws.nobody_passes_over_an_omelet(result, old self, self, setup)
   claim not serves_out_of_turn(before, old @food, @food, setup)
+  claim is_work_of_cooks(old @food, @food)
+  claim laws.all_keep_own_eggs(result, old @food, @food)
 
   // What's put back during the tick isn't handed out until its end, so go by how it began.
   at_start = copy @custody
