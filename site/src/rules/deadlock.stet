@@ -1,7 +1,7 @@
 // The proofs that cooks who wait on each other in a circle never get out of it. None of this runs.
 import ./cards { Plan }
-import ./circle { is_deadlocked, link_from }
-import ./crew { Cook, PerCook, Thing }
+import ./circle { link_from }
+import ./crew { Cook, Thing }
 import ./custody { Custody }
 import ./kitchen { Kitchen }
 import ./laws { circles_last }

@@ -117,7 +117,7 @@ pub fn read_card(card: Card, cook: Cook, custody: Custody, food: Food, setup: Se
   }
 }
 
-spec fn is_asked_for(job: Job, card: Card, cook: Cook, custody: Custody) -> Bool {
+pub spec fn is_asked_for(job: Job, card: Card, cook: Cook, custody: Custody) -> Bool {
   match job {
     :fetch_eggs => card == :fetch_eggs
     :pick_up => card.takes is not none

@@ -1,15 +1,15 @@
 // The whole kitchen at one moment, and how it gets to the next.
 import ./cards { Card, Plan, ticks_for }
-import ./circle { Link, is_deadlocked, link_from }
+import ./circle { Link, link_from }
 import ./crew { Cook, Need, PerCook, Thing }
 import ./custody { Custody }
 import ./deadlock
-import ./food { Food, Pan, eggs_per_omelet }
-import ./job { Excuse, Job, read_card }
+import ./food { Food, Pan }
+import ./job { Excuse, Job, is_asked_for, read_card }
 import ./laws {
-  follows_routine, gives_up, has_burnt, has_eggs_for, has_set, holds_both_pans, holds_nothing,
-  leaves_by_the_card, is_due_to_burn, is_equipped, is_turned_out, is_work_of_cooks, keeps_own_eggs,
-  passes_over, serves_out_of_turn, shows_real_waits, takes_off,
+  follows_routine, gives_up, has_eggs_for, holds_both_pans, holds_nothing, leaves_by_the_card,
+  is_equipped, is_turned_out, is_work_of_cooks, keeps_own_eggs, passes_over, serves_out_of_turn,
+  shows_real_waits, takes_off,
 }
 import ./setup { Setup, Spot, is_in_aisle, omelets_ordered, starting_spot }
 
@@ -190,6 +190,8 @@ pub fn Kitchen.advance(edit self, setup: Setup, plan: Plan) -> PerCook<Activity>
   @food.heat(:copper, setup.copper)
   @tick += 1
   @share_out(setup, plan)
+
+  // Those who were waiting have put nothing back, so no circle has opened.
   proof deadlock.nobody_frees_a_circle(before.custody, @custody)
   activities
 }
@@ -219,12 +221,15 @@ fn Kitchen.share_out(edit self, setup: Setup, plan: Plan) {
   }
 
   needs = @needs(setup, plan)
+
+  // A cook at home asks for nothing, so they'll still hold nothing and wait for nothing.
   prove every cook: Cook {
     if @is_home(cook) { needs[Int(cook)] is none }
   }
 
   @custody.share_out(needs, @tick)
-  prove @needs(setup, plan) == needs
+
+  // A cook on Fetch any pan never asked for a pan by name, which is the only way to get a second.
   prove every cook: Cook {
     if @card(cook, plan) == Card.fetch_any_pan {
       (before.custody.wait_of(cook)?.need else needs[Int(cook)]) is none
@@ -290,6 +295,9 @@ fn Kitchen.take_turns(edit self, setup: Setup, plan: Plan) -> PerCook<Activity> 
 
   // What's put back during the tick isn't handed out until its end, so go by how it began.
   at_start = copy @custody
+
+  // Each cook finds the fridge as their seniors left it. The steps carry that back to the tick's
+  // start, which they can since no egg ever goes back in.
   dot = @wait_or_act(:dot, at_start, setup, plan)
   prove leaves_by_the_card(:dot, dot, before, old @food, @is_home(:dot))
   gus = @wait_or_act(:gus, at_start, setup, plan)
@@ -414,7 +422,7 @@ fn Kitchen.act(edit self, cook: Cook, setup: Setup, plan: Plan) -> Activity {
     :work(job) => {
       @workers[Int(cook)].progress += 1
       if @worker(cook).progress >= ticks_for(card, cook) {
-        @finish(cook, job, setup)
+        @finish(cook, card, job, setup)
         @turn_card(cook)
       }
 
@@ -436,16 +444,26 @@ fn Kitchen.turn_card(edit self, cook: Cook) {
   worker.progress = 0
 }
 
-fn Kitchen.finish(edit self, cook: Cook, job: Job, setup: Setup) {
-  proved require if job is :pour(pan) | :wash_pan(pan) { @custody.holder(pan.thing) == cook }
+fn Kitchen.finish(edit self, cook: Cook, card: Card, job: Job, setup: Setup) {
+  proved require is_asked_for(job, card, cook, @custody)
+  proved require if job is :pour(pan) | :empty_pan(pan) | :wash_pan(pan) {
+    @custody.holder(pan.thing) == cook
+  }
+
   proved require if job == :go_home {
     not has_eggs_for(cook, @food)
       and holds_nothing(cook, @custody)
       and @custody.wait_of(cook) is none
   }
 
+  // These let `act` be proved without going through every job again.
   claim @food.omelets()
     == old @food.omelets() + Pan.all.count(pan => is_turned_out(pan, old @food, @food))
+  claim if @food.stock is :apiece(_) {
+    every other: Cook {
+      keeps_own_eggs(other, if other == cook { :work(card) } else { :idle }, old @food, @food)
+    }
+  }
 
   match job {
     :fetch_eggs => @food.fetch(cook)

@@ -1,4 +1,3 @@
-import ./cards { Plan }
 import ./days { Day }
 import ./plans { plan_of }
 import ./service { run }
