@@ -28,10 +28,6 @@
 .standings b { white-space: nowrap; color: var(--primary-text) }
 .met b { color: light-dark(#1f6b2c, #8fe09c) }
 
-.ring { fill: none; stroke: var(--ketchup); stroke-width: 4 }
-.arrow { fill: var(--ketchup) }
-.wanted { fill: #ffe0dc; stroke: var(--ketchup); stroke-width: 2 }
-
 .alarm {
   position: absolute;
   inset: 19% 0 auto;

@@ -1,16 +1,15 @@
 // What the page says about a circle, and about how the service ended.
-import math { tau }
 import ./rules/best { Goal, Standing }
 import ./rules/circle { Link }
-import ./rules/crew { Cook }
 import ./rules/days { Day }
 import ./rules/food { Mishap }
 import ./rules/kitchen { Kitchen }
 import ./rules/service { Ending, Score, Service }
 import ./rules/setup { omelets_ordered }
 import ./rules/spans
-import ./scene/faces { Face }
-import ./scene/glyphs { Egg, ObstacleGlyph, Omelet, ThingGlyph }
+import ./scene/faces { Cheers }
+import ./scene/glyphs { Egg, Omelet }
+import ./scene/ring { Ring }
 import ./week { Star }
 import ./wording { loss, minutes, names, waiting_on }
 
@@ -59,15 +58,6 @@ pub view Verdict(day: Day, service: Service, kitchen: Kitchen, children: view())
       <div class="row">children()</div>
     </div>
   </div>
-}
-
-view Cheers() {
-  for cook in Cook.all {
-    <g transform="translate({Int(cook) * 60 - 60} {if cook == :gus { -22 } else { -6 }}) scale(1.8)">
-      <Face cook={cook} mood={:pleased}/>
-    </g>
-  }
-  <g transform="translate(0 46) scale(4)"><Omelet/></g>
 }
 
 // These go by this service alone, whatever stars the day has already.
@@ -121,72 +111,4 @@ pub view CircleAlarm(kitchen: Kitchen) {
 view CircleInWords(links: [Link]) {
   <b>"A circle! "</b>
   {links.map(link => "{link.cook.label} waits for {waiting_on(link)}.").join(" ")}
-}
-
-// An arrow leads from each cook, by way of what they want, to each cook who has it. Most go
-// clockwise around the ring.
-view Ring(links: [Link]) {
-  live share = 1.0 / F64(links.size)
-
-  for at, link in links key at {
-    next = links[(at + 1) % links.size].cook
-    turn = (F64(at) - 0.5) * @share
-    if link.holdings().all(((_, holder)) => holder == next) {
-      <Arc turn={turn} share={@share}><ObstacleGlyph obstacle={link.obstacle}/></Arc>
-      continue
-    }
-
-    for (thing, holder) in link.holdings() key thing {
-      if holder == next {
-        <Arc turn={turn} share={@share}><ThingGlyph thing={thing}/></Arc>
-      } else {
-        <Chord turn={turn}><ThingGlyph thing={thing}/></Chord>
-      }
-    }
-  }
-
-  // The faces come last, and hide the ends of the lines.
-  for at, link in links key at {
-    <g transform={on_ring((F64(at) - 0.5) * @share)}>
-      <g transform="translate(0 5) scale(1.2)"><Face cook={link.cook} mood={:cross}/></g>
-    </g>
-  }
-}
-
-// This goes from the cook at `turn` to the next one, who is `share` of a turn further on.
-view Arc(turn: F64, share: F64, children: view()) {
-  <circle
-    class="ring"
-    r={ring_radius}
-    pathLength="1"
-    stroke-dasharray="{share} 1"
-    transform="rotate({turn * 360.0 - 90.0})"
-  />
-  <path
-    class="arrow"
-    d="M -7 -8 l 14 9 l -14 7 z"
-    transform="rotate({(turn + share) * 360.0 - 33.0}) translate(0 {-ring_radius})"
-  />
-  <g transform={on_ring(turn + share * 0.44)}><circle class="wanted" r="18"/>children()</g>
-}
-
-// This cuts across a ring of three, from the cook at `turn` back to the one before. It's drawn from
-// right to left, and then turned into place.
-view Chord(turn: F64, children: view()) {
-  live degrees = turn * 360.0 - 60.0
-
-  <g class="chord" transform="rotate({@degrees})">
-    <path class="ring" d="M 60 -35 q -60 12 -120 0"/>
-    <path class="arrow" d="M -14 -37 l -15 6 l 13 9 z"/>
-    <g transform="translate(5 -29) rotate({-@degrees})">
-      <circle class="wanted" r="16"/>children()
-    </g>
-  </g>
-}
-
-const ring_radius = 70.0
-
-// A whole turn goes once around the ring, from the top.
-fn on_ring(turn: F64) -> Text {
-  "translate({ring_radius * (turn * tau).sin()} {-ring_radius * (turn * tau).cos()})"
 }

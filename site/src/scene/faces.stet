@@ -1,6 +1,7 @@
 // The cooks' heads, each centered on the origin.
 import ../rules/crew { Cook }
 import ../rules/service { Frame }
+import ./glyphs { Omelet }
 
 pub table Mood | features: Str {
   content      | "M -4 6 q 4 4 8 0"
@@ -59,4 +60,14 @@ pub view Portrait(cook: Cook, mood: Mood = :content) {
   <svg class="portrait" viewBox="-25 -34 50 50" aria-hidden="true">
     <Face cook={cook} mood={mood}/>
   </svg>
+}
+
+// All three cooks, pleased, over an omelet.
+pub view Cheers() {
+  for cook in Cook.all {
+    <g transform="translate({Int(cook) * 60 - 60} {if cook == :gus { -22 } else { -6 }}) scale(1.8)">
+      <Face cook={cook} mood={:pleased}/>
+    </g>
+  }
+  <g transform="translate(0 46) scale(4)"><Omelet/></g>
 }
