@@ -33,7 +33,7 @@ pub view Eggs(food: Food) {
     if @eggs.spoiled > 0 {
       <ul>
         for mishap in Mishap.all {
-          if food.lost_to(mishap) > 0 { <li>{loss(food, mishap)}</li> }
+          if food.lost_to(mishap) > 0 { <li>{loss(mishap, food.lost_to(mishap))}</li> }
         }
       </ul>
     }

@@ -67,7 +67,7 @@ view Finale() {
   if @is_put_aside {
     <CircleAlarm kitchen={playback.frame.kitchen}/>
   } else {
-    <Verdict day={game.day} service={game.service} kitchen={playback.frame.kitchen}>
+    <Verdict day={game.day} service={game.service}>
       if @next_day is some(day) {
         <button class="small primary" on.click={game.choose_day(day)}>"Next day"</button>
       }

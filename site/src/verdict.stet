@@ -2,11 +2,10 @@
 import ./rules/best { Goal, Standing }
 import ./rules/circle { Link }
 import ./rules/days { Day }
-import ./rules/food { Mishap }
 import ./rules/kitchen { Kitchen }
+import ./rules/reasons { Reason, reasons_for }
 import ./rules/service { Ending, Score, Service }
 import ./rules/setup { omelets_ordered }
-import ./rules/spans
 import ./scene/faces { Cheers }
 import ./scene/glyphs { Egg, Omelet }
 import ./scene/ring { Ring }
@@ -21,11 +20,11 @@ table headline(ending: Ending) -> Str {
   :noon        => "It's noon, and the bus can't wait"
 }
 
-// `kitchen` is the kitchen as the service ended, and the children are buttons for what to do next.
-pub view Verdict(day: Day, service: Service, kitchen: Kitchen, children: view()) {
-  live links = circle.find(kitchen.custody)
+// The children are buttons for what to do next.
+pub view Verdict(day: Day, service: Service, children: view()) {
+  live links = circle.find(service.last_kitchen().custody)
   live score = service.score
-  live kept = service.kept_by_washing_up()
+  live reasons = reasons_for(service)
 
   <div class="verdict" class.won={service.ending == :fed}>
     <svg viewBox="-94 -90 188 188" aria-hidden="true">
@@ -45,13 +44,7 @@ pub view Verdict(day: Day, service: Service, kitchen: Kitchen, children: view())
         "{@score.omelets} of {omelets_ordered} omelets · {minutes(@score.ticks)} minutes · "
         {@score.cards.with_noun("card", "cards")}
       </p>
-      if not @links.is_empty() { <p class="reason"><CircleInWords links={@links}/></p> }
-      if service.ending != :fed and @links.is_empty() {
-        <Troubles service={service} kitchen={kitchen}/>
-      }
-      if not @kept.is_empty() {
-        <p class="reason">"{names(@kept)} couldn't go home without washing up first."</p>
-      }
+      for at, reason in @reasons key at { <p class="reason"><ReasonInWords reason={reason}/></p> }
     </div>
     <div class="next">
       <Standings day={day} score={@score}/>
@@ -83,21 +76,17 @@ fn in_words(goal: Goal, standing: Standing) -> Text {
   }
 }
 
-view Troubles(service: Service, kitchen: Kitchen) {
-  live worst = Mishap.all.max_by(mishap => kitchen.food.lost_to(mishap))
-  live delays = spans.delays(spans.up_to(spans.of_all_cooks(service.frames), kitchen.tick))
-
-  if @worst is some(mishap) and kitchen.food.lost_to(mishap) > 0 {
-    <p class="reason">"The biggest loss: {loss(kitchen.food, mishap)}."</p>
-  }
-  if spans.first_futile_card(service.frames) is some((cook, card, excuse)) {
-    <p class="reason">
-      "{cook.label} shrugged at every {card.label} card, at first with “{excuse.label}”."
-    </p>
-  } else if @delays.first() is some(delay) {
-    <p class="reason">
-      "{delay.link.cook.label} spent {minutes(delay.ticks)} minutes waiting for {waiting_on(delay.link)}."
-    </p>
+view ReasonInWords(reason: Reason) {
+  match reason {
+    :circle(links) => <CircleInWords links={links}/>
+    :biggest_loss(mishap, eggs) => "The biggest loss: {loss(mishap, eggs)}."
+    :futile_card(
+      cook, card, excuse,
+    ) => "{cook.label} shrugged at every {card.label} card, at first with “{excuse.label}”."
+    :longest_delay(
+      delay
+    ) => "{delay.link.cook.label} spent {minutes(delay.ticks)} minutes waiting for {waiting_on(delay.link)}."
+    :kept_by_washing_up(cooks) => "{names(cooks)} couldn't go home without washing up first."
   }
 }
 

@@ -2,7 +2,7 @@
 import ./rules/cards { Card }
 import ./rules/circle { Link }
 import ./rules/crew { Cook }
-import ./rules/food { Food, Mishap }
+import ./rules/food { Mishap }
 import ./rules/kitchen { Activity }
 import ./rules/setup { Setup, ticks_per_minute }
 
@@ -14,7 +14,7 @@ pub fn clock_time(setup: Setup, tick: Int) -> Text {
 
 pub fn minutes(ticks: Int) -> Text { (F64(ticks) / F64(ticks_per_minute)).to_fixed(1) }
 
-pub fn loss(food: Food, mishap: Mishap) -> Text { "{food.lost_to(mishap)} eggs {mishap.label}" }
+pub fn loss(mishap: Mishap, eggs: Int) -> Text { "{eggs} eggs {mishap.label}" }
 
 pub fn names(cooks: [Cook]) -> Text {
   labels = cooks.map(cook => cook.label)

@@ -24,16 +24,11 @@ pub data Score { omelets: Int, ticks: Int, cards: Int }
 // There's a frame for each tick from 0 to `score.ticks`, including both.
 pub data Service { frames: List<Frame>, ending: Ending, score: Score }
 
+pub fn Service.last_kitchen(self) -> read Kitchen { @frames[@score.ticks].kitchen }
+
 // The first tick at which the cook has gone home.
 pub fn Service.home_time(self, cook: Cook) -> Int? {
   @frames.find_where(frame => frame.kitchen.is_home(cook))
-}
-
-// The cooks who shrugged at Go home, and were still at work when service ended.
-pub fn Service.kept_by_washing_up(self) -> List<Cook> {
-  Cook.all.filter(cook => {
-    @home_time(cook) is none and @frames.any(frame => frame.activity(cook) is :shrug(:go_home, _))
-  })
 }
 
 pub fn run(setup: Setup, plan: Plan) -> Service {

@@ -12,7 +12,7 @@ fn served_on(day: Day, code: Str) -> Service { run(day.setup(), plan_of(code)) }
 
 fn all_with(routine: Str) -> Text { "{routine}-{routine}-{routine}" }
 
-fn Service.food_left(self) -> Food { @frames[@score.ticks].kitchen.food }
+fn Service.food_left(self) -> Food { @last_kitchen().food }
 
 fn Service.omelets_by_cook(self) -> List<Int> {
   Cook.all.map(cook => @food_left().supply_for(cook).omelets)
@@ -59,8 +59,7 @@ test "an omelet that's served on the stroke of noon counts" {
 test "a fortieth omelet that takes the last two eggs is a win" {
   plan = plan_of("ewkbW-cosC-ewkbW")
   service = run(Setup { eggs: :shared(80) }, plan)
-  expect service.ending == :fed
-    and service.frames[service.score.ticks].kitchen.food.ledger().unused == 0
+  expect service.ending == :fed and service.last_kitchen().food.ledger().unused == 0
 }
 
 test "service ends when the last egg goes down the sink" {
@@ -195,7 +194,7 @@ test "with any routines, things go to whoever was seen to wait longest" (
   service = run(Setup { minutes_to_noon: 12, sink, hook }, plan)
   for thing in Thing.all { expect_fair_shares(service.frames, thing) }
   if service.ending == :standstill {
-    expect not circle.find(service.frames[service.score.ticks].kitchen.custody).is_empty()
+    expect not circle.find(service.last_kitchen().custody).is_empty()
   }
 }
 

@@ -1,9 +1,8 @@
 // Turns a service's frames into the bars of a timeline, and adds up who waited for what.
-import ./cards { Card }
 import ./circle { Link }
 import ./crew { Cook, Thing }
 import ./food { Pan }
-import ./job { Excuse, is_ready }
+import ./job { is_ready }
 import ./kitchen { Activity, Kitchen }
 import ./laws { has_set }
 import ./service { Frame }
@@ -150,60 +149,4 @@ pub fn delays(activities: [Span<Activity>]) -> List<Delay> {
 
 spec fn ticks_waited(span: Span<Activity>, link: Link) -> Int {
   if span.what == :wait(link) { span.to - span.from } else { 0 }
-}
-
-// The first shrug at a card that its cook never once got started on, which is usually the root of
-// the trouble when nothing gets cooked.
-pub fn first_futile_card(frames: [Frame]) -> (Cook, Card, Excuse)? {
-  // What's said of the cook is true, and nothing is said only if there's no such card.
-  claim if result is some((cook, card, excuse)) {
-    gets_nowhere_with(card, cook, frames)
-      and any frame in frames { frame.activity(cook) == :shrug(card, excuse) }
-  }
-
-  claim if result is none {
-    every frame in frames {
-      every cook: Cook {
-        if frame.activity(cook) is :shrug(card, _) { not gets_nowhere_with(card, cook, frames) }
-      }
-    }
-  }
-
-  var started = Set<(Cook, Card)>()
-  for at, frame in frames {
-    invariant every cook: Cook {
-      every card: Card {
-        started.has((cook, card)) != gets_nowhere_with(card, cook, frames[..at])
-      }
-    }
-
-    for cook in Cook.all {
-      match frame.activity(cook) {
-        :work(card) => started.add((cook, card))
-        :watch => started.add((cook, Card.serve))
-        else => {}
-      }
-    }
-  }
-
-  for frame in frames {
-    for cook in Cook.all {
-      :shrug(card, excuse) = frame.activity(cook) else continue
-      if not started.has((cook, card)) { return (cook, card, excuse) }
-    }
-  }
-
-  none
-}
-
-// The cook spends no time on the card, other than in getting to it and shrugging. Every activity is
-// listed, so that a new one has to be judged too.
-spec fn gets_nowhere_with(card: Card, cook: Cook, frames: [Frame]) -> Bool {
-  every frame in frames {
-    match frame.activity(cook) {
-      :idle | :home | :walk(_) | :wait(_) | :shrug(_, _) => true
-      :work(worked) => worked != card
-      :watch => card != :serve
-    }
-  }
 }
