@@ -6,7 +6,7 @@ import ./playback
 import ./rules/crew { Cook }
 import ./rules/food { Food, Ledger, Mishap }
 import ./rules/spans { Delay }
-import ./wording { loss, minutes }
+import ./wording { loss, minutes, words_for }
 
 pub view Eggs(food: Food) {
   live eggs = food.ledger()
@@ -67,13 +67,14 @@ pub data DelayRow { cook: Text, thing: Text, holder: Text, times: Int, ticks: In
 pub DelayRow is fields.Fields
 
 fn row_for(delay: Delay) -> DelayRow {
-  (thing, holder): (Text, Text) = match delay.link.obstacle {
-    :held(wanted, by) => (wanted.label, by.label)
-    :both_pans(iron, copper) if iron == copper => ("any pan", "{iron.label} (both)")
-    :both_pans(iron, copper) => ("any pan", "{iron.label} (iron), {copper.label} (copper)")
+  words = words_for(delay.link.obstacle)
+  DelayRow {
+    cook: delay.link.cook.label,
+    thing: words.thing,
+    holder: words.held_by,
+    times: delay.times,
+    ticks: delay.ticks,
   }
-
-  DelayRow { cook: delay.link.cook.label, thing, holder, times: delay.times, ticks: delay.ticks }
 }
 
 pub view Delays() {

@@ -2,14 +2,13 @@
 import ./game
 import ./overview { Overview }
 import ./playback
-import ./rules/circle { Link }
 import ./rules/crew { Cook, Thing }
 import ./rules/kitchen { Activity }
 import ./rules/setup { ticks_per_minute }
 import ./rules/spans { Span }
 import ./scene/faces { Portrait }
 import ./scene/glyphs { CardGlyph, Inline, ObstacleGlyph }
-import ./wording { clock_time, doing, minutes, waiting_on }
+import ./wording { clock_time, doing, minutes, words_for }
 
 // Bars are only drawn within this many ticks of now. The styles see to it that no lane shows more.
 const reach = 130
@@ -93,7 +92,7 @@ view CookLane(cook: Cook) {
           :work(card) if span.to - span.from > 1 => <Inline><CardGlyph card={card}/></Inline>
           :wait(link) if span.to - span.from > 1 => {
             <Inline><ObstacleGlyph obstacle={link.obstacle}/></Inline>
-            if span.to - span.from > 6 { <span>{wait_caption(link)}</span> }
+            if span.to - span.from > 6 { <span>{words_for(link.obstacle).caption}</span> }
           }
           else => {}
         }
@@ -116,15 +115,6 @@ view HomeBar(cook: Cook, from: Int) {
       if playback.seen - from > 18 { "gone home at {minutes(from)} min" } else { {minutes(from)} }
     </span>
   </Bar>
-}
-
-fn wait_caption(link: Link) -> Text {
-  :both_pans(iron, copper) = link.obstacle else return waiting_on(link)
-  if iron == copper {
-    "any pan: {iron.label}'s"
-  } else {
-    "any pan: {iron.label}'s or {copper.label}'s"
-  }
 }
 
 fn kind_of(activity: Activity) -> Literal {

@@ -10,7 +10,7 @@ import ./scene/faces { Cheers }
 import ./scene/glyphs { Egg, Omelet }
 import ./scene/ring { Ring }
 import ./week { Star }
-import ./wording { loss, minutes, names, waiting_on }
+import ./wording { loss, minutes, names, words_for }
 
 table headline(ending: Ending) -> Str {
   :fed         => "Everybody ate!"
@@ -80,12 +80,14 @@ view ReasonInWords(reason: Reason) {
   match reason {
     :circle(links) => <CircleInWords links={links}/>
     :biggest_loss(mishap, eggs) => "The biggest loss: {loss(mishap, eggs)}."
-    :futile_card(
-      cook, card, excuse,
-    ) => "{cook.label} shrugged at every {card.label} card, at first with “{excuse.label}”."
-    :longest_delay(
-      delay
-    ) => "{delay.link.cook.label} spent {minutes(delay.ticks)} minutes waiting for {waiting_on(delay.link)}."
+    :futile_card(cook, card, excuse) => {
+      quoted = "“{excuse.label}”"
+      "{cook.label} shrugged at every {card.label} card, at first with {quoted}."
+    }
+    :longest_delay(delay) => {
+      (cook, awaited) = (delay.link.cook, words_for(delay.link.obstacle).awaited)
+      "{cook.label} spent {minutes(delay.ticks)} minutes waiting for {awaited}."
+    }
     :kept_by_washing_up(cooks) => "{names(cooks)} couldn't go home without washing up first."
   }
 }
@@ -99,5 +101,5 @@ pub view CircleAlarm(kitchen: Kitchen) {
 
 view CircleInWords(links: [Link]) {
   <b>"A circle! "</b>
-  {links.map(link => "{link.cook.label} waits for {waiting_on(link)}.").join(" ")}
+  {links.map(link => "{link.cook.label} waits for {words_for(link.obstacle).awaited}.").join(" ")}
 }

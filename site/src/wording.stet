@@ -1,7 +1,7 @@
 // Puts times and events into words.
 import ./rules/cards { Card }
-import ./rules/circle { Link }
-import ./rules/crew { Cook }
+import ./rules/circle { Obstacle }
+import ./rules/crew { Cook, Thing }
 import ./rules/food { Mishap }
 import ./rules/kitchen { Activity }
 import ./rules/setup { Setup, ticks_per_minute }
@@ -31,20 +31,59 @@ pub fn doing(activity: Activity) -> Text {
     :work(card) => working_on(card)
     :watch => "watches the omelet set"
     :shrug(_, excuse) => "shrugs: {excuse.label}"
-    :wait(link) => match link.obstacle {
-      :held(thing, holder) => "waits for the {thing.label}, which {holder.label} has"
-      :both_pans(iron, copper) if iron == copper => "waits for any pan, and {iron.label} has both"
-      :both_pans(iron, copper) => "waits for any pan, which {iron.label} and {copper.label} have"
-    }
+    :wait(link) => words_for(link.obstacle).activity
   }
 }
 
-// This follows "waits for".
-pub fn waiting_on(link: Link) -> Text {
-  match link.obstacle {
-    :held(:aisle, holder) => "{holder.label} to leave the aisle"
-    :held(thing, holder) => "{holder.label}'s {thing.label}"
-    :both_pans(iron, copper) => "{iron.label}'s iron pan or {copper.label}'s copper pan"
+// Each place that tells of a wait has its own words for it.
+pub data WaitWords {
+  // This follows the name of the cook who's waiting.
+  activity: Text,
+  // This follows "waits for", in a circle or on the ending's card.
+  awaited: Text,
+  // This has to fit on a bar of the timeline.
+  caption: Text,
+  // These are two columns of the table of waits.
+  thing: Text,
+  held_by: Text,
+}
+
+pub fn words_for(obstacle: Obstacle) -> WaitWords {
+  match obstacle {
+    :held(thing, holder) => words_for_thing(thing, holder)
+    :both_pans(iron, copper) => words_for_any_pan(iron, copper)
+  }
+}
+
+fn words_for_thing(thing: Thing, holder: Cook) -> WaitWords {
+  awaited = if thing == :aisle { "{holder.label} to leave the aisle" } else { "{holder.label}'s {thing.label}" }
+  WaitWords {
+    activity: "waits for the {thing.label}, which {holder.label} has",
+    awaited,
+    caption: awaited,
+    thing: thing.label,
+    held_by: holder.label,
+  }
+}
+
+fn words_for_any_pan(iron: Cook, copper: Cook) -> WaitWords {
+  awaited = "{iron.label}'s iron pan or {copper.label}'s copper pan"
+  if iron == copper {
+    return WaitWords {
+      activity: "waits for any pan, and {iron.label} has both",
+      awaited,
+      caption: "any pan: {iron.label}'s",
+      thing: "any pan",
+      held_by: "{iron.label} (both)",
+    }
+  }
+
+  WaitWords {
+    activity: "waits for any pan, which {iron.label} and {copper.label} have",
+    awaited,
+    caption: "any pan: {iron.label}'s or {copper.label}'s",
+    thing: "any pan",
+    held_by: "{iron.label} (iron), {copper.label} (copper)",
   }
 }
 
