@@ -67,9 +67,9 @@ pub data DelayRow { cook: Text, thing: Text, holder: Text, times: Int, ticks: In
 pub DelayRow is fields.Fields
 
 fn row_for(delay: Delay) -> DelayRow {
-  words = words_for(delay.link.obstacle)
+  words = words_for(delay.holdup.obstacle)
   DelayRow {
-    cook: delay.link.cook.label,
+    cook: delay.holdup.cook.label,
     thing: words.thing,
     holder: words.held_by,
     times: delay.times,

@@ -1,6 +1,6 @@
 import test_tabs { css, open_tab }
 import ./helpers { ending_of, look_at, managers_ending, table_rows }
-import ./rules/circle { Link }
+import ./rules/circle { Holdup }
 import ./rules/crew { Cook }
 import ./rules/days { Day }
 import ./rules/service { run }
@@ -75,23 +75,23 @@ test "the waits are added up as far as the clock has got" {
 test "on every day, the table of waits has each tick that a cook spent waiting" {
   day = Day.all[each(0..Day.all.size)]
   service = run(day.setup(), day.managers_plan())
-  var totals = Map<Link, (Int, Int)>()
+  var totals = Map<Holdup, (Int, Int)>()
   for tick, frame in service.frames[..service.score.ticks] {
     for cook in Cook.all {
-      :wait(link) = frame.activity(cook) else continue
-      edit total = totals.get_or_insert(link, (0, 0))
-      if tick == 0 or service.frames[tick - 1].activity(cook) != :wait(link) { total.0 += 1 }
+      :wait(holdup) = frame.activity(cook) else continue
+      edit total = totals.get_or_insert(holdup, (0, 0))
+      if tick == 0 or service.frames[tick - 1].activity(cook) != :wait(holdup) { total.0 += 1 }
       total.1 += 1
     }
   }
 
-  rows = totals.map((link, (times, ticks)) => {
-    awaited = match link.obstacle {
+  rows = totals.map((holdup, (times, ticks)) => {
+    awaited = match holdup.obstacle {
       :held(thing, holder) => "{thing.label} {holder.label}"
       :both_pans(iron, copper) => "any pan {iron.label} (iron), {copper.label} (copper)"
     }
 
-    "{link.cook.label} {awaited} {times} {ticks / 10}.{ticks % 10}"
+    "{holdup.cook.label} {awaited} {times} {ticks / 10}.{ticks % 10}"
   })
 
   tab = managers_ending(day)

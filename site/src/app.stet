@@ -50,7 +50,7 @@ view Stage() {
         setup={game.setup}
         frame={playback.frame}
         next={playback.next_frame}
-        progress={playback.part_of_tick}
+        part_of_tick={playback.part_of_tick}
       />
       <div role="status">
         if playback.is_over { <Finale/> } else { <CircleAlarm kitchen={playback.frame.kitchen}/> }

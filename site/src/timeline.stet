@@ -90,9 +90,9 @@ view CookLane(cook: Cook) {
       >
         match span.what {
           :work(card) if span.to - span.from > 1 => <Inline><CardGlyph card={card}/></Inline>
-          :wait(link) if span.to - span.from > 1 => {
-            <Inline><ObstacleGlyph obstacle={link.obstacle}/></Inline>
-            if span.to - span.from > 6 { <span>{words_for(link.obstacle).caption}</span> }
+          :wait(holdup) if span.to - span.from > 1 => {
+            <Inline><ObstacleGlyph obstacle={holdup.obstacle}/></Inline>
+            if span.to - span.from > 6 { <span>{words_for(holdup.obstacle).caption}</span> }
           }
           else => {}
         }

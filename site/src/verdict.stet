@@ -1,6 +1,6 @@
 // What the page says about a circle, and about how the service ended.
 import ./rules/best { Goal, Standing }
-import ./rules/circle { Link }
+import ./rules/circle { Holdup }
 import ./rules/days { Day }
 import ./rules/kitchen { Kitchen }
 import ./rules/reasons { Reason, reasons_for }
@@ -22,7 +22,7 @@ table headline(ending: Ending) -> Str {
 
 // The children are buttons for what to do next.
 pub view Verdict(day: Day, service: Service, children: view()) {
-  live links = circle.find(service.last_kitchen().custody)
+  live holdups = circle.find(service.last_kitchen().custody)
   live score = service.score
   live reasons = reasons_for(service)
 
@@ -30,8 +30,8 @@ pub view Verdict(day: Day, service: Service, children: view()) {
     <svg viewBox="-94 -90 188 188" aria-hidden="true">
       if service.ending == :fed {
         <Cheers/>
-      } else if not @links.is_empty() {
-        <Ring links={@links}/>
+      } else if not @holdups.is_empty() {
+        <Ring holdups={@holdups}/>
       } else {
         <g transform="scale(5)">
           if @score.omelets > 0 { <Omelet/> } else { <Egg/> }
@@ -78,14 +78,14 @@ fn in_words(goal: Goal, standing: Standing) -> Text {
 
 view ReasonInWords(reason: Reason) {
   match reason {
-    :circle(links) => <CircleInWords links={links}/>
+    :circle(holdups) => <CircleInWords holdups={holdups}/>
     :biggest_loss(mishap, eggs) => "The biggest loss: {loss(mishap, eggs)}."
     :futile_card(cook, card, excuse) => {
       quoted = "“{excuse.label}”"
       "{cook.label} shrugged at every {card.label} card, at first with {quoted}."
     }
     :longest_delay(delay) => {
-      (cook, awaited) = (delay.link.cook, words_for(delay.link.obstacle).awaited)
+      (cook, awaited) = (delay.holdup.cook, words_for(delay.holdup.obstacle).awaited)
       "{cook.label} spent {minutes(delay.ticks)} minutes waiting for {awaited}."
     }
     :kept_by_washing_up(cooks) => "{names(cooks)} couldn't go home without washing up first."
@@ -94,12 +94,16 @@ view ReasonInWords(reason: Reason) {
 
 // This names a circle as soon as it closes, while service is still going on around it.
 pub view CircleAlarm(kitchen: Kitchen) {
-  live links = circle.find(kitchen.custody)
+  live holdups = circle.find(kitchen.custody)
 
-  if not @links.is_empty() { <p class="alarm"><CircleInWords links={@links}/></p> }
+  if not @holdups.is_empty() { <p class="alarm"><CircleInWords holdups={@holdups}/></p> }
 }
 
-view CircleInWords(links: [Link]) {
+view CircleInWords(holdups: [Holdup]) {
   <b>"A circle! "</b>
-  {links.map(link => "{link.cook.label} waits for {words_for(link.obstacle).awaited}.").join(" ")}
+  {
+    holdups
+      .map(holdup => "{holdup.cook.label} waits for {words_for(holdup.obstacle).awaited}.")
+      .join(" ")
+  }
 }

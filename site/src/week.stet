@@ -53,19 +53,19 @@ pub view Scoreboard() {
   live record = game.saved.best_for(game.day)
 
   <section class="panel scoreboard" aria-label="Score">
-    <Figure
+    <ScoreFigure
       goal={:feed}
       amount="{playback.frame.kitchen.food.omelets()}"
       unit="Good omelets"
       best={none}
     />
-    <Figure
+    <ScoreFigure
       goal={:hurry}
       amount={minutes(playback.tick)}
       unit="Minutes"
       best={@record.map(it => minutes(it.ticks))}
     />
-    <Figure
+    <ScoreFigure
       goal={:economize}
       amount="{game.plan.card_count()}"
       unit="Cards"
@@ -74,7 +74,7 @@ pub view Scoreboard() {
   </section>
 }
 
-view Figure(goal: Goal, amount: Str, unit: Str, best: Text?) {
+view ScoreFigure(goal: Goal, amount: Str, unit: Str, best: Text?) {
   live record = game.saved.best_for(game.day)
   live is_met = goal.is_met(game.day, @record)
 

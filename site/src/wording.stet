@@ -31,7 +31,7 @@ pub fn doing(activity: Activity) -> Text {
     :work(card) => working_on(card)
     :watch => "watches the omelet set"
     :shrug(_, excuse) => "shrugs: {excuse.label}"
-    :wait(link) => words_for(link.obstacle).activity
+    :wait(holdup) => words_for(holdup.obstacle).activity
   }
 }
 
@@ -56,7 +56,12 @@ pub fn words_for(obstacle: Obstacle) -> WaitWords {
 }
 
 fn words_for_thing(thing: Thing, holder: Cook) -> WaitWords {
-  awaited = if thing == :aisle { "{holder.label} to leave the aisle" } else { "{holder.label}'s {thing.label}" }
+  awaited = if thing == :aisle {
+    "{holder.label} to leave the aisle"
+  } else {
+    "{holder.label}'s {thing.label}"
+  }
+
   WaitWords {
     activity: "waits for the {thing.label}, which {holder.label} has",
     awaited,

@@ -4,17 +4,19 @@ import ./custody { Custody }
 
 // What a cook is waiting for, and who has it.
 pub type Obstacle = held(Thing, by: Cook) | both_pans(iron: Cook, copper: Cook)
-pub data Link { cook: Cook, obstacle: Obstacle }
+
+// One cook's wait, as it's seen from outside. Custody's `Wait` is their place in line.
+pub data Holdup { cook: Cook, obstacle: Obstacle }
 
 // Each thing that would end the wait, with its holder.
-pub fn Link.holdings(self) -> List<(Thing, Cook)> {
+pub fn Holdup.holdings(self) -> List<(Thing, Cook)> {
   match @obstacle {
     :held(thing, holder) => [(thing, holder)]
     :both_pans(iron, copper) => [(Thing.iron, iron), (Thing.copper, copper)]
   }
 }
 
-pub spec fn Link.is_real(self, custody: Custody) -> Bool {
+pub spec fn Holdup.is_real(self, custody: Custody) -> Bool {
   need = custody.wait_of(@cook)?.need
   match @obstacle {
     :held(thing, holder) => need == Need.the(thing) and custody.holder(thing) == holder
@@ -40,47 +42,47 @@ pub spec fn is_deadlocked(custody: Custody, group: PerCook<Bool>) -> Bool {
   }
 }
 
-pub spec fn named_in(links: [Link]) -> PerCook<Bool> {
+pub spec fn named_in(holdups: [Holdup]) -> PerCook<Bool> {
   [
-    links.any(link => link.cook == :dot),
-    links.any(link => link.cook == :gus),
-    links.any(link => link.cook == :mei),
+    holdups.any(holdup => holdup.cook == :dot),
+    holdups.any(holdup => holdup.cook == :gus),
+    holdups.any(holdup => holdup.cook == :mei),
   ]
 }
 
-// Each link is a real wait, no cook repeats, and the cooks wait only on each other. Unless one of
-// them is waiting on two, each link leads to the next, and the last to the first.
-pub spec fn is_circle(custody: Custody, links: [Link]) -> Bool {
-  has_fork = links.any(link => link.obstacle is :both_pans(iron, copper) and iron != copper)
-  every at, link in links {
-    next = links[if at + 1 < links.size { at + 1 } else { 0 }]
-    link.is_real(custody)
-      and is_deadlocked(custody, named_in(links))
-      and (has_fork or waits_on(custody, link.cook, next.cook))
-      and every earlier in 0..at { links[earlier].cook != link.cook }
+// Each holdup is a real wait, no cook repeats, and the cooks wait only on each other. Unless one of
+// them is waiting on two, each holdup leads to the next, and the last to the first.
+pub spec fn is_circle(custody: Custody, holdups: [Holdup]) -> Bool {
+  has_fork = holdups.any(holdup => holdup.obstacle is :both_pans(iron, copper) and iron != copper)
+  every at, holdup in holdups {
+    next = holdups[if at + 1 < holdups.size { at + 1 } else { 0 }]
+    holdup.is_real(custody)
+      and is_deadlocked(custody, named_in(holdups))
+      and (has_fork or waits_on(custody, holdup.cook, next.cook))
+      and every earlier in 0..at { holdups[earlier].cook != holdup.cook }
   }
 }
 
-pub fn link_from(custody: Custody, cook: Cook) -> Link? {
+pub fn holdup_of(custody: Custody, cook: Cook) -> Holdup? {
   wait = try custody.wait_of(cook)
   obstacle: Obstacle = match wait.need {
     :the(thing) => :held(thing, try custody.holder(thing))
     :any_pan => :both_pans(try custody.holder(:iron), try custody.holder(:copper))
   }
 
-  Link { cook, obstacle }
+  Holdup { cook, obstacle }
 }
 
 // Returns the smallest group of cooks who wait only on each other, or an empty list if there's
 // none. Three cooks are too few to make two circles.
-pub fn find(custody: Custody) -> List<Link> {
+pub fn find(custody: Custody) -> List<Holdup> {
   claim is_circle(custody, result)
 
   // No group of cooks is ever stuck on each other without a circle being named among them. So no
   // such group is smaller than the one that's named.
   claim every group: PerCook<Bool> {
     if is_deadlocked(custody, group) {
-      result.size >= 2 and every link in result { group[Int(link.cook)] }
+      result.size >= 2 and every holdup in result { group[Int(holdup.cook)] }
     }
   }
 
@@ -91,18 +93,18 @@ pub fn find(custody: Custody) -> List<Link> {
     else []
 }
 
-fn pair(custody: Custody, one: Cook, other: Cook) -> List<Link>? {
-  (first, second) = (try link_from(custody, one), try link_from(custody, other))
+fn pair(custody: Custody, one: Cook, other: Cook) -> List<Holdup>? {
+  (first, second) = (try holdup_of(custody, one), try holdup_of(custody, other))
   if first.is_only_on(other) and second.is_only_on(one) { [first, second] } else { none }
 }
 
-fn all_three(custody: Custody) -> List<Link>? {
-  dot = try link_from(custody, :dot)
-  (gus, mei) = (try link_from(custody, :gus), try link_from(custody, :mei))
+fn all_three(custody: Custody) -> List<Holdup>? {
+  dot = try holdup_of(custody, :dot)
+  (gus, mei) = (try holdup_of(custody, :gus), try holdup_of(custody, :mei))
   if dot.is_only_on(:mei) or mei.is_only_on(:gus) { [dot, mei, gus] } else { [dot, gus, mei] }
 }
 
-fn Link.is_only_on(self, cook: Cook) -> Bool {
+fn Holdup.is_only_on(self, cook: Cook) -> Bool {
   match @obstacle {
     :held(_, holder) => holder == cook
     :both_pans(iron, copper) => iron == cook and copper == cook

@@ -13,8 +13,8 @@ test "two cooks make a circle, and a third who queues behind them isn't part of 
   custody =
     arranged([(:gus, :iron), (:mei, :copper)], [(:dot, :iron), (:gus, :copper), (:mei, :iron)])
   expect find(custody) == [
-    Link { cook: :gus, obstacle: :held(:copper, :mei) },
-    Link { cook: :mei, obstacle: :held(:iron, :gus) },
+    Holdup { cook: :gus, obstacle: :held(:copper, :mei) },
+    Holdup { cook: :mei, obstacle: :held(:iron, :gus) },
   ]
 }
 
@@ -23,7 +23,7 @@ test "three cooks make a circle, which is named in the order of their waiting" {
     [(:dot, :aisle), (:gus, :iron), (:mei, :whisk)],
     [(:dot, :whisk), (:gus, :aisle), (:mei, :iron)],
   )
-  expect find(custody).map(link => link.cook) == [Cook.dot, Cook.mei, Cook.gus]
+  expect find(custody).map(holdup => holdup.cook) == [Cook.dot, Cook.mei, Cook.gus]
 }
 
 test "a chain that ends at a cook who is free to work isn't a circle" {
@@ -35,7 +35,7 @@ test "a chain that ends at a cook who is free to work isn't a circle" {
 fn named_with(holding: [(Cook, Thing)], wanting: [(Cook, Thing)]) -> List<Cook> {
   var custody = arranged([(Cook.dot, Thing.whisk)] + holding, wanting)
   custody.ask(:dot, :any_pan, 1)
-  find(custody).map(link => link.cook)
+  find(custody).map(holdup => holdup.cook)
 }
 
 const a_pan_each = [(Cook.gus, Thing.iron), (Cook.mei, Thing.copper)]

@@ -31,7 +31,7 @@ fn managers_service(day: Day) -> Service { run(day.setup(), day.managers_plan())
 
 fn things_in_circle(day: Day) -> List<Thing> {
   shift = managers_service(day)
-  circle.find(shift.last_kitchen().custody).flat_map(link => link.holdings().map(it => it.0))
+  circle.find(shift.last_kitchen().custody).flat_map(holdup => holdup.holdings().map(it => it.0))
 }
 
 test "each of the manager's plans goes wrong in its own way" {

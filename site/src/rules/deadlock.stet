@@ -1,6 +1,6 @@
 // The proofs that cooks who wait on each other in a circle never get out of it. None of this runs.
 import ./cards { Plan }
-import ./circle { link_from }
+import ./circle { holdup_of }
 import ./crew { Cook, Thing }
 import ./custody { Custody }
 import ./kitchen { Kitchen }
@@ -29,18 +29,18 @@ pub proof fn nobody_named_gets_out(kitchen: Kitchen, setup: Setup, plan: Plan) {
   require kitchen.is_shared_out(setup, plan) and kitchen.has_room_to_count()
 
   spec later = kitchen.advanced(setup, plan).0
-  claim every link in circle.find(kitchen.custody) { link.is_real(later.custody) }
+  claim every holdup in circle.find(kitchen.custody) { holdup.is_real(later.custody) }
   claim circle.find(kitchen.custody).is_empty()
     or circle.find(later.custody) == circle.find(kitchen.custody)
 
-  // `find` only goes by each cook's link, so it's enough that those stay as they were.
-  spec links = circle.find(kitchen.custody)
-  prove every link in links { link_from(kitchen.custody, link.cook) == link }
-  prove every link in links { link_from(later.custody, link.cook) == link }
-  proof same_links_same_circle(kitchen.custody, later.custody)
+  // `find` only goes by each cook's holdup, so it's enough that those stay as they were.
+  spec holdups = circle.find(kitchen.custody)
+  prove every holdup in holdups { holdup_of(kitchen.custody, holdup.cook) == holdup }
+  prove every holdup in holdups { holdup_of(later.custody, holdup.cook) == holdup }
+  proof same_holdups_same_circle(kitchen.custody, later.custody)
 }
 
-proof fn same_links_same_circle(before: Custody, after: Custody) {
-  require every link in circle.find(before) { link_from(after, link.cook) == link }
+proof fn same_holdups_same_circle(before: Custody, after: Custody) {
+  require every holdup in circle.find(before) { holdup_of(after, holdup.cook) == holdup }
   claim circle.find(before).is_empty() or circle.find(after) == circle.find(before)
 }

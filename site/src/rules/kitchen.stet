@@ -1,6 +1,6 @@
 // The whole kitchen at one moment, and how it gets to the next.
 import ./cards { Card, Plan, ticks_for }
-import ./circle { Link, link_from }
+import ./circle { Holdup, holdup_of }
 import ./crew { Cook, Need, PerCook, Thing }
 import ./custody { Custody }
 import ./deadlock
@@ -15,16 +15,23 @@ import ./setup { Setup, Spot, is_in_aisle, omelets_ordered, starting_spot }
 
 type Count = Int where it >= 0
 
-// `progress` counts the ticks of work that have gone into the current card.
+// `ticks_worked` only counts those that have gone into the current card.
 pub data Worker {
   spot: Spot = starting_spot,
   cards_done: Count = 0,
-  progress: Count = 0,
+  ticks_worked: Count = 0,
   is_home: Bool = false,
 }
 
 // What a cook spent one tick on.
-pub type Activity = idle | home | walk(Card) | work(Card) | watch | shrug(Card, Excuse) | wait(Link)
+pub type Activity =
+  | idle
+  | home
+  | walk(Card)
+  | work(Card)
+  | watch
+  | shrug(Card, Excuse)
+  | wait(Holdup)
 
 pub type Kitchen {
   pub readonly tick: Count,
@@ -60,7 +67,7 @@ pub fn Kitchen.new(setup: Setup, plan: Plan) -> Kitchen {
     and result.is_shared_out(setup, plan)
   claim every cook: Cook {
     result.worker(cook).cards_done == 0
-      and result.worker(cook).progress == 0
+      and result.worker(cook).ticks_worked == 0
       and not result.is_home(cook)
   }
 
@@ -121,7 +128,7 @@ pub spec fn Kitchen.is_shared_out(self, setup: Setup, plan: Plan) -> Bool {
 // No count is about to overflow.
 pub spec fn Kitchen.has_room_to_count(self) -> Bool {
   @tick < Int.max_value() and every cook: Cook {
-    max(@worker(cook).cards_done, @worker(cook).progress) <= @tick
+    max(@worker(cook).cards_done, @worker(cook).ticks_worked) <= @tick
   }
 }
 
@@ -338,10 +345,10 @@ fn Kitchen.wait_or_act(
     @may_move(cook, setup, plan) and @custody.wait_of(cook) is none
   }
 
-  proved require max(@worker(cook).cards_done, @worker(cook).progress) < Int.max_value()
+  proved require max(@worker(cook).cards_done, @worker(cook).ticks_worked) < Int.max_value()
   claim never panics
 
-  if link_from(at_start, cook) is some(link) { :wait(link) } else { @act(cook, setup, plan) }
+  if holdup_of(at_start, cook) is some(holdup) { :wait(holdup) } else { @act(cook, setup, plan) }
 }
 
 spec fn Kitchen.may_move(self, cook: Cook, setup: Setup, plan: Plan) -> Bool {
@@ -350,7 +357,7 @@ spec fn Kitchen.may_move(self, cook: Cook, setup: Setup, plan: Plan) -> Bool {
 
 fn Kitchen.act(edit self, cook: Cook, setup: Setup, plan: Plan) -> Activity {
   proved require @may_move(cook, setup, plan) and @custody.wait_of(cook) is none
-  proved require max(@worker(cook).cards_done, @worker(cook).progress) < Int.max_value()
+  proved require max(@worker(cook).cards_done, @worker(cook).ticks_worked) < Int.max_value()
   claim never panics
   spec before = old @custody
   claim @tick == old @tick and @food.stock == old @food.stock
@@ -420,8 +427,8 @@ fn Kitchen.act(edit self, cook: Cook, setup: Setup, plan: Plan) -> Activity {
       :shrug(card, excuse)
     }
     :work(job) => {
-      @workers[Int(cook)].progress += 1
-      if @worker(cook).progress >= ticks_for(card, cook) {
+      @workers[Int(cook)].ticks_worked += 1
+      if @worker(cook).ticks_worked >= ticks_for(card, cook) {
         @finish(cook, card, job, setup)
         @turn_card(cook)
       }
@@ -441,7 +448,7 @@ fn Kitchen.step(edit self, cook: Cook, next: Spot) {
 fn Kitchen.turn_card(edit self, cook: Cook) {
   edit worker = @workers[Int(cook)]
   worker.cards_done += 1
-  worker.progress = 0
+  worker.ticks_worked = 0
 }
 
 fn Kitchen.finish(edit self, cook: Cook, card: Card, job: Job, setup: Setup) {

@@ -18,12 +18,12 @@ test "one cook makes an omelet in the time that the cards add up to" {
 test "cooks go through the aisle one at a time" {
   (kitchen, last) = after(5, "k-k-k")
   expect Cook.all.map(cook => Int(kitchen.worker(cook).spot)) == [5, 3, 2]
-  expect last[2] == :wait(Link { cook: :mei, obstacle: :held(:aisle, :gus) })
+  expect last[2] == :wait(Holdup { cook: :mei, obstacle: :held(:aisle, :gus) })
 }
 
 test "an omelet burns while its cook waits at the other end of the kitchen" {
   (kitchen, last) = after(21 + 36, "ewikboc-c-")
-  expect last[0] == :wait(Link { cook: :dot, obstacle: :held(:copper, :gus) })
+  expect last[0] == :wait(Holdup { cook: :dot, obstacle: :held(:copper, :gus) })
   expect kitchen.food.lost_to(:burnt) == 2
   expect after(21 + 35, "ewikboc-c-").0.food.pan(:iron) == :cooking(35)
 }
@@ -40,5 +40,5 @@ test "a cook who wants a utensil straight back goes to the end of the line" {
   for _ in 0..4 { _ = kitchen.advance(setup, plan) }
   expect kitchen.custody.holder(:whisk) == Cook.dot
   _ = kitchen.advance(setup, plan)
-  expect link_from(kitchen.custody, :dot) == Link { cook: :dot, obstacle: :held(:whisk, :gus) }
+  expect holdup_of(kitchen.custody, :dot) == Holdup { cook: :dot, obstacle: :held(:whisk, :gus) }
 }

@@ -2,7 +2,7 @@
 // them. None of this runs, and it's kept apart from the code that it judges, so that one slip can't
 // change both.
 import ./cards { Card, Plan, ticks_for }
-import ./circle { is_deadlocked, link_from }
+import ./circle { is_deadlocked, holdup_of }
 import ./crew { Cook, Need, PerCook, Thing }
 import ./custody { Custody }
 import ./food { Food, Pan, PanState, eggs_per_omelet }
@@ -15,7 +15,7 @@ import ./setup { Setup, is_in_aisle, omelets_ordered }
 pub spec fn shows_real_waits(activities: PerCook<Activity>, custody: Custody) -> Bool {
   every cook: Cook {
     match activities[Int(cook)] {
-      :wait(link) => link.cook == cook and link.is_real(custody)
+      :wait(holdup) => holdup.cook == cook and holdup.is_real(custody)
       else => custody.wait_of(cook) is none
     }
   }
@@ -56,7 +56,7 @@ pub spec fn follows_routine(
   card = routine[before.cards_done % routine.size]
   goal = setup.spot(card.station)
   has_turned_card =
-    after.spot == goal and after.cards_done == before.cards_done + 1 and after.progress == 0
+    after.spot == goal and after.cards_done == before.cards_done + 1 and after.ticks_worked == 0
   match activity {
     :idle | :home => false
     :wait(_) => after == before
@@ -66,15 +66,15 @@ pub spec fn follows_routine(
       and before.spot != goal
       and after.spot == (if before.spot < goal { before.spot + 1 } else { before.spot - 1 })
       and after.cards_done == before.cards_done
-      and after.progress == before.progress
+      and after.ticks_worked == before.ticks_worked
     :work(shown) => shown == card
       and before.spot == goal
-      and if before.progress + 1 >= ticks_for(card, cook) {
+      and if before.ticks_worked + 1 >= ticks_for(card, cook) {
         has_turned_card
       } else {
         after.spot == goal
           and after.cards_done == before.cards_done
-          and after.progress == before.progress + 1
+          and after.ticks_worked == before.ticks_worked + 1
       }
   }
 }
@@ -254,7 +254,7 @@ pub spec fn circles_last(before: Custody, after: Custody) -> Bool {
   every group: PerCook<Bool> {
     if is_deadlocked(before, group) {
       is_deadlocked(after, group) and every cook: Cook {
-        if group[Int(cook)] { link_from(after, cook) == link_from(before, cook) }
+        if group[Int(cook)] { holdup_of(after, cook) == holdup_of(before, cook) }
       }
     }
   }

@@ -2,7 +2,7 @@
 // with. It follows each egg by itself, and keeps a line for each thing in place of timed waits. It
 // takes only types and the day's setup from the real code, and has to stay that way.
 import ./cards { Card, Plan }
-import ./circle { Link }
+import ./circle { Holdup }
 import ./crew { Cook, Thing }
 import ./days { Day }
 import ./food { Ledger, Mishap, Pan, PanState, Stock }
@@ -105,11 +105,11 @@ fn Diner.join_lines(edit self) {
 
 fn Diner.wait(self, cook: Cook) -> Activity? {
   if @is_in_both_lines[Int(cook)] {
-    return :wait(Link { cook, obstacle: :both_pans(@lines[0][0], @lines[1][0]) })
+    return :wait(Holdup { cook, obstacle: :both_pans(@lines[0][0], @lines[1][0]) })
   }
 
   thing = try Thing.all.first_where(it => (@lines[Int(it)].find(cook) else 0) > 0)
-  :wait(Link { cook, obstacle: :held(thing, @lines[Int(thing)][0]) })
+  :wait(Holdup { cook, obstacle: :held(thing, @lines[Int(thing)][0]) })
 }
 
 fn Diner.waits_only_on(self, cook: Cook, group: [Cook]) -> Bool {
@@ -337,7 +337,7 @@ fn expect_agreement(setup: Setup, plan: Plan) {
     for thing in Thing.all { expect kitchen.custody.holder(thing) == diner.holder(thing) }
     for cook in Cook.all { expect kitchen.worker(cook).spot == diner.spots[Int(cook)] }
     for cook in Cook.all { expect kitchen.is_home(cook) == diner.at_home.has(cook) }
-    named = circle.find(kitchen.custody).map(link => link.cook)
+    named = circle.find(kitchen.custody).map(holdup => holdup.cook)
     expect named.sorted_by(cook => Int(cook)) == diner.circle()
     if tick == service.score.ticks {
       expect diner.ending() == service.ending

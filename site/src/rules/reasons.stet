@@ -1,6 +1,6 @@
 // Why a service went as it did, for the card at its end to tell.
 import ./cards { Card }
-import ./circle { Link }
+import ./circle { Holdup }
 import ./crew { Cook }
 import ./food { Food, Mishap }
 import ./job { Excuse }
@@ -8,7 +8,7 @@ import ./service { Frame, Service }
 import ./spans { Delay }
 
 pub type Reason =
-  | circle(List<Link>)
+  | circle(List<Holdup>)
   | biggest_loss(Mishap, eggs: Int)
   | futile_card(Cook, Card, Excuse)
   | longest_delay(Delay)
@@ -17,11 +17,11 @@ pub type Reason =
 // These are in the order in which they're told.
 pub fn reasons_for(service: Service) -> List<Reason> {
   var reasons = List<Reason>()
-  links = circle.find(service.last_kitchen().custody)
+  holdups = circle.find(service.last_kitchen().custody)
 
   // A circle is named even after a win, and after a loss it's explanation enough.
-  if not links.is_empty() {
-    reasons.push(:circle(links))
+  if not holdups.is_empty() {
+    reasons.push(:circle(holdups))
   } else if service.ending != :fed {
     if biggest_loss(service.last_kitchen().food) is some(reason) { reasons.push(reason) }
     if first_futile_card(service.frames) is some((cook, card, excuse)) {

@@ -1,7 +1,7 @@
 // A whole service, from the bus's arrival to its end. Nothing in it is random, so it's worked out
 // all at once, and the page plays it back.
 import ./cards { Plan }
-import ./circle { is_deadlocked, link_from }
+import ./circle { is_deadlocked, holdup_of }
 import ./crew { Cook, PerCook, Thing }
 import ./kitchen { Activity, Kitchen }
 import ./laws { shows_real_waits }
@@ -202,7 +202,7 @@ fn last_frame(kitchen: Kitchen) -> Frame {
   var activities: PerCook<Activity> = [:idle, :idle, :idle]
   for cook in Cook.all {
     if kitchen.is_home(cook) { activities[Int(cook)] = :home }
-    if link_from(kitchen.custody, cook) is some(link) { activities[Int(cook)] = :wait(link) }
+    if holdup_of(kitchen.custody, cook) is some(holdup) { activities[Int(cook)] = :wait(holdup) }
   }
 
   Frame { kitchen, activities }

@@ -35,7 +35,7 @@ fn Service.waiting_since(self, tick: Int, cook: Cook) -> Int? {
 // The tick at which a circle is first named, and its cooks.
 fn Service.first_circle(self) -> (Int, List<Cook>)? {
   tick = try @frames.find_where(frame => not circle.find(frame.kitchen.custody).is_empty())
-  (tick, circle.find(@frames[tick].kitchen.custody).map(link => link.cook))
+  (tick, circle.find(@frames[tick].kitchen.custody).map(holdup => holdup.cook))
 }
 
 fn Service.home_times(self) -> List<Int?> { Cook.all.map(cook => @home_time(cook)) }
@@ -163,7 +163,8 @@ fn expect_fair_shares(frames: [Frame], thing: Thing) {
   for tick in 1..frames.size {
     (before, after) = (frames[tick - 1], frames[tick])
     for cook in Cook.all {
-      is_waiting = before.activity(cook) is :wait(link) and link.holdings().any(it => it.0 == thing)
+      is_waiting =
+        before.activity(cook) is :wait(holdup) and holdup.holdings().any(it => it.0 == thing)
       waited[Int(cook)] = if is_waiting { waited[Int(cook)] + 1 } else { 0 }
       if before.activity(cook) is :work(card) and card.takes == Need.the(thing) {
         expect before.kitchen.custody.holder(thing) == cook
@@ -171,8 +172,8 @@ fn expect_fair_shares(frames: [Frame], thing: Thing) {
 
       // A cook who gets the iron pan by asking for any pan has left the copper one's line.
       if thing == :copper
-          and before.activity(cook) is :wait(link)
-          and link.obstacle is :both_pans(_, _)
+          and before.activity(cook) is :wait(holdup)
+          and holdup.obstacle is :both_pans(_, _)
           and after.kitchen.custody.holder(:iron) == cook {
         waited[Int(cook)] = 0
       }

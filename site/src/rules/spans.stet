@@ -1,5 +1,5 @@
 // Turns a service's frames into the bars of a timeline, and adds up who waited for what.
-import ./circle { Link }
+import ./circle { Holdup }
 import ./crew { Cook, Thing }
 import ./food { Pan }
 import ./job { is_ready }
@@ -107,39 +107,39 @@ fn contents(kitchen: Kitchen, thing: Thing, setup: Setup) -> Contents {
   }
 }
 
-pub data Delay { link: Link, times: Int = 0, ticks: Int = 0 }
+pub data Delay { holdup: Holdup, times: Int = 0, ticks: Int = 0 }
 
 // The costliest delay comes first.
 pub fn delays(activities: [Span<Activity>]) -> List<Delay> {
   // Each wait is added to just one delay, which is the one for its cook and obstacle.
   claim every delay in result {
-    delay.times == activities.count(span => span.what == :wait(delay.link))
-      and delay.ticks == activities.sum(span => ticks_waited(span, delay.link))
+    delay.times == activities.count(span => span.what == :wait(delay.holdup))
+      and delay.ticks == activities.sum(span => ticks_waited(span, delay.holdup))
   }
 
   claim every span in activities {
-    if span.what is :wait(link) { result.any(delay => delay.link == link) }
+    if span.what is :wait(holdup) { result.any(delay => delay.holdup == holdup) }
   }
 
   claim every at, delay in result {
-    every earlier in 0..at { result[earlier].link != delay.link }
+    every earlier in 0..at { result[earlier].holdup != delay.holdup }
   }
 
   claim every at in 1..result.size { result[at - 1].ticks >= result[at].ticks }
 
-  var totals = Map<Link, Delay>()
+  var totals = Map<Holdup, Delay>()
   for at, span in activities {
-    invariant every link: Link {
-      times = activities[..at].count(it => it.what == :wait(link))
-      ticks = activities[..at].sum(it => ticks_waited(it, link))
-      match totals.get(link) {
-        some(delay) => delay.link == link and delay.times == times and delay.ticks == ticks
+    invariant every holdup: Holdup {
+      times = activities[..at].count(it => it.what == :wait(holdup))
+      ticks = activities[..at].sum(it => ticks_waited(it, holdup))
+      match totals.get(holdup) {
+        some(delay) => delay.holdup == holdup and delay.times == times and delay.ticks == ticks
         none => times == 0 and ticks == 0
       }
     }
 
-    :wait(link) = span.what else continue
-    edit delay = totals.get_or_insert(link, Delay { link })
+    :wait(holdup) = span.what else continue
+    edit delay = totals.get_or_insert(holdup, Delay { holdup })
     delay.times += 1
     delay.ticks += span.to - span.from
   }
@@ -147,6 +147,6 @@ pub fn delays(activities: [Span<Activity>]) -> List<Delay> {
   totals.values().sorted_by(delay => -delay.ticks)
 }
 
-spec fn ticks_waited(span: Span<Activity>, link: Link) -> Int {
-  if span.what == :wait(link) { span.to - span.from } else { 0 }
+spec fn ticks_waited(span: Span<Activity>, holdup: Holdup) -> Int {
+  if span.what == :wait(holdup) { span.to - span.from } else { 0 }
 }

@@ -9,9 +9,9 @@ test "spans cover each tick once, with what happened in it" (by_tick: List<Cook>
 }
 
 test "a wait is charged to each cook who held the thing during it" {
-  on_gus = Link { cook: :dot, obstacle: :held(:whisk, :gus) }
-  on_mei = Link { cook: :dot, obstacle: :held(:whisk, :mei) }
+  on_gus = Holdup { cook: :dot, obstacle: :held(:whisk, :gus) }
+  on_mei = Holdup { cook: :dot, obstacle: :held(:whisk, :mei) }
   by_tick: List<Activity> = [:wait(on_gus), :wait(on_mei), :wait(on_mei), :watch, :wait(on_mei)]
   expect delays(spans(by_tick))
-    == [Delay { link: on_mei, times: 2, ticks: 3 }, Delay { link: on_gus, times: 1, ticks: 1 }]
+    == [Delay { holdup: on_mei, times: 2, ticks: 3 }, Delay { holdup: on_gus, times: 1, ticks: 1 }]
 }

@@ -9,13 +9,13 @@ import ./faces { Face, Mood, mood_of }
 import ./glyphs { CardGlyph, Egg, FryingPan, ObstacleGlyph, ThingGlyph }
 import ./room { Crates, spot_x }
 
-// `progress` is how far the tick has got, from 0 at `frame` to 1 at `next`.
-pub view Cooks(frame: Frame, next: Frame, progress: F64) {
+// `part_of_tick` is how far the tick has got, from 0 at `frame` to 1 at `next`.
+pub view Cooks(frame: Frame, next: Frame, part_of_tick: F64) {
   live present = Cook.all.filter(cook => not frame.kitchen.is_home(cook))
 
   for cook in @present {
-    <g class="cook {cook.name}" transform={placement(cook, frame, next, progress)}>
-      <Figure cook={cook} kitchen={frame.kitchen} mood={mood_of(cook, frame)}/>
+    <g class="cook {cook.name}" transform={placement(cook, frame, next, part_of_tick)}>
+      <WholeCook cook={cook} kitchen={frame.kitchen} mood={mood_of(cook, frame)}/>
     </g>
   }
 
@@ -23,7 +23,7 @@ pub view Cooks(frame: Frame, next: Frame, progress: F64) {
 
   // The bubbles come last, so that nothing stands in front of one.
   for cook in @present {
-    <g transform={placement(cook, frame, next, progress)}>
+    <g transform={placement(cook, frame, next, part_of_tick)}>
       <Bubble activity={frame.activity(cook)} is_pleased={frame.is_bus_fed()}/>
     </g>
   }
@@ -36,15 +36,20 @@ fn footing(cook: Cook, frame: Frame) -> (F64, F64) {
   (F64(spot_x(spot) + Int(cook) * 48 - 54), F64(366 + Int(cook) * 45))
 }
 
-fn placement(cook: Cook, frame: Frame, next: Frame, progress: F64) -> Text {
+fn placement(cook: Cook, frame: Frame, next: Frame, part_of_tick: F64) -> Text {
   ((x, y), (next_x, next_y)) = (footing(cook, frame), footing(cook, next))
-  hop = if frame.activity(cook) is :walk(_) | :work(_) { (progress * pi).sin() * 3.0 } else { 0.0 }
-  across = x + (next_x - x) * progress
-  down = y + (next_y - y) * progress - hop
+  hop = if frame.activity(cook) is :walk(_) | :work(_) {
+    (part_of_tick * pi).sin() * 3.0
+  } else {
+    0.0
+  }
+
+  across = x + (next_x - x) * part_of_tick
+  down = y + (next_y - y) * part_of_tick - hop
   "translate({across.to_fixed(1)} {down.to_fixed(1)})"
 }
 
-view Figure(cook: Cook, kitchen: Kitchen, mood: Mood) {
+view WholeCook(cook: Cook, kitchen: Kitchen, mood: Mood) {
   <ellipse rx="21" ry="5" opacity=".15"/>
   <g class="inked">
     <path stroke-width="7" d="M -7 -14 v 11 M 7 -14 v 11"/>
@@ -84,7 +89,9 @@ view Bubble(activity: Activity, is_pleased: Bool) {
     class.waiting={activity is :wait(_) and not is_pleased}
     transform="translate(41 -82)"
   >
-    if not is_pleased and activity is :wait(link) and link.obstacle is :both_pans(iron, copper) {
+    if not is_pleased
+        and activity is :wait(holdup)
+        and holdup.obstacle is :both_pans(iron, copper) {
       <PanBalloon holders={[iron, copper]}/>
     } else {
       <Balloon activity={activity} is_pleased={is_pleased}/>
@@ -114,7 +121,7 @@ view Balloon(activity: Activity, is_pleased: Bool) {
   match activity {
     _ if is_pleased => <path class="heart" d="M 0 11 c -20 -13 -7 -26 0 -15 c 7 -11 20 2 0 15"/>
     :work(card) => <CardGlyph card={card}/>
-    :wait(link) => <ObstacleGlyph obstacle={link.obstacle}/>
+    :wait(holdup) => <ObstacleGlyph obstacle={holdup.obstacle}/>
     :shrug(_, _) => <text y="7">"?"</text>
     :watch => <text y="2">"…"</text>
     else => <text y="6">"zz"</text>

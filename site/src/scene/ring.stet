@@ -1,6 +1,6 @@
 // A circle of waiting cooks, drawn as a ring around the origin.
 import math { tau }
-import ../rules/circle { Link }
+import ../rules/circle { Holdup }
 import ./faces { Face }
 import ./glyphs { ObstacleGlyph, ThingGlyph }
 
@@ -16,18 +16,18 @@ const glyph_place = 0.44
 
 // An arrow leads from each cook, by way of what they want, to each cook who has it. Most go
 // clockwise around the ring.
-pub view Ring(links: [Link]) {
-  live share = 1.0 / F64(links.size)
+pub view Ring(holdups: [Holdup]) {
+  live share = 1.0 / F64(holdups.size)
 
-  for at, link in links key at {
-    next = links[(at + 1) % links.size].cook
+  for at, holdup in holdups key at {
+    next = holdups[(at + 1) % holdups.size].cook
     turn = (F64(at) - 0.5) * @share
-    if link.holdings().all(((_, holder)) => holder == next) {
-      <Arc turn={turn} share={@share}><ObstacleGlyph obstacle={link.obstacle}/></Arc>
+    if holdup.holdings().all(((_, holder)) => holder == next) {
+      <Arc turn={turn} share={@share}><ObstacleGlyph obstacle={holdup.obstacle}/></Arc>
       continue
     }
 
-    for (thing, holder) in link.holdings() key thing {
+    for (thing, holder) in holdup.holdings() key thing {
       if holder == next {
         <Arc turn={turn} share={@share}><ThingGlyph thing={thing}/></Arc>
       } else {
@@ -37,9 +37,9 @@ pub view Ring(links: [Link]) {
   }
 
   // The faces come last, and hide the ends of the lines.
-  for at, link in links key at {
+  for at, holdup in holdups key at {
     <g transform={on_ring((F64(at) - 0.5) * @share)}>
-      <g transform="translate(0 5) scale(1.2)"><Face cook={link.cook} mood={:cross}/></g>
+      <g transform="translate(0 5) scale(1.2)"><Face cook={holdup.cook} mood={:cross}/></g>
     </g>
   }
 }

@@ -72,7 +72,7 @@ fn expect_picture_of(tab: BrowserTab, frame: Frame) {
   expect tab.count(css(".splat")) == food.lost_to(:dropped) + food.lost_to(:spilled)
   for thing in Thing.all {
     expect tab.count(css(".bubble.waiting .glyph-{thing.name}")) == frame.activities.count(
-      activity => activity is :wait(link) and link.holdings().any(it => it.0 == thing)
+      activity => activity is :wait(holdup) and holdup.holdings().any(it => it.0 == thing)
     )
   }
 }
